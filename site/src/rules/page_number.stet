@@ -1,0 +1,76 @@
+// Page numbers, as a book prints them.
+import json { Json }
+
+// Roman pages sort first, as a preface does. A `number` under 1 is a page that has no number, such
+// as a cover sheet that was pasted before page 1.
+pub data PageNumber { is_arabic: Bool = true, number: Int }
+
+PageNumber is Ordered
+PageNumber is Json
+
+// The pages that a quotation is cited by.
+pub data PageRange { first: PageNumber, last: PageNumber }
+
+const max_digits = 6
+
+const roman_digits: List<(Int, Text)> = [
+  (100, "c"), (90, "xc"), (50, "l"), (40, "xl"), (10, "x"), (9, "ix"), (5, "v"), (4, "iv"),
+  (1, "i"),
+]
+
+// Reads "41" or "xii". Roman numerals stop short of d and m, so that "mix" is a word and not a
+// page.
+pub fn PageNumber.read(text: Str) -> PageNumber? {
+  if text.size <= max_digits and text.parse_digits(10) is some(number) {
+    return if number >= 1 { PageNumber { number } } else { none }
+  }
+
+  PageNumber { is_arabic: false, number: try from_roman(text.lower_ascii()) }
+}
+
+pub fn PageNumber.label(self) -> Text {
+  if @number < 1 { "?" } else if @is_arabic { "{@number}" } else { to_roman(@number) }
+}
+
+pub fn PageNumber.plus(self, pages: Int) -> PageNumber {
+  PageNumber { ..self, number: @number + pages }
+}
+
+// Whether no page is missing between the two. Page 1 follows any page of a preface.
+pub fn PageNumber.follows(self, earlier: PageNumber) -> Bool {
+  self == earlier.plus(1) or (not earlier.is_arabic and self == PageNumber { number: 1 })
+}
+
+// Both ends are written in full, as in "148–149", so that there's nothing to misread.
+pub fn PageRange.label(self) -> Text {
+  if @first == @last { @first.label() } else { "{@first.label()}–{@last.label()}" }
+}
+
+// Gives "p. 41" or "pp. 41–42".
+pub fn PageRange.reference(self) -> Text {
+  if @first == @last { "p. {@label()}" } else { "pp. {@label()}" }
+}
+
+fn to_roman(number: Int) -> Text {
+  var numeral = "", rest = number
+  for (value, digits) in roman_digits {
+    while rest >= value {
+      numeral.add(digits)
+      rest -= value
+    }
+  }
+
+  numeral
+}
+
+fn from_roman(numeral: Str) -> Int? {
+  var number = 0, rest = numeral
+  for (value, digits) in roman_digits {
+    while rest.strip_prefix(digits) is some(after) {
+      number += value
+      rest = after
+    }
+  }
+
+  if number >= 1 and to_roman(number) == numeral { number } else { none }
+}
