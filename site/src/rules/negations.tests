@@ -1,0 +1,31 @@
+fn is_usual(text: Str) -> Bool { terms_of(text).any(term => usual.has(term)) }
+
+test "a negation is noticed however it's dressed" {
+  expect is_usual(
+    each("not", "NOT", "“Never,", "(no)", "'not'", "not.12", "not¹", "_not_", "yes/no")
+  )
+}
+
+test "a negation is noticed inside a longer word" {
+  expect is_usual(each("isn't", "WON’T", "nobody's", "not-quite", "nev-er", "nev\u{ad}er", "no—"))
+}
+
+test "a word that only looks like a negation isn't one" {
+  expect not is_usual(each("notice", "knot", "north", "nevertheless", "cant", "…", ""))
+}
+
+test "every usual entry can be matched" {
+  entry = each(usual)
+  expect entry_for(entry) == entry
+}
+
+test entry_for {
+  " Unless "     => some("unless")
+  "non-existent" => some("nonexistent")
+  "NA\u{303}O"   => some("não")
+  "by no means"  => none
+  "?"            => none
+  ""             => none
+}
+
+expect terms_of("unﬁt") == ["unfit"]
