@@ -1,0 +1,81 @@
+// A clip is a passage of a reading and what the student has done to it. It holds positions and none
+// of the author's words, so those can only come from the reading.
+import json { Json }
+import ./quotation { Addition, Token }
+import ./word { Word }
+
+// An addition that stands just before the piece at `before`.
+pub data Insertion { key before: Int, words: Addition }
+
+pub data Clip {
+  // The passage's first and last pieces.
+  from: Int,
+  to: Int,
+  struck: Set<Int> = Set(),
+  insertions: List<Insertion> = [],
+  // The removed negations that she has looked at, and judged to be fair cuts.
+  accepted: Set<Int> = Set(),
+}
+
+Insertion is Json
+Clip is Json
+
+pub fn Clip.covers(self, word: Word) -> Bool { @from <= word.at <= @to }
+
+pub fn Clip.keeps(self, word: Word) -> Bool {
+  @covers(word) and word.role == :body and not @struck.has(word.at)
+}
+
+// Strikes out the pieces from `first` to `last`, or restores them. Any change to the wording takes
+// back her acceptance of its warnings, since she gave that for other words.
+pub fn Clip.set_struck(edit self, first: Int, last: Int, is_struck: Bool) {
+  claim @accepted.is_empty()
+
+  for at in first..=last {
+    if is_struck { @struck.add(at) } else { @struck.swap_remove(at) }
+  }
+
+  @accepted.clear()
+}
+
+// Replaces whatever was inserted before the piece at `before`.
+pub fn Clip.set_insertion(edit self, before: Int, words: Addition?) {
+  claim @accepted.is_empty()
+
+  @insertions.retain(insertion => insertion.before != before)
+  if words is some(given) { @insertions.push(Insertion { before, words: given }) }
+  @accepted.clear()
+}
+
+// The clip's words, without any running header that interrupts them.
+pub fn Clip.passage(self, words: [Word]) -> List<Word> {
+  words.filter(word => @covers(word) and word.role != :skipped)
+}
+
+// What's inserted in the gap before `passage[gap]`, or after the last word. An insertion goes to
+// the next word that there is, so it isn't lost if its own is later skipped or joined to another.
+pub fn Clip.insertions_in(self, passage: [Word], gap: Int) -> List<Insertion> {
+  require 0 <= gap <= passage.size
+
+  @insertions.filter(insertion => {
+    (gap == 0 or passage[gap - 1].at < insertion.before)
+      and (gap == passage.size or insertion.before <= passage[gap].at)
+  })
+}
+
+pub fn Clip.token_for(self, word: Word) -> Token {
+  if @keeps(word) { :kept(word) } else { :omitted(word) }
+}
+
+pub fn Clip.tokens(self, passage: [Word]) -> List<Token> {
+  // Each word of the passage is accounted for, once and in order, as either kept or omitted.
+  claim result.filter(token => token is not :added(_)) == passage.map(word => @token_for(word))
+
+  var tokens = List<Token>()
+  for gap in 0..=passage.size {
+    for insertion in @insertions_in(passage, gap) { tokens.push(:added(insertion.words)) }
+    if passage.get(gap) is some(word) { tokens.push(@token_for(word)) }
+  }
+
+  tokens
+}

@@ -1,0 +1,59 @@
+// An extract is what a clip comes to. All that the page shows or exports is read from one.
+import ./clip { Clip }
+import ./page_number { PageRange }
+import ./quotation
+import ./word { Word }
+
+pub data Warning { key at: Int, word: Word, is_accepted: Bool }
+
+// Only `Extract.new` can make one, and nothing can change it.
+pub type Extract {
+  pub readonly wording: Text,
+  pub readonly kept: List<Word>,
+  // This is none if every word has been struck out.
+  pub readonly pages: PageRange?,
+  pub readonly warnings: List<Warning>,
+}
+
+// `words` are the reading's, or any stretch of them that includes the clip.
+pub fn Extract.new(clip: Clip, words: [Word], negations: [Text]) -> Extract {
+  // Every omission inside the quotation is an ellipsis, and every added word is in brackets.
+  claim result.wording.bytes == quotation.honest_wording(clip.tokens(clip.passage(words)))
+
+  // The cited pages run exactly from the first kept word to the last.
+  claim result.kept == words.filter(word => clip.keeps(word))
+  claim result.pages?.first == result.kept.first()?.first_page
+  claim result.pages?.last == result.kept.last()?.last_page
+
+  // Removing a listed negation always raises a warning, and nothing else does.
+  claim every word in words {
+    if clip.covers(word) and word.is_among(negations) {
+      result.kept.has(word) or result.warnings.any(warning => warning.word == word)
+    }
+  }
+
+  claim every warning in result.warnings {
+    warning.word.is_among(negations) and not clip.keeps(warning.word)
+  }
+
+  // Nobody is quoted as saying a running header, or a word that was struck out.
+  claim every word in result.kept { word.role != :skipped and not clip.struck.has(word.at) }
+
+  kept = words.filter(word => clip.keeps(word))
+  removed =
+    words.filter(word => clip.covers(word) and not clip.keeps(word) and word.is_among(negations))
+  Extract {
+    wording: quotation.wording(clip.tokens(clip.passage(words))),
+    pages: quotation.cited_pages(kept),
+    warnings: removed.map(word => Warning {
+      at: word.at,
+      word,
+      is_accepted: clip.accepted.has(word.at),
+    }),
+    kept,
+  }
+}
+
+pub fn Extract.open_warnings(self) -> List<Warning> {
+  @warnings.filter(warning => not warning.is_accepted)
+}
