@@ -1,0 +1,92 @@
+// Works out what number each pasted page has.
+import unicode
+import ../rules/page_number { PageNumber }
+import ./breaks { Leaf }
+
+// Only this many lines at the top or the foot of a page can be a header, a footer or its number.
+pub const edge_lines = 3
+
+pub fn is_at_edge(index: Int, line_count: Int) -> Bool {
+  index < edge_lines or index >= line_count - edge_lines
+}
+
+// Whether a line reads like part of a sentence, which a header doesn't.
+pub fn is_like_prose(line: Str) -> Bool {
+  (first, _) = unicode.split_prefix_where(line, unicode.is_lower)
+  (_, stop) = unicode.split_suffix_where(line, c => c is '.' | ',' | ';' | ':' | '-' | '”' | '"')
+  not first.is_empty() or not stop.is_empty()
+}
+
+// The page numbers that a line could be printing, as "- 42 -" and "42 THE FENS" could.
+pub fn numbers_in(line: Str) -> List<PageNumber> {
+  bare = unicode.trim_where(line, c => c is '-' | '–' | '—' | '[' | ']' | ' ')
+  if PageNumber.read(bare) is some(number) { return [number] }
+  words = unicode.words(line)
+  if words.is_empty() or is_like_prose(line) { return [] }
+  if words is ["Page", number, "of", _] { return [number].filter_map(PageNumber.read) }
+  [words[0], words[words.size - 1]].filter_map(PageNumber.read)
+}
+
+// The number that's printed on each page. One is only believed if another page's is in step with
+// it, which a year or a chapter's number isn't.
+pub fn printed_numbers(leaves: [Leaf]) -> List<PageNumber?> {
+  candidates = leaves.map(numbers_at_edges)
+
+  // Numbers that are in step all count back to the same first page.
+  var votes = Map<PageNumber, Int>()
+  for index, numbers in candidates {
+    for number in Set.of(numbers) { votes.get_or_insert(number.plus(-index), 0) += 1 }
+  }
+
+  List.filled_by(leaves.size, index => {
+    believed = candidates[index].filter(number => votes[number.plus(-index)] >= 2)
+    believed.max_by(number => votes[number.plus(-index)])
+  })
+}
+
+fn numbers_at_edges(leaf: Leaf) -> List<PageNumber> {
+  var numbers = List<PageNumber>()
+  for index, line in leaf.lines {
+    if is_at_edge(index, leaf.lines.size) { numbers += numbers_in(line.text) }
+  }
+
+  numbers
+}
+
+// Every page's number, by the marks if there are any and otherwise by what's printed, since the two
+// may count differently. A page with neither is counted from its neighbors. It's none if no page
+// has a number.
+pub fn found_numbers(leaves: [Leaf]) -> List<PageNumber>? {
+  marks = leaves.map(leaf => leaf.mark)
+  known = if marks.any(mark => mark is not none) { marks } else { printed_numbers(leaves) }
+  var numbers = List<PageNumber>()
+  for index, number in known {
+    counted_on = numbers.last()?.plus(1)
+    counted_back = count_back(known[index..])
+
+    // The first page after a preface often has no number printed on it.
+    opens_book = counted_on?.is_arabic == false and counted_back == PageNumber { number: 1 }
+    numbers.push(
+      try (if opens_book { counted_back } else { number else counted_on else counted_back })
+    )
+  }
+
+  numbers
+}
+
+fn count_back(known: [PageNumber?]) -> PageNumber? {
+  distance = try known.find_where(number => number is not none)
+  known[distance]?.plus(-distance)
+}
+
+// The numbers to cite. A `first_page` shifts those that were found, so any gap in them stays a gap.
+// Shifting a preface leaves the pages after it alone.
+pub fn page_numbers(leaves: [Leaf], first_page: PageNumber?) -> List<PageNumber> {
+  found = found_numbers(leaves)
+    else List.filled_by(leaves.size, index => PageNumber { number: index + 1 })
+  wanted = first_page else return found
+  first = found.first() else return found
+  found.map(page => {
+    if page.is_arabic == first.is_arabic { wanted.plus(page.number - first.number) } else { page }
+  })
+}

@@ -1,0 +1,30 @@
+import ./breaks
+
+// In these texts, "|" is a page break and "/" a line break.
+fn numbers(text: Str, first_page: Str) -> Text {
+  leaves = breaks.split(text.replace("|", "\u{c}").replace("/", "\n"))
+  page_numbers(leaves, PageNumber.read(first_page)).map(page => page.label()).join(" ")
+}
+
+test numbers {
+  "a|b|e", ""                           => "1 2 3"
+  "a||e", "99"                          => "99 100 101"
+  "a|b", "ix"                           => "ix x"
+  "a|42 THE FENS/b|DRAINAGE 43/e|f", "" => "41 42 43 44"
+  "a/- 7 -|b/- 8 -", ""                 => "7 8"
+  "a/Page 3 of 9|b/Page 4 of 9", ""     => "3 4"
+  "a/41|b/42|e/57|f/58", ""             => "41 42 57 58"
+  "a/xi|b/xii|e|f/2|g/3", ""            => "xi xii 1 2 3"
+  "a/xi|b/xii|e|f/2|g/3", "v"           => "v vi 1 2 3"
+  "cover|a/1|b/2", ""                   => "? 1 2"
+  "[p. 1]/a/[p. 2]/b/[p. 9]/e", "41"    => "41 42 49"
+  "[p. 5]/a/41|b/42", ""                => "5 6"
+}
+
+test "a year, a chapter's number and a footnote's aren't taken for the page's" {
+  expect numbers("a/Review 1998|b/Review 1998", "") == "1 2"
+  expect numbers("CHAPTER 3/a|b", "") == "1 2"
+  expect numbers("a/7 See Marsh, p. 4.|b/8 Ibid.", "") == "1 2"
+}
+
+expect found_numbers(breaks.split("a\u{c}b")) is none

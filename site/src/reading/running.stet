@@ -1,0 +1,51 @@
+// Finds running headers, footers and page numbers. It would rather miss one than take the author's
+// own line for one, since a miss is plain to see in a quotation.
+import unicode
+import ../rules/page_number { PageNumber }
+import ./breaks { Leaf, Line }
+import ./numbering { edge_lines }
+
+// A line that reads like prose has to be on this many pages, and on a third of them all.
+const prose_repeats = 3
+
+// Returns the lines' numbers. `numbers` has each page's.
+pub fn running_lines(leaves: [Leaf], numbers: [PageNumber]) -> Set<Int> {
+  require numbers.size == leaves.size
+
+  printed = numbering.printed_numbers(leaves)
+  shown = List.filled_by(leaves.size, index => printed[index] else numbers[index])
+  tops = leaves.map(leaf => leaf.lines.first_items(edge_lines).list())
+  feet = leaves.map(leaf => leaf.lines.last_items(edge_lines).reversed())
+  along_edge(tops, shown).union(along_edge(feet, shown))
+}
+
+// `edges` has each page's lines from one edge inward. The first that isn't running ends the search.
+fn along_edge(edges: [List<Line>], numbers: [PageNumber]) -> Set<Int> {
+  var repeats = Map<Text, Int>()
+  for lines in edges {
+    for letters in Set.of(lines.map(letters_of)) { repeats.get_or_insert(letters, 0) += 1 }
+  }
+
+  var running = Set<Int>()
+  for index, lines in edges {
+    for line in lines {
+      letters = letters_of(line)
+      needed = if numbering.is_like_prose(line.text) {
+        max(prose_repeats, edges.size / 3)
+      } else {
+        2
+      }
+
+      is_repeated = not letters.is_empty() and repeats[letters] >= needed
+      if not is_repeated and not numbering.numbers_in(line.text).has(numbers[index]) { break }
+      running.add(line.number)
+    }
+  }
+
+  running
+}
+
+// What stays the same in a header from page to page.
+fn letters_of(line: Line) -> Text {
+  Text.from_chars(line.text.char_list().filter(unicode.is_letter))
+}
