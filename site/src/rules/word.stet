@@ -16,6 +16,7 @@ pub data Word {
   text: Text,
   // This is false just after a dash, as for the second word of "true—not".
   has_space_before: Bool = true,
+  follows_blank_line: Bool = false,
   role: Role = :body,
   // The entries of a list of negations that this word would count as.
   terms: List<Text> = [],

@@ -1,0 +1,134 @@
+// A reading both as it was printed and as it's quoted, with its broken words put back together.
+import ../rules/negations
+import ../rules/page_number { PageNumber, PageRange }
+import ../rules/word { Word }
+import ./hyphens { Mend }
+import ./reading { Choices }
+import ./sheets { Line, Piece, Sheet, sheets_of }
+
+// A hyphen at the end of a line. `at` and `tail_at` are the pieces on each side of it.
+pub data Break {
+  key at: Int,
+  tail_at: Int,
+  page: PageNumber,
+  head: Text,
+  tail: Text,
+  mend: Mend,
+  is_approved: Bool,
+}
+
+pub fn Break.mended(self, mend: Mend) -> Text { "{@head}{mend.joint}{@tail}" }
+
+pub type Layout {
+  pub readonly sheets: List<Sheet>,
+  // These are in order of position, and include the words of skipped lines.
+  pub readonly words: List<Word>,
+  pub readonly breaks: List<Break>,
+}
+
+pub fn Layout.new(text: Str, choices: Choices) -> Layout {
+  printed = sheets_of(text, choices)
+  var joiner = Joiner { approved: choices.approved_mends, spellings: spellings_in(printed) }
+  for sheet in printed {
+    if sheet.follows_gap { joiner.add_missing_pages(sheet) }
+    for line in sheet.lines { joiner.add_line(line, sheet.number) }
+  }
+
+  Joiner { words, breaks, .. } = take joiner
+  Layout { sheets: printed, words, breaks }
+}
+
+pub fn Layout.pages(self) -> PageRange {
+  PageRange { first: @sheets[0].number, last: @sheets[@sheets.size - 1].number }
+}
+
+// The words that begin at the pieces from `from` to `to`.
+pub fn Layout.words_between(self, from: Int, to: Int) -> [Word] {
+  start = @words.partition_point(word => word.at < from)
+  @words[start..max(start, @words.partition_point(word => word.at <= to))]
+}
+
+fn spellings_in(printed: [Sheet]) -> Set<Text> {
+  var spellings = Set<Text>()
+  for sheet in printed {
+    for line in sheet.lines {
+      for piece in line.pieces { spellings.put(hyphens.spelling(piece.text)) }
+    }
+  }
+
+  spellings
+}
+
+// Gathers lines into words.
+type Joiner {
+  approved: Map<Int, Mend>,
+  spellings: Set<Text>,
+  words: List<Word> = [],
+  breaks: List<Break> = [],
+  // The index of the word that ended the author's last line, which the next line may go on with.
+  line_end: Int? = none,
+}
+
+fn Joiner.add_missing_pages(edit self, sheet: Sheet) {
+  piece = Piece { at: sheet.at, text: "", has_space_before: true }
+  @words.push(Word { ..word_of(piece, sheet.number), role: :missing_pages })
+  @line_end = none
+}
+
+fn Joiner.add_line(edit self, line: Line, page: PageNumber) {
+  if line.is_skipped {
+    for piece in line.pieces { @words.push(Word { ..word_of(piece, page), role: :skipped }) }
+    return
+  }
+
+  for index, piece in line.pieces {
+    var word = word_of(piece, page)
+    if index == 0 and @line_end is some(previous) {
+      if @mend(previous, word) { continue }
+      word.has_space_before = not ends_with_closed_dash(@words[previous].text)
+      word.follows_blank_line = line.follows_blank and @words[previous].last_page == page
+    }
+
+    @line_end = @words.size
+    @words.push(word)
+  }
+}
+
+// Makes `tail` the end of the word at `index`, if that broke off with a hyphen.
+fn Joiner.mend(edit self, index: Int, tail: Word) -> Bool {
+  edit word = @words[index]
+  head: Text = hyphens.stem(word.text) else return false
+  if not hyphens.can_continue_word(tail.text) { return false }
+  approved = @approved.get(word.last)
+  found = Break {
+    at: word.last,
+    tail_at: tail.at,
+    page: word.last_page,
+    head,
+    tail: tail.text,
+    mend: approved else hyphens.propose(head, tail.text, @spellings),
+    is_approved: approved is not none,
+  }
+
+  // The word counts both joined and in halves, so no way of mending it can hide a negation.
+  word.terms += negations.terms_of(found.mended(:keep_hyphen))
+  word.text = found.mended(found.mend)
+  word.last = tail.at
+  word.last_page = tail.last_page
+  @breaks.push(found)
+  true
+}
+
+fn word_of(piece: Piece, page: PageNumber) -> Word {
+  Word {
+    at: piece.at,
+    last: piece.at,
+    first_page: page,
+    last_page: page,
+    text: piece.text,
+    has_space_before: piece.has_space_before,
+    terms: negations.terms_of(piece.text),
+  }
+}
+
+fn ends_with_closed_dash(text: Str) -> Bool { text.ends_with("—") and text != "—" }

@@ -1,0 +1,78 @@
+// In these texts, "|" is a page break and "/" a line break.
+pub fn laid_out(text: Str, choices: Choices = Choices {}) -> Layout {
+  Layout(text.replace("|", "\u{c}").replace("/", "\n"), choices)
+}
+
+fn body(layout: Layout) -> List<Text> {
+  layout.words.filter(word => word.role == :body).map(word => word.text)
+}
+
+const over_the_page = "their inde-/41|42 THE FENS/pendence went"
+
+test "a word is mended across a footer and a header, and is on both pages" {
+  layout = laid_out(over_the_page)
+  expect body(layout) == ["their", "independence", "went"]
+  expect layout.words[1].first_page.number == 41 and layout.words[1].last_page.number == 42
+  expect layout.breaks.map(found => found.is_approved) == [false]
+}
+
+test "her choice of a mend replaces the proposal" {
+  var choices = Choices {}
+  choices.approved_mends[laid_out(over_the_page).breaks[0].at] = :keep_hyphen
+  layout = laid_out(over_the_page, choices: choices)
+  expect body(layout)[1] == "inde-pendence" and layout.breaks[0].is_approved
+}
+
+test "a broken negation is one however it's mended" {
+  var choices = Choices {}
+  choices.approved_mends[1] = each(Mend.all)
+  layout = laid_out(each("nev-/er", "not-/quite", "no-/th-/ing", "does-/n’t"), choices: choices)
+  expect layout.words.size == 1 and layout.words[0].is_among(negations.usual)
+}
+
+test "nothing is mended across missing pages" {
+  layout = laid_out("[p. 4]/en-/[p. 9]/ter")
+  expect layout.words.map(word => word.role) == [:body, :missing_pages, :body]
+}
+
+test "a dash parts words, and gains no space" {
+  layout = laid_out("true—not so—/well — “then—”")
+  expect body(layout) == ["true—", "not", "so—", "well", "—", "“then—”"]
+  expect layout.words.map(word => word.has_space_before) == [true, false, true, false, true, true]
+}
+
+test "only a line at the edge of a page can be skipped" {
+  var choices = Choices {}
+  for line in 0..7 { choices.skipped_lines[line] = true }
+  expect body(laid_out("a/b/e/middle/f/g/h", choices: choices)) == ["middle"]
+}
+
+table Scrap | text: Str {
+  plain     | "fen "
+  broken    | "com-/"
+  dashed    | "so—not "
+  line      | "/"
+  page      | "|"
+  header    | "|THE FENS/"
+  jump      | "/[p. 30]/"
+}
+
+fn letters(texts: [Text]) -> Text { texts.join("").replace("-", "").replace(" ", "") }
+
+test "the words have just the letters of the lines that aren't skipped" (
+  scraps: List<Scrap>,
+  choices: List<Bool>,
+) {
+  text = scraps.map(scrap => "{scrap.text}").join("")
+  var chosen = Choices {}
+  for line, is_skipped in choices { chosen.skipped_lines[line] = is_skipped }
+  layout = laid_out(text, choices: chosen)
+  lines = layout.sheets.flat_map(sheet => sheet.lines)
+  expect letters(body(layout))
+    == letters(lines.filter(line => not line.is_skipped).map(line => line.text))
+  expect every at in 1..layout.words.size { layout.words[at - 1].at < layout.words[at].at }
+
+  // Skipping a line moves no piece.
+  expect lines.map(line => line.pieces)
+    == laid_out(text).sheets.flat_map(sheet => sheet.lines).map(line => line.pieces)
+}

@@ -1,0 +1,25 @@
+import json { Json }
+import ../rules/page_number { PageNumber }
+import ./hyphens { Mend }
+
+// What the student has said about a reading. Its text is kept apart and never changes, because
+// clips and the choices here refer to places in it.
+pub data Reading {
+  key id: Text,
+  author: Text,
+  title: Text,
+  year: Text = "",
+  choices: Choices = Choices {},
+}
+
+// Where she has overruled or approved what the page made of the text.
+pub data Choices {
+  first_page: PageNumber? = none,
+  // Whether a line is skipped, by its number.
+  skipped_lines: Map<Int, Bool> = Map(),
+  // These are by the position of the piece that has the hyphen.
+  approved_mends: Map<Int, Mend> = Map(),
+}
+
+Reading is Json
+Choices is Json
