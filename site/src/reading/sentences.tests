@@ -1,0 +1,46 @@
+import ../rules/extract { Extract }
+import ../rules/negations
+import ./layout { laid_out }
+
+// The passage that's clipped by selecting the word "HERE".
+fn widened(text: Str) -> Text {
+  laid = laid_out(text)
+  at = laid.words.first_where(word => word.text.contains("HERE"))?.at else panic("no HERE")
+  clip = clip_of(laid, at, at) else panic("no clip")
+  clip.passage(laid.words).map(word => word.text).join(" ")
+}
+
+test widened {
+  "HERE"                                    => "HERE"
+  "One. Two HERE three. Four."              => "Two HERE three."
+  "“Why?” she asked HERE.” Next."           => "“Why?” she asked HERE.”"
+  "A note.12 Then HERE in 1790. Next"       => "Then HERE in 1790."
+  "Not Mr. J. Marsh of the U.S. Navy, HERE" => "Not Mr. J. Marsh of the U.S. Navy, HERE"
+  "Not 3.5 Acres HERE"                      => "Not 3.5 Acres HERE"
+  "A Heading//Text HERE//goes on"           => "Text HERE goes on"
+  "[p. 4]/lost/[p. 9]/and HERE"             => "and HERE"
+}
+
+test "a selection that begins after its sentence's negation is warned of" {
+  laid = laid_out("No. It is not true that they left.")
+  extract = Extract(try clip_of(laid, 7, 8), laid.words, negations.usual)
+  expect extract.wording == "they left."
+  expect extract.warnings.map(warning => warning.word.text) == ["not"]
+}
+
+test "selecting half of a broken word keeps all of it" {
+  laid = laid_out("their inde-|pendence went")
+  extract = Extract(try clip_of(laid, 4, 5), laid.words, [])
+  expect extract.wording == "independence went" and extract.pages?.label() == "1–2"
+}
+
+test "pages that weren't pasted show as an ellipsis" {
+  laid = laid_out("[p. 4]/they were/[p. 9]/content")
+  expect Extract(try clip_of(laid, 0, 9), laid.words, []).wording == "they were … content"
+}
+
+test "a running header alone can't be clipped" {
+  expect clip_of(laid_out("FENS/one|FENS/two"), 4, 4) is none
+}
+
+expect widened("la ".repeat(300) + "HERE").words().list().size == 121
