@@ -23,3 +23,13 @@ pub data Choices {
 
 Reading is Json
 Choices is Json
+
+pub fn Reading.year_label(self) -> Text {
+  if @year.is_empty() { "n.d." } else { @year }
+}
+
+// Gives "Marsh (1998), The Drowned Commons".
+pub fn Reading.label(self) -> Text {
+  name = "{@author} ({@year_label()})"
+  if @title.is_empty() { name } else { "{name}, {@title}" }
+}
