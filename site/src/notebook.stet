@@ -1,0 +1,64 @@
+// All of a student's work, apart from the readings' texts.
+import json { Json }
+import ./citation { Style }
+import ./reading/reading { Reading }
+import ./rules/clip { Clip }
+import ./rules/negations
+
+pub data Chapter { key id: Text, title: Text }
+
+pub data Quote {
+  key id: Text,
+  reading_id: Text,
+  clip: Clip,
+  chapter_id: Text? = none,
+  note: Text = "",
+}
+
+pub data Notebook {
+  readings: List<Reading> = [],
+  chapters: List<Chapter> = [],
+  quotes: List<Quote> = [],
+  negations: List<Text>,
+  style: Style = :apa,
+}
+
+Chapter is Json
+Quote is Json
+Notebook is Json
+
+pub fn Notebook.new() -> Notebook { Notebook { negations: negations.usual } }
+
+pub fn Notebook.reading(self, id: Str) -> edit Reading? {
+  @readings.first_where(reading => reading.id == id)
+}
+
+pub fn Notebook.quote(self, id: Str) -> edit Quote? { @quotes.first_where(quote => quote.id == id) }
+
+pub fn Notebook.chapter(self, id: Str) -> edit Chapter? {
+  @chapters.first_where(chapter => chapter.id == id)
+}
+
+pub fn Notebook.remove_reading(edit self, id: Str) {
+  @readings.retain(reading => reading.id != id)
+  @quotes.retain(quote => quote.reading_id != id)
+}
+
+// The index of a quote's chapter. It's one past the last if the quote has none, or that was
+// deleted.
+pub fn Notebook.group_of(self, quote: Quote) -> Int {
+  @chapters.find_where(chapter => quote.chapter_id == chapter.id) else @chapters.size
+}
+
+// Each chapter's quotes, and then those that are in no chapter.
+pub fn Notebook.groups(self) -> List<List<Quote>> {
+  claim result.size == @chapters.size + 1
+
+  // No quote is left out, and none is under a chapter that isn't its own.
+  claim every quote in @quotes { result[@group_of(quote)].has(quote) }
+  claim every index, chapter in @chapters {
+    every quote in result[index] { quote.chapter_id == chapter.id }
+  }
+
+  List.filled_by(@chapters.size + 1, index => @quotes.filter(quote => @group_of(quote) == index))
+}
