@@ -1,0 +1,29 @@
+// The saved work. Every change to it goes through here.
+import page
+import storage
+import ../notebook { Notebook }
+import ../reading/reading { Reading }
+
+// The texts may run to megabytes and never change, so they aren't saved again with every trim.
+live texts = storage.records<Text>("texts")
+live saved = storage.slot("notebook", Notebook(), area: :unsent)
+
+pub live notebook = @saved.value
+pub live is_loading = @texts.is_loading
+
+pub fn text_of(reading_id: Str) -> Text? { @texts.all.get(reading_id) }
+
+pub fn change(make_change: pure fn(edit Notebook)) { @saved.change(make_change) }
+
+// Returns the id that the reading is given.
+pub fn add_reading(details: Reading, text: Str) -> Text {
+  reading = Reading { ..details, id: page.uuid() }
+  @texts.set(reading.id, text)
+  change(it => it.readings.push(reading))
+  reading.id
+}
+
+pub fn remove_reading(id: Str) {
+  change(it => it.remove_reading(id))
+  @texts.remove(id)
+}
