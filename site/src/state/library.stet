@@ -15,6 +15,10 @@ pub fn text_of(reading_id: Str) -> Text? { @texts.all.get(reading_id) }
 
 pub fn change(make_change: pure fn(edit Notebook)) { @saved.change(make_change) }
 
+pub fn change_reading(id: Str, make_change: pure fn(edit Reading)) {
+  change(it => if edit it.reading(id) is some(reading) { make_change(edit reading) })
+}
+
 // Returns the id that the reading is given.
 pub fn add_reading(details: Reading, text: Str) -> Text {
   reading = Reading { ..details, id: page.uuid() }

@@ -1,0 +1,139 @@
+// The dialog in which a reading is pasted, with a preview of the pages that were found in it.
+import icons { Icon }
+import uploads
+import widgets/dialog
+import ../reading/breaks
+import ../reading/details { Details }
+import ../reading/numbering
+import ../reading/reading { Choices, Reading }
+import ../reading/sheets { Sheet, sheets_of }
+import ../rules/page_number { PageNumber }
+import ../state/desk
+import ./details_fields { DetailsFields }
+
+var is_open = false
+
+// The draft outlasts the dialog, so that a stray Escape loses nothing.
+var text = ""
+var draft = Details {}
+
+live first_page: PageNumber? = @draft.page()
+live preview = sheets_of(@text, Choices { first_page: @first_page })
+live has_numbers = numbering.found_numbers(breaks.split(@text)) is not none
+live has_words = @preview.any(sheet => not sheet.lines.is_empty())
+
+live problem: Text? = if @has_words {
+  @draft.problem(@has_numbers)
+} else {
+  "Paste the reading’s text first."
+}
+
+pub fn open() { @is_open = true }
+
+fn add() {
+  desk.add_reading(@draft.applied_to(Reading { id: "", author: "", title: "" }), @text)
+  (@text, @draft, @is_open) = ("", Details {}, false)
+}
+
+pub view AddReading() {
+  if @is_open {
+    <dialog.AlertDialog
+      class="add-reading"
+      role="dialog"
+      aria-label="New reading"
+      on.close={@is_open = false}
+    >
+      <Form/>
+    </dialog.AlertDialog>
+  }
+}
+
+view Form() {
+  var has_tried = false
+
+  <form on.submit={if @problem is none { add() } else { @has_tried = true }}>
+    <h2>"New reading"</h2>
+    <div class="sides">
+      <TextField/>
+      <div class="stack">
+        <DetailsFields details={edit @draft} has_numbers={@has_numbers}/>
+        if @has_words { <Preview/> }
+      </div>
+    </div>
+    if @has_tried and @problem is some(problem) {
+      <p class="alert danger" role="alert">{problem}</p>
+    }
+    <footer>
+      <button type="button" on.click={@is_open = false}>"Close"</button>
+      <button class="primary">"Add reading"</button>
+    </footer>
+  </form>
+}
+
+view TextField() {
+  var is_unreadable = false
+
+  action load(files: List<File>) {
+    restart if running
+
+    file = files.first() else return
+    contents = await Files.read_text(file)
+    if contents is some(plain) and not plain.starts_with("%PDF") {
+      (@text, @is_unreadable) = (plain, false)
+    } else {
+      @is_unreadable = true
+    }
+  }
+
+  <uploads.DropZone class="stack" on.files={load(value)}>
+    <label>
+      "Text"
+      <textarea
+        autofocus
+        spellcheck="false"
+        placeholder="Paste it here, headers, hyphens and all."
+        value={edit @text}
+      ></textarea>
+    </label>
+    <small class="muted">
+      "A page break is a line such as " <code>"[p. 41]"</code> " or " <code>"---"</code>
+      ", or the form feed that a PDF’s exported text has."
+    </small>
+    <div class="row">
+      <uploads.FileButton
+        class="small"
+        accept=".txt,.md,text/plain"
+        multiple={false}
+        on.files={load(value)}
+      >
+        <Icon name={icons.file_text}/>"Open a text file"
+      </uploads.FileButton>
+    </div>
+    if @is_unreadable {
+      <p class="alert danger" role="alert">
+        "That isn’t a plain text file. Open it, then copy and paste its text."
+      </p>
+    }
+  </uploads.DropZone>
+}
+
+view Preview() {
+  is_numbered = @has_numbers or @first_page is not none
+
+  <h3>"{@preview.size.with_noun("page", "pages")} found"</h3>
+  <ol class="preview" tabindex="0" aria-label="Pages found">
+    for sheet in @preview {
+      <li>
+        <b>
+          if is_numbered { "p. {sheet.number.label()}" } else { "p. ?" }
+        </b>
+        if sheet.follows_gap { <span class="badge warning">"jump"</span> }
+        <span class="opening">{opening_line(sheet)}</span>
+      </li>
+    }
+  </ol>
+}
+
+fn opening_line(sheet: Sheet) -> Text {
+  sheet.lines.first_where(line => not line.is_skipped)?.text.first_chars(80) else "(blank)"
+}

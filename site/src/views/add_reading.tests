@@ -1,0 +1,53 @@
+import test_tabs { css, open_tab, role }
+import ../steps { paste_reading }
+
+with test_tabs
+
+test "a half-filled form says what it lacks, and survives Escape" {
+  tab = open_tab("/")
+  tab.click("Paste a reading")
+  tab.click("Add reading")
+  expect tab.is_visible("Paste the reading’s text first.")
+  tab.paste("Text", "One page.\n---\nAnother.")
+  expect tab.is_visible("Give the author, as it should be cited.")
+  tab.type("Author", "Reed")
+  expect tab.is_visible("No page numbers were found, so give the first page’s.")
+  expect tab.texts(css(".preview li")) == ["p. ? One page.", "p. ? Another."]
+  tab.type("First page", "nine")
+  expect tab.is_visible("Give the first page as a number, such as 41 or xii.")
+  tab.type("First page", "ix")
+  tab.press("escape")
+  tab.click("Paste a reading")
+  expect tab.texts(css(".preview li")) == ["p. ix One page.", "p. x Another."]
+  tab.click("Add reading")
+  expect tab.texts(css(".folio")) == ["p. ix", "p. x"]
+  tab.click("Paste a reading")
+  expect tab.value("Text") == "" and tab.value("Author") == ""
+}
+
+test "a text file can be dropped in, and a PDF is turned away" {
+  tab = open_tab("/")
+  tab.click("Paste a reading")
+  tab.add_file("fens.txt", "text/plain", "[p. 3]\nEels.\n[p. 9]\nGeese.".bytes)
+  tab.add_file("fens.pdf", "application/pdf", "%PDF-1.7".bytes)
+  tab.drop_files("Text", ["fens.txt"])
+  tab.drop_files("Text", ["fens.pdf"])
+  expect tab.has_text(role(:alert), "isn’t a plain text file")
+  expect tab.texts(css(".preview li")) == ["p. 3 Eels.", "p. 9 jump Geese."]
+}
+
+test "a reading is renumbered, and another is removed" {
+  tab = open_tab("/")
+  paste_reading(tab, "Reed", "[p. 1]\nEels.\n---\nGeese.")
+  tab.click("Reading details")
+  tab.type("First page", "70")
+  tab.type("Year", "2004")
+  tab.click("Save")
+  paste_reading(tab, "Sedge", "[p. 5]\nTurf.")
+  expect tab.texts(css(".folio")) == ["p. 5"]
+  tab.click("Reading details")
+  tab.click("Remove reading")
+  tab.click("Remove")
+  expect tab.texts(css(".folio")) == ["p. 70", "p. 71"]
+  expect tab.texts(css("option")) == ["Reed (2004)"]
+}
