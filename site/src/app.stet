@@ -5,8 +5,7 @@ import widgets/tooltips
 import ./state/desk
 import ./state/library
 import ./views/add_reading { AddReading }
-import ./views/reader { Reader }
-import ./views/reading_bar { ReadingBar }
+import ./views/desk_screen { DeskScreen }
 
 const config = site.Config { base: "./" }
 
@@ -16,10 +15,11 @@ view Page() {
       <h1><Icon name={icons.quote}/><span>"Honest Quote Clipper"</span></h1>
     </header>
     <main>
-      if desk.reading is some(reading) and desk.layout is some(layout) {
-        <ReadingBar reading={reading}/>
-        <Reader layout={layout}/>
-      } else if not library.is_loading {
+      if library.is_loading {
+        <p class="empty" aria-busy="true">"Opening your readings…"</p>
+      } else if desk.reading is some(reading) {
+        <DeskScreen reading={reading}/>
+      } else {
         <button on.click={add_reading.open()}>"Paste a reading"</button>
         <button on.click={desk.add_sample()}>"Try a sample reading"</button>
       }

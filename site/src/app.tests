@@ -7,5 +7,5 @@ test "the sample is shown in pages with its headers skipped, and is still there 
   tab.click("Try a sample reading")
   tab.reload()
   expect tab.texts(css(".folio")) == ["p. 41", "p. 42", "p. 43"]
-  expect tab.texts(css(".skipped")) == ["41", "42 THE DROWNED COMMONS", "WATER AND RIGHT 43"]
+  expect tab.texts(css(".furniture")) == ["41", "42 THE DROWNED COMMONS", "WATER AND RIGHT 43"]
 }

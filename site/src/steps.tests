@@ -1,5 +1,5 @@
 // Steps that the page tests share.
-import test_tabs { BrowserTab, open_tab }
+import test_tabs { BrowserTab, css, open_tab }
 
 pub fn open_sample() -> BrowserTab {
   tab = open_tab("/")
@@ -13,3 +13,13 @@ pub fn paste_reading(tab: BrowserTab, author: Str, text: Str) {
   tab.type("Author", author)
   tab.click("Add reading")
 }
+
+// A word in the reader.
+pub fn piece(text: Str) -> Text { css(".piece", text: text) }
+
+pub fn clip(tab: BrowserTab, first: Str, last: Str) {
+  tab.click(piece(first))
+  tab.click(piece(last))
+}
+
+pub fn quotations(tab: BrowserTab) -> List<Text> { tab.texts(css(".cited")) }

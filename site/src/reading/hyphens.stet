@@ -1,6 +1,7 @@
 // Words that a line's end has broken, and how to put them back together.
 import json { Json }
 import unicode
+import ../rules/word { without_punctuation }
 
 pub table Mend | label: Str    | joint: Str {
   join         | "Join"        | ""
@@ -28,9 +29,7 @@ pub fn can_continue_word(text: Str) -> Bool {
 }
 
 // The form in which a word is looked up among the reading's others.
-pub fn spelling(text: Str) -> Text {
-  unicode.fold_simple(unicode.trim_where(text, c => not unicode.is_word_char(c)))
-}
+pub fn spelling(text: Str) -> Text { unicode.fold_simple(without_punctuation(text)) }
 
 // The best evidence is how the author spells the word elsewhere, which `spellings` has.
 pub fn propose(head: Str, tail: Str, spellings: Set<Text>) -> Mend {

@@ -1,7 +1,7 @@
 // A reading both as it was printed and as it's quoted, with its broken words put back together.
 import ../rules/negations
 import ../rules/page_number { PageNumber, PageRange }
-import ../rules/word { Word }
+import ../rules/word { Word, without_punctuation }
 import ./hyphens { Mend }
 import ./reading { Choices }
 import ./sheets { Line, Piece, Sheet, sheets_of }
@@ -18,6 +18,7 @@ pub data Break {
 }
 
 pub fn Break.mended(self, mend: Mend) -> Text { "{@head}{mend.joint}{@tail}" }
+pub fn Break.spelled(self, mend: Mend) -> Text { without_punctuation(@mended(mend)) }
 
 pub type Layout {
   pub readonly sheets: List<Sheet>,

@@ -1,3 +1,4 @@
+import unicode
 import ./page_number { PageNumber }
 
 pub type Role =
@@ -26,4 +27,10 @@ pub fn Word.is_among(self, negations: [Text]) -> Bool {
   claim result == any term in @terms { negations.has(term) }
 
   @terms.any(term => negations.has(term))
+}
+
+pub fn Word.bare(self) -> Str { without_punctuation(@text) }
+
+pub fn without_punctuation(text: Str) -> Str {
+  unicode.trim_where(text, c => not unicode.is_word_char(c))
 }

@@ -1,7 +1,11 @@
 // What's open on the desk.
+import page
 import storage
+import ../entry { Entry, entry_of }
+import ../notebook { Quote }
 import ../reading/layout { Layout }
 import ../reading/reading { Choices, Reading }
+import ../reading/sentences
 import ./library
 
 const sample_text: Str = embed "sample.txt"
@@ -24,6 +28,34 @@ live choices: Choices? = @reading?.choices
 pub live layout = lay_out()
 
 fn lay_out() -> Layout? { Layout(try library.text_of(try @reading_id), try @choices) }
+
+// The open reading's quotations, in the order that they come in it.
+pub live entries = gather_entries()
+pub live quoted_pieces = pieces_kept_by(@entries)
+
+fn gather_entries() -> List<Entry> {
+  laid_out = @layout else return []
+  quotes = library.notebook.quotes.filter(quote => quote.reading_id == @reading_id)
+  found = quotes.filter_map(quote => entry_of(quote, library.notebook, laid_out))
+  found.sorted_by(entry => entry.quote.clip.from)
+}
+
+fn pieces_kept_by(entries: [Entry]) -> Set<Int> {
+  var pieces = Set<Int>()
+  for entry in entries {
+    for word in entry.extract.kept {
+      for at in word.at..=word.last { pieces.add(at) }
+    }
+  }
+
+  pieces
+}
+
+pub fn clip_between(first: Int, last: Int) {
+  clip = sentences.clip_of(@layout else return, first, last) else return
+  quote = Quote { id: page.uuid(), reading_id: @reading_id else return, clip }
+  library.change(it => it.quotes.push(quote))
+}
 
 pub fn open_reading(id: Str) { @last_opened.set(id) }
 

@@ -32,3 +32,33 @@
 .line { position: relative; overflow-wrap: anywhere }
 .line.spaced { margin-top: 0.9rem }
 .line.skipped { color: var(--muted-foreground); font-size: 0.85rem; letter-spacing: 0.08em }
+
+.piece { padding-block: 0.15em; cursor: text; user-select: none; scroll-margin-block: 8rem }
+.piece.quoted { background: var(--highlight-faint) }
+.piece.selected { background: var(--highlight) }
+.piece:focus-visible { outline-offset: 0 }
+@media (hover: hover) { .piece:hover { background: var(--highlight) } }
+
+.frame { position: relative; display: flex; flex: 1; flex-direction: column; min-height: 0 }
+
+.prompt {
+  position: absolute;
+  inset: auto 0 1rem;
+  display: flex;
+  align-items: center;
+  gap: 1rem;
+  width: fit-content;
+  margin: 0 auto;
+  padding: 0.5rem 0.5rem 0.5rem 1rem;
+  border-radius: var(--radius);
+  background: var(--foreground);
+  color: var(--background);
+  box-shadow: var(--paper-shadow);
+}
+
+/* Where the printed lines don't fit, they run on as a paragraph. */
+@container (width < 36rem) {
+  .paper { padding: 1.5rem 1rem 1rem; font-size: 1.05rem }
+  .line:not(.skipped) { display: inline }
+  .line.spaced:not(.skipped)::before { content: ""; display: block; height: 0.9rem }
+}

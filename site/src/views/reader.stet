@@ -1,25 +1,79 @@
-// A reading's pages, line for line as they were pasted.
+// A reading's pages, line for line as they were pasted, in which passages are selected.
 import ../reading/layout { Layout }
 import ../reading/sheets { Line, Sheet }
+import ../state/desk
+import ./sweep { Pickable, Stroke, move_focus, sweep }
 
 pub view Reader(layout: Layout) {
-  <div class="reader" id="reader">
-    for sheet in layout.sheets row_height 640 { <Paper sheet={sheet}/> }
+  // The first word of a selection that's being made by two clicks.
+  var anchor: Int? = none
+  live words = sweep(on.pick: pick(value), on.stroke: clip(value))
+  live selection = @words.stroke else @anchor.map(start => Stroke { start, end: @words.reached })
+
+  fn pick(at: Int) {
+    if @anchor is some(start) { clip(Stroke { start, end: at }) } else { @anchor = at }
+  }
+
+  fn clip(stroke: Stroke) {
+    @anchor = none
+    desk.clip_between(stroke.first(), stroke.last())
+  }
+
+  <div class="frame" on.keydown.escape={@anchor = none}>
+    <div class="reader" id="reader" on.keydown={move_focus(event, "#reader .piece")}>
+      for sheet in layout.sheets row_height 640 {
+        <Paper sheet={sheet} words={@words} selection={@selection}/>
+      }
+    </div>
+    <div role="status">
+      if @anchor is not none {
+        <p class="prompt">
+          <span>"Now pick the last word."</span>
+          <button class="small" on.click={@anchor = none}>"Cancel"</button>
+        </p>
+      }
+    </div>
   </div>
 }
 
-view Paper(sheet: Sheet) {
+view Paper(sheet: Sheet, words: sweep, selection: Stroke?) {
+  first_line = sheet.lines.first_where(line => not line.is_skipped)?.number
+
   <div class="leaf">
     if sheet.follows_gap { <p class="gap">"The page numbers jump here."</p> }
     <section class="paper" aria-label="Page {sheet.number.label()}">
       <span class="folio">"p. {sheet.number.label()}"</span>
-      for line in sheet.lines { <PrintedLine line={line}/> }
+      for line in sheet.lines {
+        <div class="line" class.spaced={line.follows_blank} class.skipped={line.is_skipped}>
+          if line.is_skipped {
+            <span class="furniture">{line.text}</span>
+          } else {
+            <Pieces
+              line={line}
+              opens_page={line.number == first_line}
+              words={words}
+              selection={selection}
+            />
+          }
+        </div>
+      }
     </section>
   </div>
 }
 
-view PrintedLine(line: Line) {
-  <div class="line" class.spaced={line.follows_blank} class.skipped={line.is_skipped}>
-    {line.text}
-  </div>
+view Pieces(line: Line, opens_page: Bool, words: sweep, selection: Stroke?) {
+  for index, piece in line.pieces {
+    <Pickable
+      sweep={words}
+      at={piece.at}
+      is_first={opens_page and index == 0}
+      id="piece-{piece.at}"
+      class="piece"
+      class.selected={selection?.has(piece.at) else false}
+      class.quoted={desk.quoted_pieces.has(piece.at)}
+    >
+      {piece.text}
+      if line.pieces.get(index + 1)?.has_space_before else true { " " }
+    </Pickable>
+  }
 }

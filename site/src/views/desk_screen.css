@@ -1,0 +1,1 @@
+.pages { display: flex; flex-direction: column; height: 100% }

@@ -1,0 +1,51 @@
+// The reading and the bench, side by side, or one above the other in a narrow window.
+import extra/panes { Pane, Panes }
+import ../reading/reading { Reading }
+import ../state/desk
+import ./bench { Bench }
+import ./reader { Reader }
+import ./reading_bar { ReadingBar }
+
+const narrow = "(width < 800px)"
+
+const side_by_side: List<Pane> = [
+  Pane { label: "Pages", least: 340 },
+  Pane { label: "Bench", size: 520, least: 340 },
+]
+
+const stacked: List<Pane> = [
+  Pane { label: "Pages", least: 110 },
+  Pane { label: "Bench", least: 110 },
+]
+
+pub view DeskScreen(reading: Reading) {
+  var is_narrow = Window.matches_media(narrow)
+
+  task follow_window {
+    loop {
+      await Window.wait_for(["resize"])
+      @is_narrow = Window.matches_media(narrow)
+    }
+  }
+
+  <Panes
+    key={@is_narrow}
+    panes={if @is_narrow { stacked } else { side_by_side }}
+    is_stacked={@is_narrow}
+  >
+    view pane(index) {
+      if index == 0 { <Pages reading={reading}/> } else { <Bench/> }
+    }
+  </Panes>
+}
+
+view Pages(reading: Reading) {
+  <div class="pages">
+    <ReadingBar reading={reading}/>
+    if desk.layout is some(layout) {
+      <Reader key={reading.id} layout={layout}/>
+    } else {
+      <p class="empty">"This reading’s text is missing from the browser’s storage."</p>
+    }
+  </div>
+}

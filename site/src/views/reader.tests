@@ -1,0 +1,51 @@
+import test_tabs { css }
+import ../steps { clip, open_sample, paste_reading, piece, quotations }
+
+with test_tabs
+
+test "a drag over a page break leaves out the footer and header, and cites both pages" {
+  tab = open_sample()
+  tab.resize(1280, 1200)
+  tab.drag(piece("jealously"), piece("knew"))
+  expect quotations(tab)
+    == ["“jealously guarded independence, and they knew” (Marsh, 1998, pp. 41–42)"]
+  expect tab.texts(css(".quoted")).join(" ") == "jealously guarded inde- pendence, and they knew"
+}
+
+test "two clicks select in either order, and a negation left outside is flagged" {
+  tab = open_sample()
+  clip(tab, "drainers.", "fen")
+  expect quotations(tab) == ["“fen people welcomed the drainers.” (Marsh, 1998, p. 41)"]
+  tab.reload()
+  expect tab.is_visible("Removes “not”")
+}
+
+test "the keys select too" {
+  tab = open_sample()
+  tab.press_in(piece("widow"), "enter")
+  for _ in 0..3 { tab.press("right") }
+  expect tab.texts(css(".selected")) == ["widow", "with", "six", "geese"]
+  tab.press("enter")
+  expect quotations(tab) == ["“widow with six geese” (Marsh, 1998, p. 41)"]
+}
+
+test "Escape abandons a drag" {
+  tab = open_sample()
+  tab.hover(piece("widow"))
+  tab.pointer_down()
+  tab.point_at(piece("geese"), 5.0, 5.0)
+  expect tab.count(css(".selected")) == 4
+  tab.press("escape")
+  tab.pointer_up()
+  expect tab.count(css(".selected")) == 0 and quotations(tab).is_empty()
+}
+
+test "a selection that's half made doesn't carry over to another reading" {
+  tab = open_sample()
+  tab.click(piece("widow"))
+  expect tab.is_visible("Now pick the last word.")
+  paste_reading(tab, "Reed", "[p. 3]\nEels swim.")
+  tab.tap(piece("swim."))
+  tab.tap(piece("swim."))
+  expect quotations(tab) == ["“swim.” (Reed, n.d., p. 3)"]
+}
