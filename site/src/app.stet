@@ -1,6 +1,7 @@
 import icons { Icon }
 import site
 import widgets/dialog
+import widgets/toasts
 import widgets/tooltips
 import ./state/desk
 import ./state/library
@@ -26,6 +27,7 @@ view Page() {
     </main>
     <AddReading/>
     <dialog.ConfirmDialog/>
+    <toasts.ToastList/>
     <tooltips.Tooltips/>
   </div>
 }

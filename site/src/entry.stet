@@ -32,6 +32,8 @@ pub fn entry_of(quote: Quote, notebook: Notebook, layout: Layout) -> Entry? {
   }
 }
 
+pub fn Entry.cited(self) -> Text? { "“{@extract.wording}” {try @citation}" }
+
 // What she has still to look at before this can go in a thesis.
 pub fn Entry.doubts(self) -> List<Text> {
   removed = @extract.open_warnings().map(warning => "Removes “{warning.word.bare()}”")

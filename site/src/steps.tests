@@ -17,6 +17,9 @@ pub fn paste_reading(tab: BrowserTab, author: Str, text: Str) {
 // A word in the reader.
 pub fn piece(text: Str) -> Text { css(".piece", text: text) }
 
+// A word in the passage that's being trimmed.
+pub fn word(text: Str) -> Text { css(".word", text: text) }
+
 pub fn clip(tab: BrowserTab, first: Str, last: Str) {
   tab.click(piece(first))
   tab.click(piece(last))

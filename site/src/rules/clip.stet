@@ -20,17 +20,33 @@ pub data Clip {
 Insertion is Json
 Clip is Json
 
+pub type Edit =
+  | strike(first: Int, last: Int)
+  | restore(first: Int, last: Int)
+  | insert(before: Int, words: Addition?)
+  | accept(at: Int, is_accepted: Bool)
+
 pub fn Clip.covers(self, word: Word) -> Bool { @from <= word.at <= @to }
 
 pub fn Clip.keeps(self, word: Word) -> Bool {
   @covers(word) and word.role == :body and not @struck.has(word.at)
 }
 
-// Strikes out the pieces from `first` to `last`, or restores them. Any change to the wording takes
-// back her acceptance of its warnings, since she gave that for other words.
-pub fn Clip.set_struck(edit self, first: Int, last: Int, is_struck: Bool) {
-  claim @accepted.is_empty()
+pub fn Clip.apply(edit self, change: Edit) {
+  // A change to the wording takes back her acceptance of its warnings, which was for other words.
+  claim change is :accept(_, _) or @accepted.is_empty()
 
+  match change {
+    :strike(first, last) => @set_struck(first, last, true)
+    :restore(first, last) => @set_struck(first, last, false)
+    :insert(before, words) => @set_insertion(before, words)
+    :accept(at, true) => @accepted.add(at)
+    :accept(at, false) => @accepted.swap_remove(at)
+  }
+}
+
+// Strikes out the pieces from `first` to `last`, or restores them.
+pub fn Clip.set_struck(edit self, first: Int, last: Int, is_struck: Bool) {
   for at in first..=last {
     if is_struck { @struck.add(at) } else { @struck.swap_remove(at) }
   }
@@ -40,8 +56,6 @@ pub fn Clip.set_struck(edit self, first: Int, last: Int, is_struck: Bool) {
 
 // Replaces whatever was inserted before the piece at `before`.
 pub fn Clip.set_insertion(edit self, before: Int, words: Addition?) {
-  claim @accepted.is_empty()
-
   @insertions.retain(insertion => insertion.before != before)
   if words is some(given) { @insertions.push(Insertion { before, words: given }) }
   @accepted.clear()

@@ -33,6 +33,9 @@ fn lay_out() -> Layout? { Layout(try library.text_of(try @reading_id), try @choi
 pub live entries = gather_entries()
 pub live quoted_pieces = pieces_kept_by(@entries)
 
+var open_id: Text? = none
+pub live open_entry: Entry? = @entries.first_where(entry => entry.id == @open_id)
+
 fn gather_entries() -> List<Entry> {
   laid_out = @layout else return []
   quotes = library.notebook.quotes.filter(quote => quote.reading_id == @reading_id)
@@ -55,6 +58,22 @@ pub fn clip_between(first: Int, last: Int) {
   clip = sentences.clip_of(@layout else return, first, last) else return
   quote = Quote { id: page.uuid(), reading_id: @reading_id else return, clip }
   library.change(it => it.quotes.push(quote))
+  @open_id = quote.id
+}
+
+pub fn open_quote(entry: Entry) {
+  open_reading(entry.quote.reading_id)
+  @open_id = entry.id
+  start = entry.extract.kept.first()?.at else entry.quote.clip.from
+  page_at = @layout?.sheets.last_where(sheet => sheet.at <= start)?.at else return
+  Window.scroll_to_row("reader", "{page_at}", 0.0)
+  Window.scroll_into_view("piece-{start}")
+}
+
+pub fn close_quote() { @open_id = none }
+
+pub fn delete_quote(id: Str) {
+  library.change(it => it.quotes.retain(quote => quote.id != id))
 }
 
 pub fn open_reading(id: Str) { @last_opened.set(id) }

@@ -1,7 +1,7 @@
 // The saved work. Every change to it goes through here.
 import page
 import storage
-import ../notebook { Notebook }
+import ../notebook { Notebook, Quote }
 import ../reading/reading { Reading }
 
 // The texts may run to megabytes and never change, so they aren't saved again with every trim.
@@ -17,6 +17,10 @@ pub fn change(make_change: pure fn(edit Notebook)) { @saved.change(make_change) 
 
 pub fn change_reading(id: Str, make_change: pure fn(edit Reading)) {
   change(it => if edit it.reading(id) is some(reading) { make_change(edit reading) })
+}
+
+pub fn change_quote(id: Str, make_change: pure fn(edit Quote)) {
+  change(it => if edit it.quote(id) is some(quote) { make_change(edit quote) })
 }
 
 // Returns the id that the reading is given.

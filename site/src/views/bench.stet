@@ -2,9 +2,16 @@
 import icons { Icon }
 import ../state/desk
 import ./entry_card { EntryCard }
+import ./quote_editor { QuoteEditor }
 
 pub view Bench() {
-  <div class="bench"><Quotations/></div>
+  <div class="bench">
+    if desk.open_entry is some(entry) and desk.layout is some(layout) {
+      <QuoteEditor key={entry.id} entry={entry} layout={layout}/>
+    } else {
+      <Quotations/>
+    }
+  </div>
 }
 
 view Quotations() {
@@ -18,6 +25,8 @@ view Quotations() {
     </div>
   }
   <ul class="entries">
-    for entry in desk.entries { <li><EntryCard entry={entry}/></li> }
+    for entry in desk.entries {
+      <li><EntryCard entry={entry} on.click={desk.open_quote(entry)}/></li>
+    }
   </ul>
 }

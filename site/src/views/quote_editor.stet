@@ -1,0 +1,60 @@
+// One quotation on the bench.
+import icons { Icon }
+import widgets/toasts
+import ../entry { Entry }
+import ../reading/layout { Layout }
+import ../rules/clip { Edit }
+import ../state/desk
+import ../state/library
+import ./entry_card { Cited }
+import ./trimmer { Trimmer }
+import ./warnings { Warnings }
+
+pub view QuoteEditor(entry: Entry, layout: Layout) {
+  fn apply(change: Edit) { library.change_quote(entry.id, it => it.clip.apply(change)) }
+
+  clip = entry.quote.clip
+
+  <article class="stack editor" aria-label="Quotation">
+    <Toolbar entry={entry}/>
+    <Trimmer
+      clip={clip}
+      words={layout.words_between(clip.from, clip.to)}
+      extract={entry.extract}
+      on.edit={apply(value)}
+    />
+    <blockquote><Cited entry={entry}/></blockquote>
+    <Warnings extract={entry.extract} on.edit={apply(value)}/>
+  </article>
+}
+
+view Toolbar(entry: Entry) {
+  action copy_quotation() {
+    skip if running
+
+    if not await Clipboard.write(entry.cited() else return) {
+      toasts.show("This browser wouldn’t copy it.", kind: :error)
+    } else if entry.doubts().is_empty() {
+      toasts.show("Copied.", kind: :success)
+    } else {
+      toasts.show("Copied, but still to check: {entry.doubts().join("; ")}", kind: :warning)
+    }
+  }
+
+  <div class="row toolbar">
+    <button class="ghost" on.click={desk.close_quote()}>
+      <Icon name={icons.arrow_left}/>"All quotations"
+    </button>
+    <button
+      class="ghost icon end"
+      aria-label="Delete quotation"
+      data-tip="Delete quotation"
+      on.click={desk.delete_quote(entry.id)}
+    >
+      <Icon name={icons.trash}/>
+    </button>
+    <button class="primary" disabled={entry.citation is none} on.click={copy_quotation()}>
+      <Icon name={icons.clipboard_copy}/>"Copy"
+    </button>
+  </div>
+}

@@ -1,0 +1,28 @@
+import icons { Icon }
+import ../rules/clip { Edit }
+import ../rules/extract { Extract }
+
+// A warning that she has accepted is toned down, but never hidden.
+pub view Warnings(extract: Extract, on.edit: Edit) {
+  for warning in extract.warnings {
+    <div class="negation" class.accepted={warning.is_accepted}>
+      <Icon name={if warning.is_accepted { icons.check } else { icons.triangle_alert }}/>
+      <p role="alert">
+        <strong>"This removes “{warning.word.bare()}”. "</strong>
+        if warning.word.role == :skipped {
+          "Is its line really a header or a footer?"
+        } else {
+          "Does the quotation still say what the author meant?"
+        }
+      </p>
+      <label>
+        <input
+          type="checkbox"
+          checked={warning.is_accepted}
+          on.change={on.edit(:accept(warning.at, checked))}
+        />
+        "Yes, it’s a fair cut"
+      </label>
+    </div>
+  }
+}
