@@ -71,7 +71,7 @@ type Joiner {
 }
 
 fn Joiner.add_missing_pages(edit self, sheet: Sheet) {
-  piece = Piece { at: sheet.at, text: "", has_space_before: true }
+  piece = Piece { at: sheet.at, text: "missing pages", has_space_before: true }
   @words.push(Word { ..word_of(piece, sheet.number), role: :missing_pages })
   @line_end = none
 }

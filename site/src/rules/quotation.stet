@@ -1,10 +1,18 @@
 // Turns a trimmed passage into a quotation, and finds the pages to cite for it.
+import unicode
 import ./page_number { PageRange }
 import ./word { Word }
 
 // Words of the student's own. They hold no bracket, so none can slip outside the pair they're
 // given.
 pub type Addition = Text where it.size > 0 and not it.has('[') and not it.has(']')
+
+// What she typed for an addition, without stray spaces, or brackets that she put round all of it.
+pub fn tidied(typed: Str) -> Text {
+  trimmed = unicode.trim(typed)
+  inside = trimmed.strip_prefix("[")?.strip_suffix("]") else trimmed
+  unicode.words(inside).map(word => "{word}").join(" ")
+}
 
 // One step through a passage that's being trimmed.
 pub type Token = kept(Word) | omitted(Word) | added(Addition)

@@ -20,7 +20,7 @@ test "striking a negation shows an ellipsis and a warning, and restoring it take
 test "the pages follow the kept words as each end is trimmed" {
   tab = open_sample()
   clip(tab, "guarded", "knew")
-  expect tab.texts(css(".aside")) == ["skips 41 42 THE DROWNED COMMONS", "p. 42"]
+  expect tab.texts(css(".aside")) == ["skipped: 41 42 THE DROWNED COMMONS", "p. 42"]
   tab.drag(word("guarded"), word("independence,"))
   expect quotations(tab) == ["“and they knew” (Marsh, 1998, p. 42)"]
   tab.click(word("guarded"))

@@ -24,3 +24,8 @@
 }
 
 .aside.turn { background: var(--foreground); color: var(--background); font-weight: 600; white-space: nowrap }
+
+.added, .caret { display: inline-block; width: auto; min-height: 0; background: var(--ink-faint); color: var(--ink) }
+.added { padding: 0 0.2em; border-radius: 3px; font: inherit; line-height: 1.4 }
+.caret { width: 1.25rem; border-radius: 50%; font: 0.9rem / 1.25rem var(--font-sans); text-align: center }
+.caret:hover, .caret[aria-pressed="true"] { background: var(--ink); color: var(--paper) }
