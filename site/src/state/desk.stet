@@ -3,7 +3,7 @@ import page
 import storage
 import ../entry { Entry, entry_of }
 import ../notebook { Quote }
-import ../reading/layout { Layout }
+import ../reading/layout { Break, Layout }
 import ../reading/reading { Choices, Reading }
 import ../reading/sentences
 import ./library
@@ -32,6 +32,7 @@ fn lay_out() -> Layout? { Layout(try library.text_of(try @reading_id), try @choi
 // The open reading's quotations, in the order that they come in it.
 pub live entries = gather_entries()
 pub live quoted_pieces = pieces_kept_by(@entries)
+pub live broken_pieces = pieces_awaiting_approval()
 
 var open_id: Text? = none
 pub live open_entry: Entry? = @entries.first_where(entry => entry.id == @open_id)
@@ -52,6 +53,22 @@ fn pieces_kept_by(entries: [Entry]) -> Set<Int> {
   }
 
   pieces
+}
+
+fn pieces_awaiting_approval() -> Set<Int> {
+  laid_out = @layout else return Set()
+  waiting = laid_out.breaks.filter(found => not found.is_approved)
+  Set.of(waiting.flat_map(found => [found.at, found.tail_at]))
+}
+
+pub fn approve(breaks: [Break]) {
+  library.change_reading(@reading_id else return, it => {
+    for found in breaks { it.choices.approved_mends[found.at] = found.mend }
+  })
+}
+
+pub fn set_skipped(line: Int, is_skipped: Bool) {
+  library.change_reading(@reading_id else return, it => it.choices.skipped_lines[line] = is_skipped)
 }
 
 pub fn clip_between(first: Int, last: Int) {

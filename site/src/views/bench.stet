@@ -1,17 +1,51 @@
-// The pane beside the reading, where its quotations are worked on.
+// The pane beside the reading, where its quotations and hyphens are worked on.
 import icons { Icon }
+import widgets/tabs
+import ../reading/layout { Layout }
 import ../state/desk
 import ./entry_card { EntryCard }
+import ./mends { AllMends }
 import ./quote_editor { QuoteEditor }
 
+type Tab = quotations | hyphens
+
 pub view Bench() {
-  <div class="bench">
-    if desk.open_entry is some(entry) and desk.layout is some(layout) {
-      <QuoteEditor key={entry.id} entry={entry} layout={layout}/>
+  layout = desk.layout else return
+
+  <div class="bench" tabindex="-1" key={desk.open_entry?.id}>
+    if desk.open_entry is some(entry) {
+      <QuoteEditor entry={entry} layout={layout}/>
     } else {
-      <Quotations/>
+      <Lists layout={layout}/>
     }
   </div>
+}
+
+view Lists(layout: Layout) {
+  var selected = Tab.quotations
+
+  waiting = layout.breaks.count(found => not found.is_approved)
+
+  <tabs.Tabs
+    id="bench"
+    aria-label="This reading"
+    items={Tab.all}
+    selected={@selected}
+    on.select={@selected = value}
+  >
+    view label(tab) {
+      match tab {
+        :quotations => "Quotations ({desk.entries.size})"
+        :hyphens => if waiting > 0 { "Hyphens ({waiting} to approve)" } else { "Hyphens" }
+      }
+    }
+  </tabs.Tabs>
+  <tabs.Panel id="bench">
+    match @selected {
+      :quotations => <Quotations/>
+      :hyphens => <AllMends breaks={layout.breaks}/>
+    }
+  </tabs.Panel>
 }
 
 view Quotations() {

@@ -8,3 +8,5 @@ blockquote {
   color: inherit;
   font-size: 1.1rem;
 }
+
+h3 { margin: 0 0 0.4rem; font: 600 1em var(--font-sans) }

@@ -7,6 +7,7 @@ import ../rules/clip { Edit }
 import ../state/desk
 import ../state/library
 import ./entry_card { Cited }
+import ./mends { Mends }
 import ./trimmer { Trimmer }
 import ./warnings { Warnings }
 
@@ -25,6 +26,18 @@ pub view QuoteEditor(entry: Entry, layout: Layout) {
     />
     <blockquote><Cited entry={entry}/></blockquote>
     <Warnings extract={entry.extract} on.edit={apply(value)}/>
+    if not entry.breaks.is_empty() {
+      <div>
+        <h3>
+          if entry.breaks.all(found => found.is_approved) {
+            "Mended hyphens"
+          } else {
+            "Pick a spelling to approve it"
+          }
+        </h3>
+        <Mends breaks={entry.breaks}/>
+      </div>
+    }
   </article>
 }
 

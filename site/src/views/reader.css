@@ -36,8 +36,24 @@
 .piece { padding-block: 0.15em; cursor: text; user-select: none; scroll-margin-block: 8rem }
 .piece.quoted { background: var(--highlight-faint) }
 .piece.selected { background: var(--highlight) }
+.piece.broken { text-decoration: underline dotted 1.5px var(--primary-text); text-underline-offset: 0.2em }
 .piece:focus-visible { outline-offset: 0 }
 @media (hover: hover) { .piece:hover { background: var(--highlight) } }
+
+.skip {
+  position: absolute;
+  inset: 0.2rem -2.9rem auto auto;
+  width: auto;
+  min-height: 0;
+  padding: 0.2rem 0.45rem;
+  border-radius: 3px;
+  color: var(--muted-foreground);
+  font: 0.75rem var(--font-sans);
+  letter-spacing: normal;
+}
+
+.skip:hover, .skip[aria-pressed="true"] { background: var(--muted) }
+@media (hover: hover) { .line:not(:hover, :focus-within, .skipped) .skip { color: transparent } }
 
 .frame { position: relative; display: flex; flex: 1; flex-direction: column; min-height: 0 }
 
@@ -60,5 +76,6 @@
 @container (width < 36rem) {
   .paper { padding: 1.5rem 1rem 1rem; font-size: 1.05rem }
   .line:not(.skipped) { display: inline }
+  .skip { position: static; display: inline-block; margin-inline: 0.3rem; background: var(--muted) }
   .line.spaced:not(.skipped)::before { content: ""; display: block; height: 0.9rem }
 }

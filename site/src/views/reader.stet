@@ -38,6 +38,7 @@ pub view Reader(layout: Layout) {
 
 view Paper(sheet: Sheet, words: sweep, selection: Stroke?) {
   first_line = sheet.lines.first_where(line => not line.is_skipped)?.number
+  last_line = sheet.lines.last_where(line => not line.is_skipped)?.number
 
   <div class="leaf">
     if sheet.follows_gap { <p class="gap">"The page numbers jump here."</p> }
@@ -55,10 +56,30 @@ view Paper(sheet: Sheet, words: sweep, selection: Stroke?) {
               selection={selection}
             />
           }
+          is_outermost = line.number == first_line or line.number == last_line
+          if line.can_be_skipped and (line.is_skipped or is_outermost) { <SkipButton line={line}/> }
         </div>
       }
     </section>
   </div>
+}
+
+view SkipButton(line: Line) {
+  <button
+    class="plain skip"
+    aria-label="Skip the line “{line.text.first_chars(60)}”"
+    aria-pressed={line.is_skipped}
+    data-tip={
+      if line.is_skipped {
+        "Press if this is the author’s text"
+      } else {
+        "Skip this line, as a header or footer"
+      }
+    }
+    on.click={desk.set_skipped(line.number, not line.is_skipped)}
+  >
+    if line.is_skipped { "skipped" } else { "skip" }
+  </button>
 }
 
 view Pieces(line: Line, opens_page: Bool, words: sweep, selection: Stroke?) {
@@ -71,6 +92,7 @@ view Pieces(line: Line, opens_page: Bool, words: sweep, selection: Stroke?) {
       class="piece"
       class.selected={selection?.has(piece.at) else false}
       class.quoted={desk.quoted_pieces.has(piece.at)}
+      class.broken={desk.broken_pieces.has(piece.at)}
     >
       {piece.text}
       if line.pieces.get(index + 1)?.has_space_before else true { " " }

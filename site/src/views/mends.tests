@@ -1,0 +1,38 @@
+import test_tabs { css, open_tab }
+import ../steps { clip, open_sample, paste_reading, quotations }
+
+with test_tabs
+
+test "every broken word has a proposal, and approving the rest leaves her own choice" {
+  tab = open_sample()
+  tab.resize(1280, 1200)
+  tab.click("Hyphens (8 to approve)")
+  expect tab.texts(css(".proposed")).join(" ")
+    == "historians prosperous independence petition self-evidently cottage reason eel-catchers"
+  tab.click("cot-tage")
+  tab.click("Approve all 7")
+  expect tab.is_visible("Hyphens") and tab.count(css(".proposed")) == 0
+  expect tab.texts(css(".spelling[aria-pressed=true]"))[4..6] == ["self-evidently", "cot-tage"]
+}
+
+test "a quotation is flagged until its mend is approved, and follows her choice" {
+  tab = open_sample()
+  clip(tab, "surprisingly", "society,")
+  tab.click("All quotations")
+  expect tab.texts(css(".badge")) == ["Approve “prosperous”"]
+  tab.click(css(".entry"))
+  tab.click("pros-perous")
+  tab.click("All quotations")
+  expect quotations(tab) == ["“surprisingly pros-perous society,” (Marsh, 1998, p. 41)"]
+  expect tab.count(css(".badge")) == 0
+}
+
+test "a header that was missed can be skipped, and brought back" {
+  tab = open_tab("/")
+  paste_reading(tab, "Reed", "[p. 3]\nEels swim\n---\nFEN LIFE\nupstream.")
+  clip(tab, "Eels", "upstream.")
+  tab.click("Skip the line “FEN LIFE”")
+  expect quotations(tab) == ["“Eels swim upstream.” (Reed, n.d., pp. 3–4)"]
+  tab.click("Skip the line “FEN LIFE”")
+  expect quotations(tab) == ["“Eels swim FEN LIFE upstream.” (Reed, n.d., pp. 3–4)"]
+}
