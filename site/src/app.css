@@ -12,3 +12,4 @@ main { display: flex; flex: 1; flex-direction: column; min-height: 0 }
 
 h1 { display: flex; align-items: center; gap: 0.5rem; margin: 0; font-size: 1.25rem; white-space: nowrap }
 h1 :global(svg) { color: var(--pencil) }
+.tools { display: flex; margin-inline-start: auto }

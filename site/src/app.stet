@@ -6,14 +6,16 @@ import widgets/tooltips
 import ./state/desk
 import ./state/library
 import ./views/add_reading { AddReading }
+import ./views/commands { UndoButtons }
 import ./views/desk_screen { DeskScreen }
 
 const config = site.Config { base: "./" }
 
 view Page() {
-  <div class="app">
+  <div class="app" on.keydown={commands.press(event)}>
     <header class="top">
       <h1><Icon name={icons.quote}/><span>"Honest Quote Clipper"</span></h1>
+      <div class="tools"><UndoButtons/></div>
     </header>
     <main>
       if library.is_loading {

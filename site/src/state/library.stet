@@ -1,19 +1,40 @@
 // The saved work. Every change to it goes through here.
 import page
 import storage
+import extra/undo
 import ../notebook { Notebook, Quote }
 import ../reading/reading { Reading }
 
+var history = undo.History<Notebook>.new(max_steps: 100)
+
 // The texts may run to megabytes and never change, so they aren't saved again with every trim.
 live texts = storage.records<Text>("texts")
-live saved = storage.slot("notebook", Notebook(), area: :unsent)
+
+live saved =
+  storage.slot("notebook", Notebook(), area: :unsent, on.outside_change: @history.clear())
 
 pub live notebook = @saved.value
 pub live is_loading = @texts.is_loading
+pub live can_undo = @history.can_undo()
+pub live can_redo = @history.can_redo()
 
 pub fn text_of(reading_id: Str) -> Text? { @texts.all.get(reading_id) }
 
-pub fn change(make_change: pure fn(edit Notebook)) { @saved.change(make_change) }
+pub fn change(make_change: pure fn(edit Notebook)) {
+  before = copy @notebook
+  @saved.change(make_change)
+  if @notebook != before { @history.record(before) }
+}
+
+pub fn undo_change() {
+  var restored = copy @notebook
+  if @history.undo(edit restored) { @saved.set(restored) }
+}
+
+pub fn redo_change() {
+  var restored = copy @notebook
+  if @history.redo(edit restored) { @saved.set(restored) }
+}
 
 pub fn change_reading(id: Str, make_change: pure fn(edit Reading)) {
   change(it => if edit it.reading(id) is some(reading) { make_change(edit reading) })
@@ -23,15 +44,18 @@ pub fn change_quote(id: Str, make_change: pure fn(edit Quote)) {
   change(it => if edit it.quote(id) is some(quote) { make_change(edit quote) })
 }
 
-// Returns the id that the reading is given.
+// Returns the id that the reading is given. The history has no texts in it, so it can't go back
+// past a reading's arrival or its removal.
 pub fn add_reading(details: Reading, text: Str) -> Text {
   reading = Reading { ..details, id: page.uuid() }
   @texts.set(reading.id, text)
   change(it => it.readings.push(reading))
+  @history.clear()
   reading.id
 }
 
 pub fn remove_reading(id: Str) {
   change(it => it.remove_reading(id))
   @texts.remove(id)
+  @history.clear()
 }
