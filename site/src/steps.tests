@@ -26,3 +26,9 @@ pub fn clip(tab: BrowserTab, first: Str, last: Str) {
 }
 
 pub fn quotations(tab: BrowserTab) -> List<Text> { tab.texts(css(".cited")) }
+
+pub fn add_chapter(tab: BrowserTab, title: Str) {
+  tab.click("New chapter")
+  tab.type("Chapter title", title)
+  tab.press("enter")
+}

@@ -7,6 +7,7 @@ import ../rules/clip { Edit }
 import ../state/desk
 import ../state/library
 import ./entry_card { Cited }
+import ./filing { Filing }
 import ./mends { Mends }
 import ./trimmer { Trimmer }
 import ./warnings { Warnings }
@@ -38,6 +39,7 @@ pub view QuoteEditor(entry: Entry, layout: Layout) {
         <Mends breaks={entry.breaks}/>
       </div>
     }
+    <Filing quote={entry.quote}/>
   </article>
 }
 

@@ -1,0 +1,16 @@
+import test_tabs { css }
+import ../steps { add_chapter, clip, open_sample }
+
+with test_tabs
+
+test "a quotation is filed under a new chapter, with a note" {
+  tab = open_sample()
+  clip(tab, "widow", "geese")
+  expect tab.value("Chapter") == ""
+  tab.type("Note to yourself", "Who had a voice")
+  add_chapter(tab, "Before drainage")
+  tab.reload()
+  expect tab.has_text(css(".entry"), "Who had a voice")
+  tab.click(css(".entry"))
+  expect tab.texts(css(".editor option:checked")) == ["Before drainage"]
+}
