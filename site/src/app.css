@@ -1,5 +1,5 @@
 .app { display: flex; flex-direction: column; height: 100dvh }
-main { display: flex; flex: 1; flex-direction: column; min-height: 0 }
+main, .screen { display: flex; flex: 1; flex-direction: column; min-height: 0; margin: 0; padding: 0 }
 
 .top {
   display: flex;
@@ -13,3 +13,9 @@ main { display: flex; flex: 1; flex-direction: column; min-height: 0 }
 h1 { display: flex; align-items: center; gap: 0.5rem; margin: 0; font-size: 1.25rem; white-space: nowrap }
 h1 :global(svg) { color: var(--pencil) }
 .tools { display: flex; margin-inline-start: auto }
+.screens { align-self: stretch; margin: 0; border: 0; box-shadow: none }
+
+@media (width < 600px) {
+  .top { gap: 0.75rem; padding-inline: 0.75rem 0.25rem }
+  .top:has(.screens) h1 span { position: absolute; clip-path: inset(50%) }
+}

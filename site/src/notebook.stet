@@ -44,6 +44,12 @@ pub fn Notebook.remove_reading(edit self, id: Str) {
   @quotes.retain(quote => quote.reading_id != id)
 }
 
+pub fn Notebook.move_chapter(edit self, id: Str, places: Int) {
+  from = @chapters.find_where(chapter => chapter.id == id) else return
+  chapter = @chapters.remove(from)
+  @chapters.insert((from + places).clamp(0, @chapters.size), chapter)
+}
+
 // The index of a quote's chapter. It's one past the last if the quote has none, or that was
 // deleted.
 pub fn Notebook.group_of(self, quote: Quote) -> Int {

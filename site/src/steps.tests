@@ -32,3 +32,16 @@ pub fn add_chapter(tab: BrowserTab, title: Str) {
   tab.type("Chapter title", title)
   tab.press("enter")
 }
+
+// Two chapters, and three quotations from two readings. The one by Reed is in no chapter.
+pub fn open_thesis() -> BrowserTab {
+  tab = open_sample()
+  clip(tab, "widow", "geese")
+  tab.click(word("six"))
+  add_chapter(tab, "Before")
+  clip(tab, "fen", "drainers.")
+  add_chapter(tab, "After")
+  paste_reading(tab, "Reed", "[p. 3]\nEels\n---\nswim.")
+  clip(tab, "Eels", "swim.")
+  tab
+}

@@ -2,7 +2,7 @@
 import page
 import storage
 import extra/undo
-import ../notebook { Chapter, Notebook, Quote }
+import ../notebook { Notebook, Quote }
 import ../reading/reading { Reading }
 
 var history = undo.History<Notebook>.new(max_steps: 100)
@@ -58,11 +58,4 @@ pub fn remove_reading(id: Str) {
   change(it => it.remove_reading(id))
   @texts.remove(id)
   @history.clear()
-}
-
-// Returns the new chapter's id.
-pub fn add_chapter(title: Str) -> Text {
-  chapter = Chapter { id: page.uuid(), title }
-  change(it => it.chapters.push(chapter))
-  chapter.id
 }

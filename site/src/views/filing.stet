@@ -4,6 +4,7 @@ import unicode
 import widgets/menus
 import ../notebook { Quote }
 import ../state/library
+import ../state/thesis
 
 pub view Filing(quote: Quote) {
   fn file_under(chapter_id: Str) {
@@ -42,7 +43,7 @@ pub view NewChapter(on.add: Text) {
   var title = ""
 
   fn add() {
-    on.add(library.add_chapter(unicode.trim(@title)))
+    on.add(thesis.add_chapter(unicode.trim(@title)))
     @title = ""
     menus.close_popover()
   }
