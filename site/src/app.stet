@@ -12,12 +12,14 @@ import ./views/add_reading { AddReading }
 import ./views/chapters_screen { ChaptersScreen }
 import ./views/commands { UndoButtons }
 import ./views/desk_screen { DeskScreen }
+import ./views/export_screen { ExportScreen }
 
 const config = site.Config { base: "./" }
 
 table Screen | label: Str {
   desk       | "Clip"
   chapters   | "Chapters"
+  exporting  | "Export"
 }
 
 var screen = Screen.desk
@@ -68,6 +70,7 @@ view Screens(reading: Reading) {
     match @screen {
       :desk => <DeskScreen reading={reading}/>
       :chapters => <ChaptersScreen on.open={open_on_desk(value)}/>
+      :exporting => <ExportScreen on.open={open_on_desk(value)}/>
     }
   </tabs.Panel>
 }

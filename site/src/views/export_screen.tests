@@ -1,0 +1,63 @@
+import test_tabs { css }
+import ../steps { add_chapter, open_sample, open_thesis, word }
+
+with test_tabs
+
+test "the export groups cited extracts by chapter, and carries an open warning" {
+  tab = open_thesis()
+  tab.type("Note to yourself", "Fish")
+  tab.click("Export")
+  tab.type("Format", "Markdown")
+  tab.click("Download")
+  expect tab.downloads()[0].name == "quotations.md"
+  expect tab.downloads()[0].text().lines().filter(line => not line.is_empty()) == [
+    "## Before",
+    "> “widow with … geese” (Marsh, 1998, p. 41)",
+    "## After",
+    "> “fen people welcomed the drainers.” (Marsh, 1998, p. 41)",
+    "**To check: Removes “not”**",
+    "## Not in a chapter",
+    "> “Eels swim.” (Reed, n.d., pp. 3–4)",
+    "Note: Fish",
+    "## Sources",
+    "- Marsh (1998), The Drowned Commons (an invented sample)",
+    "- Reed (n.d.)",
+  ]
+  expect tab.is_visible("3 quotations") and tab.has_text(css(".alert"), "1 still to check")
+}
+
+test "a checked quotation loses its mark, and the options are followed" {
+  tab = open_thesis()
+  tab.type("Note to yourself", "Fish")
+  tab.click("Export")
+  tab.click("Check the first")
+  tab.click("Yes, it’s a fair cut")
+  tab.click("Export")
+  tab.type("Citation style", "MLA")
+  tab.click("Include my notes")
+  tab.click("Copy as text")
+  expect tab.is_visible("No warning or hyphen is waiting for you.")
+  expect tab.texts(css(".manuscript p:not(.source)")) == [
+    "“widow with … geese” (Marsh 41)",
+    "“fen people welcomed the drainers.” (Marsh 41)",
+    "“Eels swim.” (Reed 3–4)",
+  ]
+  expect (try tab.copied()).starts_with(
+    "Before\n======\n\n“widow with … geese” (Marsh 41)\n\nAfter"
+  )
+}
+
+test "a quotation with no words left isn't exported, and nor is its source" {
+  tab = open_thesis()
+  tab.drag(word("Eels"), word("swim."))
+  tab.click("Export")
+  expect tab.is_visible("2 quotations") and tab.is_visible("1 left out, with no words to quote.")
+  expect tab.texts(css(".manuscript h2")) == ["Before", "After", "Sources"]
+  expect tab.count(css(".source")) == 1
+}
+
+test "there's nothing to download before the first clip" {
+  tab = open_sample()
+  tab.click("Export")
+  expect tab.is_visible("0 quotations") and tab.is_disabled("Download")
+}
