@@ -2,32 +2,39 @@ import icons { Icon }
 import widgets/toasts
 import ../citation { Style }
 import ../entry { Entry }
+import ../exports/docx
 import ../exports/formats
 import ../exports/manuscript { Block }
 import ../state/library
 import ../state/thesis
 
 table Format | label: Str   | extension: Str {
+  word       | "Word"       | "docx"
   plain      | "Plain text" | "txt"
   markdown   | "Markdown"   | "md"
   latex      | "LaTeX"      | "tex"
 }
 
-var format = Format.plain
+var format = Format.word
 var has_notes = true
 
 live blocks = manuscript.blocks_of(thesis.sections, library.notebook.readings, @has_notes)
 
 fn as_text() -> Text {
   match @format {
-    :plain => formats.plain(@blocks)
+    :word | :plain => formats.plain(@blocks)
     :markdown => formats.markdown(@blocks)
     :latex => formats.latex(@blocks)
   }
 }
 
 fn download() {
-  Files.download(Files.from_bytes("quotations.{@format.extension}", "text/plain", as_text()))
+  name = "quotations.{@format.extension}"
+  if @format == :word {
+    Files.download(Files.from_bytes(name, docx.content_type, docx.document(@blocks)))
+  } else {
+    Files.download(Files.from_bytes(name, "text/plain", as_text()))
+  }
 }
 
 action copy_all() {

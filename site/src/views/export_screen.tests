@@ -1,5 +1,5 @@
 import test_tabs { css }
-import ../steps { add_chapter, open_sample, open_thesis, word }
+import ../steps { open_sample, open_thesis, word }
 
 with test_tabs
 
@@ -54,6 +54,15 @@ test "a quotation with no words left isn't exported, and nor is its source" {
   expect tab.is_visible("2 quotations") and tab.is_visible("1 left out, with no words to quote.")
   expect tab.texts(css(".manuscript h2")) == ["Before", "After", "Sources"]
   expect tab.count(css(".source")) == 1
+}
+
+test "the first format offered is a Word document" {
+  tab = open_thesis()
+  tab.click("Export")
+  tab.click("Download")
+  file = tab.downloads()[0]
+  expect file.name == "quotations.docx" and file.body.starts_with("PK")
+  expect file.body.contains(">“Eels swim.” (Reed, n.d., pp. 3–4)<")
 }
 
 test "there's nothing to download before the first clip" {
