@@ -13,6 +13,7 @@ import ./views/chapters_screen { ChaptersScreen }
 import ./views/commands { UndoButtons }
 import ./views/desk_screen { DeskScreen }
 import ./views/export_screen { ExportScreen }
+import ./views/main_menu { MainMenu }
 
 const config = site.Config { base: "./" }
 
@@ -61,6 +62,7 @@ view TopBar() {
     }
     <div class="tools">
       if desk.reading is not none { <UndoButtons/> }
+      <MainMenu/>
     </div>
   </header>
 }
