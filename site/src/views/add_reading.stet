@@ -4,6 +4,7 @@ import uploads
 import widgets/dialog
 import ../reading/breaks
 import ../reading/details { Details }
+import ../reading/marking
 import ../reading/numbering
 import ../reading/reading { Choices, Reading }
 import ../reading/sheets { Sheet, sheets_of }
@@ -132,6 +133,36 @@ view Preview() {
       </li>
     }
   </ol>
+  if @preview.size == 1 { <NoBreaks/> }
+  if @preview.any(sheet => sheet.follows_gap) {
+    <small class="muted">
+      "At a jump, check that the pages are really missing, and not just a break."
+    </small>
+  }
+}
+
+view NoBreaks() {
+  run = marking.run_of_folios(@text)
+
+  if run is [first, .., last] {
+    <div class="alert warning">
+      <div class="stack">
+        <p>
+          "There are no page breaks, but {first.number.label()} to {last.number.label()} look like page numbers. Where is each printed?"
+        </p>
+        <div class="row">
+          <button type="button" class="small" on.click={@text = marking.with_marks(@text, :top)}>
+            "At the top"
+          </button>
+          <button type="button" class="small" on.click={@text = marking.with_marks(@text, :foot)}>
+            "At the foot"
+          </button>
+        </div>
+      </div>
+    </div>
+  } else {
+    <small class="muted">"With no page breaks, every quotation will cite this one page."</small>
+  }
 }
 
 fn opening_line(sheet: Sheet) -> Text {

@@ -51,3 +51,12 @@ test "a reading is renumbered, and another is removed" {
   expect tab.texts(css(".folio")) == ["p. 70", "p. 71"]
   expect tab.texts(css("option")) == ["Reed (2004)"]
 }
+
+test "page breaks are marked from the printed numbers" {
+  tab = open_tab("/")
+  tab.click("Paste a reading")
+  tab.paste("Text", "Eels\n8\nswim\nup the\nriver\n9\nin May.")
+  expect tab.has_text(css(".alert"), "8 to 9 look like page numbers")
+  tab.click("At the foot")
+  expect tab.texts(css(".preview li")) == ["p. 8 Eels", "p. 9 swim", "p. 10 in May."]
+}
