@@ -14,6 +14,7 @@ import ./views/commands { UndoButtons }
 import ./views/desk_screen { DeskScreen }
 import ./views/export_screen { ExportScreen }
 import ./views/main_menu { MainMenu }
+import ./views/welcome { Welcome }
 
 const config = site.Config { base: "./" }
 
@@ -34,8 +35,7 @@ view Page() {
       } else if desk.reading is some(reading) {
         <Screens reading={reading}/>
       } else {
-        <button on.click={add_reading.open()}>"Paste a reading"</button>
-        <button on.click={desk.add_sample()}>"Try a sample reading"</button>
+        <Welcome/>
       }
     </main>
     <AddReading/>

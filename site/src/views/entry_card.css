@@ -3,3 +3,11 @@
 .entry { display: grid; gap: 0.4rem; width: 100%; padding: 0.85rem 0.75rem; border-radius: var(--radius); text-align: start }
 .entry:hover { background: var(--muted) }
 .doubts { display: flex; flex-wrap: wrap; gap: 0.35rem }
+
+blockquote {
+  margin: 0;
+  padding: 0.25rem 0 0.25rem 1rem;
+  border-inline-start: 4px solid var(--highlight);
+  color: inherit;
+  font-size: 1.1rem;
+}

@@ -2,7 +2,7 @@ import icons { Icon }
 import ../entry { Entry }
 
 // A quotation and its reference, exactly as they're copied and exported.
-pub view Cited(entry: Entry) {
+view Cited(entry: Entry) {
   if entry.citation is some(citation) {
     <span class="cited">
       "“{entry.extract.wording}” " <span class="reference">{citation}</span>
@@ -11,6 +11,8 @@ pub view Cited(entry: Entry) {
     <span class="muted">"Every word is struck out, so there’s nothing to quote."</span>
   }
 }
+
+pub view Quotation(entry: Entry) { <blockquote><Cited entry={entry}/></blockquote> }
 
 pub view EntryCard(entry: Entry, ...button) {
   <button class="plain entry" ...>

@@ -6,7 +6,7 @@ import ../reading/layout { Layout }
 import ../rules/clip { Edit }
 import ../state/desk
 import ../state/library
-import ./entry_card { Cited }
+import ./entry_card { Quotation }
 import ./filing { Filing }
 import ./mends { Mends }
 import ./trimmer { Trimmer }
@@ -25,7 +25,7 @@ pub view QuoteEditor(entry: Entry, layout: Layout) {
       extract={entry.extract}
       on.edit={apply(value)}
     />
-    <blockquote><Cited entry={entry}/></blockquote>
+    <Quotation entry={entry}/>
     <Warnings extract={entry.extract} on.edit={apply(value)}/>
     if not entry.breaks.is_empty() {
       <div>
