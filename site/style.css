@@ -17,3 +17,5 @@
   --ink: light-dark(#1d4fae, #9dbfff);
   --ink-faint: light-dark(#dde8fd, #21355c);
 }
+
+h2 { font-family: var(--font-book); font-size: 1.35rem }

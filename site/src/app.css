@@ -1,5 +1,5 @@
 .app { display: flex; flex-direction: column; height: 100dvh }
-main, .screen { display: flex; flex: 1; flex-direction: column; min-height: 0; margin: 0; padding: 0 }
+main, .screen { display: flex; flex: 1; flex-direction: column; min-height: 0; margin: 0; padding: 0; outline-offset: -2px }
 
 .top {
   display: flex;

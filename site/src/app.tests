@@ -1,4 +1,5 @@
 import test_tabs { css, open_tab }
+import ./steps { clip, open_sample, open_thesis }
 
 with test_tabs
 
@@ -8,4 +9,22 @@ test "the sample is shown in pages with its headers skipped, and is still there 
   tab.reload()
   expect tab.texts(css(".folio")) == ["p. 41", "p. 42", "p. 43"]
   expect tab.texts(css(".furniture")) == ["41", "42 THE DROWNED COMMONS", "WATER AND RIGHT 43"]
+}
+
+test "nothing spills sideways on a phone" {
+  tab = open_thesis()
+  tab.resize(390, 800)
+  for name in ["Clip", "Chapters", "Export"] {
+    tab.click(name)
+    expect not tab.overflows_horizontally(css("html, .reader, .bench, .cards, .export"))
+  }
+}
+
+test "a warning that's out of sight is flagged above its passage" {
+  tab = open_sample()
+  tab.resize(390, 700)
+  clip(tab, "raise", "generation.")
+  expect tab.bounding_box(css(".negation")).y > 700.0
+  tab.click("Show 1 warning")
+  expect tab.bounding_box(css(".negation")).y < 650.0
 }

@@ -1,3 +1,14 @@
-.editor { --gap: 0.9rem; padding-top: 0.75rem }
-.toolbar { --gap: 0.5rem; margin-inline-start: -0.6rem }
+.editor { --gap: 0.9rem }
+
+.toolbar {
+  --gap: 0.4rem;
+  position: sticky;
+  top: -0.5rem;
+  z-index: 1;
+  margin: -0.5rem -0.6rem;
+  padding: 0.5rem 0.6rem 0.5rem 0;
+  background: var(--background);
+}
+
+.flag { background: var(--pencil-faint); color: var(--pencil); font-weight: 600 }
 h3 { margin: 0 0 0.4rem; font: 600 1em var(--font-sans) }

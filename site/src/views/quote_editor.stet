@@ -60,6 +60,13 @@ view Toolbar(entry: Entry) {
     <button class="ghost" on.click={desk.close_quote()}>
       <Icon name={icons.arrow_left}/>"All quotations"
     </button>
+    // The warnings may be out of sight, under a long passage or on a phone.
+    if entry.extract.open_warnings().first() is some(warning) {
+      count = entry.extract.open_warnings().size
+      <button class="small flag" aria-label="Show {count.with_noun("warning", "warnings")}" on.click={Window.scroll_into_view("warning-{warning.at}")}>
+        <Icon name={icons.triangle_alert}/>"{count}"
+      </button>
+    }
     <button
       class="ghost icon end"
       aria-label="Delete quotation"

@@ -53,7 +53,7 @@
 }
 
 .skip:hover, .skip[aria-pressed="true"] { background: var(--muted) }
-@media (hover: hover) { .line:not(:hover, :focus-within, .skipped) .skip { color: transparent } }
+@media (hover: hover) { .line:not(:hover, :focus-within, .skipped) .skip { opacity: 0 } }
 
 .frame { position: relative; display: flex; flex: 1; flex-direction: column; min-height: 0 }
 

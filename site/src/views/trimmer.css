@@ -15,6 +15,7 @@
 @media (hover: hover) { .word:hover { background: var(--pencil-faint) } }
 
 .aside {
+  display: inline-block;
   padding: 0.1rem 0.4rem;
   border-radius: 3px;
   background: var(--muted);

@@ -8,7 +8,7 @@ import ./addition_form { AdditionForm }
 import ./sweep { Pickable, Stroke, move_focus, sweep }
 
 table Tool | hint: Str {
-  strike   | "Pick a word, or drag. Again restores it."
+  strike   | "Pick words to strike out or restore."
   add      | "Pick the place for your words."
 }
 

@@ -5,7 +5,7 @@ import ../rules/extract { Extract }
 // A warning that she has accepted is toned down, but never hidden.
 pub view Warnings(extract: Extract, on.edit: Edit) {
   for warning in extract.warnings {
-    <div class="negation" class.accepted={warning.is_accepted}>
+    <div id="warning-{warning.at}" class="negation" class.accepted={warning.is_accepted}>
       <Icon name={if warning.is_accepted { icons.check } else { icons.triangle_alert }}/>
       <p role="alert">
         <strong>"This removes “{warning.word.bare()}”. "</strong>
