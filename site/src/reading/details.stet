@@ -1,7 +1,7 @@
 // A reading's details while they're being typed.
 import unicode
 import ../rules/page_number { PageNumber }
-import ./reading { Choices, Reading }
+import ./reading { Reading }
 
 pub data Details { author: Text = "", title: Text = "", year: Text = "", first_page: Text = "" }
 
@@ -26,12 +26,9 @@ pub fn Details.problem(self, has_numbers: Bool) -> Text? {
   none
 }
 
-pub fn Details.applied_to(self, reading: Reading) -> Reading {
-  Reading {
-    id: reading.id,
-    author: unicode.trim(@author),
-    title: unicode.trim(@title),
-    year: unicode.trim(@year),
-    choices: Choices { ..reading.choices, first_page: @page() },
-  }
+pub fn Details.apply_to(self, edit reading: Reading) {
+  reading.author = unicode.trim(@author)
+  reading.title = unicode.trim(@title)
+  reading.year = unicode.trim(@year)
+  reading.choices.first_page = @page()
 }

@@ -32,7 +32,9 @@ live problem: Text? = if @has_words {
 pub fn open() { @is_open = true }
 
 fn add() {
-  desk.add_reading(@draft.applied_to(Reading { id: "", author: "", title: "" }), @text)
+  var added = Reading { id: "", author: "", title: "" }
+  @draft.apply_to(edit added)
+  desk.add_reading(added, @text)
   (@text, @draft, @is_open) = ("", Details {}, false)
 }
 

@@ -40,7 +40,7 @@ pub view ChaptersScreen(on.open: Entry) {
   <div class="board">
     for index, section in thesis.sections {
       <section class="column" class.unfiled={section.chapter_id is none}>
-        <Heading section={section} index={index} shown={@lists[index].size}/>
+        <Heading section={section} shown={@lists[index].size}/>
         if section.entries.is_empty() {
           <p class="muted">
             if section.chapter_id is none {
@@ -71,7 +71,7 @@ fn move_quote(move: sortable.Move<Text>) {
   })
 }
 
-view Heading(section: Section, index: Int, shown: Int) {
+view Heading(section: Section, shown: Int) {
   total = section.entries.size
 
   <header>
@@ -84,7 +84,7 @@ view Heading(section: Section, index: Int, shown: Int) {
       if shown == total { "{total}" } else { "{shown} of {total}" }
     </span>
     if section.chapter_id is some(id) {
-      <ChapterMenu id={id} title={section.title} index={index}/>
+      <ChapterMenu id={id} title={section.title}/>
     }
   </header>
 }
@@ -106,12 +106,13 @@ view TitleField(id: Str, title: Str) {
   />
 }
 
-view ChapterMenu(id: Str, title: Str, index: Int) {
-  is_last = index + 1 == library.notebook.chapters.size
+view ChapterMenu(id: Str, title: Str) {
+  is_first = library.notebook.chapters.first()?.id == id
+  is_last = library.notebook.chapters.last()?.id == id
 
   <menus.Menu class="ghost icon" aria-label="More for {title}">
     view label() { <Icon name={icons.ellipsis}/> }
-    <menus.MenuItem disabled={index == 0} on.click={thesis.move_chapter(id, -1)}>
+    <menus.MenuItem disabled={is_first} on.click={thesis.move_chapter(id, -1)}>
       "Move earlier"
     </menus.MenuItem>
     <menus.MenuItem disabled={is_last} on.click={thesis.move_chapter(id, 1)}>

@@ -14,7 +14,7 @@ pub view EditReading(reading: Reading, on.close) {
 
   fn save() {
     typed = @draft
-    library.change_reading(reading.id, it => it = typed.applied_to(it))
+    library.change_reading(reading.id, it => typed.apply_to(edit it))
     on.close()
   }
 
