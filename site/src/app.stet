@@ -30,6 +30,11 @@ view Page() {
   <div class="app" on.keydown={commands.press(event)}>
     <TopBar/>
     <main>
+      if library.is_unreadable {
+        <p class="alert danger" role="alert">
+          "Your saved work couldn’t be read. You can restore a backup from the menu."
+        </p>
+      }
       if library.is_loading {
         <p class="empty" aria-busy="true">"Opening your readings…"</p>
       } else if desk.reading is some(reading) {
@@ -62,7 +67,7 @@ view TopBar() {
     }
     <div class="tools">
       if desk.reading is not none { <UndoButtons/> }
-      <MainMenu/>
+      if not library.is_loading { <MainMenu/> }
     </div>
   </header>
 }

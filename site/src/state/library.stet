@@ -2,6 +2,7 @@
 import page
 import storage
 import extra/undo
+import ../backup { Backup }
 import ../notebook { Notebook, Quote }
 import ../reading/reading { Reading }
 
@@ -15,6 +16,7 @@ live saved =
 
 pub live notebook = @saved.value
 pub live is_loading = @texts.is_loading
+pub live is_unreadable = @saved.is_unreadable
 pub live can_undo = @history.can_undo()
 pub live can_redo = @history.can_redo()
 
@@ -58,4 +60,18 @@ pub fn remove_reading(id: Str) {
   change(it => it.remove_reading(id))
   @texts.remove(id)
   @history.clear()
+}
+
+pub fn back_up() -> Backup { Backup { notebook: @notebook, texts: @texts.all } }
+
+pub fn restore(backup: Backup) {
+  for id, text in backup.texts { @texts.set(id, text) }
+  @saved.set(backup.notebook)
+  @history.clear()
+
+  // If the notebook wasn't saved, the old one comes back at a reload, and still needs its texts.
+  if @saved.has_failed { return }
+  for id in @texts.all.keys() {
+    if not backup.texts.has(id) { @texts.remove(id) }
+  }
 }

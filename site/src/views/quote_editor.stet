@@ -63,7 +63,11 @@ view Toolbar(entry: Entry) {
     // The warnings may be out of sight, under a long passage or on a phone.
     if entry.extract.open_warnings().first() is some(warning) {
       count = entry.extract.open_warnings().size
-      <button class="small flag" aria-label="Show {count.with_noun("warning", "warnings")}" on.click={Window.scroll_into_view("warning-{warning.at}")}>
+      <button
+        class="small flag"
+        aria-label="Show {count.with_noun("warning", "warnings")}"
+        on.click={Window.scroll_into_view("warning-{warning.at}")}
+      >
         <Icon name={icons.triangle_alert}/>"{count}"
       </button>
     }
