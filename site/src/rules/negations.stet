@@ -1,5 +1,6 @@
 // The words whose removal raises a warning, and how they're recognized in a reading.
 import unicode
+import ./word { without_punctuation }
 
 // This entry stands for every word that ends in it, such as "isn't" and "won't".
 const contraction = "n't"
@@ -15,6 +16,7 @@ pub fn terms_of(text: Str) -> List<Text> {
   plain = normalized(text)
   var terms = runs_of_letters(plain)
   if plain.has('-') { terms += runs_of_letters(plain.replace("-", "")) }
+  if plain.has('\'') { terms.push(without_punctuation(plain.replace("-", ""))) }
   if plain.contains(contraction) { terms.push(contraction) }
   terms
 }

@@ -29,3 +29,4 @@ test entry_for {
 }
 
 expect terms_of("unﬁt") == ["unfit"]
+expect entry_for("Isn’t") == "isn't" and terms_of("“is-n’t,").has("isn't")
