@@ -1,7 +1,7 @@
 // Works out what number each pasted page has.
 import unicode
 import ../rules/page_number { PageNumber }
-import ./breaks { Leaf }
+import ./breaks { Leaf, Line }
 
 // Only this many lines at the top or the foot of a page can be a header, a footer or its number.
 pub const edge_lines = 3
@@ -27,10 +27,48 @@ pub fn numbers_in(line: Str) -> List<PageNumber> {
   [words[0], words[words.size - 1]].filter_map(PageNumber.read)
 }
 
-// The number that's printed on each page. One is only believed if another page's is in step with
-// it, which a year or a chapter's number isn't.
+// What stays the same in a header from page to page.
+pub fn letters_of(line: Line) -> Text {
+  Text.from_chars(line.text.char_list().filter(unicode.is_letter))
+}
+
+// The number that's printed on each page.
 pub fn printed_numbers(leaves: [Leaf]) -> List<PageNumber?> {
-  candidates = leaves.map(numbers_at_edges)
+  sure = numbers_in_step(leaves)
+  var headers = Set<Text>()
+  for index, leaf in leaves {
+    number = sure[index] else continue
+    headers.extend(edges_of(leaf).filter(line => numbers_in(line.text).has(number)).map(letters_of))
+  }
+
+  List.filled_by(
+    leaves.size,
+    index => sure[index] else lone_number(leaves[index], headers, sure, index),
+  )
+}
+
+// A page that was pasted without its neighbors is in step with none. Its number is believed if it's
+// in the same header as a sure one, and keeps the pages in order.
+fn lone_number(leaf: Leaf, headers: Set<Text>, sure: [PageNumber?], index: Int) -> PageNumber? {
+  earlier = sure[..index].filter_map(number => number).last()
+  later = sure[index..].filter_map(number => number).first()
+  for line in edges_of(leaf) {
+    // A bare number on an opening page is more likely its chapter's.
+    letters = letters_of(line)
+    if not headers.has(letters) or (letters.is_empty() and earlier is none) { continue }
+    for number in numbers_in(line.text).sorted() {
+      if earlier is some(low) and number <= low { continue }
+      if later is some(high) and number >= high { continue }
+      return number
+    }
+  }
+
+  none
+}
+
+// A number is sure if another page's is in step with it, which a year or a chapter's number isn't.
+fn numbers_in_step(leaves: [Leaf]) -> List<PageNumber?> {
+  candidates = leaves.map(leaf => edges_of(leaf).flat_map(line => numbers_in(line.text)))
 
   // Numbers that are in step all count back to the same first page.
   var votes = Map<PageNumber, Int>()
@@ -44,13 +82,8 @@ pub fn printed_numbers(leaves: [Leaf]) -> List<PageNumber?> {
   })
 }
 
-fn numbers_at_edges(leaf: Leaf) -> List<PageNumber> {
-  var numbers = List<PageNumber>()
-  for index, line in leaf.lines {
-    if is_at_edge(index, leaf.lines.size) { numbers += numbers_in(line.text) }
-  }
-
-  numbers
+fn edges_of(leaf: Leaf) -> List<Line> {
+  leaf.lines.first_items(edge_lines) + leaf.lines.last_items(edge_lines)
 }
 
 // Every page's number, by the marks if there are any and otherwise by what's printed, since the two

@@ -28,3 +28,14 @@ test "a year, a chapter's number and a footnote's aren't taken for the page's" {
 }
 
 expect found_numbers(breaks.split("a\u{c}b")) is none
+
+test "a page that was pasted without its neighbors keeps its own number" {
+  expect numbers("a/41|b/42|e/57", "") == "41 42 57"
+  expect numbers("30 FENS/a|42 FENS/b|RIOT 43/e", "") == "30 42 43"
+}
+
+test "a bare number that's out of order, or on the opening page, is a chapter's" {
+  expect numbers("3/a|b/42|e/43", "") == "41 42 43"
+  expect numbers("a/41|b/42|4/e", "") == "41 42 43"
+  expect numbers("a/41|1790/b|e/43", "") == "41 42 43"
+}

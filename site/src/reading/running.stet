@@ -1,9 +1,8 @@
 // Finds running headers, footers and page numbers. It would rather miss one than take the author's
 // own line for one, since a miss is plain to see in a quotation.
-import unicode
 import ../rules/page_number { PageNumber }
 import ./breaks { Leaf, Line }
-import ./numbering { edge_lines }
+import ./numbering { edge_lines, letters_of }
 
 // A line that reads like prose has to be on this many pages, and on a third of them all.
 const prose_repeats = 3
@@ -43,9 +42,4 @@ fn along_edge(edges: [List<Line>], numbers: [PageNumber]) -> Set<Int> {
   }
 
   running
-}
-
-// What stays the same in a header from page to page.
-fn letters_of(line: Line) -> Text {
-  Text.from_chars(line.text.char_list().filter(unicode.is_letter))
 }
