@@ -78,6 +78,8 @@ pub fn Clip.insertions_in(self, passage: [Word], gap: Int) -> List<Insertion> {
 }
 
 pub fn Clip.token_for(self, word: Word) -> Token {
+  claim result == :kept(word) or result == :omitted(word)
+
   if @keeps(word) { :kept(word) } else { :omitted(word) }
 }
 

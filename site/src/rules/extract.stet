@@ -15,29 +15,47 @@ pub type Extract {
   pub readonly warnings: List<Warning>,
 }
 
+// The claims use these in place of the clip's own methods, so that a slip in those is caught.
+spec fn is_inside(word: Word, clip: Clip) -> Bool { clip.from <= word.at and word.at <= clip.to }
+
+spec fn is_kept(word: Word, clip: Clip) -> Bool {
+  is_inside(word, clip) and word.role is :body and not clip.struck.has(word.at)
+}
+
+// No word but a skipped line's is dropped on the way to the wording, and the words that are shown
+// there are the ones that are cited.
+pub proof fn passage_is_whole(clip: Clip, words: [Word], word: Word) {
+  claim clip.passage(words)
+    == words.filter(other => is_inside(other, clip) and other.role != :skipped)
+  claim (clip.token_for(word) is :kept(_)) == is_kept(word, clip)
+}
+
 // `words` are the reading's, or any stretch of them that includes the clip.
 pub fn Extract.new(clip: Clip, words: [Word], negations: [Text]) -> Extract {
   // Every omission inside the quotation is an ellipsis, and every added word is in brackets.
   claim result.wording.bytes == quotation.honest_wording(clip.tokens(clip.passage(words)))
 
   // The cited pages run exactly from the first kept word to the last.
-  claim result.kept == words.filter(word => clip.keeps(word))
+  claim result.kept == words.filter(word => is_kept(word, clip))
   claim result.pages?.first == result.kept.first()?.first_page
   claim result.pages?.last == result.kept.last()?.last_page
 
   // Removing a listed negation always raises a warning, and nothing else does.
   claim every word in words {
-    if clip.covers(word) and word.is_among(negations) {
-      result.kept.has(word) or result.warnings.any(warning => warning.word == word)
+    if is_inside(word, clip) and word.is_among(negations) and not is_kept(word, clip) {
+      result.warnings.any(warning => warning.word == word)
     }
   }
 
   claim every warning in result.warnings {
-    warning.word.is_among(negations) and not clip.keeps(warning.word)
+    warning.word.is_among(negations) and not is_kept(warning.word, clip)
   }
 
-  // Nobody is quoted as saying a running header, or a word that was struck out.
-  claim every word in result.kept { word.role != :skipped and not clip.struck.has(word.at) }
+  // Nobody is quoted as saying a running header, and no warning is dismissed unless she did it.
+  claim every word in result.kept { word.role != :skipped }
+  claim every warning in result.warnings {
+    not warning.is_accepted or clip.accepted.has(warning.word.at)
+  }
 
   kept = words.filter(word => clip.keeps(word))
   removed =
