@@ -28,3 +28,8 @@ test "a warning that's out of sight is flagged above its passage" {
   tab.click("Show 1 warning")
   expect tab.bounding_box(css(".negation")).y < 650.0
 }
+
+test "pressing things at random breaks nothing" {
+  set_time_limit(120s)
+  open_thesis().run_random_steps(80)
+}

@@ -4,8 +4,9 @@ import ../rules/page_number { PageNumber }
 import ./breaks { Leaf, Line }
 import ./numbering { edge_lines, letters_of }
 
-// A line that reads like prose has to be on this many pages, and on a third of them all.
-const prose_repeats = 3
+const signs_of_a_notice: List<Text> = [
+  "©", "copyright", "http", "www.", "doi:", "downloaded", "rights reserved",
+]
 
 // Returns the lines' numbers. `numbers` has each page's.
 pub fn running_lines(leaves: [Leaf], numbers: [PageNumber]) -> Set<Int> {
@@ -28,18 +29,17 @@ fn along_edge(edges: [List<Line>], numbers: [PageNumber]) -> Set<Int> {
   var running = Set<Int>()
   for index, lines in edges {
     for line in lines {
-      letters = letters_of(line)
-      needed = if numbering.is_like_prose(line.text) {
-        max(prose_repeats, edges.size / 3)
-      } else {
-        2
-      }
-
-      is_repeated = not letters.is_empty() and repeats[letters] >= needed
+      is_repeated = repeats[letters_of(line)] >= 2 and could_be_header(line)
       if not is_repeated and not numbering.numbers_in(line.text).has(numbers[index]) { break }
       running.add(line.number)
     }
   }
 
   running
+}
+
+// A repeated line that reads like prose may be a refrain, so it only counts if it's a publisher's.
+fn could_be_header(line: Line) -> Bool {
+  if not numbering.is_like_prose(line.text) { return not letters_of(line).is_empty() }
+  signs_of_a_notice.any(sign => line.text.lower_ascii().contains(sign))
 }

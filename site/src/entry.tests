@@ -1,0 +1,69 @@
+// Prints a sentence over several pages as a book would, and checks that a trim of what's read back
+// comes to what a plain model says.
+import ./reading/reading { Reading }
+import ./reading/sentences
+
+table Term | head: Str | tail: Str | is_negation: Bool {
+  commons  | "com"     | "mons,"   | false
+  never    | "nev"     | "er"      | true
+  couldnt  | "could"   | "n’t"     | true
+  drainage | "drain"   | "age"     | false
+}
+
+// What ends inside a word, or just after it.
+type Ending = nothing | line_inside | page_inside | line_after | page_after
+
+data Step { term: Term, ending: Ending, is_struck: Bool }
+
+type Book { text: Text = "[p. 8]\n", page: Int = 8 }
+
+fn Book.turn_page(edit self) {
+  @text.add("\n{@page}\n\u{c}THE FENS {@page + 1}\n\n")
+  @page += 1
+}
+
+fn Book.print(edit self, step: Step) {
+  @text.add(step.term.head)
+  if step.ending is :line_inside | :page_inside { @text.add("-\n") }
+  if step.ending == :page_inside { @turn_page() }
+  @text.add("{step.term.tail} ")
+  if step.ending == :line_after { @text.add("\n") }
+  if step.ending == :page_after { @turn_page() }
+}
+
+fn trimmed(text: Str, steps: [Step]) -> Entry? {
+  marsh = Reading { id: "marsh", author: "Marsh", title: "" }
+  laid_out = Layout(text, marsh.choices)
+  var clip = try sentences.clip_of(laid_out, 0, text.size)
+  for index, word in clip.passage(laid_out.words) {
+    if steps[index].is_struck { clip.apply(:strike(word.at, word.last)) }
+  }
+
+  quote = Quote { id: "quote", reading_id: marsh.id, clip }
+  entry_of(quote, Notebook { ..Notebook(), readings: [marsh], style: :mla }, laid_out)
+}
+
+test "the rules hold from the pasted text to the cited quotation" (steps: List<Step>) {
+  var book = Book {}, wording = "", pages = List<Int>()
+  for index, step in steps {
+    begins_on = book.page
+    book.print(step)
+    if step.is_struck { continue }
+    if not wording.is_empty() {
+      wording.add(if steps[index - 1].is_struck { " … " } else { " " })
+    }
+
+    wording.add(step.term.head + step.term.tail)
+    pages.extend([begins_on, if step.ending == :page_inside { begins_on + 1 } else { begins_on }])
+  }
+
+  entry = trimmed(book.text, steps)
+  removed = steps.count(step => step.is_struck and step.term.is_negation)
+  expect (entry?.extract.warnings.size else 0) == removed
+  if pages is [first, .., last] {
+    range = if first == last { "{first}" } else { "{first}–{last}" }
+    expect entry?.cited() == "“{wording}” (Marsh {range})"
+  } else {
+    expect entry?.cited() is none
+  }
+}
