@@ -1,5 +1,14 @@
 .app { display: flex; flex-direction: column; height: 100dvh }
-main, .screen { display: flex; flex: 1; flex-direction: column; min-height: 0; margin: 0; padding: 0; outline-offset: -2px }
+
+main, .screen {
+  display: flex;
+  flex: 1;
+  flex-direction: column;
+  min-height: 0;
+  margin: 0;
+  padding: 0;
+  outline-offset: -2px;
+}
 
 .top {
   display: flex;
@@ -10,7 +19,15 @@ main, .screen { display: flex; flex: 1; flex-direction: column; min-height: 0; m
   border-bottom: 1px solid var(--border);
 }
 
-h1 { display: flex; align-items: center; gap: 0.5rem; margin: 0; font-size: 1.25rem; white-space: nowrap }
+h1 {
+  display: flex;
+  align-items: center;
+  gap: 0.5rem;
+  margin: 0;
+  font-size: 1.25rem;
+  white-space: nowrap;
+}
+
 h1 :global(svg) { color: var(--pencil) }
 .tools { display: flex; margin-inline-start: auto }
 .screens { align-self: stretch; margin: 0; border: 0; box-shadow: none }

@@ -1,6 +1,23 @@
-.cited { font-family: var(--font-book); font-size: 1.1em; line-height: 1.55; overflow-wrap: anywhere }
+.cited {
+  font-family: var(--font-book);
+  font-size: 1.1em;
+  line-height: 1.55;
+  overflow-wrap: anywhere;
+}
+
 .reference { display: inline-block; color: var(--primary-text) }
-.entry { display: grid; flex: 1; gap: 0.4rem; width: 100%; min-width: 0; padding: 0.85rem 0.75rem; border-radius: var(--radius); text-align: start }
+
+.entry {
+  display: grid;
+  flex: 1;
+  gap: 0.4rem;
+  width: 100%;
+  min-width: 0;
+  padding: 0.85rem 0.75rem;
+  border-radius: var(--radius);
+  text-align: start;
+}
+
 .entry:hover { background: var(--muted) }
 .doubts { display: flex; flex-wrap: wrap; gap: 0.35rem }
 

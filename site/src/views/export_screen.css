@@ -32,6 +32,12 @@ aside h2 { font-size: 1.6rem }
 .source { margin: 0.25rem 0 0 1.5rem; text-indent: -1.5rem }
 
 @media (width < 800px) {
-  .export { grid-template-columns: minmax(0, 1fr); grid-auto-rows: max-content; gap: 1.5rem; padding-top: 1rem }
+  .export {
+    grid-template-columns: minmax(0, 1fr);
+    grid-auto-rows: max-content;
+    gap: 1.5rem;
+    padding-top: 1rem;
+  }
+
   aside { position: static }
 }

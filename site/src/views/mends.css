@@ -1,4 +1,11 @@
-.summary { display: flex; align-items: center; justify-content: space-between; gap: 1rem; padding-block: 0.75rem }
+.summary {
+  display: flex;
+  align-items: center;
+  justify-content: space-between;
+  gap: 1rem;
+  padding-block: 0.75rem;
+}
+
 .summary p { margin: 0 }
 .summary button { flex: none }
 .mends { margin: 0; padding: 0; list-style: none }

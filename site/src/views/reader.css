@@ -36,7 +36,12 @@
 .piece { padding-block: 0.15em; cursor: text; user-select: none; scroll-margin-block: 8rem }
 .piece.quoted { background: var(--highlight-faint) }
 .piece.selected { background: var(--highlight) }
-.piece.broken { text-decoration: underline dotted 1.5px var(--primary-text); text-underline-offset: 0.2em }
+
+.piece.broken {
+  text-decoration: underline dotted 1.5px var(--primary-text);
+  text-underline-offset: 0.2em;
+}
+
 .piece:focus-visible { outline-offset: 0 }
 @media (hover: hover) { .piece:hover { background: var(--highlight) } }
 

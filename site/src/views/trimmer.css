@@ -11,7 +11,13 @@
 
 .word { padding: 0.15em 0.05em; border-radius: 3px; cursor: pointer; transition: color 120ms }
 .word.struck { color: var(--muted-foreground); text-decoration: line-through 2px var(--pencil) }
-.word.warned { background: var(--pencil-faint); color: var(--pencil); box-shadow: 0 0 0 1.5px var(--pencil) }
+
+.word.warned {
+  background: var(--pencil-faint);
+  color: var(--pencil);
+  box-shadow: 0 0 0 1.5px var(--pencil);
+}
+
 @media (hover: hover) { .word:hover { background: var(--pencil-faint) } }
 
 .aside {
@@ -24,9 +30,28 @@
   vertical-align: 0.15em;
 }
 
-.aside.turn { background: var(--foreground); color: var(--background); font-weight: 600; white-space: nowrap }
+.aside.turn {
+  background: var(--foreground);
+  color: var(--background);
+  font-weight: 600;
+  white-space: nowrap;
+}
 
-.added, .caret { display: inline-block; width: auto; min-height: 0; background: var(--ink-faint); color: var(--ink) }
+.added, .caret {
+  display: inline-block;
+  width: auto;
+  min-height: 0;
+  background: var(--ink-faint);
+  color: var(--ink);
+}
+
 .added { padding: 0 0.2em; border-radius: 3px; font: inherit; line-height: 1.4 }
-.caret { width: 1.25rem; border-radius: 50%; font: 0.9rem / 1.25rem var(--font-sans); text-align: center }
+
+.caret {
+  width: 1.25rem;
+  border-radius: 50%;
+  font: 0.9rem / 1.25rem var(--font-sans);
+  text-align: center;
+}
+
 .caret:hover, .caret[aria-pressed="true"] { background: var(--ink); color: var(--paper) }
