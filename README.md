@@ -47,8 +47,8 @@ typeset.
 ## Where the brief was silent
 
 - "Chapter" means a chapter of your thesis, and not of the reading.
-- A cut at either end gets no ellipsis. A word that you replace with your own does, unless it's
-  beyond the end, so you may see "the law protected … [the poor]".
+- A cut at either end gets no ellipsis. A cut between a kept word and your own does, so
+  replacing a word gives "the law protected … [the poor]".
 - A clip takes in its whole sentences, with what you didn't select struck out. So starting just after
   "It is not true that" raises a warning. It reaches at most 120 words each way.
 - A negation in a skipped line raises a warning too, in case the line isn't a header. Only the three
