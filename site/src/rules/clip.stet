@@ -83,15 +83,28 @@ pub fn Clip.token_for(self, word: Word) -> Token {
   if @keeps(word) { :kept(word) } else { :omitted(word) }
 }
 
+spec fn without_additions(tokens: [Token]) -> [Token] {
+  tokens.filter(token => token is not :added(_))
+}
+
 pub fn Clip.tokens(self, passage: [Word]) -> List<Token> {
   // Each word of the passage is accounted for, once and in order, as either kept or omitted.
-  claim result.filter(token => token is not :added(_)) == passage.map(word => @token_for(word))
+  claim without_additions(result) == passage.map(word => @token_for(word))
 
   var tokens = List<Token>()
-  for gap in 0..=passage.size {
-    for insertion in @insertions_in(passage, gap) { tokens.push(:added(insertion.words)) }
-    if passage.get(gap) is some(word) { tokens.push(@token_for(word)) }
+  for gap, word in passage {
+    invariant without_additions(tokens) == passage[..gap].map(earlier => @token_for(earlier))
+
+    push_additions(edit tokens, @insertions_in(passage, gap))
+    tokens.push(@token_for(word))
   }
 
+  push_additions(edit tokens, @insertions_in(passage, passage.size))
   tokens
+}
+
+fn push_additions(edit tokens: List<Token>, insertions: [Insertion]) {
+  claim without_additions(tokens) == without_additions(old tokens)
+
+  for insertion in insertions { tokens.push(:added(insertion.words)) }
 }

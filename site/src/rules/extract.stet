@@ -48,7 +48,9 @@ pub fn Extract.new(clip: Clip, words: [Word], negations: [Text]) -> Extract {
   }
 
   claim every warning in result.warnings {
-    warning.word.is_among(negations) and not is_kept(warning.word, clip)
+    is_inside(warning.word, clip)
+      and warning.word.is_among(negations)
+      and not is_kept(warning.word, clip)
   }
 
   // Nobody is quoted as saying a running header, and no warning is dismissed unless she did it.
