@@ -1,5 +1,6 @@
+import json
 import test_tabs { BrowserTab, css, open_tab, role }
-import ../steps { open_sample, open_thesis, quotations }
+import ../steps { open_sample, open_thesis, paste_reading, quotations }
 
 with test_tabs
 
@@ -44,4 +45,40 @@ test "saved work that can't be read is reported, and not passed off as a fresh s
   tab.store(:unsent, "notebook", "damaged")
   tab.reload()
   expect tab.has_text(role(:alert), "couldn’t be read")
+}
+
+// The first version of the page wrote this, so don't make it again. Its readings have a footnote's
+// rule, breaks between the marks of consecutive pages, and a number that was counted over.
+const old_backup: Str = embed "old_backup.json"
+
+fn expect_old_work(tab: BrowserTab) {
+  tab.reload()
+  tab.click("Chapters")
+  expect quotations(tab) == [
+    "“Wages fell. … flew.” (Reed, n.d., pp. 42–43)",
+    "“Eels do … swim … up-stream in [early] May.” (Sedge, n.d., pp. 9–8)",
+    "“Rents rose. 42 Wages fell.” (Withy, n.d., pp. 57–58)",
+  ]
+
+  // The mend is still approved, and the cut of "not" still accepted.
+  expect tab.count(css(".badge")) == 0
+}
+
+test "old work keeps its quotations, whether it's saved or in a backup, and when it's saved again" {
+  tab = open_tab("/")
+  if each(true, false) {
+    choose_backup(tab, old_backup.bytes)
+    tab.click("Replace")
+  } else {
+    saved = json.parse(old_backup)
+    tab.store(:unsent, "notebook", saved.at("notebook").json())
+    for id, text in saved.at("texts").decode<Map<Text, Text>>() {
+      tab.store_file("texts/{id}", json.encode(text).bytes)
+    }
+  }
+
+  expect_old_work(tab)
+  tab.click("Clip")
+  paste_reading(tab, "Marsh", "[p. 1]\nTurf.")
+  expect_old_work(tab)
 }
