@@ -14,6 +14,18 @@ pub fn paste_reading(tab: BrowserTab, author: Str, text: Str) {
   tab.click("Add reading")
 }
 
+// Fills in a reading by Reed, but doesn't add it. In `text`, " / " is a line break.
+pub fn draft_reading(text: Str) -> BrowserTab {
+  tab = open_tab("/")
+  tab.resize(1280, 2000)
+  tab.click("Paste a reading")
+  tab.paste("Text", text.replace(" / ", "\n"))
+  tab.type("Author", "Reed")
+  tab
+}
+
+pub fn pages(tab: BrowserTab) -> List<Text> { tab.texts(css(".folio")) }
+
 // A word in the reader.
 pub fn piece(text: Str) -> Text { css(".piece", text: text) }
 

@@ -1,5 +1,5 @@
 import test_tabs { css, open_tab, role }
-import ../steps { paste_reading }
+import ../steps { clip, draft_reading, pages, paste_reading, quotations }
 
 with test_tabs
 
@@ -59,4 +59,22 @@ test "page breaks are marked from the printed numbers" {
   expect tab.has_text(css(".alert"), "8 to 9 look like page numbers")
   tab.click("At the foot")
   expect tab.texts(css(".preview li")) == ["p. 8 Eels", "p. 9 swim", "p. 10 in May."]
+}
+
+test "a footnote under its rule is cited by its own page" {
+  tab = draft_reading(
+    "41 THE FENS / Rents rose. / ---------- / 1 Darby disagrees. / --- / 42 THE FENS / Wages fell. / --- / 43 THE FENS / Geese flew."
+  )
+  tab.click("Add reading")
+  expect pages(tab) == ["p. 41", "p. 42", "p. 43"]
+  clip(tab, "Darby", "disagrees.")
+  expect quotations(tab) == ["“Darby disagrees.” (Reed, n.d., p. 41)"]
+}
+
+test "a rule between the marks of consecutive pages is the author's" {
+  tab = draft_reading("[p. 41] / Rents rose. / --- / Wages fell / [p. 42] / that winter.")
+  tab.click("Add reading")
+  expect pages(tab) == ["p. 41", "p. 42"]
+  clip(tab, "Wages", "winter.")
+  expect quotations(tab) == ["“Wages fell that winter.” (Reed, n.d., pp. 41–42)"]
 }
