@@ -76,3 +76,50 @@ test "the words have just the letters of the lines that aren't skipped" (
   expect lines.map(line => line.pieces)
     == laid_out(text).sheets.flat_map(sheet => sheet.lines).map(line => line.pieces)
 }
+
+// The author's words and any stand-in for missing pages, each with its page.
+fn placed(text: Str) -> List<(Text, Int)> {
+  quoted = laid_out(text).words.filter(word => word.role != :skipped)
+  quoted.map(word => (word.text, word.first_page.number))
+}
+
+table Row    | text: Str {
+  word       | "fen"
+  short_rule | "---"
+  long_rule  | "----------"
+  page_break | "|"
+}
+
+test "a word between the marks of two consecutive pages is on the first of them" (
+  pages: List<List<Row>>,
+  has_form_feeds: Bool,
+) {
+  var text = "", expected = List<(Text, Int)>()
+  for index, rows in pages {
+    text.add("[p. {41 + index}]/")
+    for row in rows {
+      text.add("{row.text}/")
+      if row != :page_break { expected.push((row.text, 41 + index)) }
+    }
+  }
+
+  if not has_form_feeds { text = text.replace("|", "--- Page break ---") }
+  expect placed("{text}[p. {41 + pages.size}]") == expected
+}
+
+test "no rule that's longer or shorter than a break moves a word to another page" (
+  rules_by_page: List<List<u8>>,
+) {
+  var text = "", expected = List<(Text, Int)>()
+  for index, lengths in rules_by_page {
+    rules = lengths.filter(length => length is not (0 | 3)).map(length => "-".repeat(length))
+    for line in rules.flat_map(rule => ["fen", rule]) + ["note"] {
+      text.add("{line}/")
+      expected.push((line, 1 + index))
+    }
+
+    text.add("---/")
+  }
+
+  expect placed(text) == expected
+}
