@@ -11,7 +11,7 @@ browser. It's written in Stet, whose pages are experimental, and has only been t
 
 ## Using it
 
-1. **Paste a reading,** or try the sample. A page break is a form feed, a line of `---`, or a line such
+1. **Paste a reading,** or try the sample. A page break is a form feed, a line of `---`, or a mark such
    as `[p. 41]`. If the text has only its printed page numbers, the page offers to mark the breaks.
    Check the preview, since the text can't be edited afterward.
 2. **Clip a passage.** Drag across it, or pick its first word and then its last. The arrow keys and
@@ -43,6 +43,17 @@ What the page draws, the exports, saving and Undo are only tested. One test prin
 over pages with headers and broken words, and compares the cited result with a plain model. The Word
 file has been checked as a zip of well-formed XML, but not opened in Word, and the LaTeX hasn't been
 typeset.
+
+## Which page a word is on
+
+These rules are only tested.
+
+- A word between the marks of two consecutive pages is on the first of them, even after a form feed or
+  a `[Page break]`. A preface's mark and `[p. 1]` don't count as consecutive, since the preface may go on.
+- A row of hyphens alone is a page break only if it has exactly three, isn't between such marks, and
+  is in a reading with no form feeds. Any other row is the author's text, to strike out or skip.
+- A reading that was saved or backed up before these rules is still cut and numbered as it was. So its
+  quotations keep their words, trims, additions and approvals, and also any wrong page.
 
 ## Where the brief was silent
 
@@ -77,7 +88,7 @@ With 41 readings of 480,000 words in all and 490 quotations, a trim took about 3
 | state/, views/, app | The vars and the views. The files above have none |
 
 Saved clips refer to words by position. So a change to how reading/breaks.stet or reading/sheets.stet
-cuts up a text would move them, and needs a migration.
+cuts up a text would move them. Each reading records its `Cutting`, and such a change needs a new one.
 
 It uses Stet's look, icons, dialog, toasts, tabs, menus, tooltips, shortcuts, MultiSelect, uploads,
 panes, sortable and undo. It leaves out diff_view, which shows struck and added words but doesn't let

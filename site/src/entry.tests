@@ -1,6 +1,6 @@
 // Prints a sentence over several pages as a book would, and checks that a trim of what's read back
 // comes to what a plain model says.
-import ./reading/reading { Reading }
+import ./reading/reading { Choices, Reading }
 import ./reading/sentences
 
 table Term | head: Str | tail: Str | is_negation: Bool {
@@ -32,7 +32,7 @@ fn Book.print(edit self, step: Step) {
 }
 
 fn trimmed(text: Str, steps: [Step]) -> Entry? {
-  marsh = Reading { id: "marsh", author: "Marsh", title: "" }
+  marsh = Reading { id: "marsh", author: "Marsh", title: "", choices: Choices() }
   laid_out = Layout(text, marsh.choices)
   var clip = try sentences.clip_of(laid_out, 0, text.size)
   for index, word in clip.passage(laid_out.words) {

@@ -1,4 +1,5 @@
 // Cuts pasted text into pages.
+import json { Json }
 import unicode
 import ../rules/page_number { PageNumber }
 
@@ -8,22 +9,36 @@ pub data Line { number: Int, text: Text, follows_blank: Bool }
 // `mark` is the page number that the break before it gave, as "[p. 41]" does.
 pub data Leaf { mark: PageNumber? = none, lines: List<Line> = [] }
 
+// Clips refer to words by position, so a reading is always cut as it was when it was added.
+pub type Cutting =
+  | eager    // Older readings also break at longer rules, and between consecutive marks.
+  | careful  // New readings are cut this way.
+
+Cutting is Json
+
 const form_feed = '\u{c}'
 
 // There's always at least one page. Two form feeds in a row make a blank one, which still counts.
-pub fn split(text: Str) -> List<Leaf> {
+pub fn split(text: Str, cutting: Cutting) -> List<Leaf> {
   // Where there are form feeds, a row of hyphens is more likely the rule above a footnote.
   rules_are_breaks = not text.has(form_feed)
+  rows = rows_of(text)
   var leaves: List<Leaf> = [Leaf {}], line_count = 0, follows_blank = false
-  for row in rows_of(text) {
+
+  // Between the marks of two consecutive pages there's no room for another.
+  var has_room = true
+  for index, row in rows {
     line = unicode.trim(row)
     has_lines = not leaves[leaves.size - 1].lines.is_empty()
     if row.has(form_feed) {
-      if line_count > 0 { leaves.push(Leaf {}) }
+      if line_count > 0 and has_room { leaves.push(Leaf {}) }
     } else if numbered_mark(line) is some(mark) {
       if not has_lines and leaves[leaves.size - 1].mark is none { _ = leaves.pop() }
       leaves.push(Leaf { mark })
-    } else if rules_are_breaks and is_plain_break(line) {
+      has_room = cutting == :eager or first_mark(rows[index + 1..]) != mark.plus(1)
+    } else if rules_are_breaks and is_named_break(line) {
+      if has_lines and has_room { leaves.push(Leaf {}) }
+    } else if rules_are_breaks and has_room and is_breaking_rule(line, cutting) {
       if has_lines { leaves.push(Leaf {}) }
     } else if line.is_empty() {
       follows_blank = true
@@ -57,9 +72,23 @@ fn numbered_mark(line: Str) -> PageNumber? {
   if is_ruled { PageNumber.read(inside) } else { none }
 }
 
-fn is_plain_break(line: Str) -> Bool {
-  if not line.starts_with("---") and not line.starts_with("[") { return false }
-  undecorated(line) == "page break" or line.bytes.all(byte => byte == '-')
+fn first_mark(rows: [Text]) -> PageNumber? {
+  for row in rows {
+    if numbered_mark(unicode.trim(row)) is some(mark) { return mark }
+  }
+
+  none
+}
+
+fn is_named_break(line: Str) -> Bool {
+  (line.starts_with("---") or line.starts_with("[")) and undecorated(line) == "page break"
+}
+
+fn is_breaking_rule(line: Str, cutting: Cutting) -> Bool {
+  match cutting {
+    :eager => line.starts_with("---") and line.bytes.all(byte => byte == '-')
+    :careful => line == "---"
+  }
 }
 
 fn undecorated(line: Str) -> Text {

@@ -1,6 +1,6 @@
 // Writes each page as its mark and its lines, as in "41:a,b".
-fn pages(text: Str) -> Text {
-  described = split(text).map(leaf => {
+fn pages_by(cutting: Cutting, text: Str) -> Text {
+  described = split(text, cutting).map(leaf => {
     lines = leaf.lines.map(line => line.text).join(",")
     if leaf.mark is some(mark) { "{mark.label()}:{lines}" } else { lines }
   })
@@ -8,12 +8,14 @@ fn pages(text: Str) -> Text {
   described.join("|")
 }
 
+fn pages(text: Str) -> Text { pages_by(:careful, text) }
+
 test pages {
   ""                                       => ""
   " a \r\n\r\nb\rc"                        => "a,b,c"
   "\u{c}a\u{c}b\n\u{c}"                    => "a|b"
   "a\u{c}\u{c}b"                           => "a||b"
-  "---\na\n-----\nb\n[Page Break]\nc\n---" => "a|b|c"
+  "---\na\n-----\nb\n[Page Break]\nc\n---" => "a,-----,b|c"
   "a\n---\nnote\u{c}b"                     => "a,---,note|b"
   "a\n[p. 41]\nb\n--- Page 42 ---\nc\n== xii ==\nd" => "a|41:b|42:c|xii:d"
   "a\n---\n[Pg 9]\n---\nb"                 => "a|9:b"
@@ -21,7 +23,19 @@ test pages {
   "a\n[41]\n(p. 41)\nsee [p. 41]\n- 41 -"  => "a,[41],(p. 41),see [p. 41],- 41 -"
 }
 
-test "any text has a page, and its lines are numbered in order" (text: Text) {
-  numbers = split(text).flat_map(leaf => leaf.lines.map(line => line.number))
-  expect split(text).size >= 1 and every at, number in numbers { at == number }
+test "three hyphens are a break unless they're between the marks of consecutive pages" {
+  expect pages("a\n---\nb\n[p. 1]\nc\n---\n[p. 2]\nd\n---\ne") == "a|b|1:c,---|2:d|e"
+  expect pages("[p. 1]\na\n---\nb\n[p. 3]\nc") == "1:a|b|3:c"
+  expect pages("[p. x]\na\n---\n[p. xi]\nb\n---\nc\n[p. 1]\nd") == "x:a,---|xi:b|c|1:d"
+}
+
+test "an older reading is cut as it always was" {
+  expect pages_by(:eager, "---\na\n-----\nb\n[Page Break]\nc\n---") == "a|b|c"
+  page_break = each("---", "-----", "\u{c}", "[Page break]")
+  expect pages_by(:eager, "[p. 1]\na\n--\n{page_break}\nb\n[p. 2]\nc") == "1:a,--|b|2:c"
+}
+
+test "any text has a page, and its lines are numbered in order" (text: Text, cutting: Cutting) {
+  numbers = split(text, cutting).flat_map(leaf => leaf.lines.map(line => line.number))
+  expect split(text, cutting).size >= 1 and every at, number in numbers { at == number }
 }

@@ -2,7 +2,7 @@ import ./breaks
 
 // In these texts, "|" is a page break and "/" a line break.
 fn numbers(text: Str, first_page: Str) -> Text {
-  leaves = breaks.split(text.replace("|", "\u{c}").replace("/", "\n"))
+  leaves = breaks.split(text.replace("|", "\u{c}").replace("/", "\n"), :careful)
   page_numbers(leaves, PageNumber.read(first_page)).map(page => page.label()).join(" ")
 }
 
@@ -27,7 +27,7 @@ test "a year, a chapter's number and a footnote's aren't taken for the page's" {
   expect numbers("a/7 See Marsh, p. 4.|b/8 Ibid.", "") == "1 2"
 }
 
-expect found_numbers(breaks.split("a\u{c}b")) is none
+expect found_numbers(breaks.split("a\u{c}b", :careful)) is none
 
 test "a page that was pasted without its neighbors keeps its own number" {
   expect numbers("a/41|b/42|e/57", "") == "41 42 57"

@@ -1,5 +1,6 @@
 import json { Json }
 import ../rules/page_number { PageNumber }
+import ./breaks { Cutting }
 import ./hyphens { Mend }
 
 // What the student has said about a reading. Its text is kept apart and never changes, because
@@ -14,6 +15,8 @@ pub data Reading {
 
 // Where she has overruled or approved what the page made of the text.
 pub data Choices {
+  // The default is for readings that were saved without one. A new reading starts from `Choices()`.
+  cutting: Cutting = :eager,
   first_page: PageNumber? = none,
   // Whether a line is skipped, by its number.
   skipped_lines: Map<Int, Bool> = Map(),
@@ -23,6 +26,8 @@ pub data Choices {
 
 Reading is Json
 Choices is Json
+
+pub fn Choices.new() -> Choices { Choices { cutting: :careful } }
 
 pub fn Reading.year_label(self) -> Text {
   if @year.is_empty() { "n.d." } else { @year }

@@ -22,7 +22,7 @@ pub data Line {
 pub data Sheet { key at: Int, number: PageNumber, follows_gap: Bool, lines: List<Line> }
 
 pub fn sheets_of(text: Str, choices: Choices) -> List<Sheet> {
-  leaves = breaks.split(text)
+  leaves = breaks.split(text, choices.cutting)
   numbers = numbering.page_numbers(leaves, choices.first_page)
   found = running.running_lines(leaves, numbers)
   var sheets = List<Sheet>(), at = 0

@@ -15,6 +15,7 @@ const sample = Reading {
   author: "Marsh",
   title: "The Drowned Commons (an invented sample)",
   year: "1998",
+  choices: Choices(),
 }
 
 live last_opened = storage.slot<Text>("open reading", "", area: :tab)

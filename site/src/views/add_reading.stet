@@ -19,8 +19,8 @@ var text = ""
 var draft = Details {}
 
 live first_page: PageNumber? = @draft.page()
-live preview = sheets_of(@text, Choices { first_page: @first_page })
-live has_numbers = numbering.found_numbers(breaks.split(@text)) is not none
+live preview = sheets_of(@text, Choices { ..Choices(), first_page: @first_page })
+live has_numbers = numbering.found_numbers(breaks.split(@text, Choices().cutting)) is not none
 live has_words = @preview.any(sheet => not sheet.lines.is_empty())
 
 live problem: Text? = if @has_words {
@@ -32,7 +32,7 @@ live problem: Text? = if @has_words {
 pub fn open() { @is_open = true }
 
 fn add() {
-  var added = Reading { id: "", author: "", title: "" }
+  var added = Reading { id: "", author: "", title: "", choices: Choices() }
   @draft.apply_to(edit added)
   desk.add_reading(added, @text)
   (@text, @draft, @is_open) = ("", Details {}, false)

@@ -8,8 +8,8 @@ import ./details_fields { DetailsFields }
 
 pub view EditReading(reading: Reading, on.close) {
   var draft = details_of(reading)
-  live has_numbers =
-    numbering.found_numbers(breaks.split(library.text_of(reading.id) else "")) is not none
+  live leaves = breaks.split(library.text_of(reading.id) else "", reading.choices.cutting)
+  live has_numbers = numbering.found_numbers(@leaves) is not none
   live problem = @draft.problem(@has_numbers)
 
   fn save() {
