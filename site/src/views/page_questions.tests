@@ -1,0 +1,58 @@
+import test_tabs { BrowserTab, css }
+import ../steps { clip, draft_reading, pages, quotations }
+
+with test_tabs
+
+const tenants = "42 THE FENS / The tenants were / --- / 58 THE FENS / glad to leave."
+const rents = "Rents rose. / 42 / --- / Wages fell. / 58 / --- / Geese flew. / 59"
+
+fn previewed(tab: BrowserTab) -> List<Text> { tab.texts(css(".preview b")) }
+
+test "pages that may not be neighbors are asked about, and her answer is kept" {
+  (answer, cited) = each(
+    (
+      "p. 58, printed in “58 THE FENS”",
+      "“The tenants were … glad to leave.” (Reed, n.d., pp. 42–58)",
+    ),
+    ("p. 43, by counting", "“The tenants were glad to leave.” (Reed, n.d., pp. 42–43)"),
+  )
+  tab = draft_reading(tenants)
+  tab.type("First page", "42")
+  tab.click("Add reading")
+  expect pages(tab) == [] and previewed(tab) == ["p. 42", "p. 43 or 58"]
+  expect tab.is_visible("Pick a number for the page that could be p. 43 or 58.")
+  tab.click(answer)
+  tab.click("Add reading")
+  clip(tab, "The", "leave.")
+  expect quotations(tab) == [cited]
+  tab.reload()
+  expect quotations(tab) == [cited]
+}
+
+test "a first page that was counted back is asked about" {
+  tab = draft_reading(rents)
+  expect previewed(tab) == ["p. 57 or 42", "p. 58", "p. 59"]
+  tab.click("p. 42, printed in “42”")
+  tab.click("Add reading")
+  expect pages(tab) == ["p. 42", "p. 58", "p. 59"]
+  expect tab.texts(css(".furniture")) == ["42", "58", "59"]
+  clip(tab, "Rents", "rose.")
+  expect quotations(tab) == ["“Rents rose.” (Reed, n.d., p. 42)"]
+}
+
+test "a chapter's number can be turned down" {
+  tab = draft_reading(
+    "CHAPTER 3 / Rents rose. / --- / 42 THE FENS / Wages fell. / --- / 43 THE FENS / Geese flew."
+  )
+  expect previewed(tab) == ["p. 41 or 3", "p. 42", "p. 43"]
+  tab.click("p. 41, by counting")
+  tab.click("Add reading")
+  expect pages(tab) == ["p. 41", "p. 42", "p. 43"]
+}
+
+test "a year that's on every page isn't asked about" {
+  tab = draft_reading("Rents rose. / Review 1998 / --- / Wages fell. / Review 1998")
+  tab.type("First page", "7")
+  tab.click("Add reading")
+  expect pages(tab) == ["p. 7", "p. 8"]
+}
