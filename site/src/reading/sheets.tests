@@ -1,0 +1,42 @@
+// Pastes some of a book's pages, and checks the numbers that they're given against the book's own.
+type Folio = unprinted | in_left_header | in_right_header | at_top | at_foot
+type Gap = Int where 0 <= it <= 20
+
+data Pasted { missing_after: Gap, folio: Folio }
+
+table printed(folio: Folio, number: Int) -> Text {
+  :unprinted       | _ => "Rents rose."
+  :in_left_header  | _ => "{number} THE FENS\nRents rose."
+  :in_right_header | _ => "DRAINAGE {number}\nRents rose."
+  :at_top          | _ => "- {number} -\nRents rose."
+  :at_foot         | _ => "Rents rose.\n{number}"
+}
+
+// The reading as she adds it. She has to give its first page if no numbers are found.
+fn as_added(text: Str, numbers: [PageNumber], gives_first_page: Bool) -> List<Sheet> {
+  var choices = Choices()
+  leaves = breaks.split(text, choices.cutting)
+  if gives_first_page or numbering.found_numbers(leaves) is none {
+    choices.first_page = numbers.first()
+  }
+
+  sheets_of(text, choices)
+}
+
+test "a page that prints its number is cited by it, whichever pages are pasted with it" (
+  pages: List<Pasted>,
+  gives_first_page: Bool,
+) {
+  var text = "", numbers = List<PageNumber>(), number = 41
+  for page in pages {
+    text.add("{printed(page.folio, number)}\n---\n")
+    numbers.push(PageNumber { number })
+    number += 1 + page.missing_after
+  }
+
+  cited = as_added(text, numbers, gives_first_page).map(sheet => sheet.number)
+  for index, page in pages {
+    if page.folio != :unprinted { expect cited[index] == numbers[index] }
+    if index > 0 { expect cited[index - 1] < cited[index] }
+  }
+}
