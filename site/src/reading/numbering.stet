@@ -82,7 +82,7 @@ fn numbers_in_step(leaves: [Leaf]) -> List<PageNumber?> {
   })
 }
 
-fn edges_of(leaf: Leaf) -> List<Line> {
+pub fn edges_of(leaf: Leaf) -> List<Line> {
   leaf.lines.first_items(edge_lines) + leaf.lines.last_items(edge_lines)
 }
 
@@ -112,8 +112,8 @@ fn count_back(known: [PageNumber?]) -> PageNumber? {
   known[distance]?.plus(-distance)
 }
 
-// The numbers to cite. A `first_page` shifts those that were found, so any gap in them stays a gap.
-// Shifting a preface leaves the pages after it alone.
+// The numbers before any rival is weighed. A `first_page` shifts those that were found, so any gap
+// in them stays a gap. Shifting a preface leaves the pages after it alone.
 pub fn page_numbers(leaves: [Leaf], first_page: PageNumber?) -> List<PageNumber> {
   found = found_numbers(leaves)
     else List.filled_by(leaves.size, index => PageNumber { number: index + 1 })

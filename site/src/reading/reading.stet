@@ -18,6 +18,8 @@ pub data Choices {
   // The default is for readings that were saved without one. A new reading starts from `Choices()`.
   cutting: Cutting = :eager,
   first_page: PageNumber? = none,
+  // Her answers where a page prints a rival to its counted number, by the page's index.
+  picked_pages: Map<Int, PageNumber> = Map(),
   // Whether a line is skipped, by its number.
   skipped_lines: Map<Int, Bool> = Map(),
   // These are by the position of the piece that has the hyphen.

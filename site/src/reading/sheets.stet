@@ -4,6 +4,7 @@ import ../rules/page_number { PageNumber }
 import ./breaks
 import ./numbering
 import ./reading { Choices }
+import ./rivals
 import ./running
 
 // A word or half of one. `at` depends on the text alone, so no choice can move it under a clip.
@@ -23,7 +24,7 @@ pub data Sheet { key at: Int, number: PageNumber, follows_gap: Bool, lines: List
 
 pub fn sheets_of(text: Str, choices: Choices) -> List<Sheet> {
   leaves = breaks.split(text, choices.cutting)
-  numbers = numbering.page_numbers(leaves, choices.first_page)
+  numbers = rivals.questions_of(leaves, choices).map(question => question.number())
   found = running.running_lines(leaves, numbers)
   var sheets = List<Sheet>(), at = 0
   for index, leaf in leaves {

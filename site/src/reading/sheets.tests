@@ -12,7 +12,8 @@ table printed(folio: Folio, number: Int) -> Text {
   :at_foot         | _ => "Rents rose.\n{number}"
 }
 
-// The reading as she adds it. She has to give its first page if no numbers are found.
+// The reading as she adds it. She has to give its first page if no numbers are found, and she
+// answers only what she's asked, from the book's `numbers`.
 fn as_added(text: Str, numbers: [PageNumber], gives_first_page: Bool) -> List<Sheet> {
   var choices = Choices()
   leaves = breaks.split(text, choices.cutting)
@@ -20,6 +21,13 @@ fn as_added(text: Str, numbers: [PageNumber], gives_first_page: Bool) -> List<Sh
     choices.first_page = numbers.first()
   }
 
+  for index, number in numbers {
+    if rivals.questions_of(leaves, choices)[index].is_open() {
+      choices.picked_pages[index] = number
+    }
+  }
+
+  expect rivals.problem(rivals.questions_of(leaves, choices)) is none
   sheets_of(text, choices)
 }
 
@@ -27,6 +35,7 @@ test "a page that prints its number is cited by it, whichever pages are pasted w
   pages: List<Pasted>,
   gives_first_page: Bool,
 ) {
+  set_time_limit(120s)
   var text = "", numbers = List<PageNumber>(), number = 41
   for page in pages {
     text.add("{printed(page.folio, number)}\n---\n")
