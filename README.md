@@ -13,7 +13,7 @@ browser. It's written in Stet, whose pages are experimental, and has only been t
 
 1. **Paste a reading,** or try the sample. A page break is a form feed, a line of `---`, or a mark such
    as `[p. 41]`. If the text has only its printed page numbers, the page offers to mark the breaks.
-   Check the preview, since the text can't be edited afterward.
+   Check the preview, since the text can't be edited afterward, and pick a page's number if you're asked.
 2. **Clip a passage.** Drag across it, or pick its first word and then its last. The arrow keys and
    Enter work too.
 3. **Trim it.** Pick words to strike out or restore, and use *Add words* for your own. Approve any
@@ -52,8 +52,18 @@ These rules are only tested.
   a `[Page break]`. A preface's mark and `[p. 1]` don't count as consecutive, since the preface may go on.
 - A row of hyphens alone is a page break only if it has exactly three, isn't between such marks, and
   is in a reading with no form feeds. Any other row is the author's text, to strike out or skip.
+- A page with no mark, and no printed number that's believed, is counted from the others. So is one
+  that *First page* has shifted off its printed number. If its first or last line prints another number
+  that would keep the pages rising, you're shown both, and can't add the reading until you pick one.
+  The same goes for renumbering it in *Reading details*, where you can also change an answer.
+- You aren't asked about a first page that you gave, or a number that repeats: one that's also on a
+  neighbor's first or last line, or in the same header up to two pages away.
+- Your answer is kept with the reading. Unnumbered pages count on from it, or back from it if no page
+  before it has a number. Editing the text drops your answers, and one that's no longer among its
+  page's choices doesn't count.
 - A reading that was saved or backed up before these rules is still cut and numbered as it was. So its
-  quotations keep their words, trims, additions and approvals, and also any wrong page.
+  quotations keep their words, trims, additions and approvals, and also any wrong page. *Reading
+  details* shows its questions, which you needn't answer unless you renumber it.
 
 ## Where the brief was silent
 

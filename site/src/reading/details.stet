@@ -1,13 +1,13 @@
 // A reading's details while they're being typed.
 import unicode
 import ../rules/page_number { PageNumber }
-import ./reading { Reading }
+import ./reading { Choices, Reading }
 
-pub data Details { author: Text = "", title: Text = "", year: Text = "", first_page: Text = "" }
+pub data Details { author: Text = "", title: Text = "", year: Text = "", first_page: Text = "", picked_pages: Map<Int, PageNumber> = Map() }
 
 pub fn details_of(reading: Reading) -> Details {
   first_page = reading.choices.first_page?.label() else ""
-  Details { author: reading.author, title: reading.title, year: reading.year, first_page }
+  Details { author: reading.author, title: reading.title, year: reading.year, first_page, picked_pages: reading.choices.picked_pages }
 }
 
 pub fn Details.page(self) -> PageNumber? { PageNumber.read(unicode.trim(@first_page)) }
@@ -26,9 +26,13 @@ pub fn Details.problem(self, has_numbers: Bool) -> Text? {
   none
 }
 
+pub fn Details.applied_to(self, choices: Choices) -> Choices {
+  Choices { ..choices, first_page: @page(), picked_pages: @picked_pages }
+}
+
 pub fn Details.apply_to(self, edit reading: Reading) {
   reading.author = unicode.trim(@author)
   reading.title = unicode.trim(@title)
   reading.year = unicode.trim(@year)
-  reading.choices.first_page = @page()
+  reading.choices = @applied_to(reading.choices)
 }

@@ -4,6 +4,9 @@ type Gap = Int where 0 <= it <= 20
 
 data Pasted { missing_after: Gap, folio: Folio }
 
+// The pages are all numbered again after each answer, so a long reading would be slow.
+type Pages = List<Pasted> where it.size <= 16
+
 table printed(folio: Folio, number: Int) -> Text {
   :unprinted       | _ => "Rents rose."
   :in_left_header  | _ => "{number} THE FENS\nRents rose."
@@ -21,21 +24,21 @@ fn as_added(text: Str, numbers: [PageNumber], gives_first_page: Bool) -> List<Sh
     choices.first_page = numbers.first()
   }
 
+  var questions = rivals.questions_of(leaves, choices)
   for index, number in numbers {
-    if rivals.questions_of(leaves, choices)[index].is_open() {
-      choices.picked_pages[index] = number
-    }
+    if not questions[index].is_open() { continue }
+    choices.picked_pages[index] = number
+    questions = rivals.questions_of(leaves, choices)
   }
 
-  expect rivals.problem(rivals.questions_of(leaves, choices)) is none
+  expect rivals.problem(questions) is none
   sheets_of(text, choices)
 }
 
 test "a page that prints its number is cited by it, whichever pages are pasted with it" (
-  pages: List<Pasted>,
+  pages: Pages,
   gives_first_page: Bool,
 ) {
-  set_time_limit(120s)
   var text = "", numbers = List<PageNumber>(), number = 41
   for page in pages {
     text.add("{printed(page.folio, number)}\n---\n")

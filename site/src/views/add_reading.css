@@ -27,7 +27,7 @@ h3 { margin: 0.5rem 0 0; font: 600 0.9rem var(--font-sans) }
   border-top: 1px solid var(--border);
 }
 
-.preview b { flex: 0 0 3.25rem; font-size: 0.8rem }
+.preview b { flex: none; min-width: 3.25rem; font-size: 0.8rem }
 
 .opening {
   overflow: hidden;

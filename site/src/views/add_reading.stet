@@ -7,10 +7,11 @@ import ../reading/details { Details }
 import ../reading/marking
 import ../reading/numbering
 import ../reading/reading { Choices, Reading }
+import ../reading/rivals
 import ../reading/sheets { Sheet, sheets_of }
-import ../rules/page_number { PageNumber }
 import ../state/desk
 import ./details_fields { DetailsFields }
+import ./page_questions { PageQuestions }
 
 var is_open = false
 
@@ -18,18 +19,26 @@ var is_open = false
 var text = ""
 var draft = Details {}
 
-live first_page: PageNumber? = @draft.page()
-live preview = sheets_of(@text, Choices { ..Choices(), first_page: @first_page })
-live has_numbers = numbering.found_numbers(breaks.split(@text, Choices().cutting)) is not none
+live choices: Choices = @draft.applied_to(Choices())
+live leaves = breaks.split(@text, @choices.cutting)
+live preview = sheets_of(@text, @choices)
+live questions = rivals.questions_of(@leaves, @choices)
+live has_numbers = numbering.found_numbers(@leaves) is not none
 live has_words = @preview.any(sheet => not sheet.lines.is_empty())
 
 live problem: Text? = if @has_words {
-  @draft.problem(@has_numbers)
+  @draft.problem(@has_numbers) else rivals.problem(@questions)
 } else {
   "Paste the reading’s text first."
 }
 
 pub fn open() { @is_open = true }
+
+// Her answers were about the old text's pages, so they go with it.
+fn set_text(changed: Str) {
+  @text = changed
+  @draft.picked_pages.clear()
+}
 
 fn add() {
   var added = Reading { id: "", author: "", title: "", choices: Choices() }
@@ -82,7 +91,8 @@ view TextField() {
     file = files.first() else return
     contents = await Files.read_text(file)
     if contents is some(plain) and not plain.starts_with("%PDF") {
-      (@text, @is_unreadable) = (plain, false)
+      set_text(plain)
+      @is_unreadable = false
     } else {
       @is_unreadable = true
     }
@@ -95,7 +105,8 @@ view TextField() {
         autofocus
         spellcheck="false"
         placeholder="Paste it here, headers, hyphens and all."
-        value={edit @text}
+        value={@text}
+        on.input={set_text(value)}
       ></textarea>
     </label>
     <small class="muted">
@@ -121,20 +132,27 @@ view TextField() {
 }
 
 view Preview() {
-  is_numbered = @has_numbers or @first_page is not none
+  is_numbered = @has_numbers or @choices.first_page is not none
 
   <h3>"{@preview.size.with_noun("page", "pages")} found"</h3>
   <ol class="preview" tabindex="0" aria-label="Pages found">
-    for sheet in @preview {
+    for index, sheet in @preview {
       <li>
         <b>
-          if is_numbered { "p. {sheet.number.label()}" } else { "p. ?" }
+          if @questions.get(index) is some(question) and question.is_open() {
+            {question.label()}
+          } else if is_numbered {
+            "p. {sheet.number.label()}"
+          } else {
+            "p. ?"
+          }
         </b>
         if sheet.follows_gap { <span class="badge warning">"jump"</span> }
         <span class="opening">{opening_line(sheet)}</span>
       </li>
     }
   </ol>
+  <PageQuestions questions={@questions} picked={edit @draft.picked_pages}/>
   if @preview.size == 1 { <NoBreaks/> }
   if @preview.any(sheet => sheet.follows_gap) {
     <small class="muted">
@@ -153,10 +171,10 @@ view NoBreaks() {
           "There are no page breaks, but {first.number.label()} to {last.number.label()} look like page numbers. Where is each printed?"
         </p>
         <div class="row">
-          <button type="button" class="small" on.click={@text = marking.with_marks(@text, :top)}>
+          <button type="button" class="small" on.click={set_text(marking.with_marks(@text, :top))}>
             "At the top"
           </button>
-          <button type="button" class="small" on.click={@text = marking.with_marks(@text, :foot)}>
+          <button type="button" class="small" on.click={set_text(marking.with_marks(@text, :foot))}>
             "At the foot"
           </button>
         </div>

@@ -82,3 +82,18 @@ test "old work keeps its quotations, whether it's saved or in a backup, and when
   paste_reading(tab, "Marsh", "[p. 1]\nTurf.")
   expect_old_work(tab)
 }
+
+test "an old reading's details can be changed without renumbering it" {
+  tab = open_tab("/")
+  choose_backup(tab, old_backup.bytes)
+  tab.click("Replace")
+  tab.click("Reading details")
+  expect tab.is_visible("p. 42, printed in “42”")
+  tab.type("Title", "Rents")
+  tab.click("Save")
+  tab.type(css("select"), "Reed (n.d.)")
+  tab.click("Reading details")
+  tab.type("Title", "Wages")
+  tab.click("Save")
+  expect_old_work(tab)
+}

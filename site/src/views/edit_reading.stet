@@ -2,15 +2,22 @@ import widgets/dialog
 import ../reading/breaks
 import ../reading/details { details_of }
 import ../reading/numbering
-import ../reading/reading { Reading }
+import ../reading/reading { Choices, Reading }
+import ../reading/rivals
 import ../state/library
 import ./details_fields { DetailsFields }
+import ./page_questions { PageQuestions }
 
 pub view EditReading(reading: Reading, on.close) {
   var draft = details_of(reading)
   live leaves = breaks.split(library.text_of(reading.id) else "", reading.choices.cutting)
   live has_numbers = numbering.found_numbers(@leaves) is not none
-  live problem = @draft.problem(@has_numbers)
+  live choices: Choices = @draft.applied_to(reading.choices)
+  live questions = rivals.questions_of(@leaves, @choices)
+
+  // An older reading may have open questions, which can stay open until she renumbers it.
+  live unanswered: Text? = if @choices == reading.choices { none } else { rivals.problem(@questions) }
+  live problem = @draft.problem(@has_numbers) else @unanswered
 
   fn save() {
     typed = @draft
@@ -38,6 +45,7 @@ pub view EditReading(reading: Reading, on.close) {
     <form on.submit={save()}>
       <h2>"About this reading"</h2>
       <DetailsFields details={edit @draft} has_numbers={@has_numbers}/>
+      <PageQuestions questions={@questions} picked={edit @draft.picked_pages}/>
       if @problem is some(problem) { <p class="alert danger" role="alert">{problem}</p> }
       <footer>
         <button type="button" class="ghost danger" on.click={remove()}>"Remove reading"</button>

@@ -56,3 +56,31 @@ test "a year that's on every page isn't asked about" {
   tab.click("Add reading")
   expect pages(tab) == ["p. 7", "p. 8"]
 }
+
+test "she can change her answer, and is asked afresh about another text" {
+  tab = draft_reading(rents)
+  tab.click("p. 42, printed in “42”")
+  expect previewed(tab) == ["p. 42", "p. 58", "p. 59"]
+  tab.click("p. 57, by counting")
+  expect previewed(tab) == ["p. 57", "p. 58", "p. 59"] and tab.is_checked("p. 57, by counting")
+  tab.type("Text", "Eels swam.\n30\n---\nTurf.\n58\n---\nSedge.\n59")
+  expect previewed(tab) == ["p. 57 or 30", "p. 58", "p. 59"]
+  expect not tab.is_checked("p. 57, by counting")
+}
+
+test "a reading can't be renumbered over a rival until she has picked again" {
+  tab = draft_reading(tenants)
+  tab.type("First page", "57")
+  tab.click("Add reading")
+  tab.click("Reading details")
+  tab.type("First page", "42")
+  expect tab.is_disabled("Save")
+  tab.click("p. 58, printed in “58 THE FENS”")
+  tab.click("Save")
+  expect pages(tab) == ["p. 42", "p. 58"]
+  tab.click("Reading details")
+  expect tab.is_checked("p. 58, printed in “58 THE FENS”")
+  tab.type("Year", "2004")
+  tab.click("Save")
+  expect pages(tab) == ["p. 42", "p. 58"]
+}
