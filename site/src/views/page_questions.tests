@@ -84,3 +84,11 @@ test "a reading can't be renumbered over a rival until she has picked again" {
   tab.click("Save")
   expect pages(tab) == ["p. 42", "p. 58"]
 }
+
+test "a mark settles it, even after a first page that she gave" {
+  tab = draft_reading(tenants.replace("---", "[p. 58]"))
+  tab.type("First page", "42")
+  tab.click("Add reading")
+  clip(tab, "The", "leave.")
+  expect quotations(tab) == ["“The tenants were … glad to leave.” (Reed, n.d., pp. 42–58)"]
+}
