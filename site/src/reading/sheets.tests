@@ -1,5 +1,5 @@
 // Pastes some of a book's pages, and checks the numbers that they're given against the book's own.
-type Folio = unprinted | in_left_header | in_right_header | at_top | at_foot
+type Folio = unprinted | in_left_header | in_right_header | at_top | at_foot | marked
 type Gap = Int where 0 <= it <= 20
 
 data Pasted { missing_after: Gap, folio: Folio }
@@ -13,6 +13,7 @@ table printed(folio: Folio, number: Int) -> Text {
   :in_right_header | _ => "DRAINAGE {number}\nRents rose."
   :at_top          | _ => "- {number} -\nRents rose."
   :at_foot         | _ => "Rents rose.\n{number}"
+  :marked          | _ => "[p. {number}]\nRents rose."
 }
 
 // The reading as she adds it. She has to give its first page if no numbers are found, and she
