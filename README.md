@@ -61,6 +61,8 @@ These rules are only tested.
 - Your answer is kept with the reading. Unnumbered pages count on from it, or back from it if no page
   before it has a number. Editing the text drops your answers, and one that's no longer among its
   page's choices doesn't count.
+- *First page* shifts the marks too if the first page has one, or if the pages wouldn't otherwise rise.
+  Otherwise a marked page has its mark's number.
 - A reading that was saved or backed up before these rules is still cut and numbered as it was. So its
   quotations keep their words, trims, additions and approvals, and also any wrong page. *Reading
   details* shows its questions, which you needn't answer unless you renumber it.

@@ -9,7 +9,8 @@ pub data Line { number: Int, text: Text, follows_blank: Bool }
 // `mark` is the page number that the break before it gave, as "[p. 41]" does.
 pub data Leaf { mark: PageNumber? = none, lines: List<Line> = [] }
 
-// Clips refer to words by position, so a reading is always cut as it was when it was added.
+// Clips refer to words by position, so a reading is always cut as it was when it was added. It's
+// numbered as it was, too, since a new jump would change a quotation that runs across it.
 pub type Cutting =
   | eager    // Older readings also break at longer rules, and between consecutive marks.
   | careful  // New readings are cut this way.

@@ -3,11 +3,23 @@ import unicode
 import ../rules/page_number { PageNumber }
 import ./reading { Choices, Reading }
 
-pub data Details { author: Text = "", title: Text = "", year: Text = "", first_page: Text = "", picked_pages: Map<Int, PageNumber> = Map() }
+pub data Details {
+  author: Text = "",
+  title: Text = "",
+  year: Text = "",
+  first_page: Text = "",
+  picked_pages: Map<Int, PageNumber> = Map(),
+}
 
 pub fn details_of(reading: Reading) -> Details {
   first_page = reading.choices.first_page?.label() else ""
-  Details { author: reading.author, title: reading.title, year: reading.year, first_page, picked_pages: reading.choices.picked_pages }
+  Details {
+    author: reading.author,
+    title: reading.title,
+    year: reading.year,
+    first_page,
+    picked_pages: reading.choices.picked_pages,
+  }
 }
 
 pub fn Details.page(self) -> PageNumber? { PageNumber.read(unicode.trim(@first_page)) }
@@ -26,7 +38,7 @@ pub fn Details.problem(self, has_numbers: Bool) -> Text? {
   none
 }
 
-pub fn Details.applied_to(self, choices: Choices) -> Choices {
+pub fn Details.applied_to(self, take choices: Choices) -> Choices {
   Choices { ..choices, first_page: @page(), picked_pages: @picked_pages }
 }
 

@@ -2,6 +2,7 @@
 import unicode
 import ../rules/page_number { PageNumber }
 import ./breaks { Leaf, Line }
+import ./reading { Choices }
 
 // Only this many lines at the top or the foot of a page can be a header, a footer or its number.
 pub const edge_lines = 3
@@ -114,12 +115,17 @@ fn count_back(known: [PageNumber?]) -> PageNumber? {
 
 // The numbers before any rival is weighed. A `first_page` shifts those that were found, so any gap
 // in them stays a gap. Shifting a preface leaves the pages after it alone.
-pub fn page_numbers(leaves: [Leaf], first_page: PageNumber?) -> List<PageNumber> {
+pub fn page_numbers(leaves: [Leaf], choices: Choices) -> List<PageNumber> {
   found = found_numbers(leaves)
     else List.filled_by(leaves.size, index => PageNumber { number: index + 1 })
-  wanted = first_page else return found
+  wanted = choices.first_page else return found
   first = found.first() else return found
-  found.map(page => {
+  shifted = found.map(page => {
     if page.is_arabic == first.is_arabic { wanted.plus(page.number - first.number) } else { page }
   })
+
+  // Marks stay as they are if the unmarked pages that open the reading still come before them.
+  first_marked = leaves.find_where(leaf => leaf.mark is not none) else return shifted
+  if first_marked == 0 or wanted > first or choices.cutting == :eager { return shifted }
+  shifted[..first_marked] + found[first_marked..]
 }

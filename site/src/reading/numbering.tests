@@ -1,9 +1,10 @@
-import ./breaks
+import ./breaks { Cutting }
 
 // In these texts, "|" is a page break and "/" a line break.
-fn numbers(text: Str, first_page: Str) -> Text {
-  leaves = breaks.split(text.replace("|", "\u{c}").replace("/", "\n"), :careful)
-  page_numbers(leaves, PageNumber.read(first_page)).map(page => page.label()).join(" ")
+fn numbers(text: Str, first_page: Str, cutting: Cutting = :careful) -> Text {
+  leaves = breaks.split(text.replace("|", "\u{c}").replace("/", "\n"), cutting)
+  choices = Choices { cutting, first_page: PageNumber.read(first_page) }
+  page_numbers(leaves, choices).map(page => page.label()).join(" ")
 }
 
 test numbers {
@@ -38,4 +39,11 @@ test "a bare number that's out of order, or on the opening page, is a chapter's"
   expect numbers("3/a|b/42|e/43", "") == "41 42 43"
   expect numbers("a/41|b/42|4/e", "") == "41 42 43"
   expect numbers("a/41|1790/b|e/43", "") == "41 42 43"
+}
+
+test "an unmarked first page shifts later marks only if it must, or in an older reading" {
+  text = "a|b/[p. 58]/e|f"
+  expect numbers(text, "42") == "42 43 58 59" and numbers(text, "ix") == "ix x 58 59"
+  expect numbers(text, "57") == "57 58 59 60"
+  expect numbers(text, "42", cutting: :eager) == "42 43 44 45"
 }

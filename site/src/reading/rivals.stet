@@ -48,7 +48,7 @@ data Evidence {
 }
 
 fn evidence_of(leaves: [Leaf], choices: Choices) -> List<Evidence> {
-  found = numbering.page_numbers(leaves, choices.first_page)
+  found = numbering.page_numbers(leaves, choices)
   believed = numbering.printed_numbers(leaves)
   var pages = List.filled_by(leaves.size, index => {
     is_given = leaves[index].mark is not none or (index == 0 and choices.first_page is not none)

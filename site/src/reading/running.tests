@@ -1,9 +1,10 @@
 import ./breaks
+import ./reading { Choices }
 
 // In these texts, "|" is a page break and "/" a line break.
 fn skipped(text: Str) -> Text {
   leaves = breaks.split(text.replace("|", "\u{c}").replace("/", "\n"), :careful)
-  running = running_lines(leaves, numbering.page_numbers(leaves, none))
+  running = running_lines(leaves, numbering.page_numbers(leaves, Choices()))
   lines = leaves.flat_map(leaf => leaf.lines.filter(line => running.has(line.number)))
   lines.map(line => line.text).join("/")
 }

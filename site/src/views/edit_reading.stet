@@ -16,7 +16,12 @@ pub view EditReading(reading: Reading, on.close) {
   live questions = rivals.questions_of(@leaves, @choices)
 
   // An older reading may have open questions, which can stay open until she renumbers it.
-  live unanswered: Text? = if @choices == reading.choices { none } else { rivals.problem(@questions) }
+  live unanswered: Text? = if @choices == reading.choices {
+    none
+  } else {
+    rivals.problem(@questions)
+  }
+
   live problem = @draft.problem(@has_numbers) else @unanswered
 
   fn save() {
