@@ -78,3 +78,25 @@ test "a rule between the marks of consecutive pages is the author's" {
   clip(tab, "Wages", "winter.")
   expect quotations(tab) == ["“Wages fell that winter.” (Reed, n.d., pp. 41–42)"]
 }
+
+test "the offer names and marks both runs of pages" {
+  (edge, pasted) = each(
+    (
+      "At the top",
+      "41 THE FENS / Rents rose / in the / spring. / 42 THE FENS / Wages fell / in the / autumn. / 58 THE FENS / Geese flew / over the / marsh. / 59 THE FENS / Eels swam / up the / river.",
+    ),
+    (
+      "At the foot",
+      "Rents rose / in the / spring. / 41 / Wages fell / in the / autumn. / 42 / Geese flew / over the / marsh. / 58 / Eels swam / up the / river. / 59",
+    ),
+  )
+  tab = draft_reading(pasted)
+  offer = tab.texts(css(".alert p"))
+  tab.click(edge)
+  tab.click("Add reading")
+  expect pages(tab) == ["p. 41", "p. 42", "p. 58", "p. 59"]
+  expect offer[0].contains("but 41 to 42 and 58 to 59 look like page numbers")
+  clip(tab, "Wages", "marsh.")
+  expect quotations(tab)
+    == ["“Wages fell in the autumn. … Geese flew over the marsh.” (Reed, n.d., pp. 42–58)"]
+}
