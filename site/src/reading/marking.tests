@@ -15,3 +15,44 @@ test "an opening page may have its number at the foot, and the rest at the top" 
   run = run_of_folios("a/7/8 FENS/a/a/a/RIOT 9/a/a/a/10 FENS".replace("/", "\n"))
   expect run.map(folio => folio.number.number) == [8, 9, 10]
 }
+
+type Style = bare | one_header | left_and_right | by_chapter
+type Length = Int where 2 <= it <= 5
+type Gap = Int where 1 <= it <= 20
+
+data Excerpt { pages: Length, missing_after: Gap, has_tables: Bool }
+
+type Excerpts = List<Excerpt> where 2 <= it.size <= 6
+
+fn folio_line(style: Style, number: Int, chapter: Int) -> Text {
+  match style {
+    :bare => "{number}"
+    :one_header => "{number} THE FENS"
+    :left_and_right => if number % 2 == 0 { "{number} THE FENS" } else { "DRAINAGE {number}" }
+    :by_chapter => "{number} EELS{" AND EELS".repeat(chapter)}"
+  }
+}
+
+test "once runs of a book's pages are marked, every word is on the page that prints it" (
+  excerpts: Excerpts,
+  style: Style,
+  edge: Edge,
+) {
+  var text = "", expected = List<PageNumber?>(), number = 41, tables = 0
+  for chapter, excerpt in excerpts {
+    for _ in 0..excerpt.pages {
+      if excerpt.has_tables { tables += 1 }
+      body = if excerpt.has_tables { "word\nTable {tables}\nword" } else { "word\nand\nword" }
+      folio = folio_line(style, number, chapter)
+      text.add(if edge == :top { "{folio}\n{body}\n" } else { "{body}\n{folio}\n" })
+      expected.grow_by(2, PageNumber { number })
+      number += 1
+    }
+
+    number += excerpt.missing_after
+  }
+
+  leaves = breaks.split(with_marks(text, edge), :careful)
+  expect expected
+    == leaves.flat_map(leaf => leaf.lines.filter(line => line.text == "word").map(_ => leaf.mark))
+}
