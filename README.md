@@ -63,9 +63,24 @@ These rules are only tested.
   page's choices doesn't count.
 - *First page* shifts the marks too if the first page has one, or if the pages wouldn't otherwise rise.
   Otherwise a marked page has its mark's number.
+- The offer to mark the breaks names and marks the longest run of printed numbers, and every other run
+  of two or more that keeps the pages rising and has its numbers in repeated headers or alone on their
+  lines. It passes over a line such as "Table 2", and what look like years unless they're printed as
+  the longest run's numbers are.
 - A reading that was saved or backed up before these rules is still cut and numbered as it was. So its
   quotations keep their words, trims, additions and approvals, and also any wrong page. *Reading
   details* shows its questions, which you needn't answer unless you renumber it.
+
+Some things still can't be told from the text. **A mark such as `[p. 58]`, on a line of its own where the
+page begins, settles each of them.**
+
+- Whether pages are missing beside one that prints no number. It's counted as their neighbor.
+- A counted page's own number, if it isn't on the first or last line, is in the middle of a line, or is
+  in one that reads like a sentence. You aren't asked about those.
+- Whether a rule of exactly three hyphens is the author's. Mark its page and the next.
+- Whether numbers that happen to rise with the pages, as footnotes' may, are really the pages'.
+- In a text with no breaks, where a page begins if it was pasted without its neighbors, prints no
+  number, or has fewer than three lines besides its number. The offer may not mark it.
 
 ## Where the brief was silent
 

@@ -2,13 +2,26 @@
 // marks into it, where the student can see and correct them.
 import unicode
 import ../rules/page_number { PageNumber }
+import ../rules/word { without_punctuation }
 import ./breaks
 import ./numbering
 
 pub type Edge = top | foot
 
 // A row of the text that prints a page number.
-pub data Folio { row: Int, number: PageNumber }
+pub data Folio {
+  row: Int,
+  number: PageNumber,
+  // The row's other words.
+  form: Text = "",
+  // Whether another row has the same form, and the number doesn't look like a year.
+  is_regular: Bool = false,
+}
+
+// A row such as "Table 2" is numbering something else.
+const captions: List<Text> = [
+  "chapter", "fig", "figure", "map", "part", "plate", "section", "table",
+]
 
 // Numbers that are closer together than this are more likely a list than pages.
 const min_rows_apart = 4
@@ -16,10 +29,60 @@ const min_rows_apart = 4
 // The best run of numbers that ends at `folio`. `previous` is the index of the link before.
 data Link { folio: Folio, score: Int = 0, previous: Int? = none }
 
+// The runs of two or more pages, in order. Their numbers rise from each run to the next.
+pub fn runs_of_folios(text: Str) -> List<List<Folio>> {
+  folios = folios_in(text)
+  longest = longest_run(folios)
+  by_length = runs_around(longest, folios)
+  by_form = runs_around(longest_run(folios.filter(folio => folio.is_regular)), folios)
+
+  // The longest run may be one of footnotes, which cuts across the pages' shorter runs.
+  hides_pages = count_regular(by_form) > count_regular(by_length)
+  if hides_pages and by_form.flatten().size >= longest.size { by_form } else { by_length }
+}
+
+fn count_regular(runs: [List<Folio>]) -> Int { runs.flatten().count(folio => folio.is_regular) }
+
+fn folios_in(text: Str) -> List<Folio> {
+  var folios = List<Folio>(), rows_by_form = Map<Text, Int>()
+  for row, line in breaks.rows_of(text) {
+    numbers = numbering.numbers_in(unicode.trim(line))
+    if numbers.is_empty() { continue }
+    words = unicode.words(line).map(word => without_punctuation(word).lower_ascii())
+    if words is [name, _] and captions.has(name) { continue }
+    form = words.filter(word => PageNumber.read(word) is none).join("")
+    rows_by_form.get_or_insert(form, 0) += 1
+    for number in numbers { folios.push(Folio { row, number, form }) }
+  }
+
+  for edit folio in folios {
+    folio.is_regular = rows_by_form[folio.form] >= 2 and folio.number.number is not 1000..=2100
+  }
+
+  folios
+}
+
+// `main`, and then the longest runs that fit around it, in its own forms or in regular ones.
+fn runs_around(main: [Folio], folios: [Folio]) -> List<List<Folio>> {
+  forms = Set.of(main.map(folio => folio.form))
+  var rest = folios.filter(folio => forms.has(folio.form) or folio.is_regular)
+  var runs = List<List<Folio>>(), run = main.list()
+  while run is [first, .., last] {
+    rest.retain(folio => folio.precedes(first) or last.precedes(folio))
+    runs.push(run)
+    run = longest_run(rest)
+  }
+
+  runs.sorted_by(found => found[0].row)
+}
+
+fn Folio.precedes(self, other: Folio) -> Bool { @row < other.row and @number < other.number }
+
 // The longest run of rows whose numbers go up by one, or now and then by two. It's empty unless it
 // has at least two.
-pub fn run_of_folios(text: Str) -> List<Folio> {
-  links = links_in(text)
+fn longest_run(folios: [Folio]) -> List<Folio> {
+  var links = List<Link>()
+  for folio in folios { links.push(best_link(folio, links)) }
   var run = List<Folio>(), next = links.find_max_by(link => link.score)
   while next is some(index) {
     run.push(links[index].folio)
@@ -27,17 +90,6 @@ pub fn run_of_folios(text: Str) -> List<Folio> {
   }
 
   if run.size >= 2 { run.reversed() } else { [] }
-}
-
-fn links_in(text: Str) -> List<Link> {
-  var links = List<Link>()
-  for row, line in breaks.rows_of(text) {
-    for number in numbering.numbers_in(unicode.trim(line)) {
-      links.push(best_link(Folio { row, number }, links))
-    }
-  }
-
-  links
 }
 
 fn best_link(folio: Folio, earlier: [Link]) -> Link {
@@ -56,7 +108,7 @@ fn best_link(folio: Folio, earlier: [Link]) -> Link {
 // The text with a mark such as "[p. 42]" where each page begins.
 pub fn with_marks(text: Str, edge: Edge) -> Text {
   var rows = breaks.rows_of(text)
-  for _, start in reverse page_starts(run_of_folios(text), edge) {
+  for _, start in reverse page_starts(runs_of_folios(text).flatten(), edge) {
     rows.insert(start.row, "[p. {start.number.label()}]")
   }
 

@@ -12,8 +12,32 @@ test "a list, or a number on its own, marks nothing" {
 }
 
 test "an opening page may have its number at the foot, and the rest at the top" {
-  run = run_of_folios("a/7/8 FENS/a/a/a/RIOT 9/a/a/a/10 FENS".replace("/", "\n"))
+  run = runs_of_folios("a/7/8 FENS/a/a/a/RIOT 9/a/a/a/10 FENS".replace("/", "\n")).flatten()
   expect run.map(folio => folio.number.number) == [8, 9, 10]
+}
+
+// Here "/" stands for a page's worth of text.
+fn runs(rows: Str) -> Text {
+  found = runs_of_folios(rows.replace("/", "\na\na\na\n"))
+  found.map(run => run.map(folio => folio.number.label()).join(" ")).join(", ")
+}
+
+test runs {
+  "7/8/41/42/43/58/59"       => "7 8, 41 42 43, 58 59"
+  "xi/xii/- 1 -/- 2 -/- 3 -" => "xi xii, 1 2 3"
+  "41 FENS/42 FENS/58/59"    => "41 42, 58 59"
+  "1041/1042/1058/1059"      => "1041 1042, 1058 1059"
+  "41/42/43/7/8/58/59"       => "41 42 43, 58 59"
+  "41/42/58"                 => "41 42"
+}
+
+test "years, captions and footnotes make no further run, and hide none" {
+  expect runs("41 FENS/42 FENS/1790/1791") == "41 42"
+  expect runs("41 FENS/42 FENS/70 Geese/71 Eels") == "41 42"
+  expect runs("Table 1/Table 2/41 FENS/42 FENS/43 FENS") == "41 42 43"
+  expect runs("Table 1/Table 2/41 FENS/42 FENS/58 FENS/59 FENS") == "41 42, 58 59"
+  expect runs("41/42/58/Table 43/59") == "41 42, 58 59"
+  expect runs("41/1 Darby/2 Marsh/42/3 Reed/58/59") == "41 42, 58 59"
 }
 
 type Style = bare | one_header | left_and_right | by_chapter

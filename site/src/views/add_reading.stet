@@ -162,13 +162,14 @@ view Preview() {
 }
 
 view NoBreaks() {
-  run = marking.run_of_folios(@text)
+  runs = marking.runs_of_folios(@text)
+  names = runs.map(run => "{run[0].number.label()} to {run[run.size - 1].number.label()}")
 
-  if run is [first, .., last] {
+  if not runs.is_empty() {
     <div class="alert warning">
       <div class="stack">
         <p>
-          "There are no page breaks, but {first.number.label()} to {last.number.label()} look like page numbers. Where is each printed?"
+          "There are no page breaks, but {names.join(" and ")} look like page numbers. Where is each printed?"
         </p>
         <div class="row">
           <button type="button" class="small" on.click={set_text(marking.with_marks(@text, :top))}>
