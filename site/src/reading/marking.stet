@@ -81,8 +81,12 @@ fn Folio.precedes(self, other: Folio) -> Bool { @row < other.row and @number < o
 // The longest run of rows whose numbers go up by one, or now and then by two. It's empty unless it
 // has at least two.
 fn longest_run(folios: [Folio]) -> List<Folio> {
-  var links = List<Link>()
-  for folio in folios { links.push(best_link(folio, links)) }
+  var links = List<Link>(), by_number = Map<PageNumber, List<Int>>()
+  for index, folio in folios {
+    links.push(best_link(folio, links, by_number))
+    by_number.get_or_insert(folio.number, []).push(index)
+  }
+
   var run = List<Folio>(), next = links.find_max_by(link => link.score)
   while next is some(index) {
     run.push(links[index].folio)
@@ -92,13 +96,14 @@ fn longest_run(folios: [Folio]) -> List<Folio> {
   if run.size >= 2 { run.reversed() } else { [] }
 }
 
-fn best_link(folio: Folio, earlier: [Link]) -> Link {
+// `by_number` has the indexes of the earlier links that end at each number.
+fn best_link(folio: Folio, earlier: [Link], by_number: Map<PageNumber, List<Int>>) -> Link {
   var best = Link { folio }
-  for index, link in earlier {
+  near = [1, 2].flat_map(step => by_number.get(folio.number.plus(-step)) else [])
+  for index in near.sorted() {
+    link = earlier[index]
     if folio.row - link.folio.row < min_rows_apart { break }
-    step = folio.number.number - link.folio.number.number
-    if folio.number.is_arabic != link.folio.number.is_arabic or step is not (1 | 2) { continue }
-    score = link.score + if step == 1 { 2 } else { 1 }
+    score = link.score + if link.folio.number.plus(1) == folio.number { 2 } else { 1 }
     if score > best.score { best = Link { folio, score, previous: index } }
   }
 
