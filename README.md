@@ -46,16 +46,19 @@ typeset.
 
 ## Which page a word is on
 
-These rules are only tested.
+It's proved that a page on which a rival number was found stays in question until it has a number that
+you picked, and that weighing the rivals renumbers nothing if you've picked nothing. Finding the
+rivals, the dialogs' refusal to go on, and the rest of these rules are only tested.
 
 - A word between the marks of two consecutive pages is on the first of them, even after a form feed or
   a `[Page break]`. A preface's mark and `[p. 1]` don't count as consecutive, since the preface may go on.
 - A row of hyphens alone is a page break only if it has exactly three, isn't between such marks, and
   is in a reading with no form feeds. Any other row is the author's text, to strike out or skip.
-- A page with no mark, and no printed number that's believed, is counted from the others. So is one
-  that *First page* has shifted off its printed number. If its first or last line prints another number
-  that would keep the pages rising, you're shown both, and can't add the reading until you pick one.
-  The same goes for renumbering it in *Reading details*, where you can also change an answer.
+- An unmarked page is counted from the others, unless the reading has no marks and other pages bear out
+  its printed number. So is one that *First page* has shifted off that number. If a counted page's first
+  or last line prints a rival, which is another number that would keep the pages rising, you're shown
+  both, and can't add the reading until you pick one. The same goes for renumbering it in *Reading
+  details*, where you can also change an answer.
 - You aren't asked about a first page that you gave, or a number that repeats: one that's also on a
   neighbor's first or last line, or in the same header up to two pages away.
 - Your answer is kept with the reading. Unnumbered pages count on from it, or back from it if no page
