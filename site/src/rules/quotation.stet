@@ -19,11 +19,24 @@ pub type Token = kept(Word) | omitted(Word) | added(Addition)
 
 pub fn Token.is_shown(self) -> Bool { self is not :omitted(_) }
 
-// Whether the token at `at` comes just after an omission that's inside the quotation.
+// Whether the token at `at` comes just after an omission that's inside the quotation. This and the
+// other spec functions call none of the code's helpers, so that a slip in one of those is caught.
 spec fn ends_omission(tokens: [Token], at: Int) -> Bool {
   require 0 <= at < tokens.size
 
-  at > 0 and not tokens[at - 1].is_shown() and tokens[..at].any(token => token.is_shown())
+  at > 0 and tokens[at - 1] is :omitted(_) and tokens[..at].any(token => token is not :omitted(_))
+}
+
+// Two of the author's words are spaced as they were printed, and an addition is always set apart.
+spec fn follows_space(tokens: [Token], at: Int) -> Bool {
+  require 0 <= at < tokens.size
+
+  if at == 0 { return false }
+  match (tokens[at - 1], tokens[at]) {
+    (:omitted(_), _) => false
+    (:kept(_), :kept(word)) => word.has_space_before
+    else => true
+  }
 }
 
 // What the token at `at` puts in the quotation.
@@ -31,7 +44,7 @@ spec fn written(tokens: [Token], at: Int) -> [u8] {
   token = tokens.get(at) else return []
   gap = if ends_omission(tokens, at) {
     " … ".bytes
-  } else if at > 0 and tokens[at - 1].is_shown() and are_spaced(tokens[at - 1], token) {
+  } else if follows_space(tokens, at) {
     " ".bytes
   } else {
     "".bytes
@@ -59,7 +72,7 @@ pub fn wording(tokens: [Token]) -> Text {
 
   var text = "", has_begun = false
   for at, token in tokens {
-    invariant has_begun == tokens[..at].any(earlier => earlier.is_shown())
+    invariant has_begun == tokens[..at].any(earlier => earlier is not :omitted(_))
     invariant text.bytes == range_list(0, at).flat_map(earlier => written(tokens, earlier))
 
     if not token.is_shown() { continue }
