@@ -36,6 +36,23 @@ pub fn Clip.apply(edit self, change: Edit) {
   // A change to the wording takes back her acceptance of its warnings, which was for other words.
   claim change is :accept(_, _) or @accepted.is_empty()
 
+  // A trim strikes out or restores just the pieces that she picked.
+  claim every at: Int {
+    @struck.has(at) == match change {
+      :strike(first, last) if first <= at <= last => true
+      :restore(first, last) if first <= at <= last => false
+      else => (old @struck).has(at)
+    }
+  }
+
+  // An addition replaces the one at its place, and nothing else changes any.
+  claim every insertion: Insertion {
+    @insertions.has(insertion) == match change {
+      :insert(before, words) if before == insertion.before => words == insertion.words
+      else => (old @insertions).has(insertion)
+    }
+  }
+
   match change {
     :strike(first, last) => @set_struck(first, last, true)
     :restore(first, last) => @set_struck(first, last, false)
@@ -71,10 +88,21 @@ pub fn Clip.passage(self, words: [Word]) -> List<Word> {
 pub fn Clip.insertions_in(self, passage: [Word], gap: Int) -> List<Insertion> {
   require 0 <= gap <= passage.size
 
-  @insertions.filter(insertion => {
+  here = @insertions.filter(insertion => {
     (gap == 0 or passage[gap - 1].at < insertion.before)
       and (gap == passage.size or insertion.before <= passage[gap].at)
   })
+
+  by_place(here)
+}
+
+fn by_place(insertions: [Insertion]) -> List<Insertion> {
+  claim is_permutation(result, insertions)
+  claim every later in 0..result.size {
+    every earlier in 0..later { result[earlier].before <= result[later].before }
+  }
+
+  insertions.sorted_by(insertion => insertion.before)
 }
 
 pub fn Clip.token_for(self, word: Word) -> Token {
@@ -87,24 +115,42 @@ spec fn without_additions(tokens: [Token]) -> [Token] {
   tokens.filter(token => token is not :added(_))
 }
 
+// How many of the passage's words come before an insertion.
+spec fn words_before(insertion: Insertion, passage: [Word]) -> Int {
+  passage.find_where(word => word.at >= insertion.before) else passage.size
+}
+
 pub fn Clip.tokens(self, passage: [Word]) -> List<Token> {
   // Each word of the passage is accounted for, once and in order, as either kept or omitted.
   claim without_additions(result) == passage.map(word => @token_for(word))
 
-  var tokens = List<Token>()
-  for gap, word in passage {
-    invariant without_additions(tokens) == passage[..gap].map(earlier => @token_for(earlier))
-
-    push_additions(edit tokens, @insertions_in(passage, gap))
-    tokens.push(@token_for(word))
+  // Each addition shows once, after just the words and the additions that come before its place.
+  claim result.size == passage.size + @insertions.size
+  claim every rank, insertion in by_place(@insertions) {
+    result.get(words_before(insertion, passage) + rank) == Token.added(insertion.words)
   }
 
-  push_additions(edit tokens, @insertions_in(passage, passage.size))
+  ordered = by_place(@insertions)
+  var tokens = List<Token>(), gap = 0, rank = 0
+  while gap < passage.size or rank < ordered.size {
+    invariant 0 <= gap <= passage.size and 0 <= rank <= ordered.size and tokens.size == gap + rank
+    invariant without_additions(tokens) == passage[..gap].map(word => @token_for(word))
+    invariant every later in rank..ordered.size {
+      every earlier in 0..gap { passage[earlier].at < ordered[later].before }
+    }
+    invariant every earlier in 0..rank {
+      tokens.get(words_before(ordered[earlier], passage) + earlier) == Token.added(ordered[earlier].words)
+    }
+
+    if gap == passage.size or (rank < ordered.size and ordered[rank].before <= passage[gap].at) {
+      prove words_before(ordered[rank], passage) == gap
+      tokens.push(:added(ordered[rank].words))
+      rank += 1
+    } else {
+      tokens.push(@token_for(passage[gap]))
+      gap += 1
+    }
+  }
+
   tokens
-}
-
-fn push_additions(edit tokens: List<Token>, insertions: [Insertion]) {
-  claim without_additions(tokens) == without_additions(old tokens)
-
-  for insertion in insertions { tokens.push(:added(insertion.words)) }
 }

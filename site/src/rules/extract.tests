@@ -80,3 +80,23 @@ test "each insertion shows exactly once" (places: List<u8>, struck: List<u8>) {
   expect wording.split_text("[mine]").list().size == clip.insertions.size + 1
   expect not wording.replace("[mine]", "").contains("mine")
 }
+
+test "additions keep their order when the words between them are skipped" {
+  var clip = whole
+  clip.set_insertion(3, "second")
+  clip.set_insertion(2, "first")
+  expect cut(clip).wording == "they did [first] [second] not own the land"
+}
+
+test "the passage that she trims shows the additions where the quotation does" (places: List<u8>) {
+  var clip = whole
+  for place in places { clip.set_insertion(Int(place) % 10 - 1, "{place}") }
+  passage = clip.passage(words_of("they did | HEADER not own the | land"))
+  var shown = List<Text>()
+  for gap in 0..=passage.size {
+    shown += clip.insertions_in(passage, gap).map(insertion => "[{insertion.words}]")
+    if gap < passage.size { shown.push(passage[gap].text) }
+  }
+
+  expect shown.join(" ") == cut(clip).wording
+}
