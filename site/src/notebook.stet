@@ -1,8 +1,10 @@
 // All of a student's work, apart from the readings' texts.
 import json { Json }
 import ./citation { Style }
+import ./reading/layout { Layout }
 import ./reading/reading { Reading }
 import ./rules/clip { Clip }
+import ./rules/extract { Extract }
 import ./rules/negations
 
 pub data Chapter { key id: Text, title: Text }
@@ -42,6 +44,40 @@ pub fn Notebook.chapter(self, id: Str) -> edit Chapter? {
 pub fn Notebook.remove_reading(edit self, id: Str) {
   @readings.retain(reading => reading.id != id)
   @quotes.retain(quote => quote.reading_id != id)
+}
+
+// Older work doesn't say which wording its warnings were accepted for. This records that for one
+// reading, whose text is `text`, so that a change to the reading can open them again.
+pub fn Notebook.record_accepted_wordings(edit self, reading_id: Str, text: Str) {
+  claim @quotes.size == old @quotes.size
+  claim every index, quote in @quotes {
+    was = (old @quotes)[index].clip
+    identical(quote.clip, Clip {
+      ..was,
+      accepted_wording: was.accepted_wording else quote.clip.accepted_wording,
+    })
+  }
+
+  claim if @readings.any(reading => reading.id == reading_id) {
+    every quote in @quotes {
+      quote.reading_id != reading_id
+        or quote.clip.accepted.is_empty()
+        or quote.clip.accepted_wording is not none
+    }
+  }
+
+  if not @quotes.any(quote => quote.lacks_accepted_wording(reading_id)) { return }
+  layout = Layout(text, @reading(reading_id)?.choices else return)
+  for edit quote in @quotes {
+    if quote.lacks_accepted_wording(reading_id) {
+      words = layout.words_between(quote.clip.from, quote.clip.to)
+      quote.clip.accepted_wording = Extract(quote.clip, words, []).wording
+    }
+  }
+}
+
+fn Quote.lacks_accepted_wording(self, reading_id: Str) -> Bool {
+  @reading_id == reading_id and not @clip.accepted.is_empty() and @clip.accepted_wording is none
 }
 
 pub fn Notebook.move_chapter(edit self, id: Str, places: Int) {

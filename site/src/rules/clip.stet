@@ -15,6 +15,8 @@ pub data Clip {
   insertions: List<Insertion> = [],
   // The removed negations that she has looked at, and judged to be fair cuts.
   accepted: Set<Int> = Set(),
+  // The wording that she judged them by. Older work has none until its reading next changes.
+  accepted_wording: Text? = none,
 }
 
 Insertion is Json
@@ -24,7 +26,7 @@ pub type Edit =
   | strike(first: Int, last: Int)
   | restore(first: Int, last: Int)
   | insert(before: Int, words: Addition?)
-  | accept(at: Int, is_accepted: Bool)
+  | accept(at: Int, is_accepted: Bool, wording: Text)
 
 pub fn Clip.covers(self, word: Word) -> Bool { @from <= word.at <= @to }
 
@@ -33,8 +35,16 @@ pub fn Clip.keeps(self, word: Word) -> Bool {
 }
 
 pub fn Clip.apply(edit self, change: Edit) {
-  // A change to the wording takes back her acceptance of its warnings, which was for other words.
-  claim change is :accept(_, _) or @accepted.is_empty()
+  // A trim or an addition takes back her acceptance of the warnings, which was for other words.
+  claim change is :accept(_, _, _) or @accepted.is_empty()
+
+  // Her answer is for one warning, and doesn't bring back those she gave for another wording.
+  claim if change is :accept(at, is_accepted, wording) {
+    @accepted_wording == wording and every other: Int {
+      @accepted.has(other)
+        == if other == at { is_accepted } else { (old self).accepts(other, wording) }
+    }
+  }
 
   // A trim strikes out or restores just the pieces that she picked.
   claim every at: Int {
@@ -57,9 +67,17 @@ pub fn Clip.apply(edit self, change: Edit) {
     :strike(first, last) => @set_struck(first, last, true)
     :restore(first, last) => @set_struck(first, last, false)
     :insert(before, words) => @set_insertion(before, words)
-    :accept(at, true) => @accepted.add(at)
-    :accept(at, false) => @accepted.swap_remove(at)
+    :accept(at, is_accepted, wording) => {
+      if @accepted_wording is some(judged) and judged != wording { @accepted.clear() }
+      @accepted_wording = wording
+      if is_accepted { @accepted.add(at) } else { @accepted.swap_remove(at) }
+    }
   }
+}
+
+// Whether she has accepted the cut of the word at `at`, in a quotation that reads as `wording`.
+pub fn Clip.accepts(self, at: Int, wording: Str) -> Bool {
+  @accepted.has(at) and (@accepted_wording is none or @accepted_wording == wording)
 }
 
 // Strikes out the pieces from `first` to `last`, or restores them.
@@ -138,8 +156,10 @@ pub fn Clip.tokens(self, passage: [Word]) -> List<Token> {
     invariant every later in rank..ordered.size {
       every earlier in 0..gap { passage[earlier].at < ordered[later].before }
     }
+
     invariant every earlier in 0..rank {
-      tokens.get(words_before(ordered[earlier], passage) + earlier) == Token.added(ordered[earlier].words)
+      tokens.get(words_before(ordered[earlier], passage) + earlier)
+        == Token.added(ordered[earlier].words)
     }
 
     if gap == passage.size or (rank < ordered.size and ordered[rank].before <= passage[gap].at) {

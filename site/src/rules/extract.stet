@@ -59,17 +59,25 @@ pub fn Extract.new(clip: Clip, words: [Word], negations: [Text]) -> Extract {
     not warning.is_accepted or clip.accepted.has(warning.word.at)
   }
 
+  // An acceptance counts for just the wording that she gave it for, whatever has changed that.
+  claim if clip.accepted_wording is some(judged) {
+    every warning in result.warnings {
+      warning.is_accepted == (clip.accepted.has(warning.word.at) and judged == result.wording)
+    }
+  }
+
+  wording = quotation.wording(clip.tokens(clip.passage(words)))
   kept = words.filter(word => clip.keeps(word))
   removed =
     words.filter(word => clip.covers(word) and not clip.keeps(word) and word.is_among(negations))
   Extract {
-    wording: quotation.wording(clip.tokens(clip.passage(words))),
     pages: quotation.cited_pages(kept),
     warnings: removed.map(word => Warning {
       at: word.at,
       word,
-      is_accepted: clip.accepted.has(word.at),
+      is_accepted: clip.accepts(word.at, wording),
     }),
+    wording,
     kept,
   }
 }

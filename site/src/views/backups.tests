@@ -97,3 +97,16 @@ test "an old reading's details can be changed without renumbering it" {
   tab.click("Save")
   expect_old_work(tab)
 }
+
+test "a warning that was accepted in old work opens when a mend changes its wording" {
+  tab = open_tab("/")
+  choose_backup(tab, old_backup.bytes)
+  tab.click("Replace")
+  tab.type(css("select"), "Sedge (n.d.)")
+  tab.click(css(".entry"))
+  tab.click("Skip the line “Turf burns.”")
+  expect tab.is_checked("Yes, it’s a fair cut")
+  tab.click("Undo")
+  tab.click("upstream")
+  expect not tab.is_checked("Yes, it’s a fair cut")
+}

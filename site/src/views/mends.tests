@@ -36,3 +36,23 @@ test "a header that was missed can be skipped, and brought back" {
   tab.click("Skip the line “FEN LIFE”")
   expect quotations(tab) == ["“Eels swim FEN LIFE upstream.” (Reed, n.d., pp. 3–4)"]
 }
+
+test "skipping a line or changing a mend opens an accepted warning, if it changes the wording" {
+  (button, stays_accepted) = each(
+    ("Skip the line “FEN LIFE”", false),
+    ("up-stream", false),
+    ("upstream", true),
+    ("Skip the line “Turf burns.”", true),
+  )
+  tab = open_tab("/")
+  paste_reading(
+    tab,
+    "Reed",
+    "[p. 3]\nTurf burns.\nEels never swim\n---\nFEN LIFE\nfar up-\nstream.",
+  )
+  clip(tab, "swim", "stream.")
+  tab.click("Yes, it’s a fair cut")
+  tab.click(button)
+  tab.reload()
+  expect tab.is_visible("Removes “never”") != stays_accepted
+}

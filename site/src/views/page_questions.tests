@@ -92,3 +92,16 @@ test "a mark settles it, even after a first page that she gave" {
   clip(tab, "The", "leave.")
   expect quotations(tab) == ["“The tenants were … glad to leave.” (Reed, n.d., pp. 42–58)"]
 }
+
+test "an answer that takes away an ellipsis opens an accepted warning" {
+  tab = draft_reading(tenants.replace("The", "No"))
+  tab.type("First page", "42")
+  tab.click("p. 58, printed in “58 THE FENS”")
+  tab.click("Add reading")
+  clip(tab, "tenants", "leave.")
+  tab.click("Yes, it’s a fair cut")
+  tab.click("Reading details")
+  tab.click("p. 43, by counting")
+  tab.click("Save")
+  expect not tab.is_checked("Yes, it’s a fair cut")
+}

@@ -19,7 +19,7 @@ pub view Warnings(extract: Extract, on.edit: Edit) {
         <input
           type="checkbox"
           checked={warning.is_accepted}
-          on.change={on.edit(:accept(warning.at, checked))}
+          on.change={on.edit(:accept(warning.at, checked, extract.wording))}
         />
         "Yes, it’s a fair cut"
       </label>
