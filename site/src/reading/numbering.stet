@@ -35,6 +35,8 @@ pub fn letters_of(line: Line) -> Text {
 
 // The number that's printed on each page.
 pub fn printed_numbers(leaves: [Leaf]) -> List<PageNumber?> {
+  claim result.size == leaves.size
+
   sure = numbers_in_step(leaves)
   var headers = Set<Text>()
   for index, leaf in leaves {
@@ -91,6 +93,11 @@ pub fn edges_of(leaf: Leaf) -> List<Line> {
 // may count differently. A page with neither is counted from its neighbors. It's none if no page
 // has a number.
 pub fn found_numbers(leaves: [Leaf]) -> List<PageNumber>? {
+  claim if result is some(found) { found.size == leaves.size }
+  claim every index, leaf in leaves {
+    if leaf.mark is some(mark) { result is some(found) and found[index] == mark }
+  }
+
   marks = leaves.map(leaf => leaf.mark)
   known = if marks.any(mark => mark is not none) { marks } else { printed_numbers(leaves) }
   var numbers = List<PageNumber>()
@@ -116,6 +123,12 @@ fn count_back(known: [PageNumber?]) -> PageNumber? {
 // The numbers before any rival is weighed. A `first_page` shifts those that were found, so any gap
 // in them stays a gap. Shifting a preface leaves the pages after it alone.
 pub fn page_numbers(leaves: [Leaf], choices: Choices) -> List<PageNumber> {
+  claim result.size == leaves.size
+  claim if choices.first_page is some(given) and leaves.size > 0 { result[0] == given }
+  claim every index, leaf in leaves {
+    if leaf.mark is some(mark) and choices.first_page is none { result[index] == mark }
+  }
+
   found = found_numbers(leaves)
     else List.filled_by(leaves.size, index => PageNumber { number: index + 1 })
   wanted = choices.first_page else return found
