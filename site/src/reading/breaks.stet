@@ -19,8 +19,60 @@ Cutting is Json
 
 const form_feed = '\u{c}'
 
+// What a row of the text can put on a page.
+spec type Item = mark(PageNumber) | line([u8])
+
+// A row of hyphens or a "[Page break]" may be a break or the author's, so the claims leave it out.
+spec fn line_items(line: Str) -> [Item] {
+  if line.bytes.all(byte => byte == '-') or is_named_break(line) {
+    []
+  } else {
+    [Item.line(line.bytes)]
+  }
+}
+
+spec fn row_items(row: Text) -> [Item] {
+  line = unicode.trim(row)
+  if row.has(form_feed) { return [] }
+  if numbered_mark(line) is some(mark) { [Item.mark(mark)] } else { line_items(line) }
+}
+
+spec fn leaf_items(leaf: Leaf) -> [Item] {
+  lines = leaf.lines.flat_map(line => line_items(line.text))
+  if leaf.mark is some(mark) { [Item.mark(mark)] + lines } else { lines }
+}
+
+spec fn are_consecutive(first: PageNumber?, second: PageNumber?) -> Bool {
+  first is some(low)
+    and second is some(high)
+    and low.is_arabic == high.is_arabic
+    and low.number + 1 == high.number
+}
+
+// No unmarked page comes between the marks of two consecutive ones.
+spec fn has_no_page_too_many(leaves: [Leaf]) -> Bool {
+  every later in 0..leaves.size {
+    every earlier in 0..later - 1 {
+      if are_consecutive(leaves[earlier].mark, leaves[later].mark) {
+        any at in earlier + 1..later { leaves[at].mark is not none }
+      }
+    }
+  }
+}
+
 // There's always at least one page. Two form feeds in a row make a blank one, which still counts.
 pub fn split(text: Str, cutting: Cutting) -> List<Leaf> {
+  claim result.size >= 1
+
+  // The pages have the text's marks and lines, once and in order, but for marks at its very end.
+  spec pasted = rows_of(text).flat_map(row_items)
+  spec paged = result.flat_map(leaf_items)
+  claim paged.is_prefix_of(pasted)
+    and every at in paged.size..pasted.size { pasted[at] is :mark(_) }
+
+  // So a line between the marks of two consecutive pages is on the first.
+  claim cutting == :eager or has_no_page_too_many(result)
+
   // Where there are form feeds, a row of hyphens is more likely the rule above a footnote.
   rules_are_breaks = not text.has(form_feed)
   rows = rows_of(text)
@@ -29,12 +81,24 @@ pub fn split(text: Str, cutting: Cutting) -> List<Leaf> {
   // Between the marks of two consecutive pages there's no room for another.
   var has_room = true
   for index, row in rows {
+    invariant leaves.size >= 1
+    invariant leaves.flat_map(leaf_items) == rows[..index].flat_map(row_items)
+    invariant cutting == :eager or has_no_page_too_many(leaves)
+    invariant cutting == :eager or every earlier, leaf in leaves {
+      if are_consecutive(leaf.mark, next_mark(rows[index..])) {
+        (earlier == leaves.size - 1 and not has_room)
+          or any at in earlier + 1..leaves.size { leaves[at].mark is not none }
+      }
+    }
+
+    spec done = leaves
     line = unicode.trim(row)
     has_lines = not leaves[leaves.size - 1].lines.is_empty()
     if row.has(form_feed) {
       if line_count > 0 and has_room { leaves.push(Leaf {}) }
     } else if numbered_mark(line) is some(mark) {
       if not has_lines and leaves[leaves.size - 1].mark is none { _ = leaves.pop() }
+      prove leaves.flat_map(leaf_items) == done.flat_map(leaf_items)
       leaves.push(Leaf { mark })
       has_room = cutting == :eager or first_mark(rows[index + 1..]) != mark.plus(1)
     } else if rules_are_breaks and is_named_break(line) {
@@ -47,10 +111,23 @@ pub fn split(text: Str, cutting: Cutting) -> List<Leaf> {
       leaves[leaves.size - 1].lines.push(Line { number: line_count, text: line, follows_blank })
       line_count += 1
       follows_blank = false
+      spec last = leaves.size - 1
+      prove leaf_items(leaves[last]) == leaf_items(done[last]) + line_items(line)
+      prove leaves == done[..last] + [leaves[last]] and done == done[..last] + [done[last]]
+      prove leaves.flat_map(leaf_items) == done.flat_map(leaf_items) + line_items(line)
     }
+
+    prove leaves.flat_map(leaf_items) == done.flat_map(leaf_items) + row_items(row)
   }
 
-  while leaves.size > 1 and leaves[leaves.size - 1].lines.is_empty() { _ = leaves.pop() }
+  while leaves.size > 1 and leaves[leaves.size - 1].lines.is_empty() {
+    invariant leaves.size >= 1 and (cutting == :eager or has_no_page_too_many(leaves))
+    invariant leaves.flat_map(leaf_items).is_prefix_of(pasted)
+    invariant every at in leaves.flat_map(leaf_items).size..pasted.size { pasted[at] is :mark(_) }
+
+    _ = leaves.pop()
+  }
+
   leaves
 }
 
@@ -63,6 +140,9 @@ pub fn rows_of(text: Str) -> List<Text> {
 // Reads a line such as "[p. 41]" or "--- Page 41 ---". Neither "[41]" nor "(p. 41)" counts, since
 // those are how an author cites someone else.
 fn numbered_mark(line: Str) -> PageNumber? {
+  // No line of prose is taken for a mark.
+  claim result is none or line.starts_with("--") or line.starts_with("==") or line.starts_with("[")
+
   is_ruled = line.starts_with("--") or line.starts_with("==")
   if not is_ruled and not (line.starts_with("[") and line.ends_with("]")) { return none }
   inside = undecorated(line)
@@ -73,19 +153,32 @@ fn numbered_mark(line: Str) -> PageNumber? {
   if is_ruled { PageNumber.read(inside) } else { none }
 }
 
+spec fn next_mark(rows: [Text]) -> PageNumber? {
+  row = try rows.first()
+  if not row.has(form_feed) and numbered_mark(unicode.trim(row)) is some(mark) { return mark }
+  next_mark(rows[1..])
+}
+
 fn first_mark(rows: [Text]) -> PageNumber? {
+  claim result == next_mark(rows)
+
   for row in rows {
-    if numbered_mark(unicode.trim(row)) is some(mark) { return mark }
+    if not row.has(form_feed) and numbered_mark(unicode.trim(row)) is some(mark) { return mark }
   }
 
   none
 }
 
 fn is_named_break(line: Str) -> Bool {
+  claim not result or line.starts_with("---") or line.starts_with("[")
+
   (line.starts_with("---") or line.starts_with("[")) and undecorated(line) == "page break"
 }
 
 fn is_breaking_rule(line: Str, cutting: Cutting) -> Bool {
+  claim not result or line.bytes.all(byte => byte == '-')
+  claim cutting == :eager or result == (line == "---")
+
   match cutting {
     :eager => line.starts_with("---") and line.bytes.all(byte => byte == '-')
     :careful => line == "---"

@@ -39,3 +39,17 @@ test "any text has a page, and its lines are numbered in order" (text: Text, cut
   numbers = split(text, cutting).flat_map(leaf => leaf.lines.map(line => line.number))
   expect split(text, cutting).size >= 1 and every at, number in numbers { at == number }
 }
+
+table Scrap   | text: Str {
+  word        | "fen"
+  space       | " "
+  line_feed   | "\n"
+  line_return | "\r"
+  page_feed   | "\u{c}"
+}
+
+test "the rows have all of the text, and a form feed takes none of it along" (scraps: List<Scrap>) {
+  text = scraps.map(scrap => "{scrap.text}").join("")
+  rows = rows_of(text).filter(row => not row.has(form_feed))
+  expect rows.join(" ").words().list() == text.words().list()
+}
