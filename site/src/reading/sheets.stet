@@ -1,7 +1,8 @@
 // A reading as it was printed, in pages, lines and pieces.
 import unicode
 import ../rules/page_number { PageNumber }
-import ./breaks
+import ../rules/word { Role }
+import ./breaks { Leaf }
 import ./numbering
 import ./reading { Choices }
 import ./rivals
@@ -22,41 +23,185 @@ pub data Line {
 // `at` is a position of the page's own, for the stand-in that marks missing pages before it.
 pub data Sheet { key at: Int, number: PageNumber, follows_gap: Bool, lines: List<Line> }
 
+// A piece with its page, or the stand-in for missing pages. Every word is made of these.
+pub spec data Part { at: Int, page: PageNumber, text: [u8], role: Role }
+
+pub spec fn Line.parts(self, page: PageNumber) -> [Part] {
+  role: Role = if @is_skipped { :skipped } else { :body }
+  @pieces.map(piece => Part { at: piece.at, page, text: piece.text.bytes, role })
+}
+
+pub spec fn Sheet.gap_parts(self) -> [Part] {
+  stand_in = Part { at: @at, page: @number, text: "missing pages".bytes, role: :missing_pages }
+  if @follows_gap { [stand_in] } else { [] }
+}
+
+pub spec fn Sheet.parts(self) -> [Part] {
+  @gap_parts() + @lines.flat_map(line => line.parts(@number))
+}
+
+pub spec fn parts_of(sheets: [Sheet]) -> [Part] { sheets.flat_map(sheet => sheet.parts()) }
+
+pub spec fn are_rising(parts: [Part]) -> Bool {
+  every later in 0..parts.size {
+    every earlier in 0..later { parts[earlier].at < parts[later].at }
+  }
+}
+
+spec fn rise_within(parts: [Part], from: Int, until: Int) -> Bool {
+  from <= until and are_rising(parts) and every part in parts { from <= part.at < until }
+}
+
+// Page 1 is taken to follow any page of a preface.
+spec fn is_jump(from: PageNumber, to: PageNumber) -> Bool {
+  if from.is_arabic == to.is_arabic {
+    to.number != from.number + 1
+  } else {
+    from.is_arabic or to.number != 1
+  }
+}
+
+// Whether the pieces spell what's between the line's spaces, with a space wherever it has any.
+spec fn spell(pieces: [Piece], line: Str) -> Bool {
+  if unicode.words(line) returns runs {
+    pieces.flat_map(spaced) == runs.flat_map(run => " ".bytes + run.bytes)
+  }
+}
+
+spec fn spaced(piece: Piece) -> [u8] {
+  if piece.has_space_before { " ".bytes + piece.text.bytes } else { piece.text.bytes }
+}
+
+// Whether these are the leaf's first lines, with none skipped but the three at either edge.
+spec fn begin_leaf(lines: [Line], leaf: Leaf) -> Bool {
+  lines.size <= leaf.lines.size and every row, line in lines {
+    line.text == leaf.lines[row].text
+      and spell(line.pieces, line.text)
+      and (not line.is_skipped or row < 3 or row >= leaf.lines.size - 3)
+  }
+}
+
+spec fn fill_leaf(lines: [Line], leaf: Leaf) -> Bool {
+  lines.size == leaf.lines.size and begin_leaf(lines, leaf)
+}
+
 pub fn sheets_of(text: Str, choices: Choices) -> List<Sheet> {
+  // Each page has its own lines and its own number.
+  spec pages = breaks.split(text, choices.cutting)
+  claim result.size == pages.size and every index, sheet in result {
+    fill_leaf(sheet.lines, pages[index])
+      and sheet.number == rivals.questions_of(pages, choices)[index].number()
+  }
+
+  // Pages are missing just where the numbers jump.
+  claim every index, sheet in result {
+    sheet.follows_gap == (index > 0 and is_jump(result[index - 1].number, sheet.number))
+  }
+
+  claim are_rising(parts_of(result))
+
   leaves = breaks.split(text, choices.cutting)
   numbers = rivals.questions_of(leaves, choices).map(question => question.number())
   found = running.running_lines(leaves, numbers)
   var sheets = List<Sheet>(), at = 0
   for index, leaf in leaves {
+    invariant sheets.size == index and rise_within(parts_of(sheets), 0, at)
+    invariant every earlier, sheet in sheets {
+      fill_leaf(sheet.lines, leaves[earlier])
+        and sheet.number == numbers[earlier]
+        and sheet.follows_gap == (earlier > 0 and is_jump(numbers[earlier - 1], sheet.number))
+    }
+
     follows_gap = index > 0 and not numbers[index].follows(numbers[index - 1])
     var sheet = Sheet { at, number: numbers[index], follows_gap, lines: [] }
     at += 1
-    for row, line in leaf.lines {
-      can_be_skipped = numbering.is_at_edge(row, leaf.lines.size)
-      is_wanted_skipped = choices.skipped_lines.get(line.number) else found.has(line.number)
-      pieces = pieces_of(line.text, at)
-      at += pieces.size
-      sheet.lines.push(Line {
-        number: line.number,
-        text: line.text,
-        pieces,
-        follows_blank: line.follows_blank,
-        can_be_skipped,
-        is_skipped: can_be_skipped and is_wanted_skipped,
-      })
-    }
-
+    sheet.lines = lines_of(leaf, choices, found, edit at)
+    proof rise_together(
+      sheet.gap_parts(),
+      sheet.lines.flat_map(line => line.parts(sheet.number)),
+      sheet.at,
+      sheet.at + 1,
+      at,
+    )
+    proof rise_together(parts_of(sheets), sheet.parts(), 0, sheet.at, at)
     sheets.push(sheet)
   }
 
   sheets
 }
 
+// `found` has the numbers of the running lines, and `at` is the next free position.
+fn lines_of(leaf: Leaf, choices: Choices, found: Set<Int>, edit at: Int) -> List<Line> {
+  claim fill_leaf(result, leaf)
+  claim every page: PageNumber {
+    rise_within(result.flat_map(line => line.parts(page)), old at, at)
+  }
+
+  var lines = List<Line>()
+  for row, line in leaf.lines {
+    invariant lines.size == row and begin_leaf(lines, leaf)
+    invariant every page: PageNumber {
+      rise_within(lines.flat_map(done => done.parts(page)), old at, at)
+    }
+
+    can_be_skipped = numbering.is_at_edge(row, leaf.lines.size)
+    is_wanted_skipped = choices.skipped_lines.get(line.number) else found.has(line.number)
+    next = Line {
+      number: line.number,
+      text: line.text,
+      pieces: pieces_of(line.text, at),
+      follows_blank: line.follows_blank,
+      can_be_skipped,
+      is_skipped: can_be_skipped and is_wanted_skipped,
+    }
+
+    prove every page: PageNumber {
+      rise_within(
+        lines.flat_map(done => done.parts(page)) + next.parts(page),
+        old at,
+        at + next.pieces.size,
+      )
+    } by {
+      rise_together(
+        lines.flat_map(done => done.parts(page)),
+        next.parts(page),
+        old at,
+        at,
+        at + next.pieces.size,
+      )
+    }
+
+    at += next.pieces.size
+    lines.push(next)
+  }
+
+  lines
+}
+
+proof fn rise_together(first: [Part], second: [Part], from: Int, middle: Int, until: Int) {
+  require rise_within(first, from, middle) and rise_within(second, middle, until)
+  claim rise_within(first + second, from, until)
+}
+
 fn pieces_of(line: Str, first_at: Int) -> List<Piece> {
+  claim spell(result, line)
+  claim every index, piece in result { piece.at == first_at + index }
+
   var pieces = List<Piece>()
-  for run in unicode.words(line) {
+  runs = unicode.words(line)
+  for index, run in runs {
+    invariant pieces.flat_map(spaced) == runs[..index].flat_map(done => " ".bytes + done.bytes)
+
+    spec before = pieces.flat_map(spaced)
     var rest = run
     while not rest.is_empty() {
+      invariant rest.size <= run.size
+      invariant if rest.size == run.size {
+        rest == run and pieces.flat_map(spaced) == before
+      } else {
+        pieces.flat_map(spaced) + rest.bytes == before + " ".bytes + run.bytes
+      }
+
       size = first_piece_size(rest)
       pieces.push(Piece {
         at: first_at + pieces.size,
@@ -73,6 +218,8 @@ fn pieces_of(line: Str, first_at: Int) -> List<Piece> {
 
 // A piece ends after a dash that has words on both sides, so that either can be struck out alone.
 fn first_piece_size(run: Str) -> Int {
+  claim run.is_empty() or result > 0
+
   for dash in ["—", "--"] {
     (before, some(after)) = run.cut_text(dash) else continue
     if has_word(before) and has_word(after) { return before.size + dash.size }
