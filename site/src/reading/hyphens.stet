@@ -2,6 +2,7 @@
 import json { Json }
 import unicode
 import ../rules/word { without_punctuation }
+import ./joining
 
 pub table Mend | label: Str    | joint: Str {
   join         | "Join"        | ""
@@ -16,9 +17,13 @@ const hyphenated_prefixes: List<Text> = ["self", "well", "half", "quasi"]
 
 // If `text` breaks off with a hyphen, as "en-" does, this is what comes before it.
 pub fn stem(text: Str) -> Str? {
+  claim if result is some(head) { joining.letters(head) == joining.letters(text) }
+
   rest = try (text.strip_suffix("-")
     else text.strip_suffix("\u{2010}")
     else text.strip_suffix(soft_hyphen))
+  proof utf8_chars_join(rest.bytes, text.bytes[rest.size..])
+  prove joining.letters(text.bytes[rest.size..]) == []
   (_, letters) = unicode.split_suffix_where(rest, unicode.is_word_char)
   if letters.is_empty() { none } else { rest }
 }

@@ -3,8 +3,11 @@ import ../rules/negations
 import ../rules/page_number { PageNumber, PageRange }
 import ../rules/word { Word, without_punctuation }
 import ./hyphens { Mend }
+import ./joining { account_for, are_in_order, counts_as, is_in, is_made_of, letters, parts_in }
 import ./reading { Choices }
-import ./sheets { Line, Piece, Sheet, sheets_of }
+import ./sheets { Line, Part, Piece, Sheet, are_rising, parts_of, sheets_of }
+
+part proofs/layout
 
 // A hyphen at the end of a line. `at` and `tail_at` are the pieces on each side of it.
 pub data Break {
@@ -17,7 +20,15 @@ pub data Break {
   is_approved: Bool,
 }
 
-pub fn Break.mended(self, mend: Mend) -> Text { "{@head}{mend.joint}{@tail}" }
+pub fn Break.mended(self, mend: Mend) -> Text {
+  claim letters(result) == letters(@head) + letters(@tail)
+
+  proof utf8_chars_join(@head.bytes, mend.joint.bytes + @tail.bytes)
+  proof utf8_chars_join(mend.joint.bytes, @tail.bytes)
+  prove letters(mend.joint) == []
+  "{@head}{mend.joint}{@tail}"
+}
+
 pub fn Break.spelled(self, mend: Mend) -> Text { without_punctuation(@mended(mend)) }
 
 pub type Layout {
@@ -26,13 +37,27 @@ pub type Layout {
   pub readonly words: List<Word>,
   pub readonly breaks: List<Break>,
 }
+  // Each printed piece is in just one word, in order and on its own page. So is a stand-in for
+  // every jump in the page numbers.
+  claim account_for(@words, parts_of(@sheets))
 
 pub fn Layout.new(text: Str, choices: Choices) -> Layout {
+  claim result.sheets == sheets_of(text, choices)
+
   printed = sheets_of(text, choices)
   var joiner = Joiner { approved: choices.approved_mends, spellings: spellings_in(printed) }
-  for sheet in printed {
+  for index, sheet in printed {
+    invariant joiner.seen == parts_of(printed[..index])
+
     if sheet.follows_gap { joiner.add_missing_pages(sheet) }
-    for line in sheet.lines { joiner.add_line(line, sheet.number) }
+    for row, line in sheet.lines {
+      invariant joiner.seen
+        == parts_of(printed[..index])
+          + sheet.gap_parts()
+          + sheet.lines[..row].flat_map(done => done.parts(sheet.number))
+
+      joiner.add_line(line, sheet.number)
+    }
   }
 
   Joiner { words, breaks, .. } = take joiner
@@ -68,35 +93,64 @@ type Joiner {
   breaks: List<Break> = [],
   // The index of the word that ended the author's last line, which the next line may go on with.
   line_end: Int? = none,
+  // The parts that it has been given so far.
+  seen: ProofOnly<[Part]> = proof_only([]),
+}
+  claim if are_rising(@seen) { account_for(@words, @seen) }
+  claim if @line_end is some(index) { ends_body(@words, index) }
+
+fn Joiner.push(edit self, take word: Word) {
+  proved require is_unbroken(word)
+  claim @seen == old @seen + [as_part(word)]
+
+  prove if are_rising(@seen + [as_part(word)]) {
+    account_for(@words + [word], @seen + [as_part(word)])
+  } by {
+    prove are_rising(@seen)
+    a_new_word_is_accounted_for(@words, @seen, word)
+  }
+
+  match word.role {
+    :body => @line_end = @words.size
+    :missing_pages => @line_end = none
+    :skipped => {}
+  }
+
+  @seen = proof_only(@seen + [as_part(word)])
+  @words.push(word)
 }
 
 fn Joiner.add_missing_pages(edit self, sheet: Sheet) {
+  claim if sheet.follows_gap { @seen == old @seen + sheet.gap_parts() }
+
   piece = Piece { at: sheet.at, text: "missing pages", has_space_before: true }
-  @words.push(Word { ..word_of(piece, sheet.number), role: :missing_pages })
-  @line_end = none
+  @push(Word { ..word_of(piece, sheet.number), role: :missing_pages, terms: [] })
 }
 
 fn Joiner.add_line(edit self, line: Line, page: PageNumber) {
-  if line.is_skipped {
-    for piece in line.pieces { @words.push(Word { ..word_of(piece, page), role: :skipped }) }
-    return
-  }
+  claim @seen == old @seen + line.parts(page)
 
   for index, piece in line.pieces {
+    invariant @seen == old @seen + line.parts(page)[..index]
+
     var word = word_of(piece, page)
-    if index == 0 and @line_end is some(previous) {
+    if line.is_skipped {
+      word.role = :skipped
+    } else if index == 0 and @line_end is some(previous) {
       if @mend(previous, word) { continue }
       word.has_space_before = not ends_with_closed_dash(@words[previous].text)
       word.follows_blank_line = line.follows_blank and @words[previous].last_page == page
     }
 
-    @line_end = @words.size
-    @words.push(word)
+    @push(word)
   }
 }
 
 // Makes `tail` the end of the word at `index`, if that broke off with a hyphen.
 fn Joiner.mend(edit self, index: Int, tail: Word) -> Bool {
+  proved require @line_end == index and tail.role is :body and is_unbroken(tail)
+  claim if result { @seen == old @seen + [as_part(tail)] } else { identical(self, old self) }
+
   edit word = @words[index]
   head: Text = hyphens.stem(word.text) else return false
   if not hyphens.can_continue_word(tail.text) { return false }
@@ -112,10 +166,18 @@ fn Joiner.mend(edit self, index: Int, tail: Word) -> Bool {
   }
 
   // The word counts both joined and in halves, so no way of mending it can hide a negation.
-  word.terms += negations.terms_of(found.mended(:keep_hyphen))
+  word.terms += tail.terms + negations.terms_of(found.mended(:keep_hyphen))
   word.text = found.mended(found.mend)
   word.last = tail.at
   word.last_page = tail.last_page
+  spec whole = word
+  prove is_joined(whole, (old @words)[index], as_part(tail))
+  prove if are_rising(@seen + [as_part(tail)]) { account_for(@words, @seen + [as_part(tail)]) } by {
+    prove are_rising(@seen)
+    a_mend_is_accounted_for(old @words, @seen, index, whole, as_part(tail))
+  }
+
+  @seen = proof_only(@seen + [as_part(tail)])
   @breaks.push(found)
   true
 }

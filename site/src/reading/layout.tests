@@ -30,6 +30,14 @@ test "a broken negation is one however it's mended" {
   expect layout.words.size == 1 and layout.words[0].is_among(negations.usual)
 }
 
+test "a listed word is still one when it's taken for the end of a broken word" {
+  expect laid_out("well-/isn’t").words[0].is_among(["isn't"])
+}
+
+test "the stand-in for missing pages isn't a word that could be listed" {
+  expect not laid_out("[p. 4]/a/[p. 9]/b").words[1].is_among(["missing"])
+}
+
 test "nothing is mended across missing pages" {
   layout = laid_out("[p. 4]/en-/[p. 9]/ter")
   expect layout.words.map(word => word.role) == [:body, :missing_pages, :body]
@@ -57,7 +65,7 @@ table Scrap | text: Str {
   jump      | "/[p. 30]/"
 }
 
-fn letters(texts: [Text]) -> Text { texts.join("").replace("-", "").replace(" ", "") }
+fn run_together(texts: [Text]) -> Text { texts.join("").replace("-", "").replace(" ", "") }
 
 test "the words have just the letters of the lines that aren't skipped" (
   scraps: List<Scrap>,
@@ -68,8 +76,8 @@ test "the words have just the letters of the lines that aren't skipped" (
   for line, is_skipped in choices { chosen.skipped_lines[line] = is_skipped }
   layout = laid_out(text, choices: chosen)
   lines = layout.sheets.flat_map(sheet => sheet.lines)
-  expect letters(body(layout))
-    == letters(lines.filter(line => not line.is_skipped).map(line => line.text))
+  expect run_together(body(layout))
+    == run_together(lines.filter(line => not line.is_skipped).map(line => line.text))
   expect every at in 1..layout.words.size { layout.words[at - 1].at < layout.words[at].at }
 
   // Skipping a line moves no piece.

@@ -24,15 +24,15 @@ pub data Line {
 pub data Sheet { key at: Int, number: PageNumber, follows_gap: Bool, lines: List<Line> }
 
 // A piece with its page, or the stand-in for missing pages. Every word is made of these.
-pub spec data Part { at: Int, page: PageNumber, text: [u8], role: Role }
+pub data Part { at: Int, page: PageNumber, text: Text, role: Role }
 
 pub spec fn Line.parts(self, page: PageNumber) -> [Part] {
   role: Role = if @is_skipped { :skipped } else { :body }
-  @pieces.map(piece => Part { at: piece.at, page, text: piece.text.bytes, role })
+  @pieces.map(piece => Part { at: piece.at, page, text: piece.text, role })
 }
 
 pub spec fn Sheet.gap_parts(self) -> [Part] {
-  stand_in = Part { at: @at, page: @number, text: "missing pages".bytes, role: :missing_pages }
+  stand_in = Part { at: @at, page: @number, text: "missing pages", role: :missing_pages }
   if @follows_gap { [stand_in] } else { [] }
 }
 
