@@ -2,7 +2,8 @@
 import ./citation
 import ./notebook { Notebook, Quote }
 import ./reading/layout { Break, Layout }
-import ./rules/extract { Extract }
+import ./rules/extract { Extract, a_stretch_is_enough }
+import ./rules/word { Word }
 
 pub data Entry {
   key id: Text,
@@ -16,13 +17,30 @@ pub data Entry {
 
 // `layout` is that of the quote's reading.
 pub fn entry_of(quote: Quote, notebook: Notebook, layout: Layout) -> Entry? {
+  claim (result is none) == every reading in notebook.readings { reading.id != quote.reading_id }
+
+  // The extract is that of the whole reading, though only a stretch of it is looked at.
+  claim if result is some(entry) {
+    identical(entry.quote, quote)
+      and if Extract(quote.clip, layout.words, notebook.negations) returns whole {
+        entry.extract == whole
+      }
+  }
+
+  // It's cited by its own pages and its own reading, in the style that she chose.
+  claim if result is some(entry) {
+    any reading in notebook.readings {
+      reading.id == quote.reading_id
+        and entry.citation == citation.cite(entry.extract, reading, notebook.style)
+    }
+  }
+
   reading = try notebook.reading(quote.reading_id)
   clip = quote.clip
-  extract = Extract(clip, layout.words_between(clip.from, clip.to), notebook.negations)
-  breaks = layout.breaks.filter(found => {
-    clip.from <= found.at <= clip.to and extract.kept.any(word => word.at <= found.at <= word.last)
-  })
-
+  words = layout.words_between(clip.from, clip.to)
+  proof a_stretch_is_enough(clip, words, layout.words, notebook.negations)
+  extract = Extract(clip, words, notebook.negations)
+  breaks = breaks_among(layout.breaks, extract.kept)
   Entry {
     id: quote.id,
     quote,
@@ -30,6 +48,17 @@ pub fn entry_of(quote: Quote, notebook: Notebook, layout: Layout) -> Entry? {
     extract,
     breaks,
   }
+}
+
+fn breaks_among(breaks: [Break], kept: [Word]) -> List<Break> {
+  claim result == breaks.filter(found => kept.any(word => word.at <= found.at <= word.last))
+
+  // Most of a reading's breaks are ruled out by these two, without a search of the words.
+  from = kept.map(word => word.at).min() else return []
+  to = kept.map(word => word.last).max() else return []
+  breaks.filter(
+    found => from <= found.at <= to and kept.any(word => word.at <= found.at <= word.last)
+  )
 }
 
 pub fn Entry.cited(self) -> Text? { "“{@extract.wording}” {try @citation}" }

@@ -68,10 +68,19 @@ pub fn Layout.pages(self) -> PageRange {
   PageRange { first: @sheets[0].number, last: @sheets[@sheets.size - 1].number }
 }
 
-// The words that begin at the pieces from `from` to `to`.
+// A stretch of the words, with all those that have a piece from `from` to `to`.
 pub fn Layout.words_between(self, from: Int, to: Int) -> [Word] {
-  start = @words.partition_point(word => word.at < from)
-  @words[start..max(start, @words.partition_point(word => word.at <= to))]
+  claim result.filter(word => from <= word.last and word.at <= to)
+    == @words.filter(word => from <= word.last and word.at <= to)
+
+  var start = @words.partition_point(word => word.at < from)
+  previous = @words[..start].find_last_where(word => word.role != :skipped)
+  if previous is some(index) and @words[index].last >= from { start = index }
+  end = max(start, @words.partition_point(word => word.at <= to))
+  proof filter_none(@words[..start], word => from <= word.last and word.at <= to)
+  proof filter_none(@words[end..], word => from <= word.last and word.at <= to)
+  prove @words == @words[..start] + @words[start..end] + @words[end..]
+  @words[start..end]
 }
 
 fn spellings_in(printed: [Sheet]) -> Set<Text> {

@@ -28,7 +28,8 @@ pub type Edit =
   | insert(before: Int, words: Addition?)
   | accept(at: Int, is_accepted: Bool, wording: Text)
 
-pub fn Clip.covers(self, word: Word) -> Bool { @from <= word.at <= @to }
+// Part of a word is enough, since a clip's first piece may later be joined to one that's before it.
+pub fn Clip.covers(self, word: Word) -> Bool { @from <= word.last and word.at <= @to }
 
 pub fn Clip.keeps(self, word: Word) -> Bool {
   @covers(word) and word.role == :body and not @struck.has(word.at)

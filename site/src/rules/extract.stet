@@ -16,7 +16,7 @@ pub type Extract {
 }
 
 // The claims use these in place of the clip's own methods, so that a slip in those is caught.
-spec fn is_inside(word: Word, clip: Clip) -> Bool { clip.from <= word.at and word.at <= clip.to }
+spec fn is_inside(word: Word, clip: Clip) -> Bool { clip.from <= word.last and word.at <= clip.to }
 
 spec fn is_kept(word: Word, clip: Clip) -> Bool {
   is_inside(word, clip) and word.role is :body and not clip.struck.has(word.at)
@@ -80,6 +80,30 @@ pub fn Extract.new(clip: Clip, words: [Word], negations: [Text]) -> Extract {
     wording,
     kept,
   }
+}
+
+// The words that are outside a clip make no difference to it.
+pub proof fn a_stretch_is_enough(clip: Clip, stretch: [Word], words: [Word], negations: [Text]) {
+  require stretch.filter(word => clip.from <= word.last and word.at <= clip.to)
+    == words.filter(word => clip.from <= word.last and word.at <= clip.to)
+  claim Extract(clip, stretch, negations) == Extract(clip, words, negations)
+
+  only_inside(clip, stretch, negations)
+  only_inside(clip, words, negations)
+}
+
+proof fn only_inside(clip: Clip, words: [Word], negations: [Text]) {
+  spec inside = words.filter(word => clip.from <= word.last and word.at <= clip.to)
+  claim clip.passage(words) == clip.passage(inside)
+  claim words.filter(word => clip.keeps(word)) == inside.filter(word => clip.keeps(word))
+  claim words.filter(
+    word => clip.covers(word) and not clip.keeps(word) and word.is_among(negations)
+  )
+    == inside.filter(
+      word => clip.covers(word) and not clip.keeps(word) and word.is_among(negations)
+    )
+
+  if words.size > 0 { only_inside(clip, words[..words.size - 1], negations) }
 }
 
 pub fn Extract.open_warnings(self) -> List<Warning> {

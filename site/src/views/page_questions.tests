@@ -1,5 +1,5 @@
 import test_tabs { BrowserTab, css }
-import ../steps { clip, draft_reading, pages, quotations }
+import ../steps { clip, draft_reading, pages, quotations, word }
 
 with test_tabs
 
@@ -104,4 +104,18 @@ test "an answer that takes away an ellipsis opens an accepted warning" {
   tab.click("p. 43, by counting")
   tab.click("Save")
   expect not tab.is_checked("Yes, it’s a fair cut")
+}
+
+test "a quotation keeps its first word when that's later joined to one before the clip" {
+  tab = draft_reading("42 THE FENS / The tenants can- / --- / 58 THE FENS / not leave.")
+  tab.type("First page", "42")
+  tab.click("p. 58, printed in “58 THE FENS”")
+  tab.click("Add reading")
+  clip(tab, "not", "leave.")
+  tab.click("Reading details")
+  tab.click("p. 43, by counting")
+  tab.click("Save")
+  expect quotations(tab) == ["“cannot leave.” (Reed, n.d., pp. 42–43)"]
+  tab.click(word("cannot"))
+  expect tab.has_text(css(".negation"), "This removes “cannot”.")
 }
