@@ -13,11 +13,38 @@ pub table Style | label: Str {
 
 Style is Json
 
+// How each style begins a reference, up to its pages.
+spec fn opening(reading: Reading, style: Style, is_one_page: Bool) -> [u8] {
+  year = if reading.year == "" { "n.d.".bytes } else { reading.year.bytes }
+  unit = if is_one_page { "p. ".bytes } else { "pp. ".bytes }
+  "(".bytes + reading.author.bytes + match style {
+    :apa => ", ".bytes + year + ", ".bytes + unit
+    :mla => " ".bytes
+    :chicago => " ".bytes + year + ", ".bytes
+    :harvard => " ".bytes + year + ", ".bytes + unit
+  }
+}
+
+spec fn span(pages: PageRange) -> [u8] {
+  first = pages.first.label().bytes
+  if pages.first == pages.last { first } else { first + "–".bytes + pages.last.label().bytes }
+}
+
 // Gives "(Marsh, 1998, pp. 41–42)", or none if no word is kept.
 pub fn cite(extract: Extract, reading: Reading, style: Style) -> Text? {
+  claim (result is none) == (extract.pages is none)
+
+  // It prints the extract's first and last pages, and then nothing but the notes.
+  claim if result is some(reference) and extract.pages is some(pages) {
+    reference.bytes
+      == opening(reading, style, pages.first == pages.last)
+        + span(pages)
+        + notes_on(extract).bytes
+        + ")".bytes
+  }
+
   source = source_of(reading, try extract.pages, style)
-  notes = original_marks(extract).map(note => "; {note}").join("")
-  "({source}{notes})"
+  "({source}{notes_on(extract)})"
 }
 
 fn source_of(reading: Reading, pages: PageRange, style: Style) -> Text {
@@ -31,17 +58,20 @@ fn source_of(reading: Reading, pages: PageRange, style: Style) -> Text {
 }
 
 // A reader takes every ellipsis and bracket to be the student's, unless they're told otherwise.
-fn original_marks(extract: Extract) -> List<Text> {
+fn notes_on(extract: Extract) -> Text {
+  // A note can't be read as part of the pages.
+  claim result.is_empty() or result.starts_with("; ")
+
   original = extract.kept.map(word => word.text).join(" ")
-  var notes = List<Text>()
+  var notes = ""
   if count_ellipses(original) > 0 {
     are_all = count_ellipses(extract.wording) == count_ellipses(original)
-    notes.push(if are_all { "ellipsis in original" } else { "some ellipses in original" })
+    notes.add(if are_all { "; ellipsis in original" } else { "; some ellipses in original" })
   }
 
   if count_brackets(original) > 0 {
     are_all = count_brackets(extract.wording) == count_brackets(original)
-    notes.push(if are_all { "brackets in original" } else { "some brackets in original" })
+    notes.add(if are_all { "; brackets in original" } else { "; some brackets in original" })
   }
 
   notes

@@ -61,7 +61,14 @@ fn breaks_among(breaks: [Break], kept: [Word]) -> List<Break> {
   )
 }
 
-pub fn Entry.cited(self) -> Text? { "“{@extract.wording}” {try @citation}" }
+pub fn Entry.cited(self) -> Text? {
+  claim (result is none) == (@citation is none)
+  claim if result is some(text) and @citation is some(reference) {
+    text.bytes == "“".bytes + @extract.wording.bytes + "” ".bytes + reference.bytes
+  }
+
+  "“{@extract.wording}” {try @citation}"
+}
 
 // What she has still to look at before this can go in a thesis.
 pub fn Entry.doubts(self) -> List<Text> {

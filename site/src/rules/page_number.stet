@@ -29,6 +29,12 @@ pub fn PageNumber.read(text: Str) -> PageNumber? {
 }
 
 pub fn PageNumber.label(self) -> Text {
+  claim if @number < 1 {
+    result == "?"
+  } else if @is_arabic {
+    result.bytes == signed_decimal(@number)
+  }
+
   if @number < 1 { "?" } else if @is_arabic { "{@number}" } else { to_roman(@number) }
 }
 
