@@ -72,7 +72,21 @@ pub fn Entry.cited(self) -> Text? {
 
 // What she has still to look at before this can go in a thesis.
 pub fn Entry.doubts(self) -> List<Text> {
-  removed = @extract.open_warnings().map(warning => "Removes “{warning.word.bare()}”")
+  claim every warning in @extract.warnings {
+    warning.is_accepted or result.has("Removes “{warning.word.bare()}”")
+  }
+
+  claim @extract.cites_every_word() or result.has("Pages out of order")
+
+  // A quotation is passed as checked just when nothing is waiting.
+  claim result.is_empty()
+    == (@extract.cites_every_word()
+      and (every warning in @extract.warnings { warning.is_accepted })
+      and every found in @breaks { found.is_approved })
+
+  var doubts = @extract.open_warnings().map(warning => "Removes “{warning.word.bare()}”")
   mended = @breaks.filter(found => not found.is_approved)
-  removed + mended.map(found => "Approve “{found.spelled(found.mend)}”")
+  doubts += mended.map(found => "Approve “{found.spelled(found.mend)}”")
+  if not @extract.cites_every_word() { doubts.push("Pages out of order") }
+  doubts
 }

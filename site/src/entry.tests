@@ -2,6 +2,7 @@
 // comes to what a plain model says.
 import ./reading/reading { Choices, Reading }
 import ./reading/sentences
+import ./rules/clip { Clip }
 
 table Term | head: Str | tail: Str | is_negation: Bool {
   commons  | "com"     | "mons,"   | false
@@ -31,14 +32,19 @@ fn Book.print(edit self, step: Step) {
   if step.ending == :page_after { @turn_page() }
 }
 
+const marsh = Reading { id: "marsh", author: "Marsh", title: "", choices: Choices() }
+
 fn trimmed(text: Str, steps: [Step]) -> Entry? {
-  marsh = Reading { id: "marsh", author: "Marsh", title: "", choices: Choices() }
   laid_out = Layout(text, marsh.choices)
   var clip = try sentences.clip_of(laid_out, 0, text.size)
   for index, word in clip.passage(laid_out.words) {
     if steps[index].is_struck { clip.apply(:strike(word.at, word.last)) }
   }
 
+  entry_for(clip, laid_out)
+}
+
+fn entry_for(clip: Clip, laid_out: Layout) -> Entry? {
   quote = Quote { id: "quote", reading_id: marsh.id, clip }
   entry_of(quote, Notebook { ..Notebook(), readings: [marsh], style: :mla }, laid_out)
 }
@@ -66,4 +72,13 @@ test "the rules hold from the pasted text to the cited quotation" (steps: List<S
   } else {
     expect entry?.cited() is none
   }
+}
+
+test "a saved reading's quotation is flagged while a kept word is outside its cited pages" {
+  laid_out = Layout("[p. 41]\nRents\n[p. 58]\nrose\n[p. 41]\nagain.", marsh.choices)
+  var clip = try sentences.clip_of(laid_out, 0, 9)
+  expect entry_for(clip, laid_out)?.doubts() == ["Pages out of order"]
+  clip.apply(:strike(3, 3))
+  entry = try entry_for(clip, laid_out)
+  expect entry.cited() == "“Rents … again.” (Marsh 41)" and entry.doubts().is_empty()
 }

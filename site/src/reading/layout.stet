@@ -39,7 +39,7 @@ pub type Layout {
 }
   // Each printed piece is in just one word, in order and on its own page. So is a stand-in for
   // every jump in the page numbers.
-  claim account_for(@words, parts_of(@sheets))
+  claim are_rising(parts_of(@sheets)) and account_for(@words, parts_of(@sheets))
 
 pub fn Layout.new(text: Str, choices: Choices) -> Layout {
   claim result.sheets == sheets_of(text, choices)

@@ -37,6 +37,22 @@ pub fn problem(questions: [Question]) -> Text? {
   "Pick a number for the page that could be {open.label()}."
 }
 
+// A range of pages can't cite a quotation that runs backward. Two excerpts may share a page.
+pub fn disorder(questions: [Question]) -> Text? {
+  claim (result is none) == every later in 0..questions.size {
+    every earlier in 0..later { questions[earlier].number() <= questions[later].number() }
+  }
+
+  for index in 1..questions.size {
+    (from, to) = (questions[index - 1].number(), questions[index].number())
+    if to < from {
+      return "The pages go back from p. {from.label()} to p. {to.label()}. Correct their numbers or their order, or make them two readings."
+    }
+  }
+
+  none
+}
+
 // There's one for each page.
 pub fn questions_of(leaves: [Leaf], choices: Choices) -> List<Question> {
   claim result.size == leaves.size

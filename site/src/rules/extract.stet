@@ -106,6 +106,19 @@ proof fn only_inside(clip: Clip, words: [Word], negations: [Text]) {
   if words.size > 0 { only_inside(clip, words[..words.size - 1], negations) }
 }
 
+// Whether someone who turns to the cited pages finds every quoted word there.
+pub fn Extract.cites_every_word(self) -> Bool {
+  claim result == every word in @kept {
+    @pages is some(cited)
+      and cited.first <= word.first_page
+      and word.first_page <= word.last_page
+      and word.last_page <= cited.last
+  }
+
+  pages = @pages else return @kept.is_empty()
+  @kept.all(word => pages.first <= word.first_page <= word.last_page <= pages.last)
+}
+
 pub fn Extract.open_warnings(self) -> List<Warning> {
   @warnings.filter(warning => not warning.is_accepted)
 }

@@ -27,7 +27,7 @@ live has_numbers = numbering.found_numbers(@leaves) is not none
 live has_words = @preview.any(sheet => not sheet.lines.is_empty())
 
 live problem: Text? = if @has_words {
-  @draft.problem(@has_numbers) else rivals.problem(@questions)
+  @draft.problem(@has_numbers) else rivals.problem(@questions) else rivals.disorder(@questions)
 } else {
   "Paste the reading’s text first."
 }

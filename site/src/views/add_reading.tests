@@ -100,3 +100,22 @@ test "the offer names and marks both runs of pages" {
   expect quotations(tab)
     == ["“Wages fell in the autumn. … Geese flew over the marsh.” (Reed, n.d., pp. 42–58)"]
 }
+
+test "a reading whose pages go backward can't be added until they're in order" {
+  tab = draft_reading("[p. 41] / Rents / [p. 58] / rose / [p. 41] / again.")
+  tab.click("Add reading")
+  expect pages(tab) == [] and tab.has_text(role(:alert), "The pages go back from p. 58 to p. 41.")
+  tab.type("Text", "[p. 41]\nRents\n[p. 41]\nrose\n[p. 58]\nagain.")
+  tab.click("Add reading")
+  clip(tab, "Rents", "again.")
+  expect quotations(tab) == ["“Rents … rose … again.” (Reed, n.d., pp. 41–58)"]
+}
+
+test "a reading can't be renumbered so that its pages go backward" {
+  tab = draft_reading("[p. xii] / Rents / [p. 1] / rose.")
+  tab.click("Add reading")
+  tab.click("Reading details")
+  tab.type("First page", "12")
+  expect tab.is_disabled("Save")
+  expect tab.has_text(role(:alert), "The pages go back from p. 12 to p. 1.")
+}

@@ -60,8 +60,8 @@ fn expect_old_work(tab: BrowserTab) {
     "“Rents rose. 42 Wages fell.” (Withy, n.d., pp. 57–58)",
   ]
 
-  // The mend is still approved, and the cut of "not" still accepted.
-  expect tab.count(css(".badge")) == 0
+  // The mend is still approved, and the cut of "not" still accepted. Only "pp. 9–8" is flagged.
+  expect tab.texts(css(".badge")) == ["Pages out of order"]
 }
 
 test "old work keeps its quotations, whether it's saved or in a backup, and when it's saved again" {
@@ -91,10 +91,13 @@ test "an old reading's details can be changed without renumbering it" {
   expect tab.is_visible("p. 42, printed in “42”")
   tab.type("Title", "Rents")
   tab.click("Save")
-  tab.type(css("select"), "Reed (n.d.)")
-  tab.click("Reading details")
-  tab.type("Title", "Wages")
-  tab.click("Save")
+  for name in ["Reed (n.d.)", "Sedge (n.d.)"] {
+    tab.type(css("select"), name)
+    tab.click("Reading details")
+    tab.type("Title", "Wages")
+    tab.click("Save")
+  }
+
   expect_old_work(tab)
 }
 

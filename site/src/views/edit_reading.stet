@@ -22,7 +22,11 @@ pub view EditReading(reading: Reading, on.close) {
     rivals.problem(@questions)
   }
 
-  live problem = @draft.problem(@has_numbers) else @unanswered
+  // Its pages may be out of order too, which she couldn't put right here.
+  live was_in_order = rivals.disorder(rivals.questions_of(@leaves, reading.choices)) is none
+  live disorder: Text? = if @was_in_order { rivals.disorder(@questions) } else { none }
+
+  live problem = @draft.problem(@has_numbers) else @unanswered else @disorder
 
   fn save() {
     typed = @draft

@@ -1,0 +1,73 @@
+// Rules that span several modules, from a reading's pages to the quotations that are clipped from
+// it.
+import ./reading/joining { parts_in }
+import ./reading/layout { Layout }
+import ./reading/sheets { Part, Sheet, are_rising, parts_of }
+import ./rules/clip { Clip }
+import ./rules/extract { Extract }
+import ./rules/page_number { PageNumber }
+import ./rules/word { Word }
+
+spec fn never_go_back(sheets: [Sheet]) -> Bool {
+  every later, sheet in sheets {
+    every earlier in 0..later { sheets[earlier].number <= sheet.number }
+  }
+}
+
+// If a reading's pages are in order, every quoted word is on the pages that are cited for it.
+pub proof fn ordered_pages_are_cited_whole(layout: Layout, clip: Clip, negations: [Text]) {
+  require never_go_back(layout.sheets)
+  claim if Extract(clip, layout.words, negations) returns extract { extract.cites_every_word() }
+
+  parts = parts_of(layout.sheets)
+  parts_follow_their_sheets(layout.sheets)
+  prove every first in parts {
+    every second in parts { first.at > second.at or first.page <= second.page }
+  }
+
+  prove every word in layout.words {
+    is_on(parts, word.at, word.first_page) and is_on(parts, word.last, word.last_page)
+  } by {
+    own = parts_in(word, parts)
+    prove parts.has(own[0]) and parts.has(own[own.size - 1])
+  }
+
+  prove run_forward(layout.words)
+  kept_words_run_forward(layout.words, clip)
+}
+
+spec fn is_on(parts: [Part], at: Int, page: PageNumber) -> Bool {
+  any part in parts { part.at == at and part.page == page }
+}
+
+spec fn run_forward(words: [Word]) -> Bool {
+  every later, word in words {
+    word.first_page <= word.last_page and every earlier in 0..later {
+      word.role is :skipped or words[earlier].last_page <= word.first_page
+    }
+  }
+}
+
+proof fn kept_words_run_forward(words: [Word], clip: Clip) {
+  require run_forward(words)
+  claim run_forward(words.filter(word => clip.keeps(word)))
+}
+
+proof fn parts_follow_their_sheets(sheets: [Sheet]) {
+  require never_go_back(sheets)
+
+  spec parts = parts_of(sheets)
+  claim every part in parts {
+    sheets.size > 0 and part.page <= sheets[sheets.size - 1].number
+  }
+
+  claim every later, part in parts {
+    every earlier in 0..later { parts[earlier].page <= part.page }
+  }
+
+  if sheets.last() is some(last) {
+    parts_follow_their_sheets(sheets[..sheets.size - 1])
+    prove every part in last.parts() { part.page == last.number }
+    prove parts == parts_of(sheets[..sheets.size - 1]) + last.parts()
+  }
+}
