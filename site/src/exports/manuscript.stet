@@ -8,23 +8,74 @@ pub type Kind = heading | quotation | doubt | note | source
 
 pub data Block { kind: Kind, text: Text }
 
-// A chapter with nothing to quote is left out, and so is a reading that isn't quoted.
+spec fn quotations_in(blocks: [Block]) -> [Text] {
+  blocks.filter(block => block.kind is :quotation).map(block => block.text)
+}
+
+// A reading that isn't quoted is left out.
 pub fn blocks_of(sections: [Section], readings: [Reading], has_notes: Bool) -> List<Block> {
+  // Each quotation that has any words is there once, in order, as it's cited. No other is.
+  claim quotations_in(result)
+    == sections.flat_map(section => section.entries.filter_map(entry => entry.cited()))
+
+  // The chapters come first, each with all of its blocks.
+  claim sections.flat_map(section => blocks_under(section, has_notes)).is_prefix_of(result)
+
   var blocks = List<Block>(), quoted = Set<Text>()
-  for section in sections {
-    entries = section.entries.filter(entry => entry.citation is not none)
-    if not entries.is_empty() { blocks.push(Block { kind: :heading, text: section.title }) }
-    for entry in entries {
-      blocks += blocks_for(entry, has_notes)
-      quoted.add(entry.quote.reading_id)
+  for index, section in sections {
+    invariant quotations_in(blocks)
+      == sections[..index].flat_map(done => done.entries.filter_map(entry => entry.cited()))
+    invariant blocks == sections[..index].flat_map(done => blocks_under(done, has_notes))
+
+    blocks += blocks_under(section, has_notes)
+    for entry in section.entries {
+      if entry.citation is not none { quoted.add(entry.quote.reading_id) }
     }
   }
 
   blocks + sources(readings.filter(reading => quoted.has(reading.id)))
 }
 
+// A chapter with nothing to quote is left out.
+fn blocks_under(section: Section, has_notes: Bool) -> List<Block> {
+  claim quotations_in(result) == section.entries.filter_map(entry => entry.cited())
+  claim if result.first() is some(first) {
+    first.kind is :heading
+      and first.text == section.title
+      and result[1..] == section.entries.flat_map(entry => blocks_for(entry, has_notes))
+  }
+
+  var blocks = List<Block>()
+  for index, entry in section.entries {
+    invariant quotations_in(blocks) == section.entries[..index].filter_map(done => done.cited())
+    invariant blocks == section.entries[..index].flat_map(done => blocks_for(done, has_notes))
+
+    blocks += blocks_for(entry, has_notes)
+  }
+
+  if not blocks.is_empty() {
+    blocks.insert(0, Block { kind: :heading, text: section.title })
+  }
+
+  blocks
+}
+
 // A doubt goes with its quotation, so that exporting isn't a way to lose a warning.
 fn blocks_for(entry: Entry, has_notes: Bool) -> List<Block> {
+  claim if entry.cited() is some(text) {
+    quotations_in(result) == [text]
+  } else {
+    result.is_empty()
+  }
+
+  claim every block in result { block.kind is not :heading }
+  claim if entry.citation is not none and not entry.doubts().is_empty() {
+    result is [quotation, doubt, ..]
+      and quotation.kind is :quotation
+      and doubt.kind is :doubt
+      and doubt.text == "To check: {entry.doubts().join("; ")}"
+  }
+
   var blocks: List<Block> = [Block { kind: :quotation, text: entry.cited() else return [] }]
   doubts = entry.doubts()
   if not doubts.is_empty() {
@@ -39,6 +90,8 @@ fn blocks_for(entry: Entry, has_notes: Bool) -> List<Block> {
 }
 
 fn sources(readings: [Reading]) -> List<Block> {
+  claim quotations_in(result).is_empty()
+
   if readings.is_empty() { return [] }
   labels = readings.map(reading => reading.label()).sorted_by(label => text_search.fold(label))
   heading: List<Block> = [Block { kind: :heading, text: "Sources" }]
