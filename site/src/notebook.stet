@@ -102,5 +102,12 @@ pub fn Notebook.groups(self) -> List<List<Quote>> {
     every quote in result[index] { quote.chapter_id == chapter.id }
   }
 
+  // Nor is one left unfiled while its chapter is there, or put in two groups.
+  claim every quote in result[@chapters.size] {
+    every chapter in @chapters { quote.chapter_id != chapter.id }
+  }
+
+  claim every index, group in result { group == @quotes.filter(quote => @group_of(quote) == index) }
+
   List.filled_by(@chapters.size + 1, index => @quotes.filter(quote => @group_of(quote) == index))
 }

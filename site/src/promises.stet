@@ -1,12 +1,55 @@
 // Rules that span several modules, from a reading's pages to the quotations that are clipped from
 // it.
-import ./reading/joining { parts_in }
+import ./reading/joining { is_in, parts_in }
 import ./reading/layout { Layout }
 import ./reading/sheets { Part, Sheet, are_rising, parts_of }
 import ./rules/clip { Clip }
 import ./rules/extract { Extract }
+import ./rules/negations { terms_of }
 import ./rules/page_number { PageNumber }
 import ./rules/word { Word }
+
+// A clip's piece that's a listed negation is in a kept word or in one that has a warning, however
+// the reading's lines are skipped and its words mended.
+pub proof fn no_negation_goes_unwarned(
+  layout: Layout,
+  clip: Clip,
+  listed: [Text],
+  part: Part,
+  term: Text,
+) {
+  require parts_of(layout.sheets).has(part) and part.role is not :missing_pages
+  require clip.from <= part.at <= clip.to
+  require terms_of(part.text) returns _
+  require terms_of(part.text).has(term) and listed.has(term)
+  claim if Extract(clip, layout.words, listed) returns extract {
+    (any word in extract.kept { is_in(part, word) })
+      or any warning in extract.warnings { is_in(part, warning.word) }
+  }
+
+  if layout.words.first_where(word => is_in(part, word)) is some(word) {
+    prove parts_in(word, parts_of(layout.sheets)).has(part)
+    prove word.is_among(listed)
+  }
+}
+
+// A clip across a jump in the page numbers has an omission there, whatever she restores, and no
+// word is mended over it.
+pub proof fn a_jump_is_an_omission(layout: Layout, clip: Clip, sheet: Sheet) {
+  require layout.sheets.has(sheet) and sheet.follows_gap and clip.from <= sheet.at <= clip.to
+  claim any word in clip.passage(layout.words) {
+    word.at == sheet.at and clip.token_for(word) is :omitted(_)
+  }
+
+  claim every word in layout.words { not (word.at < sheet.at < word.last) }
+
+  stand_in = sheet.gap_parts()[0]
+  prove sheet.parts()[0] == stand_in
+  prove parts_of(layout.sheets).has(stand_in)
+  if layout.words.first_where(word => is_in(stand_in, word)) is some(word) {
+    prove clip.passage(layout.words).has(word)
+  }
+}
 
 spec fn never_go_back(sheets: [Sheet]) -> Bool {
   every later, sheet in sheets {
@@ -15,9 +58,9 @@ spec fn never_go_back(sheets: [Sheet]) -> Bool {
 }
 
 // If a reading's pages are in order, every quoted word is on the pages that are cited for it.
-pub proof fn ordered_pages_are_cited_whole(layout: Layout, clip: Clip, negations: [Text]) {
+pub proof fn ordered_pages_are_cited_whole(layout: Layout, clip: Clip, listed: [Text]) {
   require never_go_back(layout.sheets)
-  claim if Extract(clip, layout.words, negations) returns extract { extract.cites_every_word() }
+  claim if Extract(clip, layout.words, listed) returns extract { extract.cites_every_word() }
 
   parts = parts_of(layout.sheets)
   parts_follow_their_sheets(layout.sheets)
