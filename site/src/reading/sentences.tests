@@ -44,3 +44,31 @@ test "a running header alone can't be clipped" {
 }
 
 expect widened("la ".repeat(300) + "HERE").words().list().size == 121
+
+type Length = Int where 0 <= it <= 6
+
+test "a selection keeps just its words, and warns of the rest of its sentences' negations" (
+  lengths: List<Length>,
+  ends: (u8, u8),
+) {
+  // Each word, with the index of its sentence.
+  var printed = List<(Text, Int)>()
+  for sentence, length in lengths + [1] {
+    for word in "Never {"not ".repeat(length)}again.".words() { printed.push((word, sentence)) }
+  }
+
+  picked = [Int(ends.0) % printed.size, Int(ends.1) % printed.size].sorted()
+  (first, last) = (picked[0], picked[1])
+  laid = laid_out(printed.map(word => word.0).join(" "))
+  clip = try clip_of(laid, laid.words[first].at, laid.words[last].at)
+  extract = Extract(clip, laid.words, negations.usual)
+  expect extract.kept == laid.words[first..=last]
+
+  var removed = List<Int>()
+  for index, (word, sentence) in printed {
+    is_context = printed[first].1 <= sentence <= printed[last].1 and not (first <= index <= last)
+    if is_context and word != "again." { removed.push(laid.words[index].at) }
+  }
+
+  expect extract.warnings.map(warning => warning.at) == removed
+}

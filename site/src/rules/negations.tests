@@ -30,3 +30,10 @@ test entry_for {
 
 expect terms_of("unﬁt") == ["unfit"]
 expect entry_for("Isn’t") == "isn't" and terms_of("“is-n’t,").has("isn't")
+
+test "every usual negation is noticed in capitals, and beside any punctuation" {
+  negation = each(usual.filter(entry => entry != "n't") + ["isn't", "can’t", "wonʼt"])
+  for mark in "“”‘’\"'()[].,;:!?…—–-/*_†1²\u{ad}\u{200b}".chars {
+    expect is_usual("{mark}{negation}") and is_usual("{unicode.upper(negation)}{mark}")
+  }
+}

@@ -24,3 +24,10 @@ expect page("xc") < page("1") < page("2")
 expect page("42").follows(page("41")) and page("1").follows(page("xii"))
 expect not page("43").follows(page("41")) and not page("5").follows(page("iv"))
 expect page("1").plus(-1).label() == "?"
+
+// Reading a numeral uses the same table as writing one, so a slip in it would still read back.
+test "numerals are written as a book prints them" {
+  labels =
+    [1, 4, 8, 9, 14, 40, 59, 90, 199].map(number => PageNumber { is_arabic: false, number }.label())
+  expect labels.join(" ") == "i iv viii ix xiv xl lix xc cxcix"
+}
