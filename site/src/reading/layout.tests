@@ -43,6 +43,10 @@ test "nothing is mended across missing pages" {
   expect layout.words.map(word => word.role) == [:body, :missing_pages, :body]
 }
 
+test "a hyphen isn't mended into something that can't go on with a word" {
+  expect body(laid_out("pre-/(and post-)")) == ["pre-", "(and", "post-)"]
+}
+
 test "a dash parts words, and gains no space" {
   layout = laid_out("true—not so—/well — “then—”")
   expect body(layout) == ["true—", "not", "so—", "well", "—", "“then—”"]

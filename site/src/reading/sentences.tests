@@ -14,6 +14,7 @@ test widened {
   "HERE"                                    => "HERE"
   "One. Two HERE three. Four."              => "Two HERE three."
   "“Why?” she asked HERE.” Next."           => "“Why?” she asked HERE.”"
+  "Why not? Look HERE! Next"                => "Look HERE!"
   "A note.12 Then HERE in 1790. Next"       => "Then HERE in 1790."
   "Not Mr. J. Marsh of the U.S. Navy, HERE" => "Not Mr. J. Marsh of the U.S. Navy, HERE"
   "Not 3.5 Acres HERE"                      => "Not 3.5 Acres HERE"

@@ -37,3 +37,5 @@ test "every usual negation is noticed in capitals, and beside any punctuation" {
     expect is_usual("{mark}{negation}") and is_usual("{unicode.upper(negation)}{mark}")
   }
 }
+
+expect is_usual("nev\u{2010}er") and is_usual("nev\u{2011}er")

@@ -40,6 +40,12 @@ test "some other file is refused" {
   expect tab.is_visible("That file isn’t a backup from this page.")
 }
 
+test "a backup that lacks a reading's text is refused" {
+  tab = open_sample()
+  choose_backup(tab, (old_backup.cut_text(`"texts"`).0 + `"texts":{}}`).bytes)
+  expect tab.is_visible("That file isn’t a backup from this page.")
+}
+
 test "saved work that can't be read is reported, and not passed off as a fresh start" {
   tab = open_tab("/")
   tab.store(:unsent, "notebook", "damaged")

@@ -65,6 +65,21 @@ test "the first format offered is a Word document" {
   expect file.body.contains(">“Eels swim.” (Reed, n.d., pp. 3–4)<")
 }
 
+test "plain text and LaTeX are downloaded with their quotations and warnings" {
+  (label, expected) = each(
+    ("Plain text", "drainers.” (Marsh, 1998, p. 41)\n\nTo check: Removes “not”"),
+    (
+      "LaTeX",
+      "drainers.” (Marsh, 1998, p. 41)\n\\end\{quote}\n\n\\textbf\{To check: Removes “not”}",
+    ),
+  )
+  tab = open_thesis()
+  tab.click("Export")
+  tab.type("Format", label)
+  tab.click("Download")
+  expect tab.downloads()[0].text().contains(expected)
+}
+
 test "there's nothing to download before the first clip" {
   tab = open_sample()
   tab.click("Export")
