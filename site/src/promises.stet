@@ -28,7 +28,6 @@ pub proof fn no_negation_goes_unwarned(
   }
 
   if layout.words.first_where(word => is_in(part, word)) is some(word) {
-    prove parts_in(word, parts_of(layout.sheets)).has(part)
     prove word.is_among(listed)
   }
 }
@@ -44,11 +43,7 @@ pub proof fn a_jump_is_an_omission(layout: Layout, clip: Clip, sheet: Sheet) {
   claim every word in layout.words { not (word.at < sheet.at < word.last) }
 
   stand_in = sheet.gap_parts()[0]
-  prove sheet.parts()[0] == stand_in
   prove parts_of(layout.sheets).has(stand_in)
-  if layout.words.first_where(word => is_in(stand_in, word)) is some(word) {
-    prove clip.passage(layout.words).has(word)
-  }
 }
 
 spec fn never_go_back(sheets: [Sheet]) -> Bool {
@@ -108,9 +103,5 @@ proof fn parts_follow_their_sheets(sheets: [Sheet]) {
     every earlier in 0..later { parts[earlier].page <= part.page }
   }
 
-  if sheets.last() is some(last) {
-    parts_follow_their_sheets(sheets[..sheets.size - 1])
-    prove every part in last.parts() { part.page == last.number }
-    prove parts == parts_of(sheets[..sheets.size - 1]) + last.parts()
-  }
+  if sheets.last() is some(last) { parts_follow_their_sheets(sheets[..sheets.size - 1]) }
 }

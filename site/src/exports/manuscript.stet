@@ -48,7 +48,6 @@ fn blocks_under(section: Section, has_notes: Bool) -> List<Block> {
   var blocks = List<Block>()
   for index, entry in section.entries {
     invariant quotations_in(blocks) == section.entries[..index].filter_map(done => done.cited())
-    invariant blocks == section.entries[..index].flat_map(done => blocks_for(done, has_notes))
 
     blocks += blocks_for(entry, has_notes)
   }

@@ -23,7 +23,6 @@ pub data Break {
 pub fn Break.mended(self, mend: Mend) -> Text {
   claim letters(result) == letters(@head) + letters(@tail)
 
-  proof utf8_chars_join(@head.bytes, mend.joint.bytes + @tail.bytes)
   proof utf8_chars_join(mend.joint.bytes, @tail.bytes)
   prove letters(mend.joint) == []
   "{@head}{mend.joint}{@tail}"
@@ -74,12 +73,13 @@ pub fn Layout.words_between(self, from: Int, to: Int) -> [Word] {
     == @words.filter(word => from <= word.last and word.at <= to)
 
   var start = @words.partition_point(word => word.at < from)
+
+  // A broken word may begin before `from`, and end after it.
   previous = @words[..start].find_last_where(word => word.role != :skipped)
   if previous is some(index) and @words[index].last >= from { start = index }
   end = max(start, @words.partition_point(word => word.at <= to))
   proof filter_none(@words[..start], word => from <= word.last and word.at <= to)
   proof filter_none(@words[end..], word => from <= word.last and word.at <= to)
-  prove @words == @words[..start] + @words[start..end] + @words[end..]
   @words[start..end]
 }
 
@@ -115,7 +115,6 @@ fn Joiner.push(edit self, take word: Word) {
   prove if are_rising(@seen + [as_part(word)]) {
     account_for(@words + [word], @seen + [as_part(word)])
   } by {
-    prove are_rising(@seen)
     a_new_word_is_accounted_for(@words, @seen, word)
   }
 
@@ -140,8 +139,6 @@ fn Joiner.add_line(edit self, line: Line, page: PageNumber) {
   claim @seen == old @seen + line.parts(page)
 
   for index, piece in line.pieces {
-    invariant @seen == old @seen + line.parts(page)[..index]
-
     var word = word_of(piece, page)
     if line.is_skipped {
       word.role = :skipped
@@ -179,10 +176,11 @@ fn Joiner.mend(edit self, index: Int, tail: Word) -> Bool {
   word.text = found.mended(found.mend)
   word.last = tail.at
   word.last_page = tail.last_page
+
+  // The word is now its old self with the tail joined on, and no other has changed.
   spec whole = word
   prove is_joined(whole, (old @words)[index], as_part(tail))
   prove if are_rising(@seen + [as_part(tail)]) { account_for(@words, @seen + [as_part(tail)]) } by {
-    prove are_rising(@seen)
     a_mend_is_accounted_for(old @words, @seen, index, whole, as_part(tail))
   }
 

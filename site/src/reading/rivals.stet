@@ -150,7 +150,6 @@ fn evidence_of(leaves: [Leaf], choices: Choices) -> List<Evidence> {
   var highest: PageNumber? = none
   spec unweighed = pages
   for index in reverse 0..pages.size {
-    invariant pages.size == unweighed.size
     invariant every at, page in pages {
       page == Evidence { ..unweighed[at], candidates: page.candidates }
     }
@@ -276,14 +275,6 @@ fn weigh(pages: [Evidence], picked: Map<Int, PageNumber>) -> List<Question> {
     invariant questions.size == index
     invariant has_begun
       == any earlier in 0..index { has_own_number(pages[earlier], questions[earlier]) }
-    invariant every earlier, question in questions {
-      question.rivals
-        == rivals_due(pages[earlier], question.proposed, number_before(pages, questions, earlier))
-    }
-
-    invariant if picked.is_empty() {
-      every earlier, question in questions { question.number() == pages[earlier].found }
-    }
 
     previous = if has_begun { questions.last()?.number() } else { none }
     proposed = if page.is_settled {
@@ -298,13 +289,7 @@ fn weigh(pages: [Evidence], picked: Map<Int, PageNumber>) -> List<Question> {
     pick = picked.get(index)
     picks_rival = rivals.any(rival => pick == rival.number)
     answer = if picks_rival or pick == proposed { pick } else { none }
-    spec done = questions
-    prove previous == number_before(pages, done, index)
     questions.push(Question { page_index: index, proposed, rivals, answer })
-    prove every earlier in 0..=index {
-      number_before(pages, questions, earlier) == number_before(pages, done, earlier)
-    }
-
     has_begun = has_begun or page.is_settled or picks_rival
   }
 

@@ -106,11 +106,6 @@ pub fn sheets_of(text: Str, choices: Choices) -> List<Sheet> {
   var sheets = List<Sheet>(), at = 0
   for index, leaf in leaves {
     invariant sheets.size == index and rise_within(parts_of(sheets), 0, at)
-    invariant every earlier, sheet in sheets {
-      fill_leaf(sheet.lines, leaves[earlier])
-        and sheet.number == numbers[earlier]
-        and sheet.follows_gap == (earlier > 0 and is_jump(numbers[earlier - 1], sheet.number))
-    }
 
     follows_gap = index > 0 and not numbers[index].follows(numbers[index - 1])
     var sheet = Sheet { at, number: numbers[index], follows_gap, lines: [] }
@@ -123,7 +118,6 @@ pub fn sheets_of(text: Str, choices: Choices) -> List<Sheet> {
       sheet.at + 1,
       at,
     )
-    proof rise_together(parts_of(sheets), sheet.parts(), 0, sheet.at, at)
     sheets.push(sheet)
   }
 
@@ -140,9 +134,6 @@ fn lines_of(leaf: Leaf, choices: Choices, found: Set<Int>, edit at: Int) -> List
   var lines = List<Line>()
   for row, line in leaf.lines {
     invariant lines.size == row and begin_leaf(lines, leaf)
-    invariant every page: PageNumber {
-      rise_within(lines.flat_map(done => done.parts(page)), old at, at)
-    }
 
     can_be_skipped = numbering.is_at_edge(row, leaf.lines.size)
     is_wanted_skipped = choices.skipped_lines.get(line.number) else found.has(line.number)
@@ -153,22 +144,6 @@ fn lines_of(leaf: Leaf, choices: Choices, found: Set<Int>, edit at: Int) -> List
       follows_blank: line.follows_blank,
       can_be_skipped,
       is_skipped: can_be_skipped and is_wanted_skipped,
-    }
-
-    prove every page: PageNumber {
-      rise_within(
-        lines.flat_map(done => done.parts(page)) + next.parts(page),
-        old at,
-        at + next.pieces.size,
-      )
-    } by {
-      rise_together(
-        lines.flat_map(done => done.parts(page)),
-        next.parts(page),
-        old at,
-        at,
-        at + next.pieces.size,
-      )
     }
 
     at += next.pieces.size
@@ -189,13 +164,10 @@ fn pieces_of(line: Str, first_at: Int) -> List<Piece> {
 
   var pieces = List<Piece>()
   runs = unicode.words(line)
-  for index, run in runs {
-    invariant pieces.flat_map(spaced) == runs[..index].flat_map(done => " ".bytes + done.bytes)
-
+  for run in runs {
     spec before = pieces.flat_map(spaced)
     var rest = run
     while not rest.is_empty() {
-      invariant rest.size <= run.size
       invariant if rest.size == run.size {
         rest == run and pieces.flat_map(spaced) == before
       } else {

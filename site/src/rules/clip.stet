@@ -164,7 +164,6 @@ pub fn Clip.tokens(self, passage: [Word]) -> List<Token> {
     }
 
     if gap == passage.size or (rank < ordered.size and ordered[rank].before <= passage[gap].at) {
-      prove words_before(ordered[rank], passage) == gap
       tokens.push(:added(ordered[rank].words))
       rank += 1
     } else {

@@ -22,9 +22,6 @@ proof fn a_new_word_is_accounted_for(words: [Word], seen: [Part], word: Word) {
   part = as_part(word)
   a_new_part_is_in_no_word(words, seen, part)
   filter_none(seen, earlier => is_in(earlier, word))
-  prove parts_in(word, seen + [part]) == [part]
-  prove is_made_of(word, [part])
-  prove are_in_order(words + [word])
 }
 
 proof fn a_new_part_is_in_no_word(words: [Word], seen: [Part], part: Part) {
@@ -32,12 +29,6 @@ proof fn a_new_part_is_in_no_word(words: [Word], seen: [Part], part: Part) {
   claim every earlier in seen { earlier.at < part.at }
   claim every word in words {
     word.last < part.at and parts_in(word, seen + [part]) == parts_in(word, seen)
-  }
-
-  prove every index in 0..seen.size { (seen + [part])[index].at < (seen + [part])[seen.size].at }
-  prove every word in words { word.last < part.at } by {
-    own = parts_in(word, seen)
-    prove seen.has(own[own.size - 1])
   }
 }
 
