@@ -26,29 +26,41 @@ The menu has the list of negations, which you can edit, and backups.
 
 ## The rules
 
-These are proved of the function that turns a clip into a quotation (site/src/rules/extract.stet).
-Every quotation that's shown, copied or exported comes from it.
+The proofs follow a quotation from the lines of the pasted text to the paragraphs of the export. They're
+about calls that return, so they don't rule out a panic, and they say nothing of what the page draws.
 
 | Rule | Proved | Only tested |
 |-|-|-|
-| Every omission inside a quotation shows as an ellipsis | The quotation has just the kept words, in order, with an ellipsis at each omission that has something on both sides. Only a skipped header or footer is passed over without one | Cutting the text into words, finding the headers, and noticing pages that weren't pasted |
-| Every added word is in brackets | Whatever is added is written between brackets, and can't hold one itself | That each addition shows once, where you put it |
-| The cited pages run exactly from the first kept word to the last | They start where the first kept word starts, and end where the last one ends | Which page each word is on, and how the reference is printed |
-| Removing a listed negation always raises a warning | Each word of the passage that's recognized as listed, and isn't kept, has a warning. No other word has one | Recognizing it through case, punctuation and hyphens, and finding where its sentence begins and ends |
+| The words are the author's | Each line is on just one page, in order, and its pieces spell it. Each piece is in just one word, in order. A mend changes nothing but hyphens and spaces | Cutting the text at line ends and spaces; which rows of hyphens or lines in brackets or rules are breaks and marks; where a mend is made, and which; the space between two lines |
+| Every omission inside a quotation shows as an ellipsis | The quotation has just the kept words, in order, with an ellipsis at each omission that has something on both sides. A jump in the page numbers is an omission, except from a preface to page 1. Only a skipped line is passed over without one, and that's among the three at its page's top or foot | Finding the headers, and that your choice to skip a line is followed |
+| Every added word is in brackets | Each addition is written once, between brackets, at its place among the words and the other additions. Making one changes none at another place | That the place is the one you pressed. That an addition holds no bracket is checked as it's typed or loaded |
+| The cited pages run exactly from the first kept word to the last | A word runs from its first piece's page to its last's. The reference prints where the first kept word starts and the last one ends, in each style. If the reading's pages are in order, every kept word is on those pages. A quotation that has one outside them is flagged | Working out the pages' numbers, except as below; writing Roman numerals; which notes on the author's own marks follow the pages |
+| Removing a listed negation always raises a warning | Each piece of the clip that's recognized as listed is in a kept word, or in one that has a warning, however lines are skipped and words mended. Only a recognized word that's removed has one | Recognizing it through case, punctuation and hyphens, and widening a selection to its sentences |
+| A warning is accepted only for the wording that you saw | A trim or an addition takes back your acceptance. It's also recorded with a wording, and counts only while the quotation has just that one, whatever changes it | That the page records the wording that it shows, and records older work's before its reading changes |
+| The export has your quotations, by chapter | Each one that has a kept word and whose reading is there is exported once, under its own chapter, with the wording and reference above. Any open warning, unapproved mend or flag is marked just after it | Laying out each reading from its own text; noting each mend for approval; writing the four formats; your notes and the list of sources |
 
-It's also proved that grouping by chapter leaves no quotation out and puts none under another's
-chapter, and that a trim or an addition takes back your acceptance of that quotation's warnings.
-
-What the page draws, the exports, saving and Undo are only tested. One test prints generated sentences
-over pages with headers and broken words, and compares the cited result with a plain model. The Word
-file has been checked as a zip of well-formed XML, but not opened in Word, and the LaTeX hasn't been
-typeset.
+What the page draws, saving, backups and Undo are only tested. One test prints generated sentences
+over pages with headers and broken words, and compares the cited result with a plain model. Another
+reads generated quotations back from Markdown and LaTeX. The Word file has been checked as a zip of
+well-formed XML, but not opened in Word, and the LaTeX hasn't been typeset.
 
 ## Which page a word is on
 
-It's proved that a page on which a rival number was found stays in question until it has a number that
-you picked, and that weighing the rivals renumbers nothing if you've picked nothing. Finding the
-rivals, the dialogs' refusal to go on, and the rest of these rules are only tested.
+This much is proved:
+
+- In a new reading, a line between the marks of two consecutive pages is on the first. That's only
+  tested for a row of hyphens, and where no text follows the second mark.
+- A marked page isn't asked about, and keeps its number whatever you pick. That's its mark's, if you
+  gave no first page. If you gave one, the first page has it.
+- Once some page has a number of its own, each number that's read from a counted page's first or last
+  line is put to you as a rival, if it differs from the count, keeps the pages rising and doesn't repeat.
+  The exception is a page whose printed number is borne out by others and agrees with the count.
+- A page that has a rival stays in question until you pick one of its choices, and then has that
+  number. Nothing is renumbered if you've picked nothing.
+- Pages that go backward are noticed, and no others are taken to.
+
+Reading a number from a line, judging whether it repeats or is borne out, counting the other pages, the
+dialogs' refusal to go on, and the rest of these rules are only tested.
 
 - A word between the marks of two consecutive pages is on the first of them, even after a form feed or
   a `[Page break]`. A preface's mark and `[p. 1]` don't count as consecutive, since the preface may go on.
@@ -66,6 +78,9 @@ rivals, the dialogs' refusal to go on, and the rest of these rules are only test
   page's choices doesn't count.
 - *First page* shifts the marks too if the first page has one, or if the pages wouldn't otherwise rise.
   Otherwise a marked page has its mark's number.
+- A reading can't be added if its pages go backward, or renumbered so that they start to. The same
+  number may come twice in a row, and counts as a jump. In a saved reading that does go backward, a
+  quotation with a word outside its cited pages is marked "Pages out of order", in the export too.
 - The offer to mark the breaks names and marks the longest run of printed numbers, and every other run
   of two or more that keeps the pages rising and has its numbers in repeated headers or alone on their
   lines. It passes over a line such as "Table 2", and what look like years unless they're printed as
@@ -99,7 +114,12 @@ page begins, settles each of them.**
   broken over two pages is cited by both.
 - A proposed mend is used at once. Until it's approved, it's marked "To check" in the export, as an
   open warning is. Neither stops you from exporting.
-- If the page numbers jump, a quotation across the jump has an ellipsis there.
+- If the page numbers jump, a quotation across the jump has an ellipsis there. Page 1 is taken to follow
+  any page of a preface, so there's none if you pasted only the start of the preface.
+- An accepted warning opens again if a skipped line, a mend or a page's number changes the wording. If
+  you change that back, it's accepted again.
+- If a clip's first word is later joined to a piece before it, as "not" may be to "can-", the clip has
+  the whole word.
 - Punctuation stays with its word, paragraphs are run together, and the author's quotation marks are
   left as they are. The author's own brackets and ellipses are noted in the reference.
 - Adding or removing a reading, or a change in another tab, clears Undo.
@@ -115,6 +135,7 @@ With 41 readings of 480,000 words in all and 490 quotations, a trim took about 3
 | reading/ | From pasted text to pages, headers, mended words and sentences |
 | exports/ | The formats |
 | notebook, entry, outline, citation, backup | What's saved, and what's worked out from it |
+| promises | Proofs of the rules that span several of those files |
 | state/, views/, app | The vars and the views. The files above have none |
 
 Saved clips refer to words by position. So a change to how reading/breaks.stet or reading/sheets.stet
