@@ -31,7 +31,7 @@ about calls that return, so they don't rule out a panic, and they say nothing of
 
 | Rule | Proved | Only tested |
 |-|-|-|
-| The words are the author's | Each line is on just one page, in order, and its pieces spell it. Each piece is in just one word, in order. A mend changes nothing but hyphens and spaces | Cutting the text at line ends and spaces; which rows of hyphens or lines in brackets or rules are breaks and marks; where a mend is made, and which; the space between two lines |
+| The words are the author's | Each line is on just one page, in order, and its pieces spell it. Each piece is in just one word, in order. A mend changes nothing but hyphens and spaces | Cutting the text at line ends, spaces and dashes; which rows of hyphens or lines in brackets or rules are breaks and marks; where a mend is made, and which; the space between two lines |
 | Every omission inside a quotation shows as an ellipsis | The quotation has just the kept words, in order, with an ellipsis at each omission that has something on both sides. A jump in the page numbers is an omission, except from a preface to page 1. Only a skipped line is passed over without one, and that's among the three at its page's top or foot | Finding the headers, and that your choice to skip a line is followed |
 | Every added word is in brackets | Each addition is written once, between brackets, at its place among the words and the other additions. Making one changes none at another place | That the place is the one you pressed. That an addition holds no bracket is checked as it's typed or loaded |
 | The cited pages run exactly from the first kept word to the last | A word runs from its first piece's page to its last's. The reference prints where the first kept word starts and the last one ends, in each style. If the reading's pages are in order, every kept word is on those pages. A quotation that has one outside them is flagged | Working out the pages' numbers, except as below; writing Roman numerals; which notes on the author's own marks follow the pages |
