@@ -1,12 +1,14 @@
 // The same rules, from a pasted text. In these texts, "|" is a page break and "/" a line break.
+import ./reading/hyphens { Mend }
 import ./reading/layout { laid_out }
+import ./reading/reading { Choices }
 
 // Whether she's warned on striking out all of `text`, once she has typed `listed` into the list.
-fn warns(listed: Str, text: Str) -> Bool {
+fn warns(listed: Str, text: Str, choices: Choices = Choices()) -> Bool {
   var clip = Clip { from: 0, to: text.size }
   clip.apply(:strike(clip.from, clip.to))
   entries = [listed].filter_map(negations.entry_for)
-  not Extract(clip, laid_out(text).words, entries).warnings.is_empty()
+  not Extract(clip, laid_out(text, choices: choices).words, entries).warnings.is_empty()
 }
 
 test warns {
@@ -21,4 +23,52 @@ test warns {
 
 test "a phrase can't be listed, even if it has an apostrophe" {
   expect negations.entry_for("don't ever") is none
+}
+
+const listable: List<Text> = negations.usual + ["isn't", "n'est", "ne'er", "nonexistent", "não"]
+
+table Neighbor | before: Str  | after: Str {
+  space        | "so "        | " so"
+  compound     | "do-"        | "-ending"
+  apostrophe   | "qu’"        | "’s"
+  footnote     | "“"          | ".”12"
+  thin_break   | "so\u{200b}" | "\u{200b}so"
+}
+
+table Hyphen | text: Str {
+  line_end   | "-/"
+  page_end   | "-|"
+  soft       | "\u{ad}"
+  from_pdf   | "\u{2}"
+  from_scan  | "¬"
+}
+
+data Split { place: u8, hyphen: Hyphen }
+
+type Splits = List<Split> where it.size <= 3
+
+test "a listed word is warned of, whatever is beside it and however it's broken and mended" (
+  choice: u8,
+  neighbors: (Neighbor, Neighbor),
+  splits: Splits,
+  mend: Mend,
+) {
+  listed = listable[Int(choice) % listable.size]
+  letters = listed.char_list()
+  var text: Text = neighbors.0.before, choices = Choices()
+  for index, letter in letters {
+    split = splits.first_where(split => Int(split.place) % letters.size == index)
+    can_break = index > 0 and letters[index - 1] != '\'' and letter != '\''
+    if can_break and split is some(found) { text.add(found.hyphen.text) }
+    text.push_char(letter)
+  }
+
+  for at in 0..text.size { choices.approved_mends[at] = mend }
+  expect warns(listed, text + neighbors.1.after, choices: choices)
+}
+
+test "whatever is taken onto the list is warned of" (picks: List<u8>) {
+  scraps = ["no", "n", "T", "'", "’", "-", " ", ".", "1"]
+  typed = picks.first_items(5).map(pick => "{scraps[Int(pick) % scraps.size]}").join("")
+  expect negations.entry_for(typed) is none or warns(typed, typed)
 }
