@@ -21,8 +21,8 @@ test warns {
   "no", "eco\u{ad}no\u{ad}mic"     => false
 }
 
-test "a phrase can't be listed, even if it has an apostrophe" {
-  expect negations.entry_for("don't ever") is none
+test "a phrase can't be listed, even if it has an apostrophe or a dash" {
+  expect negations.entry_for(each("don't ever", "no--no")) is none
 }
 
 const listable: List<Text> = negations.usual + ["isn't", "n'est", "ne'er", "nonexistent", "não"]

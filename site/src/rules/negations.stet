@@ -1,6 +1,5 @@
 // The words whose removal raises a warning, and how they're recognized in a reading.
 import unicode
-import ./word { without_punctuation }
 
 // This entry stands for every word that ends in it, such as "isn't" and "won't".
 const contraction = "n't"
@@ -10,14 +9,28 @@ pub const usual: List<Text> = [
   "without", "hardly", "scarcely", "barely", "rarely", "seldom",
 ]
 
-// Every entry of a list that `text` would count as. That's each run of letters in it, and each such
-// run with its hyphens closed up, so both "(not-quite)" and "nev-er" are noticed.
+// No word is broken into more parts than this, and a long chain of hyphens would be slow without
+// it.
+const max_runs = 8
+
+// Every entry of a list that `text` would count as. That's each run of letters in it, and each row
+// of runs that only hyphens or apostrophes part, so both "(not-quite)" and "nev-er-ending" count.
 pub fn terms_of(text: Str) -> List<Text> {
   plain = normalized(text)
-  var terms = runs_of_letters(plain)
-  if plain.has('-') { terms += runs_of_letters(plain.replace("-", "")) }
-  if plain.has('\'') { terms.push(without_punctuation(plain.replace("-", ""))) }
-  if plain.contains(contraction) { terms.push(contraction) }
+  var terms = List<Text>(), ending_here = List<Text>(), rest: Str = plain
+  loop {
+    (between, from_run) = unicode.split_prefix_where(rest, c => not is_letter(c))
+    (run, after) = unicode.split_prefix_where(from_run, is_letter)
+    if run.is_empty() { break }
+    joint = between.replace("- ", "").replace("-", "")
+    if joint != "" and joint != "'" { ending_here.clear() }
+    ending_here = ending_here.last_items(max_runs - 1).map(start => "{start}{joint}{run}")
+    ending_here.push(run)
+    terms.extend(ending_here)
+    rest = after
+  }
+
+  if terms.any(term => term.contains(contraction)) { terms.push(contraction) }
   terms
 }
 
@@ -25,13 +38,10 @@ pub fn terms_of(text: Str) -> List<Text> {
 // else that no word could match, since listing that would promise a warning that never comes.
 pub fn entry_for(typed: Str) -> Text? {
   entry = normalized(unicode.trim(typed)).replace("-", "")
-  if terms_of(entry).has(entry) { entry } else { none }
+  if terms_of(entry).has(entry) and not typed.contains("--") { entry } else { none }
 }
 
-fn runs_of_letters(text: Str) -> List<Text> {
-  runs = unicode.split_where(text, c => not unicode.is_word_char(c) or c.is_digit())
-  runs.filter(run => not run.is_empty()).map(run => "{run}")
-}
+fn is_letter(c: Char) -> Bool { unicode.is_word_char(c) and not c.is_digit() }
 
 // Lower case, with plain apostrophes and hyphens, and without ligatures or invisible characters.
 fn normalized(text: Str) -> Text {
@@ -40,6 +50,8 @@ fn normalized(text: Str) -> Text {
     match c {
       '’' | '‘' | 'ʼ' | '´' | '`' | '′' => plain.push('\'')
       '\u{2010}' | '\u{2011}' => plain.push('-')
+      // A PDF or a scan has these for a hyphen, and a zero-width space may part words as one does.
+      '\u{2}' | '\u{fffe}' | '¬' | '\u{200b}' => plain.push('-')
       else => if not unicode.is_default_ignorable(c) { plain.push_char(c) }
     }
   }
