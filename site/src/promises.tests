@@ -21,6 +21,11 @@ test warns {
   "no", "eco\u{ad}no\u{ad}mic"     => false
 }
 
+test "a broken negation is warned of even if its halves aren't mended" {
+  expect warns("never", each("nev- er", "nev\u{2011}/er", "nev-/1 See Darby.|THE FENS/er"))
+  expect not warns("never", each("nev er", "nev-/ada|er"))
+}
+
 test "a phrase can't be listed, even if it has an apostrophe or a dash" {
   expect negations.entry_for(each("don't ever", "no--no")) is none
 }
