@@ -72,6 +72,34 @@ test "a listed word is warned of, whatever is beside it and however it's broken 
   expect warns(listed, text + neighbors.1.after, choices: choices)
 }
 
+table Between   | text: Str {
+  space         | " "
+  line_end      | "/"
+  page_end      | "|"
+  page_numbers  | "/41|42 THE FENS/"
+  missed_header | "|THE FENS./"
+  footnotes     | "/1 See Darby,/who is clear/on this/point./2 Ibid.|THE FENS/"
+}
+
+test "striking out either half of a listed word warns, whatever comes between the two" (
+  choice: u8,
+  place: u8,
+  between: Between,
+) {
+  listed = negations.usual[Int(choice) % negations.usual.size].replace("n't", "never")
+  cut = 1 + Int(place) % (listed.size - 1)
+  head = listed[..cut] + each("-", "\u{ad}", "\u{ad}-", "\u{2010}", "\u{2011}", "\u{2}", "¬")
+  tail = "{listed[cut..]},"
+  layout = laid_out("so {head}{between.text}{tail} so")
+  pieces = layout.sheets.flat_map(sheet => sheet.lines).flat_map(line => line.pieces)
+  for half in [head, tail] {
+    at = try pieces.first_where(piece => piece.text == half)?.at
+    var clip = Clip { from: 0, to: 99 }
+    clip.apply(:strike(try layout.words.first_where(word => word.last >= at)?.at, at))
+    expect Extract(clip, layout.words, [listed]).warnings.size == 1
+  }
+}
+
 test "whatever is taken onto the list is warned of" (picks: List<u8>) {
   scraps = ["no", "n", "T", "'", "’", "-", " ", ".", "1"]
   typed = picks.first_items(5).map(pick => "{scraps[Int(pick) % scraps.size]}").join("")
