@@ -2,6 +2,7 @@
 import ../rules/negations
 import ../rules/page_number { PageNumber, PageRange }
 import ../rules/word { Word, without_punctuation }
+import ./halves
 import ./hyphens { Mend }
 import ./joining { account_for, are_in_order, counts_as, is_in, is_made_of, letters, parts_in }
 import ./reading { Choices }
@@ -44,7 +45,12 @@ pub fn Layout.new(text: Str, choices: Choices) -> Layout {
   claim result.sheets == sheets_of(text, choices)
 
   printed = sheets_of(text, choices)
-  var joiner = Joiner { approved: choices.approved_mends, spellings: spellings_in(printed) }
+  var joiner = Joiner {
+    approved: choices.approved_mends,
+    spellings: spellings_in(printed),
+    joint_terms: halves.joint_terms(printed),
+  }
+
   for index, sheet in printed {
     invariant joiner.seen == parts_of(printed[..index])
 
@@ -98,6 +104,7 @@ fn spellings_in(printed: [Sheet]) -> Set<Text> {
 type Joiner {
   approved: Map<Int, Mend>,
   spellings: Set<Text>,
+  joint_terms: Map<Int, List<Text>>,
   words: List<Word> = [],
   breaks: List<Break> = [],
   // The index of the word that ended the author's last line, which the next line may go on with.
@@ -140,6 +147,7 @@ fn Joiner.add_line(edit self, line: Line, page: PageNumber) {
 
   for index, piece in line.pieces {
     var word = word_of(piece, page)
+    if @joint_terms.get(piece.at) is some(joint) { word.terms += joint }
     if line.is_skipped {
       word.role = :skipped
     } else if index == 0 and @line_end is some(previous) {

@@ -41,6 +41,11 @@ pub fn entry_for(typed: Str) -> Text? {
   if terms_of(entry).has(entry) and not typed.contains("--") { entry } else { none }
 }
 
+// These include what a PDF or a scan has for a hyphen, and a space that has no width.
+pub fn is_hyphen(c: Char) -> Bool {
+  c is '-' | '\u{ad}' | '\u{2010}' | '\u{2011}' | '\u{2}' | '\u{fffe}' | '¬' | '\u{200b}'
+}
+
 fn is_letter(c: Char) -> Bool { unicode.is_word_char(c) and not c.is_digit() }
 
 // Lower case, with plain apostrophes and hyphens, and without ligatures or invisible characters.
@@ -49,9 +54,9 @@ fn normalized(text: Str) -> Text {
   for c in unicode.fold_full(text).chars {
     match c {
       '’' | '‘' | 'ʼ' | '´' | '`' | '′' => plain.push('\'')
-      '\u{2010}' | '\u{2011}' => plain.push('-')
-      // A PDF or a scan has these for a hyphen, and a zero-width space may part words as one does.
-      '\u{2}' | '\u{fffe}' | '¬' | '\u{200b}' => plain.push('-')
+      // An e-book may have a soft hyphen after every syllable, and "economic" isn't "no".
+      '\u{ad}' => {}
+      _ if is_hyphen(c) => plain.push('-')
       else => if not unicode.is_default_ignorable(c) { plain.push_char(c) }
     }
   }

@@ -1,0 +1,41 @@
+// A word's halves aren't mended if they're on one line, or if a footnote comes between them. Each
+// still has to count as the whole word, or a negation could be struck out in two harmless parts.
+import unicode
+import ../rules/negations { terms_of }
+import ./numbering { edge_lines }
+import ./sheets { Line, Piece, Sheet }
+
+// By a piece's position, what it counts as only with its other half. No choice of hers changes it.
+pub fn joint_terms(sheets: [Sheet]) -> Map<Int, List<Text>> {
+  var terms = Map<Int, List<Text>>()
+  for index, sheet in sheets {
+    for (head, tail) in pairs_on(sheet, sheets.get(index + 1)?.lines else []) {
+      apart = terms_of(head.text) + terms_of(tail.text)
+      joint = terms_of(head.text + tail.text).filter(term => not apart.has(term))
+      for at in [head.at, tail.at] { terms.get_or_insert(at, []).extend(joint) }
+    }
+  }
+
+  terms
+}
+
+// Each piece that ends in a hyphen, with each that could go on from it. That may be the start of
+// the next page's text, unless a small letter comes first.
+fn pairs_on(sheet: Sheet, overleaf: [Line]) -> List<(Piece, Piece)> {
+  var pairs = List<(Piece, Piece)>()
+  pieces = sheet.lines.flat_map(line => line.pieces)
+  openers = overleaf.first_items(edge_lines + 1).flat_map(line => line.pieces.first_items(1))
+  for index, head in pieces {
+    (_, hyphens) = unicode.split_suffix_where(head.text, negations.is_hyphen)
+    if hyphens.is_empty() { continue }
+    if pieces.get(index + 1) is some(next) {
+      pairs.push((head, next))
+      (small, _) = unicode.split_prefix_where(next.text, unicode.is_lower)
+      if not small.is_empty() { continue }
+    }
+
+    for opener in openers { pairs.push((head, opener)) }
+  }
+
+  pairs
+}
