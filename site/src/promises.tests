@@ -105,3 +105,16 @@ test "whatever is taken onto the list is warned of" (picks: List<u8>) {
   typed = picks.first_items(5).map(pick => "{scraps[Int(pick) % scraps.size]}").join("")
   expect negations.entry_for(typed) is none or warns(typed, typed)
 }
+
+// All of `text`, with nothing struck out.
+fn quoted(text: Str) -> Text {
+  Extract(Clip { from: 0, to: text.size }, laid_out(text).words, []).wording
+}
+
+test "a line of the author's at a page's edge stays in the quotation" {
+  expect quoted("41 FENS/That year|42 FENS/42 men were freed, and only their/leaders hanged.")
+    == "That year 42 men were freed, and only their leaders hanged."
+  expect quoted("[p. 41]/It began under Charles I/and failed.|It ended under Charles II/at last.")
+    == "It began under Charles I and failed. It ended under Charles II at last."
+  expect quoted("‘Was it you?’/‘Yes.’|‘Alone?’/‘Yes.’") == "‘Was it you?’ ‘Yes.’ ‘Alone?’ ‘Yes.’"
+}
