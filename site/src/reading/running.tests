@@ -23,3 +23,52 @@ test "the author's own lines are left alone" {
   expect skipped("in the year/1790|or else in/1811") == ""
   expect skipped("one/A Refrain/two/three/four|five/A Refrain/six/seven/eight") == ""
 }
+
+// In these lines, "#" is the page's number and "@" a numeral that's in step with it.
+table Prose   | text: Str {
+  plain       | "and the rents rose again"
+  count_first | "# men were freed, and only their"
+  count_last  | "Their number soon rose to #"
+  king        | "It was begun under Charles @"
+  question    | "Why did they stay?"
+  reply       | "‘Yes.’"
+  outcry      | "No!"
+  noted       | "England.12"
+}
+
+table Furniture | top: Str              | foot: Str {
+  nothing       | ""                    | ""
+  bare_number   | ""                    | "- # -"
+  capitals      | "# THE FENS"          | ""
+  sentence_case | "The drowned commons" | "Page # of 99"
+  question      | "# What is a fen?"    | "© the Fen Press."
+}
+
+type Pages = List<(Prose, Prose)> where 2 <= it.size <= 8
+
+test "a book's headers and footers are skipped, and none of its prose" (
+  pages: Pages,
+  furniture: Furniture,
+) {
+  var text = "", expected = List<Text>()
+  for index, (first, last) in pages {
+    numeral = PageNumber { is_arabic: false, number: index + 1 }.label().upper_ascii()
+    text.add("[p. {41 + index}]/")
+    opening = as_written(first, pages[..index].count(page => page.0 == first))
+    closing = as_written(last, pages[..index].count(page => page.1 == last))
+    for row, form in [furniture.top, opening, "so/it/went", closing, furniture.foot] {
+      line = form.replace("#", "{41 + index}").replace("@", numeral)
+      text.add("{line}/")
+      if row is 0 | 4 and not line.is_empty() { expected.push(line) }
+    }
+  }
+
+  expect skipped(text) == expected.join("/")
+}
+
+// A line that keeps coming back can't be told from a header. So a whole sentence comes at most
+// twice, and part of one only once.
+fn as_written(prose: Prose, earlier: Int) -> Str {
+  is_sentence = prose is :question | :reply | :outcry | :noted
+  if earlier == 0 or (earlier == 1 and is_sentence) { prose.text } else { Prose.plain.text }
+}
