@@ -13,10 +13,17 @@ pub data Reading {
   choices: Choices = Choices {},
 }
 
+// How readily something is passed over with no ellipsis. A reading keeps the one that it was added
+// with, since another would reword its quotations.
+pub type Caution =
+  | trusting  // Older readings skip any outer line that has the page's number, or that repeats.
+  | wary      // New readings need a second sign.
+
 // Where she has overruled or approved what the page made of the text.
 pub data Choices {
-  // The default is for readings that were saved without one. A new reading starts from `Choices()`.
+  // These defaults are for older readings. A new one starts from `Choices()`.
   cutting: Cutting = :eager,
+  caution: Caution = :trusting,
   first_page: PageNumber? = none,
   // Her answers where a page prints a rival to its counted number, by the page's index.
   picked_pages: Map<Int, PageNumber> = Map(),
@@ -27,9 +34,10 @@ pub data Choices {
 }
 
 Reading is Json
+Caution is Json
 Choices is Json
 
-pub fn Choices.new() -> Choices { Choices { cutting: :careful } }
+pub fn Choices.new() -> Choices { Choices { cutting: :careful, caution: :wary } }
 
 pub fn Reading.year_label(self) -> Text {
   if @year.is_empty() { "n.d." } else { @year }

@@ -2,16 +2,19 @@ import ./breaks
 import ./reading { Choices }
 
 // In these texts, "|" is a page break and "/" a line break.
-fn skipped(text: Str) -> Text {
+fn skipped_by(caution: Caution, text: Str) -> Text {
   leaves = breaks.split(text.replace("|", "\u{c}").replace("/", "\n"), :careful)
-  running = running_lines(leaves, numbering.page_numbers(leaves, Choices()))
+  running = running_lines(leaves, numbering.page_numbers(leaves, Choices()), caution)
   lines = leaves.flat_map(leaf => leaf.lines.filter(line => running.has(line.number)))
   lines.map(line => line.text).join("/")
 }
 
+fn skipped(text: Str) -> Text { skipped_by(:wary, text) }
+
 test skipped {
   "The Title/one/41|42 THE FENS/two|Drainage 43/three" => "41/42 THE FENS/Drainage 43"
   "Fen Review/Volume 3/one|Fen Review/Volume 3/two"    => "Fen Review/Volume 3/Fen Review/Volume 3"
+  "[p. 8]/so/Then came Charles I/8|Then came Charles II/so/9" => "8/9"
   "[p. 9]/one/9"                                       => "9"
   "one/© the Fen Press.|two/© the Fen Press.|three/© the Fen Press." => "© the Fen Press./© the Fen Press./© the Fen Press."
 }
@@ -22,6 +25,16 @@ test "the author's own lines are left alone" {
   expect skipped("one/Nevermore.|two/Nevermore.|three/Nevermore.") == ""
   expect skipped("in the year/1790|or else in/1811") == ""
   expect skipped("one/A Refrain/two/three/four|five/A Refrain/six/seven/eight") == ""
+}
+
+test "a question is a header if it heads page after page" {
+  expect skipped("WHY DRAIN?/one|WHY DRAIN?/two|WHY DRAIN?/three")
+    == "WHY DRAIN?/WHY DRAIN?/WHY DRAIN?"
+}
+
+test "an older reading's lines are skipped as they always were" {
+  text = "[p. 42]/42 The drowned commons/one/No!|two/No!"
+  expect skipped_by(Choices {}.caution, text) == "42 The drowned commons/No!/No!"
 }
 
 // In these lines, "#" is the page's number and "@" a numeral that's in step with it.

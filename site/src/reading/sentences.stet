@@ -4,13 +4,10 @@ import unicode
 import ../rules/clip { Clip }
 import ../rules/word { Word }
 import ./layout { Layout }
+import ./prose { ends_sentence }
 
 // Text that has no full stops, such as a poem, is widened by at most this many words each way.
 const max_context = 120
-
-const abbreviations: List<Text> = [
-  "mr", "mrs", "ms", "dr", "prof", "rev", "st", "cf", "vs", "vol", "pp", "al", "fig", "ch", "etc",
-]
 
 // The clip for a selection from the piece `first` to the piece `last`, if that has any words.
 pub fn clip_of(layout: Layout, first: Int, last: Int) -> Clip? {
@@ -39,17 +36,4 @@ fn are_parted(word: Word, next: Word) -> Bool {
   if word.role == :missing_pages or next.role == :missing_pages { return true }
   initial = next.text.char_list().first_where(unicode.is_word_char) else return false
   not unicode.is_lower(initial) and (next.follows_blank_line or ends_sentence(word.text))
-}
-
-fn ends_sentence(text: Str) -> Bool {
-  // Closing marks and a footnote's number may come after the stop.
-  (closed, _) = unicode.split_suffix_where(
-    text,
-    c => not unicode.is_letter(c) and c is not ('.' | '?' | '!' | ',' | ';' | ':'),
-  )
-  if closed.ends_with("?") or closed.ends_with("!") { return true }
-  stem = closed.strip_suffix(".") else return false
-  bare = unicode.trim_where(stem, c => not unicode.is_word_char(c)).lower_ascii()
-  if bare.to_int() is not none { return closed.size == text.size }
-  bare.char_count() > 1 and not stem.has('.') and not abbreviations.has(bare)
 }

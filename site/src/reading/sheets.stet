@@ -102,7 +102,7 @@ pub fn sheets_of(text: Str, choices: Choices) -> List<Sheet> {
 
   leaves = breaks.split(text, choices.cutting)
   numbers = rivals.questions_of(leaves, choices).map(question => question.number())
-  found = running.running_lines(leaves, numbers)
+  found = running.running_lines(leaves, numbers, choices.caution)
   var sheets = List<Sheet>(), at = 0
   for index, leaf in leaves {
     invariant sheets.size == index and rise_within(parts_of(sheets), 0, at)

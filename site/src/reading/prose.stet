@@ -1,0 +1,35 @@
+// Tells sentences from titles.
+import unicode
+import ../rules/page_number { PageNumber }
+import ../rules/word { without_punctuation }
+
+const abbreviations: List<Text> = [
+  "mr", "mrs", "ms", "dr", "prof", "rev", "st", "cf", "vs", "vol", "pp", "al", "fig", "ch", "etc",
+]
+
+const minor_words: List<Text> = [
+  "a", "an", "and", "as", "at", "by", "for", "from", "in", "of", "on", "or", "the", "to", "with",
+]
+
+// `text` is one word, with its punctuation.
+pub fn ends_sentence(text: Str) -> Bool {
+  // Closing marks and a footnote's number may come after the stop.
+  (closed, _) = unicode.split_suffix_where(
+    text,
+    c => not unicode.is_letter(c) and c is not ('.' | '?' | '!' | ',' | ';' | ':'),
+  )
+  if closed.ends_with("?") or closed.ends_with("!") { return true }
+  stem = closed.strip_suffix(".") else return false
+  bare = unicode.trim_where(stem, c => not unicode.is_word_char(c)).lower_ascii()
+  if bare.to_int() is not none { return closed.size == text.size }
+  bare.char_count() > 1 and not stem.has('.') and not abbreviations.has(bare)
+}
+
+// Whether no word begins with a small letter, but minor ones and numerals.
+pub fn is_like_title(text: Str) -> Bool {
+  unicode.words(text).all(word => {
+    bare = without_punctuation(word)
+    (small, _) = unicode.split_prefix_where(bare, unicode.is_lower)
+    small.is_empty() or minor_words.has(bare) or PageNumber.read(bare) is not none
+  })
+}
