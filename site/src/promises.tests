@@ -118,3 +118,8 @@ test "a line of the author's at a page's edge stays in the quotation" {
     == "It began under Charles I and failed. It ended under Charles II at last."
   expect quoted("‘Was it you?’/‘Yes.’|‘Alone?’/‘Yes.’") == "‘Was it you?’ ‘Yes.’ ‘Alone?’ ‘Yes.’"
 }
+
+test "a quotation that runs from part of a preface to page 1 has an ellipsis" {
+  expect quoted("[p. v]/The tenants were/[p. 1]/glad to leave.")
+    == "The tenants were … glad to leave."
+}
