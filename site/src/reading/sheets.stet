@@ -98,6 +98,12 @@ pub fn sheets_of(text: Str, choices: Choices) -> List<Sheet> {
     sheet.follows_gap == (index > 0 and is_jump(result[index - 1].number, sheet.number))
   }
 
+  // In a new reading, two pages run on only if no book could have another between them.
+  claim choices.caution == :trusting or every index in 1..result.size {
+    result[index].follows_gap
+      or not any between: PageNumber { result[index - 1].number < between < result[index].number }
+  }
+
   claim are_rising(parts_of(result))
 
   leaves = breaks.split(text, choices.cutting)
