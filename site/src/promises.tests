@@ -107,8 +107,8 @@ test "whatever is taken onto the list is warned of" (picks: List<u8>) {
 }
 
 // All of `text`, with nothing struck out.
-fn quoted(text: Str) -> Text {
-  Extract(Clip { from: 0, to: text.size }, laid_out(text).words, []).wording
+fn quoted(text: Str, choices: Choices = Choices()) -> Text {
+  Extract(Clip { from: 0, to: text.size }, laid_out(text, choices: choices).words, []).wording
 }
 
 test "a line of the author's at a page's edge stays in the quotation" {
@@ -122,4 +122,8 @@ test "a line of the author's at a page's edge stays in the quotation" {
 test "a quotation that runs from part of a preface to page 1 has an ellipsis" {
   expect quoted("[p. v]/The tenants were/[p. 1]/glad to leave.")
     == "The tenants were … glad to leave."
+}
+
+test "an older reading's preface still runs on, so that its quotations aren't reworded" {
+  expect quoted("[p. v]/They were/[p. 1]/glad.", choices: Choices {}) == "They were glad."
 }

@@ -17,7 +17,7 @@ pub data Reading {
 // with, since another would reword its quotations.
 pub type Caution =
   | trusting  // Older readings skip any outer line that has the page's number, or that repeats.
-  | wary      // New readings need a second sign.
+  | wary      // New readings need a second sign, and don't run a preface on into page 1.
 
 // Where she has overruled or approved what the page made of the text.
 pub data Choices {

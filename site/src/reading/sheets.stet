@@ -4,7 +4,7 @@ import ../rules/page_number { PageNumber }
 import ../rules/word { Role }
 import ./breaks { Leaf }
 import ./numbering
-import ./reading { Choices }
+import ./reading { Caution, Choices }
 import ./rivals
 import ./running
 
@@ -52,12 +52,12 @@ spec fn rise_within(parts: [Part], from: Int, until: Int) -> Bool {
   from <= until and are_rising(parts) and every part in parts { from <= part.at < until }
 }
 
-// Page 1 is taken to follow any page of a preface.
-spec fn is_jump(from: PageNumber, to: PageNumber) -> Bool {
+// In an older reading, page 1 is taken to follow any page of a preface.
+spec fn is_jump(from: PageNumber, to: PageNumber, caution: Caution) -> Bool {
   if from.is_arabic == to.is_arabic {
     to.number != from.number + 1
   } else {
-    from.is_arabic or to.number != 1
+    caution == :wary or from.is_arabic or to.number != 1
   }
 }
 
@@ -95,7 +95,8 @@ pub fn sheets_of(text: Str, choices: Choices) -> List<Sheet> {
 
   // Pages are missing just where the numbers jump.
   claim every index, sheet in result {
-    sheet.follows_gap == (index > 0 and is_jump(result[index - 1].number, sheet.number))
+    sheet.follows_gap
+      == (index > 0 and is_jump(result[index - 1].number, sheet.number, choices.caution))
   }
 
   // In a new reading, two pages run on only if no book could have another between them.
@@ -113,7 +114,11 @@ pub fn sheets_of(text: Str, choices: Choices) -> List<Sheet> {
   for index, leaf in leaves {
     invariant sheets.size == index and rise_within(parts_of(sheets), 0, at)
 
-    follows_gap = index > 0 and not numbers[index].follows(numbers[index - 1])
+    follows_gap = index > 0 and match choices.caution {
+      :trusting => not numbers[index].follows(numbers[index - 1])
+      :wary => numbers[index] != numbers[index - 1].plus(1)
+    }
+
     var sheet = Sheet { at, number: numbers[index], follows_gap, lines: [] }
     at += 1
     sheet.lines = lines_of(leaf, choices, found, edit at)

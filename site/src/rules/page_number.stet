@@ -42,7 +42,7 @@ pub fn PageNumber.plus(self, pages: Int) -> PageNumber {
   PageNumber { ..self, number: @number + pages }
 }
 
-// Whether no page is missing between the two. Page 1 follows any page of a preface.
+// Whether this could be the next page. Page 1 could follow any page of a preface.
 pub fn PageNumber.follows(self, earlier: PageNumber) -> Bool {
   self == earlier.plus(1) or (not earlier.is_arabic and self == PageNumber { number: 1 })
 }
