@@ -56,3 +56,14 @@ test "skipping a line or changing a mend opens an accepted warning, if it change
   tab.reload()
   expect tab.is_visible("Removes “never”") != stays_accepted
 }
+
+test "an approved mend is asked about again when skipping a header changes its second half" {
+  tab = open_tab("/")
+  paste_reading(tab, "Reed", "[p. 3]\nEels won inde-\n---\nFEN LIFE\npendence.")
+  tab.click("Hyphens (1 to approve)")
+  tab.click("Approve all 1")
+  tab.click("Skip the line “FEN LIFE”")
+  clip(tab, "Eels", "pendence.")
+  expect quotations(tab) == ["“Eels won independence.” (Reed, n.d., pp. 3–4)"]
+  expect tab.texts(css(".proposed")) == ["independence"]
+}
