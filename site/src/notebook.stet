@@ -46,9 +46,20 @@ pub fn Notebook.remove_reading(edit self, id: Str) {
   @quotes.retain(quote => quote.reading_id != id)
 }
 
+// `text` is the reading's, or none if that's missing.
+pub fn Notebook.change_reading(
+  edit self,
+  id: Str,
+  text: Text?,
+  make_change: pure fn(edit Reading),
+) {
+  if text is some(found) { @record_accepted_wordings(id, found) }
+  if edit @reading(id) is some(reading) { make_change(edit reading) }
+}
+
 // Older work doesn't say which wording its warnings were accepted for. This records that for one
 // reading, whose text is `text`, so that a change to the reading can open them again.
-pub fn Notebook.record_accepted_wordings(edit self, reading_id: Str, text: Str) {
+fn Notebook.record_accepted_wordings(edit self, reading_id: Str, text: Str) {
   claim @quotes.size == old @quotes.size
   claim every index, quote in @quotes {
     was = (old @quotes)[index].clip

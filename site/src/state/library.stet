@@ -40,10 +40,7 @@ pub fn redo_change() {
 
 pub fn change_reading(id: Str, make_change: pure fn(edit Reading)) {
   text = text_of(id)
-  change(it => {
-    if text is some(found) { it.record_accepted_wordings(id, found) }
-    if edit it.reading(id) is some(reading) { make_change(edit reading) }
-  })
+  change(it => it.change_reading(id, text, make_change))
 }
 
 pub fn change_quote(id: Str, make_change: pure fn(edit Quote)) {
