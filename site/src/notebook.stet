@@ -2,7 +2,7 @@
 import json { Json }
 import ./citation { Style }
 import ./reading/layout { Layout }
-import ./reading/reading { Reading }
+import ./reading/reading { Choices, Reading }
 import ./rules/clip { Clip }
 import ./rules/extract { Extract }
 import ./rules/negations
@@ -54,7 +54,20 @@ pub fn Notebook.change_reading(
   make_change: pure fn(edit Reading),
 ) {
   if text is some(found) { @record_accepted_wordings(id, found) }
-  if edit @reading(id) is some(reading) { make_change(edit reading) }
+  edit reading = @reading(id) else return
+  before = copy reading.choices
+  make_change(edit reading)
+  if text is some(found) { drop_stale_approvals(edit reading.choices, before, found) }
+}
+
+// She approved a mend of two halves. Skipping a line or renumbering may put another in place of the
+// second.
+fn drop_stale_approvals(edit choices: Choices, before: Choices, text: Str) {
+  if choices.approved_mends.is_empty() { return }
+  if choices == Choices { ..before, approved_mends: choices.approved_mends } { return }
+  tails_before = Map.of(Layout(text, before).breaks, found => (found.at, found.tail_at))
+  tails = Map.of(Layout(text, choices).breaks, found => (found.at, found.tail_at))
+  choices.approved_mends.retain((at, _) => tails.has(at) and tails.get(at) == tails_before.get(at))
 }
 
 // Older work doesn't say which wording its warnings were accepted for. This records that for one

@@ -1,4 +1,3 @@
-import ./reading/reading { Choices }
 import ./rules/page_number { PageNumber }
 
 fn quote_in(id: Str, chapter_id: Text?, reading_id: Str = "marsh") -> Quote {
