@@ -119,3 +119,21 @@ test "a reading can't be renumbered so that its pages go backward" {
   expect tab.is_disabled("Save")
   expect tab.has_text(role(:alert), "The pages go back from p. 12 to p. 1.")
 }
+
+test "numbers at the foot that look like marks don't put every word a page early" {
+  tab = draft_reading("Rents rose. / -- 41 -- / \u{c}Wages fell. / -- 42 -- / \u{c}")
+  tab.click("Add reading")
+  expect pages(tab) == []
+  tab.click("Move them to the top")
+  tab.click("Add reading")
+  clip(tab, "Wages", "fell.")
+  expect quotations(tab) == ["“Wages fell.” (Reed, n.d., p. 42)"]
+}
+
+test "a mark counts whatever kind of space it has" {
+  tab = draft_reading(
+    "[p. 41] / Rents rose. / [p.\u{a0}42] / Wages fell. / [p.\u{202f}43] / Geese flew."
+  )
+  tab.click("Add reading")
+  expect pages(tab) == ["p. 41", "p. 42", "p. 43"]
+}
