@@ -17,7 +17,7 @@ pub type Cutting =
 
 Cutting is Json
 
-const form_feed = '\u{c}'
+pub const form_feed = '\u{c}'
 
 // What a row of the text can put on a page.
 spec type Item = mark(PageNumber) | line([u8])
@@ -139,7 +139,7 @@ pub fn rows_of(text: Str) -> List<Text> {
 
 // Reads a line such as "[p. 41]" or "--- Page 41 ---". Neither "[41]" nor "(p. 41)" counts, since
 // those are how an author cites someone else.
-fn numbered_mark(line: Str) -> PageNumber? {
+pub fn numbered_mark(line: Str) -> PageNumber? {
   // No line of prose is taken for a mark.
   claim result is none or line.starts_with("--") or line.starts_with("==") or line.starts_with("[")
 
@@ -169,7 +169,7 @@ fn first_mark(rows: [Text]) -> PageNumber? {
   none
 }
 
-fn is_named_break(line: Str) -> Bool {
+pub fn is_named_break(line: Str) -> Bool {
   claim not result or line.starts_with("---") or line.starts_with("[")
 
   (line.starts_with("---") or line.starts_with("[")) and undecorated(line) == "page break"

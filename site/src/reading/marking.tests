@@ -80,28 +80,3 @@ test "once runs of a book's pages are marked, every word is on the page that pri
   expect expected
     == leaves.flat_map(leaf => leaf.lines.filter(line => line.text == "word").map(_ => leaf.mark))
 }
-
-// The text as she adds it, once she has done what the dialog asks.
-fn as_added(pasted: Str) -> Text { pasted }
-
-type Steps = List<Gap> where 1 <= it.size <= 6
-
-test "every word is on its page, whichever edge has the marks and however they're written" (
-  steps: Steps,
-  edge: Edge,
-) {
-  form = each("-- # --", "[Page #]", "[p.\u{a0}#]", "==\u{2009}#\u{2009}==")
-  page_break = each("", "\u{c}", "\n---\n", "[Page break]\n")
-  var text = "", expected = List<PageNumber?>(), number = 40
-  for step in steps {
-    number += if step <= 10 { 1 } else { step }
-    mark = form.replace("#", "{number}")
-    text.add(if edge == :top { "{mark}\nword\n{page_break}" } else { "word\n{mark}\n{page_break}" })
-    expected.push(PageNumber { number })
-  }
-
-  leaves = breaks.split(as_added(text), :careful)
-  expect expected
-    == leaves.flat_map(leaf => leaf.lines.filter(line => line.text == "word").map(_ => leaf.mark))
-  if edge == :foot { expect leaves.all(leaf => leaf.lines.size == 1) }
-}

@@ -6,6 +6,7 @@ import ../reading/breaks
 import ../reading/details { Details }
 import ../reading/marking
 import ../reading/numbering
+import ../reading/pasting
 import ../reading/reading { Choices, Reading }
 import ../reading/rivals
 import ../reading/sheets { Sheet, sheets_of }
@@ -25,18 +26,21 @@ live preview = sheets_of(@text, @choices)
 live questions = rivals.questions_of(@leaves, @choices)
 live has_numbers = numbering.found_numbers(@leaves) is not none
 live has_words = @preview.any(sheet => not sheet.lines.is_empty())
+live has_marks_at_foot = pasting.has_marks_at_foot(@text)
 
-live problem: Text? = if @has_words {
-  @draft.problem(@has_numbers) else rivals.problem(@questions) else rivals.disorder(@questions)
-} else {
+live problem: Text? = if not @has_words {
   "Paste the reading’s text first."
+} else if @has_marks_at_foot {
+  "Move the marks to the top of their pages, or put one above the first line."
+} else {
+  @draft.problem(@has_numbers) else rivals.problem(@questions) else rivals.disorder(@questions)
 }
 
 pub fn open() { @is_open = true }
 
 // Her answers were about the old text's pages, so they go with it.
 fn set_text(changed: Str) {
-  @text = changed
+  @text = pasting.with_plain_spaces(changed)
   @draft.picked_pages.clear()
 }
 
@@ -153,12 +157,27 @@ view Preview() {
     }
   </ol>
   <PageQuestions questions={@questions} picked={edit @draft.picked_pages}/>
-  if @preview.size == 1 { <NoBreaks/> }
+  if @has_marks_at_foot { <MarksAtFoot/> } else if @preview.size == 1 { <NoBreaks/> }
   if @preview.any(sheet => sheet.follows_gap) {
     <small class="muted">
       "At a jump, check that the pages are really missing, and not just a break."
     </small>
   }
+}
+
+view MarksAtFoot() {
+  <div class="alert warning">
+    <div class="stack">
+      <p>
+        "A mark begins a page, but these look as if they end theirs. If they don’t, put one above the first line too."
+      </p>
+      <div class="row">
+        <button type="button" class="small" on.click={set_text(pasting.with_marks_raised(@text))}>
+          "Move them to the top"
+        </button>
+      </div>
+    </div>
+  </div>
 }
 
 view NoBreaks() {

@@ -1,0 +1,50 @@
+import ./marking { Edge }
+
+// The text as she adds it, once she has done what the dialog asks.
+fn as_added(pasted: Str) -> Text {
+  text = with_plain_spaces(pasted)
+  added = if has_marks_at_foot(text) { with_marks_raised(text) } else { text }
+  expect not has_marks_at_foot(added)
+  added
+}
+
+type Step = Int where 1 <= it <= 20
+type Steps = List<Step> where 1 <= it.size <= 6
+
+test "every word is on its page, whichever edge has the marks and however they're written" (
+  steps: Steps,
+  edge: Edge,
+) {
+  form = each("-- # --", "[Page #]", "[p.\u{a0}#]", "==\u{2009}#\u{2009}==")
+  page_break = each("", "\u{c}", "\n---\n", "[Page break]\n")
+  var text = "", expected = List<PageNumber?>(), number = 40
+  for step in steps {
+    number += if step <= 10 { 1 } else { step }
+    mark = form.replace("#", "{number}")
+    text.add(if edge == :top { "{mark}\nword\n{page_break}" } else { "word\n{mark}\n{page_break}" })
+    expected.push(PageNumber { number })
+  }
+
+  leaves = breaks.split(as_added(text), :careful)
+  expect expected
+    == leaves.flat_map(leaf => leaf.lines.filter(line => line.text == "word").map(_ => leaf.mark))
+  if edge == :foot { expect leaves.all(leaf => leaf.lines.size == 1) }
+}
+
+// Writes each page as its mark and its lines. In these texts, "|" is a form feed and "/" a line
+// break.
+fn pages(text: Str) -> Text {
+  leaves = breaks.split(as_added(text.replace("|", "\u{c}").replace("/", "\n")), :careful)
+  leaves
+    .map(leaf => "{leaf.mark?.label() else ""}:{leaf.lines.map(line => line.text).join(",")}")
+    .join(" ")
+}
+
+test pages {
+  "a|b/-- 42 --"                   => ":a 42:b"
+  "a|b/-- 42 --|c"                 => ":a 42:b 43:c"
+  "a/-- 41 --/b/---/note/-- 42 --" => "41:a 42:b,---,note"
+  "a/[p. 42]/b"                    => ":a 42:b"
+  "a/---/[p. 42]/---/b"            => ":a 42:b"
+  "[p. 41]/a/[p. 42]"              => "41:a"
+}
