@@ -73,3 +73,8 @@ test "a selection keeps just its words, and warns of the rest of its sentences' 
 
   expect extract.warnings.map(warning => warning.at) == removed
 }
+
+test "a title or double spacing doesn't hide the start of the sentence" {
+  text = each("It is not true that Gen. HERE lied.", "It is not true that//HERE lied.")
+  expect widened(text) == text.replace("//", " ")
+}
