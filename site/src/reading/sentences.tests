@@ -78,3 +78,24 @@ test "a title or double spacing doesn't hide the start of the sentence" {
   text = each("It is not true that Gen. HERE lied.", "It is not true that//HERE lied.")
   expect widened(text) == text.replace("//", " ")
 }
+
+const phrases: List<Text> = [
+  "that", "it;", "Monck,", "Oliver Cromwell", "I", "1790", "Capt. Monck", "Lt. Col. Pride",
+  "Messrs. Reed", "Gov. Marsh", "Mme. Roland", "viz. Ely", "e.g. Ely", "Mt. Ida",
+  "Reed Jr. Esq. too",
+]
+
+test "a clip has its whole sentence and no more, whatever its names and however it's spaced" (
+  picks: List<u8>,
+  width: Length,
+) {
+  chosen = picks.first_items(12).map(pick => phrases[Int(pick) % phrases.size])
+  sentence = "It is not so {chosen.join(" ")} HERE lied.".words().list()
+  line_end = each("/", "//")
+  var text = ""
+  for index, word in sentence {
+    text.add(word + if index % (4 + width) == 3 { line_end } else { " " })
+  }
+
+  expect widened("{each("So it went. ", "The Fall of Ely//")}{text} Then") == sentence.join(" ")
+}
