@@ -5,6 +5,9 @@ import ../rules/word { without_punctuation }
 
 const abbreviations: List<Text> = [
   "mr", "mrs", "ms", "dr", "prof", "rev", "st", "cf", "vs", "vol", "pp", "al", "fig", "ch", "etc",
+  "adm", "brig", "capt", "cdr", "col", "cpl", "gen", "lieut", "lt", "maj", "pvt", "sgt", "esq",
+  "fr", "gov", "hon", "jr", "messrs", "mlle", "mme", "pres", "rep", "rt", "sen", "sr", "bros", "co",
+  "corp", "dept", "inc", "ltd", "ft", "mt", "ca", "chap", "ed", "eds", "esp", "trans", "viz",
 ]
 
 const minor_words: List<Text> = [

@@ -4,7 +4,7 @@ import unicode
 import ../rules/clip { Clip }
 import ../rules/word { Word }
 import ./layout { Layout }
-import ./prose { ends_sentence }
+import ./prose { ends_sentence, is_like_title }
 
 // Text that has no full stops, such as a poem, is widened by at most this many words each way.
 const max_context = 120
@@ -17,11 +17,9 @@ pub fn clip_of(layout: Layout, first: Int, last: Int) -> Clip? {
   if end < start { return none }
 
   var from = start, to = end
-  while from > max(0, start - max_context) and not are_parted(words[from - 1], words[from]) {
-    from -= 1
-  }
+  while from > max(0, start - max_context) and not opens_sentence(words, from) { from -= 1 }
 
-  while to < min(words.size - 1, end + max_context) and not are_parted(words[to], words[to + 1]) {
+  while to < min(words.size - 1, end + max_context) and not opens_sentence(words, to + 1) {
     to += 1
   }
 
@@ -31,9 +29,19 @@ pub fn clip_of(layout: Layout, first: Int, last: Int) -> Clip? {
   clip
 }
 
-// Whether a sentence ends between two words.
-fn are_parted(word: Word, next: Word) -> Bool {
+// Whether a sentence ends just before the word at `index`.
+fn opens_sentence(words: [Word], index: Int) -> Bool {
+  (word, next) = (words[index - 1], words[index])
   if word.role == :missing_pages or next.role == :missing_pages { return true }
   initial = next.text.char_list().first_where(unicode.is_word_char) else return false
-  not unicode.is_lower(initial) and (next.follows_blank_line or ends_sentence(word.text))
+  if unicode.is_lower(initial) { return false }
+  ends_sentence(word.text) or (next.follows_blank_line and ends_in_heading(words[..index]))
+}
+
+// A double-spaced text has a blank line after every line, so one only counts after a heading.
+fn ends_in_heading(before: [Word]) -> Bool {
+  last = before[before.size - 1]
+  near = before.last_items(max_context).filter(word => word.last_page == last.last_page)
+  start = near.find_last_where(word => ends_sentence(word.text)).map(stop => stop + 1) else 0
+  is_like_title(near[start..].map(word => word.text).join(" "))
 }
