@@ -1,6 +1,6 @@
 import json
-import test_tabs { BrowserTab, css, open_tab, role }
-import ../steps { open_sample, open_thesis, paste_reading, quotations }
+import test_tabs { BrowserTab, css, open_tab, role, wait }
+import ../steps { clip, open_sample, open_thesis, paste_reading, quotations }
 
 with test_tabs
 
@@ -44,6 +44,33 @@ test "a backup that lacks a reading's text is refused" {
   tab = open_sample()
   choose_backup(tab, (old_backup.cut_text(`"texts"`).0 + `"texts":{}}`).bytes)
   expect tab.is_visible("That file isn’t a backup from this page.")
+}
+
+test "a text that couldn't be saved at first is saved along with its quotations" {
+  tab = open_tab("/")
+  tab.set_storage_full(true)
+  paste_reading(tab, "Sedge", "[p. 1]\nTurf burns.")
+  wait(2s)
+  tab.set_storage_full(false)
+  clip(tab, "Turf", "burns.")
+  tab.reload()
+  expect quotations(tab) == ["“Turf burns.” (Sedge, n.d., p. 1)"]
+}
+
+test "one missing text is reported, and doesn't spoil a backup of the rest" {
+  tab = open_thesis()
+  tab.store_file("texts/{tab.value("Reading")}", none)
+  tab.reload()
+  tab.click("Export")
+  reports = tab.texts(css(".alert"))
+  open_backups(tab)
+  tab.click("Save a backup")
+  other = open_tab("/", browser: "laptop")
+  choose_backup(other, tab.downloads()[0].body)
+  other.click("Replace")
+  other.click("Chapters")
+  expect quotations(other).size == 2
+  expect reports.has("1 left out, because a reading’s text is missing from the browser’s storage.")
 }
 
 test "saved work that can't be read is reported, and not passed off as a fresh start" {
