@@ -57,6 +57,39 @@ test "a text that couldn't be saved at first is saved along with its quotations"
   expect quotations(tab) == ["“Turf burns.” (Sedge, n.d., p. 1)"]
 }
 
+type Move = add | remove | restore
+
+test "whatever she does while the storage is full, every saved reading has its text" {
+  set_time_limit(180s)
+  tab = open_sample()
+  tab.set_storage_full(true)
+  match each(Move.all) {
+    :add => paste_reading(tab, "Sedge", "[p. 1]\nTurf burns.")
+    :remove => for button in ["Reading details", "Remove reading", "Remove"] { tab.click(button) }
+    :restore => {
+      choose_backup(tab, old_backup.bytes)
+      tab.click("Replace")
+    }
+  }
+
+  wait(2s)
+  tab.set_storage_full(false)
+  goes_on = each(true, false)
+  if goes_on {
+    tab.click("Menu")
+    tab.click("Edit the listed negations")
+    tab.type("Add a word", "unless")
+    tab.press("enter")
+  }
+
+  tab.reload()
+  open_backups(tab)
+  tab.click("Save a backup")
+  backup = try Backup.read(tab.downloads()[0].text())
+  expect backup.notebook.readings.all(reading => backup.texts.has(reading.id))
+  expect backup.notebook.negations.has("unless") == goes_on
+}
+
 test "one missing text is reported, and doesn't spoil a backup of the rest" {
   tab = open_thesis()
   tab.store_file("texts/{tab.value("Reading")}", none)
