@@ -9,8 +9,9 @@ Backup is Json { is_saved = true }
 
 pub fn Backup.encoded(self) -> Text { json.encode(self) }
 
-pub fn Backup.read(text: Str) -> Backup? {
-  backup = try json.try_decode<Backup>(text)
-  is_whole = backup.notebook.readings.all(reading => backup.texts.has(reading.id))
-  if is_whole { backup } else { none }
+pub fn Backup.read(text: Str) -> Backup? { json.try_decode<Backup>(text) }
+
+// The browser may have lost a text before the backup was made, and the rest is still worth having.
+pub fn Backup.missing_texts(self) -> Int {
+  @notebook.readings.count(reading => not @texts.has(reading.id))
 }

@@ -26,16 +26,25 @@ pub fn change(make_change: pure fn(edit Notebook)) {
   before = copy @notebook
   @saved.change(make_change)
   if @notebook != before { @history.record(before) }
+  retry_texts()
+}
+
+// The notebook is saved whole at each change, so a text that failed has to be tried again with it.
+fn retry_texts() {
+  if not @texts.has_failed { return }
+  for id, text in copy @texts.all { @texts.set(id, text) }
 }
 
 pub fn undo_change() {
   var restored = copy @notebook
   if @history.undo(edit restored) { @saved.set(restored) }
+  retry_texts()
 }
 
 pub fn redo_change() {
   var restored = copy @notebook
   if @history.redo(edit restored) { @saved.set(restored) }
+  retry_texts()
 }
 
 pub fn change_reading(id: Str, make_change: pure fn(edit Reading)) {
@@ -59,8 +68,8 @@ pub fn add_reading(details: Reading, text: Str) -> Text {
 
 pub fn remove_reading(id: Str) {
   change(it => it.remove_reading(id))
-  @texts.remove(id)
   @history.clear()
+  remove_texts([id])
 }
 
 pub fn back_up() -> Backup { Backup { notebook: @notebook, texts: @texts.all } }
@@ -69,10 +78,11 @@ pub fn restore(backup: Backup) {
   for id, text in backup.texts { @texts.set(id, text) }
   @saved.set(backup.notebook)
   @history.clear()
+  remove_texts(@texts.all.keys().filter(id => backup.notebook.reading(id) is none))
+}
 
-  // If the notebook wasn't saved, the old one comes back at a reload, and still needs its texts.
+// If the notebook wasn't saved, the old one comes back at a reload, and still needs its texts.
+fn remove_texts(ids: [Text]) {
   if @saved.has_failed { return }
-  for id in @texts.all.keys() {
-    if not backup.texts.has(id) { @texts.remove(id) }
-  }
+  for id in ids { @texts.remove(id) }
 }

@@ -55,5 +55,12 @@ pub view Backups(on.close) {
 fn describe(backup: Backup) -> Text {
   readings = backup.notebook.readings.size.with_noun("reading", "readings")
   quotes = backup.notebook.quotes.size.with_noun("quotation", "quotations")
-  "The backup has {readings} and {quotes}. This can’t be undone."
+  missing = backup.missing_texts()
+  lack = if missing > 0 {
+    ", but lacks the text of {missing.with_noun("reading", "readings")}"
+  } else {
+    ""
+  }
+
+  "The backup has {readings} and {quotes}{lack}. This can’t be undone."
 }

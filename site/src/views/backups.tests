@@ -40,10 +40,22 @@ test "some other file is refused" {
   expect tab.is_visible("That file isn’t a backup from this page.")
 }
 
-test "a backup that lacks a reading's text is refused" {
+test "a backup that lacks a reading's text says so before it replaces anything" {
   tab = open_sample()
   choose_backup(tab, (old_backup.cut_text(`"texts"`).0 + `"texts":{}}`).bytes)
-  expect tab.is_visible("That file isn’t a backup from this page.")
+  expect tab.is_visible(
+    "The backup has 3 readings and 3 quotations, but lacks the text of 3 readings. This can’t be undone."
+  )
+}
+
+test "a backup that lacks a text doesn't erase this browser's copy" {
+  tab = open_tab("/")
+  for contents in ["{old_backup}", old_backup.cut_text(`"texts"`).0 + `"texts":{}}`] {
+    choose_backup(tab, contents.bytes)
+    tab.click("Replace")
+  }
+
+  expect_old_work(tab)
 }
 
 test "a text that couldn't be saved at first is saved along with its quotations" {

@@ -70,7 +70,8 @@ pub view ExportScreen(on.open: Entry) {
 
 view Summary(on.open: Entry) {
   exported = @blocks.count(block => block.kind == :quotation)
-  left_out = library.notebook.quotes.size - exported
+  unread = library.notebook.quotes.size - thesis.sections.sum(section => section.entries.size)
+  left_out = library.notebook.quotes.size - exported - unread
   doubtful = thesis.sections.flat_map(
     section => section.entries.filter(
       entry => entry.citation is not none and not entry.doubts().is_empty()
@@ -87,6 +88,11 @@ view Summary(on.open: Entry) {
     </div>
   } else if exported > 0 {
     <p class="alert success">"No warning or hyphen is waiting for you."</p>
+  }
+  if unread > 0 {
+    <p class="alert danger">
+      "{unread} left out, because a reading’s text is missing from the browser’s storage."
+    </p>
   }
   if left_out > 0 {
     <p class="alert">"{left_out} left out, with no words to quote."</p>
