@@ -14,3 +14,11 @@ test "a quotation is filed under a new chapter, with a note" {
   tab.click(css(".entry"))
   expect tab.texts(css(".editor option:checked")) == ["Before drainage"]
 }
+
+test "a note that's being typed outlasts turning the tablet" {
+  tab = open_sample()
+  clip(tab, "widow", "geese")
+  tab.type("Note to yourself", "Who had a voice")
+  tab.resize(768, 1024)
+  expect tab.value("Note to yourself") == "Who had a voice"
+}
