@@ -29,6 +29,36 @@ test "a warning that's out of sight is flagged above its passage" {
   expect tab.bounding_box(css(".negation")).y < 650.0
 }
 
+test "what she's typing outlasts a resize, and a reload asks before it takes that away" {
+  set_time_limit(180s)
+  fields: List<(List<Text>, Text)> = [
+    ([], "Note to yourself"),
+    (["Add words", "Your words at the end"], css(".editor form input")),
+    (["Chapters"], "Rename After"),
+    (["Paste a reading"], "Text"),
+  ]
+  (buttons, field) = each(fields)
+  tab = open_thesis()
+  for button in buttons { tab.click(button) }
+  tab.type(field, "Eels")
+  tab.resize(768, 1024)
+  expect tab.value(field) == "Eels"
+  tab.reload()
+  expect tab.browser_messages() == ["Leave site?"]
+}
+
+test "a reload asks nothing once her typing is saved" {
+  tab = open_thesis()
+  tab.type("Note to yourself", "Eels ")
+  tab.press("enter")
+  tab.reload()
+  tab.click("Chapters")
+  tab.type("Rename After", "Riots ")
+  tab.press("enter")
+  tab.reload()
+  expect tab.browser_messages().is_empty()
+}
+
 test "pressing things at random breaks nothing" {
   set_time_limit(120s)
   open_thesis().run_random_steps(80)
