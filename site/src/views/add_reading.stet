@@ -13,6 +13,7 @@ import ../reading/sheets { Sheet, sheets_of }
 import ../state/desk
 import ./details_fields { DetailsFields }
 import ./page_questions { PageQuestions }
+import ./unsaved { AskBeforeLeaving }
 
 var is_open = false
 
@@ -52,6 +53,7 @@ fn add() {
 }
 
 pub view AddReading() {
+  <AskBeforeLeaving is_on={not @text.is_blank()}/>
   if @is_open {
     <dialog.AlertDialog
       class="add-reading"

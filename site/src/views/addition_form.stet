@@ -1,4 +1,5 @@
 import ../rules/quotation { Addition, tidied }
+import ./unsaved { AskBeforeLeaving }
 
 // `on.finish` is given none if she removes the words that were there.
 pub view AdditionForm(label: Str, initial: Str, on.finish: Addition?, on.cancel) {
@@ -31,4 +32,5 @@ pub view AdditionForm(label: Str, initial: Str, on.finish: Addition?, on.cancel)
       }
     </div>
   </form>
+  <AskBeforeLeaving is_on={@words != initial}/>
 }

@@ -10,6 +10,7 @@ import ../state/library
 import ../state/thesis
 import ./entry_card { EntryCard }
 import ./filing { NewChapter }
+import ./unsaved { AskBeforeLeaving }
 
 pub view ChaptersScreen(on.open: Entry) {
   var search = ""
@@ -90,20 +91,21 @@ view Heading(section: Section, shown: Int) {
 }
 
 view TitleField(id: Str, title: Str) {
-  // A new key puts the title back in the field, when it has been left blank.
-  var refusals = 0
+  var draft: Text? = none
 
   fn rename(typed: Str) {
-    if typed.is_empty() { @refusals += 1 } else { thesis.rename_chapter(id, typed) }
+    if not typed.is_empty() { thesis.rename_chapter(id, typed) }
+    @draft = none
   }
 
   <input
-    key={@refusals}
     class="title"
     aria-label="Rename {title}"
-    value={title}
+    value={@draft else title}
+    on.input={@draft = if value == title { none } else { value }}
     on.change={rename(unicode.trim(value))}
   />
+  <AskBeforeLeaving is_on={@draft is not none}/>
 }
 
 view ChapterMenu(id: Str, title: Str) {

@@ -20,16 +20,17 @@ const stacked: List<Pane> = [
 
 pub view DeskScreen(reading: Reading) {
   var is_narrow = Window.matches_media(narrow)
+  var sizes: List<Int> = []
 
   task follow_window {
     loop {
       await Window.wait_for(["resize"])
-      @is_narrow = Window.matches_media(narrow)
+      if Window.matches_media(narrow) != @is_narrow { (@is_narrow, @sizes) = (not @is_narrow, []) }
     }
   }
 
   <Panes
-    key={@is_narrow}
+    sizes={edit @sizes}
     panes={if @is_narrow { stacked } else { side_by_side }}
     is_stacked={@is_narrow}
   >

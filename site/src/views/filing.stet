@@ -5,13 +5,21 @@ import widgets/menus
 import ../notebook { Quote }
 import ../state/library
 import ../state/thesis
+import ./unsaved { AskBeforeLeaving }
 
 pub view Filing(quote: Quote) {
+  var draft: Text? = none
+
   fn file_under(chapter_id: Str) {
     library.change_quote(
       quote.id,
       it => it.chapter_id = if chapter_id.is_empty() { none } else { chapter_id },
     )
+  }
+
+  fn save_note(note: Str) {
+    library.change_quote(quote.id, it => it.note = note)
+    @draft = none
   }
 
   <div class="row" style.align-items="end" style.flex-wrap="nowrap">
@@ -32,10 +40,12 @@ pub view Filing(quote: Quote) {
   <label>
     "Note to yourself"
     <input
-      value={quote.note}
-      on.change={library.change_quote(quote.id, it => it.note = unicode.trim(value))}
+      value={@draft else quote.note}
+      on.input={@draft = if value == quote.note { none } else { value }}
+      on.change={save_note(unicode.trim(value))}
     />
   </label>
+  <AskBeforeLeaving is_on={@draft is not none}/>
 }
 
 // `on.add` is given the new chapter's id.
