@@ -29,6 +29,14 @@ test "the keys select too" {
   expect quotations(tab) == ["“widow with six geese” (Marsh, 1998, p. 41)"]
 }
 
+test "Tab goes straight to a quotation that the keys have clipped" {
+  tab = open_sample()
+  tab.press_in(piece("widow"), "enter")
+  tab.press("enter")
+  tab.press("tab")
+  expect tab.is_focused("All quotations")
+}
+
 test "Escape abandons a drag" {
   tab = open_sample()
   tab.hover(piece("widow"))
