@@ -17,3 +17,14 @@ test "a reading's own quotations are counted, and listed in the order of its tex
   tab.click("Save")
   expect tab.texts(css(".reference")) == ["(Marsh, 1998, p. 141)", "(Marsh, 1998, p. 141)"]
 }
+
+test "the focus follows a quotation to the bench, from wherever it's opened" with test_tabs {
+  set_time_limit(180s)
+  (screen, opener) = each(("Clip", ".entry"), ("Chapters", ".unfiled .entry"), ("Export", ".link"))
+  tab = open_thesis()
+  tab.click("All quotations")
+  tab.click(screen)
+  tab.press_in(css(opener), "enter")
+  tab.press("tab")
+  expect tab.is_focused("All quotations")
+}
