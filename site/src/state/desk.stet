@@ -76,16 +76,22 @@ pub fn clip_between(first: Int, last: Int) {
   clip = sentences.clip_of(@layout else return, first, last) else return
   quote = Quote { id: page.uuid(), reading_id: @reading_id else return, clip }
   library.change(it => it.quotes.push(quote))
-  @open_id = quote.id
+  put_on_bench(quote.id)
 }
 
 pub fn open_quote(entry: Entry) {
   open_reading(entry.quote.reading_id)
-  @open_id = entry.id
+  put_on_bench(entry.id)
   start = entry.extract.kept.first()?.at else entry.quote.clip.from
   page_at = @layout?.sheets.last_where(sheet => sheet.at <= start)?.at else return
   Window.scroll_to_row("reader", "{page_at}", 0.0)
   Window.scroll_into_view("piece-{start}")
+}
+
+// The focus goes too, since Tab would only get there through every later page.
+fn put_on_bench(id: Str) {
+  @open_id = id
+  Window.focus("workbench")
 }
 
 pub fn close_quote() { @open_id = none }

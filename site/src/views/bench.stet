@@ -12,7 +12,7 @@ type Tab = quotations | hyphens
 pub view Bench() {
   layout = desk.layout else return
 
-  <div class="bench" tabindex="-1" key={desk.open_entry?.id}>
+  <div id="workbench" class="bench" tabindex="-1" key={desk.open_entry?.id}>
     if desk.open_entry is some(entry) {
       <QuoteEditor entry={entry} layout={layout}/>
     } else {
