@@ -9,6 +9,29 @@ browser. It's written in Stet, whose pages are experimental, and has only been t
     stet prove          # proves the claims
     stet release        # writes the site to site/dist
 
+## Questions for the owner
+
+Each of these can still give a wrong quotation or page with nothing marked in the export, so settle them
+before a release. Here "/" is a line break.
+
+1. **Should older readings be brought under today's rules?** One that was added without a `Caution` still
+   skips any outer line that has its page's number or repeats, such as "42 men were freed" on page 42,
+   and runs a preface into page 1, with no ellipsis. Changing that would reword saved quotations. They
+   could be marked "To check" instead.
+2. **Should a skipped line inside a quotation need approval, as a mend does?** A speaker's name or an
+   unpunctuated refrain at the edge of two pages is taken for a header, as "Table 2" is on page 2. And
+   any outer line can be skipped by hand. The passage shows what was skipped, but the export doesn't.
+3. **Should footnotes be set apart?** They're treated as text. One that has a full stop can cut a
+   sentence off from a negation on the page before, so a selection after it isn't warned of. And "inde-"
+   is mended to a footnote's number, which can't be put right if the footnote is too long to skip.
+4. **Should the page ask where a jump is?** In `[p. 41] / a / --- / b / [p. 58]`, "b" is put on page 42
+   with no ellipsis before it, though it could be on 57. "Which page a word is on" lists other guesses.
+5. **Should more things count as breaks?** A `[p. 42]` inside a line doesn't, nor does `---` or
+   `[Page break]` in a text that has a form feed, and two `---` in a row make no blank page. Later words
+   then get too low a page, which only the preview shows. A page before page 1 is cited as "p. ?".
+6. **Which languages are meant?** A Chinese or Japanese negation can be listed, but is only noticed where
+   it stands alone. Abbreviations are English, and an unlisted one before a capital ends the sentence.
+
 ## Using it
 
 1. **Paste a reading,** or try the sample. A page break is a form feed, a line of `---`, or a mark such
@@ -32,12 +55,12 @@ about calls that return, so they don't rule out a panic, and they say nothing of
 | Rule | Proved | Only tested |
 |-|-|-|
 | The words are the author's | Each line is on just one page, in order, and its pieces spell it. Each piece is in just one word, in order. A mend changes nothing but hyphens and spaces | Cutting the text at line ends, spaces and dashes; which rows of hyphens or lines in brackets or rules are breaks and marks; where a mend is made, and which; the space between two lines |
-| Every omission inside a quotation shows as an ellipsis | The quotation has just the kept words, in order, with an ellipsis at each omission that has something on both sides. A jump in the page numbers is an omission, except from a preface to page 1. Only a skipped line is passed over without one, and that's among the three at its page's top or foot | Finding the headers, and that your choice to skip a line is followed |
+| Every omission inside a quotation shows as an ellipsis | The quotation has just the kept words, in order, with an ellipsis at each omission that has something on both sides. A jump in the page numbers is an omission. So is the step from a preface to page 1, except in an older reading. Only a skipped line is passed over without one, and that's among the three at its page's top or foot | Finding the headers, and that your choice to skip a line is followed |
 | Every added word is in brackets | Each addition is written once, between brackets, at its place among the words and the other additions. Making one changes none at another place | That the place is the one you pressed. That an addition holds no bracket is checked as it's typed or loaded |
 | The cited pages run exactly from the first kept word to the last | A word runs from its first piece's page to its last's. The reference prints where the first kept word starts and the last one ends, in each style. If the reading's pages are in order, every kept word is on those pages. A quotation that has one outside them is flagged | Working out the pages' numbers, except as below; writing Roman numerals; which notes on the author's own marks follow the pages |
-| Removing a listed negation always raises a warning | Each piece of the clip that's recognized as listed is in a kept word, or in one that has a warning, however lines are skipped and words mended. Only a recognized word that's removed has one | Recognizing it through case, punctuation and hyphens, and widening a selection to its sentences |
+| Removing a listed negation always raises a warning | Each piece of the clip that's recognized as listed is in a kept word, or in one that has a warning, however lines are skipped and words mended. Only a recognized word that's removed has one | Recognizing it through case, punctuation and hyphens, or in two halves; widening a selection to its sentences |
 | A warning is accepted only for the wording that you saw | A trim or an addition takes back your acceptance. It's also recorded with a wording, and counts only while the quotation has just that one, whatever changes it | That the page records the wording that it shows, and records older work's before its reading changes |
-| The export has your quotations, by chapter | Each one that has a kept word and whose reading is there is exported once, under its own chapter, with the wording and reference above. Any open warning, unapproved mend or flag is marked just after it | Laying out each reading from its own text; noting each mend for approval; writing the four formats; your notes and the list of sources |
+| The export has your quotations, by chapter | Each one that has a kept word and whose reading is there is exported once, under its own chapter, with the wording and reference above. Any open warning, unapproved mend or flag is marked just after it | Laying out each reading from its own text; noting each mend for approval, and taking an approval back; writing the four formats; your notes and the list of sources |
 
 What the page draws, saving, backups and Undo are only tested. One test prints generated sentences
 over pages with headers and broken words, and compares the cited result with a plain model. Another
@@ -64,6 +87,9 @@ dialogs' refusal to go on, and the rest of these rules are only tested.
 
 - A word between the marks of two consecutive pages is on the first of them, even after a form feed or
   a `[Page break]`. A preface's mark and `[p. 1]` don't count as consecutive, since the preface may go on.
+- A mark begins its page. If the first and last marks each come just after some text, and the last ends
+  its page, they may be footers. The reading can't be added until you've had them moved to the top, or
+  marked its first line.
 - A row of hyphens alone is a page break only if it has exactly three, isn't between such marks, and
   is in a reading with no form feeds. Any other row is the author's text, to strike out or skip.
 - An unmarked page is counted from the others, unless the reading has no marks and other pages bear out
@@ -95,6 +121,7 @@ page begins, settles each of them.**
 - Whether pages are missing beside one that prints no number. It's counted as their neighbor.
 - A counted page's own number, if it isn't on the first or last line, is in the middle of a line, or is
   in one that reads like a sentence. You aren't asked about those.
+- Whether marks are at the foot of their pages, if text follows the last with no break. Move them up.
 - Whether a rule of exactly three hyphens is the author's. Mark its page and the next.
 - Whether numbers that happen to rise with the pages, as footnotes' may, are really the pages'.
 - In a text with no breaks, where a page begins if it was pasted without its neighbors, prints no
@@ -106,16 +133,22 @@ page begins, settles each of them.**
 - A cut at either end gets no ellipsis. A cut between a kept word and your own does, so
   replacing a word gives "the law protected … [the poor]".
 - A clip takes in its whole sentences, with what you didn't select struck out. So starting just after
-  "It is not true that" raises a warning. It reaches at most 120 words each way.
+  "It is not true that" raises a warning. It reaches at most 120 words each way. A blank line ends a
+  sentence only after a stop or a heading in title case, since the text may be double-spaced.
+- A line is skipped if it has its page's number and repeats or is in title case. Without the number it
+  has to repeat, and a question or a reply has to be on a third of the pages, and at least three. A
+  header that begins with a small letter or ends in a full stop, as "xii PREFACE" does, is left for you.
 - A negation in a skipped line raises a warning too, in case the line isn't a header. Only the three
   lines at a page's top or foot can be skipped. A longer footnote has to be struck out, and so shows
   as an ellipsis.
 - A broken word counts both joined and in halves, so removing "no-/tice" warns needlessly. One that's
-  broken over two pages is cited by both.
+  broken over two pages is cited by both. Halves that aren't mended, as in "nev- er" on one line, stay
+  as they're printed, and each counts as the whole word.
 - A proposed mend is used at once. Until it's approved, it's marked "To check" in the export, as an
-  open warning is. Neither stops you from exporting.
-- If the page numbers jump, a quotation across the jump has an ellipsis there. Page 1 is taken to follow
-  any page of a preface, so there's none if you pasted only the start of the preface.
+  open warning is. Neither stops you from exporting. You're asked again if a skipped line or a page's
+  number gives the word another second half.
+- If the page numbers jump, a quotation across the jump has an ellipsis there. So does one from a preface
+  into page 1, since nothing says that the preface had ended.
 - An accepted warning opens again if a skipped line, a mend or a page's number changes the wording. If
   you change that back, it's accepted again.
 - If a clip's first word is later joined to a piece before it, as "not" may be to "can-", the clip has
@@ -123,6 +156,10 @@ page begins, settles each of them.**
 - Punctuation stays with its word, paragraphs are run together, and the author's quotation marks are
   left as they are. The author's own brackets and ellipses are noted in the reference.
 - Adding or removing a reading, or a change in another tab, clears Undo.
+- The browser asks before a reload takes a pasted text, an addition, a note or a chapter's changed title
+  that isn't saved yet.
+- A text that the browser had no room for is tried again at each change. If one is lost, the export says
+  so, and a backup still restores the rest.
 
 With 41 readings of 480,000 words in all and 490 quotations, a trim took about 30 ms, and first opening
 *Chapters* took about 1.5 s.
@@ -140,6 +177,7 @@ With 41 readings of 480,000 words in all and 490 quotations, a trim took about 3
 
 Saved clips refer to words by position. So a change to how reading/breaks.stet or reading/sheets.stet
 cuts up a text would move them. Each reading records its `Cutting`, and such a change needs a new one.
+Likewise, a change to which lines are skipped or which pages run on needs a new `Caution`.
 
 It uses Stet's look, icons, dialog, toasts, tabs, menus, tooltips, shortcuts, MultiSelect, uploads,
 panes, sortable and undo. It leaves out diff_view, which shows struck and added words but doesn't let
