@@ -191,3 +191,31 @@ test "a warning that was accepted in old work opens when a mend changes its word
   tab.click("upstream")
   expect not tab.is_checked("Yes, it’s a fair cut")
 }
+
+// The page wrote these just before its review and just after, so don't make them again.
+const unreviewed_backup: Str = embed "unreviewed_backup.json"
+const reviewed_backup: Str = embed "reviewed_backup.json"
+
+fn open_restored(contents: [u8]) -> BrowserTab {
+  tab = open_tab("/", browser: "laptop")
+  choose_backup(tab, contents)
+  tab.click("Replace")
+  tab.click("Chapters")
+  tab
+}
+
+test "work from before the review keeps its wording and its pages" {
+  tab = open_restored(unreviewed_backup.bytes)
+  expect quotations(tab) == [
+    "“In that year from the gaol.” (Reed, n.d., pp. 41–42)",
+    "“The tenants were glad to leave.” (Reed, n.d., pp. v–1)",
+  ]
+}
+
+test "work from after the review keeps even its headers, its inline marks and its doubled breaks" {
+  tab = open_restored(reviewed_backup.bytes)
+  expect quotations(tab) == [
+    "“41 J. Smith et al. The tenants were [p. 7] glad of their inde- --- 42 J. Smith et al. pendence.” (Reed, n.d., pp. 41–42; brackets in original)",
+    "“I loved you once. Thou should have doubted him.” (Reed, n.d., pp. 41–42)",
+  ]
+}
