@@ -24,6 +24,9 @@ pub fn draft_reading(text: Str) -> BrowserTab {
   tab
 }
 
+// A speaker's name heads both pages, so it's taken for a header.
+pub const hamlet = "[p. 41] / HAMLET / I loved you once. / OPHELIA / You made me believe so. / [p. 42] / HAMLET / Thou should have doubted him."
+
 pub fn pages(tab: BrowserTab) -> List<Text> { tab.texts(css(".folio")) }
 
 // A word in the reader.

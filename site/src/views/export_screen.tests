@@ -1,5 +1,5 @@
 import test_tabs { css }
-import ../steps { open_sample, open_thesis, word }
+import ../steps { clip, draft_reading, hamlet, open_sample, open_thesis, word }
 
 with test_tabs
 
@@ -84,4 +84,18 @@ test "there's nothing to download before the first clip" {
   tab = open_sample()
   tab.click("Export")
   expect tab.is_visible("0 quotations") and tab.is_disabled("Download")
+}
+
+test "each format names a skipped line that she hasn't approved, after its quotation" {
+  tab = draft_reading(hamlet)
+  tab.click("Add reading")
+  clip(tab, "You", "him.")
+  tab.click("Export")
+  cited = "“You made me believe so. Thou should have doubted him.” (Reed, n.d., pp. 41–42)"
+  for index, choice in Format.all {
+    tab.type("Format", choice.label)
+    tab.click("Download")
+    file = tab.downloads()[index]
+    expect (try file.body.cut_bytes(cited).1).contains("To check: Skips “HAMLET”")
+  }
 }
