@@ -1,6 +1,6 @@
 // Prints a sentence over several pages as a book would, and checks that a trim of what's read back
 // comes to what a plain model says.
-import ./reading/reading { Choices, Reading }
+import ./reading/reading { Caution, Choices, Reading }
 import ./reading/sentences
 import ./rules/clip { Clip }
 
@@ -81,4 +81,52 @@ test "a saved reading's quotation is flagged while a kept word is outside its ci
   clip.apply(:strike(3, 3))
   entry = try entry_for(clip, laid_out)
   expect entry.cited() == "“Rents … again.” (Marsh 41)" and entry.doubts().is_empty()
+}
+
+// A line at a page's edge, where "#" is the page's number and "@" a year that's in step with it.
+table Outer | text: Str          | is_only_number: Bool {
+  prose     | "and so it went,"  | false
+  broken    | "their inde-"      | false
+  speaker   | "HAMLET"           | false
+  header    | "# THE FENS"       | false
+  count     | "# men were freed" | false
+  section   | "§ #"              | false
+  year      | "@"                | false
+  number    | "#"                | true
+  dashed    | "- # -"            | true
+}
+
+// `is_skipped` is what she has said of the line, if anything.
+data Printed { outer: Outer, is_skipped: Bool? }
+
+type Pages = List<(Printed, Printed)> where it.size <= 6
+
+test "a quotation names just the lines that it skips without her approval, however it's trimmed" (
+  pages: Pages,
+  caution: Caution,
+  struck: List<Bool>,
+) {
+  var text = "", printed = List<Printed>(), choices = Choices { ..Choices(), caution }
+  for index, (top, foot) in pages {
+    text.add("[p. {41 + index}]\n")
+    for line in [top, Printed { outer: :prose, is_skipped: none }, foot] {
+      if line.is_skipped is some(said) { choices.skipped_lines[printed.size] = said }
+      text.add(line.outer.text.replace("#", "{41 + index}").replace("@", "{1790 + index}") + "\n")
+      printed.push(line)
+    }
+  }
+
+  laid_out = Layout(text, choices)
+  var clip = Clip { from: 0, to: text.size }, expected = List<Text>()
+  for at, is_struck in struck { clip.set_struck(at, at, is_struck) }
+  entry = try entry_for(clip, laid_out)
+  for index, line in laid_out.sheets.flat_map(sheet => sheet.lines) {
+    at = line.pieces[0].at
+    is_inside = entry.extract.kept.any(word => word.at < at)
+      and entry.extract.kept.any(word => at < word.last)
+    is_settled = printed[index].outer.is_only_number or printed[index].is_skipped is not none
+    if line.is_skipped and is_inside and not is_settled { expected.push("Skips “{line.text}”") }
+  }
+
+  expect entry.doubts().filter(doubt => not doubt.starts_with("Approve")) == expected
 }
