@@ -40,8 +40,8 @@ before a release. Here "/" is a line break.
 2. **Clip a passage.** Drag across it, or pick its first word and then its last. The arrow keys and
    Enter work too.
 3. **Trim it.** Pick words to strike out or restore, and use *Add words* for your own. Approve any
-   mended hyphen, and look at any warning. If a header was missed or wrongly skipped, press the button
-   beside its line. Ctrl+Z undoes.
+   mended hyphen, approve or restore any skipped line, and look at any warning. If a header was missed,
+   press the button beside its line. Ctrl+Z undoes.
 4. **File it** under a chapter of your thesis, or drag it there in *Chapters*.
 5. **Export** to Word, plain text, Markdown or LaTeX, cited in APA, MLA, Chicago or Harvard style.
 
@@ -138,6 +138,11 @@ page begins, settles each of them.**
 - A line is skipped if it has its page's number and repeats or is in title case. Without the number it
   has to repeat, and a question or a reply has to be on a third of the pages, and at least three. A
   header that begins with a small letter or ends in a full stop, as "xii PREFACE" does, is left for you.
+- A skipped line between the start of a quotation's first kept word and the end of its last is marked
+  "To check" until you approve it, in older readings too, and even beside an ellipsis. Approving it is
+  the same as skipping it by hand: it covers that line in every quotation, outlasts a renumbering, and
+  accepts no warning. A line that's only the number that its page is cited by, such as "41" or "- 41 -",
+  needs no approval. "Page 41 of 99" does, and so does a printed number that differs from the cited one.
 - A negation in a skipped line raises a warning too, in case the line isn't a header. Only the three
   lines at a page's top or foot can be skipped. A longer footnote has to be struck out, and so shows
   as an ellipsis.

@@ -2,6 +2,7 @@
 import ./citation
 import ./notebook { Notebook, Quote }
 import ./reading/layout { Break, Layout }
+import ./reading/skips { Skip }
 import ./rules/extract { Extract, a_stretch_is_enough }
 import ./rules/word { Word }
 
@@ -13,6 +14,8 @@ pub data Entry {
   citation: Text?,
   // The mended hyphens among the kept words.
   breaks: List<Break>,
+  // The skipped lines between the start of the first kept word and the end of the last.
+  skips: List<Skip>,
 }
 
 // `layout` is that of the quote's reading.
@@ -45,9 +48,16 @@ pub fn entry_of(quote: Quote, notebook: Notebook, layout: Layout) -> Entry? {
     id: quote.id,
     quote,
     citation: citation.cite(extract, reading, notebook.style),
+    skips: skips_among(layout.skips, extract.kept),
     extract,
     breaks,
   }
+}
+
+fn skips_among(skipped: [Skip], kept: [Word]) -> List<Skip> {
+  first = kept.first() else return []
+  last = kept[kept.size - 1]
+  skipped.filter(skip => first.at < skip.at < last.last)
 }
 
 fn breaks_among(breaks: [Break], kept: [Word]) -> List<Break> {
@@ -76,15 +86,18 @@ pub fn Entry.doubts(self) -> List<Text> {
     warning.is_accepted or result.has("Removes “{warning.word.bare()}”")
   }
 
+  claim every skip in @skips { skip.is_approved or result.has("Skips “{skip.text}”") }
   claim @extract.cites_every_word() or result.has("Pages out of order")
 
   // A quotation is passed as checked just when nothing is waiting.
   claim result.is_empty()
     == (@extract.cites_every_word()
       and (every warning in @extract.warnings { warning.is_accepted })
+      and (every skip in @skips { skip.is_approved })
       and every found in @breaks { found.is_approved })
 
   var doubts = @extract.open_warnings().map(warning => "Removes “{warning.word.bare()}”")
+  doubts += @skips.filter(skip => not skip.is_approved).map(skip => "Skips “{skip.text}”")
   mended = @breaks.filter(found => not found.is_approved)
   doubts += mended.map(found => "Approve “{found.spelled(found.mend)}”")
   if not @extract.cites_every_word() { doubts.push("Pages out of order") }

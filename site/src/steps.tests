@@ -42,6 +42,9 @@ pub fn clip(tab: BrowserTab, first: Str, last: Str) {
 
 pub fn quotations(tab: BrowserTab) -> List<Text> { tab.texts(css(".cited")) }
 
+// What the listed quotations are marked with.
+pub fn doubts(tab: BrowserTab) -> List<Text> { tab.texts(css(".doubts .badge")) }
+
 pub fn add_chapter(tab: BrowserTab, title: Str) {
   tab.click("New chapter")
   tab.type("Chapter title", title)

@@ -7,6 +7,7 @@ import ./hyphens { Mend }
 import ./joining { account_for, are_in_order, counts_as, is_in, is_made_of, letters, parts_in }
 import ./reading { Choices }
 import ./sheets { Line, Part, Piece, Sheet, are_rising, parts_of, sheets_of }
+import ./skips { Skip, skips_in }
 
 part proofs/layout
 
@@ -36,6 +37,7 @@ pub type Layout {
   // These are in order of position, and include the words of skipped lines.
   pub readonly words: List<Word>,
   pub readonly breaks: List<Break>,
+  pub readonly skips: List<Skip>,
 }
   // Each printed piece is in just one word, in order and on its own page. So is a stand-in for
   // every jump in the page numbers.
@@ -43,6 +45,7 @@ pub type Layout {
 
 pub fn Layout.new(text: Str, choices: Choices) -> Layout {
   claim result.sheets == sheets_of(text, choices)
+  claim result.skips == skips_in(result.sheets, choices)
 
   printed = sheets_of(text, choices)
   var joiner = Joiner {
@@ -66,7 +69,7 @@ pub fn Layout.new(text: Str, choices: Choices) -> Layout {
   }
 
   Joiner { words, breaks, .. } = take joiner
-  Layout { sheets: printed, words, breaks }
+  Layout { skips: skips_in(printed, choices), sheets: printed, words, breaks }
 }
 
 pub fn Layout.pages(self) -> PageRange {

@@ -27,7 +27,7 @@ pub data Choices {
   first_page: PageNumber? = none,
   // Her answers where a page prints a rival to its counted number, by the page's index.
   picked_pages: Map<Int, PageNumber> = Map(),
-  // Whether a line is skipped, by its number.
+  // Whether a line is skipped, by its number. To approve a skip is to skip that line by hand.
   skipped_lines: Map<Int, Bool> = Map(),
   // These are by the position of the piece that has the hyphen.
   approved_mends: Map<Int, Mend> = Map(),

@@ -1,6 +1,6 @@
 import json
 import test_tabs { BrowserTab, css, open_tab, role, wait }
-import ../steps { clip, open_sample, open_thesis, paste_reading, quotations }
+import ../steps { clip, doubts, open_sample, open_thesis, paste_reading, quotations }
 
 with test_tabs
 
@@ -138,8 +138,8 @@ fn expect_old_work(tab: BrowserTab) {
     "“Rents rose. 42 Wages fell.” (Withy, n.d., pp. 57–58)",
   ]
 
-  // The mend is still approved, and the cut of "not" still accepted. Only "pp. 9–8" is flagged.
-  expect tab.texts(css(".badge")) == ["Pages out of order"]
+  // The mend is still approved, the cut of "not" still accepted, and "FEN LIFE" skipped by hand.
+  expect tab.texts(css(".badge")) == ["Skips “43 THE FENS”", "Pages out of order"]
 }
 
 test "old work keeps its quotations, whether it's saved or in a backup, and when it's saved again" {
@@ -210,6 +210,7 @@ test "work from before the review keeps its wording and its pages" {
     "“In that year from the gaol.” (Reed, n.d., pp. 41–42)",
     "“The tenants were glad to leave.” (Reed, n.d., pp. v–1)",
   ]
+  expect doubts(tab) == ["Skips “42 men were freed”"]
 }
 
 test "work from after the review keeps even its headers, its inline marks and its doubled breaks" {
@@ -218,4 +219,5 @@ test "work from after the review keeps even its headers, its inline marks and it
     "“41 J. Smith et al. The tenants were [p. 7] glad of their inde- --- 42 J. Smith et al. pendence.” (Reed, n.d., pp. 41–42; brackets in original)",
     "“I loved you once. Thou should have doubted him.” (Reed, n.d., pp. 41–42)",
   ]
+  expect doubts(tab) == ["Skips “HAMLET”"]
 }

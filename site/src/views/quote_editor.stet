@@ -9,6 +9,7 @@ import ../state/library
 import ./entry_card { Quotation }
 import ./filing { Filing }
 import ./mends { Mends }
+import ./skipped_lines { SkippedLines }
 import ./trimmer { Trimmer }
 import ./warnings { Warnings }
 
@@ -27,6 +28,18 @@ pub view QuoteEditor(entry: Entry, layout: Layout) {
     />
     <Quotation entry={entry}/>
     <Warnings extract={entry.extract} on.edit={apply(value)}/>
+    if not entry.skips.is_empty() {
+      <div>
+        <h3>
+          if entry.skips.all(skip => skip.is_approved) {
+            "Skipped lines"
+          } else {
+            "To check: is each skipped line a header or a footer?"
+          }
+        </h3>
+        <SkippedLines lines={entry.skips}/>
+      </div>
+    }
     if not entry.breaks.is_empty() {
       <div>
         <h3>

@@ -1,0 +1,68 @@
+import test_tabs { BrowserTab, css, open_tab }
+import ../steps { clip, doubts, draft_reading, hamlet, quotations }
+
+with test_tabs
+
+fn clipped(text: Str, first: Str, last: Str) -> BrowserTab {
+  tab = draft_reading(text)
+  tab.click("Add reading")
+  clip(tab, first, last)
+  tab
+}
+
+test "one press restores a speaker's name, and leaves nothing to check" {
+  tab = clipped(hamlet, "You", "him.")
+  expect tab.texts(css(".skips p")) == ["“HAMLET” on p. 42"]
+  tab.click("Copy")
+  expect tab.is_visible("Copied, but still to check: Skips “HAMLET”")
+  tab.click("Restore “HAMLET” on p. 42")
+  tab.press("tab")
+  expect tab.is_focused("All quotations")
+  tab.click("All quotations")
+  expect quotations(tab)
+    == ["“You made me believe so. HAMLET Thou should have doubted him.” (Reed, n.d., pp. 41–42)"]
+  expect doubts(tab) == []
+}
+
+test "a line that's skipped just before a quotation isn't asked about" {
+  tab = clipped(hamlet, "Thou", "him.")
+  expect tab.count(css(".skips")) == 0
+  tab.click("All quotations")
+  expect quotations(tab).size == 1 and doubts(tab) == []
+}
+
+test "nor is a page's number, and a line that only begins with one is kept" {
+  (text, first, last, wording) = each(
+    (
+      "[p. 41] / The tenants were / 41 / [p. 42] / glad to leave. / 42",
+      "The",
+      "leave.",
+      "The tenants were glad to leave.",
+    ),
+    (
+      "[p. 41] / In that year / [p. 42] / 42 men were freed / from the gaol.",
+      "In",
+      "gaol.",
+      "In that year 42 men were freed from the gaol.",
+    ),
+  )
+  tab = clipped(text, first, last)
+  tab.click("All quotations")
+  expect quotations(tab) == ["“{wording}” (Reed, n.d., pp. 41–42)"] and doubts(tab) == []
+}
+
+test "an approval covers one line and no warning, whichever tab gives it" {
+  tab = clipped(
+    "[p. 41] / Rents / [p. 42] / NO DRAINS / rose / [p. 43] / NO DRAINS / again.",
+    "Rents",
+    "again.",
+  )
+  other = open_tab("/")
+  tab.click("Approve skipping “NO DRAINS” on p. 42")
+  expect doubts(other) == ["Removes “NO”", "Removes “NO”", "Skips “NO DRAINS”"]
+  other.click(css(".entry"))
+  other.click("Approve skipping “NO DRAINS” on p. 43")
+  expect tab.count(css(".skips [aria-pressed=true]")) == 2
+  tab.click("All quotations")
+  expect doubts(tab) == ["Removes “NO”", "Removes “NO”"]
+}
