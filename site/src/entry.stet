@@ -38,6 +38,16 @@ pub fn entry_of(quote: Quote, notebook: Notebook, layout: Layout) -> Entry? {
     }
   }
 
+  // It has just the skipped lines that are inside it.
+  claim if result is some(entry) {
+    every skip in layout.skips {
+      entry.skips.has(skip)
+        == (entry.extract.kept.first() is some(first)
+          and entry.extract.kept.last() is some(last)
+          and first.at < skip.at < last.last)
+    }
+  }
+
   reading = try notebook.reading(quote.reading_id)
   clip = quote.clip
   words = layout.words_between(clip.from, clip.to)

@@ -1,8 +1,12 @@
 // Rules that span several modules, from a reading's pages to the quotations that are clipped from
 // it.
+import ./entry { entry_of }
+import ./notebook { Notebook, Quote }
 import ./reading/joining { is_in, parts_in }
 import ./reading/layout { Layout }
-import ./reading/sheets { Part, Sheet, are_rising, parts_of }
+import ./reading/reading { Choices }
+import ./reading/sheets { Line, Part, Sheet, are_rising, parts_of }
+import ./reading/skips { sole_number }
 import ./rules/clip { Clip }
 import ./rules/extract { Extract }
 import ./rules/negations { terms_of }
@@ -29,6 +33,36 @@ pub proof fn no_negation_goes_unwarned(
 
   if layout.words.first_where(word => is_in(part, word)) is some(word) {
     prove word.is_among(listed)
+  }
+}
+
+// A quotation is marked with each skipped line that's inside it, unless she has said to skip that
+// line or it's only its page's number.
+pub proof fn no_skip_passes_unapproved(
+  text: Str,
+  choices: Choices,
+  layout: Layout,
+  quote: Quote,
+  notebook: Notebook,
+  sheet: Sheet,
+  line: Line,
+) {
+  require Layout(text, choices) returns _ and identical(Layout(text, choices), layout)
+  require layout.sheets.has(sheet) and sheet.lines.has(line) and line.is_skipped
+  require choices.skipped_lines.get(line.number) != true
+  require sole_number(line.text) returns _ and sole_number(line.text) != sheet.number
+  claim if entry_of(quote, notebook, layout) returns some(entry)
+      and entry.extract.kept.first() is some(first)
+      and entry.extract.kept.last() is some(last)
+      and line.pieces.first() is some(piece)
+      and first.at < piece.at < last.last {
+    entry.doubts().has("Skips “{line.text}”")
+  }
+
+  prove if line.pieces.first() is some(piece) {
+    any skip in layout.skips {
+      skip.at == piece.at and skip.text == line.text and not skip.is_approved
+    }
   }
 }
 

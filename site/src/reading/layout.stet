@@ -7,7 +7,7 @@ import ./hyphens { Mend }
 import ./joining { account_for, are_in_order, counts_as, is_in, is_made_of, letters, parts_in }
 import ./reading { Choices }
 import ./sheets { Line, Part, Piece, Sheet, are_rising, parts_of, sheets_of }
-import ./skips { Skip, skips_in }
+import ./skips { Skip, are_all_noted, skips_in }
 
 part proofs/layout
 
@@ -45,7 +45,7 @@ pub type Layout {
 
 pub fn Layout.new(text: Str, choices: Choices) -> Layout {
   claim result.sheets == sheets_of(text, choices)
-  claim result.skips == skips_in(result.sheets, choices)
+  claim are_all_noted(result.skips, result.sheets, choices)
 
   printed = sheets_of(text, choices)
   var joiner = Joiner {

@@ -7,8 +7,27 @@ import ./sheets { Line, Sheet }
 // `line` is the line's number, and `at` the position of its first piece.
 pub data Skip { key line: Int, at: Int, page: PageNumber, text: Text, is_approved: Bool }
 
-// Every skipped line, but those that are only their page's number.
+// Whether `skips` has every skipped line, but those that are only their page's number. Each is
+// approved just if she has said to skip it.
+pub spec fn are_all_noted(skips: [Skip], sheets: [Sheet], choices: Choices) -> Bool {
+  every sheet in sheets {
+    every line in sheet.lines {
+      if line.is_skipped
+          and line.pieces.first() is some(piece)
+          and sole_number(line.text) returns number {
+        number == sheet.number or any skip in skips {
+          skip.at == piece.at
+            and skip.text == line.text
+            and skip.is_approved == (choices.skipped_lines.get(line.number) == true)
+        }
+      }
+    }
+  }
+}
+
 pub fn skips_in(sheets: [Sheet], choices: Choices) -> List<Skip> {
+  claim are_all_noted(result, sheets, choices)
+
   sheets.flat_map(sheet => sheet.lines.filter_map(line => skip_of(line, sheet.number, choices)))
 }
 
