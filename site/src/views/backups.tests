@@ -210,7 +210,7 @@ test "work from before the review keeps its wording and its pages" {
     "“In that year from the gaol.” (Reed, n.d., pp. 41–42)",
     "“The tenants were glad to leave.” (Reed, n.d., pp. v–1)",
   ]
-  expect doubts(tab) == ["Skips “42 men were freed”"]
+  expect doubts(tab) == ["Skips “42 men were freed”", "Pages may be missing"]
 }
 
 test "work from after the review keeps even its headers, its inline marks and its doubled breaks" {
