@@ -130,3 +130,18 @@ test "a quotation names just the lines that it skips without her approval, howev
 
   expect entry.doubts().filter(doubt => not doubt.starts_with("Approve")) == expected
 }
+
+test "a quotation is flagged just if it shows a preface running on with no ellipsis" (
+  caution: Caution,
+  struck: List<Bool>,
+  added_before: u8,
+) {
+  turn = each("\n[p. 1]\n", "-\n[p. 1]\n", "\nv\n[p. 1]\n1\n", "\n[p. 1]\n[p. 2]\n", "\n[p. 2]\n")
+  text = "[p. iv]\npreface\n[p. v]\npreface{turn}book book"
+  var clip = Clip { from: 0, to: text.size }
+  for at, is_struck in struck { clip.set_struck(at, at, is_struck) }
+  clip.set_insertion(Int(added_before) % 10, "sic")
+  entry = try entry_for(clip, Layout(text, Choices { ..Choices(), caution }))
+  shown = entry.extract.wording.replace("[sic]", "").replace(" ", "")
+  expect entry.doubts().has("Pages may be missing") == shown.contains("prefacebook")
+}
