@@ -153,7 +153,8 @@ page begins, settles each of them.**
   open warning is. Neither stops you from exporting. You're asked again if a skipped line or a page's
   number gives the word another second half.
 - If the page numbers jump, a quotation across the jump has an ellipsis there. So does one from a preface
-  into page 1, since nothing says that the preface had ended.
+  into page 1, since nothing says that the preface had ended. In an older reading it has none, and is
+  marked "Pages may be missing", in the export too, unless a cut of yours puts an ellipsis there.
 - An accepted warning opens again if a skipped line, a mend or a page's number changes the wording. If
   you change that back, it's accepted again.
 - If a clip's first word is later joined to a piece before it, as "not" may be to "can-", the clip has

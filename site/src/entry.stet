@@ -98,10 +98,12 @@ pub fn Entry.doubts(self) -> List<Text> {
 
   claim every skip in @skips { skip.is_approved or result.has("Skips “{skip.text}”") }
   claim @extract.cites_every_word() or result.has("Pages out of order")
+  claim not @extract.may_lack_pages or result.has("Pages may be missing")
 
   // A quotation is passed as checked just when nothing is waiting.
   claim result.is_empty()
     == (@extract.cites_every_word()
+      and not @extract.may_lack_pages
       and (every warning in @extract.warnings { warning.is_accepted })
       and (every skip in @skips { skip.is_approved })
       and every found in @breaks { found.is_approved })
@@ -111,5 +113,6 @@ pub fn Entry.doubts(self) -> List<Text> {
   mended = @breaks.filter(found => not found.is_approved)
   doubts += mended.map(found => "Approve “{found.spelled(found.mend)}”")
   if not @extract.cites_every_word() { doubts.push("Pages out of order") }
+  if @extract.may_lack_pages { doubts.push("Pages may be missing") }
   doubts
 }

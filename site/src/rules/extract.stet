@@ -13,6 +13,8 @@ pub type Extract {
   // This is none if every word has been struck out.
   pub readonly pages: PageRange?,
   pub readonly warnings: List<Warning>,
+  // Whether it goes from a preface to page 1 with no ellipsis, as only an older reading's can.
+  pub readonly may_lack_pages: Bool,
 }
 
 // The claims use these in place of the clip's own methods, so that a slip in those is caught.
@@ -66,7 +68,8 @@ pub fn Extract.new(clip: Clip, words: [Word], negations: [Text]) -> Extract {
     }
   }
 
-  wording = quotation.wording(clip.tokens(clip.passage(words)))
+  passage = clip.passage(words)
+  wording = quotation.wording(clip.tokens(passage))
   kept = words.filter(word => clip.keeps(word))
   removed =
     words.filter(word => clip.covers(word) and not clip.keeps(word) and word.is_among(negations))
@@ -79,7 +82,19 @@ pub fn Extract.new(clip: Clip, words: [Word], negations: [Text]) -> Extract {
     }),
     wording,
     kept,
+    may_lack_pages: runs_on_from_preface(clip, passage),
   }
+}
+
+fn runs_on_from_preface(clip: Clip, passage: [Word]) -> Bool {
+  for index, word in passage {
+    if not clip.keeps(word) { continue }
+    follows_kept = index > 0 and clip.keeps(passage[index - 1])
+    from = if follows_kept { passage[index - 1].last_page } else { word.first_page }
+    if not from.is_arabic and word.last_page.is_arabic { return true }
+  }
+
+  false
 }
 
 // The words that are outside a clip make no difference to it.
