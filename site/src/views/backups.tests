@@ -1,6 +1,6 @@
 import json
 import test_tabs { BrowserTab, css, open_tab, role, wait }
-import ../steps { clip, doubts, open_sample, open_thesis, paste_reading, quotations }
+import ../steps { clip, doubts, draft_reading, open_sample, open_thesis, paste_reading, quotations }
 
 with test_tabs
 
@@ -220,4 +220,30 @@ test "work from after the review keeps even its headers, its inline marks and it
     "“I loved you once. Thou should have doubted him.” (Reed, n.d., pp. 41–42)",
   ]
   expect doubts(tab) == ["Skips “HAMLET”"]
+}
+
+test "a header's approval covers each quotation, is undone, and outlasts a reload and a backup" {
+  set_time_limit(180s)
+  (first, second, title) = each(("41", "42", "J. Smith et al."), ("xii", "xiii", "PREFACE"))
+  tab = draft_reading(
+    "[p. {first}] / {first} {title} / The tenants were / [p. {second}] / {second} {title} / glad to leave."
+  )
+  tab.click("Add reading")
+  clip(tab, "The", "leave.")
+  expect quotations(tab) == ["“The tenants were glad to leave.” (Reed, n.d., pp. {first}–{second})"]
+  approval = "Approve skipping “{second} {title}” on p. {second}"
+  clip(tab, "were", "glad")
+  tab.click(approval)
+  tab.click("All quotations")
+  expect doubts(tab) == []
+  tab.click("Undo")
+  expect doubts(tab) == ["Skips “{second} {title}”", "Skips “{second} {title}”"]
+  tab.click(css(".entries li:first-child .entry"))
+  tab.click(approval)
+  tab.reload()
+  expect quotations(tab).size == 2 and doubts(tab) == []
+  open_backups(tab)
+  tab.click("Save a backup")
+  other = open_restored(tab.downloads()[0].body)
+  expect quotations(other).size == 2 and doubts(other) == []
 }
