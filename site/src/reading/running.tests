@@ -9,7 +9,7 @@ fn skipped_by(caution: Caution, text: Str) -> Text {
   lines.map(line => line.text).join("/")
 }
 
-fn skipped(text: Str) -> Text { skipped_by(:wary, text) }
+fn skipped(text: Str) -> Text { skipped_by(Choices().caution, text) }
 
 test skipped {
   "The Title/one/41|42 THE FENS/two|Drainage 43/three" => "41/42 THE FENS/Drainage 43"
@@ -84,4 +84,53 @@ test "a book's headers and footers are skipped, and none of its prose" (
 fn as_written(prose: Prose, earlier: Int) -> Str {
   is_sentence = prose is :question | :reply | :outcry | :noted
   if earlier == 0 or (earlier == 1 and is_sentence) { prose.text } else { Prose.plain.text }
+}
+
+// In these, "#" is the page's number and "@" the title.
+table Setting | text: Str {
+  left        | "# @"
+  right       | "@ #"
+  stopped     | "#. @"
+  listed      | "@, #."
+  bracketed   | "[#] @"
+  dashed      | "@—#"
+}
+
+data Header { setting: Setting, is_in_capitals: Bool, is_outermost: Bool }
+
+type Headers = List<Header> where 2 <= it.size <= 5
+
+test "a title that repeats beside its page's number is skipped, however it's set" (
+  headers: Headers,
+  is_arabic: Bool,
+  is_at_foot: Bool,
+) {
+  title = each("J. Smith et al.", "the fens", "“Why drain?”")
+  var text = "", expected = List<Text>()
+  for index, header in headers {
+    number = PageNumber { is_arabic, number: 12 + index }.label()
+    written: Text = if header.is_in_capitals { unicode.upper(title) } else { title }
+    line = header.setting.text.replace("#", number).replace("@", written)
+    var lines: List<Text> = ["and", "so", "it", "went"]
+    lines.insert(if header.is_outermost { 0 } else { 1 }, line)
+    if is_at_foot { lines.reverse() }
+    text.add("[p. {number}]/{lines.join("/")}/")
+    expected.push(line)
+  }
+
+  expect skipped(text) == expected.join("/")
+}
+
+test "a line with its page's number has to repeat, at that edge and on another page" {
+  expect skipped("[p. 41]/Smith et al./one/[p. 42]/42 Smith et al./two") == "42 Smith et al."
+  expect skipped("[p. 41]/41 Smith et al./one/[p. 42]/two/42 Smith et al.") == ""
+  expect skipped("[p. 41]/41 Smith et al./Smith et al./one/[p. 42]/two") == ""
+  expect skipped("[p. 41]/one/41 See p. 7./[p. 42]/two/42 See p. 9.") == ""
+  expect skipped("[p. 41]/they rose to/41./41/[p. 42]/two/* * */42") == "41/42"
+  expect skipped("[p. 41]/one/41./[p. 42]/two/42.") == "41./42."
+}
+
+test "a header's second line is found under such a one" {
+  expect skipped("[p. 41]/41 Smith et al./Fen Review/one/[p. 42]/42 Smith et al./Fen Review/two")
+    == "41 Smith et al./Fen Review/42 Smith et al./Fen Review"
 }
