@@ -135,9 +135,11 @@ page begins, settles each of them.**
 - A clip takes in its whole sentences, with what you didn't select struck out. So starting just after
   "It is not true that" raises a warning. It reaches at most 120 words each way. A blank line ends a
   sentence only after a stop or a heading in title case, since the text may be double-spaced.
-- A line is skipped if it has its page's number and repeats or is in title case. Without the number it
-  has to repeat, and a question or a reply has to be on a third of the pages, and at least three. A
-  header that begins with a small letter or ends in a full stop, as "xii PREFACE" does, is left for you.
+- A line is skipped if it has its page's number at either end, and otherwise repeats at the same edge of
+  another page, whatever its capitals or punctuation. Any other line that begins with a small letter or
+  ends in a full stop is left for you, unless it's a publisher's notice. Of the rest, one with its page's
+  number is skipped if it repeats or is in title case. Without the number it has to repeat, and a question
+  or a reply has to be on a third of the pages, and at least three. An older reading skips what it did.
 - A skipped line between the start of a quotation's first kept word and the end of its last is marked
   "To check" until you approve it, in older readings too, and even beside an ellipsis. Approving it is
   the same as skipping it by hand: it covers that line in every quotation, outlasts a renumbering, and

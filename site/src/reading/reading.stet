@@ -17,7 +17,8 @@ pub data Reading {
 // with, since another would reword its quotations.
 pub type Caution =
   | trusting  // Older readings skip any outer line that has the page's number, or that repeats.
-  | wary      // New readings need a second sign, and don't run a preface on into page 1.
+  | wary      // Later ones need a second sign, and don't run a preface on into page 1.
+  | keen      // New ones also skip a line that has both signs, even if it reads like prose.
 
 // Where she has overruled or approved what the page made of the text.
 pub data Choices {
@@ -37,7 +38,7 @@ Reading is Json
 Caution is Json
 Choices is Json
 
-pub fn Choices.new() -> Choices { Choices { cutting: :careful, caution: :wary } }
+pub fn Choices.new() -> Choices { Choices { cutting: :careful, caution: :keen } }
 
 pub fn Reading.year_label(self) -> Text {
   if @year.is_empty() { "n.d." } else { @year }

@@ -35,6 +35,7 @@ test "a question is a header if it heads page after page" {
 test "an older reading's lines are skipped as they always were" {
   text = "[p. 42]/42 The drowned commons/one/No!|two/No!"
   expect skipped_by(Choices {}.caution, text) == "42 The drowned commons/No!/No!"
+  expect skipped_by(:wary, "[p. 41]/41 THE FENS./one/41/[p. 42]/42 THE FENS./two/42") == "41/42"
 }
 
 // In these lines, "#" is the page's number and "@" a numeral that's in step with it.

@@ -57,7 +57,7 @@ spec fn is_jump(from: PageNumber, to: PageNumber, caution: Caution) -> Bool {
   if from.is_arabic == to.is_arabic {
     to.number != from.number + 1
   } else {
-    caution == :wary or from.is_arabic or to.number != 1
+    caution != :trusting or from.is_arabic or to.number != 1
   }
 }
 
@@ -116,7 +116,7 @@ pub fn sheets_of(text: Str, choices: Choices) -> List<Sheet> {
 
     follows_gap = index > 0 and match choices.caution {
       :trusting => not numbers[index].follows(numbers[index - 1])
-      :wary => numbers[index] != numbers[index - 1].plus(1)
+      :wary | :keen => numbers[index] != numbers[index - 1].plus(1)
     }
 
     var sheet = Sheet { at, number: numbers[index], follows_gap, lines: [] }
