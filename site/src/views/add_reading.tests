@@ -137,3 +137,11 @@ test "a mark counts whatever kind of space it has" {
   tab.click("Add reading")
   expect pages(tab) == ["p. 41", "p. 42", "p. 43"]
 }
+
+test "a rule that doubles a mark stays out of the sentence" {
+  tab = draft_reading("[p. 41] / They lost their inde- / --- / [p. 42] / pendence at last.")
+  tab.click("Add reading")
+  clip(tab, "They", "last.")
+  expect quotations(tab) == ["“They lost their independence at last.” (Reed, n.d., pp. 41–42)"]
+  expect tab.texts(css(".proposed")) == ["independence"]
+}
