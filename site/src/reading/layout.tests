@@ -90,33 +90,42 @@ test "the words have just the letters of the lines that aren't skipped" (
 }
 
 // The author's words and any stand-in for missing pages, each with its page.
-fn placed(text: Str) -> List<(Text, Int)> {
-  quoted = laid_out(text).words.filter(word => word.role != :skipped)
+fn placed(text: Str, choices: Choices = Choices()) -> List<(Text, Int)> {
+  quoted = laid_out(text, choices: choices).words.filter(word => word.role != :skipped)
   quoted.map(word => (word.text, word.first_page.number))
 }
 
-table Row    | text: Str {
-  word       | "fen"
-  short_rule | "---"
-  long_rule  | "----------"
-  page_break | "|"
+table Row    | text: Str    | is_text: Bool {
+  word       | "fen"        | true
+  short_rule | "---"        | false
+  long_rule  | "----------" | true
+  page_break | "|"          | false
+  blank      | " "          | false
 }
 
 test "a word between the marks of two consecutive pages is on the first of them" (
   pages: List<List<Row>>,
   has_form_feeds: Bool,
+  is_older: Bool,
 ) {
   var text = "", expected = List<(Text, Int)>()
   for index, rows in pages {
     text.add("[p. {41 + index}]/")
-    for row in rows {
+    for at, row in rows {
       text.add("{row.text}/")
-      if row != :page_break { expected.push((row.text, 41 + index)) }
+
+      // In a new reading, a short rule is part of a mark's break unless text parts it from both.
+      stands_apart =
+        rows[..at].any(other => other.is_text) and rows[at..].any(other => other.is_text)
+      if row.is_text or (row == :short_rule and (is_older or stands_apart)) {
+        expected.push((row.text, 41 + index))
+      }
     }
   }
 
   if not has_form_feeds { text = text.replace("|", "--- Page break ---") }
-  expect placed("{text}[p. {41 + pages.size}]") == expected
+  choices = if is_older { Choices { cutting: :careful } } else { Choices() }
+  expect placed("{text}[p. {41 + pages.size}]", choices: choices) == expected
 }
 
 test "no rule that's longer or shorter than a break moves a word to another page" (
