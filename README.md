@@ -91,7 +91,8 @@ dialogs' refusal to go on, and the rest of these rules are only tested.
   its page, they may be footers. The reading can't be added until you've had them moved to the top, or
   marked its first line.
 - A row of hyphens alone is a page break only if it has exactly three, isn't between such marks, and
-  is in a reading with no form feeds. Any other row is the author's text, to strike out or skip.
+  is in a reading with no form feeds. In a new reading, a `---` with no text between it and a mark is
+  part of that mark's break, on either side. Any other row is the author's text, to strike out or skip.
 - An unmarked page is counted from the others, unless the reading has no marks and other pages bear out
   its printed number. So is one that *First page* has shifted off that number. If a counted page's first
   or last line prints a rival, which is another number that would keep the pages rising, you're shown

@@ -13,7 +13,8 @@ pub data Leaf { mark: PageNumber? = none, lines: List<Line> = [] }
 // numbered as it was, too, since a new jump would change a quotation that runs across it.
 pub type Cutting =
   | eager    // Older readings also break at longer rules, and between consecutive marks.
-  | careful  // New readings are cut this way.
+  | careful  // Later ones don't, but may keep a "---" that's beside a mark as the author's text.
+  | merging  // New ones make that part of the mark's break.
 
 Cutting is Json
 
@@ -76,6 +77,12 @@ pub fn split(text: Str, cutting: Cutting) -> List<Leaf> {
   // Where there are form feeds, a row of hyphens is more likely the rule above a footnote.
   rules_are_breaks = not text.has(form_feed)
   rows = rows_of(text)
+  beside_marks = if cutting is :eager | :careful {
+    Set<Int>()
+  } else {
+    rows_beside_marks(rows, rules_are_breaks)
+  }
+
   var leaves: List<Leaf> = [Leaf {}], line_count = 0, follows_blank = false
 
   // Between the marks of two consecutive pages there's no room for another.
@@ -107,7 +114,7 @@ pub fn split(text: Str, cutting: Cutting) -> List<Leaf> {
       if has_lines { leaves.push(Leaf {}) }
     } else if line.is_empty() {
       follows_blank = true
-    } else {
+    } else if not (line == "---" and beside_marks.has(index)) {
       leaves[leaves.size - 1].lines.push(Line { number: line_count, text: line, follows_blank })
       line_count += 1
       follows_blank = false
@@ -135,6 +142,29 @@ pub fn split(text: Str, cutting: Cutting) -> List<Leaf> {
 pub fn rows_of(text: Str) -> List<Text> {
   plain = text.replace("\r\n", "\n").replace("\r", "\n").replace("\u{c}", "\n\u{c}\n")
   plain.lines().map(row => "{row}")
+}
+
+// The indexes of the rows that no text parts from a mark, before it or after.
+fn rows_beside_marks(rows: [Text], rules_are_breaks: Bool) -> Set<Int> {
+  var beside = Set<Int>(), after_text = 0, follows_mark = false
+  for index, row in rows {
+    line = unicode.trim(row)
+    if numbered_mark(line) is not none {
+      if not follows_mark {
+        for earlier in after_text..index { beside.add(earlier) }
+      }
+
+      follows_mark = true
+    } else if not (line.is_empty()
+        or line == "---"
+        or (rules_are_breaks and is_named_break(line))) {
+      (after_text, follows_mark) = (index + 1, false)
+    } else if follows_mark {
+      beside.add(index)
+    }
+  }
+
+  beside
 }
 
 // Reads a line such as "[p. 41]" or "--- Page 41 ---". Neither "[41]" nor "(p. 41)" counts, since
@@ -181,7 +211,7 @@ fn is_breaking_rule(line: Str, cutting: Cutting) -> Bool {
 
   match cutting {
     :eager => line.starts_with("---") and line.bytes.all(byte => byte == '-')
-    :careful => line == "---"
+    :careful | :merging => line == "---"
   }
 }
 

@@ -8,7 +8,7 @@ fn pages_by(cutting: Cutting, text: Str) -> Text {
   described.join("|")
 }
 
-fn pages(text: Str) -> Text { pages_by(:careful, text) }
+fn pages(text: Str) -> Text { pages_by(:merging, text) }
 
 test pages {
   ""                                       => ""
@@ -24,15 +24,21 @@ test pages {
 }
 
 test "three hyphens are a break unless they're between the marks of consecutive pages" {
-  expect pages("a\n---\nb\n[p. 1]\nc\n---\n[p. 2]\nd\n---\ne") == "a|b|1:c,---|2:d|e"
+  expect pages("a\n---\nb\n[p. 1]\nc\n---\nc\n[p. 2]\nd\n---\ne") == "a|b|1:c,---,c|2:d|e"
   expect pages("[p. 1]\na\n---\nb\n[p. 3]\nc") == "1:a|b|3:c"
-  expect pages("[p. x]\na\n---\n[p. xi]\nb\n---\nc\n[p. 1]\nd") == "x:a,---|xi:b|c|1:d"
+  expect pages("[p. x]\na\n---\n[p. xi]\nb\n---\nc\n[p. 1]\nd") == "x:a|xi:b|c|1:d"
+}
+
+test "beside a mark they're part of its break, even at a jump in a text that has form feeds" {
+  expect pages("[p. 1]\na\u{c}---\n[p. 9]\n---\nb\n---\nnote") == "1:a|9:b,---,note"
 }
 
 test "an older reading is cut as it always was" {
   expect pages_by(:eager, "---\na\n-----\nb\n[Page Break]\nc\n---") == "a|b|c"
   page_break = each("---", "-----", "\u{c}", "[Page break]")
   expect pages_by(:eager, "[p. 1]\na\n--\n{page_break}\nb\n[p. 2]\nc") == "1:a,--|b|2:c"
+  expect pages_by(:careful, "a\n---\nb\n[p. 1]\nc\n---\n[p. 2]\nd\n---\ne") == "a|b|1:c,---|2:d|e"
+  expect pages_by(:careful, "[p. x]\na\n---\n[p. xi]\nb\n---\nc\n[p. 1]\nd") == "x:a,---|xi:b|c|1:d"
 }
 
 test "any text has a page, and its lines are numbered in order" (text: Text, cutting: Cutting) {

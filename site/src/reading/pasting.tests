@@ -25,7 +25,7 @@ test "every word is on its page, whichever edge has the marks and however they'r
     expected.push(PageNumber { number })
   }
 
-  leaves = breaks.split(as_added(text), :careful)
+  leaves = breaks.split(as_added(text), :merging)
   expect expected
     == leaves.flat_map(leaf => leaf.lines.filter(line => line.text == "word").map(_ => leaf.mark))
   if edge == :foot { expect leaves.all(leaf => leaf.lines.size == 1) }
@@ -34,7 +34,7 @@ test "every word is on its page, whichever edge has the marks and however they'r
 // Writes each page as its mark and its lines. In these texts, "|" is a form feed and "/" a line
 // break.
 fn pages(text: Str) -> Text {
-  leaves = breaks.split(as_added(text.replace("|", "\u{c}").replace("/", "\n")), :careful)
+  leaves = breaks.split(as_added(text.replace("|", "\u{c}").replace("/", "\n")), :merging)
   leaves
     .map(leaf => "{leaf.mark?.label() else ""}:{leaf.lines.map(line => line.text).join(",")}")
     .join(" ")

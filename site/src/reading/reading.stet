@@ -38,7 +38,7 @@ Reading is Json
 Caution is Json
 Choices is Json
 
-pub fn Choices.new() -> Choices { Choices { cutting: :careful, caution: :keen } }
+pub fn Choices.new() -> Choices { Choices { cutting: :merging, caution: :keen } }
 
 pub fn Reading.year_label(self) -> Text {
   if @year.is_empty() { "n.d." } else { @year }
