@@ -145,3 +145,41 @@ test "a rule that doubles a mark stays out of the sentence" {
   expect quotations(tab) == ["“They lost their independence at last.” (Reed, n.d., pp. 41–42)"]
   expect tab.texts(css(".proposed")) == ["independence"]
 }
+
+test "a mark inside a line is asked about, and as a break it moves the words after it" {
+  tab = draft_reading("[p. 41] / The tenants were [p. 42] glad to leave. They went north.")
+  tab.click("Add reading")
+  expect pages(tab) == []
+  expect tab.texts(css("legend")) == ["1 bracketed mark shares a line with other text"]
+  tab.click("They’re page breaks")
+  tab.click("Add reading")
+  clip(tab, "The", "leave.")
+  clip(tab, "They", "north.")
+  tab.reload()
+  expect quotations(tab) == [
+    "“The tenants were glad to leave.” (Reed, n.d., pp. 41–42)",
+    "“They went north.” (Reed, n.d., p. 42)",
+  ]
+}
+
+test "a word that a mark splits stays one word, on both pages" {
+  tab = draft_reading("[p. 41] They lost their inde[p. 42]pendence.")
+  expect tab.texts(css("legend")) == ["2 bracketed marks share a line with other text"]
+  tab.click("They’re page breaks")
+  tab.click("Add reading")
+  clip(tab, "They", "inde")
+  expect quotations(tab) == ["“They lost their independence.” (Reed, n.d., pp. 41–42)"]
+}
+
+test "a mark that's the author's citation is kept, and is refused as a break" {
+  tab = draft_reading("[p. 41] / Darby says so [p. 7] and he is right.")
+  expect tab.texts(css("fieldset p")) == ["The first: Darby says so [p. 7] and he is right."]
+  tab.click("They’re page breaks")
+  tab.click("Add reading")
+  expect pages(tab) == [] and tab.has_text(role(:alert), "The pages go back from p. 41 to p. 7.")
+  tab.click("They’re the author’s text")
+  tab.click("Add reading")
+  clip(tab, "Darby", "right.")
+  expect quotations(tab)
+    == ["“Darby says so [p. 7] and he is right.” (Reed, n.d., p. 41; brackets in original)"]
+}
