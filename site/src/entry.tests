@@ -12,7 +12,7 @@ table Term | head: Str | tail: Str | is_negation: Bool {
 }
 
 // What ends inside a word, or just after it.
-type Ending = nothing | line_inside | page_inside | line_after | page_after
+type Ending = nothing | line_inside | page_inside | mark_inside | line_after | page_after | mark_after
 
 data Step { term: Term, ending: Ending, is_struck: Bool }
 
@@ -23,13 +23,20 @@ fn Book.turn_page(edit self) {
   @page += 1
 }
 
+fn Book.mark_page(edit self) {
+  @page += 1
+  @text.add("[p. {@page}]")
+}
+
 fn Book.print(edit self, step: Step) {
   @text.add(step.term.head)
   if step.ending is :line_inside | :page_inside { @text.add("-\n") }
   if step.ending == :page_inside { @turn_page() }
+  if step.ending == :mark_inside { @mark_page() }
   @text.add("{step.term.tail} ")
   if step.ending == :line_after { @text.add("\n") }
   if step.ending == :page_after { @turn_page() }
+  if step.ending == :mark_after { @mark_page() }
 }
 
 const marsh = Reading { id: "marsh", author: "Marsh", title: "", choices: Choices() }
@@ -60,7 +67,7 @@ test "the rules hold from the pasted text to the cited quotation" (steps: List<S
     }
 
     wording.add(step.term.head + step.term.tail)
-    pages.extend([begins_on, if step.ending == :page_inside { begins_on + 1 } else { begins_on }])
+    pages.extend([begins_on, if step.ending is :page_inside | :mark_inside { begins_on + 1 } else { begins_on }])
   }
 
   entry = trimmed(book.text, steps)

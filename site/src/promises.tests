@@ -1,4 +1,5 @@
 // The same rules, from a pasted text. In these texts, "|" is a page break and "/" a line break.
+import unicode
 import ./reading/hyphens { Mend }
 import ./reading/layout { laid_out }
 import ./reading/reading { Choices }
@@ -126,4 +127,38 @@ test "a quotation that runs from part of a preface to page 1 has an ellipsis" {
 
 test "an older reading's preface still runs on, so that its quotations aren't reworded" {
   expect quoted("[p. v]/They were/[p. 1]/glad.", choices: Choices {}) == "They were glad."
+}
+
+const with_inline_breaks = Choices()
+
+type Places = List<u8> where it.size <= 12
+
+test "marks anywhere in a line leave its wording alone, and put each word on its letters' pages" (
+  places: Places,
+) {
+  line = "“They don’t owe 1,000 to McDonald—not a thousand (1790–1810).” So?"
+  form = each("[p. #]", "[Page #]", "[pg#]")
+  var text = form.replace("#", "41"), page = 41, pages_of_letters = List<Int>()
+  for index, c in line.char_list() {
+    for _ in places.filter(place => Int(place) % line.char_count() == index) {
+      page += 1
+      text.add(form.replace("#", "{page}"))
+    }
+
+    text.push_char(c)
+    if unicode.is_word_char(c) { pages_of_letters.push(page) }
+  }
+
+  expect quoted(text, choices: with_inline_breaks) == line
+  var letters = 0
+  for word in laid_out(text, choices: with_inline_breaks).words {
+    expect word.first_page.number == pages_of_letters[letters]
+    letters += word.text.char_list().count(unicode.is_word_char)
+    expect word.last_page.number == pages_of_letters[letters - 1]
+  }
+}
+
+test "a negation that a mark splits is warned of, even over a jump" {
+  text = each("nev[p. 42]er", "ne[p. 42]v[p. 43]er", "nev[p. 58]er", "nev[p. 42][p. 58]er")
+  expect warns("never", "[p. 41]/{text}", choices: with_inline_breaks)
 }
