@@ -12,7 +12,14 @@ table Term | head: Str | tail: Str | is_negation: Bool {
 }
 
 // What ends inside a word, or just after it.
-type Ending = nothing | line_inside | page_inside | mark_inside | line_after | page_after | mark_after
+type Ending =
+  | nothing
+  | line_inside
+  | page_inside
+  | mark_inside
+  | line_after
+  | page_after
+  | mark_after
 
 data Step { term: Term, ending: Ending, is_struck: Bool }
 
@@ -42,7 +49,9 @@ fn Book.print(edit self, step: Step) {
 const marsh = Reading { id: "marsh", author: "Marsh", title: "", choices: Choices() }
 
 fn trimmed(text: Str, steps: [Step]) -> Entry? {
-  laid_out = Layout(text, marsh.choices)
+  var choices = marsh.choices
+  if steps.any(step => step.ending is :mark_inside | :mark_after) { choices.cutting = :inline }
+  laid_out = Layout(text, choices)
   var clip = try sentences.clip_of(laid_out, 0, text.size)
   for index, word in clip.passage(laid_out.words) {
     if steps[index].is_struck { clip.apply(:strike(word.at, word.last)) }
@@ -67,7 +76,10 @@ test "the rules hold from the pasted text to the cited quotation" (steps: List<S
     }
 
     wording.add(step.term.head + step.term.tail)
-    pages.extend([begins_on, if step.ending is :page_inside | :mark_inside { begins_on + 1 } else { begins_on }])
+    pages.extend([
+      begins_on,
+      if step.ending is :page_inside | :mark_inside { begins_on + 1 } else { begins_on },
+    ])
   }
 
   entry = trimmed(book.text, steps)

@@ -129,7 +129,7 @@ test "an older reading's preface still runs on, so that its quotations aren't re
   expect quoted("[p. v]/They were/[p. 1]/glad.", choices: Choices {}) == "They were glad."
 }
 
-const with_inline_breaks = Choices()
+const with_inline_breaks = Choices { ..Choices(), cutting: :inline }
 
 type Places = List<u8> where it.size <= 12
 
@@ -161,4 +161,27 @@ test "marks anywhere in a line leave its wording alone, and put each word on its
 test "a negation that a mark splits is warned of, even over a jump" {
   text = each("nev[p. 42]er", "ne[p. 42]v[p. 43]er", "nev[p. 58]er", "nev[p. 42][p. 58]er")
   expect warns("never", "[p. 41]/{text}", choices: with_inline_breaks)
+}
+
+fn quoted_inline(text: Str) -> Text { quoted("[p. 41]/{text}", choices: with_inline_breaks) }
+
+test quoted_inline {
+  "were [p. 58] glad"                             => "were … glad"
+  "inde[p. 58]pendence"                           => "inde … pendence"
+  "inde- [p. 42] pendence"                        => "independence"
+  "Anglo-[p. 42]Saxon"                            => "Anglo-Saxon"
+  "leave.[p. 42]They"                             => "leave. They"
+  "were/[Page break][p. 42]glad"                  => "were glad"
+  "were/-- 42 --[p. 43]glad"                      => "were glad"
+  "were/---/[p. 42] glad"                         => "were glad"
+  "were [p. 42] 42 THE FENS/glad"                 => "were glad"
+  "in 18[p. 42]42/they left"                      => "in 1842 they left"
+  "a [41] [sic] [pp. 4–5] (p. 42) [Page break] b" => "a [41] [sic] [pp. 4–5] (p. 42) [Page break] b"
+}
+
+test "half of a split word isn't joined to another word when she skips the other half" {
+  (line, wording) = each((1, "their pendence went"), (2, "their inde went"))
+  var choices = with_inline_breaks
+  choices.skipped_lines[line] = true
+  expect quoted("their/inde[p. 42]pendence/went", choices: choices) == wording
 }

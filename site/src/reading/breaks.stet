@@ -2,9 +2,14 @@
 import json { Json }
 import unicode
 import ../rules/page_number { PageNumber }
+import ./inline_marks
+
+// A line of the pasted text, or part of one. `continues_word` is true just after a mark that splits
+// a word.
+pub data Row { text: Text, continues_word: Bool = false }
 
 // `number` counts the lines of the whole reading, without blank ones or page breaks.
-pub data Line { number: Int, text: Text, follows_blank: Bool }
+pub data Line { number: Int, text: Text, follows_blank: Bool, continues_word: Bool }
 
 // `mark` is the page number that the break before it gave, as "[p. 41]" does.
 pub data Leaf { mark: PageNumber? = none, lines: List<Line> = [] }
@@ -15,6 +20,7 @@ pub type Cutting =
   | eager    // Older readings also break at longer rules, and between consecutive marks.
   | careful  // Later ones don't, but may keep a "---" that's beside a mark as the author's text.
   | merging  // New ones make that part of the mark's break.
+  | inline   // They also break at the marks inside their lines, if she says so.
 
 Cutting is Json
 
@@ -32,9 +38,9 @@ spec fn line_items(line: Str) -> [Item] {
   }
 }
 
-spec fn row_items(row: Text) -> [Item] {
-  line = unicode.trim(row)
-  if row.has(form_feed) { return [] }
+spec fn row_items(row: Row) -> [Item] {
+  line = unicode.trim(row.text)
+  if row.text.has(form_feed) { return [] }
   if numbered_mark(line) is some(mark) { [Item.mark(mark)] } else { line_items(line) }
 }
 
@@ -66,7 +72,7 @@ pub fn split(text: Str, cutting: Cutting) -> List<Leaf> {
   claim result.size >= 1
 
   // The pages have the text's marks and lines, once and in order, but for marks at its very end.
-  spec pasted = rows_of(text).flat_map(row_items)
+  spec pasted = cut_rows(text, cutting).flat_map(row_items)
   spec paged = result.flat_map(leaf_items)
   claim paged.is_prefix_of(pasted)
     and every at in paged.size..pasted.size { pasted[at] is :mark(_) }
@@ -76,7 +82,7 @@ pub fn split(text: Str, cutting: Cutting) -> List<Leaf> {
 
   // Where there are form feeds, a row of hyphens is more likely the rule above a footnote.
   rules_are_breaks = not text.has(form_feed)
-  rows = rows_of(text)
+  rows = cut_rows(text, cutting)
   beside_marks = if cutting is :eager | :careful {
     Set<Int>()
   } else {
@@ -99,9 +105,9 @@ pub fn split(text: Str, cutting: Cutting) -> List<Leaf> {
     }
 
     spec done = leaves
-    line = unicode.trim(row)
+    line = unicode.trim(row.text)
     has_lines = not leaves[leaves.size - 1].lines.is_empty()
-    if row.has(form_feed) {
+    if row.text.has(form_feed) {
       if line_count > 0 and has_room { leaves.push(Leaf {}) }
     } else if numbered_mark(line) is some(mark) {
       if not has_lines and leaves[leaves.size - 1].mark is none { _ = leaves.pop() }
@@ -115,7 +121,13 @@ pub fn split(text: Str, cutting: Cutting) -> List<Leaf> {
     } else if line.is_empty() {
       follows_blank = true
     } else if not (line == "---" and beside_marks.has(index)) {
-      leaves[leaves.size - 1].lines.push(Line { number: line_count, text: line, follows_blank })
+      leaves[leaves.size - 1].lines.push(Line {
+        number: line_count,
+        text: line,
+        follows_blank,
+        continues_word: row.continues_word,
+      })
+
       line_count += 1
       follows_blank = false
       spec last = leaves.size - 1
@@ -144,11 +156,22 @@ pub fn rows_of(text: Str) -> List<Text> {
   plain.lines().map(row => "{row}")
 }
 
+pub fn cut_rows(text: Str, cutting: Cutting) -> List<Row> {
+  claim cutting == :inline or result.map(row => row.text) == rows_of(text)
+
+  lines = rows_of(text)
+  if cutting == :inline {
+    return lines.flat_map(line => inline_marks.cut_at_marks(line))
+  }
+
+  lines.map(line => Row { text: line })
+}
+
 // The indexes of the rows that no text parts from a mark, before it or after.
-fn rows_beside_marks(rows: [Text], rules_are_breaks: Bool) -> Set<Int> {
+fn rows_beside_marks(rows: [Row], rules_are_breaks: Bool) -> Set<Int> {
   var beside = Set<Int>(), after_text = 0, follows_mark = false
   for index, row in rows {
-    line = unicode.trim(row)
+    line = unicode.trim(row.text)
     if numbered_mark(line) is not none {
       if not follows_mark {
         for earlier in after_text..index { beside.add(earlier) }
@@ -183,17 +206,22 @@ pub fn numbered_mark(line: Str) -> PageNumber? {
   if is_ruled { PageNumber.read(inside) } else { none }
 }
 
-spec fn next_mark(rows: [Text]) -> PageNumber? {
+spec fn next_mark(rows: [Row]) -> PageNumber? {
   row = try rows.first()
-  if not row.has(form_feed) and numbered_mark(unicode.trim(row)) is some(mark) { return mark }
+  if not row.text.has(form_feed) and numbered_mark(unicode.trim(row.text)) is some(mark) {
+    return mark
+  }
+
   next_mark(rows[1..])
 }
 
-fn first_mark(rows: [Text]) -> PageNumber? {
+fn first_mark(rows: [Row]) -> PageNumber? {
   claim result == next_mark(rows)
 
   for row in rows {
-    if not row.has(form_feed) and numbered_mark(unicode.trim(row)) is some(mark) { return mark }
+    if not row.text.has(form_feed) and numbered_mark(unicode.trim(row.text)) is some(mark) {
+      return mark
+    }
   }
 
   none
@@ -211,7 +239,7 @@ fn is_breaking_rule(line: Str, cutting: Cutting) -> Bool {
 
   match cutting {
     :eager => line.starts_with("---") and line.bytes.all(byte => byte == '-')
-    :careful | :merging => line == "---"
+    :careful | :merging | :inline => line == "---"
   }
 }
 

@@ -9,7 +9,8 @@ import ./sheets { Line, Piece, Sheet }
 pub fn joint_terms(sheets: [Sheet]) -> Map<Int, List<Text>> {
   var terms = Map<Int, List<Text>>()
   for index, sheet in sheets {
-    for (head, tail) in pairs_on(sheet, sheets.get(index + 1)?.lines else []) {
+    overleaf = sheets.get(index + 1)?.lines else []
+    for (head, tail) in pairs_on(sheet, overleaf) + pairs_at_mark(sheets[..index], sheet) {
       apart = terms_of(head.text) + terms_of(tail.text)
       joint = terms_of(head.text + tail.text).filter(term => not apart.has(term))
       for at in [head.at, tail.at] { terms.get_or_insert(at, []).extend(joint) }
@@ -38,4 +39,14 @@ fn pairs_on(sheet: Sheet, overleaf: [Line]) -> List<(Piece, Piece)> {
   }
 
   pairs
+}
+
+// The halves of the word that a page's mark splits, if it splits one.
+fn pairs_at_mark(earlier: [Sheet], sheet: Sheet) -> List<(Piece, Piece)> {
+  line = sheet.lines.first() else return []
+  if not line.continues_word { return [] }
+  previous =
+    earlier.last_where(other => not other.lines.is_empty()) else panic("a word has no first half")
+  heads = previous.lines[previous.lines.size - 1].pieces
+  [(heads[heads.size - 1], line.pieces[0])]
 }

@@ -155,6 +155,13 @@ fn Joiner.add_line(edit self, line: Line, page: PageNumber) {
       word.role = :skipped
     } else if index == 0 and @line_end is some(previous) {
       if @mend(previous, word) { continue }
+
+      // A word that a mark splits is whole again, unless she has skipped its first half.
+      if line.continues_word and @words[@words.size - 1].at <= @words[previous].last {
+        @join(previous, word, "{@words[previous].text}{word.text}")
+        continue
+      }
+
       word.has_space_before = not ends_with_closed_dash(@words[previous].text)
       word.follows_blank_line = line.follows_blank and @words[previous].last_page == page
     }
@@ -168,7 +175,7 @@ fn Joiner.mend(edit self, index: Int, tail: Word) -> Bool {
   proved require @line_end == index and tail.role is :body and is_unbroken(tail)
   claim if result { @seen == old @seen + [as_part(tail)] } else { identical(self, old self) }
 
-  edit word = @words[index]
+  word = @words[index]
   head: Text = hyphens.stem(word.text) else return false
   if not hyphens.can_continue_word(tail.text) { return false }
   approved = @approved.get(word.last)
@@ -182,9 +189,21 @@ fn Joiner.mend(edit self, index: Int, tail: Word) -> Bool {
     is_approved: approved is not none,
   }
 
+  @join(index, tail, found.mended(found.mend))
+  @breaks.push(found)
+  true
+}
+
+// Makes `tail` the end of the word at `index`, which then reads as `text`.
+fn Joiner.join(edit self, index: Int, tail: Word, take text: Text) {
+  proved require @line_end == index and tail.role is :body and is_unbroken(tail)
+  proved require letters(text) == letters(@words[index].text) + letters(tail.text)
+  claim @seen == old @seen + [as_part(tail)]
+
   // The word counts both joined and in halves, so no way of mending it can hide a negation.
-  word.terms += tail.terms + negations.terms_of(found.mended(:keep_hyphen))
-  word.text = found.mended(found.mend)
+  edit word = @words[index]
+  word.terms += tail.terms + negations.terms_of("{word.text}-{tail.text}")
+  word.text = text
   word.last = tail.at
   word.last_page = tail.last_page
 
@@ -196,8 +215,6 @@ fn Joiner.mend(edit self, index: Int, tail: Word) -> Bool {
   }
 
   @seen = proof_only(@seen + [as_part(tail)])
-  @breaks.push(found)
-  true
 }
 
 fn word_of(piece: Piece, page: PageNumber) -> Word {

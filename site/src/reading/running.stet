@@ -25,7 +25,17 @@ pub fn running_lines(leaves: [Leaf], numbers: [PageNumber], caution: Caution) ->
   sure = if caution == :keen { numbered_headers(leaves, numbers) } else { Set<Int>() }
   tops = leaves.map(leaf => leaf.lines.first_items(edge_lines).list())
   feet = leaves.map(leaf => leaf.lines.last_items(edge_lines).reversed())
-  along_edge(tops, shown, caution, sure).union(along_edge(feet, shown, caution, sure)).union(sure)
+  var running =
+    along_edge(tops, shown, caution, sure).union(along_edge(feet, shown, caution, sure)).union(sure)
+
+  // No header or footer shares a word with another page.
+  for leaf in leaves {
+    if leaf.lines.first() is some(line) and line.continues_word {
+      for number in [line.number - 1, line.number] { running.swap_remove(number) }
+    }
+  }
+
+  running
 }
 
 // The lines that have their page's number at either end, and otherwise repeat at the same edge of

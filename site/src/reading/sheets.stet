@@ -1,7 +1,7 @@
 // A reading as it was printed, in pages, lines and pieces.
 import unicode
 import ../rules/page_number { PageNumber }
-import ../rules/word { Role }
+import ../rules/word { Role, has_word }
 import ./breaks { Leaf }
 import ./numbering
 import ./reading { Caution, Choices }
@@ -16,6 +16,7 @@ pub data Line {
   text: Text,
   pieces: List<Piece>,
   follows_blank: Bool,
+  continues_word: Bool,
   can_be_skipped: Bool,
   is_skipped: Bool,
 }
@@ -153,6 +154,7 @@ fn lines_of(leaf: Leaf, choices: Choices, found: Set<Int>, edit at: Int) -> List
       text: line.text,
       pieces: pieces_of(line.text, at),
       follows_blank: line.follows_blank,
+      continues_word: line.continues_word,
       can_be_skipped,
       is_skipped: can_be_skipped and is_wanted_skipped,
     }
@@ -210,5 +212,3 @@ fn first_piece_size(run: Str) -> Int {
 
   run.size
 }
-
-fn has_word(text: Str) -> Bool { text.char_list().any(unicode.is_word_char) }

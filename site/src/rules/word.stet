@@ -34,3 +34,5 @@ pub fn Word.bare(self) -> Str { without_punctuation(@text) }
 pub fn without_punctuation(text: Str) -> Str {
   unicode.trim_where(text, c => not unicode.is_word_char(c))
 }
+
+pub fn has_word(text: Str) -> Bool { text.char_list().any(unicode.is_word_char) }

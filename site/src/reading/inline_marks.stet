@@ -1,0 +1,62 @@
+// Online editions print a mark such as "[p. 42]" inside a line. So may an author who's citing a
+// page, so the student is asked which these are.
+import unicode
+import ../rules/word { has_word }
+import ./breaks { Row, numbered_mark }
+
+// Where a mark is in its line, in bytes.
+data Place { from: Int, until: Int }
+
+// There are none if the whole line is a mark.
+fn places_in(line: Str) -> List<Place> {
+  if numbered_mark(unicode.trim(line)) is not none { return [] }
+  var places = List<Place>(), opened: Int? = none
+  for at, byte in line.bytes {
+    if byte == '[' { opened = at }
+    if byte != ']' { continue }
+    from = opened.take() else continue
+    if numbered_mark(line[from..at + 1]) is not none { places.push(Place { from, until: at + 1 }) }
+  }
+
+  places
+}
+
+// The line, with each of its marks as a row of its own.
+pub fn cut_at_marks(line: Str) -> List<Row> {
+  places = places_in(line)
+  if places.is_empty() { return [Row { text: line }] }
+  var rows: List<Row> = [Row { text: line[..places[0].from] }], last_text = 0
+  for index, place in places {
+    rows.push(Row { text: line[place.from..place.until] })
+    after = line[place.until..(places.get(index + 1)?.from else line.size)]
+    (before, next) = sides_of_mark(rows[last_text].text, after)
+    rows[last_text].text = before
+    if not next.text.is_empty() { last_text = rows.size }
+    rows.push(next)
+  }
+
+  rows.filter(row => not row.text.is_blank())
+}
+
+// What comes before a mark, and the row after it. Punctuation crosses it to stay with its word.
+fn sides_of_mark(before: Str, after: Str) -> (Text, Row) {
+  if numbered_mark(unicode.trim(before)) is not none { return (before, Row { text: after }) }
+  (start, head) = unicode.split_suffix_where(before, c => not c.is_space())
+  (tail, rest) = unicode.split_prefix_where(after, c => not c.is_space())
+  match (has_word(head), has_word(tail)) {
+    (true, true) if after.strip_prefix("—") is some(next) => ("{before}—", Row { text: next })
+    (true, true) => (before, Row { text: after, continues_word: are_one_word(before, after) })
+    (true, false) => (before + tail, Row { text: rest })
+    (false, true) => (start, Row { text: head + after })
+    (false, false) => (before, Row { text: after })
+  }
+}
+
+// A dash or a stop parts two words even with no space, but not a number such as "1,000".
+fn are_one_word(before: Str, after: Str) -> Bool {
+  (stem, stops) = unicode.split_suffix_where(
+    before,
+    c => c is '—' | '.' | ',' | ';' | ':' | '?' | '!' | ')' | ']' | '”',
+  )
+  stops.is_empty() or (stem.bytes is [.., '0'..='9'] and stops is "," | "." and after[0].is_digit())
+}
