@@ -36,6 +36,7 @@ before a release. Here "/" is a line break.
 
 1. **Paste a reading,** or try the sample. A page break is a form feed, a line of `---`, or a mark such
    as `[p. 41]`. If the text has only its printed page numbers, the page offers to mark the breaks.
+   If it has marks inside its lines, say whether they're page breaks.
    Check the preview, since the text can't be edited afterward, and pick a page's number if you're asked.
 2. **Clip a passage.** Drag across it, or pick its first word and then its last. The arrow keys and
    Enter work too.
@@ -90,6 +91,11 @@ dialogs' refusal to go on, and the rest of these rules are only tested.
 - A mark begins its page. If the first and last marks each come just after some text, and the last ends
   its page, they may be footers. The reading can't be added until you've had them moved to the top, or
   marked its first line.
+- If bracketed marks share a line with other text, the reading can't be added until you say that they're
+  all page breaks, or all the author's text. As breaks they follow these same rules. A word that one
+  splits stays one word, on both pages, and is only put to you as a mend if it has a hyphen there. At a
+  jump, though, its halves get an ellipsis between them. Punctuation that touches a mark stays with its
+  word, and a stop or a dash before a mark ends the word.
 - A row of hyphens alone is a page break only if it has exactly three, isn't between such marks, and
   is in a reading with no form feeds. In a new reading, a `---` with no text between it and a mark is
   part of that mark's break, on either side. Any other row is the author's text, to strike out or skip.

@@ -21,6 +21,25 @@ fn places_in(line: Str) -> List<Place> {
   places
 }
 
+// How many such marks a text has, and the first of them with what's on each side.
+pub data Survey { count: Int, before: Text, mark: Text, after: Text }
+
+const context_chars = 40
+
+pub fn survey(text: Str) -> Survey? {
+  lines = breaks.rows_of(text)
+  line = try lines.first_where(other => not places_in(other).is_empty())
+  first = places_in(line)[0]
+  before = Text.from_chars(line[..first.from].char_list().last_items(context_chars))
+  after = line[first.until..].first_chars(context_chars)
+  Survey {
+    count: lines.sum(other => places_in(other).size),
+    before: if before.size < first.from { "…{before}" } else { before },
+    mark: line[first.from..first.until],
+    after: if first.until + after.size < line.size { "{after}…" } else { after },
+  }
+}
+
 // The line, with each of its marks as a row of its own.
 pub fn cut_at_marks(line: Str) -> List<Row> {
   places = places_in(line)

@@ -1,10 +1,10 @@
 import ./marking { Edge }
 
 // The text as she adds it, once she has done what the dialog asks.
-fn as_added(pasted: Str) -> Text {
+fn as_added(pasted: Str, cutting: Cutting = :merging) -> Text {
   text = with_plain_spaces(pasted)
-  added = if has_marks_at_foot(text) { with_marks_raised(text) } else { text }
-  expect not has_marks_at_foot(added)
+  added = if has_marks_at_foot(text, cutting) { with_marks_raised(text, cutting) } else { text }
+  expect not has_marks_at_foot(added, cutting)
   added
 }
 
@@ -47,4 +47,9 @@ test pages {
   "a/[p. 42]/b"                    => ":a 42:b"
   "a/---/[p. 42]/---/b"            => ":a 42:b"
   "[p. 41]/a/[p. 42]"              => "41:a"
+}
+
+test "marks inside lines are moved up too, and a word that one splits stays split by one" {
+  expect as_added("a [p. 41] inde[p. 42][p. 43]pendence [p. 44]", cutting: :inline)
+    == "[p. 41]\na \n[p. 42]\n inde[p. 43][p. 44]pendence \n[p. 45]"
 }

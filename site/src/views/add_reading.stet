@@ -4,6 +4,7 @@ import uploads
 import widgets/dialog
 import ../reading/breaks
 import ../reading/details { Details }
+import ../reading/inline_marks
 import ../reading/marking
 import ../reading/numbering
 import ../reading/pasting
@@ -12,7 +13,7 @@ import ../reading/rivals
 import ../reading/sheets { Sheet, sheets_of }
 import ../state/desk
 import ./details_fields { DetailsFields }
-import ./page_questions { PageQuestions }
+import ./page_questions { InlineMarksQuestion, PageQuestions }
 import ./unsaved { AskBeforeLeaving }
 
 var is_open = false
@@ -20,17 +21,25 @@ var is_open = false
 // The draft outlasts the dialog, so that a stray Escape loses nothing.
 var text = ""
 var draft = Details {}
+var breaks_inside_lines: Bool? = none
 
-live choices: Choices = @draft.applied_to(Choices())
+live survey = inline_marks.survey(@text)
+
+live choices: Choices = @draft.applied_to(
+  if @breaks_inside_lines == true { Choices { ..Choices(), cutting: :inline } } else { Choices() }
+)
+
 live leaves = breaks.split(@text, @choices.cutting)
 live preview = sheets_of(@text, @choices)
 live questions = rivals.questions_of(@leaves, @choices)
 live has_numbers = numbering.found_numbers(@leaves) is not none
 live has_words = @preview.any(sheet => not sheet.lines.is_empty())
-live has_marks_at_foot = pasting.has_marks_at_foot(@text)
+live has_marks_at_foot = pasting.has_marks_at_foot(@text, @choices.cutting)
 
 live problem: Text? = if not @has_words {
   "Paste the reading’s text first."
+} else if @survey is not none and @breaks_inside_lines is none {
+  "Say whether the marks inside lines are page breaks, or the author’s text."
 } else if @has_marks_at_foot {
   "Move the marks to the top of their pages, or put one above the first line."
 } else {
@@ -41,12 +50,23 @@ pub fn open() { @is_open = true }
 
 // Her answers were about the old text's pages, so they go with it.
 fn set_text(changed: Str) {
-  @text = pasting.with_plain_spaces(changed)
+  mend_text(pasting.with_plain_spaces(changed))
+  @breaks_inside_lines = none
+}
+
+// The dialog's own changes to the marks leave her answer about those inside lines.
+fn mend_text(mended: Str) {
+  @text = mended
+  @draft.picked_pages.clear()
+}
+
+fn answer_inline_marks(are_breaks: Bool) {
+  @breaks_inside_lines = are_breaks
   @draft.picked_pages.clear()
 }
 
 fn add() {
-  var added = Reading { id: "", author: "", title: "", choices: Choices() }
+  var added = Reading { id: "", author: "", title: "", choices: @choices }
   @draft.apply_to(edit added)
   desk.add_reading(added, @text)
   (@text, @draft, @is_open) = ("", Details {}, false)
@@ -75,6 +95,13 @@ view Form() {
       <TextField/>
       <div class="stack">
         <DetailsFields details={edit @draft} has_numbers={@has_numbers}/>
+        if @survey is some(survey) {
+          <InlineMarksQuestion
+            survey={survey}
+            answer={@breaks_inside_lines}
+            on.answer={answer_inline_marks(value)}
+          />
+        }
         if @has_words { <Preview/> }
       </div>
     </div>
@@ -174,7 +201,11 @@ view MarksAtFoot() {
         "A mark begins a page, but these look as if they end theirs. If they don’t, put one above the first line too."
       </p>
       <div class="row">
-        <button type="button" class="small" on.click={set_text(pasting.with_marks_raised(@text))}>
+        <button
+          type="button"
+          class="small"
+          on.click={mend_text(pasting.with_marks_raised(@text, @choices.cutting))}
+        >
           "Move them to the top"
         </button>
       </div>
@@ -193,10 +224,14 @@ view NoBreaks() {
           "There are no page breaks, but {names.join(" and ")} look like page numbers. Where is each printed?"
         </p>
         <div class="row">
-          <button type="button" class="small" on.click={set_text(marking.with_marks(@text, :top))}>
+          <button type="button" class="small" on.click={mend_text(marking.with_marks(@text, :top))}>
             "At the top"
           </button>
-          <button type="button" class="small" on.click={set_text(marking.with_marks(@text, :foot))}>
+          <button
+            type="button"
+            class="small"
+            on.click={mend_text(marking.with_marks(@text, :foot))}
+          >
             "At the foot"
           </button>
         </div>

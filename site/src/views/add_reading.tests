@@ -183,3 +183,16 @@ test "a mark that's the author's citation is kept, and is refused as a break" {
   expect quotations(tab)
     == ["“Darby says so [p. 7] and he is right.” (Reed, n.d., p. 41; brackets in original)"]
 }
+
+test "her answer about inline marks outlasts moving them up, but not another text" {
+  tab = draft_reading("They lost their inde[p. 41]pendence. [p. 42]")
+  tab.click("They’re page breaks")
+  tab.click("Add reading")
+  expect pages(tab) == []
+  tab.click("Move them to the top")
+  tab.click("Add reading")
+  clip(tab, "They", "inde")
+  expect quotations(tab) == ["“They lost their independence.” (Reed, n.d., pp. 41–42)"]
+  paste_reading(tab, "Sedge", "[p. 7]\nDarby says so [p. 8] too.")
+  expect tab.is_visible("Say whether the marks inside lines are page breaks, or the author’s text.")
+}
