@@ -1,5 +1,5 @@
 import test_tabs { css }
-import ../steps { clip, open_sample }
+import ../steps { clip, draft_reading, open_sample }
 
 with test_tabs
 
@@ -20,5 +20,17 @@ test "a newly listed word warns in a quotation that was already trimmed, and a p
   tab.click("Edit the listed negations")
   tab.click("Back to the usual list")
   tab.click("Done")
+  expect tab.count(css(".negation")) == 0
+}
+
+test "a listed Chinese word warns from inside a run of text" {
+  tab = draft_reading("[p. 41] / They wrote 我们不走 on the gate.")
+  for button in ["Add reading", "Menu", "Edit the listed negations"] { tab.click(button) }
+  tab.type("Add a word", "不")
+  tab.press("enter")
+  tab.click("Done")
+  clip(tab, "on", "gate.")
+  expect tab.texts(css(".negation strong")) == ["This removes “我们不走”."]
+  clip(tab, "They", "gate.")
   expect tab.count(css(".negation")) == 0
 }
