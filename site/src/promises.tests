@@ -185,3 +185,33 @@ test "half of a split word isn't joined to another word when she skips the other
   choices.skipped_lines[line] = true
   expect quoted("their/inde[p. 42]pendence/went", choices: choices) == wording
 }
+
+const unspaced: List<Text> = ["不", "没有", "ない", "ません", "ノー", "not"]
+
+// None of these holds a listed word, or any part of one.
+table Around | before: Str   | after: Str {
+  nothing    | ""            | ""
+  chinese    | "我们"        | "走"
+  japanese   | "「行き"      | "でした。」"
+  mixed      | "1790年DNA是" | "的A"
+}
+
+test "a listed word is warned of anywhere in a run of Chinese or Japanese, and only there" {
+  around = (each(Around.all), each(Around.all))
+  (listed, printed) = (each(unspaced), each(unspaced))
+  expect warns(listed, "so {around.0.before}{printed}{around.1.after} so") == (listed == printed)
+}
+
+test "such a word may break anywhere with no hyphen, and then just its own lines warn" {
+  around = each(Around.all)
+  listed = each(unspaced.filter(word => word != "not"))
+  between = each(Between.all.filter(kind => kind != :space))
+  cut = listed.first_chars(each(0..listed.char_count() + 1)).size
+  (head, tail) = ("甲{around.before}{listed[..cut]}", "{listed[cut..]}{around.after}乙")
+  layout = laid_out("so {head}{between.text}{tail} so")
+  var clip = Clip { from: 0, to: 99 }
+  clip.apply(:strike(clip.from, clip.to))
+  warned = Extract(clip, layout.words, [listed]).warnings.map(warning => warning.word.text)
+  expect warned.has(head) == (cut > 0) and warned.has(tail) == (cut < listed.size)
+  expect warned.all(text => text == head or text == tail)
+}
