@@ -158,6 +158,8 @@ page begins, settles each of them.**
 - A broken word counts both joined and in halves, so removing "no-/tice" warns needlessly. One that's
   broken over two pages is cited by both. Halves that aren't mended, as in "nev- er" on one line, stay
   as they're printed, and each counts as the whole word.
+- A listed word in Chinese or Japanese script counts anywhere inside a run of text, even if a line's end
+  breaks it in two, and so does an English one between such characters. The run is kept or struck whole.
 - A proposed mend is used at once. Until it's approved, it's marked "To check" in the export, as an
   open warning is. Neither stops you from exporting. You're asked again if a skipped line or a page's
   number gives the word another second half.

@@ -9,23 +9,26 @@ import ./reading/sheets { Line, Part, Sheet, are_rising, parts_of }
 import ./reading/skips { sole_number }
 import ./rules/clip { Clip }
 import ./rules/extract { Extract }
-import ./rules/negations { terms_of }
+import ./rules/negations { has_unspaced, terms_of }
 import ./rules/page_number { PageNumber }
 import ./rules/word { Word }
 
 // A clip's piece that's a listed negation is in a kept word or in one that has a warning, however
-// the reading's lines are skipped and its words mended.
+// the reading's lines are skipped and its words mended. In Chinese or Japanese, it need only hold
+// one.
 pub proof fn no_negation_goes_unwarned(
   layout: Layout,
   clip: Clip,
   listed: [Text],
   part: Part,
   term: Text,
+  negation: Text,
 ) {
   require parts_of(layout.sheets).has(part) and part.role is not :missing_pages
   require clip.from <= part.at <= clip.to
   require terms_of(part.text) returns _
-  require terms_of(part.text).has(term) and listed.has(term)
+  require terms_of(part.text).has(term) and listed.has(negation)
+  require term == negation or (has_unspaced(negation) and term.contains(negation))
   claim if Extract(clip, layout.words, listed) returns extract {
     (any word in extract.kept { is_in(part, word) })
       or any warning in extract.warnings { is_in(part, warning.word) }

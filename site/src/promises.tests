@@ -19,6 +19,8 @@ test warns {
   "isn't", "it isn’t.12"           => true
   "never", "nev\u{2}er"            => true
   "not", "is\u{200b}not\u{200b}so" => true
+  "非", "并\u{2fae}如此"           => true
+  "no", "他说nothing了"            => false
   "no", "eco\u{ad}no\u{ad}mic"     => false
 }
 

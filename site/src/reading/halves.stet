@@ -1,7 +1,7 @@
 // A word's halves aren't mended if they're on one line, or if a footnote comes between them. Each
 // still has to count as the whole word, or a negation could be struck out in two harmless parts.
 import unicode
-import ../rules/negations { terms_of }
+import ../rules/negations { Seam, is_unspaced, terms_of }
 import ./numbering { edge_lines }
 import ./sheets { Line, Piece, Sheet }
 
@@ -49,4 +49,38 @@ fn pairs_at_mark(earlier: [Sheet], sheet: Sheet) -> List<(Piece, Piece)> {
     earlier.last_where(other => not other.lines.is_empty()) else panic("a word has no first half")
   heads = previous.lines[previous.lines.size - 1].pieces
   [(heads[heads.size - 1], line.pieces[0])]
+}
+
+// By a piece's position, each place where it may run on into another line with no hyphen.
+pub fn seams(sheets: [Sheet]) -> Map<Int, List<Seam>> {
+  var found = Map<Int, List<Seam>>()
+  for index, sheet in sheets {
+    for (head, tail) in unspaced_pairs_on(sheet, sheets.get(index + 1)?.lines else []) {
+      for at in [head.at, tail.at] { found.get_or_insert(at, []).push(Seam(head.text, tail.text)) }
+    }
+  }
+
+  found
+}
+
+// A line may go on overleaf if what follows it could be a footer, or begins as a footnote would.
+fn unspaced_pairs_on(sheet: Sheet, overleaf: [Line]) -> List<(Piece, Piece)> {
+  var pairs = List<(Piece, Piece)>()
+  for row, line in sheet.lines {
+    if unicode.split_suffix_where(line.text, is_unspaced).1.is_empty() { continue }
+    below = sheet.lines[row + 1..]
+    var tails = unspaced_openers(below.first_items(1))
+    if tails.is_empty() or below.size <= edge_lines {
+      tails += unspaced_openers(overleaf.first_items(edge_lines + 1))
+    }
+
+    for tail in tails { pairs.push((line.pieces[line.pieces.size - 1], tail)) }
+  }
+
+  pairs
+}
+
+fn unspaced_openers(lines: [Line]) -> List<Piece> {
+  openers = lines.flat_map(line => line.pieces.first_items(1))
+  openers.filter(piece => negations.has_unspaced(piece.text.first_chars(1)))
 }

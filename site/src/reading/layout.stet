@@ -1,5 +1,5 @@
 // A reading both as it was printed and as it's quoted, with its broken words put back together.
-import ../rules/negations
+import ../rules/negations { Seam }
 import ../rules/page_number { PageNumber, PageRange }
 import ../rules/word { Word, without_punctuation }
 import ./halves
@@ -52,6 +52,7 @@ pub fn Layout.new(text: Str, choices: Choices) -> Layout {
     approved: choices.approved_mends,
     spellings: spellings_in(printed),
     joint_terms: halves.joint_terms(printed),
+    seams: halves.seams(printed),
   }
 
   for index, sheet in printed {
@@ -108,6 +109,7 @@ type Joiner {
   approved: Map<Int, Mend>,
   spellings: Set<Text>,
   joint_terms: Map<Int, List<Text>>,
+  seams: Map<Int, List<Seam>>,
   words: List<Word> = [],
   breaks: List<Break> = [],
   // The index of the word that ended the author's last line, which the next line may go on with.
@@ -151,6 +153,7 @@ fn Joiner.add_line(edit self, line: Line, page: PageNumber) {
   for index, piece in line.pieces {
     var word = word_of(piece, page)
     if @joint_terms.get(piece.at) is some(joint) { word.terms += joint }
+    if @seams.get(piece.at) is some(seams) { word.seams = seams }
     if line.is_skipped {
       word.role = :skipped
     } else if index == 0 and @line_end is some(previous) {
@@ -203,6 +206,7 @@ fn Joiner.join(edit self, index: Int, tail: Word, take text: Text) {
   // The word counts both joined and in halves, so no way of mending it can hide a negation.
   edit word = @words[index]
   word.terms += tail.terms + negations.terms_of("{word.text}-{tail.text}")
+  word.seams += tail.seams
   word.text = text
   word.last = tail.at
   word.last_page = tail.last_page

@@ -1,4 +1,5 @@
 import unicode
+import ./negations { Seam, has_unspaced, matches }
 import ./page_number { PageNumber }
 
 pub type Role =
@@ -21,12 +22,20 @@ pub data Word {
   role: Role = :body,
   // The entries of a list of negations that this word would count as.
   terms: List<Text> = [],
+  // It also counts as any entry that one of these splits.
+  seams: List<Seam> = [],
 }
 
-pub fn Word.is_among(self, negations: [Text]) -> Bool {
-  claim result == any term in @terms { negations.has(term) }
+pub fn Word.is_among(self, listed: [Text]) -> Bool {
+  claim result == any entry in listed {
+    @terms.has(entry)
+      or (has_unspaced(entry) and any term in @terms { term.contains(entry) })
+      or any seam in @seams { seam.splits(entry) }
+  }
 
-  @terms.any(term => negations.has(term))
+  listed.any(
+    entry => @terms.any(term => matches(term, entry)) or @seams.any(seam => seam.splits(entry))
+  )
 }
 
 pub fn Word.bare(self) -> Str { without_punctuation(@text) }
