@@ -9,28 +9,13 @@ browser. It's written in Stet, whose pages are experimental, and has only been t
     stet prove          # proves the claims
     stet release        # writes the site to site/dist
 
-## Questions for the owner
+## Limits
 
-Each of these can still give a wrong quotation or page with nothing marked in the export, so settle them
-before a release. Here "/" is a line break.
-
-1. **Should older readings be brought under today's rules?** One that was added without a `Caution` still
-   skips any outer line that has its page's number or repeats, such as "42 men were freed" on page 42,
-   and runs a preface into page 1, with no ellipsis. Changing that would reword saved quotations. They
-   could be marked "To check" instead.
-2. **Should a skipped line inside a quotation need approval, as a mend does?** A speaker's name or an
-   unpunctuated refrain at the edge of two pages is taken for a header, as "Table 2" is on page 2. And
-   any outer line can be skipped by hand. The passage shows what was skipped, but the export doesn't.
-3. **Should footnotes be set apart?** They're treated as text. One that has a full stop can cut a
-   sentence off from a negation on the page before, so a selection after it isn't warned of. And "inde-"
-   is mended to a footnote's number, which can't be put right if the footnote is too long to skip.
-4. **Should the page ask where a jump is?** In `[p. 41] / a / --- / b / [p. 58]`, "b" is put on page 42
-   with no ellipsis before it, though it could be on 57. "Which page a word is on" lists other guesses.
-5. **Should more things count as breaks?** A `[p. 42]` inside a line doesn't, nor does `---` or
-   `[Page break]` in a text that has a form feed, and two `---` in a row make no blank page. Later words
-   then get too low a page, which only the preview shows. A page before page 1 is cited as "p. ?".
-6. **Which languages are meant?** A Chinese or Japanese negation can be listed, but is only noticed where
-   it stands alone. Abbreviations are English, and an unlisted one before a capital ends the sentence.
+- Footnotes stay text for now.
+- An unnumbered page beside a jump is counted on from the page before. A mark settles it.
+- Nothing but what's named below becomes a break, two `---` in a row make no blank page, and a page
+  before page 1 is cited as "p. ?".
+- Sentences and abbreviations are read as English.
 
 ## Using it
 
@@ -55,13 +40,14 @@ about calls that return, so they don't rule out a panic, and they say nothing of
 
 | Rule | Proved | Only tested |
 |-|-|-|
-| The words are the author's | Each line is on just one page, in order, and its pieces spell it. Each piece is in just one word, in order. A mend changes nothing but hyphens and spaces | Cutting the text at line ends, spaces and dashes; which rows of hyphens or lines in brackets or rules are breaks and marks; where a mend is made, and which; the space between two lines |
-| Every omission inside a quotation shows as an ellipsis | The quotation has just the kept words, in order, with an ellipsis at each omission that has something on both sides. A jump in the page numbers is an omission. So is the step from a preface to page 1, except in an older reading. Only a skipped line is passed over without one, and that's among the three at its page's top or foot | Finding the headers, and that your choice to skip a line is followed |
+| The words are the author's | Each line is on just one page, in order, and its pieces spell it. Each piece is in just one word, in order. A mend changes nothing but hyphens and spaces | Cutting the text at line ends, inline marks, spaces and dashes; which rows of hyphens or lines in brackets or rules are breaks and marks; where a mend is made, and which; which words a mark splits; the space between two lines |
+| Every omission inside a quotation shows as an ellipsis | The quotation has just the kept words, in order, with an ellipsis at each omission that has something on both sides. A jump in the page numbers is an omission. So is the step from a preface to page 1, except in an older reading. Only a skipped line is passed over without one, and that's among the three at its page's top or foot | Finding the headers, and that your choice to skip a line is followed; when an older quotation is marked "Pages may be missing" |
+| No quotation passes as checked over a skipped line that you haven't approved | Each skipped line that begins between the start of the first kept word and the end of the last is named as one to check, unless you've approved it or skipped it by hand, or it reads as only its page's number | Reading a line as only a number; that no other line is named; that the buttons record your answer, and accept no warning |
 | Every added word is in brackets | Each addition is written once, between brackets, at its place among the words and the other additions. Making one changes none at another place | That the place is the one you pressed. That an addition holds no bracket is checked as it's typed or loaded |
 | The cited pages run exactly from the first kept word to the last | A word runs from its first piece's page to its last's. The reference prints where the first kept word starts and the last one ends, in each style. If the reading's pages are in order, every kept word is on those pages. A quotation that has one outside them is flagged | Working out the pages' numbers, except as below; writing Roman numerals; which notes on the author's own marks follow the pages |
-| Removing a listed negation always raises a warning | Each piece of the clip that's recognized as listed is in a kept word, or in one that has a warning, however lines are skipped and words mended. Only a recognized word that's removed has one | Recognizing it through case, punctuation and hyphens, or in two halves; widening a selection to its sentences |
+| Removing a listed negation always raises a warning | Each piece of the clip that's recognized as listed is in a kept word, or in one that has a warning, however lines are skipped and words mended. That includes a run of letters that holds a listed Chinese or Japanese word. Only a recognized word that's removed has one | Recognizing it through case, punctuation and hyphens, or in two halves; telling those scripts from others; widening a selection to its sentences |
 | A warning is accepted only for the wording that you saw | A trim or an addition takes back your acceptance. It's also recorded with a wording, and counts only while the quotation has just that one, whatever changes it | That the page records the wording that it shows, and records older work's before its reading changes |
-| The export has your quotations, by chapter | Each one that has a kept word and whose reading is there is exported once, under its own chapter, with the wording and reference above. Any open warning, unapproved mend or flag is marked just after it | Laying out each reading from its own text; noting each mend for approval, and taking an approval back; writing the four formats; your notes and the list of sources |
+| The export has your quotations, by chapter | Each one that has a kept word and whose reading is there is exported once, under its own chapter, with the wording and reference above. Any open warning, unapproved mend or skip, or flag is marked just after it | Laying out each reading from its own text; noting each mend for approval, and taking an approval back; writing the four formats; your notes and the list of sources |
 
 What the page draws, saving, backups and Undo are only tested. One test prints generated sentences
 over pages with headers and broken words, and compares the cited result with a plain model. Another
@@ -142,11 +128,12 @@ page begins, settles each of them.**
 - A clip takes in its whole sentences, with what you didn't select struck out. So starting just after
   "It is not true that" raises a warning. It reaches at most 120 words each way. A blank line ends a
   sentence only after a stop or a heading in title case, since the text may be double-spaced.
-- A line is skipped if it has its page's number at either end, and otherwise repeats at the same edge of
-  another page, whatever its capitals or punctuation. Any other line that begins with a small letter or
-  ends in a full stop is left for you, unless it's a publisher's notice. Of the rest, one with its page's
-  number is skipped if it repeats or is in title case. Without the number it has to repeat, and a question
-  or a reply has to be on a third of the pages, and at least three. An older reading skips what it did.
+- A line is skipped if it has the number that its page is cited by at either end, and otherwise repeats at
+  the same edge of another page, whatever its capitals or punctuation. Any other line that begins with a
+  small letter or ends in a full stop is left for you, unless it's a bare page number or a publisher's
+  notice. Of the rest, one with its page's number is skipped if it repeats or is in title case. Without
+  the number it has to repeat, and a question or a reply has to be on a third of the pages, and at least
+  three. A line with half of a word that a mark splits is left for you. An older reading skips what it did.
 - A skipped line between the start of a quotation's first kept word and the end of its last is marked
   "To check" until you approve it, in older readings too, and even beside an ellipsis. Approving it is
   the same as skipping it by hand: it covers that line in every quotation, outlasts a renumbering, and
