@@ -45,6 +45,12 @@ spec fn is_joined(whole: Word, head: Word, tail: Part) -> Bool {
     and every term in head.terms { whole.terms.has(term) }
 }
 
+proof fn more_terms_still_count(head: Word, whole: Word, part: Part) {
+  require part.role is :body and counts_as(head, part)
+  require every term in head.terms { whole.terms.has(term) }
+  claim counts_as(whole, part)
+}
+
 proof fn a_mend_is_accounted_for(words: [Word], seen: [Part], index: Int, whole: Word, tail: Part) {
   require account_for(words, seen) and are_rising(seen + [tail])
   require ends_body(words, index) and is_joined(whole, words[index], tail)
@@ -57,7 +63,10 @@ proof fn a_mend_is_accounted_for(words: [Word], seen: [Part], index: Int, whole:
   prove every part in seen { is_in(part, whole) == is_in(part, head) }
   filter_same(seen, part => is_in(part, whole), part => is_in(part, head))
   prove parts_in(whole, seen + [tail]) == parts_in(head, seen) + [tail]
-  prove every part in parts_in(head, seen) { counts_as(whole, part) }
+  prove every part in parts_in(head, seen) { counts_as(whole, part) } by {
+    more_terms_still_count(head, whole, part)
+  }
+
   prove is_made_of(whole, parts_in(head, seen) + [tail])
   prove are_in_order(mended)
   prove is_in(tail, mended[index])
