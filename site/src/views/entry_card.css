@@ -20,6 +20,7 @@
 
 .entry:hover { background: var(--muted) }
 .doubts { display: flex; flex-wrap: wrap; gap: 0.35rem }
+.badge { flex: 0 1 auto; height: auto; white-space: normal; overflow-wrap: anywhere }
 
 blockquote {
   margin: 0;

@@ -9,3 +9,4 @@
 .question.unanswered { border-style: dashed; border-color: var(--primary-text) }
 legend { margin: 0; padding-inline: 0.3rem }
 p { margin: 0 }
+mark { white-space: nowrap }

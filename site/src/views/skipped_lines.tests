@@ -66,3 +66,15 @@ test "an approval covers one line and no warning, whichever tab gives it" {
   tab.click("All quotations")
   expect doubts(tab) == ["Removes “NO”", "Removes “NO”"]
 }
+
+test "a long line's name doesn't spill sideways on a phone" {
+  notice = "This content downloaded from the Fen Review’s archive on Friday, 8 January, at noon"
+  tab = clipped("[p. 41] / Rents / {notice} / [p. 42] / rose. / {notice}", "Rents", "rose.")
+  tab.resize(390, 800)
+  for button in ["Clip", "All quotations", "Chapters"] {
+    tab.click(button)
+    expect not tab.overflows_horizontally(css("html, .bench, .cards, .entry"))
+  }
+
+  expect doubts(tab) == ["Skips “{notice}”"]
+}
