@@ -146,7 +146,8 @@ page begins, settles each of them.**
   broken over two pages is cited by both. Halves that aren't mended, as in "nev- er" on one line, stay
   as they're printed, and each counts as the whole word.
 - A listed word in Chinese or Japanese script counts anywhere inside a run of text, even if a line's end
-  breaks it in two, and so does an English one between such characters. The run is kept or struck whole.
+  breaks it in two, though not in three. So does an English one between such characters. The run is kept
+  or struck whole.
 - A proposed mend is used at once. Until it's approved, it's marked "To check" in the export, as an
   open warning is. Neither stops you from exporting. You're asked again if a skipped line or a page's
   number gives the word another second half.
