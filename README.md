@@ -11,7 +11,8 @@ browser. It's written in Stet, whose pages are experimental, and has only been t
 
 ## Limits
 
-- Footnotes stay text for now.
+- The text can't settle what's a footnote. "CO2" above a line that begins "2 years" is taken for one,
+  and a note is missed if its call is. So notes and calls wait for your approval (see *Footnotes*).
 - An unnumbered page beside a jump is counted on from the page before. A mark settles it.
 - Nothing but what's named below becomes a break, two `---` in a row make no blank page, and a page
   before page 1 is cited as "p. ?".
@@ -120,6 +121,34 @@ page begins, settles each of them.**
 - In a text with no breaks, where a page begins if it was pasted without its neighbors, prints no
   number, or has fewer than three lines besides its number. The offer may not mark it.
 
+## Footnotes
+
+- **A possible call** is one to three digits, plain or raised, that end a word straight after a letter or
+  closing punctuation, as in "rose.12".
+- **Finding notes.** In a new reading, a page's notes start at the first line that begins with the number
+  of a possible call above it, then an optional full stop, a space and text. They run to the page's end,
+  apart from skipped lines. A row of hyphens or underscores just above goes with them, and is never
+  quoted. Each line that begins likewise with the next number opens the next note.
+- **Your say.** You can approve a page's notes, say that it has none, or start them at any line, which
+  approves them. Lines before the first numbered note continue the previous page's last note. After a
+  jump, or with none to continue, they're an unnumbered note.
+- **A quotation from the body** passes over notes with no ellipsis, and its words are mended and its
+  sentences taken in across them. Until you approve a page's notes, a quotation that passes over them or
+  comes from them is marked "To check", and a listed negation in them warns any clip whose sentence they
+  interrupt, even at the reading's end.
+- **A call** that has the number of a note on its page is dropped with no ellipsis, unless it could finish
+  a number, as in "3.5", "1,200" or "4:12". A quotation that keeps its word is marked "To check" until
+  you approve that or keep the digits. You can drop any other possible call too, as endnotes need.
+- **A quotation from a note** stays within that note, and leaves out its opening number. It's cited as
+  "p. 41, footnote 12" in APA, "41n12" in MLA and Chicago, and "p. 41, n. 12" in Harvard. An unnumbered
+  note just lacks the number. A selection with only one end in a note, or its ends in two, is refused.
+- **Changes.** Your choices cover every quotation, can be undone, and outlast reloads, backups and
+  renumbering. When notes change, quotations keep their trims and additions, and take in any more of
+  their sentences as struck words. A change is refused, naming the quotation, if its first and last kept
+  words would make a refused selection.
+- **A reading that was saved before footnotes were found** has none until you start some, or press
+  *Find footnotes* in its details. Its quotations stay as they are until then.
+
 ## Where the brief was silent
 
 - "Chapter" means a chapter of your thesis, and not of the reading.
@@ -140,8 +169,7 @@ page begins, settles each of them.**
   accepts no warning. A line that's only the number that its page is cited by, such as "41" or "- 41 -",
   needs no approval. "Page 41 of 99" does, and so does a printed number that differs from the cited one.
 - A negation in a skipped line raises a warning too, in case the line isn't a header. Only the three
-  lines at a page's top or foot can be skipped. A longer footnote has to be struck out, and so shows
-  as an ellipsis.
+  lines at a page's top or foot can be skipped.
 - A broken word counts both joined and in halves, so removing "no-/tice" warns needlessly. One that's
   broken over two pages is cited by both. Halves that aren't mended, as in "nev- er" on one line, stay
   as they're printed, and each counts as the whole word.
