@@ -213,6 +213,18 @@ test "work from before the review keeps its wording and its pages" {
   expect doubts(tab) == ["Skips “42 men were freed”", "Pages may be missing"]
 }
 
+test "a doubt about its pages shows beside the open quotation, and only that one" {
+  (contents, opening, flags) = each(
+    (old_backup, "Eels do", "Pages out of order."),
+    (unreviewed_backup, "The tenants", "Pages may be missing."),
+    (unreviewed_backup, "In that year", ""),
+  )
+  tab = open_restored(contents.bytes)
+  index = try quotations(tab).find_where(cited => cited.contains(opening))
+  tab.click(css(".cited", text: quotations(tab)[index]))
+  expect tab.texts(css(".editor .alert strong")).join("") == flags
+}
+
 test "work from after the review keeps even its headers, its inline marks and its doubled breaks" {
   tab = open_restored(reviewed_backup.bytes)
   expect quotations(tab) == [

@@ -11,7 +11,7 @@ import ./filing { Filing }
 import ./mends { Mends }
 import ./skipped_lines { SkippedLines }
 import ./trimmer { Trimmer }
-import ./warnings { Warnings }
+import ./warnings { PageFlags, Warnings }
 
 pub view QuoteEditor(entry: Entry, layout: Layout) {
   fn apply(change: Edit) { library.change_quote(entry.id, it => it.clip.apply(change)) }
@@ -28,6 +28,7 @@ pub view QuoteEditor(entry: Entry, layout: Layout) {
     />
     <Quotation entry={entry}/>
     <Warnings extract={entry.extract} on.edit={apply(value)}/>
+    <PageFlags extract={entry.extract}/>
     if not entry.skips.is_empty() {
       <div>
         <h3>

@@ -26,3 +26,18 @@ pub view Warnings(extract: Extract, on.edit: Edit) {
     </div>
   }
 }
+
+pub view PageFlags(extract: Extract) {
+  if not extract.cites_every_word() {
+    <div class="alert warning" role="alert">
+      <p><strong>"Pages out of order. "</strong>"It has a word that isn’t on the cited pages."</p>
+    </div>
+  }
+  if extract.may_lack_pages {
+    <div class="alert warning" role="alert">
+      <p>
+        <strong>"Pages may be missing. "</strong>"It runs from a preface into page 1 with no ellipsis."
+      </p>
+    </div>
+  }
+}
