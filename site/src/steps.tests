@@ -27,6 +27,15 @@ pub fn draft_reading(text: Str) -> BrowserTab {
 // A speaker's name heads both pages, so it's taken for a header.
 pub const hamlet = "[p. 41] / HAMLET / I loved you once. / OPHELIA / You made me believe so. / [p. 42] / HAMLET / Thou should have doubted him."
 
+// Two notes come between the halves of a word.
+pub const rents = "[p. 41] / Rents rose.12 They lost their inde- / 12 See Darby. He gives no figures / for the south. / 13 Ibid. / 41 / [p. 42] / pendence at last."
+
+pub fn open_reading(text: Str) -> BrowserTab {
+  tab = draft_reading(text)
+  tab.click("Add reading")
+  tab
+}
+
 pub fn pages(tab: BrowserTab) -> List<Text> { tab.texts(css(".folio")) }
 
 // A word in the reader.

@@ -1,6 +1,7 @@
 import json { Json }
 import ../rules/page_number { PageNumber }
 import ./breaks { Cutting }
+import ./footnotes { Start }
 import ./hyphens { Mend }
 
 // What the student has said about a reading. Its text is kept apart and never changes, because
@@ -32,13 +33,17 @@ pub data Choices {
   skipped_lines: Map<Int, Bool> = Map(),
   // These are by the position of the piece that has the hyphen.
   approved_mends: Map<Int, Mend> = Map(),
+  // Whether footnotes are looked for on the pages that she has said nothing of.
+  finds_notes: Bool = false,
+  // These are by the page's index, so they outlast a renumbering.
+  note_starts: Map<Int, Start> = Map(),
 }
 
 Reading is Json
 Caution is Json
 Choices is Json
 
-pub fn Choices.new() -> Choices { Choices { cutting: :merging, caution: :keen } }
+pub fn Choices.new() -> Choices { Choices { cutting: :merging, caution: :keen, finds_notes: true } }
 
 pub fn Reading.year_label(self) -> Text {
   if @year.is_empty() { "n.d." } else { @year }

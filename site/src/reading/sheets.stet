@@ -1,8 +1,9 @@
 // A reading as it was printed, in pages, lines and pieces.
 import unicode
 import ../rules/page_number { PageNumber }
-import ../rules/word { Role, has_word }
+import ../rules/word { Note, Role, has_word }
 import ./breaks { Leaf }
+import ./footnotes { NoteLine }
 import ./numbering
 import ./reading { Caution, Choices }
 import ./rivals
@@ -19,6 +20,7 @@ pub data Line {
   continues_word: Bool,
   can_be_skipped: Bool,
   is_skipped: Bool,
+  footnote: NoteLine?,
 }
 
 // `at` is a position of the page's own, for the stand-in that marks missing pages before it.
@@ -120,9 +122,17 @@ pub fn sheets_of(text: Str, choices: Choices) -> List<Sheet> {
       :wary | :keen => numbers[index] != numbers[index - 1].plus(1)
     }
 
+    skipped = skipped_on(leaf, choices, found)
+    notes = footnotes.notes_among(
+      leaf.lines.filter(line => not skipped.has(line.number)),
+      choices.note_starts.get(index),
+      choices.finds_notes,
+      if follows_gap { none } else { sheets.last()?.last_note() },
+    )
+
     var sheet = Sheet { at, number: numbers[index], follows_gap, lines: [] }
     at += 1
-    sheet.lines = lines_of(leaf, choices, found, edit at)
+    sheet.lines = lines_of(leaf, skipped, notes, edit at)
     proof rise_together(
       sheet.gap_parts(),
       sheet.lines.flat_map(line => line.parts(sheet.number)),
@@ -136,8 +146,16 @@ pub fn sheets_of(text: Str, choices: Choices) -> List<Sheet> {
   sheets
 }
 
-// `found` has the numbers of the running lines, and `at` is the next free position.
-fn lines_of(leaf: Leaf, choices: Choices, found: Set<Int>, edit at: Int) -> List<Line> {
+fn Sheet.last_note(self) -> Note? { @lines.last_where(line => not line.is_skipped)?.footnote?.note }
+
+// The numbers of a page's skipped lines. `found` has those of the running lines.
+fn skipped_on(leaf: Leaf, choices: Choices, found: Set<Int>) -> Set<Int> {
+  outer = numbering.edges_of(leaf).map(line => line.number)
+  Set.of(outer.filter(number => choices.skipped_lines.get(number) else found.has(number)))
+}
+
+// `at` is the next free position.
+fn lines_of(leaf: Leaf, skipped: Set<Int>, notes: Map<Int, NoteLine>, edit at: Int) -> List<Line> {
   claim fill_leaf(result, leaf)
   claim every page: PageNumber {
     rise_within(result.flat_map(line => line.parts(page)), old at, at)
@@ -148,7 +166,6 @@ fn lines_of(leaf: Leaf, choices: Choices, found: Set<Int>, edit at: Int) -> List
     invariant lines.size == row and begin_leaf(lines, leaf)
 
     can_be_skipped = numbering.is_at_edge(row, leaf.lines.size)
-    is_wanted_skipped = choices.skipped_lines.get(line.number) else found.has(line.number)
     next = Line {
       number: line.number,
       text: line.text,
@@ -156,7 +173,8 @@ fn lines_of(leaf: Leaf, choices: Choices, found: Set<Int>, edit at: Int) -> List
       follows_blank: line.follows_blank,
       continues_word: line.continues_word,
       can_be_skipped,
-      is_skipped: can_be_skipped and is_wanted_skipped,
+      is_skipped: can_be_skipped and skipped.has(line.number),
+      footnote: notes.get(line.number),
     }
 
     at += next.pieces.size

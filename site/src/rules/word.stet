@@ -2,6 +2,9 @@ import unicode
 import ./negations { Seam, has_unspaced, matches }
 import ./page_number { PageNumber }
 
+// A footnote. `line` is the number of its first line, which tells it from every other.
+pub data Note { line: Int, number: Int? }
+
 pub type Role =
   | body           // What the author wrote.
   | skipped        // Part of a running header, a footer or a page number.

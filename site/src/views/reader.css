@@ -33,6 +33,9 @@
 .line.spaced { margin-top: 0.9rem }
 .line.skipped { color: var(--muted-foreground); font-size: 0.85rem; letter-spacing: 0.08em }
 
+.line.footnote { padding-inline-start: 0.75rem; border-inline-start: 3px solid var(--border); font-size: 0.9rem }
+.line.opens-notes { margin-top: 0.9rem }
+
 .piece { padding-block: 0.15em; cursor: text; user-select: none; scroll-margin-block: 8rem }
 .piece.quoted { background: var(--highlight-faint) }
 .piece.selected { background: var(--highlight) }
@@ -80,7 +83,7 @@
 /* Where the printed lines don't fit, they run on as a paragraph. */
 @container (width < 36rem) {
   .paper { padding: 1.5rem 1rem 1rem; font-size: 1.05rem }
-  .line:not(.skipped) { display: inline }
+  .line:not(.skipped, .footnote) { display: inline }
   .skip { position: static; display: inline-block; margin-inline: 0.3rem; background: var(--muted) }
-  .line.spaced:not(.skipped)::before { content: ""; display: block; height: 0.9rem }
+  .line.spaced:not(.skipped, .footnote)::before { content: ""; display: block; height: 0.9rem }
 }

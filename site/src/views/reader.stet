@@ -39,13 +39,20 @@ pub view Reader(layout: Layout) {
 view Paper(sheet: Sheet, words: sweep, selection: Stroke?) {
   first_line = sheet.lines.first_where(line => not line.is_skipped)?.number
   last_line = sheet.lines.last_where(line => not line.is_skipped)?.number
+  first_note = sheet.lines.first_where(line => line.footnote is not none)?.number
 
   <div class="leaf">
     if sheet.follows_gap { <p class="gap">"The page numbers jump here."</p> }
     <section class="paper" aria-label="Page {sheet.number.label()}">
       <span class="folio">"p. {sheet.number.label()}"</span>
       for line in sheet.lines {
-        <div class="line" class.spaced={line.follows_blank} class.skipped={line.is_skipped}>
+        <div
+          class="line"
+          class.spaced={line.follows_blank}
+          class.skipped={line.is_skipped}
+          class.footnote={line.footnote is not none}
+          class.opens-notes={line.number == first_note}
+        >
           if line.is_skipped {
             <span class="furniture">{line.text}</span>
           } else {

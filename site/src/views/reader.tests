@@ -1,5 +1,5 @@
 import test_tabs { css }
-import ../steps { clip, open_sample, paste_reading, piece, quotations }
+import ../steps { clip, open_reading, open_sample, paste_reading, piece, quotations, rents }
 
 with test_tabs
 
@@ -56,4 +56,11 @@ test "a selection that's half made doesn't carry over to another reading" {
   tab.tap(piece("swim."))
   tab.tap(piece("swim."))
   expect quotations(tab) == ["“swim.” (Reed, n.d., p. 3)"]
+}
+
+test "footnotes are set apart from the body, and from the page's number" {
+  tab = open_reading(rents)
+  expect tab.texts(css(".footnote .piece")).join(" ")
+    == "12 See Darby. He gives no figures for the south. 13 Ibid."
+  expect tab.texts(css(".furniture")) == ["41"]
 }
