@@ -2,6 +2,7 @@
 import ./citation
 import ./notebook { Notebook, Quote }
 import ./reading/layout { Break, Layout }
+import ./reading/note_blocks { NoteBlock }
 import ./reading/skips { Skip }
 import ./rules/extract { Extract, a_stretch_is_enough }
 import ./rules/word { Word }
@@ -16,6 +17,8 @@ pub data Entry {
   breaks: List<Break>,
   // The skipped lines between the start of the first kept word and the end of the last.
   skips: List<Skip>,
+  // The pages' notes that it passes over, or comes from.
+  notes: List<NoteBlock>,
 }
 
 // `layout` is that of the quote's reading.
@@ -48,6 +51,17 @@ pub fn entry_of(quote: Quote, notebook: Notebook, layout: Layout) -> Entry? {
     }
   }
 
+  // It has just the notes that have a piece in that same stretch.
+  claim if result is some(entry) {
+    every block in layout.notes {
+      entry.notes.has(block)
+        == (entry.extract.kept.first() is some(first)
+          and entry.extract.kept.last() is some(last)
+          and first.at <= block.last
+          and block.at <= last.last)
+    }
+  }
+
   reading = try notebook.reading(quote.reading_id)
   clip = quote.clip
   words = layout.words_between(clip.from, clip.to)
@@ -59,6 +73,7 @@ pub fn entry_of(quote: Quote, notebook: Notebook, layout: Layout) -> Entry? {
     quote,
     citation: citation.cite(extract, reading, notebook.style),
     skips: skips_among(layout.skips, extract.kept),
+    notes: notes_among(layout.notes, extract.kept),
     extract,
     breaks,
   }
@@ -70,14 +85,22 @@ fn skips_among(skipped: [Skip], kept: [Word]) -> List<Skip> {
   skipped.filter(skip => first.at < skip.at < last.last)
 }
 
+fn notes_among(blocks: [NoteBlock], kept: [Word]) -> List<NoteBlock> {
+  first = kept.first() else return []
+  last = kept[kept.size - 1]
+  blocks.filter(block => first.at <= block.last and block.at <= last.last)
+}
+
 fn breaks_among(breaks: [Break], kept: [Word]) -> List<Break> {
-  claim result == breaks.filter(found => kept.any(word => word.at <= found.at <= word.last))
+  claim result == breaks.filter(
+    found => kept.any(word => word.role == found.role and word.at <= found.at <= word.last)
+  )
 
   // Most of a reading's breaks are ruled out by these two, without a search of the words.
   from = kept.map(word => word.at).min() else return []
   to = kept.map(word => word.last).max() else return []
   breaks.filter(
-    found => from <= found.at <= to and kept.any(word => word.at <= found.at <= word.last)
+    found => from <= found.at <= to and kept.any(word => word.has_piece(found.at, found.role))
   )
 }
 
@@ -97,6 +120,10 @@ pub fn Entry.doubts(self) -> List<Text> {
   }
 
   claim every skip in @skips { skip.is_approved or result.has("Skips “{skip.text}”") }
+  claim every block in @notes {
+    block.is_approved or result.has("Approve the notes on p. {block.page.label()}")
+  }
+
   claim @extract.cites_every_word() or result.has("Pages out of order")
   claim not @extract.may_lack_pages or result.has("Pages may be missing")
 
@@ -106,10 +133,14 @@ pub fn Entry.doubts(self) -> List<Text> {
       and not @extract.may_lack_pages
       and (every warning in @extract.warnings { warning.is_accepted })
       and (every skip in @skips { skip.is_approved })
+      and (every block in @notes { block.is_approved })
       and every found in @breaks { found.is_approved })
 
   var doubts = @extract.open_warnings().map(warning => "Removes “{warning.word.bare()}”")
   doubts += @skips.filter(skip => not skip.is_approved).map(skip => "Skips “{skip.text}”")
+  doubts += @notes
+    .filter(block => not block.is_approved)
+    .map(block => "Approve the notes on p. {block.page.label()}")
   mended = @breaks.filter(found => not found.is_approved)
   doubts += mended.map(found => "Approve “{found.spelled(found.mend)}”")
   if not @extract.cites_every_word() { doubts.push("Pages out of order") }

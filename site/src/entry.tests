@@ -1,5 +1,7 @@
 // Prints a sentence over several pages as a book would, and checks that a trim of what's read back
 // comes to what a plain model says.
+import ./reading/footnotes { Start }
+import ./reading/layout { laid_out }
 import ./reading/reading { Caution, Choices, Reading }
 import ./reading/sentences
 import ./rules/clip { Clip }
@@ -163,4 +165,59 @@ test "a quotation is flagged just if it shows a preface running on with no ellip
   entry = try entry_for(clip, Layout(text, Choices { ..Choices(), caution }))
   shown = entry.extract.wording.replace("[sic]", "").replace(" ", "")
   expect entry.doubts().has("Pages may be missing") == shown.contains("prefacebook")
+}
+
+pub const rents = "[p. 41]/Rents rose.12 They lost their inde-/12 See Darby. He gives no figures/for the south./13 Ibid./41/[p. 42]/pendence at last."
+
+// The first piece that reads as `text`.
+pub fn place_of(layout: Layout, text: Str) -> Int {
+  pieces = layout.sheets.flat_map(sheet => sheet.lines).flat_map(line => line.pieces)
+  pieces.first_where(piece => piece.text == text)?.at else panic("no such piece")
+}
+
+// The quotation from the piece `first` to the piece `last`, and then what's to check in it.
+fn clipped(text: Str, first: Str, last: Str, choices: Choices = Choices()) -> List<Text> {
+  layout = laid_out(text, choices: choices)
+  clip = sentences.clip_of(layout, place_of(layout, first), place_of(layout, last))
+  entry = entry_for(clip else return [], layout) else return []
+  shown: List<Text> = [entry.cited() else ""]
+  shown + entry.doubts()
+}
+
+fn starting(page_index: Int, start: Start) -> Choices {
+  Choices { ..Choices(), note_starts: Map.of([page_index], index => (index, start)) }
+}
+
+test "a quotation passes over notes, whose negations warn it until she approves them" {
+  cited = "“They lost their independence at last.” (Marsh 41–42)"
+  expect clipped(rents, "They", "last.")
+    == [cited, "Removes “no”", "Approve the notes on p. 41", "Approve “independence”"]
+  expect clipped(rents, "They", "last.", choices: starting(0, :line(1)))
+    == [cited, "Approve “independence”"]
+}
+
+test "a clip takes in its sentence from the other side of the notes" {
+  text = "[p. 41]/Rents rose.12 It is not true that/12 See Darby./[p. 42]/Monck drained the fen."
+  expect clipped(text, "Monck", "fen.", choices: each(Choices(), starting(0, :line(1))))
+    == ["“Monck drained the fen.” (Marsh 42)", "Removes “not”"]
+}
+
+test "notes warn a sentence that breaks off above them, but not one that has ended" {
+  rest = each("", "/[p. 58]/Eels swim.", "/[p. 42]/Eels swim.")
+  text = "[p. 41]/Rents rose.2 Kilns burned for/2 years without a pause.{rest}"
+  expect clipped(text, "Kilns", "burned")[1..] == ["Removes “without”"]
+  expect clipped(text, "Kilns", "burned", choices: starting(0, :line(1))).size == 1
+  expect clipped(text, "Rents", "Rents").size == 1
+  expect clipped(text.replace("for/", "on./"), "Kilns", "on.").size == 1
+}
+
+test "a note's mend isn't that of a word that's broken round it" {
+  text = "[p. 41]/So.1 Their inde-/1 See Dar-/by./[p. 42]/pendence."
+  expect clipped(text, "Their", "pendence.", choices: starting(0, :line(1)))
+    == ["“Their independence.” (Marsh 41–42)", "Approve “independence”"]
+}
+
+test "notes hide no jump, and no word is mended over one" {
+  expect clipped("[p. 41]/So.1 Their inde-/1 See./[p. 58]/pendence.", "Their", "pendence.")
+    == ["“Their inde- … pendence.” (Marsh 41–58)", "Approve the notes on p. 41"]
 }

@@ -1,18 +1,25 @@
 // What it means for a reading's words to be a true account of its printed pieces. Only claims use
 // this.
 import ../rules/negations
-import ../rules/word { Word }
+import ../rules/word { Role, Word }
 import ./sheets { Part }
 
-// No two words share a piece, though a skipped line may lie between a broken word's halves.
+// No two words share a piece, though a skipped line or another text's words may lie between a
+// broken word's halves. Missing pages can't.
 pub spec fn are_in_order(words: [Word]) -> Bool {
   every later, word in words {
     word.at <= word.last
-      and (word.role is :body or word.at == word.last)
+      and (word.role is :body | :note(_) or word.at == word.last)
       and every earlier in 0..later {
-        words[earlier].at < word.at and (word.role is :skipped or words[earlier].last < word.at)
+        words[earlier].at < word.at
+          and (not ends_words_of(word, words[earlier].role) or words[earlier].last < word.at)
       }
   }
+}
+
+// Whether no earlier word that has `role` can go on past this one.
+pub spec fn ends_words_of(word: Word, role: Role) -> Bool {
+  word.role == role or word.role is :missing_pages
 }
 
 pub spec fn is_in(part: Part, word: Word) -> Bool {
@@ -44,6 +51,7 @@ pub spec fn is_made_of(word: Word, parts: [Part]) -> Bool {
 
 pub spec fn counts_as(word: Word, part: Part) -> Bool {
   if part.role is :missing_pages { return word.terms.is_empty() }
+  if part.is_unapproved and not word.unapproved_pieces.has(part.at) { return false }
   if negations.terms_of(part.text) returns terms {
     every term in terms { word.terms.has(term) }
   }

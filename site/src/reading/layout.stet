@@ -1,10 +1,13 @@
 // A reading both as it was printed and as it's quoted, with its broken words put back together.
 import ../rules/negations { Seam }
 import ../rules/page_number { PageNumber, PageRange }
-import ../rules/word { Word, without_punctuation }
+import ../rules/word { Role, Word, without_punctuation }
 import ./halves
 import ./hyphens { Mend }
-import ./joining { account_for, are_in_order, counts_as, is_in, is_made_of, letters, parts_in }
+import ./joining {
+  account_for, are_in_order, counts_as, ends_words_of, is_in, is_made_of, letters, parts_in,
+}
+import ./note_blocks { NoteBlock, are_all_gathered, blocks_in }
 import ./reading { Choices }
 import ./sheets { Line, Part, Piece, Sheet, are_rising, parts_of, sheets_of }
 import ./skips { Skip, are_all_noted, skips_in }
@@ -16,6 +19,7 @@ pub data Break {
   key at: Int,
   tail_at: Int,
   page: PageNumber,
+  role: Role,
   head: Text,
   tail: Text,
   mend: Mend,
@@ -38,7 +42,11 @@ pub type Layout {
   pub readonly words: List<Word>,
   pub readonly breaks: List<Break>,
   pub readonly skips: List<Skip>,
+  pub readonly notes: List<NoteBlock>,
+  // No word's last piece is further than this from its first.
+  reach: Int,
 }
+  claim every word in @words { word.last - word.at <= @reach }
   // Each printed piece is in just one word, in order and on its own page. So is a stand-in for
   // every jump in the page numbers.
   claim are_rising(parts_of(@sheets)) and account_for(@words, parts_of(@sheets))
@@ -46,6 +54,7 @@ pub type Layout {
 pub fn Layout.new(text: Str, choices: Choices) -> Layout {
   claim result.sheets == sheets_of(text, choices)
   claim are_all_noted(result.skips, result.sheets, choices)
+  claim are_all_gathered(result.notes, result.sheets)
 
   printed = sheets_of(text, choices)
   var joiner = Joiner {
@@ -70,7 +79,15 @@ pub fn Layout.new(text: Str, choices: Choices) -> Layout {
   }
 
   Joiner { words, breaks, .. } = take joiner
-  Layout { skips: skips_in(printed, choices), sheets: printed, words, breaks }
+  reach = words.map(word => word.last - word.at).max() else 0
+  Layout {
+    skips: skips_in(printed, choices),
+    notes: blocks_in(printed),
+    reach,
+    sheets: printed,
+    words,
+    breaks,
+  }
 }
 
 pub fn Layout.pages(self) -> PageRange {
@@ -82,11 +99,8 @@ pub fn Layout.words_between(self, from: Int, to: Int) -> [Word] {
   claim result.filter(word => from <= word.last and word.at <= to)
     == @words.filter(word => from <= word.last and word.at <= to)
 
-  var start = @words.partition_point(word => word.at < from)
-
   // A broken word may begin before `from`, and end after it.
-  previous = @words[..start].find_last_where(word => word.role != :skipped)
-  if previous is some(index) and @words[index].last >= from { start = index }
+  start = @words.partition_point(word => word.at + @reach < from)
   end = max(start, @words.partition_point(word => word.at <= to))
   proof filter_none(@words[..start], word => from <= word.last and word.at <= to)
   proof filter_none(@words[end..], word => from <= word.last and word.at <= to)
@@ -112,13 +126,24 @@ type Joiner {
   seams: Map<Int, List<Seam>>,
   words: List<Word> = [],
   breaks: List<Break> = [],
-  // The index of the word that ended the author's last line, which the next line may go on with.
-  line_end: Int? = none,
+  // The indexes of the words that ended the last line of the body and the last of a note, which the
+  // next line of that same text may go on with.
+  body_end: Int? = none,
+  note_end: Int? = none,
+  // The position of the last piece that it was given.
+  latest: Int = 0,
   // The parts that it has been given so far.
   seen: ProofOnly<[Part]> = proof_only([]),
 }
   claim if are_rising(@seen) { account_for(@words, @seen) }
-  claim if @line_end is some(index) { ends_body(@words, index) }
+  claim if @body_end is some(index) { ends_text(@words, index) and @words[index].role is :body }
+  claim if @note_end is some(index) { ends_text(@words, index) and @words[index].role is :note(_) }
+
+// The word that a line which has `role` may go on with.
+fn Joiner.line_end(self, role: Role) -> Int? {
+  index = try (if role is :body { @body_end } else { @note_end })
+  if @words[index].role == role { index } else { none }
+}
 
 fn Joiner.push(edit self, take word: Word) {
   proved require is_unbroken(word)
@@ -131,11 +156,13 @@ fn Joiner.push(edit self, take word: Word) {
   }
 
   match word.role {
-    :body => @line_end = @words.size
-    :missing_pages => @line_end = none
-    :skipped => {}
+    :body => @body_end = @words.size
+    :note(_) => @note_end = @words.size
+    :missing_pages => (@body_end, @note_end) = (none, none)
+    :skipped | :opening(_) => {}
   }
 
+  @latest = word.at
   @seen = proof_only(@seen + [as_part(word)])
   @words.push(word)
 }
@@ -154,13 +181,14 @@ fn Joiner.add_line(edit self, line: Line, page: PageNumber) {
     var word = word_of(piece, page)
     if @joint_terms.get(piece.at) is some(joint) { word.terms += joint }
     if @seams.get(piece.at) is some(seams) { word.seams = seams }
-    if line.is_skipped {
-      word.role = :skipped
-    } else if index == 0 and @line_end is some(previous) {
+    if line.is_in_unapproved_notes() { word.unapproved_pieces = [piece.at] }
+    word.role = line.role_of(piece)
+    if index == 0 and @line_end(word.role) is some(previous) {
       if @mend(previous, word) { continue }
 
-      // A word that a mark splits is whole again, unless she has skipped its first half.
-      if line.continues_word and @words[@words.size - 1].at <= @words[previous].last {
+      // A word that a mark splits is whole again, unless its first half is skipped or in another
+      // text.
+      if line.continues_word and @words[previous].last == @latest {
         @join(previous, word, "{@words[previous].text}{word.text}")
         continue
       }
@@ -175,7 +203,7 @@ fn Joiner.add_line(edit self, line: Line, page: PageNumber) {
 
 // Makes `tail` the end of the word at `index`, if that broke off with a hyphen.
 fn Joiner.mend(edit self, index: Int, tail: Word) -> Bool {
-  proved require @line_end == index and tail.role is :body and is_unbroken(tail)
+  proved require @line_end(tail.role) == index and is_unbroken(tail)
   claim if result { @seen == old @seen + [as_part(tail)] } else { identical(self, old self) }
 
   word = @words[index]
@@ -186,6 +214,7 @@ fn Joiner.mend(edit self, index: Int, tail: Word) -> Bool {
     at: word.last,
     tail_at: tail.at,
     page: word.last_page,
+    role: word.role,
     head,
     tail: tail.text,
     mend: approved else hyphens.propose(head, tail.text, @spellings),
@@ -199,7 +228,7 @@ fn Joiner.mend(edit self, index: Int, tail: Word) -> Bool {
 
 // Makes `tail` the end of the word at `index`, which then reads as `text`.
 fn Joiner.join(edit self, index: Int, tail: Word, take text: Text) {
-  proved require @line_end == index and tail.role is :body and is_unbroken(tail)
+  proved require @line_end(tail.role) == index and is_unbroken(tail)
   proved require letters(text) == letters(@words[index].text) + letters(tail.text)
   claim @seen == old @seen + [as_part(tail)]
 
@@ -207,6 +236,7 @@ fn Joiner.join(edit self, index: Int, tail: Word, take text: Text) {
   edit word = @words[index]
   word.terms += tail.terms + negations.terms_of("{word.text}-{tail.text}")
   word.seams += tail.seams
+  word.unapproved_pieces += tail.unapproved_pieces
   word.text = text
   word.last = tail.at
   word.last_page = tail.last_page
@@ -218,6 +248,7 @@ fn Joiner.join(edit self, index: Int, tail: Word, take text: Text) {
     a_mend_is_accounted_for(old @words, @seen, index, whole, as_part(tail))
   }
 
+  @latest = tail.at
   @seen = proof_only(@seen + [as_part(tail)])
 }
 

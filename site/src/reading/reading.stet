@@ -43,7 +43,9 @@ Reading is Json
 Caution is Json
 Choices is Json
 
-pub fn Choices.new() -> Choices { Choices { cutting: :merging, caution: :keen, finds_notes: true } }
+pub fn Choices.new() -> Choices {
+  Choices { cutting: :merging, caution: :keen, finds_notes: true }
+}
 
 pub fn Reading.year_label(self) -> Text {
   if @year.is_empty() { "n.d." } else { @year }

@@ -11,7 +11,7 @@ const max_context = 120
 
 // The clip for a selection from the piece `first` to the piece `last`, if that has any words.
 pub fn clip_of(layout: Layout, first: Int, last: Int) -> Clip? {
-  words = layout.words.filter(word => word.role != :skipped)
+  words = layout.words.filter(word => word.role is :body | :missing_pages)
   start = try words.find_where(word => word.role == :body and word.last >= first)
   end = try words.find_last_where(word => word.role == :body and word.at <= last)
   if end < start { return none }
@@ -23,10 +23,20 @@ pub fn clip_of(layout: Layout, first: Int, last: Int) -> Clip? {
     to += 1
   }
 
-  var clip = Clip { from: words[from].at, to: words[to].last }
+  var clip = Clip { from: words[from].at, to: with_trailing_notes(layout, words, to) }
   clip.set_struck(clip.from, words[start].at - 1, true)
   clip.set_struck(words[end].last + 1, clip.to, true)
   clip
+}
+
+// The last piece of the word at `index`, or of the notes that come next if its sentence breaks off
+// there. They may be the rest of it, as at the reading's end.
+fn with_trailing_notes(layout: Layout, words: [Word], index: Int) -> Int {
+  word = words[index]
+  if ends_sentence(word.text) { return word.last }
+  block =
+    layout.notes.get(layout.notes.partition_point(it => it.at <= word.last)) else return word.last
+  if words.get(index + 1) is some(next) and next.at < block.at { word.last } else { block.last }
 }
 
 // Whether a sentence ends just before the word at `index`.

@@ -27,11 +27,25 @@ pub data Line {
 pub data Sheet { key at: Int, number: PageNumber, follows_gap: Bool, lines: List<Line> }
 
 // A piece with its page, or the stand-in for missing pages. Every word is made of these.
-pub data Part { at: Int, page: PageNumber, text: Text, role: Role }
+pub data Part { at: Int, page: PageNumber, text: Text, role: Role, is_unapproved: Bool = false }
+
+pub fn Line.role_of(self, piece: Piece) -> Role {
+  if @is_skipped { return :skipped }
+  NoteLine { note, kind, .. } = @footnote else return :body
+  is_number = kind is :numbered and piece.at == @pieces.first()?.at
+  if is_number or kind is :rule { :opening(note) } else { :note(note) }
+}
+
+pub fn Line.is_in_unapproved_notes(self) -> Bool { @footnote?.is_approved == false }
 
 pub spec fn Line.parts(self, page: PageNumber) -> [Part] {
-  role: Role = if @is_skipped { :skipped } else { :body }
-  @pieces.map(piece => Part { at: piece.at, page, text: piece.text, role })
+  @pieces.map(piece => Part {
+    at: piece.at,
+    page,
+    text: piece.text,
+    role: @role_of(piece),
+    is_unapproved: @is_in_unapproved_notes(),
+  })
 }
 
 pub spec fn Sheet.gap_parts(self) -> [Part] {
@@ -146,7 +160,9 @@ pub fn sheets_of(text: Str, choices: Choices) -> List<Sheet> {
   sheets
 }
 
-fn Sheet.last_note(self) -> Note? { @lines.last_where(line => not line.is_skipped)?.footnote?.note }
+fn Sheet.last_note(self) -> Note? {
+  @lines.last_where(line => not line.is_skipped)?.footnote?.note
+}
 
 // The numbers of a page's skipped lines. `found` has those of the running lines.
 fn skipped_on(leaf: Leaf, choices: Choices, found: Set<Int>) -> Set<Int> {

@@ -35,6 +35,14 @@ pub fn Clip.keeps(self, word: Word) -> Bool {
   @covers(word) and word.role == :body and not @struck.has(word.at)
 }
 
+// Whether a negation in `word` is lost to the quotation if the word isn't kept. A footnote is a
+// text of its own, but only once she has approved it.
+pub fn Clip.answers_for(self, word: Word) -> Bool {
+  @covers(word)
+    and (word.role is :body | :skipped | :missing_pages
+      or word.unapproved_pieces.any(at => @from <= at <= @to))
+}
+
 pub fn Clip.apply(edit self, change: Edit) {
   // A trim or an addition takes back her acceptance of the warnings, which was for other words.
   claim change is :accept(_, _, _) or @accepted.is_empty()
@@ -97,9 +105,9 @@ pub fn Clip.set_insertion(edit self, before: Int, words: Addition?) {
   @accepted.clear()
 }
 
-// The clip's words, without any running header that interrupts them.
+// The clip's words, without any running header or footnote that interrupts them.
 pub fn Clip.passage(self, words: [Word]) -> List<Word> {
-  words.filter(word => @covers(word) and word.role != :skipped)
+  words.filter(word => @covers(word) and word.role is :body | :missing_pages)
 }
 
 // What's inserted in the gap before `passage[gap]`, or after the last word. An insertion goes to

@@ -24,11 +24,19 @@ spec fn is_kept(word: Word, clip: Clip) -> Bool {
   is_inside(word, clip) and word.role is :body and not clip.struck.has(word.at)
 }
 
-// No word but a skipped line's is dropped on the way to the wording, and the words that are shown
-// there are the ones that are cited.
+// Only another text's word that she has approved is none of the clip's concern.
+spec fn is_removed(word: Word, clip: Clip) -> Bool {
+  is_inside(word, clip)
+    and not is_kept(word, clip)
+    and (word.role is :body | :skipped | :missing_pages
+      or any at in word.unapproved_pieces { clip.from <= at <= clip.to })
+}
+
+// No word but a skipped line's or a footnote's is dropped on the way to the wording, and the words
+// that are shown there are the ones that are cited.
 pub proof fn passage_is_whole(clip: Clip, words: [Word], word: Word) {
   claim clip.passage(words)
-    == words.filter(other => is_inside(other, clip) and other.role != :skipped)
+    == words.filter(other => is_inside(other, clip) and other.role is :body | :missing_pages)
   claim (clip.token_for(word) is :kept(_)) == is_kept(word, clip)
 }
 
@@ -44,15 +52,13 @@ pub fn Extract.new(clip: Clip, words: [Word], negations: [Text]) -> Extract {
 
   // Removing a listed negation always raises a warning, and nothing else does.
   claim every word in words {
-    if is_inside(word, clip) and word.is_among(negations) and not is_kept(word, clip) {
+    if is_removed(word, clip) and word.is_among(negations) {
       result.warnings.any(warning => warning.word == word)
     }
   }
 
   claim every warning in result.warnings {
-    is_inside(warning.word, clip)
-      and warning.word.is_among(negations)
-      and not is_kept(warning.word, clip)
+    is_removed(warning.word, clip) and warning.word.is_among(negations)
   }
 
   // Nobody is quoted as saying a running header, and no warning is dismissed unless she did it.
@@ -71,8 +77,9 @@ pub fn Extract.new(clip: Clip, words: [Word], negations: [Text]) -> Extract {
   passage = clip.passage(words)
   wording = quotation.wording(clip.tokens(passage))
   kept = words.filter(word => clip.keeps(word))
-  removed =
-    words.filter(word => clip.covers(word) and not clip.keeps(word) and word.is_among(negations))
+  removed = words.filter(
+    word => clip.answers_for(word) and not clip.keeps(word) and word.is_among(negations)
+  )
   Extract {
     pages: quotation.cited_pages(kept),
     warnings: removed.map(word => Warning {
@@ -112,10 +119,10 @@ proof fn only_inside(clip: Clip, words: [Word], negations: [Text]) {
   claim clip.passage(words) == clip.passage(inside)
   claim words.filter(word => clip.keeps(word)) == inside.filter(word => clip.keeps(word))
   claim words.filter(
-    word => clip.covers(word) and not clip.keeps(word) and word.is_among(negations)
+    word => clip.answers_for(word) and not clip.keeps(word) and word.is_among(negations)
   )
     == inside.filter(
-      word => clip.covers(word) and not clip.keeps(word) and word.is_among(negations)
+      word => clip.answers_for(word) and not clip.keeps(word) and word.is_among(negations)
     )
 
   if words.size > 0 { only_inside(clip, words[..words.size - 1], negations) }

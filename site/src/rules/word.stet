@@ -6,9 +6,13 @@ import ./page_number { PageNumber }
 pub data Note { line: Int, number: Int? }
 
 pub type Role =
-  | body           // What the author wrote.
+  | body           // What the author wrote, outside the footnotes.
+  | note(Note)     // What the author wrote in one of them.
+  | opening(Note)  // A note's number, or the rule above it. Neither is ever quoted.
   | skipped        // Part of a running header, a footer or a page number.
   | missing_pages  // A stand-in for pages that weren't pasted, which a quotation has to omit.
+
+pub fn Role.is_quotable(self) -> Bool { self is :body | :note(_) }
 
 // A word of a reading with its punctuation, which is the least that can be kept or struck out.
 pub data Word {
@@ -27,6 +31,8 @@ pub data Word {
   terms: List<Text> = [],
   // It also counts as any entry that one of these splits.
   seams: List<Seam> = [],
+  // Those of its pieces that are in notes which she hasn't approved, and so may be the body's.
+  unapproved_pieces: List<Int> = [],
 }
 
 pub fn Word.is_among(self, listed: [Text]) -> Bool {
@@ -40,6 +46,9 @@ pub fn Word.is_among(self, listed: [Text]) -> Bool {
     entry => @terms.any(term => matches(term, entry)) or @seams.any(seam => seam.splits(entry))
   )
 }
+
+// The pieces between a broken word's halves have another role.
+pub fn Word.has_piece(self, at: Int, role: Role) -> Bool { @role == role and @at <= at <= @last }
 
 pub fn Word.bare(self) -> Str { without_punctuation(@text) }
 

@@ -6,6 +6,7 @@ import ../notebook { Quote }
 import ../reading/layout { Break, Layout }
 import ../reading/reading { Choices, Reading }
 import ../reading/sentences
+import ../rules/word { Role }
 import ./library
 
 const sample_text: Str = embed "sample.txt"
@@ -45,11 +46,12 @@ fn gather_entries() -> List<Entry> {
   found.sorted_by(entry => entry.quote.clip.from)
 }
 
-fn pieces_kept_by(entries: [Entry]) -> Set<Int> {
-  var pieces = Set<Int>()
+// The role tells a broken word's pieces from those of a footnote between them.
+fn pieces_kept_by(entries: [Entry]) -> Set<(Int, Role)> {
+  var pieces = Set<(Int, Role)>()
   for entry in entries {
     for word in entry.extract.kept {
-      for at in word.at..=word.last { pieces.add(at) }
+      for at in word.at..=word.last { pieces.add((at, word.role)) }
     }
   }
 

@@ -98,7 +98,7 @@ view Pieces(line: Line, opens_page: Bool, words: sweep, selection: Stroke?) {
       id="piece-{piece.at}"
       class="piece"
       class.selected={selection?.has(piece.at) else false}
-      class.quoted={desk.quoted_pieces.has(piece.at)}
+      class.quoted={desk.quoted_pieces.has((piece.at, line.role_of(piece)))}
       class.broken={desk.broken_pieces.has(piece.at)}
     >
       {piece.text}

@@ -64,3 +64,11 @@ test "footnotes are set apart from the body, and from the page's number" {
     == "12 See Darby. He gives no figures for the south. 13 Ibid."
   expect tab.texts(css(".furniture")) == ["41"]
 }
+
+test "a drag passes over footnotes, and leaves them unmarked" {
+  tab = open_reading(rents)
+  tab.drag(piece("They"), piece("last."))
+  expect quotations(tab) == ["“They lost their independence at last.” (Reed, n.d., pp. 41–42)"]
+  expect tab.texts(css(".quoted")).join(" ") == "They lost their inde- pendence at last."
+  expect tab.has_text(css(".negation"), "Is its line really in a footnote?")
+}

@@ -120,7 +120,7 @@ view Passage(
     }
     " "
     gap(
-      Place { before: clip.to + 1, label: "Your words at the end" },
+      Place { before: (@passage.last()?.last else clip.to) + 1, label: "Your words at the end" },
       clip.insertions_in(@passage, @passage.size),
     )
   </p>
@@ -149,15 +149,20 @@ view Gap(here: Place, insertions: [Insertion], is_offered: Bool, edit chosen: Pl
   }
 }
 
-// What comes between two words: a space, any lines that are skipped, and the turn of a page.
+// What comes between two words: a space, any skipped lines and footnotes, and the turn of a page.
 view Interruption(after: Word, next: Word, words: [Word]) {
-  skipped = if next.at == after.at + 1 {
+  between = if next.at == after.at + 1 {
     []
   } else {
     words.filter(word => after.at < word.at < next.at)
   }
 
+  skipped = between.filter(word => word.role == :skipped)
+
   if next.has_space_before { " " }
+  if next.role == :body and between.any(word => word.role is :note(_)) {
+    <span class="aside">"footnotes"</span> " "
+  }
   if not skipped.is_empty() {
     <span class="aside">"skipped: {skipped.map(word => word.text).join(" ")}"</span> " "
   }

@@ -11,6 +11,8 @@ pub view Warnings(extract: Extract, on.edit: Edit) {
         <strong>"This removes “{warning.word.bare()}”. "</strong>
         if warning.word.role == :skipped {
           "Is its line really a header or a footer?"
+        } else if warning.word.role != :body {
+          "Is its line really in a footnote?"
         } else {
           "Does the quotation still say what the author meant?"
         }
@@ -36,7 +38,8 @@ pub view PageFlags(extract: Extract) {
   if extract.may_lack_pages {
     <div class="alert warning" role="alert">
       <p>
-        <strong>"Pages may be missing. "</strong>"It runs from a preface into page 1 with no ellipsis."
+        <strong>"Pages may be missing. "</strong>
+        "It runs from a preface into page 1 with no ellipsis."
       </p>
     </div>
   }

@@ -1,14 +1,20 @@
 // Why a Joiner's words still account for its parts after it adds a word, or mends one.
 part of layout
 
-spec fn ends_body(words: [Word], index: Int) -> Bool {
+spec fn ends_text(words: [Word], index: Int) -> Bool {
   0 <= index < words.size
-    and words[index].role is :body
-    and every later in index + 1..words.size { words[later].role is :skipped }
+    and words[index].role is :body | :note(_)
+    and every later in index + 1..words.size { not ends_words_of(words[later], words[index].role) }
 }
 
 spec fn as_part(word: Word) -> Part {
-  Part { at: word.at, page: word.first_page, text: word.text, role: word.role }
+  Part {
+    at: word.at,
+    page: word.first_page,
+    text: word.text,
+    role: word.role,
+    is_unapproved: word.unapproved_pieces.has(word.at),
+  }
 }
 
 spec fn is_unbroken(word: Word) -> Bool {
@@ -38,28 +44,33 @@ spec fn is_joined(whole: Word, head: Word, tail: Part) -> Bool {
     and whole.first_page == head.first_page
     and whole.last == tail.at
     and whole.last_page == tail.page
-    and whole.role is :body
-    and tail.role is :body
+    and whole.role == head.role
+    and tail.role == head.role
     and letters(whole.text) == letters(head.text) + letters(tail.text)
     and counts_as(whole, tail)
-    and every term in head.terms { whole.terms.has(term) }
+    and counts_for_as_much(whole, head)
+}
+
+spec fn counts_for_as_much(whole: Word, head: Word) -> Bool {
+  (every term in head.terms { whole.terms.has(term) })
+    and every at in head.unapproved_pieces { whole.unapproved_pieces.has(at) }
 }
 
 proof fn more_terms_still_count(head: Word, whole: Word, part: Part) {
-  require part.role is :body and counts_as(head, part)
-  require every term in head.terms { whole.terms.has(term) }
+  require part.role is not :missing_pages and counts_as(head, part)
+  require counts_for_as_much(whole, head)
   claim counts_as(whole, part)
 }
 
 proof fn a_mend_is_accounted_for(words: [Word], seen: [Part], index: Int, whole: Word, tail: Part) {
   require account_for(words, seen) and are_rising(seen + [tail])
-  require ends_body(words, index) and is_joined(whole, words[index], tail)
+  require ends_text(words, index) and is_joined(whole, words[index], tail)
   claim account_for(words.with_item_at(index, whole), seen + [tail])
 
   head = words[index]
   mended = words.with_item_at(index, whole)
   a_new_part_is_in_no_word(words, seen, tail)
-  prove every word in words { word.role is not :body or word.last <= head.last }
+  prove every word in words { word.role != head.role or word.last <= head.last }
   prove every part in seen { is_in(part, whole) == is_in(part, head) }
   filter_same(seen, part => is_in(part, whole), part => is_in(part, head))
   prove parts_in(whole, seen + [tail]) == parts_in(head, seen) + [tail]
