@@ -3,6 +3,7 @@ import json { Json }
 import ./reading/reading { Reading }
 import ./rules/extract { Extract }
 import ./rules/page_number { PageRange }
+import ./rules/word { Note }
 
 pub table Style | label: Str {
   apa           | "APA"
@@ -30,21 +31,48 @@ spec fn span(pages: PageRange) -> [u8] {
   if pages.first == pages.last { first } else { first + "–".bytes + pages.last.label().bytes }
 }
 
+// How each style names a footnote, just after its pages.
+spec fn naming(note: Note?, style: Style) -> [u8] {
+  cited = note else return []
+  name = match style {
+    :apa => ", footnote".bytes
+    :mla | :chicago => "n".bytes
+    :harvard => ", n.".bytes
+  }
+
+  number = cited.number else return name
+  name + (if style is :apa | :harvard { " ".bytes } else { "".bytes }) + signed_decimal(number)
+}
+
 // Gives "(Marsh, 1998, pp. 41–42)", or none if no word is kept.
 pub fn cite(extract: Extract, reading: Reading, style: Style) -> Text? {
   claim (result is none) == (extract.pages is none)
 
-  // It prints the extract's first and last pages, and then nothing but the notes.
+  // It prints the extract's first and last pages and any footnote that it's from, and then nothing
+  // but the notes on the author's marks.
   claim if result is some(reference) and extract.pages is some(pages) {
     reference.bytes
       == opening(reading, style, pages.first == pages.last)
         + span(pages)
+        + naming(extract.note, style)
         + notes_on(extract).bytes
         + ")".bytes
   }
 
   source = source_of(reading, try extract.pages, style)
-  "({source}{notes_on(extract)})"
+  footnote = extract.note.map(note => name_of(note, style)) else ""
+  "({source}{footnote}{notes_on(extract)})"
+}
+
+fn name_of(note: Note, style: Style) -> Text {
+  match (style, note.number) {
+    (:apa, some(number)) => ", footnote {number}"
+    (:apa, none) => ", footnote"
+    (:mla | :chicago, some(number)) => "n{number}"
+    (:mla | :chicago, none) => "n"
+    (:harvard, some(number)) => ", n. {number}"
+    (:harvard, none) => ", n."
+  }
 }
 
 fn source_of(reading: Reading, pages: PageRange, style: Style) -> Text {

@@ -3,7 +3,7 @@
 import ./reading/footnotes { Start }
 import ./reading/layout { laid_out }
 import ./reading/reading { Caution, Choices, Reading }
-import ./reading/sentences
+import ./reading/sentences { Refusal }
 import ./rules/clip { Clip }
 
 table Term | head: Str | tail: Str | is_negation: Bool {
@@ -220,4 +220,56 @@ test "a note's mend isn't that of a word that's broken round it" {
 test "notes hide no jump, and no word is mended over one" {
   expect clipped("[p. 41]/So.1 Their inde-/1 See./[p. 58]/pendence.", "Their", "pendence.")
     == ["“Their inde- … pendence.” (Marsh 41–58)", "Approve the notes on p. 41"]
+}
+
+test "a note is quoted by itself, without its number, and its sentences stay inside it" {
+  approved = starting(0, :line(1))
+  expect clipped(rents, "He", "south.", choices: approved)
+    == ["“He gives no figures for the south.” (Marsh 41n12)"]
+  expect clipped(rents, "figures", "south.", choices: approved)
+    == ["“figures for the south.” (Marsh 41n12)", "Removes “no”"]
+  expect clipped(rents, "12", "Darby.")
+    == ["“See Darby.” (Marsh 41n12)", "Approve the notes on p. 41"]
+  text = "[p. 41]/It is not.1/1 Not so/2 Darby/3 never"
+  expect clipped(text, "Darby", "Darby") == ["“Darby” (Marsh 41n2)", "Approve the notes on p. 41"]
+}
+
+test "a selection is refused unless it's all in the body or all in one note" {
+  expect clipped(rents, "They", each("12", "Darby.")) fails Refusal.one_end
+  expect clipped(rents, "Ibid.", "last.") fails Refusal.one_end
+  expect clipped(rents, "south.", each("13", "Ibid.")) fails Refusal.two_notes
+  expect clipped(rents, "13", "13") fails Refusal.no_words
+  expect clipped("[p. 41]/So.1/____/1 See", "____", "See")[0] == "“See” (Marsh 41n1)"
+}
+
+const continued =
+  "[p. 41]/Rents rose.12/12 It is not true that/[p. 42]/Wages fell./Monck drained the fen."
+
+test "a note goes on overleaf, unless the pages jump" {
+  choices = starting(1, :line(3))
+  expect clipped(continued, "It", "fen.", choices: choices) == [
+    "“It is not true that Monck drained the fen.” (Marsh 41–42n12)",
+    "Approve the notes on p. 41",
+  ]
+  expect clipped(continued, "Monck", "fen.", choices: choices)
+    == ["“Monck drained the fen.” (Marsh 42n12)", "Removes “not”"]
+  jumping = continued.replace("42", "58")
+  expect clipped(jumping, "Monck", "fen.", choices: choices)
+    == ["“Monck drained the fen.” (Marsh 58n)"]
+  expect clipped(jumping, "It", "fen.", choices: choices) fails Refusal.two_notes
+}
+
+test "the body and a note may each have a word broken over the same page break" {
+  text = "[p. 41]/So.1 Their inde-/1 He nev-/[p. 42]/pendence did not last./er said."
+  choices = starting(1, :line(3))
+  expect clipped(text, "He", "said.", choices: choices)
+    == ["“He never said.” (Marsh 41–42n1)", "Approve the notes on p. 41", "Approve “never”"]
+  expect clipped(text, "Their", "last.", choices: choices)[..2]
+    == ["“Their independence did not last.” (Marsh 41–42)", "Removes “never”"]
+  expect clipped(
+    "[p. 41]/So.1/1 He nev-/[p. 42]/Eels swim./er said.",
+    "Eels",
+    "swim.",
+    choices: choices,
+  ) == ["“Eels swim.” (Marsh 42)"]
 }

@@ -217,3 +217,15 @@ test "such a word may break anywhere with no hyphen, and then just its own lines
   expect warned.has(head) == (cut > 0) and warned.has(tail) == (cut < listed.size)
   expect warned.all(text => text == head or text == tail)
 }
+
+test "a negation that's broken over a page is warned of, wherever she starts the notes" {
+  (head, tail, listed) = each(("nev¬", "er", "never"), ("没", "有", "没有"))
+  (text, page_index, line) = each(
+    ("[p. 41]/so.1/1 so {head}|a/b/e/f/g/{tail}", 1, 7),
+    ("[p. 41]/so {head}/甲/乙/丙/丁|{tail}", 0, 1),
+  )
+  var choices = Choices()
+  choices.note_starts[page_index] = :line(line)
+  halves = laid_out(text, choices: choices).words.filter(word => word.is_among([listed]))
+  expect halves.map(word => word.text) == [head, tail]
+}

@@ -1,11 +1,12 @@
-// A word's halves aren't mended if they're on one line, or if a footnote comes between them. Each
-// still has to count as the whole word, or a negation could be struck out in two harmless parts.
+// A word's halves aren't mended if they're on one line, or if a missed footnote comes between them.
+// Each still has to count as the whole word, or a negation could be struck out in two harmless
+// parts.
 import unicode
 import ../rules/negations { Seam, is_unspaced, terms_of }
 import ./numbering { edge_lines }
 import ./sheets { Line, Piece, Sheet }
 
-// By a piece's position, what it counts as only with its other half. No choice of hers changes it.
+// By a piece's position, what it counts as only with its other half.
 pub fn joint_terms(sheets: [Sheet]) -> Map<Int, List<Text>> {
   var terms = Map<Int, List<Text>>()
   for index, sheet in sheets {
@@ -25,7 +26,7 @@ pub fn joint_terms(sheets: [Sheet]) -> Map<Int, List<Text>> {
 fn pairs_on(sheet: Sheet, overleaf: [Line]) -> List<(Piece, Piece)> {
   var pairs = List<(Piece, Piece)>()
   pieces = sheet.lines.flat_map(line => line.pieces)
-  openers = overleaf.first_items(edge_lines + 1).flat_map(line => line.pieces.first_items(1))
+  openers = sequels(overleaf).flat_map(line => line.pieces.first_items(1))
   for index, head in pieces {
     (_, hyphens) = unicode.split_suffix_where(head.text, negations.is_hyphen)
     if hyphens.is_empty() { continue }
@@ -39,6 +40,12 @@ fn pairs_on(sheet: Sheet, overleaf: [Line]) -> List<(Piece, Piece)> {
   }
 
   pairs
+}
+
+// The lines that could go on from the page before: the first of the body, or of the notes.
+fn sequels(overleaf: [Line]) -> List<Line> {
+  notes = overleaf.filter(line => line.footnote?.kind is some(:plain | :numbered))
+  overleaf.first_items(edge_lines + 1) + notes.first_items(1)
 }
 
 // The halves of the word that a page's mark splits, if it splits one.
@@ -63,15 +70,18 @@ pub fn seams(sheets: [Sheet]) -> Map<Int, List<Seam>> {
   found
 }
 
-// A line may go on overleaf if what follows it could be a footer, or begins as a footnote would.
+// A line may go on overleaf if what follows it could be a footer, or begins as a footnote would,
+// or if she has started the notes there.
 fn unspaced_pairs_on(sheet: Sheet, overleaf: [Line]) -> List<(Piece, Piece)> {
   var pairs = List<(Piece, Piece)>()
   for row, line in sheet.lines {
     if unicode.split_suffix_where(line.text, is_unspaced).1.is_empty() { continue }
     below = sheet.lines[row + 1..]
     var tails = unspaced_openers(below.first_items(1))
-    if tails.is_empty() or below.size <= edge_lines {
-      tails += unspaced_openers(overleaf.first_items(edge_lines + 1))
+    if tails.is_empty()
+        or below.size <= edge_lines
+        or (line.footnote is none and below[0].footnote is not none) {
+      tails += unspaced_openers(sequels(overleaf))
     }
 
     for tail in tails { pairs.push((line.pieces[line.pieces.size - 1], tail)) }

@@ -107,6 +107,24 @@ pub fn Layout.words_between(self, from: Int, to: Int) -> [Word] {
   @words[start..end]
 }
 
+// The position and role of each piece from `from` to `to`, but for those of skipped lines.
+pub fn Layout.roles_between(self, from: Int, to: Int) -> List<(Int, Role)> {
+  start = max(0, @sheets.partition_point(sheet => sheet.at <= from) - 1)
+  var roles = List<(Int, Role)>()
+  for sheet in @sheets[start..] {
+    if sheet.at > to { break }
+    for line in sheet.lines {
+      for piece in line.pieces {
+        if from <= piece.at <= to and not line.is_skipped {
+          roles.push((piece.at, line.role_of(piece)))
+        }
+      }
+    }
+  }
+
+  roles
+}
+
 fn spellings_in(printed: [Sheet]) -> Set<Text> {
   var spellings = Set<Text>()
   for sheet in printed {

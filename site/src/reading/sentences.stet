@@ -2,20 +2,40 @@
 // beginning just after "It is not true that" is a trim like any other, and raises the same warning.
 import unicode
 import ../rules/clip { Clip }
-import ../rules/word { Word }
+import ../rules/word { Note, Role, Word, role_in }
 import ./layout { Layout }
 import ./prose { ends_sentence, is_like_title }
 
 // Text that has no full stops, such as a poem, is widened by at most this many words each way.
 const max_context = 120
 
+// Why a selection can't be a quotation. Each reason finishes "It has …".
+pub table Refusal | reason: Str {
+  one_end         | "only one end in a footnote"
+  two_notes       | "its ends in two footnotes"
+  no_words        | "only a footnote’s number or rule"
+}
+
+// The note that a selection with these two ends is from, or none for the body.
+pub fn source_of(first: Role, last: Role) -> Note? {
+  claim succeeds == (first.footnote() == last.footnote())
+  claim if succeeds { result == first.footnote() }
+
+  match (first.footnote(), last.footnote()) {
+    (some(_), none) | (none, some(_)) => fail Refusal.one_end
+    (start, end) => if start == end { start } else { fail Refusal.two_notes }
+  }
+}
+
 // The clip for a selection from the piece `first` to the piece `last`, if that has any words.
 pub fn clip_of(layout: Layout, first: Int, last: Int) -> Clip? {
-  words = layout.words.filter(word => word.role is :body | :missing_pages)
-  start = try words.find_where(word => word.role == :body and word.last >= first)
-  end = try words.find_last_where(word => word.role == :body and word.at <= last)
-  if end < start { return none }
-
+  roles = layout.roles_between(first, last)
+  note = source_of((try roles.first()).1, (try roles.last()).1)
+  role = role_in(note)
+  if not roles.any(((_, found)) => found == role) { fail Refusal.no_words }
+  words = words_of(layout, note)
+  start = try words.find_where(word => word.role == role and word.last >= first)
+  end = try words.find_last_where(word => word.role == role and word.at <= last)
   var from = start, to = end
   while from > max(0, start - max_context) and not opens_sentence(words, from) { from -= 1 }
 
@@ -23,17 +43,23 @@ pub fn clip_of(layout: Layout, first: Int, last: Int) -> Clip? {
     to += 1
   }
 
-  var clip = Clip { from: words[from].at, to: with_trailing_notes(layout, words, to) }
+  var clip = Clip { from: words[from].at, to: with_trailing_notes(layout, words, to), note }
   clip.set_struck(clip.from, words[start].at - 1, true)
   clip.set_struck(words[end].last + 1, clip.to, true)
   clip
+}
+
+// The words of one note, or those of the body and its stand-ins for missing pages.
+fn words_of(layout: Layout, note: Note?) -> List<Word> {
+  role = role_in(note)
+  layout.words.filter(word => word.role == role or (note is none and word.role is :missing_pages))
 }
 
 // The last piece of the word at `index`, or of the notes that come next if its sentence breaks off
 // there. They may be the rest of it, as at the reading's end.
 fn with_trailing_notes(layout: Layout, words: [Word], index: Int) -> Int {
   word = words[index]
-  if ends_sentence(word.text) { return word.last }
+  if word.role != :body or ends_sentence(word.text) { return word.last }
   block =
     layout.notes.get(layout.notes.partition_point(it => it.at <= word.last)) else return word.last
   if words.get(index + 1) is some(next) and next.at < block.at { word.last } else { block.last }

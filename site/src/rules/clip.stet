@@ -2,7 +2,7 @@
 // of the author's words, so those can only come from the reading.
 import json { Json }
 import ./quotation { Addition, Token }
-import ./word { Word }
+import ./word { Note, Word, role_in }
 
 // An addition that stands just before the piece at `before`.
 pub data Insertion { key before: Int, words: Addition }
@@ -11,6 +11,8 @@ pub data Clip {
   // The passage's first and last pieces.
   from: Int,
   to: Int,
+  // The footnote that it's from. It's none for the body.
+  note: Note? = none,
   struck: Set<Int> = Set(),
   insertions: List<Insertion> = [],
   // The removed negations that she has looked at, and judged to be fair cuts.
@@ -32,14 +34,15 @@ pub type Edit =
 pub fn Clip.covers(self, word: Word) -> Bool { @from <= word.last and word.at <= @to }
 
 pub fn Clip.keeps(self, word: Word) -> Bool {
-  @covers(word) and word.role == :body and not @struck.has(word.at)
+  @covers(word) and word.role == role_in(@note) and not @struck.has(word.at)
 }
 
 // Whether a negation in `word` is lost to the quotation if the word isn't kept. A footnote is a
 // text of its own, but only once she has approved it.
 pub fn Clip.answers_for(self, word: Word) -> Bool {
   @covers(word)
-    and (word.role is :body | :skipped | :missing_pages
+    and (word.role == role_in(@note)
+      or word.role is :skipped | :missing_pages
       or word.unapproved_pieces.any(at => @from <= at <= @to))
 }
 
@@ -105,9 +108,11 @@ pub fn Clip.set_insertion(edit self, before: Int, words: Addition?) {
   @accepted.clear()
 }
 
-// The clip's words, without any running header or footnote that interrupts them.
+// The clip's words, without any running header or other text that interrupts them.
 pub fn Clip.passage(self, words: [Word]) -> List<Word> {
-  words.filter(word => @covers(word) and word.role is :body | :missing_pages)
+  words.filter(
+    word => @covers(word) and (word.role == role_in(@note) or word.role is :missing_pages)
+  )
 }
 
 // What's inserted in the gap before `passage[gap]`, or after the last word. An insertion goes to

@@ -2,7 +2,7 @@
 import ./clip { Clip }
 import ./page_number { PageRange }
 import ./quotation
-import ./word { Word }
+import ./word { Note, Word }
 
 pub data Warning { key at: Int, word: Word, is_accepted: Bool }
 
@@ -12,6 +12,7 @@ pub type Extract {
   pub readonly kept: List<Word>,
   // This is none if every word has been struck out.
   pub readonly pages: PageRange?,
+  pub readonly note: Note?,
   pub readonly warnings: List<Warning>,
   // Whether it goes from a preface to page 1 with no ellipsis, as only an older reading's can.
   pub readonly may_lack_pages: Bool,
@@ -20,23 +21,33 @@ pub type Extract {
 // The claims use these in place of the clip's own methods, so that a slip in those is caught.
 spec fn is_inside(word: Word, clip: Clip) -> Bool { clip.from <= word.last and word.at <= clip.to }
 
+spec fn is_own(word: Word, clip: Clip) -> Bool {
+  match word.role {
+    :body => clip.note is none
+    :note(note) => clip.note == note
+    else => false
+  }
+}
+
 spec fn is_kept(word: Word, clip: Clip) -> Bool {
-  is_inside(word, clip) and word.role is :body and not clip.struck.has(word.at)
+  is_inside(word, clip) and is_own(word, clip) and not clip.struck.has(word.at)
 }
 
 // Only another text's word that she has approved is none of the clip's concern.
 spec fn is_removed(word: Word, clip: Clip) -> Bool {
   is_inside(word, clip)
     and not is_kept(word, clip)
-    and (word.role is :body | :skipped | :missing_pages
+    and (is_own(word, clip)
+      or word.role is :skipped | :missing_pages
       or any at in word.unapproved_pieces { clip.from <= at <= clip.to })
 }
 
-// No word but a skipped line's or a footnote's is dropped on the way to the wording, and the words
-// that are shown there are the ones that are cited.
+// No word but a skipped line's or another text's is dropped on the way to the wording, and the
+// words that are shown there are the ones that are cited.
 pub proof fn passage_is_whole(clip: Clip, words: [Word], word: Word) {
-  claim clip.passage(words)
-    == words.filter(other => is_inside(other, clip) and other.role is :body | :missing_pages)
+  claim clip.passage(words) == words.filter(
+    other => is_inside(other, clip) and (is_own(other, clip) or other.role is :missing_pages)
+  )
   claim (clip.token_for(word) is :kept(_)) == is_kept(word, clip)
 }
 
@@ -49,6 +60,11 @@ pub fn Extract.new(clip: Clip, words: [Word], negations: [Text]) -> Extract {
   claim result.kept == words.filter(word => is_kept(word, clip))
   claim result.pages?.first == result.kept.first()?.first_page
   claim result.pages?.last == result.kept.last()?.last_page
+
+  // Its words are all the body's, or all from the one note that it names.
+  claim every word in result.kept {
+    if result.note is some(note) { word.role == :note(note) } else { word.role is :body }
+  }
 
   // Removing a listed negation always raises a warning, and nothing else does.
   claim every word in words {
@@ -82,6 +98,7 @@ pub fn Extract.new(clip: Clip, words: [Word], negations: [Text]) -> Extract {
   )
   Extract {
     pages: quotation.cited_pages(kept),
+    note: clip.note,
     warnings: removed.map(word => Warning {
       at: word.at,
       word,

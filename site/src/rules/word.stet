@@ -1,9 +1,12 @@
+import json { Json }
 import unicode
 import ./negations { Seam, has_unspaced, matches }
 import ./page_number { PageNumber }
 
 // A footnote. `line` is the number of its first line, which tells it from every other.
 pub data Note { line: Int, number: Int? }
+
+Note is Json
 
 pub type Role =
   | body           // What the author wrote, outside the footnotes.
@@ -12,7 +15,14 @@ pub type Role =
   | skipped        // Part of a running header, a footer or a page number.
   | missing_pages  // A stand-in for pages that weren't pasted, which a quotation has to omit.
 
-pub fn Role.is_quotable(self) -> Bool { self is :body | :note(_) }
+// The role of the words that can be quoted from `note`, or from the body if that's none.
+pub fn role_in(note: Note?) -> Role {
+  if note is some(given) { :note(given) } else { :body }
+}
+
+pub fn Role.footnote(self) -> Note? {
+  if self is :note(note) | :opening(note) { note } else { none }
+}
 
 // A word of a reading with its punctuation, which is the least that can be kept or struck out.
 pub data Word {

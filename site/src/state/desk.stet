@@ -1,6 +1,7 @@
 // What's open on the desk.
 import page
 import storage
+import widgets/toasts
 import ../entry { Entry, entry_of }
 import ../notebook { Quote }
 import ../reading/layout { Break, Layout }
@@ -75,7 +76,12 @@ pub fn set_skipped(line: Int, is_skipped: Bool) {
 }
 
 pub fn clip_between(first: Int, last: Int) {
-  clip = sentences.clip_of(@layout else return, first, last) else return
+  found = sentences.clip_of(@layout else return, first, last) catch refusal {
+    toasts.show("That can’t be clipped, since it has {refusal.reason}.", kind: :error)
+    return
+  }
+
+  clip = found else return
   quote = Quote { id: page.uuid(), reading_id: @reading_id else return, clip }
   library.change(it => it.quotes.push(quote))
   put_on_bench(quote.id)

@@ -72,3 +72,15 @@ test "a drag passes over footnotes, and leaves them unmarked" {
   expect tab.texts(css(".quoted")).join(" ") == "They lost their inde- pendence at last."
   expect tab.has_text(css(".negation"), "Is its line really in a footnote?")
 }
+
+test "a selection that would mix a note with other text is refused, saying why" {
+  tab = open_reading(rents)
+  clip(tab, "They", "Darby.")
+  expect tab.is_visible("That can’t be clipped, since it has only one end in a footnote.")
+  clip(tab, "south.", "Ibid.")
+  expect tab.is_visible("That can’t be clipped, since it has its ends in two footnotes.")
+  expect quotations(tab) == []
+  clip(tab, "He", "south.")
+  expect quotations(tab)
+    == ["“He gives no figures for the south.” (Reed, n.d., p. 41, footnote 12)"]
+}

@@ -11,7 +11,7 @@ pub view Warnings(extract: Extract, on.edit: Edit) {
         <strong>"This removes “{warning.word.bare()}”. "</strong>
         if warning.word.role == :skipped {
           "Is its line really a header or a footer?"
-        } else if warning.word.role != :body {
+        } else if warning.word.role.footnote() != extract.note {
           "Is its line really in a footnote?"
         } else {
           "Does the quotation still say what the author meant?"
