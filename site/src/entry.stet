@@ -124,6 +124,14 @@ pub fn Entry.doubts(self) -> List<Text> {
     block.is_approved or result.has("Approve the notes on p. {block.page.label()}")
   }
 
+  claim every word in @extract.kept {
+    every call in word.calls {
+      not call.is_dropped
+        or call.is_approved
+        or result.has("Drops the call {call.number} after “{call.stem}”")
+    }
+  }
+
   claim @extract.cites_every_word() or result.has("Pages out of order")
   claim not @extract.may_lack_pages or result.has("Pages may be missing")
 
@@ -134,6 +142,7 @@ pub fn Entry.doubts(self) -> List<Text> {
       and (every warning in @extract.warnings { warning.is_accepted })
       and (every skip in @skips { skip.is_approved })
       and (every block in @notes { block.is_approved })
+      and (every call in @extract.calls() { call.is_approved or not call.is_dropped })
       and every found in @breaks { found.is_approved })
 
   var doubts = @extract.open_warnings().map(warning => "Removes “{warning.word.bare()}”")
@@ -141,6 +150,8 @@ pub fn Entry.doubts(self) -> List<Text> {
   doubts += @notes
     .filter(block => not block.is_approved)
     .map(block => "Approve the notes on p. {block.page.label()}")
+  dropped = @extract.calls().filter(call => call.is_waiting())
+  doubts += dropped.map(call => "Drops the call {call.number} after “{call.stem}”")
   mended = @breaks.filter(found => not found.is_approved)
   doubts += mended.map(found => "Approve “{found.spelled(found.mend)}”")
   if not @extract.cites_every_word() { doubts.push("Pages out of order") }

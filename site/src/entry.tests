@@ -273,3 +273,35 @@ test "the body and a note may each have a word broken over the same page break" 
     choices: choices,
   ) == ["“Eels swim.” (Marsh 42)"]
 }
+
+test "a note's call is dropped, and is to check until she approves that or keeps the digits" {
+  text =
+    "[p. 41]/Rents rose 3.5 per cent.⁵ Wages fell.6/----------/⁵ Darby, p. 4./[p. 42]/They left."
+  expect clipped(text, "Rents", "left.") == [
+    "“Rents rose 3.5 per cent. Wages fell.6 They left.” (Marsh 41–42)",
+    "Approve the notes on p. 41",
+    "Drops the call 5 after “cent.”",
+  ]
+  var choices = starting(0, :line(1))
+  expect clipped(text, "Rents", "per", choices: choices) == ["“Rents rose 3.5 per” (Marsh 41)"]
+  choices.dropped_calls[place_of(laid_out(text), "fell.6")] = true
+  (drops, shown) = each((true, "cent."), (false, "cent.⁵"))
+  choices.dropped_calls[place_of(laid_out(text), "cent.⁵")] = drops
+  expect clipped(text, "Rents", "left.", choices: choices)
+    == ["“Rents rose 3.5 per {shown} Wages fell. They left.” (Marsh 41–42)"]
+}
+
+test "a call belongs to the page that its digits are on" {
+  text = "[p. 41]/So.1 Their inde-/1 See./[p. 42]/pendence.2 Rents.1/2 See."
+  expect clipped(text, "Their", "Rents.1") == [
+    "“Their independence. Rents.1” (Marsh 41–42)",
+    "Approve the notes on p. 41",
+    "Drops the call 2 after “pendence.”",
+    "Approve “independence”",
+  ]
+}
+
+test "a negation is warned of with or without its call" {
+  expect clipped("[p. 41]/It is not¹ so.2/1 See.", "so.2", "so.2")
+    == ["“so.2” (Marsh 41)", "Removes “not”"]
+}

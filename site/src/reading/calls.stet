@@ -1,25 +1,52 @@
 // The number in the text that calls a note, as in "rose.12".
 import unicode
-import ../rules/word { has_word }
+import ../rules/word { Call, has_word }
 
 const max_digits = 3
 const raised_digits = "⁰¹²³⁴⁵⁶⁷⁸⁹"
 const stops = ".,;:!?…。，、；：！？"
 
-// A possible call. `stem` is the rest of its word.
-pub data Call { stem: Text, digits: Text, number: Int }
-
-// The possible call that `word` ends in.
-pub fn call_in(word: Str) -> Call? {
-  plain = unicode.split_suffix_where(word, c => c.is_digit())
-  (stem, digits) = if plain.1.is_empty() {
-    unicode.split_suffix_where(word, is_raised)
-  } else {
-    plain
+// The possible call that ends the piece at `at`. `noted` has the numbers of its page's notes, and
+// `said` is whether she has said to drop it.
+pub fn call_at(at: Int, piece: Str, noted: [Int], said: Bool?) -> Call? {
+  claim if result is some(call) {
+    call.stem.bytes + call.digits.bytes == piece.bytes
+      and number_of(call.digits) == call.number
+      and call.is_approved == (said is not none)
+      and if said is some(drops) {
+        call.is_dropped == drops
+      } else {
+        not call.is_dropped or noted.has(call.number)
+      }
   }
 
+  number = try called_by(piece)
+  (stem, digits) = split_digits(piece)
+  is_dropped = said else (noted.has(number) and not could_finish_number(stem, digits))
+  Call { at, stem, digits, number, is_dropped, is_approved: said is not none }
+}
+
+// The number of the possible call that `word` ends in.
+pub fn called_by(word: Str) -> Int? {
+  (stem, digits) = split_digits(word)
   number = try number_of(digits)
-  if can_precede_call(stem) { Call { stem, digits, number } } else { none }
+  if can_precede_call(stem) { number } else { none }
+}
+
+fn split_digits(word: Str) -> (Str, Str) {
+  (stem, plain) = unicode.split_suffix_where(word, c => c.is_digit())
+  if plain.is_empty() { unicode.split_suffix_where(word, is_raised) } else { (stem, plain) }
+}
+
+// As in "3.5", "1,200", "4:12", "5’10" or "$.50". Raised digits never could.
+fn could_finish_number(stem: Str, digits: Str) -> Bool {
+  if not digits[0].is_digit() { return false }
+  match stem.char_list() {
+    [.., '0'..='9', '.' | ',' | ':' | '\'' | '’'] => true
+    else => stem.strip_suffix(".") is some(before)
+      and not can_precede_call(before)
+      and not before.ends_with("%")
+  }
 }
 
 // Reads one to three digits, plain or raised.

@@ -112,7 +112,7 @@ fn first_likely(noted: [Line], carried: Note?) -> Int? {
 }
 
 fn calls_in(lines: [Line]) -> List<Int> {
-  lines.flat_map(line => unicode.words(line.text).filter_map(word => calls.call_in(word)?.number))
+  lines.flat_map(line => unicode.words(line.text).filter_map(calls.called_by))
 }
 
 // The number of a line that begins with one, then an optional full stop, a space and text.

@@ -51,6 +51,7 @@ pub spec fn is_made_of(word: Word, parts: [Part]) -> Bool {
 
 pub spec fn counts_as(word: Word, part: Part) -> Bool {
   if part.role is :missing_pages { return word.terms.is_empty() }
+  if part.call is some(call) and not word.calls.has(call) { return false }
   if part.is_unapproved and not word.unapproved_pieces.has(part.at) { return false }
   if negations.terms_of(part.text) returns terms {
     every term in terms { word.terms.has(term) }

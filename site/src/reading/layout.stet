@@ -255,6 +255,7 @@ fn Joiner.join(edit self, index: Int, tail: Word, take text: Text) {
   word.terms += tail.terms + negations.terms_of("{word.text}-{tail.text}")
   word.seams += tail.seams
   word.unapproved_pieces += tail.unapproved_pieces
+  word.calls += tail.calls
   word.text = text
   word.last = tail.at
   word.last_page = tail.last_page
@@ -276,9 +277,10 @@ fn word_of(piece: Piece, page: PageNumber) -> Word {
     last: piece.at,
     first_page: page,
     last_page: page,
-    text: piece.text,
+    text: piece.quoted(),
+    calls: if piece.call is some(call) { [call] } else { [] },
     has_space_before: piece.has_space_before,
-    terms: negations.terms_of(piece.text),
+    terms: negations.terms_of(piece.quoted()),
   }
 }
 

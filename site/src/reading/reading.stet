@@ -37,6 +37,9 @@ pub data Choices {
   finds_notes: Bool = false,
   // These are by the page's index, so they outlast a renumbering.
   note_starts: Map<Int, Start> = Map(),
+  // Whether a possible call is dropped, by its piece's position. To approve that is to drop it by
+  // hand.
+  dropped_calls: Map<Int, Bool> = Map(),
 }
 
 Reading is Json

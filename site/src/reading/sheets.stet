@@ -1,8 +1,9 @@
 // A reading as it was printed, in pages, lines and pieces.
 import unicode
 import ../rules/page_number { PageNumber }
-import ../rules/word { Note, Role, has_word }
+import ../rules/word { Call, Note, Role, has_word }
 import ./breaks { Leaf }
+import ./calls
 import ./footnotes { NoteLine }
 import ./numbering
 import ./reading { Caution, Choices }
@@ -10,7 +11,11 @@ import ./rivals
 import ./running
 
 // A word or half of one. `at` depends on the text alone, so no choice can move it under a clip.
-pub data Piece { key at: Int, text: Text, has_space_before: Bool }
+pub data Piece { key at: Int, text: Text, has_space_before: Bool, call: Call? = none }
+
+pub fn Piece.quoted(self) -> Str {
+  if @call is some(call) and call.is_dropped { call.stem } else { @text }
+}
 
 pub data Line {
   key number: Int,
@@ -27,7 +32,14 @@ pub data Line {
 pub data Sheet { key at: Int, number: PageNumber, follows_gap: Bool, lines: List<Line> }
 
 // A piece with its page, or the stand-in for missing pages. Every word is made of these.
-pub data Part { at: Int, page: PageNumber, text: Text, role: Role, is_unapproved: Bool = false }
+pub data Part {
+  at: Int,
+  page: PageNumber,
+  text: Text,
+  role: Role,
+  call: Call? = none,
+  is_unapproved: Bool = false,
+}
 
 pub fn Line.role_of(self, piece: Piece) -> Role {
   if @is_skipped { return :skipped }
@@ -42,7 +54,8 @@ pub spec fn Line.parts(self, page: PageNumber) -> [Part] {
   @pieces.map(piece => Part {
     at: piece.at,
     page,
-    text: piece.text,
+    text: piece.quoted(),
+    call: piece.call,
     role: @role_of(piece),
     is_unapproved: @is_in_unapproved_notes(),
   })
@@ -146,7 +159,7 @@ pub fn sheets_of(text: Str, choices: Choices) -> List<Sheet> {
 
     var sheet = Sheet { at, number: numbers[index], follows_gap, lines: [] }
     at += 1
-    sheet.lines = lines_of(leaf, skipped, notes, edit at)
+    sheet.lines = lines_of(leaf, skipped, notes, choices, edit at)
     proof rise_together(
       sheet.gap_parts(),
       sheet.lines.flat_map(line => line.parts(sheet.number)),
@@ -171,12 +184,19 @@ fn skipped_on(leaf: Leaf, choices: Choices, found: Set<Int>) -> Set<Int> {
 }
 
 // `at` is the next free position.
-fn lines_of(leaf: Leaf, skipped: Set<Int>, notes: Map<Int, NoteLine>, edit at: Int) -> List<Line> {
+fn lines_of(
+  leaf: Leaf,
+  skipped: Set<Int>,
+  notes: Map<Int, NoteLine>,
+  choices: Choices,
+  edit at: Int,
+) -> List<Line> {
   claim fill_leaf(result, leaf)
   claim every page: PageNumber {
     rise_within(result.flat_map(line => line.parts(page)), old at, at)
   }
 
+  noted = notes.values().filter(line => line.kind is :numbered).filter_map(line => line.note.number)
   var lines = List<Line>()
   for row, line in leaf.lines {
     invariant lines.size == row and begin_leaf(lines, leaf)
@@ -185,7 +205,7 @@ fn lines_of(leaf: Leaf, skipped: Set<Int>, notes: Map<Int, NoteLine>, edit at: I
     next = Line {
       number: line.number,
       text: line.text,
-      pieces: pieces_of(line.text, at),
+      pieces: pieces_of(line.text, at, noted, choices),
       follows_blank: line.follows_blank,
       continues_word: line.continues_word,
       can_be_skipped,
@@ -205,7 +225,7 @@ proof fn rise_together(first: [Part], second: [Part], from: Int, middle: Int, un
   claim rise_within(first + second, from, until)
 }
 
-fn pieces_of(line: Str, first_at: Int) -> List<Piece> {
+fn pieces_of(line: Str, first_at: Int, noted: [Int], choices: Choices) -> List<Piece> {
   claim spell(result, line)
   claim every index, piece in result { piece.at == first_at + index }
 
@@ -222,10 +242,12 @@ fn pieces_of(line: Str, first_at: Int) -> List<Piece> {
       }
 
       size = first_piece_size(rest)
+      at = first_at + pieces.size
       pieces.push(Piece {
-        at: first_at + pieces.size,
+        at,
         text: rest[..size],
         has_space_before: rest.size == run.size,
+        call: calls.call_at(at, rest[..size], noted, choices.dropped_calls.get(at)),
       })
 
       rest = rest[size..]

@@ -2,7 +2,7 @@
 import ./clip { Clip }
 import ./page_number { PageRange }
 import ./quotation
-import ./word { Note, Word }
+import ./word { Call, Note, Word }
 
 pub data Warning { key at: Int, word: Word, is_accepted: Bool }
 
@@ -157,6 +157,9 @@ pub fn Extract.cites_every_word(self) -> Bool {
   pages = @pages else return @kept.is_empty()
   @kept.all(word => pages.first <= word.first_page <= word.last_page <= pages.last)
 }
+
+// The possible calls in its kept words, whether or not they're dropped.
+pub fn Extract.calls(self) -> List<Call> { @kept.flat_map(word => word.calls) }
 
 pub fn Extract.open_warnings(self) -> List<Warning> {
   @warnings.filter(warning => not warning.is_accepted)

@@ -24,6 +24,19 @@ pub fn Role.footnote(self) -> Note? {
   if self is :note(note) | :opening(note) { note } else { none }
 }
 
+// Digits that could call a note, as in "rose.12". They end the piece at `at`, and `stem` is the
+// rest of it. A call is approved once she has said whether to drop it.
+pub data Call {
+  key at: Int,
+  stem: Text,
+  digits: Text,
+  number: Int,
+  is_dropped: Bool,
+  is_approved: Bool,
+}
+
+pub fn Call.is_waiting(self) -> Bool { @is_dropped and not @is_approved }
+
 // A word of a reading with its punctuation, which is the least that can be kept or struck out.
 pub data Word {
   // Where the word begins and ends among its reading's printed pieces. The two differ, and so may
@@ -32,7 +45,9 @@ pub data Word {
   last: Int,
   first_page: PageNumber,
   last_page: PageNumber,
+  // This lacks any call that's dropped.
   text: Text,
+  calls: List<Call> = [],
   // This is false just after a dash, as for the second word of "true—not".
   has_space_before: Bool = true,
   follows_blank_line: Bool = false,

@@ -7,7 +7,7 @@ import ../notebook { Quote }
 import ../reading/layout { Break, Layout }
 import ../reading/reading { Choices, Reading }
 import ../reading/sentences
-import ../rules/word { Role }
+import ../rules/word { Call, Role }
 import ./library
 
 const sample_text: Str = embed "sample.txt"
@@ -73,6 +73,13 @@ pub fn approve(breaks: [Break]) {
 
 pub fn set_skipped(line: Int, is_skipped: Bool) {
   library.change_reading(@reading_id else return, it => it.choices.skipped_lines[line] = is_skipped)
+}
+
+pub fn set_dropped(call: Call, is_dropped: Bool) {
+  library.change_reading(
+    @reading_id else return,
+    it => it.choices.dropped_calls[call.at] = is_dropped,
+  )
 }
 
 pub fn clip_between(first: Int, last: Int) {

@@ -6,6 +6,7 @@ import ../reading/layout { Layout }
 import ../rules/clip { Edit }
 import ../state/desk
 import ../state/library
+import ./calls { Calls }
 import ./entry_card { Quotation }
 import ./filing { Filing }
 import ./mends { Mends }
@@ -17,6 +18,7 @@ pub view QuoteEditor(entry: Entry, layout: Layout) {
   fn apply(change: Edit) { library.change_quote(entry.id, it => it.clip.apply(change)) }
 
   clip = entry.quote.clip
+  calls = entry.extract.calls()
 
   <article class="stack editor" aria-label="Quotation">
     <Toolbar entry={entry}/>
@@ -39,6 +41,18 @@ pub view QuoteEditor(entry: Entry, layout: Layout) {
           }
         </h3>
         <SkippedLines lines={entry.skips}/>
+      </div>
+    }
+    if not calls.is_empty() {
+      <div>
+        <h3>
+          if calls.any(call => call.is_waiting()) {
+            "To check: does each dropped number call a note?"
+          } else {
+            "Numbers that could call a note"
+          }
+        </h3>
+        <Calls calls={calls}/>
       </div>
     }
     if not entry.breaks.is_empty() {

@@ -13,6 +13,7 @@ spec fn as_part(word: Word) -> Part {
     page: word.first_page,
     text: word.text,
     role: word.role,
+    call: word.calls.first(),
     is_unapproved: word.unapproved_pieces.has(word.at),
   }
 }
@@ -53,6 +54,7 @@ spec fn is_joined(whole: Word, head: Word, tail: Part) -> Bool {
 
 spec fn counts_for_as_much(whole: Word, head: Word) -> Bool {
   (every term in head.terms { whole.terms.has(term) })
+    and (every call in head.calls { whole.calls.has(call) })
     and every at in head.unapproved_pieces { whole.unapproved_pieces.has(at) }
 }
 
