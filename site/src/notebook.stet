@@ -3,9 +3,14 @@ import json { Json }
 import ./citation { Style }
 import ./reading/layout { Layout }
 import ./reading/reading { Choices, Reading }
+import ./reading/refitting
+import ./reading/sentences { Refusal }
 import ./rules/clip { Clip }
 import ./rules/extract { Extract }
 import ./rules/negations
+
+// A long quotation is named by this many characters from each end.
+const shown_at_each_end = 80
 
 pub data Chapter { key id: Text, title: Text }
 
@@ -46,6 +51,21 @@ pub fn Notebook.remove_reading(edit self, id: Str) {
   @quotes.retain(quote => quote.reading_id != id)
 }
 
+// A change to a reading would have made a refused selection of the quotation that reads as
+// `wording`.
+pub data Refused { wording: Text, refusal: Refusal }
+
+pub fn Refused.message(self) -> Text {
+  letters = @wording.char_list()
+  name = if letters.size <= 2 * shown_at_each_end {
+    @wording
+  } else {
+    "{@wording.first_chars(shown_at_each_end)} … {Text.from_chars(letters.last_items(shown_at_each_end))}"
+  }
+
+  "Nothing was changed, since the quotation “{name}” would have {@refusal.reason}. Trim it or delete it first."
+}
+
 // `text` is the reading's, or none if that's missing.
 pub fn Notebook.change_reading(
   edit self,
@@ -53,18 +73,50 @@ pub fn Notebook.change_reading(
   text: Text?,
   make_change: pure fn(edit Reading),
 ) {
-  if text is some(found) { @record_accepted_wordings(id, found) }
-  edit reading = @reading(id) else return
+  // A change that's refused changes nothing, and no change touches another reading's quotations.
+  claim if fails { identical(self, old self) }
+  claim @quotes.size == old @quotes.size
+  claim every index, quote in old @quotes {
+    quote.reading_id == id or identical(@quotes[index], quote)
+  }
+
+  var changed = copy self
+  if text is some(found) { changed.record_accepted_wordings(id, found) }
+  edit reading = changed.reading(id) else return
   before = copy reading.choices
   make_change(edit reading)
-  if text is some(found) { drop_stale_approvals(edit reading.choices, before, found) }
+
+  // Approving a mend moves no word to another.
+  if text is some(found)
+      and reading.choices != Choices { ..before, approved_mends: reading.choices.approved_mends } {
+    drop_stale_approvals(edit reading.choices, before, found)
+    after = copy reading.choices
+    refit(edit changed.quotes, id, found, before, after)
+  }
+
+  self = changed
 }
 
-// She approved a mend of two halves. Skipping a line or renumbering may put another in place of the
-// second.
+fn refit(edit quotes: List<Quote>, reading_id: Str, text: Str, before: Choices, after: Choices) {
+  if not quotes.any(quote => quote.reading_id == reading_id) { return }
+  if not refitting.do_notes_differ(text, before, after) { return }
+  var change = refitting.Change(text, before, after)
+  for edit quote in quotes {
+    if quote.reading_id != reading_id { continue }
+    quote.clip = change.refitted(quote.clip) catch refusal {
+      fail Refused { wording: quote.wording_in(change.before), refusal }
+    }
+  }
+}
+
+fn Quote.wording_in(self, layout: Layout) -> Text {
+  Extract(@clip, layout.words_between(@clip.from, @clip.to), []).wording
+}
+
+// She approved a mend of two halves. Skipping a line, renumbering or a change to the notes may put
+// another in place of the second.
 fn drop_stale_approvals(edit choices: Choices, before: Choices, text: Str) {
   if choices.approved_mends.is_empty() { return }
-  if choices == Choices { ..before, approved_mends: choices.approved_mends } { return }
   tails_before = Map.of(Layout(text, before).breaks, found => (found.at, found.tail_at))
   tails = Map.of(Layout(text, choices).breaks, found => (found.at, found.tail_at))
   choices.approved_mends.retain((at, _) => tails.has(at) and tails.get(at) == tails_before.get(at))
@@ -94,8 +146,7 @@ fn Notebook.record_accepted_wordings(edit self, reading_id: Str, text: Str) {
   layout = Layout(text, @reading(reading_id)?.choices else return)
   for edit quote in @quotes {
     if quote.lacks_accepted_wording(reading_id) {
-      words = layout.words_between(quote.clip.from, quote.clip.to)
-      quote.clip.accepted_wording = Extract(quote.clip, words, []).wording
+      quote.clip.accepted_wording = quote.wording_in(layout)
     }
   }
 }

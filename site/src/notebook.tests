@@ -1,3 +1,6 @@
+import ./entry { entry_of, place_of, rents }
+import ./reading/sentences
+import ./rules/clip { Edit }
 import ./rules/page_number { PageNumber }
 
 fn quote_in(id: Str, chapter_id: Text?, reading_id: Str = "marsh") -> Quote {
@@ -58,4 +61,119 @@ test "a mend is approved only if she approved those two halves, and stays so whi
     approved = if step is :approve_all { standing } else { approved.intersection(standing) }
     expect every found in breaks { found.is_approved == approved.has((found.at, found.tail_at)) }
   }
+}
+
+// One reading, in which "/" is a line break, and one quotation from it.
+type Work { text: Text, notebook: Notebook }
+
+const saved_choices = Choices { ..Choices(), finds_notes: false }
+
+fn Work.new(lines: Str, first: Str, last: Str, choices: Choices = saved_choices) -> Work {
+  text = lines.replace("/", "\n")
+  layout = Layout(text, choices)
+  clip = sentences.clip_of(layout, place_of(layout, first), place_of(layout, last))
+  reading = Reading { id: "r", author: "Reed", title: "", choices }
+  quote = Quote { id: "q", reading_id: "r", clip: clip else panic("no words") }
+  Work {
+    text,
+    notebook: Notebook { ..Notebook(), readings: [reading], quotes: [quote], style: :mla },
+  }
+}
+
+fn Work.layout(self) -> Layout { Layout(@text, @notebook.readings[0].choices) }
+fn Work.at(self, piece: Str) -> Int { place_of(@layout(), piece) }
+fn Work.trim(edit self, change: Edit) { @notebook.quotes[0].clip.apply(change) }
+
+fn Work.choose(edit self, make_change: pure fn(edit Choices)) {
+  @notebook.change_reading("r", copy @text, it => make_change(edit it.choices))
+}
+
+fn Work.find_notes(edit self) { @choose(it => it.finds_notes = true) }
+
+// The quotation, and then its open warnings.
+fn Work.shown(self) -> List<Text> {
+  entry = entry_of(@notebook.quotes[0], @notebook, @layout()) else return []
+  cited: List<Text> = [entry.cited() else ""]
+  cited + entry.extract.open_warnings().map(warning => "{warning.word.bare()}")
+}
+
+test "striking the notes by hand leaves no false ellipsis once they're found, and other trims stay" {
+  var work = Work(rents, "Rents", "last.")
+  work.trim(:strike(work.at("lost"), work.at("lost")))
+  work.trim(:strike(work.at("inde-"), work.at("Ibid.")))
+  work.trim(:insert(work.at("They"), "so"))
+  work.find_notes()
+  expect work.shown()
+    == ["“Rents rose. [so] They … their independence at last.” (Reed 41–42)", "no"]
+}
+
+test "an addition stays before a first word that gains its first half" {
+  var work = Work(rents, "pendence", "last.")
+  work.trim(:insert(work.at("pendence"), "Their"))
+  work.find_notes()
+  expect work.shown() == ["“[Their] independence at last.” (Reed 41–42)", "no"]
+}
+
+test "a quotation that turns out to be from a note is cited as one, and back again" {
+  var work = Work(rents, "figures", "south.")
+  work.trim(:accept(work.at("no"), true, "figures for the south."))
+  work.find_notes()
+  expect work.shown() == ["“figures for the south.” (Reed 41n12)"]
+  work.choose(it => it.note_starts[0] = :nowhere)
+  expect work.shown() == ["“figures for the south.” (Reed 41)"]
+}
+
+test "a page that has no notes after all gives a quotation the rest of its sentence, and no more" {
+  var work = Work(
+    "[p. 41]/It gave off CO2 for/2 years without a pause. None did.",
+    "It",
+    "for",
+    choices: Choices(),
+  )
+  expect work.shown() == ["“It gave off CO for” (Reed 41)", "without", "None"]
+  work.choose(it => it.note_starts[0] = :nowhere)
+  expect work.shown() == ["“It gave off CO2 for” (Reed 41)", "without"]
+}
+
+test "notes that she had passed over come back between kept words, but not into a cut" {
+  text = "[p. 41]/So.1 Rents rose in/1 year/[p. 42]/by half."
+  (struck, wording) =
+    each(("So.1", "Rents rose in 1 year by half."), ("in", "So.1 Rents rose … by half."))
+  var work = Work(text, "So.1", "half.", choices: Choices())
+  work.trim(:strike(work.at(struck), work.at(struck)))
+  work.choose(it => it.note_starts[0] = :nowhere)
+  expect work.shown() == ["“{wording}” (Reed 41–42)"]
+}
+
+test "a change is refused by a quotation's kept words, and not by those that she has struck" {
+  var work = Work(rents, "They", "Darby.")
+  before = copy work.notebook
+  expect work.find_notes() fails Refused {
+    wording: "They lost their inde-12 See Darby.",
+    refusal: :one_end,
+  }
+
+  expect work.notebook == before
+  work.trim(:strike(work.at("inde-"), work.at("Darby.")))
+  work.find_notes()
+  expect work.shown() == ["“They lost their” (Reed 41)", "no"]
+}
+
+test "so is a renumbering that would part a note, or a skip that would lose its number" {
+  var choices = Choices { ..Choices(), first_page: PageNumber { number: 41 } }
+  choices.note_starts[1] = :line(3)
+  var work =
+    Work("So.7/7 It is so/---/[p. 42]/Wages fell./that far.", "It", "far.", choices: choices)
+  expect work.shown() == ["“It is so that far.” (Reed 41–42n7)"]
+  expect work.choose(it => it.first_page = PageNumber { number: 30 }) fails Refused {
+    refusal: :two_notes,
+    ..,
+  }
+
+  expect work.choose(it => it.skipped_lines[0] = true) fails Refused { refusal: :one_end, .. }
+}
+
+test "a long quotation is named by its two ends" {
+  message = Refused { wording: "First {"and ".repeat(900)}last.", refusal: :one_end }.message()
+  expect message.contains("“First and") and message.contains("and last.”") and message.size < 300
 }

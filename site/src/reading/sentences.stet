@@ -36,21 +36,33 @@ pub fn clip_of(layout: Layout, first: Int, last: Int) -> Clip? {
   words = words_of(layout, note)
   start = try words.find_where(word => word.role == role and word.last >= first)
   end = try words.find_last_where(word => word.role == role and word.at <= last)
-  var from = start, to = end
-  while from > max(0, start - max_context) and not opens_sentence(words, from) { from -= 1 }
-
-  while to < min(words.size - 1, end + max_context) and not opens_sentence(words, to + 1) {
-    to += 1
-  }
-
-  var clip = Clip { from: words[from].at, to: with_trailing_notes(layout, words, to), note }
+  (from, to) = sentences_round(layout, words, (start, end), (start, end))
+  var clip = Clip { from, to, note }
   clip.set_struck(clip.from, words[start].at - 1, true)
   clip.set_struck(words[end].last + 1, clip.to, true)
   clip
 }
 
+// The first and last pieces of the sentences that have the words in `span`. They reach only so far
+// from the words in `chosen`. Both are indexes of a first word and a last.
+pub fn sentences_round(
+  layout: Layout,
+  words: [Word],
+  span: (Int, Int),
+  chosen: (Int, Int),
+) -> (Int, Int) {
+  var from = span.0, to = span.1
+  while from > max(0, chosen.0 - max_context) and not opens_sentence(words, from) { from -= 1 }
+
+  while to < min(words.size - 1, chosen.1 + max_context) and not opens_sentence(words, to + 1) {
+    to += 1
+  }
+
+  (words[from].at, with_trailing_notes(layout, words, to))
+}
+
 // The words of one note, or those of the body and its stand-ins for missing pages.
-fn words_of(layout: Layout, note: Note?) -> List<Word> {
+pub fn words_of(layout: Layout, note: Note?) -> List<Word> {
   role = role_in(note)
   layout.words.filter(word => word.role == role or (note is none and word.role is :missing_pages))
 }

@@ -65,21 +65,22 @@ fn pieces_awaiting_approval() -> Set<Int> {
   Set.of(waiting.flat_map(found => [found.at, found.tail_at]))
 }
 
+// A refusal stays up long enough to find the quotation that it names.
+fn choose(make_change: pure fn(edit Choices)) {
+  problem = library.change_reading(@reading_id else return, it => make_change(edit it.choices))
+  toasts.show(problem else return, kind: :error, duration: 20s)
+}
+
 pub fn approve(breaks: [Break]) {
-  library.change_reading(@reading_id else return, it => {
-    for found in breaks { it.choices.approved_mends[found.at] = found.mend }
-  })
+  choose(it => for found in breaks { it.approved_mends[found.at] = found.mend })
 }
 
 pub fn set_skipped(line: Int, is_skipped: Bool) {
-  library.change_reading(@reading_id else return, it => it.choices.skipped_lines[line] = is_skipped)
+  choose(it => it.skipped_lines[line] = is_skipped)
 }
 
 pub fn set_dropped(call: Call, is_dropped: Bool) {
-  library.change_reading(
-    @reading_id else return,
-    it => it.choices.dropped_calls[call.at] = is_dropped,
-  )
+  choose(it => it.dropped_calls[call.at] = is_dropped)
 }
 
 pub fn clip_between(first: Int, last: Int) {

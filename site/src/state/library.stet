@@ -47,9 +47,21 @@ pub fn redo_change() {
   retry_texts()
 }
 
-pub fn change_reading(id: Str, make_change: pure fn(edit Reading)) {
+// Returns why the change was refused, if it was.
+pub fn change_reading(id: Str, make_change: pure fn(edit Reading)) -> Text? {
   text = text_of(id)
-  change(it => it.change_reading(id, text, make_change))
+  seen = copy @notebook
+  var changed = copy seen
+  changed.change_reading(id, text, make_change) catch refused { return refused.message() }
+
+  // If another tab has just saved, the change is made to its work, which may refuse it after all.
+  change(it => if it == seen {
+    it = copy changed
+  } else {
+    it.change_reading(id, text, make_change) catch _ {}
+  })
+
+  none
 }
 
 pub fn change_quote(id: Str, make_change: pure fn(edit Quote)) {

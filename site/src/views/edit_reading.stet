@@ -10,6 +10,7 @@ import ./page_questions { PageQuestions }
 
 pub view EditReading(reading: Reading, on.close) {
   var draft = details_of(reading)
+  var refusal: Text? = none
   live leaves = breaks.split(library.text_of(reading.id) else "", reading.choices.cutting)
   live has_numbers = numbering.found_numbers(@leaves) is not none
   live choices: Choices = @draft.applied_to(reading.choices)
@@ -30,8 +31,8 @@ pub view EditReading(reading: Reading, on.close) {
 
   fn save() {
     typed = @draft
-    library.change_reading(reading.id, it => typed.apply_to(edit it))
-    on.close()
+    @refusal = library.change_reading(reading.id, it => typed.apply_to(edit it))
+    if @refusal is none { on.close() }
   }
 
   action remove() {
@@ -55,7 +56,9 @@ pub view EditReading(reading: Reading, on.close) {
       <h2>"About this reading"</h2>
       <DetailsFields details={edit @draft} has_numbers={@has_numbers}/>
       <PageQuestions questions={@questions} picked={edit @draft.picked_pages}/>
-      if @problem is some(problem) { <p class="alert danger" role="alert">{problem}</p> }
+      if (@problem else @refusal) is some(problem) {
+        <p class="alert danger" role="alert">{problem}</p>
+      }
       <footer>
         <button type="button" class="ghost danger" on.click={remove()}>"Remove reading"</button>
         <button type="button" class="end" on.click={on.close()}>"Cancel"</button>

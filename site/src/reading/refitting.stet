@@ -1,0 +1,120 @@
+// When a reading's notes change, so do its sentences, and a clip may even move into or out of a
+// note.
+import ../rules/clip { Clip }
+import ../rules/word { Note, Role, Word, role_in }
+import ./layout { Layout }
+import ./reading { Choices }
+import ./sentences { Refusal }
+import ./sheets { sheets_of }
+
+// Whether the two sets of choices differ in a note or a dropped call. An approval isn't a
+// difference.
+pub fn do_notes_differ(text: Str, before: Choices, after: Choices) -> Bool {
+  set_apart(text, before) != set_apart(text, after)
+}
+
+// Each piece that's in a note or loses its call.
+fn set_apart(text: Str, choices: Choices) -> List<(Int, Role, Bool)> {
+  var pieces = List<(Int, Role, Bool)>()
+  if not choices.may_have_notes() { return pieces }
+  for sheet in sheets_of(text, choices) {
+    for line in sheet.lines {
+      for piece in line.pieces {
+        loses_call = piece.call?.is_dropped == true
+        if loses_call or line.footnote is not none {
+          pieces.push((piece.at, line.role_of(piece), loses_call))
+        }
+      }
+    }
+  }
+
+  pieces
+}
+
+// A reading before and after a change.
+pub type Change {
+  pub readonly before: Layout,
+  after: Layout,
+  // The words that the body and each note now have, once a clip has needed them.
+  texts: Map<Note?, List<Word>> = Map(),
+}
+
+pub fn Change.new(text: Str, before: Choices, after: Choices) -> Change {
+  Change { before: Layout(text, before), after: Layout(text, after) }
+}
+
+// The clip with its trims and additions, and with any more of its sentences struck out. It's
+// refused if its first and last kept words would be.
+pub fn Change.refitted(edit self, clip: Clip) -> Clip {
+  covered = @before.words_between(clip.from, clip.to).filter(word => clip.covers(word))
+  passage = covered.filter(word => word.role == role_in(clip.note))
+  held = ends_of(covered.filter(word => word.role == role_in(clip.note) or word.role is :skipped))
+  [first_held, .., last_held] = held else return clip
+
+  // A piece that's now skipped has no role here, and doesn't settle which text the clip is from.
+  roles = Map.of(@after.roles_between(first_held, last_held), found => found)
+  kept = ends_of(passage.filter(word => clip.keeps(word))).filter(at => roles.has(at))
+  note = if kept.is_empty() {
+    roles[held.first_where(at => roles.has(at)) else return clip].footnote()
+  } else {
+    sentences.source_of(roles[kept[0]], roles[kept[kept.size - 1]])
+  }
+
+  own = held.filter(at => roles.get(at) == role_in(note))
+  own_kept = kept.filter(at => roles[at] == role_in(note))
+  if own_kept.is_empty() and not kept.is_empty() { fail Refusal.no_words }
+  if own.is_empty() { return clip }
+
+  if not @texts.has(note) { @texts[note] = sentences.words_of(@after, note) }
+  words = @texts[note]
+  chosen = span_of(words, if own_kept.is_empty() { own } else { own_kept })
+  (from, to) = sentences.sentences_round(@after, words, span_of(words, own), chosen)
+  var fitted = Clip { ..clip, from, to, note }
+
+  // A skipped line at either end may yet be restored, and may have a warning.
+  for at in held {
+    if note == clip.note and not roles.has(at) {
+      (fitted.from, fitted.to) = (min(fitted.from, at), max(fitted.to, at))
+    }
+  }
+
+  strike(edit fitted, fitted.from, first_held - 1)
+  strike(edit fitted, last_held + 1, fitted.to)
+
+  // Words that turn up beside a cut of hers are part of that cut.
+  for index, word in passage {
+    if clip.keeps(word) { continue }
+    first = if index > 0 { passage[index - 1].last + 1 } else { word.at }
+    last = if index + 1 < passage.size { passage[index + 1].at - 1 } else { word.last }
+    strike(edit fitted, first, last)
+  }
+
+  for at in own_kept { keep_whole(edit fitted, words[index_of(words, at)], at) }
+
+  fitted
+}
+
+// The words' first and last pieces, in order.
+fn ends_of(words: [Word]) -> List<Int> { words.flat_map(word => [word.at, word.last]).sorted() }
+
+fn index_of(words: [Word], at: Int) -> Int { words.partition_point(word => word.last < at) }
+
+fn span_of(words: [Word], pieces: [Int]) -> (Int, Int) {
+  (index_of(words, pieces[0]), index_of(words, pieces[pieces.size - 1]))
+}
+
+// This isn't a trim of hers, so her acceptance of a warning stands while the wording does.
+fn strike(edit clip: Clip, first: Int, last: Int) {
+  for at in first..=last { clip.struck.add(at) }
+}
+
+// She kept the piece at `at`, so she keeps the word that it's now part of, after what she added
+// there.
+fn keep_whole(edit clip: Clip, word: Word, at: Int) {
+  if not clip.struck.has(word.at) { return }
+  clip.struck.swap_remove(word.at)
+  if clip.insertions.any(insertion => insertion.before == word.at) { return }
+  for edit insertion in clip.insertions {
+    if insertion.before == at { insertion.before = word.at }
+  }
+}
