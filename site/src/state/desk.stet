@@ -5,8 +5,10 @@ import widgets/toasts
 import ../entry { Entry, entry_of }
 import ../notebook { Quote }
 import ../reading/layout { Break, Layout }
+import ../reading/note_blocks { NoteBlock }
 import ../reading/reading { Choices, Reading }
 import ../reading/sentences
+import ../reading/sheets { Line }
 import ../rules/word { Call, Role }
 import ./library
 
@@ -81,6 +83,20 @@ pub fn set_skipped(line: Int, is_skipped: Bool) {
 
 pub fn set_dropped(call: Call, is_dropped: Bool) {
   choose(it => it.dropped_calls[call.at] = is_dropped)
+}
+
+pub fn approve_notes(block: NoteBlock) {
+  choose(it => it.note_starts[block.page_index] = :line(block.line))
+}
+
+pub fn deny_notes(block: NoteBlock) { choose(it => it.note_starts[block.page_index] = :nowhere) }
+
+// A line that she starts the notes at isn't a footer.
+pub fn start_notes(page_index: Int, line: Line) {
+  choose(it => {
+    it.note_starts[page_index] = :line(line.number)
+    if line.is_skipped { it.skipped_lines[line.number] = false }
+  })
 }
 
 pub fn clip_between(first: Int, last: Int) {

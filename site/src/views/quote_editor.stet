@@ -10,6 +10,7 @@ import ./calls { Calls }
 import ./entry_card { Quotation }
 import ./filing { Filing }
 import ./mends { Mends }
+import ./page_notes { QuotedNotes }
 import ./skipped_lines { SkippedLines }
 import ./trimmer { Trimmer }
 import ./warnings { PageFlags, Warnings }
@@ -41,6 +42,18 @@ pub view QuoteEditor(entry: Entry, layout: Layout) {
           }
         </h3>
         <SkippedLines lines={entry.skips}/>
+      </div>
+    }
+    if not entry.notes.is_empty() {
+      <div>
+        <h3>
+          if entry.notes.all(block => block.is_approved) {
+            "Footnotes"
+          } else {
+            "To check: do a page’s footnotes start at this line?"
+          }
+        </h3>
+        <QuotedNotes blocks={entry.notes}/>
       </div>
     }
     if not calls.is_empty() {

@@ -35,6 +35,7 @@
 
 .line.footnote { padding-inline-start: 0.75rem; border-inline-start: 3px solid var(--border); font-size: 0.9rem }
 .line.opens-notes { margin-top: 0.9rem }
+.start { margin: 0.1rem 0.6rem 0.1rem 0; font-family: var(--font-sans); letter-spacing: normal }
 
 .piece { padding-block: 0.15em; cursor: text; user-select: none; scroll-margin-block: 8rem }
 .piece.quoted { background: var(--highlight-faint) }
@@ -84,6 +85,7 @@
 @container (width < 36rem) {
   .paper { padding: 1.5rem 1rem 1rem; font-size: 1.05rem }
   .line:not(.skipped, .footnote) { display: inline }
+  .starting .line { display: block }
   .skip { position: static; display: inline-block; margin-inline: 0.3rem; background: var(--muted) }
   .line.spaced:not(.skipped, .footnote)::before { content: ""; display: block; height: 0.9rem }
 }

@@ -1,7 +1,9 @@
 // A reading's pages, line for line as they were pasted, in which passages are selected.
 import ../reading/layout { Layout }
+import ../reading/note_blocks { NoteBlock }
 import ../reading/sheets { Line, Sheet }
 import ../state/desk
+import ./page_notes { NotesBar }
 import ./sweep { Pickable, Stroke, move_focus, sweep }
 
 pub view Reader(layout: Layout) {
@@ -21,8 +23,14 @@ pub view Reader(layout: Layout) {
 
   <div class="frame" on.keydown.escape={@anchor = none}>
     <div class="reader" id="reader" on.keydown={move_focus(event, "#reader .piece")}>
-      for sheet in layout.sheets row_height 640 {
-        <Paper sheet={sheet} words={@words} selection={@selection}/>
+      for index, sheet in layout.sheets row_height 640 {
+        <Paper
+          sheet={sheet}
+          index={index}
+          notes={layout.notes.first_where(block => block.page_index == index)}
+          words={@words}
+          selection={@selection}
+        />
       }
     </div>
     <div role="status">
@@ -36,14 +44,21 @@ pub view Reader(layout: Layout) {
   </div>
 }
 
-view Paper(sheet: Sheet, words: sweep, selection: Stroke?) {
+view Paper(sheet: Sheet, index: Int, notes: NoteBlock?, words: sweep, selection: Stroke?) {
+  var is_starting = false
+
+  fn start_notes(line: Line) {
+    @is_starting = false
+    Window.focus("notes-{index}")
+    desk.start_notes(index, line)
+  }
+
   first_line = sheet.lines.first_where(line => not line.is_skipped)?.number
   last_line = sheet.lines.last_where(line => not line.is_skipped)?.number
-  first_note = sheet.lines.first_where(line => line.footnote is not none)?.number
 
   <div class="leaf">
     if sheet.follows_gap { <p class="gap">"The page numbers jump here."</p> }
-    <section class="paper" aria-label="Page {sheet.number.label()}">
+    <section class="paper" class.starting={@is_starting} aria-label="Page {sheet.number.label()}">
       <span class="folio">"p. {sheet.number.label()}"</span>
       for line in sheet.lines {
         <div
@@ -51,8 +66,17 @@ view Paper(sheet: Sheet, words: sweep, selection: Stroke?) {
           class.spaced={line.follows_blank}
           class.skipped={line.is_skipped}
           class.footnote={line.footnote is not none}
-          class.opens-notes={line.number == first_note}
+          class.opens-notes={line.number == notes?.line}
         >
+          if @is_starting {
+            <button
+              class="small start"
+              aria-label="Start here: the footnotes begin at “{line.text.first_chars(60)}”"
+              on.click={start_notes(line)}
+            >
+              "Start here"
+            </button>
+          }
           if line.is_skipped {
             <span class="furniture">{line.text}</span>
           } else {
@@ -68,6 +92,14 @@ view Paper(sheet: Sheet, words: sweep, selection: Stroke?) {
         </div>
       }
     </section>
+    if not sheet.lines.is_empty() {
+      <NotesBar
+        id="notes-{index}"
+        page={sheet.number.label()}
+        block={notes}
+        is_starting={edit @is_starting}
+      />
+    }
   </div>
 }
 
