@@ -1,6 +1,9 @@
 import json
 import test_tabs { BrowserTab, css, open_tab, role, wait }
-import ../steps { clip, doubts, draft_reading, open_sample, open_thesis, paste_reading, quotations }
+import ../steps {
+  clip, doubts, draft_reading, open_reading, open_sample, open_thesis, paste_reading, quotations,
+  rents,
+}
 
 with test_tabs
 
@@ -258,4 +261,82 @@ test "a header's approval covers each quotation, is undone, and outlasts a reloa
   tab.click("Save a backup")
   other = open_restored(tab.downloads()[0].body)
   expect quotations(other).size == 2 and doubts(other) == []
+}
+
+const rents_quoted = "“Rents rose. They lost their independence at last.” (Reed, n.d., pp. 41–42)"
+
+test "approvals of notes and calls outlast a reload, a backup and a renumbering" {
+  set_time_limit(120s)
+  tab = open_reading(rents)
+  clip(tab, "Rents", "last.")
+  tab.click("Approve the notes on p. 41")
+  tab.click("Drop the 12 of “rose.12”")
+  tab.click(css(".proposed"))
+  tab.reload()
+  expect quotations(tab) == [rents_quoted] and doubts(tab) == []
+  open_backups(tab)
+  tab.click("Save a backup")
+  other = open_restored(tab.downloads()[0].body)
+  expect quotations(other) == [rents_quoted] and doubts(other) == []
+  other.click("Clip")
+  other.click("Reading details")
+  other.type("First page", "141")
+  other.click("Save")
+  expect quotations(other) == [rents_quoted.replace("41–42", "141–142")]
+  expect doubts(other) == []
+}
+
+// The page wrote these just before it found footnotes, so don't make them again.
+const footnotes_backup: Str = embed "footnotes_backup.json"
+const mixed_backup: Str = embed "mixed_backup.json"
+
+fn find_footnotes(tab: BrowserTab) {
+  tab.click("Reading details")
+  tab.click("Find footnotes")
+}
+
+test "a saved reading's quotations stay as they are until she finds its footnotes" {
+  set_time_limit(120s)
+  tab = open_restored(footnotes_backup.bytes)
+  monck = "“Monck drained the fen.” (Reed, n.d., p. 42)"
+  as_saved: List<Text> = [
+    "“Rents rose.12 They lost their inde-12 See Darby. He gives no figures for the south. 13 Ibid. pendence at last.” (Reed, n.d., pp. 41–42)",
+    monck,
+  ]
+  expect quotations(tab) == as_saved and doubts(tab) == ["Approve “inde-12”"]
+  tab.click("Clip")
+  for reading in (try Backup.read(footnotes_backup)).notebook.readings {
+    tab.type("Reading", reading.id)
+    find_footnotes(tab)
+    expect tab.is_visible("It has footnotes on 1 page.")
+    tab.click("Save")
+  }
+
+  tab.click("Chapters")
+  expect quotations(tab) == [rents_quoted, monck]
+  expect doubts(tab) == [
+    "Removes “no”",
+    "Approve the notes on p. 41",
+    "Drops the call 12 after “rose.”",
+    "Approve “independence”",
+    "Removes “not”",
+  ]
+  for _ in 0..2 { tab.click("Undo") }
+  expect quotations(tab) == as_saved and doubts(tab) == ["Approve “inde-12”"]
+}
+
+test "finding footnotes is refused while a quotation runs from the body into one" {
+  set_time_limit(120s)
+  tab = open_restored(mixed_backup.bytes)
+  tab.click("Clip")
+  saved = tab.stored(:unsent, "notebook")
+  find_footnotes(tab)
+  expect tab.has_text(role(:alert), "the quotation “They lost their inde-12 See Darby.” would have")
+  tab.click("Cancel")
+  expect saved is not none and tab.stored(:unsent, "notebook") == saved
+  expect tab.is_disabled("Undo") and tab.count(css(".footnote")) == 0
+  tab.click(css(".entry"))
+  tab.click("Delete quotation")
+  find_footnotes(tab)
+  expect tab.count(css(".footnote")) == 3
 }

@@ -4,6 +4,7 @@ import ../reading/details { details_of }
 import ../reading/numbering
 import ../reading/reading { Choices, Reading }
 import ../reading/rivals
+import ../state/desk
 import ../state/library
 import ./details_fields { DetailsFields }
 import ./page_questions { PageQuestions }
@@ -35,6 +36,12 @@ pub view EditReading(reading: Reading, on.close) {
     if @refusal is none { on.close() }
   }
 
+  // This takes effect at once, and the button goes, so the focus moves to what replaces it.
+  fn find_notes() {
+    @refusal = library.change_reading(reading.id, it => it.choices.finds_notes = true)
+    if @refusal is none { Window.focus("found-notes") }
+  }
+
   action remove() {
     skip if running
 
@@ -56,6 +63,7 @@ pub view EditReading(reading: Reading, on.close) {
       <h2>"About this reading"</h2>
       <DetailsFields details={edit @draft} has_numbers={@has_numbers}/>
       <PageQuestions questions={@questions} picked={edit @draft.picked_pages}/>
+      <Footnotes finds_notes={reading.choices.finds_notes} on.find={find_notes()}/>
       if (@problem else @refusal) is some(problem) {
         <p class="alert danger" role="alert">{problem}</p>
       }
@@ -66,4 +74,17 @@ pub view EditReading(reading: Reading, on.close) {
       </footer>
     </form>
   </dialog.Dialog>
+}
+
+view Footnotes(finds_notes: Bool, on.find) {
+  <div id="found-notes" class="row" tabindex="-1" role="status">
+    if not finds_notes {
+      <button type="button" on.click={on.find()}>"Find footnotes"</button>
+      <small class="muted">"It was saved before they were looked for."</small>
+    } else if desk.layout is some(layout) {
+      <small class="muted">
+        "It has footnotes on {layout.notes.size.with_noun("page", "pages")}."
+      </small>
+    }
+  </div>
 }
