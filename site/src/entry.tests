@@ -305,3 +305,67 @@ test "a negation is warned of with or without its call" {
   expect clipped("[p. 41]/It is not¹ so.2/1 See.", "so.2", "so.2")
     == ["“so.2” (Marsh 41)", "Removes “not”"]
 }
+
+// A word of the body or of a note. A page's last word may be broken, and go on overleaf.
+data Annotated { term: Term, is_called: Bool }
+type Run = List<Annotated> where it.size <= 4
+data NotedPage { body: Run, breaks_word: Bool, note: Run, has_rule: Bool, is_approved: Bool }
+type NotedPages = List<NotedPage> where it.size <= 5
+
+test "the body reads as if its notes weren't there, and each note as if it were alone" (
+  pages: NotedPages,
+) {
+  var text = "", choices = Choices(), line_count = 0, next_note = 1, tail = ""
+  var body = "", body_doubts = List<Text>(), notes = List<(Text, Text)>()
+  for index, page in pages {
+    var lines: List<Text> = ["{tail}so"], note_lines = List<Text>()
+    body.add("{tail}so")
+    for printed in page.body {
+      word = printed.term.head + printed.term.tail
+      lines[0].add(if printed.is_called { " {word}{next_note}" } else { " {word}" })
+      body.add(" {word}")
+      if not printed.is_called { continue }
+      words = (page.note.map(it => it.term.head + it.term.tail) + ["here."]).join(" ")
+      note_lines.extend(["{next_note} see{index}x{note_lines.size}x", words])
+      notes.push(
+        ("see{index}x{note_lines.size - 2}x", "{words}” (Marsh {141 + index}n{next_note})")
+      )
+      body_doubts.push("Drops the call {next_note} after “{word}”")
+      next_note += 1
+    }
+
+    lines[0].add(if page.breaks_word { " inde-" } else { "" })
+    body.add(if page.breaks_word { " inde" } else { " " })
+    tail = if page.breaks_word { "pendence " } else { "" }
+    if page.breaks_word { body_doubts.push("Approve “independence”") }
+    if not note_lines.is_empty() {
+      if page.has_rule { lines.push("______") }
+      if page.is_approved {
+        choices.note_starts[index] = :line(line_count + 1)
+      } else {
+        body_doubts.push("Approve the notes on p. {141 + index}")
+        for printed in page.note.filter(it => it.term.is_negation) {
+          for _ in 0..note_lines.size / 2 {
+            body_doubts.push("Removes “{printed.term.head}{printed.term.tail}”")
+          }
+        }
+      }
+    }
+
+    lines += note_lines + ["{141 + index}"]
+    text.add("[p. {141 + index}]/{lines.join("/")}/")
+    line_count += lines.size
+  }
+
+  text.add("[p. {141 + pages.size}]/{tail}end.")
+  layout = laid_out(text, choices: choices)
+  entry = try entry_for(try sentences.clip_of(layout, 0, text.size), layout)
+  expect entry.extract.wording == "{body}{tail}end." and entry.extract.note is none
+  expect entry.doubts().sorted() == body_doubts.sorted()
+  for (first, rest) in notes {
+    at = place_of(layout, first)
+    end = try layout.words.first_where(word => word.at > at and word.text == "here.")?.at
+    expect entry_for(try sentences.clip_of(layout, at - 1, end), layout)?.cited()
+      == "“{first} {rest}"
+  }
+}

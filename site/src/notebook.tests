@@ -177,3 +177,86 @@ test "a long quotation is named by its two ends" {
   message = Refused { wording: "First {"and ".repeat(900)}last.", refusal: :one_end }.message()
   expect message.contains("“First and") and message.contains("and last.”") and message.size < 300
 }
+
+const tangle = "[p. 41]/So.1 It is not inde-/____/1 See Dar-/by. No/2 It nev-/41/[p. 42]/THE FENS/pendence, nor.3 And so/er was. Not/3 Ibid./[p. 43]/THE FENS/it never went.4/4 None/[p. 58]/Not at all/5 here"
+
+type Move =
+  | strike(first: u8, last: u8)
+  | restore(first: u8, last: u8)
+  | add(before: u8)
+  | find
+  | deny(page: u8)
+  | start(line: u8)
+  | skip(line: u8, is_skipped: Bool)
+
+type Moves = List<Move> where it.size <= 12
+
+fn Work.extract(self) -> Extract {
+  Extract(@notebook.quotes[0].clip, @layout().words, @notebook.negations)
+}
+
+fn Work.make(edit self, move: Move) {
+  clip = copy @notebook.quotes[0].clip
+  layout = @layout()
+  passage = clip.passage(layout.words)
+  lines = layout.sheets.flat_map(sheet => sheet.lines)
+  match move {
+    :strike(_, _) | :restore(_, _) | :add(_) if passage.is_empty() => {}
+    :strike(first, last) =>
+      @trim(:strike(passage[Int(first) % passage.size].at, passage[Int(last) % passage.size].last))
+    :restore(first, last) =>
+      @trim(:restore(passage[Int(first) % passage.size].at, passage[Int(last) % passage.size].last))
+    :add(before) => @trim(:insert(passage[Int(before) % passage.size].at, "mine"))
+    :find => @find_notes()
+    :deny(page) => @choose(it => it.note_starts[Int(page) % layout.sheets.size] = :nowhere)
+    :start(line) => {
+      number = Int(line) % lines.size
+      page = layout.sheets.find_where(sheet => sheet.lines.any(it => it.number == number))
+        else panic("no page")
+      @choose(it => it.note_starts[page] = :line(number))
+    }
+    :skip(line, is_skipped) => @choose(it => it.skipped_lines[Int(line) % lines.size] = is_skipped)
+  }
+}
+
+test "however the notes change, a quotation keeps its words and has a new clip's warnings" (
+  ends: (u8, u8),
+  moves: Moves,
+) {
+  var work = Work(tangle, "So.1", "So.1")
+  words = work.layout().words.filter(word => word.role is :body)
+  picked = [words[Int(ends.0) % words.size].at, words[Int(ends.1) % words.size].at].sorted()
+  work.notebook.quotes[0].clip = try sentences.clip_of(work.layout(), picked[0], picked[1])
+  for move in moves {
+    before = copy work
+    work.make(move) catch _ {
+      expect work.notebook == before.notebook
+      continue
+    }
+
+    if move is not (:find | :deny(_) | :start(_)) { continue }
+    (layout, was, now) = (work.layout(), before.extract(), work.extract())
+    expect now.wording.count("[mine]") == was.wording.count("[mine]")
+    if was.kept.is_empty() { continue }
+
+    // It's what a new selection of its ends would be, but for her trims.
+    fresh = try sentences.clip_of(layout, was.kept[0].at, was.kept[was.kept.size - 1].last)
+    selected = Extract(fresh, layout.words, work.notebook.negations)
+    expect now.note == selected.note and now.pages == selected.pages
+    expect now.kept.all(word => selected.kept.has(word))
+    for word in selected.kept {
+      was_kept =
+        was.kept.any(other => [other.at, other.last].any(at => at == word.at or at == word.last))
+      was_struck = before.notebook.quotes[0].clip.struck.has(word.at)
+      if was_kept or was_struck { expect now.kept.has(word) == was_kept }
+    }
+
+    if refitting.do_notes_differ(
+      work.text,
+      before.notebook.readings[0].choices,
+      work.notebook.readings[0].choices,
+    ) {
+      expect selected.warnings.all(warning => now.warnings.has(warning))
+    }
+  }
+}
