@@ -28,6 +28,8 @@ pub fn call_at(at: Int, piece: Str, noted: [Int], said: Bool?) -> Call? {
 
 // The number of the possible call that `word` ends in.
 pub fn called_by(word: Str) -> Int? {
+  // Most words are ruled out by their last byte.
+  if word.bytes is [.., last] and last < 0x80 and not last.is_digit() { return none }
   (stem, digits) = split_digits(word)
   number = try number_of(digits)
   if can_precede_call(stem) { number } else { none }

@@ -50,10 +50,6 @@ pub fn Choices.new() -> Choices {
   Choices { cutting: :merging, caution: :keen, finds_notes: true }
 }
 
-pub fn Choices.may_have_notes(self) -> Bool {
-  @finds_notes or not @note_starts.is_empty() or not @dropped_calls.is_empty()
-}
-
 pub fn Reading.year_label(self) -> Text {
   if @year.is_empty() { "n.d." } else { @year }
 }

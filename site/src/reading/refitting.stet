@@ -1,34 +1,17 @@
 // When a reading's notes change, so do its sentences, and a clip may even move into or out of a
 // note.
 import ../rules/clip { Clip }
-import ../rules/word { Note, Role, Word, role_in }
+import ../rules/word { Note, Word, role_in }
+import ./breaks
 import ./layout { Layout }
 import ./reading { Choices }
 import ./sentences { Refusal }
-import ./sheets { sheets_of }
+import ./sheets { note_lines }
 
-// Whether the two sets of choices differ in a note or a dropped call. An approval isn't a
-// difference.
+// Whether the two sets of choices differ in their notes. An approval makes no difference.
 pub fn do_notes_differ(text: Str, before: Choices, after: Choices) -> Bool {
-  set_apart(text, before) != set_apart(text, after)
-}
-
-// Each piece that's in a note or loses its call.
-fn set_apart(text: Str, choices: Choices) -> List<(Int, Role, Bool)> {
-  var pieces = List<(Int, Role, Bool)>()
-  if not choices.may_have_notes() { return pieces }
-  for sheet in sheets_of(text, choices) {
-    for line in sheet.lines {
-      for piece in line.pieces {
-        loses_call = piece.call?.is_dropped == true
-        if loses_call or line.footnote is not none {
-          pieces.push((piece.at, line.role_of(piece), loses_call))
-        }
-      }
-    }
-  }
-
-  pieces
+  leaves = breaks.split(text, before.cutting)
+  note_lines(leaves, before) != note_lines(leaves, after)
 }
 
 // A reading before and after a change.

@@ -71,7 +71,7 @@ pub fn words_of(layout: Layout, note: Note?) -> List<Word> {
 // there. They may be the rest of it, as at the reading's end.
 fn with_trailing_notes(layout: Layout, words: [Word], index: Int) -> Int {
   word = words[index]
-  if word.role != :body or ends_sentence(word.text) { return word.last }
+  if word.role != :body or has_stop(word) { return word.last }
   block =
     layout.notes.get(layout.notes.partition_point(it => it.at <= word.last)) else return word.last
   if words.get(index + 1) is some(next) and next.at < block.at { word.last } else { block.last }
@@ -83,13 +83,26 @@ fn opens_sentence(words: [Word], index: Int) -> Bool {
   if word.role == :missing_pages or next.role == :missing_pages { return true }
   initial = next.text.char_list().first_where(unicode.is_word_char) else return false
   if unicode.is_lower(initial) { return false }
-  ends_sentence(word.text) or (next.follows_blank_line and ends_in_heading(words[..index]))
+  has_stop(word) or (next.follows_blank_line and ends_in_heading(words[..index]))
+}
+
+// Her choice about a call doesn't move a sentence's end: "3.5" never is one, and "1790.⁵" always
+// is.
+fn has_stop(word: Word) -> Bool {
+  call = word.calls.first_where(it => it.at == word.last) else return ends_sentence(word.text)
+  stem = if call.is_dropped {
+    word.text[..]
+  } else {
+    word.text[..word.text.size - call.digits.size]
+  }
+
+  ends_sentence(if call.digits[0].is_digit() { "{stem}{call.digits}" } else { "{stem}" })
 }
 
 // A double-spaced text has a blank line after every line, so one only counts after a heading.
 fn ends_in_heading(before: [Word]) -> Bool {
   last = before[before.size - 1]
   near = before.last_items(max_context).filter(word => word.last_page == last.last_page)
-  start = near.find_last_where(word => ends_sentence(word.text)).map(stop => stop + 1) else 0
+  start = near.find_last_where(word => has_stop(word)).map(stop => stop + 1) else 0
   is_like_title(near[start..].map(word => word.text).join(" "))
 }

@@ -1,6 +1,7 @@
 import ../rules/extract { Extract }
 import ../rules/negations
 import ./layout { laid_out }
+import ./reading { Choices }
 
 // The passage that's clipped by selecting the word "HERE".
 fn widened(text: Str) -> Text {
@@ -98,4 +99,11 @@ test "a clip has its whole sentence and no more, whatever its names and however 
   }
 
   expect widened("{each("So it went. ", "The Fall of Ely//")}{text} Then") == sentence.join(" ")
+}
+
+test "dropping or keeping a call moves no sentence's end" {
+  (text, from) = each(("Not 3.5 Acres", 1), ("Not 1790.⁵ Acres", 3), ("Not so.5 Acres", 3))
+  var choices = Choices()
+  choices.dropped_calls[2] = each(true, false)
+  expect clip_of(laid_out(text, choices: choices), 3, 3)?.from == from
 }

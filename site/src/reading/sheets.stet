@@ -4,7 +4,7 @@ import ../rules/page_number { PageNumber }
 import ../rules/word { Call, Note, Role, has_word }
 import ./breaks { Leaf }
 import ./calls
-import ./footnotes { NoteLine }
+import ./footnotes { Kind, NoteLine }
 import ./numbering
 import ./reading { Caution, Choices }
 import ./rivals
@@ -139,27 +139,15 @@ pub fn sheets_of(text: Str, choices: Choices) -> List<Sheet> {
 
   leaves = breaks.split(text, choices.cutting)
   numbers = rivals.questions_of(leaves, choices).map(question => question.number())
-  found = running.running_lines(leaves, numbers, choices.caution)
+  margins = margins_of(leaves, numbers, choices)
   var sheets = List<Sheet>(), at = 0
   for index, leaf in leaves {
     invariant sheets.size == index and rise_within(parts_of(sheets), 0, at)
 
-    follows_gap = index > 0 and match choices.caution {
-      :trusting => not numbers[index].follows(numbers[index - 1])
-      :wary | :keen => numbers[index] != numbers[index - 1].plus(1)
-    }
-
-    skipped = skipped_on(leaf, choices, found)
-    notes = footnotes.notes_among(
-      leaf.lines.filter(line => not skipped.has(line.number)),
-      choices.note_starts.get(index),
-      choices.finds_notes,
-      if follows_gap { none } else { sheets.last()?.last_note() },
-    )
-
+    follows_gap = jumps_to(index, numbers, choices.caution)
     var sheet = Sheet { at, number: numbers[index], follows_gap, lines: [] }
     at += 1
-    sheet.lines = lines_of(leaf, skipped, notes, choices, edit at)
+    sheet.lines = lines_of(leaf, margins[index], choices, edit at)
     proof rise_together(
       sheet.gap_parts(),
       sheet.lines.flat_map(line => line.parts(sheet.number)),
@@ -173,8 +161,40 @@ pub fn sheets_of(text: Str, choices: Choices) -> List<Sheet> {
   sheets
 }
 
-fn Sheet.last_note(self) -> Note? {
-  @lines.last_where(line => not line.is_skipped)?.footnote?.note
+fn jumps_to(index: Int, numbers: [PageNumber], caution: Caution) -> Bool {
+  index > 0 and match caution {
+    :trusting => not numbers[index].follows(numbers[index - 1])
+    :wary | :keen => numbers[index] != numbers[index - 1].plus(1)
+  }
+}
+
+// The lines of a page that aren't its body, by their numbers.
+data Margins { skipped: Set<Int>, notes: Map<Int, NoteLine> }
+
+fn margins_of(leaves: [Leaf], numbers: [PageNumber], choices: Choices) -> List<Margins> {
+  claim result.size == leaves.size
+
+  found = running.running_lines(leaves, numbers, choices.caution)
+  var margins = List<Margins>(), carried: Note? = none
+  for index, leaf in leaves {
+    if jumps_to(index, numbers, choices.caution) { carried = none }
+    skipped = skipped_on(leaf, choices, found)
+    lines = leaf.lines.filter(line => not skipped.has(line.number))
+    notes =
+      footnotes.notes_among(lines, choices.note_starts.get(index), choices.finds_notes, carried)
+    carried = notes.values().last()?.note
+    margins.push(Margins { skipped, notes })
+  }
+
+  margins
+}
+
+// Each line that's in a note, whether or not it's approved. This is far quicker than `sheets_of`.
+pub fn note_lines(leaves: [Leaf], choices: Choices) -> List<(Int, Note, Kind)> {
+  if not choices.finds_notes and choices.note_starts.is_empty() { return [] }
+  numbers = rivals.questions_of(leaves, choices).map(question => question.number())
+  margins_of(leaves, numbers, choices)
+    .flat_map(page => page.notes.map((number, line) => (number, line.note, line.kind)))
 }
 
 // The numbers of a page's skipped lines. `found` has those of the running lines.
@@ -184,19 +204,15 @@ fn skipped_on(leaf: Leaf, choices: Choices, found: Set<Int>) -> Set<Int> {
 }
 
 // `at` is the next free position.
-fn lines_of(
-  leaf: Leaf,
-  skipped: Set<Int>,
-  notes: Map<Int, NoteLine>,
-  choices: Choices,
-  edit at: Int,
-) -> List<Line> {
+fn lines_of(leaf: Leaf, margins: Margins, choices: Choices, edit at: Int) -> List<Line> {
   claim fill_leaf(result, leaf)
   claim every page: PageNumber {
     rise_within(result.flat_map(line => line.parts(page)), old at, at)
   }
 
-  noted = notes.values().filter(line => line.kind is :numbered).filter_map(line => line.note.number)
+  noted = margins.notes.values()
+    .filter(line => line.kind is :numbered)
+    .filter_map(line => line.note.number)
   var lines = List<Line>()
   for row, line in leaf.lines {
     invariant lines.size == row and begin_leaf(lines, leaf)
@@ -209,8 +225,8 @@ fn lines_of(
       follows_blank: line.follows_blank,
       continues_word: line.continues_word,
       can_be_skipped,
-      is_skipped: can_be_skipped and skipped.has(line.number),
-      footnote: notes.get(line.number),
+      is_skipped: can_be_skipped and margins.skipped.has(line.number),
+      footnote: margins.notes.get(line.number),
     }
 
     at += next.pieces.size
