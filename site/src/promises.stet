@@ -2,20 +2,21 @@
 // it.
 import ./entry { entry_of }
 import ./notebook { Notebook, Quote }
-import ./reading/joining { is_in, parts_in }
+import ./reading/joining { counts_as, is_in, is_made_of, parts_in }
 import ./reading/layout { Layout }
 import ./reading/reading { Choices }
-import ./reading/sheets { Line, Part, Sheet, are_rising, parts_of }
+import ./reading/sheets { Line, Part, Piece, Sheet, are_rising, heeds, heeds_call, parts_of }
 import ./reading/skips { sole_number }
 import ./rules/clip { Clip }
 import ./rules/extract { Extract }
 import ./rules/negations { has_unspaced, terms_of }
 import ./rules/page_number { PageNumber }
-import ./rules/word { Word }
+import ./rules/word { Word, role_in }
 
 // A clip's piece that's a listed negation is in a kept word or in one that has a warning, however
 // the reading's lines are skipped and its words mended. In Chinese or Japanese, it need only hold
-// one.
+// one. That leaves out just approved notes that the clip isn't from, and the body if it's from a
+// note.
 pub proof fn no_negation_goes_unwarned(
   layout: Layout,
   clip: Clip,
@@ -25,6 +26,7 @@ pub proof fn no_negation_goes_unwarned(
   negation: Text,
 ) {
   require parts_of(layout.sheets).has(part) and part.role is not :missing_pages
+  require part.role == role_in(clip.note) or part.role is :skipped or part.is_unapproved
   require clip.from <= part.at <= clip.to
   require terms_of(part.text) returns _
   require terms_of(part.text).has(term) and listed.has(negation)
@@ -35,6 +37,7 @@ pub proof fn no_negation_goes_unwarned(
   }
 
   if layout.words.first_where(word => is_in(part, word)) is some(word) {
+    prove counts_as(word, part)
     prove word.is_among(listed)
   }
 }
@@ -65,6 +68,97 @@ pub proof fn no_skip_passes_unapproved(
   prove if line.pieces.first() is some(piece) {
     any skip in layout.skips {
       skip.at == piece.at and skip.text == line.text and not skip.is_approved
+    }
+  }
+}
+
+// A quotation is marked with each page's notes that have a piece between its ends, unless she has
+// started those notes by hand, as approving them does.
+pub proof fn no_notes_pass_unapproved(
+  text: Str,
+  choices: Choices,
+  layout: Layout,
+  quote: Quote,
+  notebook: Notebook,
+  index: Int,
+  line: Line,
+  piece: Piece,
+) {
+  require Layout(text, choices) returns _ and identical(Layout(text, choices), layout)
+  require 0 <= index < layout.sheets.size and layout.sheets[index].lines.has(line)
+  require line.pieces.has(piece) and line.role_of(piece) is :note(_) | :opening(_)
+  require choices.note_starts.get(index) is not some(:line(_))
+  claim if entry_of(quote, notebook, layout) returns some(entry)
+      and entry.extract.kept.first() is some(first)
+      and entry.extract.kept.last() is some(last)
+      and first.at <= piece.at <= last.last {
+    entry.doubts().has("Approve the notes on p. {layout.sheets[index].number.label()}")
+  }
+
+  prove heeds(line, index, choices) and line.is_in_unapproved_notes()
+  prove any block in layout.notes {
+    block.page == layout.sheets[index].number
+      and block.at <= piece.at <= block.last
+      and not block.is_approved
+  }
+}
+
+// If a kept word lacks any of a printed piece, that's its call, and the quotation is marked with it
+// unless she has said to drop it.
+pub proof fn no_call_passes_unapproved(
+  text: Str,
+  choices: Choices,
+  layout: Layout,
+  quote: Quote,
+  notebook: Notebook,
+  index: Int,
+  line: Line,
+  piece: Piece,
+  word: Word,
+) {
+  require Layout(text, choices) returns _ and identical(Layout(text, choices), layout)
+  require 0 <= index < layout.sheets.size and layout.sheets[index].lines.has(line)
+  require line.pieces.has(piece)
+  require piece.quoted() != piece.text and choices.dropped_calls.get(piece.at) != true
+  require word.role == line.role_of(piece) and word.at <= piece.at <= word.last
+  claim if entry_of(quote, notebook, layout) returns some(entry) and entry.extract.kept.has(word) {
+    piece.call is some(call)
+      and call.stem.bytes + call.digits.bytes == piece.text.bytes
+      and entry.doubts().has("Drops the call {call.number} after “{call.stem}”")
+  }
+
+  prove heeds(line, index, choices)
+  prove heeds_call(piece, choices, true)
+
+  part = line.part_of(piece, layout.sheets[index].number)
+  prove layout.sheets[index].parts().has(part)
+  prove parts_of(layout.sheets).has(part)
+  prove if layout.words.has(word) { counts_as(word, part) }
+}
+
+// Each piece of a quotation is from the body, or else each is from the one note that's cited.
+pub proof fn no_quotation_mixes_texts(layout: Layout, clip: Clip, listed: [Text]) {
+  claim if Extract(clip, layout.words, listed) returns extract {
+    every word in extract.kept {
+      is_made_of(word, parts_in(word, parts_of(layout.sheets)))
+        and every part in parts_in(word, parts_of(layout.sheets)) {
+          if extract.note is some(note) { part.role == :note(note) } else { part.role is :body }
+        }
+    }
+  }
+}
+
+// A reading that was saved before footnotes were found has no notes and loses no call, until she
+// says something of them.
+pub proof fn a_saved_reading_is_left_alone(text: Str, choices: Choices) {
+  require not choices.finds_notes
+    and choices.note_starts.is_empty()
+    and choices.dropped_calls.is_empty()
+  claim if Layout(text, choices) returns layout {
+    every sheet in layout.sheets {
+      every line in sheet.lines {
+        line.footnote is none and every piece in line.pieces { piece.quoted() == piece.text }
+      }
     }
   }
 }
@@ -118,7 +212,7 @@ spec fn is_on(parts: [Part], at: Int, page: PageNumber) -> Bool {
 spec fn run_forward(words: [Word]) -> Bool {
   every later, word in words {
     word.first_page <= word.last_page and every earlier in 0..later {
-      word.role is :skipped or words[earlier].last_page <= word.first_page
+      word.role != words[earlier].role or words[earlier].last_page <= word.first_page
     }
   }
 }

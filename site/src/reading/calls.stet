@@ -36,6 +36,8 @@ pub fn called_by(word: Str) -> Int? {
 }
 
 fn split_digits(word: Str) -> (Str, Str) {
+  claim result.0.bytes + result.1.bytes == word.bytes
+
   (stem, plain) = unicode.split_suffix_where(word, c => c.is_digit())
   if plain.is_empty() { unicode.split_suffix_where(word, is_raised) } else { (stem, plain) }
 }
@@ -53,6 +55,8 @@ fn could_finish_number(stem: Str, digits: Str) -> Bool {
 
 // Reads one to three digits, plain or raised.
 pub fn number_of(digits: Str) -> Int? {
+  claim result is none or 1 <= digits.char_count() <= 3
+
   if not (1 <= digits.char_count() <= max_digits) { return none }
   var number = 0
   for c in digits.chars {

@@ -17,6 +17,10 @@ pub type Kind =
 
 pub data NoteLine { note: Note, kind: Kind, is_approved: Bool }
 
+pub spec fn is_as_said(line: NoteLine, said: Start?, should_find: Bool) -> Bool {
+  if line.is_approved { said is some(:line(_)) } else { said is none and should_find }
+}
+
 // Those of a page's `lines` that are in its notes, by their numbers. The lines include no skipped
 // one, and `carried` is the note that the page could continue.
 pub fn notes_among(
@@ -25,6 +29,9 @@ pub fn notes_among(
   should_find: Bool,
   carried: Note?,
 ) -> Map<Int, NoteLine> {
+  // A page has notes only if she started them, which approves them, or if they're looked for.
+  claim every _, line in result { is_as_said(line, said, should_find) }
+
   var found = Map<Int, NoteLine>()
   start = start_among(lines, said, should_find) else return found
   is_approved = said is not none

@@ -4,7 +4,7 @@ import ../rules/page_number { PageNumber }
 import ../rules/word { Call, Note, Role, has_word }
 import ./breaks { Leaf }
 import ./calls
-import ./footnotes { Kind, NoteLine }
+import ./footnotes { Kind, NoteLine, is_as_said }
 import ./numbering
 import ./reading { Caution, Choices }
 import ./rivals
@@ -50,15 +50,19 @@ pub fn Line.role_of(self, piece: Piece) -> Role {
 
 pub fn Line.is_in_unapproved_notes(self) -> Bool { @footnote?.is_approved == false }
 
-pub spec fn Line.parts(self, page: PageNumber) -> [Part] {
-  @pieces.map(piece => Part {
+pub spec fn Line.part_of(self, piece: Piece, page: PageNumber) -> Part {
+  Part {
     at: piece.at,
     page,
     text: piece.quoted(),
-    call: piece.call,
     role: @role_of(piece),
+    call: piece.call,
     is_unapproved: @is_in_unapproved_notes(),
-  })
+  }
+}
+
+pub spec fn Line.parts(self, page: PageNumber) -> [Part] {
+  @pieces.map(piece => @part_of(piece, page))
 }
 
 pub spec fn Sheet.gap_parts(self) -> [Part] {
@@ -115,6 +119,26 @@ spec fn fill_leaf(lines: [Line], leaf: Leaf) -> Bool {
   lines.size == leaf.lines.size and begin_leaf(lines, leaf)
 }
 
+// Whether a piece loses nothing but its call, and that only at her word or, for her to approve, on
+// a page that `may_have_notes`.
+pub spec fn heeds_call(piece: Piece, choices: Choices, may_have_notes: Bool) -> Bool {
+  call = piece.call else return true
+  call.stem.bytes + call.digits.bytes == piece.text.bytes
+    and match choices.dropped_calls.get(piece.at) {
+      some(drops) => call.is_approved and call.is_dropped == drops
+      none => not call.is_approved and (may_have_notes or not call.is_dropped)
+    }
+}
+
+// Whether the notes and calls of a line on the page at `index` are as she has said.
+pub spec fn heeds(line: Line, index: Int, choices: Choices) -> Bool {
+  said = choices.note_starts.get(index)
+  may_have_notes = said is some(:line(_)) or (said is none and choices.finds_notes)
+  (line.footnote is none
+      or (line.footnote is some(found) and is_as_said(found, said, choices.finds_notes)))
+    and every piece in line.pieces { heeds_call(piece, choices, may_have_notes) }
+}
+
 pub fn sheets_of(text: Str, choices: Choices) -> List<Sheet> {
   // Each page has its own lines and its own number.
   spec pages = breaks.split(text, choices.cutting)
@@ -133,6 +157,10 @@ pub fn sheets_of(text: Str, choices: Choices) -> List<Sheet> {
   claim choices.caution == :trusting or every index in 1..result.size {
     result[index].follows_gap
       or not any between: PageNumber { result[index - 1].number < between < result[index].number }
+  }
+
+  claim every index, sheet in result {
+    every line in sheet.lines { heeds(line, index, choices) }
   }
 
   claim are_rising(parts_of(result))
@@ -171,8 +199,15 @@ fn jumps_to(index: Int, numbers: [PageNumber], caution: Caution) -> Bool {
 // The lines of a page that aren't its body, by their numbers.
 data Margins { skipped: Set<Int>, notes: Map<Int, NoteLine> }
 
+spec fn are_as_said(margins: Margins, index: Int, choices: Choices) -> Bool {
+  every _, line in margins.notes {
+    is_as_said(line, choices.note_starts.get(index), choices.finds_notes)
+  }
+}
+
 fn margins_of(leaves: [Leaf], numbers: [PageNumber], choices: Choices) -> List<Margins> {
   claim result.size == leaves.size
+  claim every index, page in result { are_as_said(page, index, choices) }
 
   found = running.running_lines(leaves, numbers, choices.caution)
   var margins = List<Margins>(), carried: Note? = none
@@ -206,6 +241,12 @@ fn skipped_on(leaf: Leaf, choices: Choices, found: Set<Int>) -> Set<Int> {
 // `at` is the next free position.
 fn lines_of(leaf: Leaf, margins: Margins, choices: Choices, edit at: Int) -> List<Line> {
   claim fill_leaf(result, leaf)
+  claim every index: Int {
+    if are_as_said(margins, index, choices) {
+      every line in result { heeds(line, index, choices) }
+    }
+  }
+
   claim every page: PageNumber {
     rise_within(result.flat_map(line => line.parts(page)), old at, at)
   }
@@ -243,6 +284,7 @@ proof fn rise_together(first: [Part], second: [Part], from: Int, middle: Int, un
 
 fn pieces_of(line: Str, first_at: Int, noted: [Int], choices: Choices) -> List<Piece> {
   claim spell(result, line)
+  claim every piece in result { heeds_call(piece, choices, not noted.is_empty()) }
   claim every index, piece in result { piece.at == first_at + index }
 
   var pieces = List<Piece>()
