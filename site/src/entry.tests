@@ -369,3 +369,8 @@ test "the body reads as if its notes weren't there, and each note as if it were 
       == "“{first} {rest}"
   }
 }
+
+test "a line that begins with a number is the body's if nothing calls it" {
+  expect clipped("[p. 41]/In that year/12 men were freed.", "In", "freed.")
+    == ["“In that year 12 men were freed.” (Marsh 41)"]
+}

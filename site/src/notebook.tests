@@ -260,3 +260,12 @@ test "however the notes change, a quotation keeps its words and has a new clip's
     }
   }
 }
+
+test "a note's line that's skipped and then restored is kept again, though it's beside a cut" {
+  var work =
+    Work("[p. 41]/So.1/1 See Darby/on the fens/and Marsh.", "See", "fens", choices: Choices())
+  work.choose(it => it.skipped_lines[2] = true)
+  expect work.shown() == ["“See Darby” (Reed 41n1)"]
+  work.choose(it => it.skipped_lines[2] = false)
+  expect work.shown() == ["“See Darby on the fens” (Reed 41n1)"]
+}

@@ -64,12 +64,16 @@ pub fn Change.refitted(edit self, clip: Clip) -> Clip {
   strike(edit fitted, fitted.from, first_held - 1)
   strike(edit fitted, last_held + 1, fitted.to)
 
-  // Words that turn up beside a cut of hers are part of that cut.
+  // Words that turn up beside a cut of hers are part of that cut, but a skipped line stays as she
+  // left it.
+  skipped = Set.of(covered.filter(word => word.role is :skipped).map(word => word.at))
   for index, word in passage {
     if clip.keeps(word) { continue }
     first = if index > 0 { passage[index - 1].last + 1 } else { word.at }
     last = if index + 1 < passage.size { passage[index + 1].at - 1 } else { word.last }
-    strike(edit fitted, first, last)
+    for at in first..=last {
+      if not skipped.has(at) { fitted.struck.add(at) }
+    }
   }
 
   for at in own_kept { keep_whole(edit fitted, words[index_of(words, at)], at) }

@@ -64,9 +64,8 @@ pub view EditReading(reading: Reading, on.close) {
       <DetailsFields details={edit @draft} has_numbers={@has_numbers}/>
       <PageQuestions questions={@questions} picked={edit @draft.picked_pages}/>
       <Footnotes finds_notes={reading.choices.finds_notes} on.find={find_notes()}/>
-      if (@problem else @refusal) is some(problem) {
-        <p class="alert danger" role="alert">{problem}</p>
-      }
+      if @refusal is some(refusal) { <p class="alert danger" role="alert">{refusal}</p> }
+      if @problem is some(problem) { <p class="alert danger" role="alert">{problem}</p> }
       <footer>
         <button type="button" class="ghost danger" on.click={remove()}>"Remove reading"</button>
         <button type="button" class="end" on.click={on.close()}>"Cancel"</button>
