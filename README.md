@@ -13,6 +13,9 @@ browser. It's written in Stet, whose pages are experimental, and has only been t
 
 - The text can't settle what's a footnote. "CO2" above a line that begins "2 years" is taken for one,
   and a note is missed if its call is. So notes and calls wait for your approval (see *Footnotes*).
+  Notes that open with the rest of the previous page's have to be started by hand.
+- Digits with punctuation after them, as in "rose12," or "rose12—and", aren't a possible call, and stay
+  in the quotation. Nor are "*" and "†".
 - An unnumbered page beside a jump is counted on from the page before. A mark settles it.
 - Nothing but what's named below becomes a break, two `---` in a row make no blank page, and a page
   before page 1 is cited as "p. ?".
@@ -27,8 +30,9 @@ browser. It's written in Stet, whose pages are experimental, and has only been t
 2. **Clip a passage.** Drag across it, or pick its first word and then its last. The arrow keys and
    Enter work too.
 3. **Trim it.** Pick words to strike out or restore, and use *Add words* for your own. Approve any
-   mended hyphen, approve or restore any skipped line, and look at any warning. If a header was missed,
-   press the button beside its line. Ctrl+Z undoes.
+   mended hyphen, footnotes or dropped call, approve or restore any skipped line, and look at any
+   warning. If a header was missed, press the button beside its line, and for footnotes, the one under
+   their page. Ctrl+Z undoes.
 4. **File it** under a chapter of your thesis, or drag it there in *Chapters*.
 5. **Export** to Word, plain text, Markdown or LaTeX, cited in APA, MLA, Chicago or Harvard style.
 
@@ -41,17 +45,21 @@ about calls that return, so they don't rule out a panic, and they say nothing of
 
 | Rule | Proved | Only tested |
 |-|-|-|
-| The words are the author's | Each line is on just one page, in order, and its pieces spell it. Each piece is in just one word, in order. A mend changes nothing but hyphens and spaces | Cutting the text at line ends, inline marks, spaces and dashes; which rows of hyphens or lines in brackets or rules are breaks and marks; where a mend is made, and which; which words a mark splits; the space between two lines |
-| Every omission inside a quotation shows as an ellipsis | The quotation has just the kept words, in order, with an ellipsis at each omission that has something on both sides. A jump in the page numbers is an omission. So is the step from a preface to page 1, except in an older reading. Only a skipped line is passed over without one, and that's among the three at its page's top or foot | Finding the headers, and that your choice to skip a line is followed; when an older quotation is marked "Pages may be missing" |
+| The words are the author's | Each line is on just one page, in order, and its pieces spell it. Each piece is in just one word, in order. A mend changes nothing but hyphens and spaces, and dropping a call takes only the last one to three characters of a piece | Cutting the text at line ends, inline marks, spaces and dashes; which rows of hyphens or lines in brackets or rules are breaks and marks; where a mend is made, and which; which words a mark splits; that a call's characters are digits; the space between two lines |
+| Every omission inside a quotation shows as an ellipsis | The quotation has just the kept words, in order, with an ellipsis at each omission that has something on both sides. A jump in the page numbers is an omission. So is the step from a preface to page 1, except in an older reading. Only a skipped line, a dropped call or another text is passed over without one. A skipped line is among the three at its page's top or foot. The other text is the footnotes, or the body where a note goes on overleaf | Finding the headers, notes and calls, and that your choice to skip a line is followed; when an older quotation is marked "Pages may be missing" |
 | No quotation passes as checked over a skipped line that you haven't approved | Each skipped line that begins between the start of the first kept word and the end of the last is named as one to check, unless you've approved it or skipped it by hand, or it reads as only its page's number | Reading a line as only a number; that no other line is named; that the buttons record your answer, and accept no warning |
+| No quotation passes as checked over notes or a call that you haven't approved | A page's notes are named as ones to check if any piece of them lies from the start of the first kept word to the end of the last, unless you've approved or started them. So is each call that's dropped from a kept word, unless you've said to drop it. A call that you keep is kept, and a page that you say has no notes has none | Where notes start, even when you pick the line; which calls are dropped unasked; that nothing else is named; that the buttons record your answer |
+| No quotation mixes the body with a note, or two notes, and one from a note is cited as such | Its pieces are all the body's, or all of one note. The reference names that note just after the pages, in each style, and names none for the body | Which note each line is in, and its number; which pieces are an opening number or a rule; refusing a selection |
+| Saved quotations stay as they are until you change their reading | A saved reading has no notes, and loses no call, until you say something of them. A change to a reading touches no other's quotations, and one that's refused changes nothing | That older backups read as they did; which changes are refused; keeping trims and additions, and taking in sentences, when notes change |
 | Every added word is in brackets | Each addition is written once, between brackets, at its place among the words and the other additions. Making one changes none at another place | That the place is the one you pressed. That an addition holds no bracket is checked as it's typed or loaded |
 | The cited pages run exactly from the first kept word to the last | A word runs from its first piece's page to its last's. The reference prints where the first kept word starts and the last one ends, in each style. If the reading's pages are in order, every kept word is on those pages. A quotation that has one outside them is flagged | Working out the pages' numbers, except as below; writing Roman numerals; which notes on the author's own marks follow the pages |
-| Removing a listed negation always raises a warning | Each piece of the clip that's recognized as listed is in a kept word, or in one that has a warning, however lines are skipped and words mended. That includes a run of letters that holds a listed Chinese or Japanese word. Only a recognized word that's removed has one | Recognizing it through case, punctuation and hyphens, or in two halves; telling those scripts from others; widening a selection to its sentences |
+| Removing a listed negation always raises a warning | Each piece of the clip that's recognized as listed is in a kept word, or in one that has a warning, however lines are skipped and words mended. That leaves out only approved notes that the clip isn't from, and the body if it's from a note. It includes a run of letters that holds a listed Chinese or Japanese word. Only a recognized word that's removed has one | Recognizing it through case, punctuation and hyphens, or in two halves; telling those scripts from others; widening a selection to its sentences, and to the notes that interrupt them |
 | A warning is accepted only for the wording that you saw | A trim or an addition takes back your acceptance. It's also recorded with a wording, and counts only while the quotation has just that one, whatever changes it | That the page records the wording that it shows, and records older work's before its reading changes |
-| The export has your quotations, by chapter | Each one that has a kept word and whose reading is there is exported once, under its own chapter, with the wording and reference above. Any open warning, unapproved mend or skip, or flag is marked just after it | Laying out each reading from its own text; noting each mend for approval, and taking an approval back; writing the four formats; your notes and the list of sources |
+| The export has your quotations, by chapter | Each one that has a kept word and whose reading is there is exported once, under its own chapter, with the wording and reference above. Any open warning, unapproved mend, skip, notes or call, or flag is marked just after it | Laying out each reading from its own text; noting each mend for approval, and taking an approval back; writing the four formats; your notes and the list of sources |
 
 What the page draws, saving, backups and Undo are only tested. One test prints generated sentences
-over pages with headers and broken words, and compares the cited result with a plain model. Another
+over pages with headers and broken words, and compares the cited result with a plain model. One does
+that with footnotes and calls, and one changes the notes at random under a trimmed quotation. Another
 reads generated quotations back from Markdown and LaTeX. The Word file has been checked as a zip of
 well-formed XML, but not opened in Word, and the LaTeX hasn't been typeset.
 
@@ -149,6 +157,26 @@ page begins, settles each of them.**
 - **A reading that was saved before footnotes were found** has none until you start some, or press
   *Find footnotes* in its details. Its quotations stay as they are until then.
 
+Where the ticket was silent:
+
+- A skipped line neither calls a note nor opens one. Starting the notes at one restores it.
+- Approving a page's notes is the same as starting them at their first line, so a line that you later
+  restore below that is in them. Approving a call is the same as dropping it by hand, so it stays dropped
+  if you then say that its page has no notes.
+- A call is dropped for a note that opens on its page, even if the call is inside a note. Raised digits
+  never finish a number, but plain ones do after "1790." or in "$.50".
+- In notes that you start by hand, the first numbered one has a number that's called above it, or that
+  follows the previous page's last, or that counts up to one of those. If there's none, it's the first
+  line that begins with a number, unless a small letter comes next and there's a note to go on from.
+- For a selection, a note's number and the rule above it count as part of that note. They can't be
+  clipped alone.
+- Notes that come between two of a clip's sentences warn it too, until they're approved. Those just
+  before its first sentence, or after its last has ended, don't.
+- Skipping or restoring a line, or renumbering, can change the notes, and so can be refused too.
+- When notes change, a word that's newly joined is kept if either half was. Lines that stop being notes
+  join a quotation that passed over them between two kept words, unless you had struck them. Beside a
+  cut they're struck.
+
 ## Where the brief was silent
 
 - "Chapter" means a chapter of your thesis, and not of the reading.
@@ -202,7 +230,7 @@ With 41 readings of 480,000 words in all and 490 quotations, a trim took about 3
 | In site/src | |
 |-|-|
 | rules/ | Clips, quotations, page numbers and negations, with their claims |
-| reading/ | From pasted text to pages, headers, mended words and sentences |
+| reading/ | From pasted text to pages, headers, footnotes, mended words and sentences |
 | exports/ | The formats |
 | notebook, entry, outline, citation, backup | What's saved, and what's worked out from it |
 | promises | Proofs of the rules that span several of those files |
@@ -211,6 +239,8 @@ With 41 readings of 480,000 words in all and 490 quotations, a trim took about 3
 Saved clips refer to words by position. So a change to how reading/breaks.stet or reading/sheets.stet
 cuts up a text would move them. Each reading records its `Cutting`, and such a change needs a new one.
 Likewise, a change to which lines are skipped or which pages run on needs a new `Caution`.
+A clip from a footnote records that note's first line and number, so a change to how
+reading/footnotes.stet finds notes has to leave saved readings' as they are.
 
 It uses Stet's look, icons, dialog, toasts, tabs, menus, tooltips, shortcuts, MultiSelect, uploads,
 panes, sortable and undo. It leaves out diff_view, which shows struck and added words but doesn't let
