@@ -45,7 +45,7 @@ about calls that return, so they don't rule out a panic, and they say nothing of
 
 | Rule | Proved | Only tested |
 |-|-|-|
-| The words are the author's | Each line is on just one page, in order, and its pieces spell it. Each piece is in just one word, in order. A mend changes nothing but hyphens and spaces, and dropping a call takes only the last one to three characters of a piece | Cutting the text at line ends, inline marks, spaces and dashes; which rows of hyphens or lines in brackets or rules are breaks and marks; where a mend is made, and which; which words a mark splits; that a call's characters are digits; the space between two lines |
+| The words are the author's | Each line is on just one page, in order, and its pieces spell it. Each piece is in just one word, in order. A mend changes nothing but hyphens and spaces, and dropping a call takes at most three characters, from a piece's end | Cutting the text at line ends, inline marks, spaces and dashes; which rows of hyphens or lines in brackets or rules are breaks and marks; where a mend is made, and which; which words a mark splits; that a call's characters are digits; the space between two lines |
 | Every omission inside a quotation shows as an ellipsis | The quotation has just the kept words, in order, with an ellipsis at each omission that has something on both sides. A jump in the page numbers is an omission. So is the step from a preface to page 1, except in an older reading. Only a skipped line, a dropped call or another text is passed over without one. A skipped line is among the three at its page's top or foot. The other text is the footnotes, or the body where a note goes on overleaf | Finding the headers, notes and calls, and that your choice to skip a line is followed; when an older quotation is marked "Pages may be missing" |
 | No quotation passes as checked over a skipped line that you haven't approved | Each skipped line that begins between the start of the first kept word and the end of the last is named as one to check, unless you've approved it or skipped it by hand, or it reads as only its page's number | Reading a line as only a number; that no other line is named; that the buttons record your answer, and accept no warning |
 | No quotation passes as checked over notes or a call that you haven't approved | A page's notes are named as ones to check if any piece of them lies from the start of the first kept word to the end of the last, unless you've approved or started them. So is each call that's dropped from a kept word, unless you've said to drop it. A call that you keep is kept, and a page that you say has no notes has none | Where notes start, even when you pick the line; which calls are dropped unasked; that nothing else is named; that the buttons record your answer |

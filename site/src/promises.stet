@@ -95,7 +95,6 @@ pub proof fn no_notes_pass_unapproved(
     entry.doubts().has("Approve the notes on p. {layout.sheets[index].number.label()}")
   }
 
-  prove heeds(line, index, choices) and line.is_in_unapproved_notes()
   prove any block in layout.notes {
     block.page == layout.sheets[index].number
       and block.at <= piece.at <= block.last

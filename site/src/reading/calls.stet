@@ -11,6 +11,7 @@ const stops = ".,;:!?…。，、；：！？"
 pub fn call_at(at: Int, piece: Str, noted: [Int], said: Bool?) -> Call? {
   claim if result is some(call) {
     call.stem.bytes + call.digits.bytes == piece.bytes
+      and call.digits.char_count() <= 3
       and number_of(call.digits) == call.number
       and call.is_approved == (said is not none)
       and if said is some(drops) {

@@ -102,8 +102,6 @@ pub fn Layout.words_between(self, from: Int, to: Int) -> [Word] {
   // A broken word may begin before `from`, and end after it.
   start = @words.partition_point(word => word.at + @reach < from)
   end = max(start, @words.partition_point(word => word.at <= to))
-  proof filter_none(@words[..start], word => from <= word.last and word.at <= to)
-  proof filter_none(@words[end..], word => from <= word.last and word.at <= to)
   @words[start..end]
 }
 
@@ -260,8 +258,9 @@ fn Joiner.join(edit self, index: Int, tail: Word, take text: Text) {
   word.last = tail.at
   word.last_page = tail.last_page
 
-  // The word is now its old self with the tail joined on, and no other has changed.
   spec whole = word
+
+  // The word is now its old self with the tail joined on, and no other has changed.
   prove is_joined(whole, (old @words)[index], as_part(tail))
   prove if are_rising(@seen + [as_part(tail)]) { account_for(@words, @seen + [as_part(tail)]) } by {
     a_mend_is_accounted_for(old @words, @seen, index, whole, as_part(tail))

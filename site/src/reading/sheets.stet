@@ -124,6 +124,7 @@ spec fn fill_leaf(lines: [Line], leaf: Leaf) -> Bool {
 pub spec fn heeds_call(piece: Piece, choices: Choices, may_have_notes: Bool) -> Bool {
   call = piece.call else return true
   call.stem.bytes + call.digits.bytes == piece.text.bytes
+    and call.digits.char_count() <= 3
     and match choices.dropped_calls.get(piece.at) {
       some(drops) => call.is_approved and call.is_dropped == drops
       none => not call.is_approved and (may_have_notes or not call.is_dropped)
@@ -176,13 +177,6 @@ pub fn sheets_of(text: Str, choices: Choices) -> List<Sheet> {
     var sheet = Sheet { at, number: numbers[index], follows_gap, lines: [] }
     at += 1
     sheet.lines = lines_of(leaf, margins[index], choices, edit at)
-    proof rise_together(
-      sheet.gap_parts(),
-      sheet.lines.flat_map(line => line.parts(sheet.number)),
-      sheet.at,
-      sheet.at + 1,
-      at,
-    )
     sheets.push(sheet)
   }
 
@@ -275,11 +269,6 @@ fn lines_of(leaf: Leaf, margins: Margins, choices: Choices, edit at: Int) -> Lis
   }
 
   lines
-}
-
-proof fn rise_together(first: [Part], second: [Part], from: Int, middle: Int, until: Int) {
-  require rise_within(first, from, middle) and rise_within(second, middle, until)
-  claim rise_within(first + second, from, until)
 }
 
 fn pieces_of(line: Str, first_at: Int, noted: [Int], choices: Choices) -> List<Piece> {

@@ -71,7 +71,6 @@ proof fn a_mend_is_accounted_for(words: [Word], seen: [Part], index: Int, whole:
 
   head = words[index]
   mended = words.with_item_at(index, whole)
-  a_new_part_is_in_no_word(words, seen, tail)
   prove every word in words { word.role != head.role or word.last <= head.last }
   prove every part in seen { is_in(part, whole) == is_in(part, head) }
   filter_same(seen, part => is_in(part, whole), part => is_in(part, head))
