@@ -133,11 +133,17 @@ test "an older reading's preface still runs on, so that its quotations aren't re
 
 const with_inline_breaks = Choices { ..Choices(), cutting: :inline }
 
+fn letters_in(text: Str) -> List<Char> { text.char_list().filter(unicode.is_letter) }
+
 type Places = List<u8> where it.size <= 12
 
 test "marks anywhere in a line leave its wording alone, and put each word on its letters' pages" (
   places: Places,
 ) {
+  expect_line_survives(places)
+}
+
+fn expect_line_survives(places: [u8]) {
   line = "“They don’t owe 1,000 to McDonald—not a thousand (1790–1810).” So?"
   form = each("[p. #]", "[Page #]", "[pg#]")
   var text = form.replace("#", "41"), page = 41, pages_of_letters = List<Int>()
@@ -151,13 +157,30 @@ test "marks anywhere in a line leave its wording alone, and put each word on its
     if unicode.is_word_char(c) { pages_of_letters.push(page) }
   }
 
-  expect quoted(text, choices: with_inline_breaks) == line
+  // Two short pages may happen to have the same letters, as headers do. She's asked, and restores
+  // those.
+  var choices = with_inline_breaks
+  first_seen = laid_out(text, choices: choices)
+  lines = first_seen.sheets.flat_map(sheet => sheet.lines)
+  for skip in first_seen.skips {
+    expect lines.count(other => letters_in(other.text) == letters_in(skip.text)) >= 2
+    choices.skipped_lines[skip.line] = false
+  }
+
+  expect quoted(text, choices: choices) == line
   var letters = 0
-  for word in laid_out(text, choices: with_inline_breaks).words {
+  for word in laid_out(text, choices: choices).words {
     expect word.first_page.number == pages_of_letters[letters]
     letters += word.text.char_list().count(unicode.is_word_char)
     expect word.last_page.number == pages_of_letters[letters - 1]
   }
+}
+
+test "a page's only line is put to her as a header if another has the same letters" {
+  text = "[p. 41]They don[p. 42]’t o[p. 43]we[p. 44] 1,000 to[p. 45] McDonald."
+  skips = laid_out(text, choices: with_inline_breaks).skips
+  expect skips.map(skip => (skip.text, skip.is_approved)) == [("1,000 to", false)]
+  expect_line_survives([9, 13, 15, 24])
 }
 
 test "a negation that a mark splits is warned of, even over a jump" {
