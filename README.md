@@ -129,6 +129,27 @@ page begins, settles each of them.**
 - In a text with no breaks, where a page begins if it was pasted without its neighbors, prints no
   number, or has fewer than three lines besides its number. The offer may not mark it.
 
+## Page ranges
+
+MLA and Chicago shorten the last page of a range that starts at 100 or more. There's no setting, so saved
+quotations are cited this way too.
+
+| Pages | MLA | Chicago | |
+|-|-|-|-|
+| 241 to 242 | 241–42 | 241–42 | The last two digits |
+| 103 to 104 | 103–04 | 103–4 | Chicago drops a leading zero |
+| 300 to 301 | 300–01 | 300–301 | Chicago writes it in full after a multiple of 100 |
+| 199 to 200 | 199–200 | 199–200 | A digit that changes is never left out |
+| 1296 to 1301 | 1296–301 | 1296–301 | The same |
+
+- **A range that runs into another hundred keeps more than two digits.** Two would cite the wrong page:
+  241 to 358 would read as 241–58. So it keeps them all from the first that changes, as both styles do.
+- A single page, a range that starts below 100, and Roman numerals aren't shortened. Nor is an older
+  reading's range that goes backward, which is marked "Pages out of order". Heed that mark, since 241
+  back to 42 looks like a short range.
+- A footnote's number and any remark follow the pages, as in "241–42n12".
+- APA and Harvard write both pages in full. So do the reader, the questions and "To check".
+
 ## Footnotes
 
 - **A possible call** is one to three digits, plain or raised, that end a word straight after a letter or
