@@ -26,9 +26,29 @@ spec fn opening(reading: Reading, style: Style, is_one_page: Bool) -> [u8] {
   }
 }
 
-spec fn span(pages: PageRange) -> [u8] {
+spec fn span(pages: PageRange, style: Style) -> [u8] {
   first = pages.first.label().bytes
-  if pages.first == pages.last { first } else { first + "–".bytes + pages.last.label().bytes }
+  if pages.first == pages.last { first } else { first + "–".bytes + ending(pages, style) }
+}
+
+// How each style writes the last page of a range.
+spec fn ending(pages: PageRange, style: Style) -> [u8] {
+  (first, last) = (pages.first.number, pages.last.number)
+  is_short = pages.first.is_arabic
+    and pages.last.is_arabic
+    and 100 <= first < last
+    and (style is :mla or (style is :chicago and first % 100 != 0))
+  if not is_short { return pages.last.label().bytes }
+  if first / 100 != last / 100 { return changed_digits(first, last) }
+  if style is :mla { zero_padded(last % 100, 2) } else { signed_decimal(last % 100) }
+}
+
+// The digits of `last`, from the highest place where it differs from `first`.
+spec fn changed_digits(first: Int, last: Int) -> [u8] {
+  decreases last
+
+  if last <= 0 or first == last { return [] }
+  changed_digits(first / 10, last / 10) + signed_decimal(last % 10)
 }
 
 // How each style names a footnote, just after its pages.
@@ -53,7 +73,7 @@ pub fn cite(extract: Extract, reading: Reading, style: Style) -> Text? {
   claim if result is some(reference) and extract.pages is some(pages) {
     reference.bytes
       == opening(reading, style, pages.first == pages.last)
-        + span(pages)
+        + span(pages, style)
         + naming(extract.note, style)
         + notes_on(extract).bytes
         + ")".bytes
@@ -79,10 +99,16 @@ fn source_of(reading: Reading, pages: PageRange, style: Style) -> Text {
   (author, year) = (reading.author, reading.year_label())
   match style {
     :apa => "{author}, {year}, {pages.reference()}"
-    :mla => "{author} {pages.label()}"
-    :chicago => "{author} {year}, {pages.label()}"
+    :mla => "{author} {pages.shortened(2)}"
+    :chicago => "{author} {year}, {chicago_range(pages)}"
     :harvard => "{author} {year}, {pages.reference()}"
   }
+}
+
+// Gives "241–42", but "103–4" and "300–301".
+fn chicago_range(pages: PageRange) -> Text {
+  if pages.first.number % 100 == 0 { return pages.label() }
+  pages.shortened(if pages.last.number % 100 < 10 { 1 } else { 2 })
 }
 
 // A reader takes every ellipsis and bracket to be the student's, unless they're told otherwise.

@@ -52,6 +52,20 @@ pub fn PageRange.label(self) -> Text {
   if @first == @last { @first.label() } else { "{@first.label()}–{@last.label()}" }
 }
 
+// Gives "241–42", with at least `min_digits` of the last page. It loses only leading digits that the
+// first page has too, since a reader takes them from there.
+pub fn PageRange.shortened(self, min_digits: Int) -> Text {
+  require min_digits >= 1
+
+  (first, last) = (@first.label(), @last.label())
+  can_shorten = @first.is_arabic and @first.number >= 100 and @first < @last
+  if not can_shorten or first.size != last.size { return @label() }
+
+  var shared = 0
+  while shared < last.size - min_digits and first[shared] == last[shared] { shared += 1 }
+  "{first}–{last[shared..]}"
+}
+
 // Gives "p. 41" or "pp. 41–42".
 pub fn PageRange.reference(self) -> Text {
   if @first == @last { "p. {@label()}" } else { "pp. {@label()}" }
