@@ -72,3 +72,16 @@ pub fn open_thesis() -> BrowserTab {
   clip(tab, "Eels", "swim.")
   tab
 }
+
+// One quotation, over two pages whose numbers MLA and Chicago shorten.
+pub fn open_range() -> BrowserTab {
+  tab = open_reading("[p. 241] / Rents rose and / [p. 242] / wages fell.")
+  clip(tab, "Rents", "fell.")
+  tab
+}
+
+// Leaves the tab on the Export screen.
+pub fn pick_style(tab: BrowserTab, style: Str) {
+  tab.click("Export")
+  tab.type("Citation style", style)
+}

@@ -1,8 +1,8 @@
 import json
 import test_tabs { BrowserTab, css, open_tab, role, wait }
 import ../steps {
-  clip, doubts, draft_reading, open_reading, open_sample, open_thesis, paste_reading, quotations,
-  rents,
+  clip, doubts, draft_reading, open_reading, open_sample, open_thesis, paste_reading, pick_style,
+  quotations, rents,
 }
 
 with test_tabs
@@ -339,4 +339,23 @@ test "finding footnotes is refused while a quotation runs from the body into one
   tab.click("Delete quotation")
   find_footnotes(tab)
   expect tab.count(css(".footnote")) == 3
+}
+
+// The page wrote this just before it shortened ranges, so don't make it again.
+const full_range_backup: Str = embed "full_range_backup.json"
+
+test "a saved quotation gets the short range, and its warning stays accepted in every style" {
+  set_time_limit(120s)
+  tab = open_restored(full_range_backup.bytes)
+  wording = "“Rents did … rise and wages fell.”"
+  expect quotations(tab) == ["{wording} (Reed 241–42)"] and doubts(tab) == []
+  for (style, reference) in [
+    ("Chicago author–date", "(Reed n.d., 241–42)"),
+    ("APA", "(Reed, n.d., pp. 241–242)"),
+    ("Harvard", "(Reed n.d., pp. 241–242)"),
+  ] {
+    pick_style(tab, style)
+    tab.click("Chapters")
+    expect quotations(tab) == ["{wording} {reference}"] and doubts(tab) == []
+  }
 }

@@ -1,5 +1,8 @@
 import test_tabs { css }
-import ../steps { clip, draft_reading, hamlet, open_sample, open_thesis, word }
+import ../steps {
+  clip, draft_reading, hamlet, open_range, open_sample, open_thesis, pages, pick_style, quotations,
+  word,
+}
 
 with test_tabs
 
@@ -98,4 +101,30 @@ test "each format names a skipped line that she hasn't approved, after its quota
     file = tab.downloads()[index]
     expect (try file.body.cut_bytes(cited).1).contains("To check: Skips “HAMLET”")
   }
+}
+
+test "a range has one reference on the page, when it's copied and in each format" {
+  set_time_limit(120s)
+  (style, reference) = each(
+    ("MLA", "(Reed 241–42)"),
+    ("Chicago author–date", "(Reed n.d., 241–42)"),
+    ("APA", "(Reed, n.d., pp. 241–242)"),
+    ("Harvard", "(Reed n.d., pp. 241–242)"),
+  )
+  cited = "“Rents rose and wages fell.” {reference}"
+  tab = open_range()
+  pick_style(tab, style)
+  expect tab.texts(css(".manuscript .quotation")) == [cited]
+  for index, choice in Format.all {
+    tab.type("Format", choice.label)
+    tab.click("Download")
+    expect tab.downloads()[index].body.contains(cited)
+  }
+
+  tab.click("Chapters")
+  expect quotations(tab) == [cited]
+  tab.click(css(".entry"))
+  tab.click("Copy")
+  expect quotations(tab) == [cited] and tab.copied() == cited
+  expect pages(tab) == ["p. 241", "p. 242"]
 }

@@ -1,5 +1,5 @@
 import test_tabs { css, open_tab }
-import ../steps { clip, doubts, open_reading, quotations, rents }
+import ../steps { clip, doubts, open_reading, pick_style, quotations, rents }
 
 with test_tabs
 
@@ -100,4 +100,19 @@ test "a skipped line that she starts the notes at is restored" {
   tab.click("Start here: the footnotes begin at “41 See Darby”")
   clip(tab, "See", "Darby")
   expect quotations(tab) == ["“See Darby” (Reed, n.d., p. 41, footnote 41)"]
+}
+
+test "a note's number follows a short range, and its doubt names the page in full" {
+  (style, reference) =
+    each(("MLA", "(Reed 241–42n12)"), ("Chicago author–date", "(Reed n.d., 241–42n12)"))
+  tab = open_reading(
+    "[p. 241] / Rents rose.12 / 12 It is not true that / [p. 242] / Wages fell. / Monck drained the fen."
+  )
+  tab.click("Pick where the footnotes of p. 242 start")
+  tab.click("Start here: the footnotes begin at “Monck drained the fen.”")
+  clip(tab, "It", "fen.")
+  pick_style(tab, style)
+  tab.click("Chapters")
+  expect quotations(tab) == ["“It is not true that Monck drained the fen.” {reference}"]
+  expect doubts(tab) == ["Approve the notes on p. 241"]
 }

@@ -1,5 +1,5 @@
 import test_tabs { css, open_tab, role }
-import ../steps { clip, open_sample, quotations, word }
+import ../steps { clip, open_range, open_reading, open_sample, pick_style, quotations, word }
 
 with test_tabs
 
@@ -54,4 +54,24 @@ test "two tabs trim one quotation, and then one deletes it" {
   expect quotations(first) == ["“widow with … geese … a voice” (Marsh, 1998, p. 41)"]
   second.click("Delete quotation")
   expect first.is_visible("Clip a passage")
+}
+
+test "a short range follows a trim, and its undoing" {
+  tab = open_range()
+  pick_style(tab, "MLA")
+  tab.click("Clip")
+  tab.click(word("wages"))
+  tab.click(word("fell."))
+  expect quotations(tab) == ["“Rents rose and” (Reed 241)"]
+  for _ in 0..2 { tab.click("Undo") }
+  expect quotations(tab) == ["“Rents rose and wages fell.” (Reed 241–42)"]
+}
+
+test "a short range over a jump keeps its ellipsis, and the digits that change" {
+  (last, range) = each((258, "241–58"), (358, "241–358"))
+  tab = open_reading("[p. 241] / Rents rose and / [p. {last}] / wages fell.")
+  pick_style(tab, "MLA")
+  tab.click("Clip")
+  clip(tab, "Rents", "fell.")
+  expect quotations(tab) == ["“Rents rose and … wages fell.” (Reed {range})"]
 }
