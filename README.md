@@ -148,7 +148,8 @@ quotations are cited this way too.
   reading's range that goes backward, which is marked "Pages out of order". Heed that mark, since 241
   back to 42 looks like a short range.
 - A footnote's number and any remark follow the pages, as in "241–42n12".
-- APA and Harvard write both pages in full. So do the reader, the questions and "To check".
+- APA and Harvard write both pages in full. So do the reader, the questions and "To check". A search
+  in *Chapters* finds the pages in either form.
 
 ## Footnotes
 

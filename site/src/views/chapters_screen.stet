@@ -25,7 +25,11 @@ pub view ChaptersScreen(on.open: Entry) {
 
   fn is_wanted(entry: Entry) -> Bool {
     if @only_doubtful and entry.doubts().is_empty() { return false }
-    text_search.contains("{entry.cited() else ""} {entry.quote.note}", unicode.trim(@search))
+    query = unicode.trim(@search)
+
+    // The reference may have shortened its last page.
+    text_search.contains("{entry.cited() else ""} {entry.quote.note}", query)
+      or text_search.contains(entry.extract.pages?.label() else "", query)
   }
 
   <div class="row bar">

@@ -1,5 +1,5 @@
 import test_tabs { BrowserTab, css }
-import ../steps { clip, open_sample, open_thesis, piece, quotations }
+import ../steps { clip, open_range, open_sample, open_thesis, pick_style, piece, quotations }
 
 with test_tabs
 
@@ -35,6 +35,16 @@ test "the board is narrowed by a search, or to the quotations to check" {
   tab.click(css(".entry"))
   expect quotations(tab) == ["“fen people welcomed the drainers.” (Marsh, 1998, p. 41)"]
   expect tab.is_visible(piece("widow"))
+}
+
+test "a search finds a shortened last page by its full number too" {
+  tab = open_range()
+  pick_style(tab, "MLA")
+  tab.click("Chapters")
+  for (query, count) in [("241–42", 1), ("243", 0), ("242", 1)] {
+    tab.type("Search quotations", query)
+    expect quotations(tab).size == count
+  }
 }
 
 test "chapters are renamed, reordered and deleted, and no quotation is lost" {
