@@ -2,7 +2,9 @@
 import json { Json }
 import ./reading/reading { Reading }
 import ./rules/extract { Extract }
-import ./rules/page_number { PageRange }
+import ./rules/page_number {
+  PageRange, completed, last_digits, digits_by_the_hundred, last_digits_read_back,
+}
 import ./rules/word { Note }
 
 pub table Style | label: Str {
@@ -39,16 +41,18 @@ spec fn ending(pages: PageRange, style: Style) -> [u8] {
     and 100 <= first < last
     and (style is :mla or (style is :chicago and first % 100 != 0))
   if not is_short { return pages.last.label().bytes }
-  if first / 100 != last / 100 { return changed_digits(first, last) }
+  if first / 100 != last / 100 { return last_digits(first, last, 2) }
   if style is :mla { zero_padded(last % 100, 2) } else { signed_decimal(last % 100) }
 }
 
-// The digits of `last`, from the highest place where it differs from `first`.
-spec fn changed_digits(first: Int, last: Int) -> [u8] {
-  decreases last
+// In every style, the end of a range is read as its last page, and never as some other.
+pub proof fn a_range_names_its_last_page(pages: PageRange, style: Style) {
+  require pages.first.is_arabic and pages.last.is_arabic
+  require 1 <= pages.first.number < pages.last.number
+  claim completed(pages.first.label().bytes, ending(pages, style)) == pages.last.label().bytes
 
-  if last <= 0 or first == last { return [] }
-  changed_digits(first / 10, last / 10) + signed_decimal(last % 10)
+  last_digits_read_back(pages.first.number, pages.last.number, 1)
+  last_digits_read_back(pages.first.number, pages.last.number, 2)
 }
 
 // How each style names a footnote, just after its pages.
@@ -99,14 +103,25 @@ fn source_of(reading: Reading, pages: PageRange, style: Style) -> Text {
   (author, year) = (reading.author, reading.year_label())
   match style {
     :apa => "{author}, {year}, {pages.reference()}"
-    :mla => "{author} {pages.shortened(2)}"
+    :mla => "{author} {mla_range(pages)}"
     :chicago => "{author} {year}, {chicago_range(pages)}"
     :harvard => "{author} {year}, {pages.reference()}"
   }
 }
 
+// Gives "241–42" and "103–04".
+fn mla_range(pages: PageRange) -> Text {
+  claim result.bytes == span(pages, :mla)
+
+  proof digits_by_the_hundred(pages.first.number, pages.last.number)
+  pages.shortened(2)
+}
+
 // Gives "241–42", but "103–4" and "300–301".
 fn chicago_range(pages: PageRange) -> Text {
+  claim result.bytes == span(pages, :chicago)
+
+  proof digits_by_the_hundred(pages.first.number, pages.last.number)
   if pages.first.number % 100 == 0 { return pages.label() }
   pages.shortened(if pages.last.number % 100 < 10 { 1 } else { 2 })
 }

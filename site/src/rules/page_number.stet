@@ -1,6 +1,8 @@
 // Page numbers, as a book prints them.
 import json { Json }
 
+part proofs/page_number
+
 // Roman pages sort first, as a preface does. A `number` under 1 is a page that has no number, such
 // as a cover sheet that was pasted before page 1.
 pub data PageNumber { is_arabic: Bool = true, number: Int }
@@ -52,17 +54,51 @@ pub fn PageRange.label(self) -> Text {
   if @first == @last { @first.label() } else { "{@first.label()}–{@last.label()}" }
 }
 
-// Gives "241–42", with at least `min_digits` of the last page. It loses only leading digits that the
-// first page has too, since a reader takes them from there.
+// The digits of `last` from the highest place where it differs from `first`, and at least `count`.
+pub spec fn last_digits(first: Int, last: Int, count: Int) -> [u8] {
+  decreases last
+
+  if last <= 0 or (first == last and count <= 0) { return [] }
+  last_digits(first / 10, last / 10, count - 1) + signed_decimal(last % 10)
+}
+
+// How the end of a range is read: any digits that it lacks are the first page's.
+pub spec fn completed(first: [u8], end: [u8]) -> [u8] {
+  if end.size >= first.size { end } else { first[..first.size - end.size] + end }
+}
+
+// Gives "241–42", with at least `min_digits` of the last page. It loses only leading digits that
+// the first page has too, since a reader takes them from there.
 pub fn PageRange.shortened(self, min_digits: Int) -> Text {
   require min_digits >= 1
+  claim if @first.is_arabic and @last.is_arabic and 100 <= @first.number < @last.number {
+    result.bytes
+      == @first.label().bytes + "–".bytes + last_digits(@first.number, @last.number, min_digits)
+  } else {
+    result == @label()
+  }
 
   (first, last) = (@first.label(), @last.label())
   can_shorten = @first.is_arabic and @first.number >= 100 and @first < @last
-  if not can_shorten or first.size != last.size { return @label() }
+  if not can_shorten or first.size != last.size {
+    prove if can_shorten {
+      last_digits(@first.number, @last.number, min_digits) == last.bytes
+    } by {
+      all_digits_change(@first.number, @last.number, min_digits)
+    }
+
+    return @label()
+  }
 
   var shared = 0
-  while shared < last.size - min_digits and first[shared] == last[shared] { shared += 1 }
+  while shared < last.size - min_digits and first[shared] == last[shared] {
+    invariant 0 <= shared <= last.size and (shared == 0 or shared <= last.size - min_digits)
+    invariant first.bytes[..shared] == last.bytes[..shared]
+
+    shared += 1
+  }
+
+  proof last_digits_follow_the_shared(@first.number, @last.number, min_digits, shared)
   "{first}–{last[shared..]}"
 }
 
