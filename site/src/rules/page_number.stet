@@ -91,12 +91,7 @@ pub fn PageRange.shortened(self, min_digits: Int) -> Text {
   }
 
   var shared = 0
-  while shared < last.size - min_digits and first[shared] == last[shared] {
-    invariant 0 <= shared <= last.size and (shared == 0 or shared <= last.size - min_digits)
-    invariant first.bytes[..shared] == last.bytes[..shared]
-
-    shared += 1
-  }
+  while shared < last.size - min_digits and first[shared] == last[shared] { shared += 1 }
 
   proof last_digits_follow_the_shared(@first.number, @last.number, min_digits, shared)
   "{first}–{last[shared..]}"

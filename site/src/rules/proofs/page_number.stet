@@ -34,9 +34,7 @@ proof fn last_digits_follow_the_shared(first: Int, last: Int, count: Int, shared
   decreases last
   claim last_digits(first, last, count) == decimal(last)[shared..]
 
-  if shared == decimal(last).size {
-    prove first == last
-  } else if last >= 10 {
+  if shared < decimal(last).size and last >= 10 {
     last_digits_follow_the_shared(first / 10, last / 10, count - 1, shared)
   }
 }
@@ -53,9 +51,7 @@ pub proof fn digits_by_the_hundred(first: Int, last: Int) {
   claim if 100 <= first < last and first / 100 != last / 100 {
     last_digits(first, last, 1) == last_digits(first, last, 2)
   } by {
-    prove first / 10 != last / 10
     count_is_spent(first / 10 / 10, last / 10 / 10, -1, 0)
-    prove last_digits(first / 10, last / 10, 0) == last_digits(first / 10, last / 10, 1)
   }
 }
 
