@@ -52,7 +52,7 @@ about calls that return, so they don't rule out a panic, and they say nothing of
 | No quotation mixes the body with a note, or two notes, and one from a note is cited as such | Its pieces are all the body's, or all of one note. The reference names that note just after the pages, in each style, and names none for the body | Which note each line is in, and its number; which pieces are an opening number or a rule; refusing a selection |
 | Saved quotations stay as they are until you change their reading | A saved reading has no notes, and loses no call, until you say something of them. A change to a reading touches no other's quotations, and one that's refused changes nothing | That older backups read as they did; which changes are refused; keeping trims and additions, and taking in sentences, when notes change |
 | Every added word is in brackets | Each addition is written once, between brackets, at its place among the words and the other additions. Making one changes none at another place | That the place is the one you pressed. That an addition holds no bracket is checked as it's typed or loaded |
-| The cited pages run exactly from the first kept word to the last | A word runs from its first piece's page to its last's. The reference prints where the first kept word starts and the last one ends, in each style. If the reading's pages are in order, every kept word is on those pages. A quotation that has one outside them is flagged | Working out the pages' numbers, except as below; writing Roman numerals; which notes on the author's own marks follow the pages |
+| The cited pages run exactly from the first kept word to the last | A word runs from its first piece's page to its last's. The reference prints where the first kept word starts and the last one ends, in each style's form (see *Page ranges*). A shortened last page, with the digits that it lacks taken from the first, is that very page. If the reading's pages are in order, every kept word is on those pages. A quotation that has one outside them is flagged | Working out the pages' numbers, except as below; writing Roman numerals; which notes on the author's own marks follow the pages |
 | Removing a listed negation always raises a warning | Each piece of the clip that's recognized as listed is in a kept word, or in one that has a warning, however lines are skipped and words mended. That leaves out only approved notes that the clip isn't from, and the body if it's from a note. It includes a run of letters that holds a listed Chinese or Japanese word. Only a recognized word that's removed has one | Recognizing it through case, punctuation and hyphens, or in two halves; telling those scripts from others; widening a selection to its sentences, and to the notes that interrupt them |
 | A warning is accepted only for the wording that you saw | A trim or an addition takes back your acceptance. It's also recorded with a wording, and counts only while the quotation has just that one, whatever changes it | That the page records the wording that it shows, and records older work's before its reading changes |
 | The export has your quotations, by chapter | Each one that has a kept word and whose reading is there is exported once, under its own chapter, with the wording and reference above. Any open warning, unapproved mend, skip, notes or call, or flag is marked just after it | Laying out each reading from its own text; noting each mend for approval, and taking an approval back; writing the four formats; your notes and the list of sources |
@@ -251,7 +251,7 @@ With 41 readings of 480,000 words in all and 490 quotations, a trim took about 3
 
 | In site/src | |
 |-|-|
-| rules/ | Clips, quotations, page numbers and negations, with their claims |
+| rules/ | Clips, quotations, page numbers and ranges, and negations, with their claims |
 | reading/ | From pasted text to pages, headers, footnotes, mended words and sentences |
 | exports/ | The formats |
 | notebook, entry, outline, citation, backup | What's saved, and what's worked out from it |
