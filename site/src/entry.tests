@@ -25,7 +25,7 @@ type Ending =
 
 data Step { term: Term, ending: Ending, is_struck: Bool }
 
-type Book { text: Text = "[p. 8]\n", page: Int = 8 }
+type Book { text: Text, page: Int }
 
 fn Book.turn_page(edit self) {
   @text.add("\n{@page}\n\u{c}THE FENS {@page + 1}\n\n")
@@ -68,7 +68,8 @@ fn entry_for(clip: Clip, laid_out: Layout) -> Entry? {
 }
 
 test "the rules hold from the pasted text to the cited quotation" (steps: List<Step>) {
-  var book = Book {}, wording = "", pages = List<Int>()
+  page = each(8, 198)
+  var book = Book { text: "[p. {page}]\n", page }, wording = "", pages = List<Int>()
   for index, step in steps {
     begins_on = book.page
     book.print(step)
@@ -88,7 +89,13 @@ test "the rules hold from the pasted text to the cited quotation" (steps: List<S
   removed = steps.count(step => step.is_struck and step.term.is_negation)
   expect (entry?.extract.warnings.size else 0) == removed
   if pages is [first, .., last] {
-    range = if first == last { "{first}" } else { "{first}–{last}" }
+    end = if first >= 100 and first / 100 == last / 100 {
+      (last % 100).zero_pad(2)
+    } else {
+      "{last}"
+    }
+
+    range = if first == last { "{first}" } else { "{first}–{end}" }
     expect entry?.cited() == "“{wording}” (Marsh {range})"
   } else {
     expect entry?.cited() is none
