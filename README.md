@@ -40,28 +40,36 @@ The menu has the list of negations, which you can edit, and backups.
 
 ## The rules
 
-The proofs follow a quotation from the lines of the pasted text to the paragraphs of the export. They're
-about calls that return, so they don't rule out a panic, and they say nothing of what the page draws.
+The proofs follow a quotation from the lines of the pasted text to the paragraphs of the export. They
+don't rule out a crash. Below, a *piece* is a word as it's printed, or half of a broken one. A *call* is a
+footnote's number in the text, as in "rose.12". A quotation's *passage* is what you see when you trim it:
+the words that you kept and those that are struck out. An *older* reading was saved before the rule in
+question was made.
 
 | Rule | Proved | Only tested |
 |-|-|-|
-| The words are the author's | Each line is on just one page, in order, and its pieces spell it. Each piece is in just one word, in order. A mend changes nothing but hyphens and spaces, and dropping a call takes at most three characters, from a piece's end | Cutting the text at line ends, inline marks, spaces and dashes; which rows of hyphens or lines in brackets or rules are breaks and marks; where a mend is made, and which; which words a mark splits; that a call's characters are digits; the space between two lines |
-| Every omission inside a quotation shows as an ellipsis | The quotation has just the kept words, in order, with an ellipsis at each omission that has something on both sides. A jump in the page numbers is an omission. So is the step from a preface to page 1, except in an older reading. Only a skipped line, a dropped call or another text is passed over without one. A skipped line is among the three at its page's top or foot. The other text is the footnotes, or the body where a note goes on overleaf | Finding the headers, notes and calls, and that your choice to skip a line is followed; when an older quotation is marked "Pages may be missing" |
-| No quotation passes as checked over a skipped line that you haven't approved | Each skipped line that begins between the start of the first kept word and the end of the last is named as one to check, unless you've approved it or skipped it by hand, or it reads as only its page's number | Reading a line as only a number; that no other line is named; that the buttons record your answer, and accept no warning |
-| No quotation passes as checked over notes or a call that you haven't approved | A page's notes are named as ones to check if any piece of them lies from the start of the first kept word to the end of the last, unless you've approved or started them. So is each call that's dropped from a kept word, unless you've said to drop it. A call that you keep is kept, and a page that you say has no notes has none | Where notes start, even when you pick the line; which calls are dropped unasked; that nothing else is named; that the buttons record your answer |
-| No quotation mixes the body with a note, or two notes, and one from a note is cited as such | Its pieces are all the body's, or all of one note. The reference names that note just after the pages, in each style, and names none for the body | Which note each line is in, and its number; which pieces are an opening number or a rule; refusing a selection |
-| Saved quotations stay as they are until you change their reading | A saved reading has no notes, and loses no call, until you say something of them. A change to a reading touches no other's quotations, and one that's refused changes nothing | That older backups read as they did; which changes are refused; keeping trims and additions, and taking in sentences, when notes change |
+| The words are the author's | Each line is on just one page, and each of its pieces is in just one word, all in order. A mend changes only hyphens and spaces. Dropping a call takes at most three characters off a piece's end | Cutting the text into lines and pieces; telling a page break or mark from the author's text; where a word is mended or joined over a mark, and how; that a call is digits; the spaces between words |
+| Every omission inside a quotation shows as an ellipsis | The quotation has just the kept words, in order, with an ellipsis at each omission that has something on both sides. A jump in the page numbers is an omission. So is the step from a preface to page 1, except in an older reading. Only these get no ellipsis: a skipped line, which is one of a page's first or last three; a dropped call; footnotes that interrupt the body; and whatever interrupts a note that goes on overleaf | Finding the headers, notes and calls; that a line is skipped when you say so; marking an older quotation "Pages may be missing" |
+| A quotation is marked "To check" until you approve each line that it skips | Each skipped line between its first kept word and its last, or inside either, is named until you approve it or skip it by hand. A line that's only its page's number needn't be | Telling that a line is only a number; that no other line is named; that approving a line accepts no warning |
+| It's also marked until you approve its notes and dropped calls | A page's notes are named if the quotation passes over them or comes from them, until you approve or start them. So is each call that's dropped from a kept word, until you say to drop it. A call that you keep is kept, and a page that you say has no notes has none | Where notes start, even when you pick the line; which calls are dropped unasked; that nothing else is named |
+| No quotation mixes the body with a note, or two notes, and one from a note is cited as such | Its words are all from the body, or all from what was taken for one note. The reference names that note just after the pages, in each style, and names none for the body | Which note each line is in, and its number; finding a note's opening number and the rule above it; refusing a selection |
+| Saved quotations keep their words until you change them or their reading | A reading that was saved before footnotes were found has no notes, and loses no call, until you ask for that. Changing one reading leaves the selections and trims in the others alone. A refused change changes nothing | That older backups read as they did; which changes are refused; keeping trims and additions when notes change |
 | Every added word is in brackets | Each addition is written once, between brackets, at its place among the words and the other additions. Making one changes none at another place | That the place is the one you pressed. That an addition holds no bracket is checked as it's typed or loaded |
-| The cited pages run exactly from the first kept word to the last | A word runs from its first piece's page to its last's. The reference prints where the first kept word starts and the last one ends, in each style's form (see *Page ranges*). A shortened last page, with the digits that it lacks taken from the first, is that very page. If the reading's pages are in order, every kept word is on those pages. A quotation that has one outside them is flagged | Working out the pages' numbers, except as below; writing Roman numerals; which notes on the author's own marks follow the pages |
-| Removing a listed negation always raises a warning | Each piece of the clip that's recognized as listed is in a kept word, or in one that has a warning, however lines are skipped and words mended. That leaves out only approved notes that the clip isn't from, and the body if it's from a note. It includes a run of letters that holds a listed Chinese or Japanese word. Only a recognized word that's removed has one | Recognizing it through case, punctuation and hyphens, or in two halves; telling those scripts from others; widening a selection to its sentences, and to the notes that interrupt them |
-| A warning is accepted only for the wording that you saw | A trim or an addition takes back your acceptance. It's also recorded with a wording, and counts only while the quotation has just that one, whatever changes it | That the page records the wording that it shows, and records older work's before its reading changes |
-| The export has your quotations, by chapter | Each one that has a kept word and whose reading is there is exported once, under its own chapter, with the wording and reference above. Any open warning, unapproved mend, skip, notes or call, or flag is marked just after it | Laying out each reading from its own text; noting each mend for approval, and taking an approval back; writing the four formats; your notes and the list of sources |
+| The cited pages run exactly from the first kept word to the last | The reference gives the page where the first kept word starts and the page where the last one ends, in each style's form (see *Page ranges*). A shortened last page can't stand for another: "241–42" is printed for 242, and never for 342. If the reading's pages are in order, every kept word is on the cited pages. If one isn't, the quotation is marked | Working out the pages' numbers, except as below; writing Roman numerals; remarks such as "ellipsis in original" |
+| Removing a listed negation always raises a warning | **Only within the passage:** each negation that's recognized there is either kept or warned of, even in a skipped line or a mended word. Nothing else is warned of. A listed Chinese or Japanese word counts inside a run of text. Approved footnotes don't warn a quotation from the body, nor does the body warn one from a note | **That the passage has the whole sentence, which can fail (see below);** recognizing a negation through capitals, punctuation and hyphens, or in two halves; telling Chinese and Japanese from other scripts |
+| A warning is accepted only for the wording that you saw | A trim or an addition takes back your acceptance. An acceptance that's recorded with its wording counts only while the quotation has that wording | That the wording recorded is the one shown; recording it for older work, before its reading changes |
+| The export has your quotations, by chapter | Each one that has a kept word and whose reading is there is exported once, under its own chapter, with the wording and reference above. Its open warnings, its unapproved skips, notes and calls, and "Pages out of order" are marked just after it | That each is read from its own reading's text; marking an unapproved mend, and asking about one again; writing the four formats; your own notes and the list of sources |
 
-What the page draws, saving, backups and Undo are only tested. One test prints generated sentences
-over pages with headers and broken words, and compares the cited result with a plain model. One does
-that with footnotes and calls, and one changes the notes at random under a trimmed quotation. Another
-reads generated quotations back from Markdown and LaTeX. The Word file has been checked as a zip of
-well-formed XML, but not opened in Word, and the LaTeX hasn't been typeset.
+**A negation outside the passage raises no warning, so check that the passage has the whole sentence.**
+It can stop short at an abbreviation such as "Sept.", at a missed header or footer, or 120 words from your
+selection. And it doesn't take in more of the sentence when you later skip or restore a line, or renumber a
+page, unless that changes the footnotes. Clip it again after such a change. REVIEWS.md has examples.
+
+What the page draws, that its buttons record your answers, saving, backups and Undo are only tested. One
+test prints generated sentences over pages with headers and broken words, and compares the cited result
+with a plain model. One does that with footnotes and calls, and one changes the notes at random under a
+trimmed quotation. Another reads generated quotations back from Markdown and LaTeX. The Word file has been
+checked as a zip of well-formed XML, but not opened in Word, and the LaTeX hasn't been typeset.
 
 ## Which page a word is on
 
@@ -69,17 +77,19 @@ This much is proved:
 
 - In a new reading, a line between the marks of two consecutive pages is on the first. That's only
   tested for a row of hyphens, and where no text follows the second mark.
-- A marked page isn't asked about, and keeps its number whatever you pick. That's its mark's, if you
-  gave no first page. If you gave one, the first page has it.
-- Once some page has a number of its own, each number that's read from a counted page's first or last
-  line is put to you as a rival, if it differs from the count, keeps the pages rising and doesn't repeat.
-  The exception is a page whose printed number is borne out by others and agrees with the count.
+- A marked page isn't asked about, and nothing that you pick for another page changes its number. It has
+  its mark's number, unless you gave a *First page*. If you gave one, the first page has it.
+- A page whose number was only counted from the others may print a different one on its first or last
+  line. You're asked about each such *rival*, if it keeps the pages rising and doesn't repeat nearby. You
+  aren't asked if no page has a number to count from, or if the page also prints the counted number and
+  other pages bear that out.
 - A page that has a rival stays in question until you pick one of its choices, and then has that
   number. Nothing is renumbered if you've picked nothing.
-- Pages that go backward are noticed, and no others are taken to.
+- Pages are reported as going backward when they do, and only then.
 
-Reading a number from a line, judging whether it repeats or is borne out, counting the other pages, the
-dialogs' refusal to go on, and the rest of these rules are only tested.
+These are only tested: reading a number from a line, judging whether it repeats or is borne out, counting
+the other pages, passing the rivals and your picks between the dialog and the numbering, the dialogs'
+refusal to go on, and the rest of these rules.
 
 - A word between the marks of two consecutive pages is on the first of them, even after a form feed or
   a `[Page break]`. A preface's mark and `[p. 1]` don't count as consecutive, since the preface may go on.
