@@ -56,7 +56,7 @@ question was made.
 | Saved quotations keep their words until you change them or their reading | A reading that was saved before footnotes were found has no notes, and loses no call, until you ask for that. Changing one reading leaves the selections and trims in the others alone. A refused change changes nothing | That older backups read as they did; which changes are refused; keeping trims and additions when notes change |
 | Every added word is in brackets | Each addition is written once, between brackets, at its place among the words and the other additions. Making one changes none at another place | That the place is the one you pressed. That an addition holds no bracket is checked as it's typed or loaded |
 | The cited pages run exactly from the first kept word to the last | The reference gives the page where the first kept word starts and the page where the last one ends, in each style's form (see *Page ranges*). A shortened last page can't stand for another: "241–42" is printed for 242, and never for 342. If the reading's pages are in order, every kept word is on the cited pages. If one isn't, the quotation is marked | Working out the pages' numbers, except as below; writing Roman numerals; remarks such as "ellipsis in original" |
-| Removing a listed negation always raises a warning | **Only within the passage:** each negation that's recognized there is either kept or warned of, even in a skipped line or a mended word. Nothing else is warned of. A listed Chinese or Japanese word counts inside a run of text. Approved footnotes don't warn a quotation from the body, nor does the body warn one from a note | **That the passage has the whole sentence, which can fail (see below);** recognizing a negation through capitals, punctuation and hyphens, or in two halves; telling Chinese and Japanese from other scripts |
+| Removing a listed negation always raises a warning | **Only within the passage:** each negation that's recognized there is either kept or warned of, even in a mended word, or in a skipped line or unapproved notes that interrupt it. No other word is warned of. A listed Chinese or Japanese word counts inside a run of text. Approved footnotes don't warn a quotation from the body, nor does the body warn one from a note | **That the passage has the whole sentence, which can fail (see below);** recognizing a negation through capitals, punctuation and hyphens, or in two halves; telling Chinese and Japanese from other scripts |
 | A warning is accepted only for the wording that you saw | A trim or an addition takes back your acceptance. An acceptance that's recorded with its wording counts only while the quotation has that wording | That the wording recorded is the one shown; recording it for older work, before its reading changes |
 | The export has your quotations, by chapter | Each one that has a kept word and whose reading is there is exported once, under its own chapter, with the wording and reference above. Its open warnings, its unapproved skips, notes and calls, and "Pages out of order" are marked just after it | That each is read from its own reading's text; marking an unapproved mend, and asking about one again; writing the four formats; your own notes and the list of sources |
 
