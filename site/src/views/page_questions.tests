@@ -1,5 +1,5 @@
 import test_tabs { BrowserTab, css }
-import ../steps { clip, draft_reading, pages, quotations, word }
+import ../steps { clip, doubts, draft_reading, pages, quotations, word }
 
 with test_tabs
 
@@ -118,4 +118,18 @@ test "a quotation keeps its first word when that's later joined to one before th
   expect quotations(tab) == ["“cannot leave.” (Reed, n.d., pp. 42–43)"]
   tab.click(word("cannot"))
   expect tab.has_text(css(".negation"), "This removes “cannot”.")
+}
+
+test "closing a jump after clipping warns of the negation before it" {
+  tab = draft_reading("[p. 41] / It is not true that / --- / Monck drained the fen. / 58")
+  tab.click("p. 58, printed in “58”")
+  tab.click("Add reading")
+  clip(tab, "Monck", "fen.")
+  tab.click("All quotations")
+  expect doubts(tab) == []
+  tab.click("Reading details")
+  tab.click("p. 42, by counting")
+  tab.click("Save")
+  expect quotations(tab) == ["“Monck drained the fen.” (Reed, n.d., p. 42)"]
+  expect doubts(tab) == ["Removes “not”"]
 }

@@ -1,5 +1,5 @@
 import test_tabs { BrowserTab, css, open_tab }
-import ../steps { clip, doubts, draft_reading, hamlet, quotations }
+import ../steps { clip, doubts, draft_reading, hamlet, quotations, word }
 
 with test_tabs
 
@@ -77,4 +77,50 @@ test "a long line's name doesn't spill sideways on a phone" {
   }
 
   expect doubts(tab) == ["Skips “{notice}”"]
+}
+
+test "skipping a footer after clipping warns of the negation above it, until that's undone" {
+  tab = clipped(
+    "[p. 41] / It is not true that / Copyright 1998 Fen Press. / [p. 42] / Monck never drained the fen.",
+    "Monck",
+    "fen.",
+  )
+  tab.click(word("never"))
+  tab.click("Yes, it’s a fair cut")
+  tab.click("All quotations")
+  tab.click("Skip the line “Copyright 1998 Fen Press.”")
+  expect doubts(tab) == ["Removes “not”"]
+  is_undone = each(true, false)
+  if is_undone { tab.click("Undo") } else { tab.reload() }
+  expect quotations(tab) == ["“Monck … drained the fen.” (Reed, n.d., p. 42)"]
+  expect doubts(tab) == if is_undone { [] } else { ["Removes “not”"] }
+}
+
+test "so does restoring a line, whose words come in struck out for her to restore" {
+  tab = clipped(
+    "[p. 41] / Never shall the fen / Be drained by Monck. / [p. 42] / Never shall the fen / Be sold to London.",
+    "sold",
+    "London.",
+  )
+  tab.click(css("[aria-label='Page 42'] .skip[aria-pressed=true]"))
+  expect tab.texts(css(".word.struck")) == ["Never", "shall", "the", "fen", "Be"]
+  tab.click("All quotations")
+  expect quotations(tab) == ["“sold to London.” (Reed, n.d., p. 42)"]
+  expect doubts(tab) == ["Removes “Never”"]
+  tab.click(css(".entry"))
+  tab.click(word("Never"))
+  tab.click("All quotations")
+  expect quotations(tab) == ["“Never … sold to London.” (Reed, n.d., p. 42)"] and doubts(tab) == []
+}
+
+test "a first word gains its first half while the footer between them is skipped" {
+  tab = clipped(
+    "[p. 41] / Monck called the scheme un- / Copyright 1998 Fen Press. / [p. 42] / lawful and cruel.",
+    "lawful",
+    "cruel.",
+  )
+  tab.click("Skip the line “Copyright 1998 Fen Press.”")
+  expect quotations(tab) == ["“unlawful and cruel.” (Reed, n.d., pp. 41–42)"]
+  tab.click("Restore “Copyright 1998 Fen Press.” on p. 41")
+  expect quotations(tab) == ["“lawful and cruel.” (Reed, n.d., p. 42)"]
 }
