@@ -1,4 +1,4 @@
-import ./entry { entry_of, place_of, rents }
+import ./entry { Entry, entry_of, place_of, rents }
 import ./reading/sentences
 import ./rules/clip { Edit }
 import ./rules/page_number { PageNumber }
@@ -268,4 +268,89 @@ test "a note's line that's skipped and then restored is kept again, though it's 
   expect work.shown() == ["“See Darby” (Reed 41n1)"]
   work.choose(it => it.skipped_lines[2] = false)
   expect work.shown() == ["“See Darby on the fens” (Reed 41n1)"]
+}
+
+table Scrap | text: Str {
+  negation  | "It is not true that"
+  footer    | "Copyright Fen Press."
+  notice    | "© 1998"
+  header    | "NO DRAINS"
+  head      | "Monck called it un-"
+  middle    | "law-"
+  tail      | "ful and cruel."
+  name      | "Saxon men never left."
+}
+
+type Scraps = List<Scrap> where 1 <= it.size <= 4
+type Correction = skip(line: u8, is_skipped: Bool) | renumber(is_far: Bool)
+type Corrections = List<Correction> where it.size <= 5
+
+// The second page prints 58, so she may number it that or 42.
+fn two_pages(pages: (Scraps, Scraps)) -> Text {
+  lines = [pages.0, pages.1].map(page => page.map(scrap => "{scrap.text}").join("/"))
+  "[p. 41]/{lines[0]}/---/{lines[1]}/58"
+}
+
+fn Work.correct(edit self, corrections: [Correction]) {
+  lines = @layout().sheets.sum(sheet => sheet.lines.size)
+  for correction in corrections {
+    @choose(it => match correction {
+      :skip(line, is_skipped) => it.skipped_lines[Int(line) % lines] = is_skipped
+      :renumber(is_far) => it.picked_pages[1] = PageNumber { number: if is_far { 58 } else { 42 } }
+    })
+  }
+}
+
+// A reading with no quotation yet.
+fn Work.unclipped(lines: Str) -> Work {
+  reading = Reading { id: "r", author: "Reed", title: "", choices: Choices() }
+  Work { text: lines.replace("/", "\n"), notebook: Notebook { ..Notebook(), readings: [reading] } }
+}
+
+fn Work.clip(edit self, first: Int, last: Int, trims: [Edit]) {
+  clip = sentences.clip_of(@layout(), first, last) else panic("no words")
+  @notebook.quotes.push(Quote { id: "q", reading_id: "r", clip })
+  for change in trims { @trim(change) }
+}
+
+fn Work.entry(self) -> Entry {
+  entry_of(@notebook.quotes[0], @notebook, @layout()) else panic("no reading")
+}
+
+// The pieces that she can pick in the reader.
+fn Work.pieces(self) -> List<Int> { @layout().roles_between(0, @text.size).map(found => found.0) }
+
+fn Work.is_whole_word(self, at: Int) -> Bool {
+  @layout().words.any(word => word.at == at and word.last == at and word.role is :body)
+}
+
+test "a quotation has the same words, and every warning, whether she corrects before or after" (
+  pages: (Scraps, Scraps),
+  earlier: Corrections,
+  later: Corrections,
+  ends: (u8, u8),
+  marks: List<(u8, Bool)>,
+) {
+  var clips_first = Work.unclipped(two_pages(pages))
+  clips_first.correct(earlier)
+  var corrects_first = copy clips_first
+  corrects_first.correct(later)
+
+  pieces = clips_first.pieces().filter(at => corrects_first.pieces().has(at))
+  if pieces.is_empty() { return }
+  picked = [Int(ends.0) % pieces.size, Int(ends.1) % pieces.size].sorted()
+  selected = pieces[picked[0]..=picked[1]]
+  trims = marks.first_items(3).filter_map(((place, is_addition)) => {
+    at = selected[Int(place) % selected.size]
+    if not (clips_first.is_whole_word(at) and corrects_first.is_whole_word(at)) { return none }
+    if is_addition { Edit.insert(at, "mine") } else { Edit.strike(at, at) }
+  })
+
+  (first, last) = (selected[0], selected[selected.size - 1])
+  clips_first.clip(first, last, trims)
+  clips_first.correct(later)
+  corrects_first.clip(first, last, trims)
+  (found, due) = (clips_first.entry(), corrects_first.entry())
+  expect found.cited() == due.cited()
+  expect due.citation is none or due.doubts().all(doubt => found.doubts().has(doubt))
 }
