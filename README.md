@@ -61,9 +61,8 @@ question was made.
 | The export has your quotations, by chapter | Each one that has a kept word and whose reading is there is exported once, under its own chapter, with the wording and reference above. Its open warnings, its unapproved skips, notes and calls, and "Pages out of order" are marked just after it | That each is read from its own reading's text; marking an unapproved mend, and asking about one again; writing the four formats; your own notes and the list of sources |
 
 **A negation outside the passage raises no warning, so check that the passage has the whole sentence.**
-It can stop short at an abbreviation such as "Sept.", at a missed header or footer, or 120 words from your
-selection. And it doesn't take in more of the sentence when you later skip or restore a line, or renumber a
-page, unless that changes the footnotes. Clip it again after such a change. REVIEWS.md has examples.
+It can stop short at an abbreviation such as "Sept.", at a missed header or footer until you skip that, or
+120 words from the ones that you keep.
 
 What the page draws, that its buttons record your answers, saving, backups and Undo are only tested. One
 test prints generated sentences over pages with headers and broken words, and compares the cited result
@@ -244,8 +243,13 @@ Where the ticket was silent:
   marked "Pages may be missing", in the export too, unless a cut of yours puts an ellipsis there.
 - An accepted warning opens again if a skipped line, a mend or a page's number changes the wording. If
   you change that back, it's accepted again.
-- If a clip's first word is later joined to a piece before it, as "not" may be to "can-", the clip has
-  the whole word.
+- You can skip or restore a line, or renumber a page, before clipping or after. The quotation has the
+  same words either way, and no fewer warnings. Its trims and additions stay, and any more of its
+  sentences comes in struck out. A passage doesn't shrink when its sentence does, so a warning may stay.
+- If you kept either half of a broken word, as "not" of "can-/not", the clip has the whole word for as
+  long as the halves are joined. A change to the footnotes makes both halves yours for good.
+- A quotation that was saved before a rule about sentences was made keeps its wording, pages and accepted
+  warnings. It takes in the rest of its sentences by today's rules, and so gets their warnings.
 - Punctuation stays with its word, paragraphs are run together, and the author's quotation marks are
   left as they are. The author's own brackets and ellipses are noted in the reference.
 - Adding or removing a reading, or a change in another tab, clears Undo.
@@ -267,6 +271,9 @@ With 41 readings of 480,000 words in all and 490 quotations, a trim took about 3
 | notebook, entry, outline, citation, backup | What's saved, and what's worked out from it |
 | promises | Proofs of the rules that span several of those files |
 | state/, views/, app | The vars and the views. The files above have none |
+
+A saved clip is only read through `fitted`, in reading/fitting.stet, which gives it its sentences and
+whole words as the reading has them now.
 
 Saved clips refer to words by position. So a change to how reading/breaks.stet or reading/sheets.stet
 cuts up a text would move them. Each reading records its `Cutting`, and such a change needs a new one.

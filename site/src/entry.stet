@@ -1,15 +1,19 @@
 // A quote with all that's needed to show it or export it.
 import ./citation
 import ./notebook { Notebook, Quote }
+import ./reading/fitting { fitted }
 import ./reading/layout { Break, Layout }
 import ./reading/note_blocks { NoteBlock }
 import ./reading/skips { Skip }
+import ./rules/clip { Clip }
 import ./rules/extract { Extract, a_stretch_is_enough }
 import ./rules/word { Word }
 
 pub data Entry {
   key id: Text,
   quote: Quote,
+  // The quote's clip, as it's fitted to the reading now.
+  clip: Clip,
   extract: Extract,
   // This is none if every word has been struck out.
   citation: Text?,
@@ -28,7 +32,8 @@ pub fn entry_of(quote: Quote, notebook: Notebook, layout: Layout) -> Entry? {
   // The extract is that of the whole reading, though only a stretch of it is looked at.
   claim if result is some(entry) {
     identical(entry.quote, quote)
-      and if Extract(quote.clip, layout.words, notebook.negations) returns whole {
+      and identical(entry.clip, fitted(layout, quote.clip))
+      and if Extract(entry.clip, layout.words, notebook.negations) returns whole {
         entry.extract == whole
       }
   }
@@ -63,7 +68,7 @@ pub fn entry_of(quote: Quote, notebook: Notebook, layout: Layout) -> Entry? {
   }
 
   reading = try notebook.reading(quote.reading_id)
-  clip = quote.clip
+  clip = fitted(layout, quote.clip)
   words = layout.words_between(clip.from, clip.to)
   proof a_stretch_is_enough(clip, words, layout.words, notebook.negations)
   extract = Extract(clip, words, notebook.negations)
@@ -71,6 +76,7 @@ pub fn entry_of(quote: Quote, notebook: Notebook, layout: Layout) -> Entry? {
   Entry {
     id: quote.id,
     quote,
+    clip,
     citation: citation.cite(extract, reading, notebook.style),
     skips: skips_among(layout.skips, extract.kept),
     notes: notes_among(layout.notes, extract.kept),

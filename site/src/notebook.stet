@@ -1,6 +1,7 @@
 // All of a student's work, apart from the readings' texts.
 import json { Json }
 import ./citation { Style }
+import ./reading/fitting
 import ./reading/layout { Layout }
 import ./reading/reading { Choices, Reading }
 import ./reading/refitting
@@ -91,16 +92,26 @@ pub fn Notebook.change_reading(
       and reading.choices != Choices { ..before, approved_mends: reading.choices.approved_mends } {
     drop_stale_approvals(edit reading.choices, before, found)
     after = copy reading.choices
+    update_older_clips(edit changed.quotes, id, found, before)
     refit(edit changed.quotes, id, found, before, after)
   }
 
   self = changed
 }
 
+// A change may join or part a clip's words, so it first has to say which of their pieces she kept.
+fn update_older_clips(edit quotes: List<Quote>, reading_id: Str, text: Str, choices: Choices) {
+  if quotes.all(quote => quote.reading_id != reading_id or quote.clip.is_by_pieces) { return }
+  layout = Layout(text, choices)
+  for edit quote in quotes {
+    if quote.reading_id == reading_id { quote.clip = fitting.by_pieces(layout, quote.clip) }
+  }
+}
+
 fn refit(edit quotes: List<Quote>, reading_id: Str, text: Str, before: Choices, after: Choices) {
   if not quotes.any(quote => quote.reading_id == reading_id) { return }
   if not refitting.do_notes_differ(text, before, after) { return }
-  var change = refitting.Change(text, before, after)
+  change = refitting.Change(text, before, after)
   for edit quote in quotes {
     if quote.reading_id != reading_id { continue }
     quote.clip = change.refitted(quote.clip) catch refusal {
@@ -110,7 +121,8 @@ fn refit(edit quotes: List<Quote>, reading_id: Str, text: Str, before: Choices, 
 }
 
 fn Quote.wording_in(self, layout: Layout) -> Text {
-  Extract(@clip, layout.words_between(@clip.from, @clip.to), []).wording
+  clip = fitting.fitted(layout, @clip)
+  Extract(clip, layout.words_between(clip.from, clip.to), []).wording
 }
 
 // She approved a mend of two halves. Skipping a line, renumbering or a change to the notes may put

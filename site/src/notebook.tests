@@ -82,7 +82,11 @@ fn Work.new(lines: Str, first: Str, last: Str, choices: Choices = saved_choices)
 
 fn Work.layout(self) -> Layout { Layout(@text, @notebook.readings[0].choices) }
 fn Work.at(self, piece: Str) -> Int { place_of(@layout(), piece) }
-fn Work.trim(edit self, change: Edit) { @notebook.quotes[0].clip.apply(change) }
+
+fn Work.trim(edit self, change: Edit) {
+  layout = @layout()
+  fitting.apply(edit @notebook.quotes[0].clip, change, layout)
+}
 
 fn Work.choose(edit self, make_change: pure fn(edit Choices)) {
   @notebook.change_reading("r", copy @text, it => make_change(edit it.choices))
@@ -191,12 +195,10 @@ type Move =
 
 type Moves = List<Move> where it.size <= 12
 
-fn Work.extract(self) -> Extract {
-  Extract(@notebook.quotes[0].clip, @layout().words, @notebook.negations)
-}
+fn Work.extract(self) -> Extract { @entry().extract }
 
 fn Work.make(edit self, move: Move) {
-  clip = copy @notebook.quotes[0].clip
+  clip = copy @entry().clip
   layout = @layout()
   passage = clip.passage(layout.words)
   lines = layout.sheets.flat_map(sheet => sheet.lines)
@@ -241,7 +243,7 @@ test "however the notes change, a quotation keeps its words and has a new clip's
 
     // It's what a new selection of its ends would be, but for her trims.
     fresh = try sentences.clip_of(layout, was.kept[0].at, was.kept[was.kept.size - 1].last)
-    selected = Extract(fresh, layout.words, work.notebook.negations)
+    selected = Extract(fitting.fitted(layout, fresh), layout.words, work.notebook.negations)
     expect now.note == selected.note and now.pages == selected.pages
     expect now.kept.all(word => selected.kept.has(word))
     for word in selected.kept {
@@ -251,13 +253,7 @@ test "however the notes change, a quotation keeps its words and has a new clip's
       if was_kept or was_struck { expect now.kept.has(word) == was_kept }
     }
 
-    if refitting.do_notes_differ(
-      work.text,
-      before.notebook.readings[0].choices,
-      work.notebook.readings[0].choices,
-    ) {
-      expect selected.warnings.all(warning => now.warnings.has(warning))
-    }
+    expect selected.warnings.all(warning => now.warnings.has(warning))
   }
 }
 
@@ -353,4 +349,64 @@ test "a quotation has the same words, and every warning, whether she corrects be
   (found, due) = (clips_first.entry(), corrects_first.entry())
   expect found.cited() == due.cited()
   expect due.citation is none or due.doubts().all(doubt => found.doubts().has(doubt))
+}
+
+const unlawful = "[p. 41]/Monck called it un-/Copyright Fen Press./[p. 42]/lawful and cruel."
+
+// As the page saved it before clips were kept by their pieces.
+fn Work.make_older(edit self) { @notebook.quotes[0].clip.is_by_pieces = false }
+
+test "an older quotation gains a first half too, but only by a change that she makes now" {
+  var work = Work(unlawful, "lawful", "cruel.")
+  work.make_older()
+  var skipped_long_ago = copy work
+  skipped_long_ago.notebook.readings[0].choices.skipped_lines[1] = true
+  work.choose(it => it.skipped_lines[1] = true)
+  expect work.shown() == ["“unlawful and cruel.” (Reed 41–42)"]
+  expect skipped_long_ago.shown() == ["“and cruel.” (Reed 42)"]
+  skipped_long_ago.choose(it => it.skipped_lines[0] = false)
+  expect skipped_long_ago.shown() == ["“and cruel.” (Reed 42)"]
+}
+
+test "an addition goes before a newly joined word, where she can change it" {
+  var work = Work(unlawful, "lawful", "cruel.")
+  work.trim(:insert(work.at("lawful"), "It was"))
+  work.choose(it => it.skipped_lines[1] = true)
+  expect work.shown() == ["“[It was] unlawful and cruel.” (Reed 41–42)"]
+  work.trim(:insert(work.entry().clip.insertions[0].before, "So"))
+  expect work.shown() == ["“[So] unlawful and cruel.” (Reed 41–42)"]
+}
+
+test "an older quotation reads as it was saved, whatever its reading has come to since" (
+  pages: (Scraps, Scraps),
+  corrections: Corrections,
+  ends: (u8, u8),
+  struck: List<Bool>,
+  added_before: u8,
+) {
+  var work = Work.unclipped(two_pages(pages))
+  work.correct(corrections)
+  picked = [Int(ends.0) % 30, Int(ends.1) % 30].sorted()
+  var clip = Clip { from: picked[0], to: picked[1] }
+  for index, is_struck in struck.first_items(clip.to - clip.from + 1) {
+    clip.set_struck(clip.from + index, clip.from + index, is_struck)
+  }
+
+  clip.set_insertion(clip.from + Int(added_before) % (clip.to - clip.from + 2), "mine")
+  as_saved = Extract(clip, work.layout().words, work.notebook.negations)
+  for warning in as_saved.warnings { clip.apply(:accept(warning.at, true, as_saved.wording)) }
+  work.notebook.quotes.push(Quote { id: "q", reading_id: "r", clip })
+  expect work.extract().wording == as_saved.wording and work.extract().pages == as_saved.pages
+  expect work.extract().warnings.filter(warning => warning.is_accepted).map(warning => warning.word)
+    == as_saved.warnings.map(warning => warning.word)
+}
+
+test "trimming a text that has no stops doesn't take in more and more of it" {
+  var work = Work("[p. 41]/{"la ".repeat(300)}HERE {"la ".repeat(300)}", "HERE", "HERE")
+  for _ in 0..2 {
+    work.trim(:strike(work.at("HERE"), work.at("HERE")))
+    work.trim(:restore(work.at("HERE"), work.at("HERE")))
+  }
+
+  expect work.entry().clip.passage(work.layout().words).size == 241
 }

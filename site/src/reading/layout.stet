@@ -1,7 +1,7 @@
 // A reading both as it was printed and as it's quoted, with its broken words put back together.
 import ../rules/negations { Seam }
 import ../rules/page_number { PageNumber, PageRange }
-import ../rules/word { Role, Word, without_punctuation }
+import ../rules/word { Note, Role, Word, without_punctuation }
 import ./halves
 import ./hyphens { Mend }
 import ./joining {
@@ -45,6 +45,8 @@ pub type Layout {
   pub readonly notes: List<NoteBlock>,
   // No word's last piece is further than this from its first.
   reach: Int,
+  // The indexes of the words in each strand.
+  strands: Map<Note?, List<Int>>,
 }
   claim every word in @words { word.last - word.at <= @reach }
   // Each printed piece is in just one word, in order and on its own page. So is a stand-in for
@@ -84,6 +86,7 @@ pub fn Layout.new(text: Str, choices: Choices) -> Layout {
     skips: skips_in(printed, choices),
     notes: blocks_in(printed),
     reach,
+    strands: strands_in(words),
     sheets: printed,
     words,
     breaks,
@@ -121,6 +124,40 @@ pub fn Layout.roles_between(self, from: Int, to: Int) -> List<(Int, Role)> {
   }
 
   roles
+}
+
+// The words of one note, or those of the body and its stand-ins for missing pages.
+pub type Strand { words: [Word], indexes: [Int] }
+
+pub fn Layout.strand(self, note: Note?) -> Strand {
+  Strand { words: @words, indexes: @strands.get(note) else [] }
+}
+
+pub fn Strand.size(self) -> Int { @indexes.size }
+pub fn Strand.word(self, index: Int) -> read Word { @words[@indexes[index]] }
+
+// The index of the word that has the piece at `at`, or else of the next.
+pub fn Strand.index_of(self, at: Int) -> Int {
+  @indexes.partition_point(index => @words[index].last < at)
+}
+
+// The indexes of the words that have the first and the last of `pieces`.
+pub fn Strand.span_of(self, pieces: [Int]) -> (Int, Int) {
+  (@index_of(pieces[0]), @index_of(pieces[pieces.size - 1]))
+}
+
+fn strands_in(words: [Word]) -> Map<Note?, List<Int>> {
+  var body = List<Int>(), strands = Map<Note?, List<Int>>()
+  for index, word in words {
+    match word.role {
+      :body | :missing_pages => body.push(index)
+      :note(note) => strands.get_or_insert(note, []).push(index)
+      :opening(_) | :skipped => {}
+    }
+  }
+
+  strands[none] = body
+  strands
 }
 
 fn spellings_in(printed: [Sheet]) -> Set<Text> {

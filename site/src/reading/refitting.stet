@@ -1,8 +1,9 @@
 // When a reading's notes change, so do its sentences, and a clip may even move into or out of a
 // note.
 import ../rules/clip { Clip }
-import ../rules/word { Note, Word, role_in }
+import ../rules/word { Word, role_in }
 import ./breaks
+import ./fitting { keep_whole }
 import ./layout { Layout }
 import ./reading { Choices }
 import ./sentences { Refusal }
@@ -15,12 +16,7 @@ pub fn do_notes_differ(text: Str, before: Choices, after: Choices) -> Bool {
 }
 
 // A reading before and after a change.
-pub type Change {
-  pub readonly before: Layout,
-  after: Layout,
-  // The words that the body and each note now have, once a clip has needed them.
-  texts: Map<Note?, List<Word>> = Map(),
-}
+pub type Change { pub readonly before: Layout, after: Layout }
 
 pub fn Change.new(text: Str, before: Choices, after: Choices) -> Change {
   Change { before: Layout(text, before), after: Layout(text, after) }
@@ -28,7 +24,8 @@ pub fn Change.new(text: Str, before: Choices, after: Choices) -> Change {
 
 // The clip with its trims and additions, and with any more of its sentences struck out. It's
 // refused if its first and last kept words would be.
-pub fn Change.refitted(edit self, clip: Clip) -> Clip {
+pub fn Change.refitted(self, saved: Clip) -> Clip {
+  clip = fitting.fitted(@before, saved)
   covered = @before.words_between(clip.from, clip.to).filter(word => clip.covers(word))
   passage = covered.filter(word => word.role == role_in(clip.note))
   held = ends_of(covered.filter(word => word.role == role_in(clip.note) or word.role is :skipped))
@@ -48,10 +45,9 @@ pub fn Change.refitted(edit self, clip: Clip) -> Clip {
   if own_kept.is_empty() and not kept.is_empty() { fail Refusal.no_words }
   if own.is_empty() { return clip }
 
-  if not @texts.has(note) { @texts[note] = sentences.words_of(@after, note) }
-  words = @texts[note]
-  chosen = span_of(words, if own_kept.is_empty() { own } else { own_kept })
-  (from, to) = sentences.sentences_round(@after, words, span_of(words, own), chosen)
+  words = @after.strand(note)
+  chosen = words.span_of(if own_kept.is_empty() { own } else { own_kept })
+  (from, to) = sentences.sentences_round(@after, words, words.span_of(own), chosen)
   var fitted = Clip { ..clip, from, to, note }
 
   // A skipped line at either end may yet be restored, and may have a warning.
@@ -61,8 +57,8 @@ pub fn Change.refitted(edit self, clip: Clip) -> Clip {
     }
   }
 
-  strike(edit fitted, fitted.from, first_held - 1)
-  strike(edit fitted, last_held + 1, fitted.to)
+  fitted.leave_out(fitted.from, first_held - 1)
+  fitted.leave_out(last_held + 1, fitted.to)
 
   // Words that turn up beside a cut of hers are part of that cut, but a skipped line stays as she
   // left it.
@@ -76,32 +72,10 @@ pub fn Change.refitted(edit self, clip: Clip) -> Clip {
     }
   }
 
-  for at in own_kept { keep_whole(edit fitted, words[index_of(words, at)], at) }
+  for at in own_kept { keep_whole(edit fitted, words.word(words.index_of(at)), at) }
 
   fitted
 }
 
 // The words' first and last pieces, in order.
 fn ends_of(words: [Word]) -> List<Int> { words.flat_map(word => [word.at, word.last]).sorted() }
-
-fn index_of(words: [Word], at: Int) -> Int { words.partition_point(word => word.last < at) }
-
-fn span_of(words: [Word], pieces: [Int]) -> (Int, Int) {
-  (index_of(words, pieces[0]), index_of(words, pieces[pieces.size - 1]))
-}
-
-// This isn't a trim of hers, so her acceptance of a warning stands while the wording does.
-fn strike(edit clip: Clip, first: Int, last: Int) {
-  for at in first..=last { clip.struck.add(at) }
-}
-
-// She kept the piece at `at`, so she keeps the word that it's now part of, after what she added
-// there.
-fn keep_whole(edit clip: Clip, word: Word, at: Int) {
-  if not clip.struck.has(word.at) { return }
-  clip.struck.swap_remove(word.at)
-  if clip.insertions.any(insertion => insertion.before == word.at) { return }
-  for edit insertion in clip.insertions {
-    if insertion.before == at { insertion.before = word.at }
-  }
-}

@@ -3,7 +3,7 @@
 import unicode
 import ../rules/clip { Clip }
 import ../rules/word { Note, Role, Word, role_in }
-import ./layout { Layout }
+import ./layout { Layout, Strand }
 import ./prose { ends_sentence, is_like_title }
 
 // Text that has no full stops, such as a poem, is widened by at most this many words each way.
@@ -32,58 +32,63 @@ pub fn clip_of(layout: Layout, first: Int, last: Int) -> Clip? {
   roles = layout.roles_between(first, last)
   note = source_of((try roles.first()).1, (try roles.last()).1)
   role = role_in(note)
-  if not roles.any(((_, found)) => found == role) { fail Refusal.no_words }
-  words = words_of(layout, note)
-  start = try words.find_where(word => word.role == role and word.last >= first)
-  end = try words.find_last_where(word => word.role == role and word.at <= last)
-  (from, to) = sentences_round(layout, words, (start, end), (start, end))
-  var clip = Clip { from, to, note }
-  clip.set_struck(clip.from, words[start].at - 1, true)
-  clip.set_struck(words[end].last + 1, clip.to, true)
+  own = roles.filter(((_, found)) => found == role).map(((at, _)) => at)
+  if own.is_empty() { fail Refusal.no_words }
+  words = layout.strand(note)
+  span = words.span_of(own)
+  (from, to) = sentences_round(layout, words, span, span)
+  var clip = Clip { from, to, note, is_by_pieces: true }
+  clip.leave_out(from, own[0] - 1)
+  clip.leave_out(own[own.size - 1] + 1, to)
+
+  // She passes over any other text that's between the halves of her first word, or of her last.
+  for (at, found) in layout.roles_between(words.word(span.0).at, words.word(span.1).last) {
+    if found != role { clip.struck.swap_remove(at) }
+  }
+
   clip
 }
 
 // The first and last pieces of the sentences that have the words in `span`. They reach only so far
-// from the words in `chosen`. Both are indexes of a first word and a last.
+// from the words in `kept`. Both are indexes of a first word and a last.
 pub fn sentences_round(
   layout: Layout,
-  words: [Word],
+  words: Strand,
   span: (Int, Int),
-  chosen: (Int, Int),
+  kept: (Int, Int),
 ) -> (Int, Int) {
   var from = span.0, to = span.1
-  while from > max(0, chosen.0 - max_context) and not opens_sentence(words, from) { from -= 1 }
+  while from > max(0, kept.0 - max_context) and not opens_sentence(words, from) { from -= 1 }
 
-  while to < min(words.size - 1, chosen.1 + max_context) and not opens_sentence(words, to + 1) {
+  while to < min(words.size() - 1, kept.1 + max_context) and not opens_sentence(words, to + 1) {
     to += 1
   }
 
-  (words[from].at, with_trailing_notes(layout, words, to))
-}
-
-// The words of one note, or those of the body and its stand-ins for missing pages.
-pub fn words_of(layout: Layout, note: Note?) -> List<Word> {
-  role = role_in(note)
-  layout.words.filter(word => word.role == role or (note is none and word.role is :missing_pages))
+  (words.word(from).at, with_trailing_notes(layout, words, to))
 }
 
 // The last piece of the word at `index`, or of the notes that come next if its sentence breaks off
 // there. They may be the rest of it, as at the reading's end.
-fn with_trailing_notes(layout: Layout, words: [Word], index: Int) -> Int {
-  word = words[index]
+fn with_trailing_notes(layout: Layout, words: Strand, index: Int) -> Int {
+  word = words.word(index)
   if word.role != :body or has_stop(word) { return word.last }
   block =
     layout.notes.get(layout.notes.partition_point(it => it.at <= word.last)) else return word.last
-  if words.get(index + 1) is some(next) and next.at < block.at { word.last } else { block.last }
+  if index + 1 < words.size() and words.word(index + 1).at < block.at {
+    word.last
+  } else {
+    block.last
+  }
 }
 
 // Whether a sentence ends just before the word at `index`.
-fn opens_sentence(words: [Word], index: Int) -> Bool {
-  (word, next) = (words[index - 1], words[index])
+fn opens_sentence(words: Strand, index: Int) -> Bool {
+  word = words.word(index - 1)
+  next = words.word(index)
   if word.role == :missing_pages or next.role == :missing_pages { return true }
   initial = next.text.char_list().first_where(unicode.is_word_char) else return false
   if unicode.is_lower(initial) { return false }
-  has_stop(word) or (next.follows_blank_line and ends_in_heading(words[..index]))
+  has_stop(word) or (next.follows_blank_line and ends_heading(words, index - 1))
 }
 
 // Her choice about a call doesn't move a sentence's end: "3.5" never is one, and "1790.⁵" always
@@ -100,9 +105,12 @@ fn has_stop(word: Word) -> Bool {
 }
 
 // A double-spaced text has a blank line after every line, so one only counts after a heading.
-fn ends_in_heading(before: [Word]) -> Bool {
-  last = before[before.size - 1]
-  near = before.last_items(max_context).filter(word => word.last_page == last.last_page)
-  start = near.find_last_where(word => has_stop(word)).map(stop => stop + 1) else 0
-  is_like_title(near[start..].map(word => word.text).join(" "))
+fn ends_heading(words: Strand, last: Int) -> Bool {
+  for index in reverse max(0, last + 1 - max_context)..last + 1 {
+    word = words.word(index)
+    if word.last_page != words.word(last).last_page or has_stop(word) { break }
+    if not is_like_title(word.text) { return false }
+  }
+
+  true
 }

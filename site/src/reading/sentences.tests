@@ -1,5 +1,6 @@
 import ../rules/extract { Extract }
 import ../rules/negations
+import ./fitting
 import ./layout { laid_out }
 import ./reading { Choices }
 
@@ -32,7 +33,7 @@ test "a selection that begins after its sentence's negation is warned of" {
 
 test "selecting half of a broken word keeps all of it" {
   laid = laid_out("their inde-|pendence went")
-  extract = Extract(try clip_of(laid, 4, 5), laid.words, [])
+  extract = Extract(fitting.fitted(laid, try clip_of(laid, 4, 5)), laid.words, [])
   expect extract.wording == "independence went" and extract.pages?.label() == "1–2"
 }
 

@@ -19,6 +19,9 @@ pub data Clip {
   accepted: Set<Int> = Set(),
   // The wording that she judged them by. Older work has none until its reading next changes.
   accepted_wording: Text? = none,
+  // Whether to keep any piece of a broken word is to keep the word. In older work only the first
+  // piece counts, until she next trims it or its reading changes.
+  is_by_pieces: Bool = false,
 }
 
 Insertion is Json
@@ -99,6 +102,11 @@ pub fn Clip.set_struck(edit self, first: Int, last: Int, is_struck: Bool) {
   }
 
   @accepted.clear()
+}
+
+// This isn't a trim of hers, so her acceptance of a warning stands while the wording does.
+pub fn Clip.leave_out(edit self, first: Int, last: Int) {
+  for at in first..=last { @struck.add(at) }
 }
 
 // Replaces whatever was inserted before the piece at `before`.

@@ -46,7 +46,7 @@ fn gather_entries() -> List<Entry> {
   laid_out = @layout else return []
   quotes = library.notebook.quotes.filter(quote => quote.reading_id == @reading_id)
   found = quotes.filter_map(quote => entry_of(quote, library.notebook, laid_out))
-  found.sorted_by(entry => entry.quote.clip.from)
+  found.sorted_by(entry => entry.clip.from)
 }
 
 // The role tells a broken word's pieces from those of a footnote between them.
@@ -114,7 +114,7 @@ pub fn clip_between(first: Int, last: Int) {
 pub fn open_quote(entry: Entry) {
   open_reading(entry.quote.reading_id)
   put_on_bench(entry.id)
-  start = entry.extract.kept.first()?.at else entry.quote.clip.from
+  start = entry.extract.kept.first()?.at else entry.clip.from
   page_at = @layout?.sheets.last_where(sheet => sheet.at <= start)?.at else return
   Window.scroll_to_row("reader", "{page_at}", 0.0)
   Window.scroll_into_view("piece-{start}")

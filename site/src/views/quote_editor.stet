@@ -2,6 +2,7 @@
 import icons { Icon }
 import widgets/toasts
 import ../entry { Entry }
+import ../reading/fitting
 import ../reading/layout { Layout }
 import ../rules/clip { Edit }
 import ../state/desk
@@ -16,9 +17,12 @@ import ./trimmer { Trimmer }
 import ./warnings { PageFlags, Warnings }
 
 pub view QuoteEditor(entry: Entry, layout: Layout) {
-  fn apply(change: Edit) { library.change_quote(entry.id, it => it.clip.apply(change)) }
+  fn apply(change: Edit) {
+    seen = layout
+    library.change_quote(entry.id, it => fitting.apply(edit it.clip, change, seen))
+  }
 
-  clip = entry.quote.clip
+  clip = entry.clip
   calls = entry.extract.calls()
 
   <article class="stack editor" aria-label="Quotation">

@@ -1,0 +1,85 @@
+// A saved clip says which pieces she kept. Its words and its sentences change with its reading, so
+// they're worked out each time that it's read, and it doesn't matter when she made a correction.
+import ../rules/clip { Clip, Edit }
+import ../rules/word { Word, role_in }
+import ./layout { Layout }
+import ./sentences { sentences_round }
+
+// The clip with all of its sentences, and all of each word that she kept a piece of.
+pub fn fitted(layout: Layout, saved: Clip) -> Clip {
+  var clip = widened(layout, saved)
+  for word in layout.words_between(clip.from, clip.to) {
+    if word.at < word.last and kept_piece(layout, clip, word) is some(at) {
+      keep_whole(edit clip, word, at)
+    }
+  }
+
+  clip
+}
+
+// She edits the passage that she sees, but a half that she didn't pick doesn't become hers by that.
+pub fn apply(edit clip: Clip, change: Edit, layout: Layout) {
+  clip = widened(layout, clip)
+  if change is :insert(_, _) { clip.insertions = fitted(layout, clip).insertions }
+  clip.apply(change)
+}
+
+// The clip with the rest of its sentences struck out.
+fn widened(layout: Layout, saved: Clip) -> Clip {
+  var clip = by_pieces(layout, saved)
+  var own = List<Int>(), kept = List<Int>()
+  for word in layout.words_between(clip.from, clip.to) {
+    if not clip.covers(word) or word.role != role_in(clip.note) { continue }
+    own.push(word.at)
+    if kept_piece(layout, clip, word) is not none { kept.push(word.at) }
+  }
+
+  if own.is_empty() { return clip }
+  words = layout.strand(clip.note)
+  span = words.span_of(own)
+  (from, to) = if kept.is_empty() {
+    (own[0], words.word(span.1).last)
+  } else {
+    sentences_round(layout, words, span, words.span_of(kept))
+  }
+
+  clip.leave_out(from, clip.from - 1)
+  clip.leave_out(clip.to + 1, to)
+  (clip.from, clip.to) = (min(clip.from, from), max(clip.to, to))
+  clip
+}
+
+// Gives an older clip's broken words the pieces that will keep them as they are in `layout`.
+pub fn by_pieces(layout: Layout, saved: Clip) -> Clip {
+  if saved.is_by_pieces { return saved }
+  var clip = Clip { ..saved, is_by_pieces: true }
+  for word in layout.words_between(saved.from, saved.to) {
+    if saved.keeps(word) {
+      clip.from = min(clip.from, word.at)
+    } else if saved.covers(word) and word.role == role_in(saved.note) {
+      clip.leave_out(word.at, word.last)
+    }
+  }
+
+  clip
+}
+
+// The first of a word's pieces that's in the passage, and isn't struck out.
+fn kept_piece(layout: Layout, clip: Clip, word: Word) -> Int? {
+  if word.role != role_in(clip.note) { return none }
+  if clip.from <= word.at and clip.keeps(word) { return word.at }
+  if word.at == word.last { return none }
+  layout.roles_between(max(clip.from, word.at), min(clip.to, word.last))
+    .first_where(((at, role)) => role == word.role and not clip.struck.has(at))?.0
+}
+
+// She kept the piece at `at`, so she keeps the word that it's now part of, after what she added
+// there.
+pub fn keep_whole(edit clip: Clip, word: Word, at: Int) {
+  if not clip.struck.has(word.at) { return }
+  clip.struck.swap_remove(word.at)
+  if clip.insertions.any(insertion => insertion.before == word.at) { return }
+  for edit insertion in clip.insertions {
+    if insertion.before == at { insertion.before = word.at }
+  }
+}
