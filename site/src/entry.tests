@@ -381,3 +381,15 @@ test "a line that begins with a number is the body's if nothing calls it" {
   expect clipped("[p. 41]/In that year/12 men were freed.", "In", "freed.")
     == ["“In that year 12 men were freed.” (Marsh 41)"]
 }
+
+test "an abbreviation before a number doesn't hide the negation before it" {
+  date = each("Sept. 1650", "no. 3", "Sec. 4", "approx. 300 days")
+  found = clipped("[p. 41]/It is not true that in {date} Monck drained the fen.", "Monck", "fen.")
+  expect found[..2] == ["“Monck drained the fen.” (Marsh 41)", "Removes “not”"]
+  expect found[2..] == if date == "no. 3" { ["Removes “no”"] } else { [] }
+}
+
+test "a sentence that ends in a number still ends" {
+  expect clipped("[p. 41]/Rents did not rise in 1650. Monck drained the fen.", "Monck", "fen.")
+    == ["“Monck drained the fen.” (Marsh 41)"]
+}
