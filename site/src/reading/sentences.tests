@@ -108,3 +108,24 @@ test "dropping or keeping a call moves no sentence's end" {
   choices.dropped_calls[2] = each(true, false)
   expect clip_of(laid_out(text, choices: choices), 3, 3)?.from == from
 }
+
+table Space | text: Str {
+  space     | " "
+  line      | "/"
+  blank     | "//"
+  page      | "/[p. 42]/"
+}
+
+test "no word's full stop ends a sentence before a number, and every other stop does" (
+  letters: List<u8>,
+  is_capital: Bool,
+  digit: u8,
+  space: Space,
+) {
+  var word = if is_capital { "Xy" } else { "xy" }
+  for letter in letters.first_items(6) { word.push('a' + letter % 26) }
+  number = each("#", "#th", "#,000", "£#", "(#)").replace("#", "{digit % 10}")
+  stop = each(".", ".”", ".)", ".12", "?", "!")
+  passage = widened("[p. 41]/Not in the year of {word}{stop}{space.text}{number} HERE lied.")
+  expect passage.starts_with(if stop is "?" | "!" { number } else { "Not" })
+}
