@@ -61,8 +61,9 @@ question was made.
 | The export has your quotations, by chapter | Each one that has a kept word and whose reading is there is exported once, under its own chapter, with the wording and reference above. Its open warnings, its unapproved skips, notes and calls, and "Pages out of order" are marked just after it | That each is read from its own reading's text; marking an unapproved mend, and asking about one again; writing the four formats; your own notes and the list of sources |
 
 **A negation outside the passage raises no warning, so check that the passage has the whole sentence.**
-It can stop short at an abbreviation such as "Sept.", at a missed header or footer until you skip that, or
-120 words from the ones that you keep.
+It can stop short at an abbreviation that isn't on the page's list and has a capital after it, such as
+"Wm. Dugdale", or at a title's question mark. So it can at a missed header or footer until you skip that,
+and 120 words from the ones that you keep.
 
 What the page draws, that its buttons record your answers, saving, backups and Undo are only tested. One
 test prints generated sentences over pages with headers and broken words, and compares the cited result
@@ -216,6 +217,8 @@ Where the ticket was silent:
 - A clip takes in its whole sentences, with what you didn't select struck out. So starting just after
   "It is not true that" raises a warning. It reaches at most 120 words each way. A blank line ends a
   sentence only after a stop or a heading in title case, since the text may be double-spaced.
+- A full stop doesn't end a sentence when the next word begins with a digit, as in "Sept. 1650" or
+  "approx. £300". So a sentence that does begin with a number takes in the one before, and may warn needlessly.
 - A line is skipped if it has the number that its page is cited by at either end, and otherwise repeats at
   the same edge of another page, whatever its capitals or punctuation. Any other line that begins with a
   small letter or ends in a full stop is left for you, unless it's a bare page number or a publisher's

@@ -14,18 +14,27 @@ const minor_words: List<Text> = [
   "a", "an", "and", "as", "at", "by", "for", "from", "in", "of", "on", "or", "the", "to", "with",
 ]
 
+pub type Stop = full_stop | question_or_cry
+
+pub fn ends_sentence(text: Str) -> Bool { stop_in(text) is not none }
+
 // `text` is one word, with its punctuation.
-pub fn ends_sentence(text: Str) -> Bool {
+pub fn stop_in(text: Str) -> Stop? {
   // Closing marks and a footnote's number may come after the stop.
   (closed, _) = unicode.split_suffix_where(
     text,
     c => not unicode.is_letter(c) and c is not ('.' | '?' | '!' | ',' | ';' | ':'),
   )
-  if closed.ends_with("?") or closed.ends_with("!") { return true }
-  stem = closed.strip_suffix(".") else return false
+  if closed.ends_with("?") or closed.ends_with("!") { return :question_or_cry }
+  stem = try closed.strip_suffix(".")
   bare = unicode.trim_where(stem, c => not unicode.is_word_char(c)).lower_ascii()
-  if bare.to_int() is not none { return closed.size == text.size }
-  bare.char_count() > 1 and not stem.has('.') and not abbreviations.has(bare)
+  is_stop = if bare.to_int() is not none {
+    closed.size == text.size
+  } else {
+    bare.char_count() > 1 and not stem.has('.') and not abbreviations.has(bare)
+  }
+
+  if is_stop { :full_stop } else { none }
 }
 
 // Whether no word begins with a small letter, but minor ones and numerals.

@@ -4,7 +4,7 @@ import unicode
 import ../rules/clip { Clip }
 import ../rules/word { Note, Role, Word, role_in }
 import ./layout { Layout, Strand }
-import ./prose { ends_sentence, is_like_title }
+import ./prose { Stop, is_like_title, stop_in }
 
 // Text that has no full stops, such as a poem, is widened by at most this many words each way.
 const max_context = 120
@@ -71,7 +71,7 @@ pub fn sentences_round(
 // there. They may be the rest of it, as at the reading's end.
 fn with_trailing_notes(layout: Layout, words: Strand, index: Int) -> Int {
   word = words.word(index)
-  if word.role != :body or has_stop(word) { return word.last }
+  if word.role != :body or stop_of(word) is not none { return word.last }
   block =
     layout.notes.get(layout.notes.partition_point(it => it.at <= word.last)) else return word.last
   if index + 1 < words.size() and words.word(index + 1).at < block.at {
@@ -88,27 +88,32 @@ fn opens_sentence(words: Strand, index: Int) -> Bool {
   if word.role == :missing_pages or next.role == :missing_pages { return true }
   initial = next.text.char_list().first_where(unicode.is_word_char) else return false
   if unicode.is_lower(initial) { return false }
-  has_stop(word) or (next.follows_blank_line and ends_heading(words, index - 1))
+  match stop_of(word) {
+    // No list has every abbreviation that's like "Sept. 1650".
+    some(:full_stop) => not unicode.is_digit(initial)
+    some(:question_or_cry) => true
+    none => next.follows_blank_line and ends_heading(words, index - 1)
+  }
 }
 
 // Her choice about a call doesn't move a sentence's end: "3.5" never is one, and "1790.⁵" always
 // is.
-fn has_stop(word: Word) -> Bool {
-  call = word.calls.first_where(it => it.at == word.last) else return ends_sentence(word.text)
+fn stop_of(word: Word) -> Stop? {
+  call = word.calls.first_where(it => it.at == word.last) else return stop_in(word.text)
   stem = if call.is_dropped {
     word.text[..]
   } else {
     word.text[..word.text.size - call.digits.size]
   }
 
-  ends_sentence(if call.digits[0].is_digit() { "{stem}{call.digits}" } else { "{stem}" })
+  stop_in(if call.digits[0].is_digit() { "{stem}{call.digits}" } else { "{stem}" })
 }
 
 // A double-spaced text has a blank line after every line, so one only counts after a heading.
 fn ends_heading(words: Strand, last: Int) -> Bool {
   for index in reverse max(0, last + 1 - max_context)..last + 1 {
     word = words.word(index)
-    if word.last_page != words.word(last).last_page or has_stop(word) { break }
+    if word.last_page != words.word(last).last_page or stop_of(word) is not none { break }
     if not is_like_title(word.text) { return false }
   }
 
