@@ -196,3 +196,50 @@ test "her answer about inline marks outlasts moving them up, but not another tex
   paste_reading(tab, "Sedge", "[p. 7]\nDarby says so [p. 8] too.")
   expect tab.is_visible("Say whether the marks inside lines are page breaks, or the author’s text.")
 }
+
+test "a mark that's typed just before a form feed begins that page, and not the one before" {
+  (lines, first, last, folios, cited) = each(
+    (
+      "[p. 41] / Rents rose and / [p. 42] / \u{c}wages fell. / \u{c}",
+      "wages",
+      "fell.",
+      "p. 41, p. 42",
+      "“wages fell.” (Reed, n.d., p. 42)",
+    ),
+    (
+      "[p. 41] / 41 THE FENS / Rents rose. / [p. 58] / \u{c}58 THE FENS / Wages fell. / \u{c}59 THE FENS / Tithes too.",
+      "Wages",
+      "fell.",
+      "p. 41, p. 58, p. 59",
+      "“Wages fell.” (Reed, n.d., p. 58)",
+    ),
+    (
+      "[p. 41] Rents rose and [p. 42] / \u{c}wages fell.",
+      "wages",
+      "fell.",
+      "p. 41, p. 42",
+      "“wages fell.” (Reed, n.d., p. 42)",
+    ),
+  )
+  tab = draft_reading(lines)
+  if lines.starts_with("[p. 41] Rents") { tab.click("They’re page breaks") }
+  tab.click("Add reading")
+  clip(tab, first, last)
+  expect pages(tab).join(", ") == folios and quotations(tab) == [cited]
+}
+
+test "a second form feed still makes a blank page" {
+  tab = draft_reading("[p. 41] / Rents rose. / \u{c}[p. 42] / \u{c}Wages fell.")
+  expect tab.texts(css(".preview li"))
+    == ["p. 41 Rents rose.", "p. 42 (blank)", "p. 43 Wages fell."]
+}
+
+test "marks that look like footers are still questioned when a form feed follows each" {
+  tab = draft_reading("Rents rose. / [p. 41] / \u{c}Wages fell. / [p. 42] / \u{c}")
+  tab.click("Add reading")
+  expect tab.is_visible(
+    "Move the marks to the top of their pages, or put one above the first line."
+  )
+  tab.click("Move them to the top")
+  expect tab.texts(css(".preview li")) == ["p. 41 Rents rose.", "p. 42 Wages fell."]
+}
