@@ -53,3 +53,33 @@ test "a page that prints its number is cited by it, whichever pages are pasted w
     if index > 0 { expect cited[index - 1] < cited[index] }
   }
 }
+
+type Count = Int where 0 <= it <= 2
+type Filler = nothing | blank_line | rule
+
+// A page's mark, with the form feeds on each side of it, and a page after it that has no mark.
+data Marked { missing_before: Gap, feeds_before: Count, filler: Filler, feeds_after: Count }
+type MarkedPages = List<Marked> where it.size <= 6
+
+test "a mark and one form feed are one break in either order, and each further one turns a page" (
+  pages: MarkedPages,
+) {
+  var text = "[p. 41]\nword\n", expected: List<Int> = [41], number = 41
+  for page in pages {
+    number += 1 + page.missing_before
+    filler = match page.filler {
+      :nothing => ""
+      :blank_line => "\n \n"
+      :rule => "\n---\n"
+    }
+
+    text.add("\u{c}".repeat(page.feeds_before) + "[p. {number}]\n{filler}")
+    text.add("\u{c}".repeat(page.feeds_after) + "word\n\u{c}word\n")
+    number += if page.feeds_before > 0 { page.feeds_after } else { max(0, page.feeds_after - 1) }
+    expected.extend([number, number + 1])
+    number += 1
+  }
+
+  sheets = sheets_of(text, Choices())
+  expect sheets.flat_map(sheet => sheet.lines.map(_ => sheet.number.number)) == expected
+}
