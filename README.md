@@ -93,6 +93,8 @@ refusal to go on, and the rest of these rules.
 
 - A word between the marks of two consecutive pages is on the first of them, even after a form feed or
   a `[Page break]`. A preface's mark and `[p. 1]` don't count as consecutive, since the preface may go on.
+- In a new reading, a mark and one form feed with no text between them are one break, in either order.
+  Any further form feed turns another page. An older reading still turns one at a form feed after a mark.
 - A mark begins its page. If the first and last marks each come just after some text, and the last ends
   its page, they may be footers. The reading can't be added until you've had them moved to the top, or
   marked its first line.

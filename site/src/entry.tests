@@ -52,7 +52,10 @@ const marsh = Reading { id: "marsh", author: "Marsh", title: "", choices: Choice
 
 fn trimmed(text: Str, steps: [Step]) -> Entry? {
   var choices = marsh.choices
-  if steps.any(step => step.ending is :mark_inside | :mark_after) { choices.cutting = :inline }
+  if steps.any(step => step.ending is :mark_inside | :mark_after) {
+    choices.cutting = :pairing_inline
+  }
+
   laid_out = Layout(text, choices)
   var clip = try sentences.clip_of(laid_out, 0, text.size)
   for index, word in clip.passage(laid_out.words) {

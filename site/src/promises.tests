@@ -131,7 +131,7 @@ test "an older reading's preface still runs on, so that its quotations aren't re
   expect quoted("[p. v]/They were/[p. 1]/glad.", choices: Choices {}) == "They were glad."
 }
 
-const with_inline_breaks = Choices { ..Choices(), cutting: :inline }
+const with_inline_breaks = Choices { ..Choices(), cutting: :pairing_inline }
 
 fn letters_in(text: Str) -> List<Char> { text.char_list().filter(unicode.is_letter) }
 

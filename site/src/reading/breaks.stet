@@ -17,10 +17,12 @@ pub data Leaf { mark: PageNumber? = none, lines: List<Line> = [] }
 // Clips refer to words by position, so a reading is always cut as it was when it was added. It's
 // numbered as it was, too, since a new jump would change a quotation that runs across it.
 pub type Cutting =
-  | eager    // Older readings also break at longer rules, and between consecutive marks.
+  | eager  // Older readings also break at longer rules, and between consecutive marks.
   | careful  // Later ones don't, but may keep a "---" that's beside a mark as the author's text.
-  | merging  // New ones make that part of the mark's break.
-  | inline   // They also break at the marks inside their lines, if she says so.
+  | merging  // Later ones make that part of the mark's break, but not a form feed after the mark.
+  | inline  // They also break at the marks inside their lines, if she said so.
+  | pairing  // New ones take a mark and one form feed as one break, in either order.
+  | pairing_inline  // They too break at the marks inside their lines, if she says so.
 
 Cutting is Json
 
@@ -93,6 +95,9 @@ pub fn split(text: Str, cutting: Cutting) -> List<Leaf> {
 
   // Between the marks of two consecutive pages there's no room for another.
   var has_room = true
+
+  // Since the last text, whether there's a form feed that has no mark, or a mark that has none.
+  var has_lone_feed = false, has_lone_mark = false
   for index, row in rows {
     invariant leaves.size >= 1
     invariant leaves.flat_map(leaf_items) == rows[..index].flat_map(row_items)
@@ -108,12 +113,15 @@ pub fn split(text: Str, cutting: Cutting) -> List<Leaf> {
     line = unicode.trim(row.text)
     has_lines = not leaves[leaves.size - 1].lines.is_empty()
     if row.text.has(form_feed) {
-      if line_count > 0 and has_room { leaves.push(Leaf {}) }
+      is_paired = has_lone_mark and cutting is :pairing | :pairing_inline
+      if line_count > 0 and has_room and not is_paired { leaves.push(Leaf {}) }
+      (has_lone_feed, has_lone_mark) = (not is_paired, false)
     } else if numbered_mark(line) is some(mark) {
       if not has_lines and leaves[leaves.size - 1].mark is none { _ = leaves.pop() }
       prove leaves.flat_map(leaf_items) == done.flat_map(leaf_items)
       leaves.push(Leaf { mark })
       has_room = cutting == :eager or first_mark(rows[index + 1..]) != mark.plus(1)
+      (has_lone_feed, has_lone_mark) = (false, not has_lone_feed)
     } else if rules_are_breaks and is_named_break(line) {
       if has_lines and has_room { leaves.push(Leaf {}) }
     } else if rules_are_breaks and has_room and is_breaking_rule(line, cutting) {
@@ -129,7 +137,7 @@ pub fn split(text: Str, cutting: Cutting) -> List<Leaf> {
       })
 
       line_count += 1
-      follows_blank = false
+      (follows_blank, has_lone_feed, has_lone_mark) = (false, false, false)
       spec last = leaves.size - 1
       prove leaf_items(leaves[last]) == leaf_items(done[last]) + line_items(line)
       prove leaves == done[..last] + [leaves[last]] and done == done[..last] + [done[last]]
@@ -157,10 +165,10 @@ pub fn rows_of(text: Str) -> List<Text> {
 }
 
 pub fn cut_rows(text: Str, cutting: Cutting) -> List<Row> {
-  claim cutting == :inline or result.map(row => row.text) == rows_of(text)
+  claim cutting is :inline | :pairing_inline or result.map(row => row.text) == rows_of(text)
 
   lines = rows_of(text)
-  if cutting == :inline {
+  if cutting is :inline | :pairing_inline {
     return lines.flat_map(line => inline_marks.cut_at_marks(line))
   }
 
@@ -239,7 +247,7 @@ fn is_breaking_rule(line: Str, cutting: Cutting) -> Bool {
 
   match cutting {
     :eager => line.starts_with("---") and line.bytes.all(byte => byte == '-')
-    :careful | :merging | :inline => line == "---"
+    :careful | :merging | :inline | :pairing | :pairing_inline => line == "---"
   }
 }
 

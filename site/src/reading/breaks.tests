@@ -8,7 +8,7 @@ fn pages_by(cutting: Cutting, text: Str) -> Text {
   described.join("|")
 }
 
-fn pages(text: Str) -> Text { pages_by(:merging, text) }
+fn pages(text: Str) -> Text { pages_by(:pairing, text) }
 
 test pages {
   ""                                       => ""
@@ -39,6 +39,17 @@ test "an older reading is cut as it always was" {
   expect pages_by(:eager, "[p. 1]\na\n--\n{page_break}\nb\n[p. 2]\nc") == "1:a,--|b|2:c"
   expect pages_by(:careful, "a\n---\nb\n[p. 1]\nc\n---\n[p. 2]\nd\n---\ne") == "a|b|1:c,---|2:d|e"
   expect pages_by(:careful, "[p. x]\na\n---\n[p. xi]\nb\n---\nc\n[p. 1]\nd") == "x:a,---|xi:b|c|1:d"
+}
+
+test "so is one that has a form feed after a mark" {
+  text = "[p. 1]\na\n[p. 9]\n\u{c}b"
+  expect pages_by(each(Cutting.careful, :merging, :inline), text) == "1:a|9:|b"
+  expect pages_by(each(Cutting.pairing, :pairing_inline), text) == "1:a|9:b"
+}
+
+test "a form feed is part of just one mark's break" {
+  expect pages("[p. 1]\na\n[p. 5]\n\u{c}[p. 9]\n\u{c}b") == "1:a|5:|9:b"
+  expect pages("[p. 1]\na\u{c}[p. 2]\n\u{c}[p. 3]\n\u{c}b") == "1:a|2:|3:|b"
 }
 
 test "any text has a page, and its lines are numbered in order" (text: Text, cutting: Cutting) {

@@ -76,7 +76,7 @@ test "once runs of a book's pages are marked, every word is on the page that pri
     number += excerpt.missing_after
   }
 
-  leaves = breaks.split(with_marks(text, edge), :merging)
+  leaves = breaks.split(with_marks(text, edge), :pairing)
   expect expected
     == leaves.flat_map(leaf => leaf.lines.filter(line => line.text == "word").map(_ => leaf.mark))
 }

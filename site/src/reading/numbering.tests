@@ -1,7 +1,7 @@
 import ./breaks { Cutting }
 
 // In these texts, "|" is a page break and "/" a line break.
-fn numbers(text: Str, first_page: Str, cutting: Cutting = :merging) -> Text {
+fn numbers(text: Str, first_page: Str, cutting: Cutting = :pairing) -> Text {
   leaves = breaks.split(text.replace("|", "\u{c}").replace("/", "\n"), cutting)
   choices = Choices { cutting, first_page: PageNumber.read(first_page) }
   page_numbers(leaves, choices).map(page => page.label()).join(" ")
@@ -28,7 +28,7 @@ test "a year, a chapter's number and a footnote's aren't taken for the page's" {
   expect numbers("a/7 See Marsh, p. 4.|b/8 Ibid.", "") == "1 2"
 }
 
-expect found_numbers(breaks.split("a\u{c}b", :merging)) is none
+expect found_numbers(breaks.split("a\u{c}b", :pairing)) is none
 
 test "a page that was pasted without its neighbors keeps its own number" {
   expect numbers("a/41|b/42|e/57", "") == "41 42 57"

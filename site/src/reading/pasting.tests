@@ -1,7 +1,7 @@
 import ./marking { Edge }
 
 // The text as she adds it, once she has done what the dialog asks.
-fn as_added(pasted: Str, cutting: Cutting = :merging) -> Text {
+fn as_added(pasted: Str, cutting: Cutting = :pairing) -> Text {
   text = with_plain_spaces(pasted)
   added = if has_marks_at_foot(text, cutting) { with_marks_raised(text, cutting) } else { text }
   expect not has_marks_at_foot(added, cutting)
@@ -25,7 +25,7 @@ test "every word is on its page, whichever edge has the marks and however they'r
     expected.push(PageNumber { number })
   }
 
-  leaves = breaks.split(as_added(text), :merging)
+  leaves = breaks.split(as_added(text), :pairing)
   expect expected
     == leaves.flat_map(leaf => leaf.lines.filter(line => line.text == "word").map(_ => leaf.mark))
   if edge == :foot { expect leaves.all(leaf => leaf.lines.size == 1) }
@@ -34,7 +34,7 @@ test "every word is on its page, whichever edge has the marks and however they'r
 // Writes each page as its mark and its lines. In these texts, "|" is a form feed and "/" a line
 // break.
 fn pages(text: Str) -> Text {
-  leaves = breaks.split(as_added(text.replace("|", "\u{c}").replace("/", "\n")), :merging)
+  leaves = breaks.split(as_added(text.replace("|", "\u{c}").replace("/", "\n")), :pairing)
   leaves
     .map(leaf => "{leaf.mark?.label() else ""}:{leaf.lines.map(line => line.text).join(",")}")
     .join(" ")
@@ -50,6 +50,6 @@ test pages {
 }
 
 test "marks inside lines are moved up too, and a word that one splits stays split by one" {
-  expect as_added("a [p. 41] inde[p. 42][p. 43]pendence [p. 44]", cutting: :inline)
+  expect as_added("a [p. 41] inde[p. 42][p. 43]pendence [p. 44]", cutting: :pairing_inline)
     == "[p. 41]\na \n[p. 42]\n inde[p. 43][p. 44]pendence \n[p. 45]"
 }

@@ -47,7 +47,7 @@ Caution is Json
 Choices is Json
 
 pub fn Choices.new() -> Choices {
-  Choices { cutting: :merging, caution: :keen, finds_notes: true }
+  Choices { cutting: :pairing, caution: :keen, finds_notes: true }
 }
 
 pub fn Reading.year_label(self) -> Text {
