@@ -396,3 +396,23 @@ test "a sentence that ends in a number still ends" {
   expect clipped("[p. 41]/Rents did not rise in 1650. Monck drained the fen.", "Monck", "fen.")
     == ["“Monck drained the fen.” (Marsh 41)"]
 }
+
+test "double spacing doesn't hide a negation in words that look like a heading" {
+  (text, first, last, negation) = each(
+    ("The vote was held in May. No//Englishman would serve the king.", "Englishman", "king.", "No"),
+    (
+      "It is not true that the men of//[p. 42]//Ely, Wisbech and the Isle of Axholme, with the Earl of//Bedford, drained the fen.",
+      "Bedford,",
+      "fen.",
+      "not",
+    ),
+    ("It was May.//Nobody in the//House believed the king.", "House", "king.", "Nobody"),
+    ("It is not true that/[p. 42]/THE DROWNED COMMONS//Monck drained it.", "Monck", "it.", "not"),
+  )
+  expect clipped("[p. 41]/{text}", first, last)[1..] == ["Removes “{negation}”"]
+}
+
+test "a heading's negation is none of the next sentence's" {
+  expect clipped("[p. 41]/Rents rose.//No Man an Island//Monck drained the fen.", "Monck", "fen.")
+    == ["“Monck drained the fen.” (Marsh 41)"]
+}
