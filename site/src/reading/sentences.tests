@@ -5,8 +5,8 @@ import ./layout { laid_out }
 import ./reading { Choices }
 
 // The passage that's clipped by selecting the word "HERE".
-fn widened(text: Str) -> Text {
-  laid = laid_out(text)
+fn widened(text: Str, choices: Choices = Choices()) -> Text {
+  laid = laid_out(text, choices: choices)
   at = laid.words.first_where(word => word.text.contains("HERE"))?.at else panic("no HERE")
   clip = clip_of(laid, at, at) else panic("no clip")
   clip.passage(laid.words).map(word => word.text).join(" ")
@@ -128,4 +128,54 @@ test "no word's full stop ends a sentence before a number, and every other stop 
   stop = each(".", ".”", ".)", ".12", "?", "!")
   passage = widened("[p. 41]/Not in the year of {word}{stop}{space.text}{number} HERE lied.")
   expect passage.starts_with(if stop is "?" | "!" { number } else { "Not" })
+}
+
+// What comes after a word of a double-spaced text. "#" is the next page's number.
+table Turn   | text: Str {
+  space      | " "
+  blank      | "//"
+  page       | "//[p. #]//"
+  inner_mark | " [p. #] "
+}
+
+const names: List<Text> = ["Ely,", "Monck", "the Earl", "of", "Isle of Axholme", "1650", "不"]
+
+type Names = List<(u8, Turn)> where it.size <= 6
+
+test "a sentence that has begun goes on to its stop, however its lines and pages break" (
+  first_turn: Turn,
+  picks: Names,
+) {
+  opening = each("It was May. No", "It was May. [p. #] No", "It was May.//It is not")
+  var text = "[p. 41]/{opening}{first_turn.text}", page = 41
+  for (pick, turn) in picks { text.add("{names[Int(pick) % names.size]}{turn.text}") }
+  while text.cut('#') is (before, some(after)) {
+    page += 1
+    text = "{before}{page}{after}"
+  }
+
+  // A page's only line may repeat by chance, and then she restores it.
+  var choices = Choices { ..Choices(), cutting: :pairing_inline }
+  for line in 0..text.size { choices.skipped_lines[line] = false }
+  passage = widened("{text}HERE lied.", choices: choices)
+  expect passage.starts_with(if opening.ends_with("No") { "No " } else { "It is not " })
+}
+
+test "a heading ends at a blank line, whatever came to an end before it" {
+  before = each("", "Not so./", "Not so.//", "Not so./[p. 42]/", "Not so.//* * *//")
+  heading = each("No Man an Island", "NO MAN", "Part One//No Man", "No Man/an Island", "§ 2 No Man")
+  expect widened("[p. 41]/{before}{heading}//HERE it is.") == "HERE it is."
+}
+
+test "nothing says that a sentence has ended on a page that's missing" {
+  expect widened("[p. 41]/So./[p. 58]/No Man//HERE") == "No Man HERE"
+}
+
+test "a line isn't a heading if it breaks off, or if its script has no capitals" {
+  line = each("Nobody in the", "Not Monck,", "他说这些土地并不")
+  expect widened("It was May.//{line}//HERE") == "{line} HERE"
+}
+
+test "a blank line still ends a sentence after such a script's own stop" {
+  expect widened("{each("他不来。", "他说：“不来！”", "वह नहीं आया।")}//HERE") == "HERE"
 }
