@@ -62,8 +62,8 @@ question was made.
 
 **A negation outside the passage raises no warning, so check that the passage has the whole sentence.**
 It can stop short at an abbreviation that isn't on the page's list and has a capital after it, such as
-"Wm. Dugdale", or at a title's question mark. So it can at a missed header or footer until you skip that,
-and 120 words from the ones that you keep.
+"Wm. Dugdale", or at a title's question mark. So it can after a sentence's first line that looks just like a
+heading, at a missed header or footer until you skip that, and 120 words from the ones that you keep.
 
 What the page draws, that its buttons record your answers, saving, backups and Undo are only tested. One
 test prints generated sentences over pages with headers and broken words, and compares the cited result
@@ -219,6 +219,9 @@ Where the ticket was silent:
 - A clip takes in its whole sentences, with what you didn't select struck out. So starting just after
   "It is not true that" raises a warning. It reaches at most 120 words each way. A blank line ends a
   sentence only after a stop or a heading in title case, since the text may be double-spaced.
+- Words are a heading only if they begin their line and don't interrupt a sentence, even one from the page
+  before, or from a page that's missing. A heading doesn't end in a comma or a word such as "the", and isn't
+  in a script that has no capitals. One that begins with a number, or has a stop inside, may warn needlessly.
 - A full stop doesn't end a sentence when the next word begins with a digit, as in "Sept. 1650" or
   "approx. £300". So a sentence that does begin with a number takes in the one before, and may warn needlessly.
 - A line is skipped if it has the number that its page is cited by at either end, and otherwise repeats at

@@ -4,12 +4,12 @@ import unicode
 import ../rules/page_number { PageNumber }
 import ./inline_marks
 
-// A line of the pasted text, or part of one. `continues_word` is true just after a mark that splits
-// a word.
-pub data Row { text: Text, continues_word: Bool = false }
+// A line of the pasted text, or part of one. `continues_line` is true just after a mark that splits
+// a line, and `continues_word` if it splits a word.
+pub data Row { text: Text, continues_line: Bool = false, continues_word: Bool = false }
 
 // `number` counts the lines of the whole reading, without blank ones or page breaks.
-pub data Line { number: Int, text: Text, follows_blank: Bool, continues_word: Bool }
+pub data Line { number: Int, text: Text, follows_blank: Bool, continues_line: Bool, continues_word: Bool }
 
 // `mark` is the page number that the break before it gave, as "[p. 41]" does.
 pub data Leaf { mark: PageNumber? = none, lines: List<Line> = [] }
@@ -133,6 +133,7 @@ pub fn split(text: Str, cutting: Cutting) -> List<Leaf> {
         number: line_count,
         text: line,
         follows_blank,
+        continues_line: row.continues_line,
         continues_word: row.continues_word,
       })
 

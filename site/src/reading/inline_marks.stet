@@ -51,7 +51,7 @@ pub fn cut_at_marks(line: Str) -> List<Row> {
     (before, next) = sides_of_mark(rows[last_text].text, after)
     rows[last_text].text = before
     if not next.text.is_empty() { last_text = rows.size }
-    rows.push(next)
+    rows.push(Row { ..next, continues_line: index > 0 or not before.is_blank() })
   }
 
   rows.filter(row => not row.text.is_blank())

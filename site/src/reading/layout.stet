@@ -236,6 +236,7 @@ fn Joiner.add_line(edit self, line: Line, page: PageNumber) {
     if @seams.get(piece.at) is some(seams) { word.seams = seams }
     if line.is_in_unapproved_notes() { word.unapproved_pieces = [piece.at] }
     word.role = line.role_of(piece)
+    word.opens_line = index == 0 and not line.continues_line
     if index == 0 and @line_end(word.role) is some(previous) {
       if @mend(previous, word) { continue }
 

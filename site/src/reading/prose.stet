@@ -45,3 +45,17 @@ pub fn is_like_title(text: Str) -> Bool {
     small.is_empty() or minor_words.has(bare) or PageNumber.read(bare) is not none
   })
 }
+
+// A script that has no capitals has no title case either.
+pub fn suits_heading(word: Str) -> Bool {
+  is_like_title(word) and not word.char_list().any(c => unicode.category(c) == :other_letter)
+}
+
+// Whether a line that ends in `word` has to go on, as one that ends in "the" does.
+pub fn breaks_off(word: Str) -> Bool { minor_words.has(word) or word.ends_with(",") }
+
+// Whether `word` ends in the stop of a script such as Chinese, Hindi or Urdu.
+pub fn has_foreign_stop(word: Str) -> Bool {
+  (_, marks) = unicode.split_suffix_where(word, c => not unicode.is_letter(c))
+  marks.char_list().any(c => c is '。' | '！' | '？' | '।' | '\u{61f}' | '\u{6d4}')
+}

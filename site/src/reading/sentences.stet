@@ -4,7 +4,7 @@ import unicode
 import ../rules/clip { Clip }
 import ../rules/word { Note, Role, Word, role_in }
 import ./layout { Layout, Strand }
-import ./prose { Stop, is_like_title, stop_in }
+import ./prose { Stop, stop_in }
 
 // Text that has no full stops, such as a poem, is widened by at most this many words each way.
 const max_context = 120
@@ -86,13 +86,26 @@ fn opens_sentence(words: Strand, index: Int) -> Bool {
   word = words.word(index - 1)
   next = words.word(index)
   if word.role == :missing_pages or next.role == :missing_pages { return true }
-  initial = next.text.char_list().first_where(unicode.is_word_char) else return false
-  if unicode.is_lower(initial) { return false }
-  match stop_of(word) {
+  initial = initial_of(next) else return false
+  if stops_before(word, next) { return true }
+
+  // A double-spaced text has a blank line after every line, so one alone ends nothing.
+  next.follows_blank_line
+    and not unicode.is_lower(initial)
+    and stop_of(word) is none
+    and ends_heading(words, index - 1)
+}
+
+fn initial_of(word: Word) -> Char? { word.text.char_list().first_where(unicode.is_word_char) }
+
+// Whether `word` has a stop that `next` can't go on from.
+fn stops_before(word: Word, next: Word) -> Bool {
+  initial = initial_of(next) else ' '
+  not unicode.is_lower(initial) and match stop_of(word) {
     // No list has every abbreviation that's like "Sept. 1650".
     some(:full_stop) => not unicode.is_digit(initial)
     some(:question_or_cry) => true
-    none => next.follows_blank_line and ends_heading(words, index - 1)
+    none => next.follows_blank_line and prose.has_foreign_stop(word.text)
   }
 }
 
@@ -109,13 +122,15 @@ fn stop_of(word: Word) -> Stop? {
   stop_in(if call.digits[0].is_digit() { "{stem}{call.digits}" } else { "{stem}" })
 }
 
-// A double-spaced text has a blank line after every line, so one only counts after a heading.
+// Whether the words up to `last` are in title case, from the start of a line that no sentence runs
+// on into. One may, from pages that are missing.
 fn ends_heading(words: Strand, last: Int) -> Bool {
+  if prose.breaks_off(words.word(last).text) { return false }
   for index in reverse max(0, last + 1 - max_context)..last + 1 {
     word = words.word(index)
-    if word.last_page != words.word(last).last_page or stop_of(word) is not none { break }
-    if not is_like_title(word.text) { return false }
+    if word.role == :missing_pages or not prose.suits_heading(word.text) { return false }
+    if index == 0 or stops_before(words.word(index - 1), word) { return word.opens_line }
   }
 
-  true
+  false
 }

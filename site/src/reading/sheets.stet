@@ -22,6 +22,7 @@ pub data Line {
   text: Text,
   pieces: List<Piece>,
   follows_blank: Bool,
+  continues_line: Bool,
   continues_word: Bool,
   can_be_skipped: Bool,
   is_skipped: Bool,
@@ -258,6 +259,7 @@ fn lines_of(leaf: Leaf, margins: Margins, choices: Choices, edit at: Int) -> Lis
       text: line.text,
       pieces: pieces_of(line.text, at, noted, choices),
       follows_blank: line.follows_blank,
+      continues_line: line.continues_line,
       continues_word: line.continues_word,
       can_be_skipped,
       is_skipped: can_be_skipped and margins.skipped.has(line.number),

@@ -50,6 +50,7 @@ pub data Word {
   calls: List<Call> = [],
   // This is false just after a dash, as for the second word of "true—not".
   has_space_before: Bool = true,
+  opens_line: Bool = false,
   follows_blank_line: Bool = false,
   role: Role = :body,
   // The entries of a list of negations that this word would count as.
