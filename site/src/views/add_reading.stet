@@ -26,7 +26,11 @@ var breaks_inside_lines: Bool? = none
 live survey = inline_marks.survey(@text)
 
 live choices: Choices = @draft.applied_to(
-  if @breaks_inside_lines == true { Choices { ..Choices(), cutting: :pairing_inline } } else { Choices() }
+  if @breaks_inside_lines == true {
+    Choices { ..Choices(), cutting: :pairing_inline }
+  } else {
+    Choices()
+  }
 )
 
 live leaves = breaks.split(@text, @choices.cutting)

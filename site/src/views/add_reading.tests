@@ -1,5 +1,5 @@
 import test_tabs { css, open_tab, role }
-import ../steps { clip, draft_reading, pages, paste_reading, quotations }
+import ../steps { clip, draft_reading, open_reading, pages, paste_reading, quotations }
 
 with test_tabs
 
@@ -242,4 +242,25 @@ test "marks that look like footers are still questioned when a form feed follows
   )
   tab.click("Move them to the top")
   expect tab.texts(css(".preview li")) == ["p. 41 Rents rose.", "p. 42 Wages fell."]
+}
+
+test "a mark that only has a page break before it splits no word, and her other work stays open" {
+  set_time_limit(120s)
+  tab = open_reading("[p. 3] / Eels swim.")
+  clip(tab, "Eels", "swim.")
+  tab.click("Paste a reading")
+  tab.paste("Text", "[Page break]-[p. 41]-Rents rose.")
+  tab.type("Author", "Sedge")
+  tab.click("They’re page breaks")
+  expect tab.texts(css(".preview li")) == ["p. 41 -Rents rose."]
+  tab.click("Add reading")
+  for _ in 0..2 {
+    tab.click("Clip")
+    expect pages(tab) == ["p. 41"] and tab.texts(css(".piece")) == ["-Rents", "rose."]
+    tab.click("Chapters")
+    expect quotations(tab) == ["“Eels swim.” (Reed, n.d., p. 3)"]
+    tab.click("Export")
+    expect tab.texts(css(".manuscript .quotation")) == ["“Eels swim.” (Reed, n.d., p. 3)"]
+    tab.reload()
+  }
 }
