@@ -9,7 +9,13 @@ import ./inline_marks
 pub data Row { text: Text, continues_line: Bool = false, continues_word: Bool = false }
 
 // `number` counts the lines of the whole reading, without blank ones or page breaks.
-pub data Line { number: Int, text: Text, follows_blank: Bool, continues_line: Bool, continues_word: Bool }
+pub data Line {
+  number: Int,
+  text: Text,
+  follows_blank: Bool,
+  continues_line: Bool,
+  continues_word: Bool,
+}
 
 // `mark` is the page number that the break before it gave, as "[p. 41]" does.
 pub data Leaf { mark: PageNumber? = none, lines: List<Line> = [] }

@@ -25,7 +25,7 @@ pub fn apply(edit clip: Clip, change: Edit, layout: Layout) {
 }
 
 // The clip with the rest of its sentences struck out.
-fn widened(layout: Layout, saved: Clip) -> Clip {
+fn widened(layout: Layout, take saved: Clip) -> Clip {
   var clip = by_pieces(layout, saved)
   var own = List<Int>(), kept = List<Int>()
   for word in layout.words_between(clip.from, clip.to) {
@@ -50,7 +50,7 @@ fn widened(layout: Layout, saved: Clip) -> Clip {
 }
 
 // Gives an older clip's broken words the pieces that will keep them as they are in `layout`.
-pub fn by_pieces(layout: Layout, saved: Clip) -> Clip {
+pub fn by_pieces(layout: Layout, take saved: Clip) -> Clip {
   if saved.is_by_pieces { return saved }
   var clip = Clip { ..saved, is_by_pieces: true }
   for word in layout.words_between(saved.from, saved.to) {
