@@ -134,6 +134,10 @@ pub fn delete_quote(id: Str) {
 
 pub fn open_reading(id: Str) { @last_opened.set(id) }
 
-pub fn add_reading(details: Reading, text: Str) { open_reading(library.add_reading(details, text)) }
+pub fn add_reading(details: Reading, text: Str) {
+  // If this panics or hangs the page, nothing has been saved that would do so again at a reload.
+  _ = Layout(text, details.choices)
+  open_reading(library.add_reading(details, text))
+}
 
 pub fn add_sample() { add_reading(sample, sample_text) }

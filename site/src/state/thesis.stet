@@ -6,8 +6,12 @@ import ../reading/layout { Layout }
 import ../reading/reading { Reading }
 import ./library
 
-// The layouts follow only the readings, so moving a quotation doesn't lay them all out again.
-live readings: List<Reading> = library.notebook.readings
+// The layouts follow only the readings, so moving a quotation doesn't lay them all out again. One
+// that isn't quoted is left out, so that nothing in its text can get in the way of the others.
+live readings: List<Reading> = library.notebook.readings.filter(
+  reading => library.notebook.quotes.any(quote => quote.reading_id == reading.id)
+)
+
 live layouts = lay_out_all()
 pub live sections = outline.sections_of(library.notebook, @layouts)
 

@@ -43,10 +43,15 @@ pub view DeskScreen(reading: Reading) {
 view Pages(reading: Reading) {
   <div class="pages">
     <ReadingBar reading={reading}/>
-    if desk.layout is some(layout) {
-      <Reader key={reading.id} layout={layout}/>
-    } else {
-      <p class="empty">"This reading’s text is missing from the browser’s storage."</p>
-    }
+    <OpenPages key={reading.id}/>
   </div>
+}
+
+// This is a view of its own so that, if it panics, she can still leave the reading or remove it.
+view OpenPages() {
+  if desk.layout is some(layout) {
+    <Reader layout={layout}/>
+  } else {
+    <p class="empty">"This reading’s text is missing from the browser’s storage."</p>
+  }
 }
