@@ -260,6 +260,8 @@ Where the ticket was silent:
   warnings. It takes in the rest of its sentences by today's rules, and so gets their warnings.
 - Punctuation stays with its word, paragraphs are run together, and the author's quotation marks are
   left as they are. The author's own brackets and ellipses are noted in the reference.
+- A reading is laid out before it's saved, so one that the page can't read is never added. If a saved one
+  can't be shown, you can still open another, or remove it in *Reading details*.
 - Adding or removing a reading, or a change in another tab, clears Undo.
 - The browser asks before a reload takes a pasted text, an addition, a note or a chapter's changed title
   that isn't saved yet.

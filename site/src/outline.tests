@@ -2,37 +2,12 @@ import ./reading/breaks { Cutting }
 import ./reading/reading { Choices, Reading }
 import ./reading/sentences
 
-// Whatever the page reads as more than a word, and what it could be mistaken for.
-const scraps: List<Text> = [
-  "[p. 41]",
-  "[p. 42]",
-  "[Page break]",
-  "---",
-  "-",
-  "--",
-  "==",
-  "[",
-  "]",
-  "\u{c}",
-  "\n",
-  "\n\n",
-  " ",
-  "fen",
-  "Not",
-  "un-",
-  "41",
-  "1",
-  "1 See",
-  ".",
-  ".1",
-  "¹",
-  "—",
-  "“",
-  "不",
-  "\u{ad}",
-  "\u{200b}",
-  "_",
-]
+// Whatever the page reads as more than a word, and what it could be mistaken for. "#" is any text.
+const scraps: List<Text> = "[p. 41]|[p. 42]|[Page break]|---|-|--|==|[|]|\u{c}|\n|\n\n| |fen|Not|un-|41|1|1 See|.|.1|¹|—|“|不|\u{ad}|\u{200b}|\u{85}|_|#".split(
+  '|'
+)
+  .list()
+  .map(scrap => "{scrap}")
 
 // A break has to touch a mark for the two to be confused, and picks of scraps seldom do that.
 const joints: List<Text> = ["", "-", "-[p. 41]-", "[p. 42]", "\n"]
@@ -42,6 +17,7 @@ data Said { place: u8, is_so: Bool }
 
 test "any text can be laid out, corrected and quoted, and leaves her other quotations alone" (
   picks: Picks,
+  any_text: Text,
   cutting: Cutting,
   skips: List<Said>,
   starts: List<(u8, u8)>,
@@ -50,6 +26,7 @@ test "any text can be laid out, corrected and quoted, and leaves her other quota
   text = picks
     .map(((scrap, joint)) => scraps[Int(scrap) % scraps.size] + joints[Int(joint) % joints.size])
     .join("")
+    .replace("#", any_text)
   var choices = Choices { ..Choices(), cutting }
   for said in skips { choices.skipped_lines[Int(said.place) % 8] = said.is_so }
   for (page, line) in starts { choices.note_starts[Int(page) % 4] = :line(Int(line) % 8) }

@@ -204,6 +204,12 @@ test quoted_inline {
   "a [41] [sic] [pp. 4–5] (p. 42) [Page break] b" => "a [41] [sic] [pp. 4–5] (p. 42) [Page break] b"
 }
 
+test "a page break that touches a mark joins no words, unless an older reading had them joined" {
+  text = "[p. 41]/were/[Page break]-[p. 42]-glad"
+  expect quoted(text, choices: with_inline_breaks) == "were -glad"
+  expect quoted(text, choices: Choices { ..Choices(), cutting: :inline }) == "were-glad"
+}
+
 test "half of a split word isn't joined to another word when she skips the other half" {
   (line, wording) = each((1, "their pendence went"), (2, "their inde went"))
   var choices = with_inline_breaks

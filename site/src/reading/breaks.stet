@@ -97,7 +97,7 @@ pub fn split(text: Str, cutting: Cutting) -> List<Leaf> {
     rows_beside_marks(rows, rules_are_breaks)
   }
 
-  var leaves: List<Leaf> = [Leaf {}], line_count = 0, follows_blank = false
+  var leaves: List<Leaf> = [Leaf {}], line_count = 0, follows_blank = false, follows_break = false
 
   // Between the marks of two consecutive pages there's no room for another.
   var has_room = true
@@ -130,21 +130,25 @@ pub fn split(text: Str, cutting: Cutting) -> List<Leaf> {
       (has_lone_feed, has_lone_mark) = (false, not has_lone_feed)
     } else if rules_are_breaks and is_named_break(line) {
       if has_lines and has_room { leaves.push(Leaf {}) }
+      follows_break = true
     } else if rules_are_breaks and has_room and is_breaking_rule(line, cutting) {
       if has_lines { leaves.push(Leaf {}) }
     } else if line.is_empty() {
       follows_blank = true
     } else if not (line == "---" and beside_marks.has(index)) {
+      // What touches a mark may be a "[Page break]", which is no word's first half. An older
+      // reading goes on from the word before that, if there is one.
+      has_first_half = line_count > 0 and not (follows_break and cutting == :pairing_inline)
       leaves[leaves.size - 1].lines.push(Line {
         number: line_count,
         text: line,
         follows_blank,
         continues_line: row.continues_line,
-        continues_word: row.continues_word,
+        continues_word: row.continues_word and has_first_half,
       })
 
       line_count += 1
-      (follows_blank, has_lone_feed, has_lone_mark) = (false, false, false)
+      (follows_blank, follows_break, has_lone_feed, has_lone_mark) = (false, false, false, false)
       spec last = leaves.size - 1
       prove leaf_items(leaves[last]) == leaf_items(done[last]) + line_items(line)
       prove leaves == done[..last] + [leaves[last]] and done == done[..last] + [done[last]]

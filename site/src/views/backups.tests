@@ -359,3 +359,34 @@ test "a saved quotation gets the short range, and its warning stays accepted in 
     expect quotations(tab) == ["{wording} {reference}"] and doubts(tab) == []
   }
 }
+
+// The page wrote this while it still lost these negations and this page, so don't make it again. Its
+// last reading is "[Page break]-[p. 41]-Rents rose.", which blanked every screen.
+const unwarned_backup: Str = embed "unwarned_backup.json"
+
+test "saved quotations keep their words and pages, and get the warnings that they lacked" {
+  set_time_limit(120s)
+  tab = open_restored(unwarned_backup.bytes)
+  for is_removed in [false, true] {
+    if is_removed {
+      for button in ["Clip", "Reading details", "Remove reading", "Remove"] { tab.click(button) }
+      tab.reload()
+      expect tab.count(css("option")) == 4
+      tab.click("Chapters")
+    }
+
+    expect quotations(tab) == [
+      "“Monck … drained the fen.” (Reed, n.d., p. 42)",
+      "“Monck drained the fen.” (Reed, n.d., p. 41)",
+      "“wages fell.” (Reed, n.d., p. 43)",
+      "“Englishman would serve the king.” (Reed, n.d., p. 41)",
+    ]
+    expect doubts(tab) == ["Removes “not”", "Removes “not”", "Removes “No”"]
+  }
+
+  tab.click(css(".cited", text: quotations(tab)[3]))
+  tab.click("Yes, it’s a fair cut")
+  tab.reload()
+  tab.click("Chapters")
+  expect doubts(tab) == ["Removes “not”", "Removes “not”"]
+}
