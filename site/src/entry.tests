@@ -416,3 +416,8 @@ test "a heading's negation is none of the next sentence's" {
   expect clipped("[p. 41]/Rents rose.//No Man an Island//Monck drained the fen.", "Monck", "fen.")
     == ["“Monck drained the fen.” (Marsh 41)"]
 }
+
+test "a number isn't asked about if its page has no such note" {
+  expect clipped("[p. 41]/Rents rose 3.5 per cent.", "Rents", "cent.")
+    == ["“Rents rose 3.5 per cent.” (Marsh 41)"]
+}

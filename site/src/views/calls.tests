@@ -1,4 +1,4 @@
-import test_tabs
+import test_tabs { css }
 import ../steps { clip, doubts, open_reading, quotations }
 
 with test_tabs
@@ -22,4 +22,39 @@ test "a call is dropped for her to check, and she can drop another or keep the d
   expect quotations(tab)
     == ["“Rents rose 3.5 per cent.⁵ Wages fell. They left.” (Reed, n.d., pp. 41–42)"]
   expect doubts(tab) == ["Approve the notes on p. 41"]
+}
+
+const wages = "[p. 42] / Wages fell by 1660.14 The poor left. / 14 Lindley, p. 7."
+const wages_quoted = "“Wages fell by 1660.14 The poor left.” (Reed, n.d., p. 42)"
+const wages_doubt = "Keeps the possible call 14 in “1660.14”"
+
+test "a call after a year stays in, and is marked on the page and in each export" {
+  set_time_limit(120s)
+  tab = open_reading(wages)
+  clip(tab, "Wages", "left.")
+  expect tab.is_visible("To check: does each number call a note?")
+  expect tab.count(css(".calls [aria-pressed=true]")) == 0
+  tab.click("All quotations")
+  expect quotations(tab) == [wages_quoted] and doubts(tab) == [wages_doubt]
+  tab.click("Export")
+  for index, format in ["Word", "Plain text", "Markdown", "LaTeX"] {
+    tab.type("Format", format)
+    tab.click("Download")
+    after = try tab.downloads()[index].body.cut_bytes(wages_quoted).1
+    expect after.contains("To check: {wages_doubt}")
+  }
+}
+
+test "either answer settles it, until that's undone" {
+  set_time_limit(120s)
+  (answer, cited) = each(("Drop", wages_quoted.replace(".14", ".")), ("Keep", "{wages_quoted}"))
+  tab = open_reading(wages)
+  clip(tab, "Wages", "left.")
+  tab.click("{answer} the 14 of “1660.14”")
+  tab.click("All quotations")
+  tab.click("Undo")
+  expect doubts(tab) == [wages_doubt]
+  tab.click("Redo")
+  tab.reload()
+  expect quotations(tab) == [cited] and doubts(tab) == []
 }
