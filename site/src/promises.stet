@@ -11,7 +11,7 @@ import ./rules/clip { Clip }
 import ./rules/extract { Extract }
 import ./rules/negations { has_unspaced, terms_of }
 import ./rules/page_number { PageNumber }
-import ./rules/word { Word, role_in }
+import ./rules/word { Call, Word, role_in }
 
 // A clip's piece that's a listed negation is in a kept word or in one that has a warning, however
 // the reading's lines are skipped and its words mended. In Chinese or Japanese, it need only hold
@@ -131,6 +131,39 @@ pub proof fn no_call_passes_unapproved(
 
   part = line.part_of(piece, layout.sheets[index].number)
   prove layout.sheets[index].parts().has(part)
+  prove parts_of(layout.sheets).has(part)
+  prove if layout.words.has(word) { counts_as(word, part) }
+}
+
+// If a possible call has the number of a note that opens on its page, a quotation that keeps its
+// word is marked with it until she has answered, whether or not it's dropped meanwhile.
+pub proof fn no_noted_call_passes_unanswered(
+  text: Str,
+  choices: Choices,
+  layout: Layout,
+  quote: Quote,
+  notebook: Notebook,
+  sheet: Sheet,
+  line: Line,
+  piece: Piece,
+  call: Call,
+  word: Word,
+) {
+  require Layout(text, choices) returns _ and identical(Layout(text, choices), layout)
+  require layout.sheets.has(sheet) and sheet.lines.has(line) and line.pieces.has(piece)
+  require piece.call == call and choices.dropped_calls.get(piece.at) is none
+  require any other in sheet.lines {
+    other.footnote is some(found) and found.kind is :numbered and found.note.number == call.number
+  }
+
+  require word.role == line.role_of(piece) and word.at <= piece.at <= word.last
+  claim if entry_of(quote, notebook, layout) returns some(entry) and entry.extract.kept.has(word) {
+    entry.doubts().has("Drops the call {call.number} after “{call.stem}”")
+      or entry.doubts().has("Keeps the possible call {call.number} in “{call.stem}{call.digits}”")
+  }
+
+  part = line.part_of(piece, sheet.number)
+  prove sheet.parts().has(part)
   prove parts_of(layout.sheets).has(part)
   prove if layout.words.has(word) { counts_as(word, part) }
 }

@@ -360,8 +360,8 @@ test "a saved quotation gets the short range, and its warning stays accepted in 
   }
 }
 
-// The page wrote this while it still lost these negations and this page, so don't make it again. Its
-// last reading is "[Page break]-[p. 41]-Rents rose.", which blanked every screen.
+// The page wrote this while it still lost these negations and this page, so don't make it again.
+// Its last reading is "[Page break]-[p. 41]-Rents rose.", which blanked every screen.
 const unwarned_backup: Str = embed "unwarned_backup.json"
 
 test "saved quotations keep their words and pages, and get the warnings that they lacked" {
