@@ -51,7 +51,7 @@ question was made.
 | The words are the author's | Each line is on just one page, and each of its pieces is in just one word, all in order. A mend changes only hyphens and spaces. Dropping a call takes at most three characters off a piece's end | Cutting the text into lines and pieces; telling a page break or mark from the author's text; where a word is mended or joined over a mark, and how; that a call is digits; the spaces between words |
 | Every omission inside a quotation shows as an ellipsis | The quotation has just the kept words, in order, with an ellipsis at each omission that has something on both sides. A jump in the page numbers is an omission. So is the step from a preface to page 1, except in an older reading. Only these get no ellipsis: a skipped line, which is one of a page's first or last three; a dropped call; footnotes that interrupt the body; and whatever interrupts a note that goes on overleaf | Finding the headers, notes and calls; that a line is skipped when you say so; marking an older quotation "Pages may be missing" |
 | A quotation is marked "To check" until you approve each line that it skips | Each skipped line between its first kept word and its last, or inside either, is named until you approve it or skip it by hand. A line that's only its page's number needn't be | Telling that a line is only a number; that no other line is named; that approving a line accepts no warning |
-| It's also marked until you approve its notes and dropped calls | A page's notes are named if the quotation passes over them or comes from them, until you approve or start them. So is each call that's dropped from a kept word, until you say to drop it. A call that you keep is kept, and a page that you say has no notes has none | Where notes start, even when you pick the line; which calls are dropped unasked; that nothing else is named |
+| It's also marked until you approve its notes and answer for its calls | A page's notes are named if the quotation passes over them or comes from them, until you approve or start them. So is each call that's dropped from a kept word, until you say to drop it, and each that has the number of a note on its page, until you answer either way. A call that you keep is kept, and a page that you say has no notes has none | Where notes start, even when you pick the line; which calls are dropped unasked; that nothing else is named |
 | No quotation mixes the body with a note, or two notes, and one from a note is cited as such | Its words are all from the body, or all from what was taken for one note. The reference names that note just after the pages, in each style, and names none for the body | Which note each line is in, and its number; finding a note's opening number and the rule above it; refusing a selection |
 | Saved quotations keep their words until you change them or their reading | A reading that was saved before footnotes were found has no notes, and loses no call, until you ask for that. Changing one reading leaves the selections and trims in the others alone. A refused change changes nothing | That older backups read as they did; which changes are refused; keeping trims and additions when notes change |
 | Every added word is in brackets | Each addition is written once, between brackets, at its place among the words and the other additions. Making one changes none at another place | That the place is the one you pressed. That an addition holds no bracket is checked as it's typed or loaded |
@@ -180,7 +180,8 @@ quotations are cited this way too.
   interrupt, even at the reading's end.
 - **A call** that has the number of a note on its page is dropped with no ellipsis, unless it could finish
   a number, as in "3.5", "1,200" or "4:12". A quotation that keeps its word is marked "To check" until
-  you approve that or keep the digits. You can drop any other possible call too, as endnotes need.
+  you approve that or keep the digits. One that stays only because it could finish a number, as in
+  "1660.14" above a note 14, is marked too, until you say to drop it or keep it. You can drop any other possible call too, as endnotes need.
 - **A quotation from a note** stays within that note, and leaves out its opening number. It's cited as
   "p. 41, footnote 12" in APA, "41n12" in MLA and Chicago, and "p. 41, n. 12" in Harvard. An unnumbered
   note just lacks the number. A selection with only one end in a note, or its ends in two, is refused.

@@ -138,6 +138,15 @@ pub fn Entry.doubts(self) -> List<Text> {
     }
   }
 
+  claim every word in @extract.kept {
+    every call in word.calls {
+      call.is_dropped
+        or call.is_approved
+        or not call.is_noted
+        or result.has("Keeps the possible call {call.number} in “{call.stem}{call.digits}”")
+    }
+  }
+
   claim @extract.cites_every_word() or result.has("Pages out of order")
   claim not @extract.may_lack_pages or result.has("Pages may be missing")
 
@@ -148,7 +157,9 @@ pub fn Entry.doubts(self) -> List<Text> {
       and (every warning in @extract.warnings { warning.is_accepted })
       and (every skip in @skips { skip.is_approved })
       and (every block in @notes { block.is_approved })
-      and (every call in @extract.calls() { call.is_approved or not call.is_dropped })
+      and (every call in @extract.calls() {
+        call.is_approved or not (call.is_dropped or call.is_noted)
+      })
       and every found in @breaks { found.is_approved })
 
   var doubts = @extract.open_warnings().map(warning => "Removes “{warning.word.bare()}”")
@@ -156,8 +167,12 @@ pub fn Entry.doubts(self) -> List<Text> {
   doubts += @notes
     .filter(block => not block.is_approved)
     .map(block => "Approve the notes on p. {block.page.label()}")
-  dropped = @extract.calls().filter(call => call.is_waiting())
-  doubts += dropped.map(call => "Drops the call {call.number} after “{call.stem}”")
+  doubts += @extract.calls().filter(call => call.is_waiting()).map(call => if call.is_dropped {
+    "Drops the call {call.number} after “{call.stem}”"
+  } else {
+    "Keeps the possible call {call.number} in “{call.stem}{call.digits}”"
+  })
+
   mended = @breaks.filter(found => not found.is_approved)
   doubts += mended.map(found => "Approve “{found.spelled(found.mend)}”")
   if not @extract.cites_every_word() { doubts.push("Pages out of order") }

@@ -290,9 +290,12 @@ test "a note's call is dropped, and is to check until she approves that or keeps
   expect clipped(text, "Rents", "left.") == [
     "“Rents rose 3.5 per cent. Wages fell.6 They left.” (Marsh 41–42)",
     "Approve the notes on p. 41",
+    "Keeps the possible call 5 in “3.5”",
     "Drops the call 5 after “cent.”",
   ]
   var choices = starting(0, :line(1))
+  expect clipped(text, "per", "per", choices: choices) == ["“per” (Marsh 41)"]
+  choices.dropped_calls[place_of(laid_out(text), "3.5")] = false
   expect clipped(text, "Rents", "per", choices: choices) == ["“Rents rose 3.5 per” (Marsh 41)"]
   choices.dropped_calls[place_of(laid_out(text), "fell.6")] = true
   (drops, shown) = each((true, "cent."), (false, "cent.⁵"))

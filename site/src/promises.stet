@@ -5,7 +5,9 @@ import ./notebook { Notebook, Quote }
 import ./reading/joining { counts_as, is_in, is_made_of, parts_in }
 import ./reading/layout { Layout }
 import ./reading/reading { Choices }
-import ./reading/sheets { Line, Part, Piece, Sheet, are_rising, heeds, heeds_call, parts_of }
+import ./reading/sheets {
+  Line, Part, Piece, Sheet, are_rising, heeds, heeds_call, know_their_notes, parts_of,
+}
 import ./reading/skips { sole_number }
 import ./rules/clip { Clip }
 import ./rules/extract { Extract }
@@ -161,6 +163,11 @@ pub proof fn no_noted_call_passes_unanswered(
     entry.doubts().has("Drops the call {call.number} after “{call.stem}”")
       or entry.doubts().has("Keeps the possible call {call.number} in “{call.stem}{call.digits}”")
   }
+
+  prove know_their_notes(sheet.lines)
+  prove call.is_noted
+  prove heeds_call(piece, choices, true)
+  prove not call.is_approved
 
   part = line.part_of(piece, sheet.number)
   prove sheet.parts().has(part)

@@ -13,6 +13,7 @@ pub fn call_at(at: Int, piece: Str, noted: [Int], said: Bool?) -> Call? {
     call.stem.bytes + call.digits.bytes == piece.bytes
       and call.digits.char_count() <= 3
       and number_of(call.digits) == call.number
+      and call.is_noted == noted.has(call.number)
       and call.is_approved == (said is not none)
       and if said is some(drops) {
         call.is_dropped == drops
@@ -23,8 +24,9 @@ pub fn call_at(at: Int, piece: Str, noted: [Int], said: Bool?) -> Call? {
 
   number = try called_by(piece)
   (stem, digits) = split_digits(piece)
-  is_dropped = said else (noted.has(number) and not could_finish_number(stem, digits))
-  Call { at, stem, digits, number, is_dropped, is_approved: said is not none }
+  is_noted = noted.has(number)
+  is_dropped = said else (is_noted and not could_finish_number(stem, digits))
+  Call { at, stem, digits, number, is_noted, is_dropped, is_approved: said is not none }
 }
 
 // The number of the possible call that `word` ends in.

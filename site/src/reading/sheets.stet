@@ -141,6 +141,19 @@ pub spec fn heeds(line: Line, index: Int, choices: Choices) -> Bool {
     and every piece in line.pieces { heeds_call(piece, choices, may_have_notes) }
 }
 
+// Whether each possible call on a page knows of the note there that has its number.
+pub spec fn know_their_notes(lines: [Line]) -> Bool {
+  every opening in lines {
+    if opening.footnote is some(found) and found.kind is :numbered {
+      every line in lines {
+        every piece in line.pieces {
+          if piece.call is some(call) and found.note.number == call.number { call.is_noted }
+        }
+      }
+    }
+  }
+}
+
 pub fn sheets_of(text: Str, choices: Choices) -> List<Sheet> {
   // Each page has its own lines and its own number.
   spec pages = breaks.split(text, choices.cutting)
@@ -165,6 +178,7 @@ pub fn sheets_of(text: Str, choices: Choices) -> List<Sheet> {
     every line in sheet.lines { heeds(line, index, choices) }
   }
 
+  claim every sheet in result { know_their_notes(sheet.lines) }
   claim are_rising(parts_of(result))
 
   leaves = breaks.split(text, choices.cutting)
@@ -235,7 +249,7 @@ fn skipped_on(leaf: Leaf, choices: Choices, found: Set<Int>) -> Set<Int> {
 
 // `at` is the next free position.
 fn lines_of(leaf: Leaf, margins: Margins, choices: Choices, edit at: Int) -> List<Line> {
-  claim fill_leaf(result, leaf)
+  claim fill_leaf(result, leaf) and know_their_notes(result)
   claim every index: Int {
     if are_as_said(margins, index, choices) {
       every line in result { heeds(line, index, choices) }
@@ -252,6 +266,19 @@ fn lines_of(leaf: Leaf, margins: Margins, choices: Choices, edit at: Int) -> Lis
   var lines = List<Line>()
   for row, line in leaf.lines {
     invariant lines.size == row and begin_leaf(lines, leaf)
+    invariant every done in lines {
+      if done.footnote is some(found)
+          and found.kind is :numbered
+          and found.note.number is some(number) {
+        noted.has(number)
+      }
+    }
+
+    invariant every done in lines {
+      every piece in done.pieces {
+        if piece.call is some(call) { call.is_noted == noted.has(call.number) }
+      }
+    }
 
     can_be_skipped = numbering.is_at_edge(row, leaf.lines.size)
     next = Line {
@@ -276,6 +303,10 @@ fn lines_of(leaf: Leaf, margins: Margins, choices: Choices, edit at: Int) -> Lis
 fn pieces_of(line: Str, first_at: Int, noted: [Int], choices: Choices) -> List<Piece> {
   claim spell(result, line)
   claim every piece in result { heeds_call(piece, choices, not noted.is_empty()) }
+  claim every piece in result {
+    if piece.call is some(call) { call.is_noted == noted.has(call.number) }
+  }
+
   claim every index, piece in result { piece.at == first_at + index }
 
   var pieces = List<Piece>()

@@ -31,11 +31,13 @@ pub data Call {
   stem: Text,
   digits: Text,
   number: Int,
+  // Whether a note with that number opens on its page.
+  is_noted: Bool,
   is_dropped: Bool,
   is_approved: Bool,
 }
 
-pub fn Call.is_waiting(self) -> Bool { @is_dropped and not @is_approved }
+pub fn Call.is_waiting(self) -> Bool { (@is_dropped or @is_noted) and not @is_approved }
 
 // A word of a reading with its punctuation, which is the least that can be kept or struck out.
 pub data Word {

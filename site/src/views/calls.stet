@@ -20,7 +20,7 @@ view Answer(call: Call, drops: Bool, label: Str) {
 
   <button
     class="small"
-    class.proposed={drops and call.is_waiting()}
+    class.proposed={call.is_dropped == drops and call.is_waiting()}
     aria-label="{label} the {call.digits} of “{call.stem}{call.digits}”"
     aria-pressed={is_chosen}
     on.click={desk.set_dropped(call, drops)}

@@ -15,8 +15,9 @@ test "a call is dropped for her to check, and she can drop another or keep the d
     == ["“Rents rose 3.5 per cent. Wages fell. They left.” (Reed, n.d., pp. 41–42)"]
   tab.click("Copy")
   expect tab.is_visible(
-    "Copied, but still to check: Approve the notes on p. 41; Drops the call 5 after “cent.”"
+    "Copied, but still to check: Approve the notes on p. 41; Keeps the possible call 5 in “3.5”; Drops the call 5 after “cent.”"
   )
+  tab.click("Keep the 5 of “3.5”")
   tab.click("Keep the ⁵ of “cent.⁵”")
   tab.click("All quotations")
   expect quotations(tab)

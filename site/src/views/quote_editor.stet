@@ -63,7 +63,9 @@ pub view QuoteEditor(entry: Entry, layout: Layout) {
     if not calls.is_empty() {
       <div>
         <h3>
-          if calls.any(call => call.is_waiting()) {
+          if calls.any(call => call.is_waiting() and not call.is_dropped) {
+            "To check: does each number call a note?"
+          } else if calls.any(call => call.is_waiting()) {
             "To check: does each dropped number call a note?"
           } else {
             "Numbers that could call a note"
