@@ -390,3 +390,16 @@ test "saved quotations keep their words and pages, and get the warnings that the
   tab.click("Chapters")
   expect doubts(tab) == ["Removes “not”", "Removes “not”"]
 }
+
+test "finding footnotes and then canceling changes nothing" {
+  tab = open_restored(footnotes_backup.bytes)
+  tab.click("Clip")
+  saved = tab.stored(:unsent, "notebook")
+  find_footnotes(tab)
+  expect tab.is_visible("It has footnotes on 1 page.")
+  tab.click("Cancel")
+  expect saved is not none and tab.stored(:unsent, "notebook") == saved
+  expect tab.is_disabled("Undo") and tab.count(css(".footnote")) == 0
+  tab.click("Reading details")
+  expect tab.is_visible("Find footnotes")
+}
