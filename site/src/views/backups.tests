@@ -403,3 +403,20 @@ test "finding footnotes and then canceling changes nothing" {
   tab.click("Reading details")
   expect tab.is_visible("Find footnotes")
 }
+
+test "no control in a reading's details changes anything before Save, however she leaves" {
+  set_time_limit(180s)
+  tab = open_restored(old_backup.bytes)
+  tab.click("Clip")
+  saved = tab.stored(:unsent, "notebook")
+  tab.click("Reading details")
+  for field in ["Author", "Title", "Year", "First page"] { tab.type(field, "7") }
+  controls = tab.texts(css("dialog form > :not(footer) :is(button, label:has([type=radio]))"))
+  expect controls.size >= 3
+
+  // An answer changes the questions after it, so she starts from the last.
+  for control in controls.reversed() { tab.click(control) }
+  if each(true, false) { tab.click("Cancel") } else { tab.press("escape") }
+  expect tab.count(css("dialog")) == 0 and tab.is_disabled("Undo")
+  expect saved is not none and tab.stored(:unsent, "notebook") == saved
+}
