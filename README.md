@@ -190,7 +190,7 @@ quotations are cited this way too.
   their sentences as struck words. A change is refused, naming the quotation, if its first and last kept
   words would make a refused selection.
 - **A reading that was saved before footnotes were found** has none until you start some, or press
-  *Find footnotes* in its details. Its quotations stay as they are until then.
+  *Find footnotes* in its details and then *Save*. Its quotations stay as they are until then.
 
 Where the ticket was silent:
 

@@ -64,6 +64,13 @@ pub fn change_reading(id: Str, make_change: pure fn(edit Reading)) -> Text? {
   none
 }
 
+// Why the change would be refused, if it would. It isn't made.
+pub fn refusal_of(id: Str, make_change: pure fn(edit Reading)) -> Text? {
+  var tried = copy @notebook
+  tried.change_reading(id, text_of(id), make_change) catch refused { return refused.message() }
+  none
+}
+
 pub fn change_quote(id: Str, make_change: pure fn(edit Quote)) {
   change(it => if edit it.quote(id) is some(quote) { make_change(edit quote) })
 }

@@ -338,6 +338,7 @@ test "finding footnotes is refused while a quotation runs from the body into one
   tab.click(css(".entry"))
   tab.click("Delete quotation")
   find_footnotes(tab)
+  tab.click("Save")
   expect tab.count(css(".footnote")) == 3
 }
 
