@@ -69,3 +69,9 @@ test "opening a quotation scrolls the reading to it" {
   tab.click(css(".entry"))
   expect 100.0 < tab.bounding_box(piece("sinks")).y < 780.0
 }
+
+test "a short quotation is set left on its card, as a long one is" {
+  tab = open_board()
+  card = tab.bounding_box(css(".unfiled .entry"))
+  expect tab.bounding_box(css(".unfiled .cited")).x - card.x < 16.0
+}
