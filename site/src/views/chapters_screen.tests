@@ -1,5 +1,7 @@
 import test_tabs { BrowserTab, css }
-import ../steps { clip, open_range, open_sample, open_thesis, pick_style, piece, quotations }
+import ../steps {
+  clip, open_range, open_reading, open_sample, open_thesis, pick_style, piece, quotations,
+}
 
 with test_tabs
 
@@ -74,4 +76,22 @@ test "a short quotation is set left on its card, as a long one is" {
   tab = open_board()
   card = tab.bounding_box(css(".unfiled .entry"))
   expect tab.bounding_box(css(".unfiled .cited")).x - card.x < 16.0
+}
+
+test "a card's quotation, note and doubts are all set left, in each list and at any width" {
+  set_time_limit(120s)
+  tab = open_reading("[p. 3] / Eels never swim.")
+  clip(tab, "swim.", "swim.")
+  tab.type("Note to yourself", "Odd")
+  tab.click("All quotations")
+  for screen in ["Clip", "Chapters"] {
+    tab.click(screen)
+    for width in [1280, 390] {
+      tab.resize(width, 800)
+      left = tab.bounding_box(css(".entry")).x
+      for part in [".cited", "small", ".badge"] {
+        expect tab.bounding_box(css(".entry {part}")).x - left < 16.0
+      }
+    }
+  }
 }
