@@ -10,6 +10,7 @@
 .entry {
   display: grid;
   flex: 1;
+  justify-content: stretch;
   gap: 0.4rem;
   width: 100%;
   min-width: 0;
