@@ -5,10 +5,27 @@ import ../rules/word { Word, role_in }
 import ./layout { Layout }
 import ./sentences { sentences_round }
 
+// Whether `clip` has all of the saved passage and her answers to its warnings, and keeps a word
+// that isn't broken just if she kept it.
+spec fn is_true_to(clip: Clip, saved: Clip, words: [Word]) -> Bool {
+  clip.from <= saved.from
+    and saved.to <= clip.to
+    and clip.note == saved.note
+    and identical(clip.accepted, saved.accepted)
+    and clip.accepted_wording == saved.accepted_wording
+    and every word in words { word.at < word.last or clip.keeps(word) == saved.keeps(word) }
+}
+
 // The clip with all of its sentences, and all of each word that she kept a piece of.
 pub fn fitted(layout: Layout, saved: Clip) -> Clip {
+  claim is_true_to(result, saved, layout.words)
+
   var clip = widened(layout, saved)
   for word in layout.words_between(clip.from, clip.to) {
+    invariant is_true_to(clip, saved, layout.words)
+
+    prove layout.words.has(word)
+    prove every other in layout.words { other.at != word.at or other.last == word.last }
     if word.at < word.last and kept_piece(layout, clip, word) is some(at) {
       keep_whole(edit clip, word, at)
     }
@@ -26,6 +43,8 @@ pub fn apply(edit clip: Clip, change: Edit, layout: Layout) {
 
 // The clip with the rest of its sentences struck out.
 fn widened(layout: Layout, take saved: Clip) -> Clip {
+  claim is_true_to(result, saved, layout.words)
+
   var clip = by_pieces(layout, saved)
   var own = List<Int>(), kept = List<Int>()
   for word in layout.words_between(clip.from, clip.to) {
@@ -51,9 +70,20 @@ fn widened(layout: Layout, take saved: Clip) -> Clip {
 
 // Gives an older clip's broken words the pieces that will keep them as they are in `layout`.
 pub fn by_pieces(layout: Layout, take saved: Clip) -> Clip {
+  claim result.is_by_pieces and is_true_to(result, saved, layout.words)
+  claim every word in layout.words { result.keeps(word) == saved.keeps(word) }
+
   if saved.is_by_pieces { return saved }
   var clip = Clip { ..saved, is_by_pieces: true }
   for word in layout.words_between(saved.from, saved.to) {
+    invariant clip.is_by_pieces and is_true_to(clip, saved, layout.words)
+    invariant every other in layout.words { clip.keeps(other) == saved.keeps(other) }
+
+    prove layout.words.has(word)
+    prove every other in layout.words {
+      other.role != word.role or other == word or other.last < word.at or word.last < other.at
+    }
+
     if saved.keeps(word) {
       clip.from = min(clip.from, word.at)
     } else if saved.covers(word) and word.role == role_in(saved.note) {
@@ -76,6 +106,11 @@ fn kept_piece(layout: Layout, clip: Clip, word: Word) -> Int? {
 // She kept the piece at `at`, so she keeps the word that it's now part of, after what she added
 // there.
 pub fn keep_whole(edit clip: Clip, word: Word, at: Int) {
+  claim identical(clip, Clip { ..old clip, struck: clip.struck, insertions: clip.insertions })
+  claim every other: Int {
+    clip.struck.has(other) == (other != word.at and (old clip).struck.has(other))
+  }
+
   if not clip.struck.has(word.at) { return }
   clip.struck.swap_remove(word.at)
   if clip.insertions.any(insertion => insertion.before == word.at) { return }

@@ -106,6 +106,11 @@ pub fn Clip.set_struck(edit self, first: Int, last: Int, is_struck: Bool) {
 
 // This isn't a trim of hers, so her acceptance of a warning stands while the wording does.
 pub fn Clip.leave_out(edit self, first: Int, last: Int) {
+  claim identical(self, Clip { ..old self, struck: @struck })
+  claim every at: Int {
+    @struck.has(at) == (first <= at <= last or (old @struck).has(at))
+  }
+
   for at in first..=last { @struck.add(at) }
 }
 

@@ -75,7 +75,11 @@ pub view EditReading(reading: Reading, on.close) {
       <h2>"About this reading"</h2>
       <DetailsFields details={edit @draft} has_numbers={@has_numbers}/>
       <PageQuestions questions={@questions} picked={edit @draft.picked_pages}/>
-      <Footnotes finds_notes={reading.choices.finds_notes} found={@found_notes} on.find={find_notes()}/>
+      <Footnotes
+        finds_notes={reading.choices.finds_notes}
+        found={@found_notes}
+        on.find={find_notes()}
+      />
       if @refusal is some(refusal) { <p class="alert danger" role="alert">{refusal}</p> }
       if @problem is some(problem) { <p class="alert danger" role="alert">{problem}</p> }
       <footer>
