@@ -19,7 +19,10 @@ browser. It's written in Stet, whose pages are experimental, and has only been t
 - An unnumbered page beside a jump is counted on from the page before. A mark settles it.
 - Nothing but what's named below becomes a break, two `---` in a row make no blank page, and a page
   before page 1 is cited as "p. ?".
-- Sentences and abbreviations are read as English.
+- A line such as "--1650" or "--- II ---" is taken for a page's mark, and a year alone at the top of an
+  unnumbered page may be taken for its number. Check the preview.
+- Sentences and abbreviations are read as English. An abbreviation such as "Wm." in "Wm. Dugdale" can hide a
+  negation before it (see *The rules*).
 
 ## Using it
 
@@ -30,7 +33,7 @@ browser. It's written in Stet, whose pages are experimental, and has only been t
 2. **Clip a passage.** Drag across it, or pick its first word and then its last. The arrow keys and
    Enter work too.
 3. **Trim it.** Pick words to strike out or restore, and use *Add words* for your own. Approve any
-   mended hyphen, footnotes or dropped call, approve or restore any skipped line, and look at any
+   mended hyphen, footnotes or call, approve or restore any skipped line, and look at any
    warning. If a header was missed, press the button beside its line, and for footnotes, the one under
    their page. Ctrl+Z undoes.
 4. **File it** under a chapter of your thesis, or drag it there in *Chapters*.
@@ -51,12 +54,12 @@ question was made.
 | The words are the author's | Each line is on just one page, and each of its pieces is in just one word, all in order. A mend changes only hyphens and spaces. Dropping a call takes at most three characters off a piece's end | Cutting the text into lines and pieces; telling a page break or mark from the author's text; where a word is mended or joined over a mark, and how; that a call is digits; the spaces between words |
 | Every omission inside a quotation shows as an ellipsis | The quotation has just the kept words, in order, with an ellipsis at each omission that has something on both sides. A jump in the page numbers is an omission. So is the step from a preface to page 1, except in an older reading. Only these get no ellipsis: a skipped line, which is one of a page's first or last three; a dropped call; footnotes that interrupt the body; and whatever interrupts a note that goes on overleaf | Finding the headers, notes and calls; that a line is skipped when you say so; marking an older quotation "Pages may be missing" |
 | A quotation is marked "To check" until you approve each line that it skips | Each skipped line between its first kept word and its last, or inside either, is named until you approve it or skip it by hand. A line that's only its page's number needn't be | Telling that a line is only a number; that no other line is named; that approving a line accepts no warning |
-| It's also marked until you approve its notes and answer for its calls | A page's notes are named if the quotation passes over them or comes from them, until you approve or start them. So is each call that's dropped from a kept word, until you say to drop it, and each that has the number of a note on its page, until you answer either way. A call that you keep is kept, and a page that you say has no notes has none | Where notes start, even when you pick the line; which calls are dropped unasked; that nothing else is named |
+| It's also marked until you approve its notes and answer for its calls | A page's notes are named if the quotation passes over them or comes from them, until you approve or start them. So is each call that's dropped from a kept word, until you say to drop it, and each that has the number of a note on its page, until you answer either way. A call that you keep is kept, and a page that you say has no notes has none | Where notes start, even when you pick the line; which digits are a possible call; which calls are dropped unasked; that nothing else is named |
 | No quotation mixes the body with a note, or two notes, and one from a note is cited as such | Its words are all from the body, or all from what was taken for one note. The reference names that note just after the pages, in each style, and names none for the body | Which note each line is in, and its number; finding a note's opening number and the rule above it; refusing a selection |
-| Saved quotations keep their words until you change them or their reading | A reading that was saved before footnotes were found has no notes, and loses no call, until you ask for that. Changing one reading leaves the selections and trims in the others alone. A refused change changes nothing | That older backups read as they did; which changes are refused; keeping trims and additions when notes change |
+| Saved quotations keep their words until you change them or their reading | Taking in more of a clip's sentences loses none of its passage or of your answers to its warnings, and keeps an unbroken word just if you had kept it. A reading that was saved before footnotes were found has no notes, and loses no call, until you ask for that. Changing one reading leaves the selections and trims in the others alone. A refused change changes nothing | The same for broken words and for the places of additions; that a correction gives the same words before clipping or after; that older backups read as they did; which changes are refused; keeping trims and additions when notes change |
 | Every added word is in brackets | Each addition is written once, between brackets, at its place among the words and the other additions. Making one changes none at another place | That the place is the one you pressed. That an addition holds no bracket is checked as it's typed or loaded |
 | The cited pages run exactly from the first kept word to the last | The reference gives the page where the first kept word starts and the page where the last one ends, in each style's form (see *Page ranges*). A shortened last page can't stand for another: "241–42" is printed for 242, and never for 342. If the reading's pages are in order, every kept word is on the cited pages. If one isn't, the quotation is marked | Working out the pages' numbers, except as below; writing Roman numerals; remarks such as "ellipsis in original" |
-| Removing a listed negation always raises a warning | **Only within the passage:** each negation that's recognized there is either kept or warned of, even in a mended word, or in a skipped line or unapproved notes that interrupt it. No other word is warned of. A listed Chinese or Japanese word counts inside a run of text. Approved footnotes don't warn a quotation from the body, nor does the body warn one from a note | **That the passage has the whole sentence, which can fail (see below);** recognizing a negation through capitals, punctuation and hyphens, or in two halves; telling Chinese and Japanese from other scripts |
+| Removing a listed negation always raises a warning | **Only within the passage:** each negation that's recognized there is either kept or warned of, even in a mended word, or in a skipped line or unapproved notes that interrupt it. No other word is warned of. A listed Chinese or Japanese word counts inside a run of text. Approved footnotes don't warn a quotation from the body, nor does the body warn one from a note | **That the passage has the whole sentence, after a correction too, which can fail (see below);** recognizing a negation through capitals, punctuation and hyphens, or in two halves; telling Chinese and Japanese from other scripts |
 | A warning is accepted only for the wording that you saw | A trim or an addition takes back your acceptance. An acceptance that's recorded with its wording counts only while the quotation has that wording | That the wording recorded is the one shown; recording it for older work, before its reading changes |
 | The export has your quotations, by chapter | Each one that has a kept word and whose reading is there is exported once, under its own chapter, with the wording and reference above. Its open warnings, its unapproved skips, notes and calls, and "Pages out of order" are marked just after it | That each is read from its own reading's text; marking an unapproved mend, and asking about one again; writing the four formats; your own notes and the list of sources |
 
@@ -68,7 +71,9 @@ heading, at a missed header or footer until you skip that, and 120 words from th
 What the page draws, that its buttons record your answers, saving, backups and Undo are only tested. One
 test prints generated sentences over pages with headers and broken words, and compares the cited result
 with a plain model. One does that with footnotes and calls, and one changes the notes at random under a
-trimmed quotation. Another reads generated quotations back from Markdown and LaTeX. The Word file has been
+trimmed quotation. One makes the same corrections before clipping and after, and compares the two. One
+quotes from generated jumbles of marks and breaks, to look for a crash. That a reading which did crash
+would leave the others open was only tried by hand. Another test reads generated quotations back from Markdown and LaTeX. The Word file has been
 checked as a zip of well-formed XML, but not opened in Word, and the LaTeX hasn't been typeset.
 
 ## Which page a word is on
@@ -218,7 +223,7 @@ Where the ticket was silent:
 - A cut at either end gets no ellipsis. A cut between a kept word and your own does, so
   replacing a word gives "the law protected … [the poor]".
 - A clip takes in its whole sentences, with what you didn't select struck out. So starting just after
-  "It is not true that" raises a warning. It reaches at most 120 words each way. A blank line ends a
+  "It is not true that" raises a warning. It reaches 120 words past those you keep. A blank line ends a
   sentence only after a stop or a heading in title case, since the text may be double-spaced.
 - Words are a heading only if they begin their line and don't interrupt a sentence, even one from the page
   before, or from a page that's missing. A heading doesn't end in a comma or a word such as "the", and isn't
@@ -261,7 +266,7 @@ Where the ticket was silent:
   warnings. It takes in the rest of its sentences by today's rules, and so gets their warnings.
 - Punctuation stays with its word, paragraphs are run together, and the author's quotation marks are
   left as they are. The author's own brackets and ellipses are noted in the reference.
-- A reading is laid out before it's saved, so one that the page can't read is never added. If a saved one
+- A reading is laid out before it's saved, so one that crashes the page isn't added. If a saved one
   can't be shown, you can still open another, or remove it in *Reading details*.
 - Adding or removing a reading, or a change in another tab, clears Undo.
 - The browser asks before a reload takes a pasted text, an addition, a note or a chapter's changed title
@@ -277,7 +282,7 @@ With 41 readings of 480,000 words in all and 490 quotations, a trim took about 3
 | In site/src | |
 |-|-|
 | rules/ | Clips, quotations, page numbers and ranges, and negations, with their claims |
-| reading/ | From pasted text to pages, headers, footnotes, mended words and sentences |
+| reading/ | From pasted text to pages, headers, footnotes, mended words and sentences, and fitting clips to those |
 | exports/ | The formats |
 | notebook, entry, outline, citation, backup | What's saved, and what's worked out from it |
 | promises | Proofs of the rules that span several of those files |
