@@ -73,8 +73,9 @@ test prints generated sentences over pages with headers and broken words, and co
 with a plain model. One does that with footnotes and calls, and one changes the notes at random under a
 trimmed quotation. One makes the same corrections before clipping and after, and compares the two. One
 quotes from generated jumbles of marks and breaks, to look for a crash. That a reading which did crash
-would leave the others open was only tried by hand. Another test reads generated quotations back from Markdown and LaTeX. The Word file has been
-checked as a zip of well-formed XML, but not opened in Word, and the LaTeX hasn't been typeset.
+would leave the others open was only tried by hand. Another test reads generated quotations back from
+Markdown and LaTeX. The Word file has been checked as a zip of well-formed XML, but not opened in Word, and
+the LaTeX hasn't been typeset.
 
 ## Which page a word is on
 
@@ -186,7 +187,8 @@ quotations are cited this way too.
 - **A call** that has the number of a note on its page is dropped with no ellipsis, unless it could finish
   a number, as in "3.5", "1,200" or "4:12". A quotation that keeps its word is marked "To check" until
   you approve that or keep the digits. One that stays only because it could finish a number, as in
-  "1660.14" above a note 14, is marked too, until you say to drop it or keep it. You can drop any other possible call too, as endnotes need.
+  "1660.14" above a note 14, is marked too, until you say to drop it or keep it. You can drop any other
+  possible call too, as endnotes need.
 - **A quotation from a note** stays within that note, and leaves out its opening number. It's cited as
   "p. 41, footnote 12" in APA, "41n12" in MLA and Chicago, and "p. 41, n. 12" in Harvard. An unnumbered
   note just lacks the number. A selection with only one end in a note, or its ends in two, is refused.
@@ -261,7 +263,8 @@ Where the ticket was silent:
   same words either way, and no fewer warnings. Its trims and additions stay, and any more of its
   sentences comes in struck out. A passage doesn't shrink when its sentence does, so a warning may stay.
 - If you kept either half of a broken word, as "not" of "can-/not", the clip has the whole word for as
-  long as the halves are joined. A change to the footnotes makes both halves yours for good.
+  long as the halves are joined. Any change that also moves the reading's footnotes makes both halves yours
+  for good.
 - A quotation that was saved before a rule about sentences was made keeps its wording, pages and accepted
   warnings. It takes in the rest of its sentences by today's rules, and so gets their warnings.
 - Punctuation stays with its word, paragraphs are run together, and the author's quotation marks are
