@@ -85,3 +85,9 @@ pub fn pick_style(tab: BrowserTab, style: Str) {
   tab.click("Export")
   tab.type("Citation style", style)
 }
+
+// The export's quotations, each with what follows it. Leaves the tab on the Export screen.
+pub fn exported(tab: BrowserTab) -> List<Text> {
+  tab.click("Export")
+  tab.texts(css(".manuscript p:not(.source)"))
+}

@@ -264,3 +264,23 @@ test "a mark that only has a page break before it splits no word, and her other 
     tab.reload()
   }
 }
+
+test "a form feed after a mark inside a line turns no second page" {
+  tab = draft_reading("[p. 41] Rents rose and [p. 42] / \u{c}wages fell [p. 43] at last.")
+  tab.click("They’re page breaks")
+  tab.click("Add reading")
+  expect pages(tab) == ["p. 41", "p. 42", "p. 43"]
+  clip(tab, "wages", "last.")
+  expect quotations(tab) == ["“wages fell at last.” (Reed, n.d., pp. 42–43)"]
+}
+
+test "among form feeds, rules beside a mark are part of it, and a named break is the author's" {
+  tab = open_reading(
+    "[p. 41] / Rents rose and / \u{c}--- / [p. 58] / --- / wages fell. / [Page break] / Tithes too."
+  )
+  expect pages(tab) == ["p. 41", "p. 58"]
+  clip(tab, "Rents", "too.")
+  expect quotations(tab) == [
+    "“Rents rose and … wages fell. [Page break] Tithes too.” (Reed, n.d., pp. 41–58; brackets in original)",
+  ]
+}

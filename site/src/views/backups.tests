@@ -1,8 +1,8 @@
 import json
 import test_tabs { BrowserTab, css, open_tab, role, wait }
 import ../steps {
-  clip, doubts, draft_reading, open_reading, open_sample, open_thesis, paste_reading, pick_style,
-  quotations, rents,
+  clip, doubts, draft_reading, open_reading, open_sample, open_thesis, pages, paste_reading,
+  pick_style, quotations, rents,
 }
 
 with test_tabs
@@ -420,4 +420,15 @@ test "no control in a reading's details changes anything before Save, however sh
   if each(true, false) { tab.click("Cancel") } else { tab.press("escape") }
   expect tab.count(css("dialog")) == 0 and tab.is_disabled("Undo")
   expect saved is not none and tab.stored(:unsent, "notebook") == saved
+}
+
+test "an older reading that's renumbered is still cut as it was" {
+  tab = open_restored(unwarned_backup.bytes)
+  tab.click("Clip")
+  tab.type("Reading", (try Backup.read(unwarned_backup)).notebook.readings[2].id)
+  tab.click("Reading details")
+  tab.type("First page", "141")
+  tab.click("Save")
+  expect pages(tab) == ["p. 141", "p. 142", "p. 143"]
+  expect quotations(tab) == ["“wages fell.” (Reed, n.d., p. 143)"]
 }

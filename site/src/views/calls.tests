@@ -59,3 +59,19 @@ test "either answer settles it, until that's undone" {
   tab.reload()
   expect quotations(tab) == [cited] and doubts(tab) == []
 }
+
+test "on a page that has no notes after all, a call stays unless she has dropped it" {
+  set_time_limit(120s)
+  tab = open_reading(wages)
+  clip(tab, "Wages", "left.")
+  tab.click("All quotations")
+  tab.click("No notes: reject the footnotes of p. 42")
+  expect quotations(tab) == [wages_quoted] and doubts(tab) == []
+  tab.click("Undo")
+  tab.click(css(".entry"))
+  tab.click("Drop the 14 of “1660.14”")
+  tab.click("All quotations")
+  tab.click("No notes: reject the footnotes of p. 42")
+  expect quotations(tab) == ["“Wages fell by 1660. The poor left.” (Reed, n.d., p. 42)"]
+  expect doubts(tab) == []
+}

@@ -1,7 +1,7 @@
 import test_tabs { css }
 import ../steps {
-  clip, draft_reading, hamlet, open_range, open_sample, open_thesis, pages, pick_style, quotations,
-  word,
+  clip, draft_reading, exported, hamlet, open_range, open_sample, open_thesis, pages, pick_style,
+  quotations, word,
 }
 
 with test_tabs
@@ -127,4 +127,14 @@ test "a range has one reference on the page, when it's copied and in each format
   tab.click("Copy")
   expect quotations(tab) == [cited] and tab.copied() == cited
   expect pages(tab) == ["p. 241", "p. 242"]
+}
+
+test "README.md's example comes out as it's shown there" {
+  tab = open_sample()
+  clip(tab, "ledgers", "survive,")
+  tab.click(word("not"))
+  expect exported(tab) == [
+    "“ledgers show that the scheme did … raise wages in any parish for which figures survive,” (Marsh, 1998, p. 42)",
+    "To check: Removes “not”",
+  ]
 }

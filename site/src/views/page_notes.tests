@@ -116,3 +116,18 @@ test "a note's number follows a short range, and its doubt names the page in ful
   expect quotations(tab) == ["“It is not true that Monck drained the fen.” {reference}"]
   expect doubts(tab) == ["Approve the notes on p. 241"]
 }
+
+test "both halves of a word stay hers when the notes between them become the body" {
+  tab = open_reading(
+    "[p. 41] / So.1 Monck called it un- / 1 See Darby. / [p. 42] / lawful and cruel."
+  )
+  clip(tab, "lawful", "cruel.")
+  joined = "“unlawful and cruel.” (Reed, n.d., pp. 41–42)"
+  expect quotations(tab) == [joined]
+  tab.click("No notes: reject the footnotes of p. 41")
+  tab.click("All quotations")
+  expect quotations(tab) == ["“un-1 See Darby. lawful and cruel.” (Reed, n.d., pp. 41–42)"]
+  expect doubts(tab) == ["Approve “un-1”"]
+  tab.click("Undo")
+  expect quotations(tab) == [joined]
+}

@@ -1,5 +1,7 @@
-import test_tabs { css, open_tab, role }
-import ../steps { clip, open_range, open_reading, open_sample, pick_style, quotations, word }
+import test_tabs { BrowserTab, css, open_tab, role }
+import ../steps {
+  clip, doubts, exported, open_range, open_reading, open_sample, pick_style, quotations, word,
+}
 
 with test_tabs
 
@@ -74,4 +76,44 @@ test "a short range over a jump keeps its ellipsis, and the digits that change" 
   tab.click("Clip")
   clip(tab, "Rents", "fell.")
   expect quotations(tab) == ["“Rents rose and … wages fell.” (Reed {range})"]
+}
+
+// A quotation that has something of every kind to check.
+fn open_doubtful() -> BrowserTab {
+  tab = open_reading(
+    "[p. 41] / 41 THE FENS / Rents never fell.12 By 1660.13 they lost their inde- / 12 See Darby. / 13 Ibid. / [p. 42] / 42 THE FENS / pendence at last."
+  )
+  clip(tab, "Rents", "last.")
+  tab.click(word("never"))
+  tab
+}
+
+test "the export names everything that's to check, in order" {
+  expect exported(open_doubtful()) == [
+    "“Rents … fell. By 1660.13 they lost their independence at last.” (Reed, n.d., pp. 41–42)",
+    "To check: Removes “never”; Skips “42 THE FENS”; Approve the notes on p. 41; Drops the call 12 after “fell.”; Keeps the possible call 13 in “1660.13”; Approve “independence”",
+  ]
+}
+
+fn headings(tab: BrowserTab) -> List<Text> { tab.texts(css(".editor h3")) }
+
+test "each kind of approval is headed by its question, until she has answered" {
+  set_time_limit(120s)
+  tab = open_doubtful()
+  expect headings(tab) == [
+    "To check: is each skipped line a header or a footer?",
+    "To check: do a page’s footnotes start at this line?",
+    "To check: does each number call a note?",
+    "Pick a spelling to approve it",
+  ]
+  tab.click("Keep the 13 of “1660.13”")
+  expect headings(tab)[2] == "To check: does each dropped number call a note?"
+  tab.click("Drop the 12 of “fell.12”")
+  tab.click("Approve skipping “42 THE FENS” on p. 42")
+  tab.click("Approve the notes on p. 41")
+  tab.click(css(".spelling", text: "independence"))
+  expect headings(tab)
+    == ["Skipped lines", "Footnotes", "Numbers that could call a note", "Mended hyphens"]
+  tab.click("All quotations")
+  expect doubts(tab) == ["Removes “never”"]
 }

@@ -124,3 +124,16 @@ test "a first word gains its first half while the footer between them is skipped
   tab.click("Restore “Copyright 1998 Fen Press.” on p. 41")
   expect quotations(tab) == ["“lawful and cruel.” (Reed, n.d., p. 42)"]
 }
+
+test "a trim meanwhile doesn't make that first half hers" {
+  tab = clipped(
+    "[p. 41] / Monck called it un- / Copyright Fen Press. / [p. 42] / lawful and most cruel.",
+    "lawful",
+    "cruel.",
+  )
+  tab.click("Skip the line “Copyright Fen Press.”")
+  tab.click(word("most"))
+  expect quotations(tab) == ["“unlawful and … cruel.” (Reed, n.d., pp. 41–42)"]
+  tab.click("Restore “Copyright Fen Press.” on p. 41")
+  expect quotations(tab) == ["“lawful and … cruel.” (Reed, n.d., p. 42)"]
+}
