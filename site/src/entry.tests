@@ -3,7 +3,7 @@
 import ./reading/footnotes { Start }
 import ./reading/layout { laid_out }
 import ./reading/reading { Caution, Choices, Reading }
-import ./reading/sentences { Refusal }
+import ./reading/selection { Refusal }
 import ./rules/clip { Clip }
 
 table Term | head: Str | tail: Str | is_negation: Bool {
@@ -57,7 +57,7 @@ fn trimmed(text: Str, steps: [Step]) -> Entry? {
   }
 
   laid_out = Layout(text, choices)
-  var clip = try sentences.clip_of(laid_out, 0, text.size)
+  var clip = try selection.clip_of(laid_out, 0, text.size)
   for index, word in clip.passage(laid_out.words) {
     if steps[index].is_struck { clip.apply(:strike(word.at, word.last)) }
   }
@@ -107,7 +107,7 @@ test "the rules hold from the pasted text to the cited quotation" (steps: List<S
 
 test "a saved reading's quotation is flagged while a kept word is outside its cited pages" {
   laid_out = Layout("[p. 41]\nRents\n[p. 58]\nrose\n[p. 41]\nagain.", marsh.choices)
-  var clip = try sentences.clip_of(laid_out, 0, 9)
+  var clip = try selection.clip_of(laid_out, 0, 9)
   expect entry_for(clip, laid_out)?.doubts() == ["Pages out of order"]
   clip.apply(:strike(3, 3))
   entry = try entry_for(clip, laid_out)
@@ -188,7 +188,7 @@ pub fn place_of(layout: Layout, text: Str) -> Int {
 // The quotation from the piece `first` to the piece `last`, and then what's to check in it.
 fn clipped(text: Str, first: Str, last: Str, choices: Choices = Choices()) -> List<Text> {
   layout = laid_out(text, choices: choices)
-  clip = sentences.clip_of(layout, place_of(layout, first), place_of(layout, last))
+  clip = selection.clip_of(layout, place_of(layout, first), place_of(layout, last))
   entry = entry_for(clip else return [], layout) else return []
   shown: List<Text> = [entry.cited() else ""]
   shown + entry.doubts()
@@ -372,13 +372,13 @@ test "the body reads as if its notes weren't there, and each note as if it were 
 
   text.add("[p. {141 + pages.size}]/{tail}end.")
   layout = laid_out(text, choices: choices)
-  entry = try entry_for(try sentences.clip_of(layout, 0, text.size), layout)
+  entry = try entry_for(try selection.clip_of(layout, 0, text.size), layout)
   expect entry.extract.wording == "{body}{tail}end." and entry.extract.note is none
   expect entry.doubts().sorted() == body_doubts.sorted()
   for (first, rest) in notes {
     at = place_of(layout, first)
     end = try layout.words.first_where(word => word.at > at and word.text == "here.")?.at
-    expect entry_for(try sentences.clip_of(layout, at - 1, end), layout)?.cited()
+    expect entry_for(try selection.clip_of(layout, at - 1, end), layout)?.cited()
       == "“{first} {rest}"
   }
 }

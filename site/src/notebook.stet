@@ -5,7 +5,7 @@ import ./reading/fitting
 import ./reading/layout { Layout }
 import ./reading/reading { Choices, Reading }
 import ./reading/refitting
-import ./reading/sentences { Refusal }
+import ./reading/selection { Refusal }
 import ./rules/clip { Clip }
 import ./rules/extract { Extract }
 import ./rules/negations

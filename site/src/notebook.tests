@@ -1,5 +1,5 @@
 import ./entry { Entry, entry_of, place_of, rents }
-import ./reading/sentences
+import ./reading/selection
 import ./rules/clip { Edit }
 import ./rules/page_number { PageNumber }
 
@@ -71,7 +71,7 @@ const saved_choices = Choices { ..Choices(), finds_notes: false }
 fn Work.new(lines: Str, first: Str, last: Str, choices: Choices = saved_choices) -> Work {
   text = lines.replace("/", "\n")
   layout = Layout(text, choices)
-  clip = sentences.clip_of(layout, place_of(layout, first), place_of(layout, last))
+  clip = selection.clip_of(layout, place_of(layout, first), place_of(layout, last))
   reading = Reading { id: "r", author: "Reed", title: "", choices }
   quote = Quote { id: "q", reading_id: "r", clip: clip else panic("no words") }
   Work {
@@ -228,7 +228,7 @@ test "however the notes change, a quotation keeps its words and has a new clip's
   var work = Work(tangle, "So.1", "So.1")
   words = work.layout().words.filter(word => word.role is :body)
   picked = [words[Int(ends.0) % words.size].at, words[Int(ends.1) % words.size].at].sorted()
-  work.notebook.quotes[0].clip = try sentences.clip_of(work.layout(), picked[0], picked[1])
+  work.notebook.quotes[0].clip = try selection.clip_of(work.layout(), picked[0], picked[1])
   for move in moves {
     before = copy work
     work.make(move) catch _ {
@@ -242,7 +242,7 @@ test "however the notes change, a quotation keeps its words and has a new clip's
     if was.kept.is_empty() { continue }
 
     // It's what a new selection of its ends would be, but for her trims.
-    fresh = try sentences.clip_of(layout, was.kept[0].at, was.kept[was.kept.size - 1].last)
+    fresh = try selection.clip_of(layout, was.kept[0].at, was.kept[was.kept.size - 1].last)
     selected = Extract(fitting.fitted(layout, fresh), layout.words, work.notebook.negations)
     expect now.note == selected.note and now.pages == selected.pages
     expect now.kept.all(word => selected.kept.has(word))
@@ -304,7 +304,7 @@ fn Work.unclipped(lines: Str) -> Work {
 }
 
 fn Work.clip(edit self, first: Int, last: Int, trims: [Edit]) {
-  clip = sentences.clip_of(@layout(), first, last) else panic("no words")
+  clip = selection.clip_of(@layout(), first, last) else panic("no words")
   @notebook.quotes.push(Quote { id: "q", reading_id: "r", clip })
   for change in trims { @trim(change) }
 }

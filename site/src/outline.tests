@@ -1,6 +1,6 @@
 import ./reading/breaks { Cutting }
 import ./reading/reading { Choices, Reading }
-import ./reading/sentences
+import ./reading/selection
 
 // Whatever the page reads as more than a word, and what it could be mistaken for. "#" is any text.
 const scraps: List<Text> = "[p. 41]|[p. 42]|[Page break]|---|-|--|==|[|]|\u{c}|\n|\n\n| |fen|Not|un-|41|1|1 See|.|.1|¹|—|“|不|\u{ad}|\u{200b}|\u{85}|_|#".split(
@@ -39,7 +39,7 @@ test "any text can be laid out, corrected and quoted, and leaves her other quota
   ] {
     notebook.readings.push(Reading { id, author: "Reed", title: "", choices: chosen })
     layouts[id] = Layout(pasted, chosen)
-    clip = sentences.clip_of(layouts[id], first, last) catch _ { none }
+    clip = selection.clip_of(layouts[id], first, last) catch _ { none }
     notebook.quotes.push(Quote { id, reading_id: id, clip: clip else continue })
   }
 

@@ -41,31 +41,43 @@ pub fn apply(edit clip: Clip, change: Edit, layout: Layout) {
   clip.apply(change)
 }
 
-// The clip with the rest of its sentences struck out.
+// The saved clip with the rest of its sentences. A passage doesn't shrink when its sentence does.
 fn widened(layout: Layout, take saved: Clip) -> Clip {
   claim is_true_to(result, saved, layout.words)
 
-  var clip = by_pieces(layout, saved)
-  var own = List<Int>(), kept = List<Int>()
+  clip = by_pieces(layout, saved)
+  var own = Pieces { all: [], kept: [] }
   for word in layout.words_between(clip.from, clip.to) {
     if not clip.covers(word) or word.role != role_in(clip.note) { continue }
-    own.push(word.at)
-    if kept_piece(layout, clip, word) is not none { kept.push(word.at) }
+    own.all.push(word.at)
+    if kept_piece(layout, clip, word) is not none { own.kept.push(word.at) }
   }
 
-  if own.is_empty() { return clip }
+  if own.all.is_empty() { return clip }
+  ends = [clip.from, clip.to]
+  with_sentences(layout, clip, own, staying: ends)
+}
+
+// Pieces that stand for a clip's words, and for those of them that she keeps. Both are in order.
+pub data Pieces { all: List<Int>, kept: List<Int> }
+
+// Every clip gets its passage here, whether it's new, being read or following a change to the
+// notes. The passage is the sentences that have the pieces in `own`, and reaches any in `staying`.
+// Whatever is new to it is struck out. A clip that keeps nothing takes in no more than its words.
+pub fn with_sentences(layout: Layout, take clip: Clip, own: Pieces, staying: [Int] = []) -> Clip {
   words = layout.strand(clip.note)
-  span = words.span_of(own)
-  (from, to) = if kept.is_empty() {
-    (own[0], words.word(span.1).last)
+  span = words.span_of(own.all)
+  (first, last) = if own.kept.is_empty() {
+    words.bounds_of(span)
   } else {
-    sentences_round(layout, words, span, words.span_of(kept))
+    sentences_round(layout, words, span, words.span_of(own.kept))
   }
 
+  from = min(first, staying.min() else first)
+  to = max(last, staying.max() else last)
   clip.leave_out(from, clip.from - 1)
   clip.leave_out(clip.to + 1, to)
-  (clip.from, clip.to) = (min(clip.from, from), max(clip.to, to))
-  clip
+  Clip { ..clip, from, to }
 }
 
 // Gives an older clip's broken words the pieces that will keep them as they are in `layout`.

@@ -146,6 +146,11 @@ pub fn Strand.span_of(self, pieces: [Int]) -> (Int, Int) {
   (@index_of(pieces[0]), @index_of(pieces[pieces.size - 1]))
 }
 
+// The first piece of the first word in `span`, and the last piece of its last.
+pub fn Strand.bounds_of(self, span: (Int, Int)) -> (Int, Int) {
+  (@word(span.0).at, @word(span.1).last)
+}
+
 fn strands_in(words: [Word]) -> Map<Note?, List<Int>> {
   var body = List<Int>(), strands = Map<Note?, List<Int>>()
   for index, word in words {

@@ -1,12 +1,17 @@
-// When a reading's notes change, so do its sentences, and a clip may even move into or out of a
-// note.
+// Rewrites a saved clip when its reading's footnotes move.
+//
+// Other corrections only change a clip's words and sentences, which `fitted` works out at each
+// read. Moving the notes changes what the saved clip means. It names the note that it's from, which
+// may now be another or none. And it leaves the notes that it passes over unstruck, so lines that
+// become the body would be kept even in the middle of a cut. Only the reading as it was can tell
+// what she meant, so that's settled when the change is made.
 import ../rules/clip { Clip }
-import ../rules/word { Word, role_in }
+import ../rules/word { Note, Role, Word, role_in }
 import ./breaks
-import ./fitting { keep_whole }
+import ./fitting { Pieces, fitted, keep_whole, with_sentences }
 import ./layout { Layout }
 import ./reading { Choices }
-import ./sentences { Refusal }
+import ./selection { Refusal, note_selected }
 import ./sheets { note_lines }
 
 // Whether the two sets of choices differ in their notes. An approval makes no difference.
@@ -25,57 +30,63 @@ pub fn Change.new(text: Str, before: Choices, after: Choices) -> Change {
 // The clip with its trims and additions, and with any more of its sentences struck out. It's
 // refused if its first and last kept words would be.
 pub fn Change.refitted(self, saved: Clip) -> Clip {
-  clip = fitting.fitted(@before, saved)
-  covered = @before.words_between(clip.from, clip.to).filter(word => clip.covers(word))
-  passage = covered.filter(word => word.role == role_in(clip.note))
-  held = ends_of(covered.filter(word => word.role == role_in(clip.note) or word.role is :skipped))
-  [first_held, .., last_held] = held else return clip
+  clip = fitted(@before, saved)
+  words = @before.words_between(clip.from, clip.to).filter(word => clip.covers(word))
+  pieces = pieces_in(clip, words)
+  [from, .., to] = pieces.all else return clip
 
   // A piece that's now skipped has no role here, and doesn't settle which text the clip is from.
-  roles = Map.of(@after.roles_between(first_held, last_held), found => found)
-  kept = ends_of(passage.filter(word => clip.keeps(word))).filter(at => roles.has(at))
-  note = if kept.is_empty() {
-    roles[held.first_where(at => roles.has(at)) else return clip].footnote()
-  } else {
-    sentences.source_of(roles[kept[0]], roles[kept[kept.size - 1]])
-  }
-
-  own = held.filter(at => roles.get(at) == role_in(note))
-  own_kept = kept.filter(at => roles[at] == role_in(note))
-  if own_kept.is_empty() and not kept.is_empty() { fail Refusal.no_words }
-  if own.is_empty() { return clip }
-
-  words = @after.strand(note)
-  chosen = words.span_of(if own_kept.is_empty() { own } else { own_kept })
-  (from, to) = sentences.sentences_round(@after, words, words.span_of(own), chosen)
-  var fitted = Clip { ..clip, from, to, note }
+  roles = Map.of(@after.roles_between(from, to), found => found)
+  unskipped = only(pieces, at => roles.has(at))
+  if unskipped.all.is_empty() { return clip }
+  note = note_of(unskipped, roles)
+  own = only(unskipped, at => roles[at] == role_in(note))
+  if own.kept.is_empty() and not unskipped.kept.is_empty() { fail Refusal.no_words }
+  if own.all.is_empty() { return clip }
 
   // A skipped line at either end may yet be restored, and may have a warning.
-  for at in held {
-    if note == clip.note and not roles.has(at) {
-      (fitted.from, fitted.to) = (min(fitted.from, at), max(fitted.to, at))
-    }
+  skipped = pieces.all.filter(at => note == clip.note and not roles.has(at))
+
+  // Its sentences may be new ones, so it takes them in even if every word is struck out.
+  anchors = Pieces { all: own.all, kept: if own.kept.is_empty() { own.all } else { own.kept } }
+  var moved = with_sentences(@after, Clip { ..clip, from, to, note }, anchors, staying: skipped)
+  extend_cuts(edit moved, clip, words)
+  strand = @after.strand(note)
+  for at in own.kept { keep_whole(edit moved, strand.word(strand.index_of(at)), at) }
+  moved
+}
+
+// The first and last pieces of each of the clip's own words, and the pieces of its skipped lines.
+fn pieces_in(clip: Clip, words: [Word]) -> Pieces {
+  Pieces {
+    all: ends_of(words.filter(word => word.role == role_in(clip.note) or word.role is :skipped)),
+    kept: ends_of(words.filter(word => clip.keeps(word))),
   }
+}
 
-  fitted.leave_out(fitted.from, first_held - 1)
-  fitted.leave_out(last_held + 1, fitted.to)
+fn ends_of(words: [Word]) -> List<Int> { words.flat_map(word => [word.at, word.last]).sorted() }
 
-  // Words that turn up beside a cut of hers are part of that cut, but a skipped line stays as she
-  // left it.
-  skipped = Set.of(covered.filter(word => word.role is :skipped).map(word => word.at))
+fn only(pieces: Pieces, is_wanted: fn(Int) -> Bool) -> Pieces {
+  Pieces { all: pieces.all.filter(is_wanted), kept: pieces.kept.filter(is_wanted) }
+}
+
+// The note that a clip is now from. Its kept ends settle that, or its first piece if it keeps none.
+fn note_of(pieces: Pieces, roles: Map<Int, Role>) -> Note? {
+  first = pieces.kept.first() else return roles[pieces.all[0]].footnote()
+  note_selected(roles[first], roles[pieces.kept[pieces.kept.size - 1]])
+}
+
+// Words that turn up beside a cut of hers are part of that cut, but a skipped line stays as she
+// left it. `clip` and its `words` are from before the change.
+fn extend_cuts(edit moved: Clip, clip: Clip, words: [Word]) {
+  passage = words.filter(word => word.role == role_in(clip.note))
+  skipped = Set.of(words.filter(word => word.role is :skipped).map(word => word.at))
   for index, word in passage {
     if clip.keeps(word) { continue }
     first = if index > 0 { passage[index - 1].last + 1 } else { word.at }
     last = if index + 1 < passage.size { passage[index + 1].at - 1 } else { word.last }
     for at in first..=last {
-      if not skipped.has(at) { fitted.struck.add(at) }
+      if not skipped.has(at) { moved.struck.add(at) }
     }
   }
-
-  for at in own_kept { keep_whole(edit fitted, words.word(words.index_of(at)), at) }
-
-  fitted
 }
-
-// The words' first and last pieces, in order.
-fn ends_of(words: [Word]) -> List<Int> { words.flat_map(word => [word.at, word.last]).sorted() }

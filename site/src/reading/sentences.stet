@@ -1,53 +1,11 @@
-// A selection is widened to whole sentences, and what wasn't selected starts out struck. So
-// beginning just after "It is not true that" is a trim like any other, and raises the same warning.
+// Finds where sentences begin and end.
 import unicode
-import ../rules/clip { Clip }
-import ../rules/word { Note, Role, Word, role_in }
+import ../rules/word { Word }
 import ./layout { Layout, Strand }
 import ./prose { Stop, stop_in }
 
 // Text that has no full stops, such as a poem, is widened by at most this many words each way.
 const max_context = 120
-
-// Why a selection can't be a quotation. Each reason finishes "It has …".
-pub table Refusal | reason: Str {
-  one_end         | "only one end in a footnote"
-  two_notes       | "its ends in two footnotes"
-  no_words        | "only a footnote’s number or rule"
-}
-
-// The note that a selection with these two ends is from, or none for the body.
-pub fn source_of(first: Role, last: Role) -> Note? {
-  claim succeeds == (first.footnote() == last.footnote())
-  claim if succeeds { result == first.footnote() }
-
-  match (first.footnote(), last.footnote()) {
-    (some(_), none) | (none, some(_)) => fail Refusal.one_end
-    (start, end) => if start == end { start } else { fail Refusal.two_notes }
-  }
-}
-
-// The clip for a selection from the piece `first` to the piece `last`, if that has any words.
-pub fn clip_of(layout: Layout, first: Int, last: Int) -> Clip? {
-  roles = layout.roles_between(first, last)
-  note = source_of((try roles.first()).1, (try roles.last()).1)
-  role = role_in(note)
-  own = roles.filter(((_, found)) => found == role).map(((at, _)) => at)
-  if own.is_empty() { fail Refusal.no_words }
-  words = layout.strand(note)
-  span = words.span_of(own)
-  (from, to) = sentences_round(layout, words, span, span)
-  var clip = Clip { from, to, note, is_by_pieces: true }
-  clip.leave_out(from, own[0] - 1)
-  clip.leave_out(own[own.size - 1] + 1, to)
-
-  // She passes over any other text that's between the halves of her first word, or of her last.
-  for (at, found) in layout.roles_between(words.word(span.0).at, words.word(span.1).last) {
-    if found != role { clip.struck.swap_remove(at) }
-  }
-
-  clip
-}
 
 // The first and last pieces of the sentences that have the words in `span`. They reach only so far
 // from the words in `kept`. Both are indexes of a first word and a last.

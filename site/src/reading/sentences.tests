@@ -3,6 +3,7 @@ import ../rules/negations
 import ./fitting
 import ./layout { laid_out }
 import ./reading { Choices }
+import ./selection { clip_of }
 
 // The passage that's clipped by selecting the word "HERE".
 fn widened(text: Str, choices: Choices = Choices()) -> Text {

@@ -7,7 +7,7 @@ import ../notebook { Quote }
 import ../reading/layout { Break, Layout }
 import ../reading/note_blocks { NoteBlock }
 import ../reading/reading { Choices, Reading }
-import ../reading/sentences
+import ../reading/selection
 import ../reading/sheets { Line }
 import ../rules/word { Call, Role }
 import ./library
@@ -100,7 +100,7 @@ pub fn start_notes(page_index: Int, line: Line) {
 }
 
 pub fn clip_between(first: Int, last: Int) {
-  found = sentences.clip_of(@layout else return, first, last) catch refusal {
+  found = selection.clip_of(@layout else return, first, last) catch refusal {
     toasts.show("That can’t be clipped, since it has {refusal.reason}.", kind: :error)
     return
   }
