@@ -3,12 +3,14 @@ import json { Json }
 import ./citation { Style }
 import ./reading/fitting
 import ./reading/layout { Layout }
+import ./reading/lazy_layout { LazyLayout }
 import ./reading/reading { Choices, Reading }
 import ./reading/refitting
 import ./reading/selection { Refusal }
 import ./rules/clip { Clip }
 import ./rules/extract { Extract }
 import ./rules/negations
+import ./upgrades { upgrade_clips }
 
 // A long quotation is named by this many characters from each end.
 const shown_at_each_end = 80
@@ -82,89 +84,62 @@ pub fn Notebook.change_reading(
   }
 
   var changed = copy self
-  if text is some(found) { changed.record_accepted_wordings(id, found) }
-  edit reading = changed.reading(id) else return
-  before = copy reading.choices
+  edit reading = changed.readings.first_where(it => it.id == id) else return
+  choices = copy reading.choices
   make_change(edit reading)
-
-  // Approving a mend moves no word to another.
-  if text is some(found)
-      and reading.choices != Choices { ..before, approved_mends: reading.choices.approved_mends } {
-    drop_stale_approvals(edit reading.choices, before, found)
-    after = copy reading.choices
-    update_older_clips(edit changed.quotes, id, found, before)
-    refit(edit changed.quotes, id, found, before, after)
+  if text is some(found) {
+    var before = LazyLayout(found, choices), after = LazyLayout(found, reading.choices)
+    moves_words = can_move_words(before.choices, after.choices)
+    upgrade_clips(edit changed.quotes, id, edit before, moves_words)
+    if moves_words {
+      drop_stale_approvals(edit before, edit after)
+      refit(edit changed.quotes, id, edit before, edit after)
+      reading.choices = after.choices
+    }
   }
 
   self = changed
 }
 
-// A change may join or part a clip's words, so it first has to say which of their pieces she kept.
-fn update_older_clips(edit quotes: List<Quote>, reading_id: Str, text: Str, choices: Choices) {
-  if quotes.all(quote => quote.reading_id != reading_id or quote.clip.is_by_pieces) { return }
-  layout = Layout(text, choices)
-  for edit quote in quotes {
-    if quote.reading_id == reading_id { quote.clip = fitting.by_pieces(layout, quote.clip) }
-  }
-}
-
-fn refit(edit quotes: List<Quote>, reading_id: Str, text: Str, before: Choices, after: Choices) {
-  if not quotes.any(quote => quote.reading_id == reading_id) { return }
-  if not refitting.do_notes_differ(text, before, after) { return }
-  change = refitting.Change(text, before, after)
-  for edit quote in quotes {
-    if quote.reading_id != reading_id { continue }
-    quote.clip = change.refitted(quote.clip) catch refusal {
-      fail Refused { wording: quote.wording_in(change.before), refusal }
-    }
-  }
-}
-
-fn Quote.wording_in(self, layout: Layout) -> Text {
-  clip = fitting.fitted(layout, @clip)
-  Extract(clip, layout.words_between(clip.from, clip.to), []).wording
+// Approving a mend moves no piece to another word, but any other choice may.
+fn can_move_words(before: Choices, after: Choices) -> Bool {
+  after != Choices { ..before, approved_mends: after.approved_mends }
 }
 
 // She approved a mend of two halves. Skipping a line, renumbering or a change to the notes may put
 // another in place of the second.
-fn drop_stale_approvals(edit choices: Choices, before: Choices, text: Str) {
-  if choices.approved_mends.is_empty() { return }
-  tails_before = Map.of(Layout(text, before).breaks, found => (found.at, found.tail_at))
-  tails = Map.of(Layout(text, choices).breaks, found => (found.at, found.tail_at))
+fn drop_stale_approvals(edit before: LazyLayout, edit after: LazyLayout) {
+  if after.choices.approved_mends.is_empty() { return }
+  (tails_before, tails) = (tails_in(before.get()), tails_in(after.get()))
+  var choices = copy after.choices
   choices.approved_mends.retain((at, _) => tails.has(at) and tails.get(at) == tails_before.get(at))
+  if choices != after.choices { after = LazyLayout(after.text, choices) }
 }
 
-// Older work doesn't say which wording its warnings were accepted for. This records that for one
-// reading, whose text is `text`, so that a change to the reading can open them again.
-fn Notebook.record_accepted_wordings(edit self, reading_id: Str, text: Str) {
-  claim @quotes.size == old @quotes.size
-  claim every index, quote in @quotes {
-    was = (old @quotes)[index].clip
-    identical(quote.clip, Clip {
-      ..was,
-      accepted_wording: was.accepted_wording else quote.clip.accepted_wording,
-    })
-  }
+fn tails_in(layout: Layout) -> Map<Int, Int> {
+  Map.of(layout.breaks, found => (found.at, found.tail_at))
+}
 
-  claim if @readings.any(reading => reading.id == reading_id) {
-    every quote in @quotes {
-      quote.reading_id != reading_id
-        or quote.clip.accepted.is_empty()
-        or quote.clip.accepted_wording is not none
-    }
-  }
-
-  if not @quotes.any(quote => quote.lacks_accepted_wording(reading_id)) { return }
-  layout = Layout(text, @reading(reading_id)?.choices else return)
-  for edit quote in @quotes {
-    if quote.lacks_accepted_wording(reading_id) {
-      quote.clip.accepted_wording = quote.wording_in(layout)
+// Only a change that moves the footnotes rewrites saved clips. reading/refitting.stet says why.
+fn refit(
+  edit quotes: List<Quote>,
+  reading_id: Str,
+  edit before: LazyLayout,
+  edit after: LazyLayout,
+) {
+  if not quotes.any(quote => quote.reading_id == reading_id) { return }
+  if not refitting.do_notes_differ(before.text, before.choices, after.choices) { return }
+  for edit quote in quotes {
+    if quote.reading_id != reading_id { continue }
+    quote.clip = refitting.refitted(quote.clip, before.get(), after.get()) catch refusal {
+      fail Refused { wording: quote.wording_in(before.get()), refusal }
     }
   }
 }
 
-fn Quote.lacks_accepted_wording(self, reading_id: Str) -> Bool {
-  @reading_id == reading_id and not @clip.accepted.is_empty() and @clip.accepted_wording is none
+pub fn Quote.wording_in(self, layout: Layout) -> Text {
+  clip = fitting.fitted(layout, @clip)
+  Extract(clip, layout.words_between(clip.from, clip.to), []).wording
 }
 
 pub fn Notebook.move_chapter(edit self, id: Str, places: Int) {

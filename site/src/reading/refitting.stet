@@ -20,23 +20,16 @@ pub fn do_notes_differ(text: Str, before: Choices, after: Choices) -> Bool {
   note_lines(leaves, before) != note_lines(leaves, after)
 }
 
-// A reading before and after a change.
-pub type Change { pub readonly before: Layout, after: Layout }
-
-pub fn Change.new(text: Str, before: Choices, after: Choices) -> Change {
-  Change { before: Layout(text, before), after: Layout(text, after) }
-}
-
 // The clip with its trims and additions, and with any more of its sentences struck out. It's
 // refused if its first and last kept words would be.
-pub fn Change.refitted(self, saved: Clip) -> Clip {
-  clip = fitted(@before, saved)
-  words = @before.words_between(clip.from, clip.to).filter(word => clip.covers(word))
+pub fn refitted(saved: Clip, before: Layout, after: Layout) -> Clip {
+  clip = fitted(before, saved)
+  words = before.words_between(clip.from, clip.to).filter(word => clip.covers(word))
   pieces = pieces_in(clip, words)
   [from, .., to] = pieces.all else return clip
 
   // A piece that's now skipped has no role here, and doesn't settle which text the clip is from.
-  roles = Map.of(@after.roles_between(from, to), found => found)
+  roles = Map.of(after.roles_between(from, to), found => found)
   unskipped = only(pieces, at => roles.has(at))
   if unskipped.all.is_empty() { return clip }
   note = note_of(unskipped, roles)
@@ -49,9 +42,9 @@ pub fn Change.refitted(self, saved: Clip) -> Clip {
 
   // Its sentences may be new ones, so it takes them in even if every word is struck out.
   anchors = Pieces { all: own.all, kept: if own.kept.is_empty() { own.all } else { own.kept } }
-  var moved = with_sentences(@after, Clip { ..clip, from, to, note }, anchors, staying: skipped)
+  var moved = with_sentences(after, Clip { ..clip, from, to, note }, anchors, staying: skipped)
   extend_cuts(edit moved, clip, words)
-  strand = @after.strand(note)
+  strand = after.strand(note)
   for at in own.kept { keep_whole(edit moved, strand.word(strand.index_of(at)), at) }
   moved
 }
