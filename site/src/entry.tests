@@ -1,8 +1,9 @@
 // Prints a sentence over several pages as a book would, and checks that a trim of what's read back
 // comes to what a plain model says.
+import ./reading/editions { Caution }
 import ./reading/footnotes { Start }
 import ./reading/layout { laid_out }
-import ./reading/reading { Caution, Choices, Reading }
+import ./reading/reading { Choices, Reading }
 import ./reading/selection { Refusal }
 import ./rules/clip { Clip }
 
@@ -48,7 +49,7 @@ fn Book.print(edit self, step: Step) {
   if step.ending == :mark_after { @mark_page() }
 }
 
-const marsh = Reading { id: "marsh", author: "Marsh", title: "", choices: Choices() }
+const marsh = Reading { id: "marsh", author: "Marsh", title: "", choices: Choices.newest() }
 
 fn trimmed(text: Str, steps: [Step]) -> Entry? {
   var choices = marsh.choices
@@ -137,7 +138,7 @@ test "a quotation names just the lines that it skips without her approval, howev
   caution: Caution,
   struck: List<Bool>,
 ) {
-  var text = "", printed = List<Printed>(), choices = Choices { ..Choices(), caution }
+  var text = "", printed = List<Printed>(), choices = Choices { ..Choices.newest(), caution }
   for index, (top, foot) in pages {
     text.add("[p. {41 + index}]\n")
     for line in [top, Printed { outer: :prose, is_skipped: none }, foot] {
@@ -172,7 +173,7 @@ test "a quotation is flagged just if it shows a preface running on with no ellip
   var clip = Clip { from: 0, to: text.size }
   for at, is_struck in struck { clip.set_struck(at, at, is_struck) }
   clip.set_insertion(Int(added_before) % 10, "sic")
-  entry = try entry_for(clip, Layout(text, Choices { ..Choices(), caution }))
+  entry = try entry_for(clip, Layout(text, Choices { ..Choices.newest(), caution }))
   shown = entry.extract.wording.replace("[sic]", "").replace(" ", "")
   expect entry.doubts().has("Pages may be missing") == shown.contains("prefacebook")
 }
@@ -186,7 +187,7 @@ pub fn place_of(layout: Layout, text: Str) -> Int {
 }
 
 // The quotation from the piece `first` to the piece `last`, and then what's to check in it.
-fn clipped(text: Str, first: Str, last: Str, choices: Choices = Choices()) -> List<Text> {
+fn clipped(text: Str, first: Str, last: Str, choices: Choices = Choices.newest()) -> List<Text> {
   layout = laid_out(text, choices: choices)
   clip = selection.clip_of(layout, place_of(layout, first), place_of(layout, last))
   entry = entry_for(clip else return [], layout) else return []
@@ -195,7 +196,7 @@ fn clipped(text: Str, first: Str, last: Str, choices: Choices = Choices()) -> Li
 }
 
 fn starting(page_index: Int, start: Start) -> Choices {
-  Choices { ..Choices(), note_starts: Map.of([page_index], index => (index, start)) }
+  Choices { ..Choices.newest(), note_starts: Map.of([page_index], index => (index, start)) }
 }
 
 test "a quotation passes over notes, whose negations warn it until she approves them" {
@@ -208,7 +209,7 @@ test "a quotation passes over notes, whose negations warn it until she approves 
 
 test "a clip takes in its sentence from the other side of the notes" {
   text = "[p. 41]/Rents rose.12 It is not true that/12 See Darby./[p. 42]/Monck drained the fen."
-  expect clipped(text, "Monck", "fen.", choices: each(Choices(), starting(0, :line(1))))
+  expect clipped(text, "Monck", "fen.", choices: each(Choices.newest(), starting(0, :line(1))))
     == ["“Monck drained the fen.” (Marsh 42)", "Removes “not”"]
 }
 
@@ -328,7 +329,7 @@ type NotedPages = List<NotedPage> where it.size <= 5
 test "the body reads as if its notes weren't there, and each note as if it were alone" (
   pages: NotedPages,
 ) {
-  var text = "", choices = Choices(), line_count = 0, next_note = 1, tail = ""
+  var text = "", choices = Choices.newest(), line_count = 0, next_note = 1, tail = ""
   var body = "", body_doubts = List<Text>(), notes = List<(Text, Text)>()
   for index, page in pages {
     var lines: List<Text> = ["{tail}so"], note_lines = List<Text>()

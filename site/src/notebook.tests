@@ -40,7 +40,7 @@ type Step = approve_all | skip(line: u8, is_skipped: Bool) | pick_page(is_far: B
 test "a mend is approved only if she approved those two halves, and stays so while it stands" (
   steps: List<Step>,
 ) {
-  choices = Choices { ..Choices(), first_page: PageNumber { number: 42 } }
+  choices = Choices { ..Choices.newest(), first_page: PageNumber { number: 42 } }
   var notebook = Notebook {
     ..Notebook(),
     readings: [Reading { id: "r", author: "", title: "", choices }],
@@ -66,7 +66,7 @@ test "a mend is approved only if she approved those two halves, and stays so whi
 // One reading, in which "/" is a line break, and one quotation from it.
 type Work { text: Text, notebook: Notebook }
 
-const saved_choices = Choices { ..Choices(), finds_notes: false }
+const saved_choices = Choices { ..Choices.newest(), finds_notes: false }
 
 fn Work.new(lines: Str, first: Str, last: Str, choices: Choices = saved_choices) -> Work {
   text = lines.replace("/", "\n")
@@ -132,7 +132,7 @@ test "a page that has no notes after all gives a quotation the rest of its sente
     "[p. 41]/It gave off CO2 for/2 years without a pause. None did.",
     "It",
     "for",
-    choices: Choices(),
+    choices: Choices.newest(),
   )
   expect work.shown() == ["“It gave off CO for” (Reed 41)", "without", "None"]
   work.choose(it => it.note_starts[0] = :nowhere)
@@ -143,7 +143,7 @@ test "notes that she had passed over come back between kept words, but not into 
   text = "[p. 41]/So.1 Rents rose in/1 year/[p. 42]/by half."
   (struck, wording) =
     each(("So.1", "Rents rose in 1 year by half."), ("in", "So.1 Rents rose … by half."))
-  var work = Work(text, "So.1", "half.", choices: Choices())
+  var work = Work(text, "So.1", "half.", choices: Choices.newest())
   work.trim(:strike(work.at(struck), work.at(struck)))
   work.choose(it => it.note_starts[0] = :nowhere)
   expect work.shown() == ["“{wording}” (Reed 41–42)"]
@@ -164,7 +164,7 @@ test "a change is refused by a quotation's kept words, and not by those that she
 }
 
 test "so is a renumbering that would part a note, or a skip that would lose its number" {
-  var choices = Choices { ..Choices(), first_page: PageNumber { number: 41 } }
+  var choices = Choices { ..Choices.newest(), first_page: PageNumber { number: 41 } }
   choices.note_starts[1] = :line(3)
   var work =
     Work("So.7/7 It is so/---/[p. 42]/Wages fell./that far.", "It", "far.", choices: choices)
@@ -258,8 +258,12 @@ test "however the notes change, a quotation keeps its words and has a new clip's
 }
 
 test "a note's line that's skipped and then restored is kept again, though it's beside a cut" {
-  var work =
-    Work("[p. 41]/So.1/1 See Darby/on the fens/and Marsh.", "See", "fens", choices: Choices())
+  var work = Work(
+    "[p. 41]/So.1/1 See Darby/on the fens/and Marsh.",
+    "See",
+    "fens",
+    choices: Choices.newest(),
+  )
   work.choose(it => it.skipped_lines[2] = true)
   expect work.shown() == ["“See Darby” (Reed 41n1)"]
   work.choose(it => it.skipped_lines[2] = false)
@@ -299,7 +303,7 @@ fn Work.correct(edit self, corrections: [Correction]) {
 
 // A reading with no quotation yet.
 fn Work.unclipped(lines: Str) -> Work {
-  reading = Reading { id: "r", author: "Reed", title: "", choices: Choices() }
+  reading = Reading { id: "r", author: "Reed", title: "", choices: Choices.newest() }
   Work { text: lines.replace("/", "\n"), notebook: Notebook { ..Notebook(), readings: [reading] } }
 }
 

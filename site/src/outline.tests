@@ -1,4 +1,4 @@
-import ./reading/breaks { Cutting }
+import ./reading/editions { Cutting }
 import ./reading/reading { Choices, Reading }
 import ./reading/selection
 
@@ -27,14 +27,14 @@ test "any text can be laid out, corrected and quoted, and leaves her other quota
     .map(((scrap, joint)) => scraps[Int(scrap) % scraps.size] + joints[Int(joint) % joints.size])
     .join("")
     .replace("#", any_text)
-  var choices = Choices { ..Choices(), cutting }
+  var choices = Choices { ..Choices.newest(), cutting }
   for said in skips { choices.skipped_lines[Int(said.place) % 8] = said.is_so }
   for (page, line) in starts { choices.note_starts[Int(page) % 4] = :line(Int(line) % 8) }
 
   var notebook = Notebook(), layouts = Map<Text, Layout>()
   picked = [Int(ends.0) % 30, Int(ends.1) % 30].sorted()
   for (id, pasted, chosen, first, last) in [
-    ("sound", "[p. 3]\nEels swim.", Choices(), 1, 2),
+    ("sound", "[p. 3]\nEels swim.", Choices.newest(), 1, 2),
     ("odd", text, choices, picked[0], picked[1]),
   ] {
     notebook.readings.push(Reading { id, author: "Reed", title: "", choices: chosen })

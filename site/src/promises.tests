@@ -5,7 +5,7 @@ import ./reading/layout { laid_out }
 import ./reading/reading { Choices }
 
 // Whether she's warned on striking out all of `text`, once she has typed `listed` into the list.
-fn warns(listed: Str, text: Str, choices: Choices = Choices()) -> Bool {
+fn warns(listed: Str, text: Str, choices: Choices = Choices.newest()) -> Bool {
   var clip = Clip { from: 0, to: text.size }
   clip.apply(:strike(clip.from, clip.to))
   entries = [listed].filter_map(negations.entry_for)
@@ -63,7 +63,7 @@ test "a listed word is warned of, whatever is beside it and however it's broken 
 ) {
   listed = listable[Int(choice) % listable.size]
   letters = listed.char_list()
-  var text: Text = neighbors.0.before, choices = Choices()
+  var text: Text = neighbors.0.before, choices = Choices.newest()
   for index, letter in letters {
     split = splits.first_where(split => Int(split.place) % letters.size == index)
     can_break = index > 0 and letters[index - 1] != '\'' and letter != '\''
@@ -110,7 +110,7 @@ test "whatever is taken onto the list is warned of" (picks: List<u8>) {
 }
 
 // All of `text`, with nothing struck out.
-fn quoted(text: Str, choices: Choices = Choices()) -> Text {
+fn quoted(text: Str, choices: Choices = Choices.newest()) -> Text {
   Extract(Clip { from: 0, to: text.size }, laid_out(text, choices: choices).words, []).wording
 }
 
@@ -128,10 +128,10 @@ test "a quotation that runs from part of a preface to page 1 has an ellipsis" {
 }
 
 test "an older reading's preface still runs on, so that its quotations aren't reworded" {
-  expect quoted("[p. v]/They were/[p. 1]/glad.", choices: Choices {}) == "They were glad."
+  expect quoted("[p. v]/They were/[p. 1]/glad.", choices: Choices.oldest()) == "They were glad."
 }
 
-const with_inline_breaks = Choices { ..Choices(), cutting: :pairing_inline }
+const with_inline_breaks = Choices.newest(breaks_inside_lines: true)
 
 fn letters_in(text: Str) -> List<Char> { text.char_list().filter(unicode.is_letter) }
 
@@ -207,7 +207,7 @@ test quoted_inline {
 test "a page break that touches a mark joins no words, unless an older reading had them joined" {
   text = "[p. 41]/were/[Page break]-[p. 42]-glad"
   expect quoted(text, choices: with_inline_breaks) == "were -glad"
-  expect quoted(text, choices: Choices { ..Choices(), cutting: :inline }) == "were-glad"
+  expect quoted(text, choices: Choices { ..Choices.newest(), cutting: :inline }) == "were-glad"
 }
 
 test "half of a split word isn't joined to another word when she skips the other half" {
@@ -253,7 +253,7 @@ test "a negation that's broken over a page is warned of, wherever she starts the
     ("[p. 41]/so.1/1 so {head}|a/b/e/f/g/{tail}", 1, 7),
     ("[p. 41]/so {head}/甲/乙/丙/丁|{tail}", 0, 1),
   )
-  var choices = Choices()
+  var choices = Choices.newest()
   choices.note_starts[page_index] = :line(line)
   halves = laid_out(text, choices: choices).words.filter(word => word.is_among([listed]))
   expect halves.map(word => word.text) == [head, tail]

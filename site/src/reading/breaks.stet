@@ -1,7 +1,7 @@
 // Cuts pasted text into pages.
-import json { Json }
 import unicode
 import ../rules/page_number { PageNumber }
+import ./editions { Cutting }
 import ./inline_marks
 
 // A line of the pasted text, or part of one. `continues_line` is true just after a mark that splits
@@ -19,18 +19,6 @@ pub data Line {
 
 // `mark` is the page number that the break before it gave, as "[p. 41]" does.
 pub data Leaf { mark: PageNumber? = none, lines: List<Line> = [] }
-
-// Clips refer to words by position, so a reading is always cut as it was when it was added. It's
-// numbered as it was, too, since a new jump would change a quotation that runs across it.
-pub type Cutting =
-  | eager  // Older readings also break at longer rules, and between consecutive marks.
-  | careful  // Later ones don't, but may keep a "---" that's beside a mark as the author's text.
-  | merging  // Later ones make that part of the mark's break, but not a form feed after the mark.
-  | inline  // They also break at the marks inside their lines, if she said so.
-  | pairing  // New ones take a mark and one form feed as one break, in either order.
-  | pairing_inline  // They too break at the marks inside their lines, if she says so.
-
-Cutting is Json
 
 pub const form_feed = '\u{c}'
 
@@ -86,15 +74,15 @@ pub fn split(text: Str, cutting: Cutting) -> List<Leaf> {
     and every at in paged.size..pasted.size { pasted[at] is :mark(_) }
 
   // So a line between the marks of two consecutive pages is on the first.
-  claim cutting == :eager or has_no_page_too_many(result)
+  claim not cutting.trusts_marks() or has_no_page_too_many(result)
 
   // Where there are form feeds, a row of hyphens is more likely the rule above a footnote.
   rules_are_breaks = not text.has(form_feed)
   rows = cut_rows(text, cutting)
-  beside_marks = if cutting is :eager | :careful {
-    Set<Int>()
-  } else {
+  beside_marks = if cutting.merges_rules_with_marks() {
     rows_beside_marks(rows, rules_are_breaks)
+  } else {
+    Set<Int>()
   }
 
   var leaves: List<Leaf> = [Leaf {}], line_count = 0, follows_blank = false, follows_break = false
@@ -107,8 +95,8 @@ pub fn split(text: Str, cutting: Cutting) -> List<Leaf> {
   for index, row in rows {
     invariant leaves.size >= 1
     invariant leaves.flat_map(leaf_items) == rows[..index].flat_map(row_items)
-    invariant cutting == :eager or has_no_page_too_many(leaves)
-    invariant cutting == :eager or every earlier, leaf in leaves {
+    invariant not cutting.trusts_marks() or has_no_page_too_many(leaves)
+    invariant not cutting.trusts_marks() or every earlier, leaf in leaves {
       if are_consecutive(leaf.mark, next_mark(rows[index..])) {
         (earlier == leaves.size - 1 and not has_room)
           or any at in earlier + 1..leaves.size { leaves[at].mark is not none }
@@ -119,14 +107,14 @@ pub fn split(text: Str, cutting: Cutting) -> List<Leaf> {
     line = unicode.trim(row.text)
     has_lines = not leaves[leaves.size - 1].lines.is_empty()
     if row.text.has(form_feed) {
-      is_paired = has_lone_mark and cutting is :pairing | :pairing_inline
+      is_paired = has_lone_mark and cutting.pairs_feeds_with_marks()
       if line_count > 0 and has_room and not is_paired { leaves.push(Leaf {}) }
       (has_lone_feed, has_lone_mark) = (not is_paired, false)
     } else if numbered_mark(line) is some(mark) {
       if not has_lines and leaves[leaves.size - 1].mark is none { _ = leaves.pop() }
       prove leaves.flat_map(leaf_items) == done.flat_map(leaf_items)
       leaves.push(Leaf { mark })
-      has_room = cutting == :eager or first_mark(rows[index + 1..]) != mark.plus(1)
+      has_room = not cutting.trusts_marks() or first_mark(rows[index + 1..]) != mark.plus(1)
       (has_lone_feed, has_lone_mark) = (false, not has_lone_feed)
     } else if rules_are_breaks and is_named_break(line) {
       if has_lines and has_room { leaves.push(Leaf {}) }
@@ -138,7 +126,8 @@ pub fn split(text: Str, cutting: Cutting) -> List<Leaf> {
     } else if not (line == "---" and beside_marks.has(index)) {
       // What touches a mark may be a "[Page break]", which is no word's first half. An older
       // reading goes on from the word before that, if there is one.
-      has_first_half = line_count > 0 and not (follows_break and cutting == :pairing_inline)
+      has_first_half =
+        line_count > 0 and not (follows_break and cutting.ends_words_at_named_breaks())
       leaves[leaves.size - 1].lines.push(Line {
         number: line_count,
         text: line,
@@ -159,7 +148,7 @@ pub fn split(text: Str, cutting: Cutting) -> List<Leaf> {
   }
 
   while leaves.size > 1 and leaves[leaves.size - 1].lines.is_empty() {
-    invariant leaves.size >= 1 and (cutting == :eager or has_no_page_too_many(leaves))
+    invariant leaves.size >= 1 and (not cutting.trusts_marks() or has_no_page_too_many(leaves))
     invariant leaves.flat_map(leaf_items).is_prefix_of(pasted)
     invariant every at in leaves.flat_map(leaf_items).size..pasted.size { pasted[at] is :mark(_) }
 
@@ -176,10 +165,10 @@ pub fn rows_of(text: Str) -> List<Text> {
 }
 
 pub fn cut_rows(text: Str, cutting: Cutting) -> List<Row> {
-  claim cutting is :inline | :pairing_inline or result.map(row => row.text) == rows_of(text)
+  claim cutting.breaks_inside_lines or result.map(row => row.text) == rows_of(text)
 
   lines = rows_of(text)
-  if cutting is :inline | :pairing_inline {
+  if cutting.breaks_inside_lines {
     return lines.flat_map(line => inline_marks.cut_at_marks(line))
   }
 
@@ -254,12 +243,10 @@ pub fn is_named_break(line: Str) -> Bool {
 
 fn is_breaking_rule(line: Str, cutting: Cutting) -> Bool {
   claim not result or line.bytes.all(byte => byte == '-')
-  claim cutting == :eager or result == (line == "---")
+  claim not cutting.keeps_long_rules() or result == (line == "---")
 
-  match cutting {
-    :eager => line.starts_with("---") and line.bytes.all(byte => byte == '-')
-    :careful | :merging | :inline | :pairing | :pairing_inline => line == "---"
-  }
+  if cutting.keeps_long_rules() { return line == "---" }
+  line.starts_with("---") and line.bytes.all(byte => byte == '-')
 }
 
 fn undecorated(line: Str) -> Text {

@@ -4,7 +4,7 @@ import ./reading { Choices }
 // Each line that's in a note, after that note's number. A "^" marks one that opens its note, and a
 // "=" a rule. `starts` are the lines at which she starts the notes of each page.
 fn noted(text: Str, starts: [(Int, Start)] = []) -> List<Text> {
-  choices = Choices { ..Choices(), note_starts: Map.of(starts, start => start) }
+  choices = Choices { ..Choices.newest(), note_starts: Map.of(starts, start => start) }
   lines = laid_out(text, choices: choices).sheets.flat_map(sheet => sheet.lines)
   lines.filter_map(line => {
     NoteLine { note, kind, .. } = try line.footnote
@@ -42,7 +42,7 @@ test "a skipped line neither calls a note nor opens one" {
 }
 
 test "a saved reading has no notes until she starts some" {
-  var choices = Choices {}
+  var choices = Choices.oldest()
   text = "[p. 41]/rose.1/1 See|fell.2/2 Ibid."
   expect laid_out(text, choices: choices).sheets.all(sheet => sheet.lines[1].footnote is none)
   choices.note_starts[1] = :line(3)

@@ -1,5 +1,5 @@
 // In these texts, "|" is a page break and "/" a line break.
-pub fn laid_out(text: Str, choices: Choices = Choices()) -> Layout {
+pub fn laid_out(text: Str, choices: Choices = Choices.newest()) -> Layout {
   Layout(text.replace("|", "\u{c}").replace("/", "\n"), choices)
 }
 
@@ -17,14 +17,14 @@ test "a word is mended across a footer and a header, and is on both pages" {
 }
 
 test "her choice of a mend replaces the proposal" {
-  var choices = Choices()
+  var choices = Choices.newest()
   choices.approved_mends[laid_out(over_the_page).breaks[0].at] = :keep_hyphen
   layout = laid_out(over_the_page, choices: choices)
   expect body(layout)[1] == "inde-pendence" and layout.breaks[0].is_approved
 }
 
 test "a broken negation is one however it's mended" {
-  var choices = Choices()
+  var choices = Choices.newest()
   choices.approved_mends[1] = each(Mend.all)
   layout = laid_out(each("nev-/er", "not-/quite", "no-/th-/ing", "does-/n’t"), choices: choices)
   expect layout.words.size == 1 and layout.words[0].is_among(negations.usual)
@@ -54,7 +54,7 @@ test "a dash parts words, and gains no space" {
 }
 
 test "only a line at the edge of a page can be skipped" {
-  var choices = Choices()
+  var choices = Choices.newest()
   for line in 0..7 { choices.skipped_lines[line] = true }
   expect body(laid_out("a/b/e/middle/f/g/h", choices: choices)) == ["middle"]
 }
@@ -76,7 +76,7 @@ test "the words have just the letters of the lines that aren't skipped" (
   choices: List<Bool>,
 ) {
   text = scraps.map(scrap => "{scrap.text}").join("")
-  var chosen = Choices()
+  var chosen = Choices.newest()
   for line, is_skipped in choices { chosen.skipped_lines[line] = is_skipped }
   layout = laid_out(text, choices: chosen)
   lines = layout.sheets.flat_map(sheet => sheet.lines)
@@ -90,7 +90,7 @@ test "the words have just the letters of the lines that aren't skipped" (
 }
 
 // The author's words and any stand-in for missing pages, each with its page.
-fn placed(text: Str, choices: Choices = Choices()) -> List<(Text, Int)> {
+fn placed(text: Str, choices: Choices = Choices.newest()) -> List<(Text, Int)> {
   quoted = laid_out(text, choices: choices).words.filter(word => word.role != :skipped)
   quoted.map(word => (word.text, word.first_page.number))
 }
@@ -124,7 +124,12 @@ test "a word between the marks of two consecutive pages is on the first of them"
   }
 
   if not has_form_feeds { text = text.replace("|", "--- Page break ---") }
-  choices = if is_older { Choices { cutting: :careful } } else { Choices() }
+  choices = if is_older {
+    Choices { ..Choices.oldest(), cutting: :careful }
+  } else {
+    Choices.newest()
+  }
+
   expect placed("{text}[p. {41 + pages.size}]", choices: choices) == expected
 }
 

@@ -139,6 +139,6 @@ pub fn page_numbers(leaves: [Leaf], choices: Choices) -> List<PageNumber> {
 
   // Marks stay as they are if the unmarked pages that open the reading still come before them.
   first_marked = leaves.find_where(leaf => leaf.mark is not none) else return shifted
-  if first_marked == 0 or wanted > first or choices.cutting == :eager { return shifted }
+  if first_marked == 0 or wanted > first or not choices.cutting.trusts_marks() { return shifted }
   shifted[..first_marked] + found[first_marked..]
 }

@@ -1,7 +1,8 @@
 // Mends a text's marks before it's added. Cutting the text another way would move saved clips.
 import unicode
 import ../rules/page_number { PageNumber }
-import ./breaks { Cutting, Row, form_feed }
+import ./breaks { Row, form_feed }
+import ./editions { Cutting }
 
 type Kind = blank | prose | page_break | mark(PageNumber)
 

@@ -1,6 +1,6 @@
 import json { Json }
 import ../rules/page_number { PageNumber }
-import ./breaks { Cutting }
+import ./editions { Caution, Cutting }
 import ./footnotes { Start }
 import ./hyphens { Mend }
 
@@ -11,19 +11,13 @@ pub data Reading {
   author: Text,
   title: Text,
   year: Text = "",
-  choices: Choices = Choices {},
+  choices: Choices = Choices.oldest(),
 }
 
-// How readily something is passed over with no ellipsis. A reading keeps the one that it was added
-// with, since another would reword its quotations.
-pub type Caution =
-  | trusting  // Older readings skip any outer line that has the page's number, or that repeats.
-  | wary      // Later ones need a second sign, and don't run a preface on into page 1.
-  | keen      // New ones also skip a line that has both signs, even if it reads like prose.
-
-// Where she has overruled or approved what the page made of the text.
+// Where she has overruled or approved what the page made of the text. The defaults are for reading
+// saved work that lacks a field, so make one with `Choices.newest`.
 pub data Choices {
-  // These defaults are for older readings. A new one starts from `Choices()`.
+  // These two record the edition of the rules that the reading was added under.
   cutting: Cutting = :eager,
   caution: Caution = :trusting,
   first_page: PageNumber? = none,
@@ -43,12 +37,19 @@ pub data Choices {
 }
 
 Reading is Json
-Caution is Json
 Choices is Json
 
-pub fn Choices.new() -> Choices {
-  Choices { cutting: :pairing, caution: :keen, finds_notes: true }
+// The choices of a reading that's added now, before she has made any but this one.
+pub fn Choices.newest(breaks_inside_lines: Bool = false) -> Choices {
+  Choices {
+    cutting: Cutting.newest(breaks_inside_lines: breaks_inside_lines),
+    caution: Caution.newest(),
+    finds_notes: true,
+  }
 }
+
+// What a reading of the first edition comes to, since it saved none of the fields added later.
+pub fn Choices.oldest() -> Choices { Choices {} }
 
 pub fn Reading.year_label(self) -> Text {
   if @year.is_empty() { "n.d." } else { @year }

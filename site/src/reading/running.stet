@@ -4,9 +4,9 @@ import unicode
 import ../rules/page_number { PageNumber }
 import ../rules/word { without_punctuation }
 import ./breaks { Leaf, Line }
+import ./editions { Caution }
 import ./numbering { edge_lines, letters_of }
 import ./prose
-import ./reading { Caution }
 
 const signs_of_a_notice: List<Text> = [
   "©", "copyright", "http", "www.", "doi:", "downloaded", "rights reserved",
@@ -19,10 +19,10 @@ pub fn running_lines(leaves: [Leaf], numbers: [PageNumber], caution: Caution) ->
   printed = numbering.printed_numbers(leaves)
   shown: List<List<PageNumber>> = List.filled_by(leaves.size, index => {
     found = printed[index] else numbers[index]
-    if caution == :trusting { [found] } else { [found, numbers[index]] }
+    if caution.heeds_cited_number() { [found, numbers[index]] } else { [found] }
   })
 
-  sure = if caution == :keen { numbered_headers(leaves, numbers) } else { Set<Int>() }
+  sure = if caution.finds_prose_headers() { numbered_headers(leaves, numbers) } else { Set<Int>() }
   tops = leaves.map(leaf => leaf.lines.first_items(edge_lines).list())
   feet = leaves.map(leaf => leaf.lines.last_items(edge_lines).reversed())
   var running =
@@ -108,10 +108,12 @@ fn along_edge(
       has_number = numbering.numbers_in(line.text).any(number => shown[index].has(number))
 
       // One sign may be chance, as for "42 men were freed" on page 42, or "No!" on two pages.
-      is_running = match caution {
-        :trusting => has_number or is_repeated
-        :wary | :keen if has_number => is_repeated or prose.is_like_title(line.text)
-        :wary | :keen => is_repeated and (times >= max(3, edges.size / 3) or not is_sentence(line))
+      is_running = if not caution.needs_two_signs() {
+        has_number or is_repeated
+      } else if has_number {
+        is_repeated or prose.is_like_title(line.text)
+      } else {
+        is_repeated and (times >= max(3, edges.size / 3) or not is_sentence(line))
       }
 
       if not is_running { break }

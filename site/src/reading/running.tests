@@ -4,12 +4,12 @@ import ./reading { Choices }
 // In these texts, "|" is a page break and "/" a line break.
 fn skipped_by(caution: Caution, text: Str) -> Text {
   leaves = breaks.split(text.replace("|", "\u{c}").replace("/", "\n"), :pairing)
-  running = running_lines(leaves, numbering.page_numbers(leaves, Choices()), caution)
+  running = running_lines(leaves, numbering.page_numbers(leaves, Choices.newest()), caution)
   lines = leaves.flat_map(leaf => leaf.lines.filter(line => running.has(line.number)))
   lines.map(line => line.text).join("/")
 }
 
-fn skipped(text: Str) -> Text { skipped_by(Choices().caution, text) }
+fn skipped(text: Str) -> Text { skipped_by(Choices.newest().caution, text) }
 
 test skipped {
   "The Title/one/41|42 THE FENS/two|Drainage 43/three" => "41/42 THE FENS/Drainage 43"
@@ -34,7 +34,7 @@ test "a question is a header if it heads page after page" {
 
 test "an older reading's lines are skipped as they always were" {
   text = "[p. 42]/42 The drowned commons/one/No!|two/No!"
-  expect skipped_by(Choices {}.caution, text) == "42 The drowned commons/No!/No!"
+  expect skipped_by(Choices.oldest().caution, text) == "42 The drowned commons/No!/No!"
   expect skipped_by(:wary, "[p. 41]/41 THE FENS./one/41/[p. 42]/42 THE FENS./two/42") == "41/42"
 }
 

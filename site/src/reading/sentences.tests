@@ -6,7 +6,7 @@ import ./reading { Choices }
 import ./selection { clip_of }
 
 // The passage that's clipped by selecting the word "HERE".
-fn widened(text: Str, choices: Choices = Choices()) -> Text {
+fn widened(text: Str, choices: Choices = Choices.newest()) -> Text {
   laid = laid_out(text, choices: choices)
   at = laid.words.first_where(word => word.text.contains("HERE"))?.at else panic("no HERE")
   clip = clip_of(laid, at, at) else panic("no clip")
@@ -105,7 +105,7 @@ test "a clip has its whole sentence and no more, whatever its names and however 
 
 test "dropping or keeping a call moves no sentence's end" {
   (text, from) = each(("Not 3.5 Acres", 1), ("Not 1790.⁵ Acres", 3), ("Not so.5 Acres", 3))
-  var choices = Choices()
+  var choices = Choices.newest()
   choices.dropped_calls[2] = each(true, false)
   expect clip_of(laid_out(text, choices: choices), 3, 3)?.from == from
 }
@@ -156,7 +156,7 @@ test "a sentence that has begun goes on to its stop, however its lines and pages
   }
 
   // A page's only line may repeat by chance, and then she restores it.
-  var choices = Choices { ..Choices(), cutting: :pairing_inline }
+  var choices = Choices.newest(breaks_inside_lines: true)
   for line in 0..text.size { choices.skipped_lines[line] = false }
   passage = widened("{text}HERE lied.", choices: choices)
   expect passage.starts_with(if opening.ends_with("No") { "No " } else { "It is not " })

@@ -4,9 +4,10 @@ import ../rules/page_number { PageNumber }
 import ../rules/word { Call, Note, Role, has_word }
 import ./breaks { Leaf }
 import ./calls
+import ./editions { Caution }
 import ./footnotes { Kind, NoteLine, is_as_said }
 import ./numbering
-import ./reading { Caution, Choices }
+import ./reading { Choices }
 import ./rivals
 import ./running
 
@@ -92,7 +93,7 @@ spec fn is_jump(from: PageNumber, to: PageNumber, caution: Caution) -> Bool {
   if from.is_arabic == to.is_arabic {
     to.number != from.number + 1
   } else {
-    caution != :trusting or from.is_arabic or to.number != 1
+    caution.jumps_after_preface() or from.is_arabic or to.number != 1
   }
 }
 
@@ -169,7 +170,7 @@ pub fn sheets_of(text: Str, choices: Choices) -> List<Sheet> {
   }
 
   // In a new reading, two pages run on only if no book could have another between them.
-  claim choices.caution == :trusting or every index in 1..result.size {
+  claim not choices.caution.jumps_after_preface() or every index in 1..result.size {
     result[index].follows_gap
       or not any between: PageNumber { result[index - 1].number < between < result[index].number }
   }
@@ -199,10 +200,12 @@ pub fn sheets_of(text: Str, choices: Choices) -> List<Sheet> {
 }
 
 fn jumps_to(index: Int, numbers: [PageNumber], caution: Caution) -> Bool {
-  index > 0 and match caution {
-    :trusting => not numbers[index].follows(numbers[index - 1])
-    :wary | :keen => numbers[index] != numbers[index - 1].plus(1)
-  }
+  index > 0
+    and if caution.jumps_after_preface() {
+      numbers[index] != numbers[index - 1].plus(1)
+    } else {
+      not numbers[index].follows(numbers[index - 1])
+    }
 }
 
 // The lines of a page that aren't its body, by their numbers.

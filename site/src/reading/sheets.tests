@@ -19,7 +19,7 @@ table printed(folio: Folio, number: Int) -> Text {
 // The reading as she adds it. She has to give its first page if no numbers are found, and she
 // answers only what she's asked, from the book's `numbers`.
 fn as_added(text: Str, numbers: [PageNumber], gives_first_page: Bool) -> List<Sheet> {
-  var choices = Choices()
+  var choices = Choices.newest()
   leaves = breaks.split(text, choices.cutting)
   if gives_first_page or numbering.found_numbers(leaves) is none {
     choices.first_page = numbers.first()
@@ -80,6 +80,6 @@ test "a mark and one form feed are one break in either order, and each further o
     number += 1
   }
 
-  sheets = sheets_of(text, Choices())
+  sheets = sheets_of(text, Choices.newest())
   expect sheets.flat_map(sheet => sheet.lines.map(_ => sheet.number.number)) == expected
 }

@@ -19,7 +19,7 @@ const sample = Reading {
   author: "Marsh",
   title: "The Drowned Commons (an invented sample)",
   year: "1998",
-  choices: Choices(),
+  choices: Choices.newest(),
 }
 
 live last_opened = storage.slot<Text>("open reading", "", area: :tab)

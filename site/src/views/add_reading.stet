@@ -25,13 +25,8 @@ var breaks_inside_lines: Bool? = none
 
 live survey = inline_marks.survey(@text)
 
-live choices: Choices = @draft.applied_to(
-  if @breaks_inside_lines == true {
-    Choices { ..Choices(), cutting: :pairing_inline }
-  } else {
-    Choices()
-  }
-)
+live choices: Choices =
+  @draft.applied_to(Choices.newest(breaks_inside_lines: @breaks_inside_lines == true))
 
 live leaves = breaks.split(@text, @choices.cutting)
 live preview = sheets_of(@text, @choices)

@@ -3,7 +3,7 @@ import icons { Icon }
 import ../entry { entry_of }
 import ../notebook { Notebook, Quote }
 import ../reading/layout { Layout }
-import ../reading/reading { Reading }
+import ../reading/reading { Choices, Reading }
 import ../rules/clip { Clip }
 import ../state/desk
 import ./add_reading
@@ -11,7 +11,14 @@ import ./entry_card { Quotation }
 import ./trimmer { Trimmer }
 import ./warnings { Warnings }
 
-const demo_reading = Reading { id: "demo", author: "Marsh", title: "", year: "1998" }
+const demo_reading = Reading {
+  id: "demo",
+  author: "Marsh",
+  title: "",
+  year: "1998",
+  choices: Choices.newest(),
+}
+
 const demo_text = """
   Its ledgers show that the scheme that the pamphlets
   praised so loudly did not raise wages
