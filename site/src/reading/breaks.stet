@@ -2,11 +2,7 @@
 import unicode
 import ../rules/page_number { PageNumber }
 import ./editions { Cutting }
-import ./inline_marks
-
-// A line of the pasted text, or part of one. `continues_line` is true just after a mark that splits
-// a line, and `continues_word` if it splits a word.
-pub data Row { text: Text, continues_line: Bool = false, continues_word: Bool = false }
+import ./rows { Row, cut_rows, form_feed, is_as_it_reads, is_named_break, numbered_mark }
 
 // `number` counts the lines of the whole reading, without blank ones or page breaks.
 pub data Line {
@@ -19,8 +15,6 @@ pub data Line {
 
 // `mark` is the page number that the break before it gave, as "[p. 41]" does.
 pub data Leaf { mark: PageNumber? = none, lines: List<Line> = [] }
-
-pub const form_feed = '\u{c}'
 
 // What a row of the text can put on a page.
 spec type Item = mark(PageNumber) | line([u8])
@@ -76,23 +70,14 @@ pub fn split(text: Str, cutting: Cutting) -> List<Leaf> {
   // So a line between the marks of two consecutive pages is on the first.
   claim not cutting.trusts_marks() or has_no_page_too_many(result)
 
-  // Where there are form feeds, a row of hyphens is more likely the rule above a footnote.
-  rules_are_breaks = not text.has(form_feed)
   rows = cut_rows(text, cutting)
-  beside_marks = if cutting.merges_rules_with_marks() {
-    rows_beside_marks(rows, rules_are_breaks)
-  } else {
-    Set<Int>()
-  }
-
-  var leaves: List<Leaf> = [Leaf {}], line_count = 0, follows_blank = false, follows_break = false
+  merged = rows_merged_with_marks(rows, cutting)
+  var leaves: List<Leaf> = [Leaf {}], line_count = 0, after_line = 0
 
   // Between the marks of two consecutive pages there's no room for another.
   var has_room = true
-
-  // Since the last text, whether there's a form feed that has no mark, or a mark that has none.
-  var has_lone_feed = false, has_lone_mark = false
   for index, row in rows {
+    invariant 0 <= after_line <= index
     invariant leaves.size >= 1
     invariant leaves.flat_map(leaf_items) == rows[..index].flat_map(row_items)
     invariant not cutting.trusts_marks() or has_no_page_too_many(leaves)
@@ -104,44 +89,28 @@ pub fn split(text: Str, cutting: Cutting) -> List<Leaf> {
     }
 
     spec done = leaves
-    line = unicode.trim(row.text)
     has_lines = not leaves[leaves.size - 1].lines.is_empty()
-    if row.text.has(form_feed) {
-      is_paired = has_lone_mark and cutting.pairs_feeds_with_marks()
-      if line_count > 0 and has_room and not is_paired { leaves.push(Leaf {}) }
-      (has_lone_feed, has_lone_mark) = (not is_paired, false)
-    } else if numbered_mark(line) is some(mark) {
-      if not has_lines and leaves[leaves.size - 1].mark is none { _ = leaves.pop() }
-      prove leaves.flat_map(leaf_items) == done.flat_map(leaf_items)
-      leaves.push(Leaf { mark })
-      has_room = not cutting.trusts_marks() or first_mark(rows[index + 1..]) != mark.plus(1)
-      (has_lone_feed, has_lone_mark) = (false, not has_lone_feed)
-    } else if rules_are_breaks and is_named_break(line) {
-      if has_lines and has_room { leaves.push(Leaf {}) }
-      follows_break = true
-    } else if rules_are_breaks and has_room and is_breaking_rule(line, cutting) {
-      if has_lines { leaves.push(Leaf {}) }
-    } else if line.is_empty() {
-      follows_blank = true
-    } else if not (line == "---" and beside_marks.has(index)) {
-      // What touches a mark may be a "[Page break]", which is no word's first half. An older
-      // reading goes on from the word before that, if there is one.
-      has_first_half =
-        line_count > 0 and not (follows_break and cutting.ends_words_at_named_breaks())
-      leaves[leaves.size - 1].lines.push(Line {
-        number: line_count,
-        text: line,
-        follows_blank,
-        continues_line: row.continues_line,
-        continues_word: row.continues_word and has_first_half,
-      })
-
-      line_count += 1
-      (follows_blank, follows_break, has_lone_feed, has_lone_mark) = (false, false, false, false)
-      spec last = leaves.size - 1
-      prove leaf_items(leaves[last]) == leaf_items(done[last]) + line_items(line)
-      prove leaves == done[..last] + [leaves[last]] and done == done[..last] + [done[last]]
-      prove leaves.flat_map(leaf_items) == done.flat_map(leaf_items) + line_items(line)
+    prove is_as_it_reads(row)
+    match row.kind {
+      :blank => {}
+      :form_feed | :rule(_) if merged.has(index) => {}
+      :form_feed => if line_count > 0 and has_room { leaves.push(Leaf {}) }
+      :named_break => if has_lines and has_room { leaves.push(Leaf {}) }
+      :rule(true) if has_room => if has_lines { leaves.push(Leaf {}) }
+      :mark(mark) => {
+        if not has_lines and leaves[leaves.size - 1].mark is none { _ = leaves.pop() }
+        prove leaves.flat_map(leaf_items) == done.flat_map(leaf_items)
+        leaves.push(Leaf { mark })
+        has_room = not cutting.trusts_marks() or first_mark(rows[index + 1..]) != mark.plus(1)
+      }
+      :prose | :rule(_) => {
+        last = leaves.size - 1
+        leaves[last].lines.push(line_of(row, line_count, rows[after_line..index], cutting))
+        (line_count, after_line) = (line_count + 1, index + 1)
+        prove leaf_items(leaves[last]) == leaf_items(done[last]) + row_items(row)
+        prove leaves == done[..last] + [leaves[last]] and done == done[..last] + [done[last]]
+        prove leaves.flat_map(leaf_items) == done.flat_map(leaf_items) + row_items(row)
+      }
     }
 
     prove leaves.flat_map(leaf_items) == done.flat_map(leaf_items) + row_items(row)
@@ -158,60 +127,66 @@ pub fn split(text: Str, cutting: Cutting) -> List<Leaf> {
   leaves
 }
 
-// The text's lines, with each form feed as a line of its own.
-pub fn rows_of(text: Str) -> List<Text> {
-  plain = text.replace("\r\n", "\n").replace("\r", "\n").replace("\u{c}", "\n\u{c}\n")
-  plain.lines().map(row => "{row}")
-}
-
-pub fn cut_rows(text: Str, cutting: Cutting) -> List<Row> {
-  claim cutting.breaks_inside_lines or result.map(row => row.text) == rows_of(text)
-
-  lines = rows_of(text)
-  if cutting.breaks_inside_lines {
-    return lines.flat_map(line => inline_marks.cut_at_marks(line))
+// `gap` has the rows between this line and the one before.
+fn line_of(row: Row, number: Int, gap: [Row], cutting: Cutting) -> Line {
+  // What touches a mark may be a "[Page break]", which is no word's first half. An older reading
+  // goes on from the word before that, if there is one.
+  is_parted = cutting.ends_words_at_named_breaks() and gap.any(other => other.kind is :named_break)
+  Line {
+    number,
+    text: unicode.trim(row.text),
+    follows_blank: gap.any(other => other.kind is :blank),
+    continues_line: row.continues_line,
+    continues_word: row.continues_word and number > 0 and not is_parted,
   }
-
-  lines.map(line => Row { text: line })
 }
 
-// The indexes of the rows that no text parts from a mark, before it or after.
-fn rows_beside_marks(rows: [Row], rules_are_breaks: Bool) -> Set<Int> {
-  var beside = Set<Int>(), after_text = 0, follows_mark = false
-  for index, row in rows {
-    line = unicode.trim(row.text)
-    if numbered_mark(line) is not none {
-      if not follows_mark {
-        for earlier in after_text..index { beside.add(earlier) }
-      }
+// The indexes of the rules and form feeds that are part of a mark's break.
+fn rows_merged_with_marks(rows: [Row], cutting: Cutting) -> Set<Int> {
+  var merged = Set<Int>()
+  if cutting.merges_rules_with_marks() { merged.extend(rules_beside_marks(rows)) }
+  if cutting.pairs_feeds_with_marks() { merged.extend(feeds_after_marks(rows)) }
+  merged
+}
 
-      follows_mark = true
-    } else if not (line.is_empty()
-        or line == "---"
-        or (rules_are_breaks and is_named_break(line))) {
-      (after_text, follows_mark) = (index + 1, false)
-    } else if follows_mark {
-      beside.add(index)
+// The rules that no prose parts from a mark, before it or after.
+fn rules_beside_marks(rows: [Row]) -> List<Int> {
+  var beside = List<Int>(), waiting = List<Int>(), follows_mark = false
+  for index, row in rows {
+    match row.kind {
+      :prose => (waiting, follows_mark) = ([], false)
+      :rule(_) => if follows_mark { beside.push(index) } else { waiting.push(index) }
+      :mark(_) => {
+        beside.extend(waiting)
+        (waiting, follows_mark) = ([], true)
+      }
+      :blank | :form_feed | :named_break => {}
     }
   }
 
   beside
 }
 
-// Reads a line such as "[p. 41]" or "--- Page 41 ---". Neither "[41]" nor "(p. 41)" counts, since
-// those are how an author cites someone else.
-pub fn numbered_mark(line: Str) -> PageNumber? {
-  // No line of prose is taken for a mark.
-  claim result is none or line.starts_with("--") or line.starts_with("==") or line.starts_with("[")
+// Since the last prose, what has come without the other half of its break.
+type Unpaired = nothing | feed | mark
 
-  is_ruled = line.starts_with("--") or line.starts_with("==")
-  if not is_ruled and not (line.starts_with("[") and line.ends_with("]")) { return none }
-  inside = undecorated(line)
-  for prefix in ["page", "pg.", "pg", "p."] {
-    if inside.strip_prefix(prefix) is some(rest) { return PageNumber.read(rest.trim()) }
+// The first form feed after each mark that had none of its own before it.
+fn feeds_after_marks(rows: [Row]) -> List<Int> {
+  var feeds = List<Int>(), unpaired = Unpaired.nothing
+  for index, row in rows {
+    match (row.kind, unpaired) {
+      (:form_feed, :mark) => {
+        feeds.push(index)
+        unpaired = :nothing
+      }
+      (:prose, _) | (:mark(_), :feed) => unpaired = :nothing
+      (:form_feed, _) => unpaired = :feed
+      (:mark(_), _) => unpaired = :mark
+      (:blank | :named_break | :rule(_), _) => {}
+    }
   }
 
-  if is_ruled { PageNumber.read(inside) } else { none }
+  feeds
 }
 
 spec fn next_mark(rows: [Row]) -> PageNumber? {
@@ -224,31 +199,12 @@ spec fn next_mark(rows: [Row]) -> PageNumber? {
 }
 
 fn first_mark(rows: [Row]) -> PageNumber? {
+  proved require every row in rows { is_as_it_reads(row) }
   claim result == next_mark(rows)
 
   for row in rows {
-    if not row.text.has(form_feed) and numbered_mark(unicode.trim(row.text)) is some(mark) {
-      return mark
-    }
+    if row.kind is :mark(mark) { return mark }
   }
 
   none
-}
-
-pub fn is_named_break(line: Str) -> Bool {
-  claim not result or line.starts_with("---") or line.starts_with("[")
-
-  (line.starts_with("---") or line.starts_with("[")) and undecorated(line) == "page break"
-}
-
-fn is_breaking_rule(line: Str, cutting: Cutting) -> Bool {
-  claim not result or line.bytes.all(byte => byte == '-')
-  claim not cutting.keeps_long_rules() or result == (line == "---")
-
-  if cutting.keeps_long_rules() { return line == "---" }
-  line.starts_with("---") and line.bytes.all(byte => byte == '-')
-}
-
-fn undecorated(line: Str) -> Text {
-  unicode.trim_where(line, c => c is '-' | '=' | '[' | ']' | ' ').lower_ascii()
 }

@@ -1,3 +1,5 @@
+import ./rows { rows_of }
+
 // Writes each page as its mark and its lines, as in "41:a,b".
 fn pages_by(cutting: Cutting, text: Str) -> Text {
   described = split(text, cutting).map(leaf => {

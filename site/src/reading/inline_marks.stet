@@ -2,7 +2,11 @@
 // page, so the student is asked which these are.
 import unicode
 import ../rules/word { has_word }
-import ./breaks { Row, numbered_mark }
+import ./rows { numbered_mark, rows_of }
+
+// A line, or part of one. `continues_line` is true just after a mark that splits a line, and
+// `continues_word` if it splits a word.
+pub data Segment { text: Text, continues_line: Bool = false, continues_word: Bool = false }
 
 // Where a mark is in its line, in bytes.
 data Place { from: Int, until: Int }
@@ -27,7 +31,7 @@ pub data Survey { count: Int, before: Text, mark: Text, after: Text }
 const context_chars = 40
 
 pub fn survey(text: Str) -> Survey? {
-  lines = breaks.rows_of(text)
+  lines = rows_of(text)
   line = try lines.first_where(other => not places_in(other).is_empty())
   first = places_in(line)[0]
   before = Text.from_chars(line[..first.from].char_list().last_items(context_chars))
@@ -40,34 +44,34 @@ pub fn survey(text: Str) -> Survey? {
   }
 }
 
-// The line, with each of its marks as a row of its own.
-pub fn cut_at_marks(line: Str) -> List<Row> {
+// The line, with each of its marks as a segment of its own.
+pub fn cut_at_marks(line: Str) -> List<Segment> {
   places = places_in(line)
-  if places.is_empty() { return [Row { text: line }] }
-  var rows: List<Row> = [Row { text: line[..places[0].from] }], last_text = 0
+  if places.is_empty() { return [Segment { text: line }] }
+  var segments: List<Segment> = [Segment { text: line[..places[0].from] }], last_text = 0
   for index, place in places {
-    rows.push(Row { text: line[place.from..place.until] })
+    segments.push(Segment { text: line[place.from..place.until] })
     after = line[place.until..(places.get(index + 1)?.from else line.size)]
-    (before, next) = sides_of_mark(rows[last_text].text, after)
-    rows[last_text].text = before
-    if not next.text.is_empty() { last_text = rows.size }
-    rows.push(Row { ..next, continues_line: index > 0 or not before.is_blank() })
+    (before, next) = sides_of_mark(segments[last_text].text, after)
+    segments[last_text].text = before
+    if not next.text.is_empty() { last_text = segments.size }
+    segments.push(Segment { ..next, continues_line: index > 0 or not before.is_blank() })
   }
 
-  rows.filter(row => not row.text.is_blank())
+  segments.filter(segment => not segment.text.is_blank())
 }
 
-// What comes before a mark, and the row after it. Punctuation crosses it to stay with its word.
-fn sides_of_mark(before: Str, after: Str) -> (Text, Row) {
-  if numbered_mark(unicode.trim(before)) is not none { return (before, Row { text: after }) }
+// What comes before a mark, and the segment after it. Punctuation crosses it to stay with its word.
+fn sides_of_mark(before: Str, after: Str) -> (Text, Segment) {
+  if numbered_mark(unicode.trim(before)) is not none { return (before, Segment { text: after }) }
   (start, head) = unicode.split_suffix_where(before, c => not c.is_space())
   (tail, rest) = unicode.split_prefix_where(after, c => not c.is_space())
   match (has_word(head), has_word(tail)) {
-    (true, true) if after.strip_prefix("—") is some(next) => ("{before}—", Row { text: next })
-    (true, true) => (before, Row { text: after, continues_word: are_one_word(before, after) })
-    (true, false) => (before + tail, Row { text: rest })
-    (false, true) => (start, Row { text: head + after })
-    (false, false) => (before, Row { text: after })
+    (true, true) if after.strip_prefix("—") is some(next) => ("{before}—", Segment { text: next })
+    (true, true) => (before, Segment { text: after, continues_word: are_one_word(before, after) })
+    (true, false) => (before + tail, Segment { text: rest })
+    (false, true) => (start, Segment { text: head + after })
+    (false, false) => (before, Segment { text: after })
   }
 }
 

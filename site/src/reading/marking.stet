@@ -3,8 +3,8 @@
 import unicode
 import ../rules/page_number { PageNumber }
 import ../rules/word { without_punctuation }
-import ./breaks
 import ./numbering
+import ./rows { rows_of }
 
 pub type Edge = top | foot
 
@@ -45,7 +45,7 @@ fn count_regular(runs: [List<Folio>]) -> Int { runs.flatten().count(folio => fol
 
 fn folios_in(text: Str) -> List<Folio> {
   var folios = List<Folio>(), rows_by_form = Map<Text, Int>()
-  for row, line in breaks.rows_of(text) {
+  for row, line in rows_of(text) {
     numbers = numbering.numbers_in(unicode.trim(line))
     if numbers.is_empty() { continue }
     words = unicode.words(line).map(word => without_punctuation(word).lower_ascii())
@@ -112,7 +112,7 @@ fn best_link(folio: Folio, earlier: [Link], by_number: Map<PageNumber, List<Int>
 
 // The text with a mark such as "[p. 42]" where each page begins.
 pub fn with_marks(text: Str, edge: Edge) -> Text {
-  var rows = breaks.rows_of(text)
+  var rows = rows_of(text)
   for _, start in reverse page_starts(runs_of_folios(text).flatten(), edge) {
     rows.insert(start.row, "[p. {start.number.label()}]")
   }

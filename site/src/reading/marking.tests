@@ -1,3 +1,5 @@
+import ./breaks
+
 // In these texts, "/" is a line break.
 fn marked(text: Str, edge: Edge) -> Text {
   with_marks(text.replace("/", "\n"), edge).replace("\n", "/")

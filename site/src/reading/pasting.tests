@@ -1,3 +1,4 @@
+import ./breaks
 import ./marking { Edge }
 
 // The text as she adds it, once she has done what the dialog asks.
