@@ -73,19 +73,19 @@ pub fn cite(extract: Extract, reading: Reading, style: Style) -> Text? {
   claim (result is none) == (extract.pages is none)
 
   // It prints the extract's first and last pages and any footnote that it's from, and then nothing
-  // but the notes on the author's marks.
+  // but the remarks on the author's marks.
   claim if result is some(reference) and extract.pages is some(pages) {
     reference.bytes
       == opening(reading, style, pages.first == pages.last)
         + span(pages, style)
         + naming(extract.note, style)
-        + notes_on(extract).bytes
+        + remarks_on(extract).bytes
         + ")".bytes
   }
 
-  source = source_of(reading, try extract.pages, style)
+  source = author_and_pages(reading, try extract.pages, style)
   footnote = extract.note.map(note => name_of(note, style)) else ""
-  "({source}{footnote}{notes_on(extract)})"
+  "({source}{footnote}{remarks_on(extract)})"
 }
 
 fn name_of(note: Note, style: Style) -> Text {
@@ -99,7 +99,7 @@ fn name_of(note: Note, style: Style) -> Text {
   }
 }
 
-fn source_of(reading: Reading, pages: PageRange, style: Style) -> Text {
+fn author_and_pages(reading: Reading, pages: PageRange, style: Style) -> Text {
   (author, year) = (reading.author, reading.year_label())
   match style {
     :apa => "{author}, {year}, {pages.reference()}"
@@ -127,23 +127,23 @@ fn chicago_range(pages: PageRange) -> Text {
 }
 
 // A reader takes every ellipsis and bracket to be the student's, unless they're told otherwise.
-fn notes_on(extract: Extract) -> Text {
-  // A note can't be read as part of the pages.
+fn remarks_on(extract: Extract) -> Text {
+  // A remark can't be read as part of the pages.
   claim result.is_empty() or result.starts_with("; ")
 
   original = extract.kept.map(word => word.text).join(" ")
-  var notes = ""
+  var remarks = ""
   if count_ellipses(original) > 0 {
     are_all = count_ellipses(extract.wording) == count_ellipses(original)
-    notes.add(if are_all { "; ellipsis in original" } else { "; some ellipses in original" })
+    remarks.add(if are_all { "; ellipsis in original" } else { "; some ellipses in original" })
   }
 
   if count_brackets(original) > 0 {
     are_all = count_brackets(extract.wording) == count_brackets(original)
-    notes.add(if are_all { "; brackets in original" } else { "; some brackets in original" })
+    remarks.add(if are_all { "; brackets in original" } else { "; some brackets in original" })
   }
 
-  notes
+  remarks
 }
 
 fn count_ellipses(text: Str) -> Int { text.count("…") + text.count("...") + text.count(". . .") }

@@ -2,7 +2,7 @@
 import ./citation
 import ./notebook { Notebook, Quote }
 import ./reading/fitting { fitted }
-import ./reading/layout { Break, Layout }
+import ./reading/layout { MendedHyphen, Layout }
 import ./reading/note_blocks { NoteBlock }
 import ./reading/skips { Skip }
 import ./rules/clip { Clip }
@@ -18,7 +18,7 @@ pub data Entry {
   // This is none if every word has been struck out.
   citation: Text?,
   // The mended hyphens among the kept words.
-  breaks: List<Break>,
+  mended_hyphens: List<MendedHyphen>,
   // The skipped lines between the start of the first kept word and the end of the last.
   skips: List<Skip>,
   // The pages' notes that it passes over, or comes from.
@@ -72,16 +72,16 @@ pub fn entry_of(quote: Quote, notebook: Notebook, layout: Layout) -> Entry? {
   words = layout.words_between(clip.from, clip.to)
   proof a_stretch_is_enough(clip, words, layout.words, notebook.negations)
   extract = Extract(clip, words, notebook.negations)
-  breaks = breaks_among(layout.breaks, extract.kept)
+  mended_hyphens = hyphens_among(layout.mended_hyphens, extract.kept)
   Entry {
     id: quote.id,
     quote,
     clip,
     citation: citation.cite(extract, reading, notebook.style),
     skips: skips_among(layout.skips, extract.kept),
-    notes: notes_among(layout.notes, extract.kept),
+    notes: note_blocks_among(layout.notes, extract.kept),
     extract,
-    breaks,
+    mended_hyphens,
   }
 }
 
@@ -91,21 +91,21 @@ fn skips_among(skipped: [Skip], kept: [Word]) -> List<Skip> {
   skipped.filter(skip => first.at < skip.at < last.last)
 }
 
-fn notes_among(blocks: [NoteBlock], kept: [Word]) -> List<NoteBlock> {
+fn note_blocks_among(blocks: [NoteBlock], kept: [Word]) -> List<NoteBlock> {
   first = kept.first() else return []
   last = kept[kept.size - 1]
   blocks.filter(block => first.at <= block.last and block.at <= last.last)
 }
 
-fn breaks_among(breaks: [Break], kept: [Word]) -> List<Break> {
-  claim result == breaks.filter(
+fn hyphens_among(hyphens: [MendedHyphen], kept: [Word]) -> List<MendedHyphen> {
+  claim result == hyphens.filter(
     found => kept.any(word => word.role == found.role and word.at <= found.at <= word.last)
   )
 
-  // Most of a reading's breaks are ruled out by these two, without a search of the words.
+  // Most of a reading's hyphens are ruled out by these two, without a search of the words.
   from = kept.map(word => word.at).min() else return []
   to = kept.map(word => word.last).max() else return []
-  breaks.filter(
+  hyphens.filter(
     found => from <= found.at <= to and kept.any(word => word.has_piece(found.at, found.role))
   )
 }
@@ -160,7 +160,7 @@ pub fn Entry.doubts(self) -> List<Text> {
       and (every call in @extract.calls() {
         call.is_approved or not (call.is_dropped or call.is_noted)
       })
-      and every found in @breaks { found.is_approved })
+      and every found in @mended_hyphens { found.is_approved })
 
   var doubts = @extract.open_warnings().map(warning => "Removes “{warning.word.bare()}”")
   doubts += @skips.filter(skip => not skip.is_approved).map(skip => "Skips “{skip.text}”")
@@ -173,7 +173,7 @@ pub fn Entry.doubts(self) -> List<Text> {
     "Keeps the possible call {call.number} in “{call.stem}{call.digits}”"
   })
 
-  mended = @breaks.filter(found => not found.is_approved)
+  mended = @mended_hyphens.filter(found => not found.is_approved)
   doubts += mended.map(found => "Approve “{found.spelled(found.mend)}”")
   if not @extract.cites_every_word() { doubts.push("Pages out of order") }
   if @extract.may_lack_pages { doubts.push("Pages may be missing") }

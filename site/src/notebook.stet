@@ -22,7 +22,8 @@ pub data Quote {
   reading_id: Text,
   clip: Clip,
   chapter_id: Text? = none,
-  note: Text = "",
+  // Her note to herself. It's saved as "note", which everywhere else in the code is a footnote.
+  memo: Text = "",
 }
 
 pub data Notebook {
@@ -34,7 +35,7 @@ pub data Notebook {
 }
 
 Chapter is Json
-Quote is Json
+Quote is Json { memo as "note" }
 Notebook is Json
 
 pub fn Notebook.new() -> Notebook { Notebook { negations: negations.usual } }
@@ -117,7 +118,7 @@ fn drop_stale_approvals(edit before: LazyLayout, edit after: LazyLayout) {
 }
 
 fn tails_in(layout: Layout) -> Map<Int, Int> {
-  Map.of(layout.breaks, found => (found.at, found.tail_at))
+  Map.of(layout.mended_hyphens, found => (found.at, found.tail_at))
 }
 
 // Only a change that moves the footnotes rewrites saved clips. reading/refitting.stet says why.

@@ -1,3 +1,4 @@
+import json
 import ./entry { Entry, entry_of, place_of, rents }
 import ./reading/selection
 import ./rules/clip { Edit }
@@ -33,6 +34,11 @@ test "a reading takes only its own quotes with it" {
   expect grouped(notebook) == ["", "d", ""]
 }
 
+test "her memo is read and saved under the name that it has always had" {
+  quote = json.decode<Quote>(`{"id":"q","reading_id":"r","clip":{"from":1,"to":2},"note":"Fish"}`)
+  expect quote.memo == "Fish" and json.encode(quote).ends_with(`,"note":"Fish"}`)
+}
+
 const broken_text = "a com-\nmons and inde-\nFEN LIFE\n---\n58 THE FENS\npendence, drain-\nage"
 
 type Step = approve_all | skip(line: u8, is_skipped: Bool) | pick_page(is_far: Bool)
@@ -46,20 +52,20 @@ test "a mend is approved only if she approved those two halves, and stays so whi
     readings: [Reading { id: "r", author: "", title: "", choices }],
   }
 
-  var approved = Set<(Int, Int)>(), breaks = copy Layout(broken_text, choices).breaks
+  var approved = Set<(Int, Int)>(), hyphens = copy Layout(broken_text, choices).mended_hyphens
   for step in steps {
     notebook.change_reading("r", broken_text, it => match step {
-      :approve_all => for found in breaks { it.choices.approved_mends[found.at] = found.mend }
+      :approve_all => for found in hyphens { it.choices.approved_mends[found.at] = found.mend }
       :skip(line, is_skipped) => it.choices.skipped_lines[Int(line) % 6] = is_skipped
       :pick_page(is_far) => it.choices.picked_pages[1] = PageNumber {
         number: if is_far { 58 } else { 43 },
       }
     })
 
-    breaks = Layout(broken_text, notebook.readings[0].choices).breaks
-    standing = Set.of(breaks.map(found => (found.at, found.tail_at)))
+    hyphens = Layout(broken_text, notebook.readings[0].choices).mended_hyphens
+    standing = Set.of(hyphens.map(found => (found.at, found.tail_at)))
     approved = if step is :approve_all { standing } else { approved.intersection(standing) }
-    expect every found in breaks { found.is_approved == approved.has((found.at, found.tail_at)) }
+    expect every found in hyphens { found.is_approved == approved.has((found.at, found.tail_at)) }
   }
 }
 

@@ -1,6 +1,6 @@
 // Writes a Word document, with only the three parts that one has to have.
 import ./archive { Member }
-import ./manuscript { Block, Kind }
+import ./manuscript { Block, BlockKind }
 
 pub const content_type = "application/vnd.openxmlformats-officedocument.wordprocessingml.document"
 
@@ -37,18 +37,18 @@ pub fn document(blocks: [Block]) -> List<u8> {
   ])
 }
 
-table paragraph_look(kind: Kind) -> Str {
+table paragraph_look(kind: BlockKind) -> Str {
   :heading        => `<w:keepNext/><w:spacing w:before="480" w:after="120"/><w:outlineLvl w:val="0"/>`
   :quotation      => `<w:spacing w:before="240"/><w:ind w:left="567"/>`
-  :doubt or :note => `<w:ind w:left="567"/>`
+  :doubt or :memo => `<w:ind w:left="567"/>`
   :source         => `<w:ind w:left="567" w:hanging="567"/>`
 }
 
-table text_look(kind: Kind) -> Str {
+table text_look(kind: BlockKind) -> Str {
   :heading              => `<w:b/><w:sz w:val="32"/>`
   :quotation or :source => `<w:sz w:val="24"/>`
   :doubt                => `<w:b/><w:color w:val="B8321F"/>`
-  :note                 => `<w:i/>`
+  :memo                 => `<w:i/>`
 }
 
 fn paragraph(block: Block) -> Text {

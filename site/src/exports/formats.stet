@@ -4,7 +4,7 @@ import ./manuscript { Block }
 pub fn plain(blocks: [Block]) -> Text {
   paragraphs(blocks.map(block => match block.kind {
     :heading => "{block.text}\n{"=".repeat(block.text.char_count())}"
-    :quotation | :doubt | :note | :source => block.text
+    :quotation | :doubt | :memo | :source => block.text
   }))
 }
 
@@ -16,7 +16,7 @@ fn markdown_block(block: Block) -> Text {
     :heading => "## {text}"
     :quotation => "> {text}"
     :doubt => "**{text}**"
-    :note => text
+    :memo => text
     :source => "- {text}"
   }
 }
@@ -41,7 +41,7 @@ fn latex_block(block: Block) -> Text {
     :heading => `\section*{` + text + "}"
     :quotation => `\begin{quote}` + "\n{text}\n" + `\end{quote}`
     :doubt => `\textbf{` + text + "}"
-    :note | :source => text
+    :memo | :source => text
   }
 }
 

@@ -4,30 +4,30 @@ import ../entry { Entry }
 import ../outline { Section }
 import ../reading/reading { Reading }
 
-pub type Kind = heading | quotation | doubt | note | source
+pub type BlockKind = heading | quotation | doubt | memo | source
 
-pub data Block { kind: Kind, text: Text }
+pub data Block { kind: BlockKind, text: Text }
 
 spec fn quotations_in(blocks: [Block]) -> [Text] {
   blocks.filter(block => block.kind is :quotation).map(block => block.text)
 }
 
 // A reading that isn't quoted is left out.
-pub fn blocks_of(sections: [Section], readings: [Reading], has_notes: Bool) -> List<Block> {
+pub fn blocks_of(sections: [Section], readings: [Reading], has_memos: Bool) -> List<Block> {
   // Each quotation that has any words is there once, in order, as it's cited. No other is.
   claim quotations_in(result)
     == sections.flat_map(section => section.entries.filter_map(entry => entry.cited()))
 
   // The chapters come first, each with all of its blocks.
-  claim sections.flat_map(section => blocks_under(section, has_notes)).is_prefix_of(result)
+  claim sections.flat_map(section => blocks_under(section, has_memos)).is_prefix_of(result)
 
   var blocks = List<Block>(), quoted = Set<Text>()
   for index, section in sections {
     invariant quotations_in(blocks)
       == sections[..index].flat_map(done => done.entries.filter_map(entry => entry.cited()))
-    invariant blocks == sections[..index].flat_map(done => blocks_under(done, has_notes))
+    invariant blocks == sections[..index].flat_map(done => blocks_under(done, has_memos))
 
-    blocks += blocks_under(section, has_notes)
+    blocks += blocks_under(section, has_memos)
     for entry in section.entries {
       if entry.citation is not none { quoted.add(entry.quote.reading_id) }
     }
@@ -37,19 +37,19 @@ pub fn blocks_of(sections: [Section], readings: [Reading], has_notes: Bool) -> L
 }
 
 // A chapter with nothing to quote is left out.
-fn blocks_under(section: Section, has_notes: Bool) -> List<Block> {
+fn blocks_under(section: Section, has_memos: Bool) -> List<Block> {
   claim quotations_in(result) == section.entries.filter_map(entry => entry.cited())
   claim if result.first() is some(first) {
     first.kind is :heading
       and first.text == section.title
-      and result[1..] == section.entries.flat_map(entry => blocks_for(entry, has_notes))
+      and result[1..] == section.entries.flat_map(entry => blocks_for(entry, has_memos))
   }
 
   var blocks = List<Block>()
   for index, entry in section.entries {
     invariant quotations_in(blocks) == section.entries[..index].filter_map(done => done.cited())
 
-    blocks += blocks_for(entry, has_notes)
+    blocks += blocks_for(entry, has_memos)
   }
 
   if not blocks.is_empty() {
@@ -60,7 +60,7 @@ fn blocks_under(section: Section, has_notes: Bool) -> List<Block> {
 }
 
 // A doubt goes with its quotation, so that exporting isn't a way to lose a warning.
-fn blocks_for(entry: Entry, has_notes: Bool) -> List<Block> {
+fn blocks_for(entry: Entry, has_memos: Bool) -> List<Block> {
   claim if entry.cited() is some(text) {
     quotations_in(result) == [text]
   } else {
@@ -81,8 +81,8 @@ fn blocks_for(entry: Entry, has_notes: Bool) -> List<Block> {
     blocks.push(Block { kind: :doubt, text: "To check: {doubts.join("; ")}" })
   }
 
-  if has_notes and not entry.quote.note.is_empty() {
-    blocks.push(Block { kind: :note, text: "Note: {entry.quote.note}" })
+  if has_memos and not entry.quote.memo.is_empty() {
+    blocks.push(Block { kind: :memo, text: "Note: {entry.quote.memo}" })
   }
 
   blocks

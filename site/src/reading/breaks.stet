@@ -4,8 +4,9 @@ import ../rules/page_number { PageNumber }
 import ./editions { Cutting }
 import ./rows { Row, cut_rows, form_feed, is_as_it_reads, is_named_break, numbered_mark }
 
-// `number` counts the lines of the whole reading, without blank ones or page breaks.
-pub data Line {
+// A line before it's cut into pieces. `number` counts the lines of the whole reading, without blank
+// ones or page breaks.
+pub data PastedLine {
   number: Int,
   text: Text,
   follows_blank: Bool,
@@ -13,8 +14,9 @@ pub data Line {
   continues_word: Bool,
 }
 
-// `mark` is the page number that the break before it gave, as "[p. 41]" does.
-pub data Leaf { mark: PageNumber? = none, lines: List<Line> = [] }
+// A page before it's numbered. `mark` is the number that the break before it gave, as "[p. 41]"
+// does.
+pub data Leaf { mark: PageNumber? = none, lines: List<PastedLine> = [] }
 
 // What a row of the text can put on a page.
 spec type Item = mark(PageNumber) | line([u8])
@@ -128,11 +130,11 @@ pub fn split(text: Str, cutting: Cutting) -> List<Leaf> {
 }
 
 // `gap` has the rows between this line and the one before.
-fn line_of(row: Row, number: Int, gap: [Row], cutting: Cutting) -> Line {
+fn line_of(row: Row, number: Int, gap: [Row], cutting: Cutting) -> PastedLine {
   // What touches a mark may be a "[Page break]", which is no word's first half. An older reading
   // goes on from the word before that, if there is one.
   is_parted = cutting.ends_words_at_named_breaks() and gap.any(other => other.kind is :named_break)
-  Line {
+  PastedLine {
     number,
     text: unicode.trim(row.text),
     follows_blank: gap.any(other => other.kind is :blank),

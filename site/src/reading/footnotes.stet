@@ -2,7 +2,7 @@
 import json { Json }
 import unicode
 import ../rules/word { Note }
-import ./breaks { Line }
+import ./breaks { PastedLine }
 import ./calls
 
 // Where she says that a page's notes start. To approve them is to start them by hand.
@@ -10,12 +10,12 @@ pub type Start = nowhere | line(Int)
 
 Start is Json
 
-pub type Kind =
+pub type NoteLineKind =
   | rule      // The row above a page's notes, which goes with the first of them.
   | numbered  // It begins with its note's number.
   | plain
 
-pub data NoteLine { note: Note, kind: Kind, is_approved: Bool }
+pub data NoteLine { note: Note, kind: NoteLineKind, is_approved: Bool }
 
 pub spec fn is_as_said(line: NoteLine, said: Start?, should_find: Bool) -> Bool {
   if line.is_approved { said is some(:line(_)) } else { said is none and should_find }
@@ -23,8 +23,8 @@ pub spec fn is_as_said(line: NoteLine, said: Start?, should_find: Bool) -> Bool 
 
 // Those of a page's `lines` that are in its notes, by their numbers. The lines include no skipped
 // one, and `carried` is the note that the page could continue.
-pub fn notes_among(
-  lines: [Line],
+pub fn find_notes(
+  lines: [PastedLine],
   said: Start?,
   should_find: Bool,
   carried: Note?,
@@ -61,7 +61,7 @@ pub fn notes_among(
 }
 
 // The index of the notes' first line, or of the rule that's just above it.
-fn start_among(lines: [Line], said: Start?, should_find: Bool) -> Int? {
+fn start_among(lines: [PastedLine], said: Start?, should_find: Bool) -> Int? {
   start = try match said {
     some(:line(number)) => lines.find_where(line => line.number >= number)
     some(:nowhere) => none
@@ -76,7 +76,7 @@ fn start_among(lines: [Line], said: Start?, should_find: Bool) -> Int? {
 }
 
 // The first line that begins with the number of a possible call above it.
-fn first_called(lines: [Line]) -> Int? {
+fn first_called(lines: [PastedLine]) -> Int? {
   // Few lines begin with a number, so most pages' words are never looked at.
   var called = Set<Int>(), searched = 0
   for index, line in lines {
@@ -91,7 +91,7 @@ fn first_called(lines: [Line]) -> Int? {
 
 // Notes that she starts by hand may begin in the middle of one, even at a line such as "300 acres".
 // So a number that's called, or that's due, is believed before any other.
-fn first_numbered(noted: [Line], called: [Int], carried: Note?) -> Int? {
+fn first_numbered(noted: [PastedLine], called: [Int], carried: Note?) -> Int? {
   numbers = noted.map(opening_number)
   due = carried?.number.map(number => number + 1)
   var first = numbers.find_where(
@@ -108,7 +108,7 @@ fn first_numbered(noted: [Line], called: [Int], carried: Note?) -> Int? {
 }
 
 // A small letter after a number is a sign of running text, if there's any for it to go on from.
-fn first_likely(noted: [Line], carried: Note?) -> Int? {
+fn first_likely(noted: [PastedLine], carried: Note?) -> Int? {
   for index, line in noted {
     if opening_number(line) is none { continue }
     (small, _) = unicode.split_prefix_where(unicode.words(line.text)[1], unicode.is_lower)
@@ -118,15 +118,15 @@ fn first_likely(noted: [Line], carried: Note?) -> Int? {
   none
 }
 
-fn calls_in(lines: [Line]) -> List<Int> {
+fn calls_in(lines: [PastedLine]) -> List<Int> {
   lines.flat_map(line => unicode.words(line.text).filter_map(calls.called_by))
 }
 
 // The number of a line that begins with one, then an optional full stop, a space and text.
-fn opening_number(line: Line) -> Int? {
+fn opening_number(line: PastedLine) -> Int? {
   (first, rest) = unicode.split_prefix_where(line.text, c => not c.is_space())
   if rest.is_empty() { return none }
   calls.number_of(first.strip_suffix(".") else first)
 }
 
-fn is_rule(line: Line) -> Bool { line.text.bytes.all(byte => byte is '-' | '_' | ' ') }
+fn is_rule(line: PastedLine) -> Bool { line.text.bytes.all(byte => byte is '-' | '_' | ' ') }

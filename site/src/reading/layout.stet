@@ -10,12 +10,12 @@ import ./joining {
 import ./note_blocks { NoteBlock, are_all_gathered, blocks_in }
 import ./reading { Choices }
 import ./sheets { Line, Part, Piece, Sheet, are_rising, parts_of, sheets_of }
-import ./skips { Skip, are_all_noted, skips_in }
+import ./skips { Skip, are_all_listed, skips_in }
 
 part proofs/layout
 
 // A hyphen at the end of a line. `at` and `tail_at` are the pieces on each side of it.
-pub data Break {
+pub data MendedHyphen {
   key at: Int,
   tail_at: Int,
   page: PageNumber,
@@ -26,7 +26,7 @@ pub data Break {
   is_approved: Bool,
 }
 
-pub fn Break.mended(self, mend: Mend) -> Text {
+pub fn MendedHyphen.mended(self, mend: Mend) -> Text {
   claim letters(result) == letters(@head) + letters(@tail)
 
   proof utf8_chars_join(mend.joint.bytes, @tail.bytes)
@@ -34,13 +34,13 @@ pub fn Break.mended(self, mend: Mend) -> Text {
   "{@head}{mend.joint}{@tail}"
 }
 
-pub fn Break.spelled(self, mend: Mend) -> Text { without_punctuation(@mended(mend)) }
+pub fn MendedHyphen.spelled(self, mend: Mend) -> Text { without_punctuation(@mended(mend)) }
 
 pub type Layout {
   pub readonly sheets: List<Sheet>,
   // These are in order of position, and include the words of skipped lines.
   pub readonly words: List<Word>,
-  pub readonly breaks: List<Break>,
+  pub readonly mended_hyphens: List<MendedHyphen>,
   pub readonly skips: List<Skip>,
   pub readonly notes: List<NoteBlock>,
   // No word's last piece is further than this from its first.
@@ -55,7 +55,7 @@ pub type Layout {
 
 pub fn Layout.new(text: Str, choices: Choices) -> Layout {
   claim result.sheets == sheets_of(text, choices)
-  claim are_all_noted(result.skips, result.sheets, choices)
+  claim are_all_listed(result.skips, result.sheets, choices)
   claim are_all_gathered(result.notes, result.sheets)
 
   printed = sheets_of(text, choices)
@@ -80,7 +80,7 @@ pub fn Layout.new(text: Str, choices: Choices) -> Layout {
     }
   }
 
-  Joiner { words, breaks, .. } = take joiner
+  Joiner { words, mended_hyphens, .. } = take joiner
   reach = words.map(word => word.last - word.at).max() else 0
   Layout {
     skips: skips_in(printed, choices),
@@ -89,7 +89,7 @@ pub fn Layout.new(text: Str, choices: Choices) -> Layout {
     strands: strands_in(words),
     sheets: printed,
     words,
-    breaks,
+    mended_hyphens,
   }
 }
 
@@ -183,7 +183,7 @@ type Joiner {
   joint_terms: Map<Int, List<Text>>,
   seams: Map<Int, List<Seam>>,
   words: List<Word> = [],
-  breaks: List<Break> = [],
+  mended_hyphens: List<MendedHyphen> = [],
   // The indexes of the words that ended the last line of the body and the last of a note, which the
   // next line of that same text may go on with.
   body_end: Int? = none,
@@ -269,7 +269,7 @@ fn Joiner.mend(edit self, index: Int, tail: Word) -> Bool {
   head: Text = hyphens.stem(word.text) else return false
   if not hyphens.can_continue_word(tail.text) { return false }
   approved = @approved.get(word.last)
-  found = Break {
+  found = MendedHyphen {
     at: word.last,
     tail_at: tail.at,
     page: word.last_page,
@@ -281,7 +281,7 @@ fn Joiner.mend(edit self, index: Int, tail: Word) -> Bool {
   }
 
   @join(index, tail, found.mended(found.mend))
-  @breaks.push(found)
+  @mended_hyphens.push(found)
   true
 }
 

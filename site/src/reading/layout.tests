@@ -13,14 +13,14 @@ test "a word is mended across a footer and a header, and is on both pages" {
   layout = laid_out(over_the_page)
   expect body(layout) == ["their", "independence", "went"]
   expect layout.words[1].first_page.number == 41 and layout.words[1].last_page.number == 42
-  expect layout.breaks.map(found => found.is_approved) == [false]
+  expect layout.mended_hyphens.map(found => found.is_approved) == [false]
 }
 
 test "her choice of a mend replaces the proposal" {
   var choices = Choices.newest()
-  choices.approved_mends[laid_out(over_the_page).breaks[0].at] = :keep_hyphen
+  choices.approved_mends[laid_out(over_the_page).mended_hyphens[0].at] = :keep_hyphen
   layout = laid_out(over_the_page, choices: choices)
-  expect body(layout)[1] == "inde-pendence" and layout.breaks[0].is_approved
+  expect body(layout)[1] == "inde-pendence" and layout.mended_hyphens[0].is_approved
 }
 
 test "a broken negation is one however it's mended" {

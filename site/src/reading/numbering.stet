@@ -1,7 +1,7 @@
 // Works out what number each pasted page has.
 import unicode
 import ../rules/page_number { PageNumber }
-import ./breaks { Leaf, Line }
+import ./breaks { Leaf, PastedLine }
 import ./reading { Choices }
 
 // Only this many lines at the top or the foot of a page can be a header, a footer or its number.
@@ -29,7 +29,7 @@ pub fn numbers_in(line: Str) -> List<PageNumber> {
 }
 
 // What stays the same in a header from page to page.
-pub fn letters_of(line: Line) -> Text {
+pub fn letters_of(line: PastedLine) -> Text {
   Text.from_chars(line.text.char_list().filter(unicode.is_letter))
 }
 
@@ -85,7 +85,7 @@ fn numbers_in_step(leaves: [Leaf]) -> List<PageNumber?> {
   })
 }
 
-pub fn edges_of(leaf: Leaf) -> List<Line> {
+pub fn edges_of(leaf: Leaf) -> List<PastedLine> {
   leaf.lines.first_items(edge_lines) + leaf.lines.last_items(edge_lines)
 }
 

@@ -1,7 +1,7 @@
 // A page whose number was only counted may print another. That could be its own, a chapter's or a
 // year, so the student is asked, and the pages are numbered by her answers.
 import ../rules/page_number { PageNumber }
-import ./breaks { Leaf, Line }
+import ./breaks { Leaf, PastedLine }
 import ./numbering { edges_of, letters_of, numbers_in }
 import ./reading { Choices }
 
@@ -200,11 +200,13 @@ fn candidates(leaves: [Leaf], index: Int, highest: PageNumber?) -> List<Rival> {
   found
 }
 
-fn outer_lines(leaf: Leaf) -> List<Line> { leaf.lines.first_items(1) + leaf.lines.last_items(1) }
+fn outer_lines(leaf: Leaf) -> List<PastedLine> {
+  leaf.lines.first_items(1) + leaf.lines.last_items(1)
+}
 
 // Whether a neighbor prints the number too. Left and right pages often have their own headers, so
 // the same header also counts if it's two pages away.
-fn is_repeated(number: PageNumber, line: Line, leaves: [Leaf], index: Int) -> Bool {
+fn is_repeated(number: PageNumber, line: PastedLine, leaves: [Leaf], index: Int) -> Bool {
   [-2, -1, 1, 2].any(distance => {
     leaf = leaves.get(index + distance) else return false
     alike = edges_of(leaf).filter(other => letters_of(other) == letters_of(line))

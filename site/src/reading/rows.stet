@@ -69,7 +69,7 @@ fn kind_of(text: Str, cutting: Cutting, has_form_feeds: Bool) -> RowKind {
   if text.has(form_feed) { return :form_feed }
   if numbered_mark(line) is some(mark) { return :mark(mark) }
   if is_named_break(line) and not has_form_feeds { return :named_break }
-  if is_rule(line, cutting) { return :rule(not has_form_feeds) }
+  if is_breaking_rule(line, cutting) { return :rule(not has_form_feeds) }
   if line.is_empty() { :blank } else { :prose }
 }
 
@@ -95,7 +95,7 @@ pub fn is_named_break(line: Str) -> Bool {
   (line.starts_with("---") or line.starts_with("[")) and undecorated(line) == "page break"
 }
 
-fn is_rule(line: Str, cutting: Cutting) -> Bool {
+fn is_breaking_rule(line: Str, cutting: Cutting) -> Bool {
   claim not result or line.bytes.all(byte => byte == '-')
   claim not cutting.keeps_long_rules() or result == (line == "---")
 

@@ -3,7 +3,7 @@
 import unicode
 import ../rules/page_number { PageNumber }
 import ../rules/word { without_punctuation }
-import ./breaks { Leaf, Line }
+import ./breaks { Leaf, PastedLine }
 import ./editions { Caution }
 import ./numbering { edge_lines, letters_of }
 import ./prose
@@ -48,7 +48,7 @@ fn numbered_headers(leaves: [Leaf], numbers: [PageNumber]) -> Set<Int> {
 
 fn edge_depth(leaf: Leaf) -> Int { (leaf.lines.size - 1).clamp(1, edge_lines) }
 
-fn numbered_along(edges: [List<Line>], numbers: [PageNumber]) -> Set<Int> {
+fn numbered_along(edges: [List<PastedLine>], numbers: [PageNumber]) -> Set<Int> {
   var repeats = Map<Text, Int>(), numbered = List<(Int, Text)>()
   for index, lines in edges {
     var titles = Set.of(lines.map(line => plainly(line.text)))
@@ -89,7 +89,7 @@ fn plainly(text: Str) -> Text {
 // `edges` has each page's lines from one edge inward. The first that isn't running ends the search.
 // `shown` has the numbers that each page may print. The lines in `sure` are already found.
 fn along_edge(
-  edges: [List<Line>],
+  edges: [List<PastedLine>],
   shown: [List<PageNumber>],
   caution: Caution,
   sure: Set<Int>,
@@ -125,15 +125,15 @@ fn along_edge(
 }
 
 // A repeated line that reads like prose may be a refrain, so it only counts if it's a publisher's.
-fn could_be_header(line: Line) -> Bool {
+fn could_be_header(line: PastedLine) -> Bool {
   if not numbering.is_like_prose(line.text) { return not letters_of(line).is_empty() }
   is_notice(line)
 }
 
-fn is_sentence(line: Line) -> Bool {
+fn is_sentence(line: PastedLine) -> Bool {
   unicode.words(line.text) is [.., last] and prose.ends_sentence(last) and not is_notice(line)
 }
 
-fn is_notice(line: Line) -> Bool {
+fn is_notice(line: PastedLine) -> Bool {
   signs_of_a_notice.any(sign => line.text.lower_ascii().contains(sign))
 }

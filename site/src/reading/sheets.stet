@@ -5,7 +5,7 @@ import ../rules/word { Call, Note, Role, has_word }
 import ./breaks { Leaf }
 import ./calls
 import ./editions { Caution }
-import ./footnotes { Kind, NoteLine, is_as_said }
+import ./footnotes { NoteLineKind, NoteLine, is_as_said }
 import ./numbering
 import ./reading { Choices }
 import ./rivals
@@ -18,6 +18,7 @@ pub fn Piece.quoted(self) -> Str {
   if @call is some(call) and call.is_dropped { call.stem } else { @text }
 }
 
+// A pasted line in pieces, with what it has been taken for.
 pub data Line {
   key number: Int,
   text: Text,
@@ -228,7 +229,7 @@ fn margins_of(leaves: [Leaf], numbers: [PageNumber], choices: Choices) -> List<M
     skipped = skipped_on(leaf, choices, found)
     lines = leaf.lines.filter(line => not skipped.has(line.number))
     notes =
-      footnotes.notes_among(lines, choices.note_starts.get(index), choices.finds_notes, carried)
+      footnotes.find_notes(lines, choices.note_starts.get(index), choices.finds_notes, carried)
     carried = notes.values().last()?.note
     margins.push(Margins { skipped, notes })
   }
@@ -237,7 +238,7 @@ fn margins_of(leaves: [Leaf], numbers: [PageNumber], choices: Choices) -> List<M
 }
 
 // Each line that's in a note, whether or not it's approved. This is far quicker than `sheets_of`.
-pub fn note_lines(leaves: [Leaf], choices: Choices) -> List<(Int, Note, Kind)> {
+pub fn note_lines(leaves: [Leaf], choices: Choices) -> List<(Int, Note, NoteLineKind)> {
   if not choices.finds_notes and choices.note_starts.is_empty() { return [] }
   numbers = rivals.questions_of(leaves, choices).map(question => question.number())
   margins_of(leaves, numbers, choices)

@@ -9,7 +9,7 @@ pub data Skip { key line: Int, at: Int, page: PageNumber, text: Text, is_approve
 
 // Whether `skips` has every skipped line, but those that are only their page's number. Each is
 // approved just if she has said to skip it.
-pub spec fn are_all_noted(skips: [Skip], sheets: [Sheet], choices: Choices) -> Bool {
+pub spec fn are_all_listed(skips: [Skip], sheets: [Sheet], choices: Choices) -> Bool {
   every sheet in sheets {
     every line in sheet.lines {
       if line.is_skipped
@@ -26,7 +26,7 @@ pub spec fn are_all_noted(skips: [Skip], sheets: [Sheet], choices: Choices) -> B
 }
 
 pub fn skips_in(sheets: [Sheet], choices: Choices) -> List<Skip> {
-  claim are_all_noted(result, sheets, choices)
+  claim are_all_listed(result, sheets, choices)
 
   sheets.flat_map(sheet => sheet.lines.filter_map(line => skip_of(line, sheet.number, choices)))
 }

@@ -3,7 +3,8 @@ import unicode
 import ./negations { Seam, has_unspaced, matches }
 import ./page_number { PageNumber }
 
-// A footnote. `line` is the number of its first line, which tells it from every other.
+// A footnote, which is all that "note" ever means in a name. `line` is the number of its first
+// line, which tells it from every other.
 pub data Note { line: Int, number: Int? }
 
 Note is Json

@@ -4,7 +4,7 @@ import storage
 import widgets/toasts
 import ../entry { Entry, entry_of }
 import ../notebook { Quote }
-import ../reading/layout { Break, Layout }
+import ../reading/layout { MendedHyphen, Layout }
 import ../reading/note_blocks { NoteBlock }
 import ../reading/reading { Choices, Reading }
 import ../reading/selection
@@ -63,7 +63,7 @@ fn pieces_kept_by(entries: [Entry]) -> Set<(Int, Role)> {
 
 fn pieces_awaiting_approval() -> Set<Int> {
   laid_out = @layout else return Set()
-  waiting = laid_out.breaks.filter(found => not found.is_approved)
+  waiting = laid_out.mended_hyphens.filter(found => not found.is_approved)
   Set.of(waiting.flat_map(found => [found.at, found.tail_at]))
 }
 
@@ -73,8 +73,8 @@ fn choose(make_change: pure fn(edit Choices)) {
   toasts.show(problem else return, kind: :error, duration: 20s)
 }
 
-pub fn approve(breaks: [Break]) {
-  choose(it => for found in breaks { it.approved_mends[found.at] = found.mend })
+pub fn approve(hyphens: [MendedHyphen]) {
+  choose(it => for found in hyphens { it.approved_mends[found.at] = found.mend })
 }
 
 pub fn set_skipped(line: Int, is_skipped: Bool) {

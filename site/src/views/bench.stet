@@ -24,7 +24,7 @@ pub view Bench() {
 view Lists(layout: Layout) {
   var selected = Tab.quotations
 
-  waiting = layout.breaks.count(found => not found.is_approved)
+  waiting = layout.mended_hyphens.count(found => not found.is_approved)
 
   <tabs.Tabs
     id="bench"
@@ -43,7 +43,7 @@ view Lists(layout: Layout) {
   <tabs.Panel id="bench">
     match @selected {
       :quotations => <Quotations/>
-      :hyphens => <AllMends breaks={layout.breaks}/>
+      :hyphens => <AllMends hyphens={layout.mended_hyphens}/>
     }
   </tabs.Panel>
 }

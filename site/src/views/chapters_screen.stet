@@ -28,7 +28,7 @@ pub view ChaptersScreen(on.open: Entry) {
     query = unicode.trim(@search)
 
     // The reference may have shortened its last page.
-    text_search.contains("{entry.cited() else ""} {entry.quote.note}", query)
+    text_search.contains("{entry.cited() else ""} {entry.quote.memo}", query)
       or text_search.contains(entry.extract.pages?.label() else "", query)
   }
 

@@ -17,7 +17,7 @@ pub view Quotation(entry: Entry) { <blockquote><Cited entry={entry}/></blockquot
 pub view EntryCard(entry: Entry, ...button) {
   <button class="plain entry" ...>
     <Cited entry={entry}/>
-    if not entry.quote.note.is_blank() { <small class="muted">{entry.quote.note}</small> }
+    if not entry.quote.memo.is_blank() { <small class="muted">{entry.quote.memo}</small> }
     if not entry.doubts().is_empty() {
       <span class="doubts">
         for index, doubt in entry.doubts() key index {

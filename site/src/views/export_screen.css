@@ -26,9 +26,9 @@ aside h2 { font-size: 1.6rem }
 .manuscript h2 { margin: 0 0 0.75rem; font-size: 1.4rem }
 .manuscript p + h2 { margin-top: 2.25rem }
 .quotation { margin: 1rem 0 0 1.5rem }
-.doubt, .note { margin: 0.25rem 0 0 1.5rem; font: 0.85rem / 1.5 var(--font-sans) }
+.doubt, .memo { margin: 0.25rem 0 0 1.5rem; font: 0.85rem / 1.5 var(--font-sans) }
 .doubt { color: var(--pencil); font-weight: 600 }
-.note { color: var(--muted-foreground) }
+.memo { color: var(--muted-foreground) }
 .source { margin: 0.25rem 0 0 1.5rem; text-indent: -1.5rem }
 
 @media (width < 800px) {

@@ -16,9 +16,9 @@ table Format | label: Str   | extension: Str {
 }
 
 var format = Format.word
-var has_notes = true
+var has_memos = true
 
-live blocks = manuscript.blocks_of(thesis.sections, library.notebook.readings, @has_notes)
+live blocks = manuscript.blocks_of(thesis.sections, library.notebook.readings, @has_memos)
 
 fn as_text() -> Text {
   match @format {
@@ -112,7 +112,7 @@ view Options() {
       for choice in Format.all { <option value={choice.name}>{choice.label}</option> }
     </select>
   </label>
-  <label><input type="checkbox" checked={edit @has_notes}/>"Include my notes"</label>
+  <label><input type="checkbox" checked={edit @has_memos}/>"Include my notes"</label>
   <div class="row">
     <button class="primary" disabled={@blocks.is_empty()} on.click={download()}>
       <Icon name={icons.download}/>"Download"

@@ -17,8 +17,8 @@ pub view Filing(quote: Quote) {
     )
   }
 
-  fn save_note(note: Str) {
-    library.change_quote(quote.id, it => it.note = note)
+  fn save_memo(memo: Str) {
+    library.change_quote(quote.id, it => it.memo = memo)
     @draft = none
   }
 
@@ -40,9 +40,9 @@ pub view Filing(quote: Quote) {
   <label>
     "Note to yourself"
     <input
-      value={@draft else quote.note}
-      on.input={@draft = if value == quote.note { none } else { value }}
-      on.change={save_note(unicode.trim(value))}
+      value={@draft else quote.memo}
+      on.input={@draft = if value == quote.memo { none } else { value }}
+      on.change={save_memo(unicode.trim(value))}
     />
   </label>
   <AskBeforeLeaving is_on={@draft is not none}/>

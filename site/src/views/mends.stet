@@ -1,13 +1,13 @@
 // Mended hyphens, for approval.
 import icons { Icon }
 import ../reading/hyphens { Mend }
-import ../reading/layout { Break }
+import ../reading/layout { MendedHyphen }
 import ../state/desk
 
-pub view AllMends(breaks: [Break]) {
-  waiting = breaks.filter(found => not found.is_approved)
+pub view AllMends(hyphens: [MendedHyphen]) {
+  waiting = hyphens.filter(found => not found.is_approved)
 
-  if breaks.is_empty() {
+  if hyphens.is_empty() {
     <p class="empty">"No word in this reading is broken at the end of a line."</p>
     return
   }
@@ -19,12 +19,12 @@ pub view AllMends(breaks: [Break]) {
       <button on.click={desk.approve(waiting)}>"Approve all {waiting.size}"</button>
     }
   </div>
-  <Mends breaks={breaks}/>
+  <Mends hyphens={hyphens}/>
 }
 
-pub view Mends(breaks: [Break]) {
+pub view Mends(hyphens: [MendedHyphen]) {
   <ul class="mends" aria-label="Mended hyphens">
-    for found in breaks row_height 72 {
+    for found in hyphens row_height 72 {
       <li>
         <small class="muted">"“{found.head}- / {found.tail}” on p. {found.page.label()}"</small>
         <div class="row">
@@ -35,7 +35,7 @@ pub view Mends(breaks: [Break]) {
   </ul>
 }
 
-view Spelling(found: Break, mend: Mend) {
+view Spelling(found: MendedHyphen, mend: Mend) {
   is_chosen = found.is_approved and found.mend == mend
 
   <button
@@ -43,7 +43,7 @@ view Spelling(found: Break, mend: Mend) {
     class.proposed={not found.is_approved and found.mend == mend}
     aria-pressed={is_chosen}
     data-tip={mend.label}
-    on.click={desk.approve([Break { ..found, mend }])}
+    on.click={desk.approve([MendedHyphen { ..found, mend }])}
   >
     if is_chosen { <Icon name={icons.check}/> }
     {found.spelled(mend)}

@@ -74,16 +74,16 @@ pub view QuoteEditor(entry: Entry, layout: Layout) {
         <Calls calls={calls}/>
       </div>
     }
-    if not entry.breaks.is_empty() {
+    if not entry.mended_hyphens.is_empty() {
       <div>
         <h3>
-          if entry.breaks.all(found => found.is_approved) {
+          if entry.mended_hyphens.all(found => found.is_approved) {
             "Mended hyphens"
           } else {
             "Pick a spelling to approve it"
           }
         </h3>
-        <Mends breaks={entry.breaks}/>
+        <Mends hyphens={entry.mended_hyphens}/>
       </div>
     }
     <Filing quote={entry.quote}/>
