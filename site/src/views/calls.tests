@@ -34,7 +34,7 @@ test "a call after a year stays in, and is marked on the page and in each export
   tab = open_reading(wages)
   clip(tab, "Wages", "left.")
   expect tab.is_visible("To check: does each number call a note?")
-  expect tab.count(css(".calls [aria-pressed=true]")) == 0
+  expect tab.count(css("[aria-label='Possible calls'] [aria-pressed=true]")) == 0
   tab.click("All quotations")
   expect quotations(tab) == [wages_quoted] and doubts(tab) == [wages_doubt]
   tab.click("Export")

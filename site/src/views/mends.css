@@ -8,8 +8,7 @@
 
 .summary p { margin: 0 }
 .summary button { flex: none }
-.mends { margin: 0; padding: 0; list-style: none }
-.mends li { display: grid; gap: 0.3rem; padding-block: 0.6rem; border-top: 1px solid var(--border) }
+li { display: grid; gap: 0.3rem; padding-block: 0.6rem; border-top: 1px solid var(--border) }
 .row { --gap: 0.35rem }
 
 .spelling {

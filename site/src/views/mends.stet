@@ -3,6 +3,7 @@ import icons { Icon }
 import ../reading/hyphens { Mend }
 import ../reading/layout { MendedHyphen }
 import ../state/desk
+import ./approval { ApprovalList, ApprovalSection }
 
 pub view AllMends(hyphens: [MendedHyphen]) {
   waiting = hyphens.filter(found => not found.is_approved)
@@ -22,8 +23,20 @@ pub view AllMends(hyphens: [MendedHyphen]) {
   <Mends hyphens={hyphens}/>
 }
 
-pub view Mends(hyphens: [MendedHyphen]) {
-  <ul class="mends" aria-label="Mended hyphens">
+// Those in a quotation's kept words.
+pub view QuotedMends(hyphens: [MendedHyphen]) {
+  if hyphens.is_empty() { return }
+  <ApprovalSection
+    title="Mended hyphens"
+    question="Pick a spelling to approve it"
+    is_waiting={hyphens.any(found => not found.is_approved)}
+  >
+    <Mends hyphens={hyphens}/>
+  </ApprovalSection>
+}
+
+view Mends(hyphens: [MendedHyphen]) {
+  <ApprovalList label="Mended hyphens">
     for found in hyphens row_height 72 {
       <li>
         <small class="muted">"“{found.head}- / {found.tail}” on p. {found.page.label()}"</small>
@@ -32,7 +45,7 @@ pub view Mends(hyphens: [MendedHyphen]) {
         </div>
       </li>
     }
-  </ul>
+  </ApprovalList>
 }
 
 view Spelling(found: MendedHyphen, mend: Mend) {

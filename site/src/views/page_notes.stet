@@ -1,23 +1,30 @@
 // Her say on a page's footnotes, beside a quotation and under the page.
-import icons { Icon }
 import ../reading/note_blocks { NoteBlock }
 import ../state/desk
+import ./approval { ApprovalButton, ApprovalList, ApprovalRow, ApprovalSection }
 
 const shown_chars = 60
 
 // The notes that a quotation passes over, or comes from.
 pub view QuotedNotes(blocks: [NoteBlock]) {
-  <ul class="notes" aria-label="Footnotes">
-    for block in blocks row_height 52 {
-      <li class="row">
-        <p>
-          "“{block.text.first_chars(shown_chars)}{if block.text.char_count() > shown_chars { "…" } else { "" }}” "
-          <small class="muted">"on p. {block.page.label()}"</small>
-        </p>
-        <Answers block={block} label="the notes on" on.deny={Window.focus("workbench")}/>
-      </li>
-    }
-  </ul>
+  if blocks.is_empty() { return }
+  <ApprovalSection
+    title="Footnotes"
+    question="To check: do a page’s footnotes start at this line?"
+    is_waiting={blocks.any(block => not block.is_approved)}
+  >
+    <ApprovalList label="Footnotes">
+      for block in blocks row_height 52 {
+        <ApprovalRow text={shortened(block.text)} page={block.page}>
+          <Answers block={block} label="the notes on" on.deny={Window.focus("workbench")}/>
+        </ApprovalRow>
+      }
+    </ApprovalList>
+  </ApprovalSection>
+}
+
+fn shortened(line: Str) -> Text {
+  if line.char_count() > shown_chars { "{line.first_chars(shown_chars)}…" } else { line }
 }
 
 // `is_starting` is true while she's picking the line at which the page's notes start.
@@ -54,15 +61,13 @@ view Answers(block: NoteBlock, label: Str, on.deny) {
     desk.deny_notes(block)
   }
 
-  <button
-    class="small"
+  <ApprovalButton
+    label="Approve"
+    is_chosen={block.is_approved}
+    is_proposed={not block.is_approved}
     aria-label="Approve {label} p. {block.page.label()}"
-    aria-pressed={block.is_approved}
     on.click={desk.approve_notes(block)}
-  >
-    if block.is_approved { <Icon name={icons.check}/> }
-    "Approve"
-  </button>
+  />
   <button
     class="small ghost"
     aria-label="No notes: reject {label} p. {block.page.label()}"

@@ -11,4 +11,3 @@
 }
 
 .flag { background: var(--pencil-faint); color: var(--pencil); font-weight: 600 }
-h3 { margin: 0 0 0.4rem; font: 600 1em var(--font-sans) }

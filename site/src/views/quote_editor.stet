@@ -10,7 +10,7 @@ import ../state/library
 import ./calls { Calls }
 import ./entry_card { Quotation }
 import ./filing { Filing }
-import ./mends { Mends }
+import ./mends { QuotedMends }
 import ./page_notes { QuotedNotes }
 import ./skipped_lines { SkippedLines }
 import ./trimmer { Trimmer }
@@ -23,7 +23,6 @@ pub view QuoteEditor(entry: Entry, layout: Layout) {
   }
 
   clip = entry.clip
-  calls = entry.extract.calls()
 
   <article class="stack editor" aria-label="Quotation">
     <Toolbar entry={entry}/>
@@ -36,56 +35,10 @@ pub view QuoteEditor(entry: Entry, layout: Layout) {
     <Quotation entry={entry}/>
     <Warnings extract={entry.extract} on.edit={apply(value)}/>
     <PageFlags extract={entry.extract}/>
-    if not entry.skips.is_empty() {
-      <div>
-        <h3>
-          if entry.skips.all(skip => skip.is_approved) {
-            "Skipped lines"
-          } else {
-            "To check: is each skipped line a header or a footer?"
-          }
-        </h3>
-        <SkippedLines lines={entry.skips}/>
-      </div>
-    }
-    if not entry.notes.is_empty() {
-      <div>
-        <h3>
-          if entry.notes.all(block => block.is_approved) {
-            "Footnotes"
-          } else {
-            "To check: do a page’s footnotes start at this line?"
-          }
-        </h3>
-        <QuotedNotes blocks={entry.notes}/>
-      </div>
-    }
-    if not calls.is_empty() {
-      <div>
-        <h3>
-          if calls.any(call => call.is_waiting() and not call.is_dropped) {
-            "To check: does each number call a note?"
-          } else if calls.any(call => call.is_waiting()) {
-            "To check: does each dropped number call a note?"
-          } else {
-            "Numbers that could call a note"
-          }
-        </h3>
-        <Calls calls={calls}/>
-      </div>
-    }
-    if not entry.mended_hyphens.is_empty() {
-      <div>
-        <h3>
-          if entry.mended_hyphens.all(found => found.is_approved) {
-            "Mended hyphens"
-          } else {
-            "Pick a spelling to approve it"
-          }
-        </h3>
-        <Mends hyphens={entry.mended_hyphens}/>
-      </div>
-    }
+    <SkippedLines lines={entry.skips}/>
+    <QuotedNotes blocks={entry.notes}/>
+    <Calls calls={entry.extract.calls()}/>
+    <QuotedMends hyphens={entry.mended_hyphens}/>
     <Filing quote={entry.quote}/>
   </article>
 }

@@ -1,34 +1,40 @@
 // The lines that a quotation passes over, for approval.
-import icons { Icon }
 import ../reading/skips { Skip }
 import ../state/desk
+import ./approval { ApprovalButton, ApprovalList, ApprovalRow, ApprovalSection }
 
 pub view SkippedLines(lines: [Skip]) {
-  <ul class="skips" aria-label="Skipped lines">
-    for skip in lines {
-      <li class="row">
-        <p>"“{skip.text}” " <small class="muted">"on p. {skip.page.label()}"</small></p>
-        <button
-          class="small"
-          aria-label="Approve skipping “{skip.text}” on p. {skip.page.label()}"
-          aria-pressed={skip.is_approved}
-          data-tip="It’s a header or a footer"
-          on.click={desk.set_skipped(skip.line, true)}
-        >
-          if skip.is_approved { <Icon name={icons.check}/> }
-          "Approve"
-        </button>
-        <button
-          class="small ghost"
-          aria-label="Restore “{skip.text}” on p. {skip.page.label()}"
-          data-tip="It’s the author’s text"
-          on.click={restore(skip)}
-        >
-          "Restore"
-        </button>
-      </li>
-    }
-  </ul>
+  if lines.is_empty() { return }
+  <ApprovalSection
+    title="Skipped lines"
+    question="To check: is each skipped line a header or a footer?"
+    is_waiting={lines.any(skip => not skip.is_approved)}
+  >
+    <ApprovalList label="Skipped lines">
+      for skip in lines {
+        <ApprovalRow text={skip.text} page={skip.page}><Answers skip={skip}/></ApprovalRow>
+      }
+    </ApprovalList>
+  </ApprovalSection>
+}
+
+view Answers(skip: Skip) {
+  <ApprovalButton
+    label="Approve"
+    is_chosen={skip.is_approved}
+    is_proposed={not skip.is_approved}
+    aria-label="Approve skipping “{skip.text}” on p. {skip.page.label()}"
+    data-tip="It’s a header or a footer"
+    on.click={desk.set_skipped(skip.line, true)}
+  />
+  <button
+    class="small ghost"
+    aria-label="Restore “{skip.text}” on p. {skip.page.label()}"
+    data-tip="It’s the author’s text"
+    on.click={restore(skip)}
+  >
+    "Restore"
+  </button>
 }
 
 // The line's row goes, and would take the focus with it.

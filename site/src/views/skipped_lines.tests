@@ -3,6 +3,8 @@ import ../steps { clip, doubts, draft_reading, hamlet, quotations, word }
 
 with test_tabs
 
+const listed = "[aria-label='Skipped lines']"
+
 fn clipped(text: Str, first: Str, last: Str) -> BrowserTab {
   tab = draft_reading(text)
   tab.click("Add reading")
@@ -12,7 +14,7 @@ fn clipped(text: Str, first: Str, last: Str) -> BrowserTab {
 
 test "one press restores a speaker's name, and leaves nothing to check" {
   tab = clipped(hamlet, "You", "him.")
-  expect tab.texts(css(".skips p")) == ["“HAMLET” on p. 42"]
+  expect tab.texts(css("{listed} p")) == ["“HAMLET” on p. 42"]
   tab.click("Copy")
   expect tab.is_visible("Copied, but still to check: Skips “HAMLET”")
   tab.click("Restore “HAMLET” on p. 42")
@@ -26,7 +28,7 @@ test "one press restores a speaker's name, and leaves nothing to check" {
 
 test "a line that's skipped just before a quotation isn't asked about" {
   tab = clipped(hamlet, "Thou", "him.")
-  expect tab.count(css(".skips")) == 0
+  expect tab.count(css(listed)) == 0
   tab.click("All quotations")
   expect quotations(tab).size == 1 and doubts(tab) == []
 }
@@ -62,7 +64,7 @@ test "an approval covers one line and no warning, whichever tab gives it" {
   expect doubts(other) == ["Removes “NO”", "Removes “NO”", "Skips “NO DRAINS”"]
   other.click(css(".entry"))
   other.click("Approve skipping “NO DRAINS” on p. 43")
-  expect tab.count(css(".skips [aria-pressed=true]")) == 2
+  expect tab.count(css("{listed} [aria-pressed=true]")) == 2
   tab.click("All quotations")
   expect doubts(tab) == ["Removes “NO”", "Removes “NO”"]
 }
