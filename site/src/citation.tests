@@ -1,6 +1,6 @@
-import ./reading/layout { laid_out }
 import ./rules/clip { Clip }
 import ./rules/word { Word }
+import ./texts { laid_out }
 
 const marsh = Reading { id: "m", author: "Marsh", title: "Fens", year: "1998" }
 const whole = Clip { from: 0, to: 99 }

@@ -1,11 +1,9 @@
-// Prints a sentence over several pages as a book would, and checks that a trim of what's read back
-// comes to what a plain model says.
 import ./reading/editions { Caution }
 import ./reading/footnotes { Start }
-import ./reading/layout { laid_out }
 import ./reading/reading { Choices, Reading }
 import ./reading/selection { Refusal }
 import ./rules/clip { Clip }
+import ./texts { laid_out, place_of, rents }
 
 table Term | head: Str | tail: Str | is_negation: Bool {
   commons  | "com"     | "mons,"   | false
@@ -71,6 +69,8 @@ fn entry_for(clip: Clip, laid_out: Layout) -> Entry? {
   entry_of(quote, Notebook { ..Notebook(), readings: [marsh], style: :mla }, laid_out)
 }
 
+// Prints a sentence over several pages as a book would, and checks that a trim of what's read back
+// comes to what a plain model says.
 test "the rules hold from the pasted text to the cited quotation" (steps: List<Step>) {
   page = each(8, 198)
   var book = Book { text: "[p. {page}]\n", page }, wording = "", pages = List<Int>()
@@ -176,14 +176,6 @@ test "a quotation is flagged just if it shows a preface running on with no ellip
   entry = try entry_for(clip, Layout(text, Choices { ..Choices.newest(), caution }))
   shown = entry.extract.wording.replace("[sic]", "").replace(" ", "")
   expect entry.doubts().has("Pages may be missing") == shown.contains("prefacebook")
-}
-
-pub const rents = "[p. 41]/Rents rose.12 They lost their inde-/12 See Darby. He gives no figures/for the south./13 Ibid./41/[p. 42]/pendence at last."
-
-// The first piece that reads as `text`.
-pub fn place_of(layout: Layout, text: Str) -> Int {
-  pieces = layout.sheets.flat_map(sheet => sheet.lines).flat_map(line => line.pieces)
-  pieces.first_where(piece => piece.text == text)?.at else panic("no such piece")
 }
 
 // The quotation from the piece `first` to the piece `last`, and then what's to check in it.

@@ -1,8 +1,9 @@
 import json
-import ./entry { Entry, entry_of, place_of, rents }
+import ./entry { Entry, entry_of }
 import ./reading/selection
 import ./rules/clip { Edit }
 import ./rules/page_number { PageNumber }
+import ./texts { pasted, place_of, rents }
 
 fn quote_in(id: Str, chapter_id: Text?, reading_id: Str = "marsh") -> Quote {
   Quote { id, reading_id, clip: Clip { from: 1, to: 2 }, chapter_id }
@@ -39,52 +40,26 @@ test "her memo is read and saved under the name that it has always had" {
   expect quote.memo == "Fish" and json.encode(quote).ends_with(`,"note":"Fish"}`)
 }
 
-const broken_text = "a com-\nmons and inde-\nFEN LIFE\n---\n58 THE FENS\npendence, drain-\nage"
-
-type Step = approve_all | skip(line: u8, is_skipped: Bool) | pick_page(is_far: Bool)
-
-test "a mend is approved only if she approved those two halves, and stays so while it stands" (
-  steps: List<Step>,
-) {
-  choices = Choices { ..Choices.newest(), first_page: PageNumber { number: 42 } }
-  var notebook = Notebook {
-    ..Notebook(),
-    readings: [Reading { id: "r", author: "", title: "", choices }],
-  }
-
-  var approved = Set<(Int, Int)>(), hyphens = copy Layout(broken_text, choices).mended_hyphens
-  for step in steps {
-    notebook.change_reading("r", broken_text, it => match step {
-      :approve_all => for found in hyphens { it.choices.approved_mends[found.at] = found.mend }
-      :skip(line, is_skipped) => it.choices.skipped_lines[Int(line) % 6] = is_skipped
-      :pick_page(is_far) => it.choices.picked_pages[1] = PageNumber {
-        number: if is_far { 58 } else { 43 },
-      }
-    })
-
-    hyphens = Layout(broken_text, notebook.readings[0].choices).mended_hyphens
-    standing = Set.of(hyphens.map(found => (found.at, found.tail_at)))
-    approved = if step is :approve_all { standing } else { approved.intersection(standing) }
-    expect every found in hyphens { found.is_approved == approved.has((found.at, found.tail_at)) }
-  }
-}
-
-// One reading, in which "/" is a line break, and one quotation from it.
+// One reading, and in time one quotation from it.
 type Work { text: Text, notebook: Notebook }
 
-const saved_choices = Choices { ..Choices.newest(), finds_notes: false }
+const before_footnotes = Choices { ..Choices.newest(), finds_notes: false }
 
-fn Work.new(lines: Str, first: Str, last: Str, choices: Choices = saved_choices) -> Work {
-  text = lines.replace("/", "\n")
-  layout = Layout(text, choices)
-  clip = selection.clip_of(layout, place_of(layout, first), place_of(layout, last))
+fn Work.new(text: Str, choices: Choices = Choices.newest()) -> Work {
   reading = Reading { id: "r", author: "Reed", title: "", choices }
-  quote = Quote { id: "q", reading_id: "r", clip: clip else panic("no words") }
-  Work {
-    text,
-    notebook: Notebook { ..Notebook(), readings: [reading], quotes: [quote], style: :mla },
-  }
+  Work { text: pasted(text), notebook: Notebook { ..Notebook(), readings: [reading], style: :mla } }
 }
+
+fn Work.add(edit self, take clip: Clip) {
+  @notebook.quotes.push(Quote { id: "q", reading_id: "r", clip })
+}
+
+fn Work.clip_between(edit self, first: Int, last: Int, trims: [Edit] = []) {
+  @add(selection.clip_of(@layout(), first, last) else panic("no words"))
+  for change in trims { @trim(change) }
+}
+
+fn Work.clip(edit self, first: Str, last: Str) { @clip_between(@at(first), @at(last)) }
 
 fn Work.layout(self) -> Layout { Layout(@text, @notebook.readings[0].choices) }
 fn Work.at(self, piece: Str) -> Int { place_of(@layout(), piece) }
@@ -100,15 +75,46 @@ fn Work.choose(edit self, make_change: pure fn(edit Choices)) {
 
 fn Work.find_notes(edit self) { @choose(it => it.finds_notes = true) }
 
+fn Work.entry(self) -> Entry {
+  entry_of(@notebook.quotes[0], @notebook, @layout()) else panic("no reading")
+}
+
+fn Work.extract(self) -> Extract { @entry().extract }
+
 // The quotation, and then its open warnings.
 fn Work.shown(self) -> List<Text> {
-  entry = entry_of(@notebook.quotes[0], @notebook, @layout()) else return []
+  entry = @entry()
   cited: List<Text> = [entry.cited() else ""]
   cited + entry.extract.open_warnings().map(warning => "{warning.word.bare()}")
 }
 
+const broken_text = "a com-/mons and inde-/FEN LIFE/---/58 THE FENS/pendence, drain-/age"
+
+type Step = approve_all | skip(line: u8, is_skipped: Bool) | pick_page(is_far: Bool)
+
+test "a mend is approved only if she approved those two halves, and stays so while it stands" (
+  steps: List<Step>,
+) {
+  choices = Choices { ..Choices.newest(), first_page: PageNumber { number: 42 } }
+  var work = Work(broken_text, choices: choices)
+  var approved = Set<(Int, Int)>(), hyphens = copy work.layout().mended_hyphens
+  for step in steps {
+    work.choose(it => match step {
+      :approve_all => for found in hyphens { it.approved_mends[found.at] = found.mend }
+      :skip(line, is_skipped) => it.skipped_lines[Int(line) % 6] = is_skipped
+      :pick_page(is_far) => it.picked_pages[1] = PageNumber { number: if is_far { 58 } else { 43 } }
+    })
+
+    hyphens = work.layout().mended_hyphens
+    standing = Set.of(hyphens.map(found => (found.at, found.tail_at)))
+    approved = if step is :approve_all { standing } else { approved.intersection(standing) }
+    expect every found in hyphens { found.is_approved == approved.has((found.at, found.tail_at)) }
+  }
+}
+
 test "striking the notes by hand leaves no false ellipsis once they're found, and other trims stay" {
-  var work = Work(rents, "Rents", "last.")
+  var work = Work(rents, choices: before_footnotes)
+  work.clip("Rents", "last.")
   work.trim(:strike(work.at("lost"), work.at("lost")))
   work.trim(:strike(work.at("inde-"), work.at("Ibid.")))
   work.trim(:insert(work.at("They"), "so"))
@@ -118,14 +124,16 @@ test "striking the notes by hand leaves no false ellipsis once they're found, an
 }
 
 test "an addition stays before a first word that gains its first half" {
-  var work = Work(rents, "pendence", "last.")
+  var work = Work(rents, choices: before_footnotes)
+  work.clip("pendence", "last.")
   work.trim(:insert(work.at("pendence"), "Their"))
   work.find_notes()
   expect work.shown() == ["“[Their] independence at last.” (Reed 41–42)", "no"]
 }
 
 test "a quotation that turns out to be from a note is cited as one, and back again" {
-  var work = Work(rents, "figures", "south.")
+  var work = Work(rents, choices: before_footnotes)
+  work.clip("figures", "south.")
   work.trim(:accept(work.at("no"), true, "figures for the south."))
   work.find_notes()
   expect work.shown() == ["“figures for the south.” (Reed 41n12)"]
@@ -134,12 +142,8 @@ test "a quotation that turns out to be from a note is cited as one, and back aga
 }
 
 test "a page that has no notes after all gives a quotation the rest of its sentence, and no more" {
-  var work = Work(
-    "[p. 41]/It gave off CO2 for/2 years without a pause. None did.",
-    "It",
-    "for",
-    choices: Choices.newest(),
-  )
+  var work = Work("[p. 41]/It gave off CO2 for/2 years without a pause. None did.")
+  work.clip("It", "for")
   expect work.shown() == ["“It gave off CO for” (Reed 41)", "without", "None"]
   work.choose(it => it.note_starts[0] = :nowhere)
   expect work.shown() == ["“It gave off CO2 for” (Reed 41)", "without"]
@@ -149,14 +153,16 @@ test "notes that she had passed over come back between kept words, but not into 
   text = "[p. 41]/So.1 Rents rose in/1 year/[p. 42]/by half."
   (struck, wording) =
     each(("So.1", "Rents rose in 1 year by half."), ("in", "So.1 Rents rose … by half."))
-  var work = Work(text, "So.1", "half.", choices: Choices.newest())
+  var work = Work(text)
+  work.clip("So.1", "half.")
   work.trim(:strike(work.at(struck), work.at(struck)))
   work.choose(it => it.note_starts[0] = :nowhere)
   expect work.shown() == ["“{wording}” (Reed 41–42)"]
 }
 
 test "a change is refused by a quotation's kept words, and not by those that she has struck" {
-  var work = Work(rents, "They", "Darby.")
+  var work = Work(rents, choices: before_footnotes)
+  work.clip("They", "Darby.")
   before = copy work.notebook
   expect work.find_notes() fails Refused {
     wording: "They lost their inde-12 See Darby.",
@@ -172,8 +178,8 @@ test "a change is refused by a quotation's kept words, and not by those that she
 test "so is a renumbering that would part a note, or a skip that would lose its number" {
   var choices = Choices { ..Choices.newest(), first_page: PageNumber { number: 41 } }
   choices.note_starts[1] = :line(3)
-  var work =
-    Work("So.7/7 It is so/---/[p. 42]/Wages fell./that far.", "It", "far.", choices: choices)
+  var work = Work("So.7/7 It is so/---/[p. 42]/Wages fell./that far.", choices: choices)
+  work.clip("It", "far.")
   expect work.shown() == ["“It is so that far.” (Reed 41–42n7)"]
   expect work.choose(it => it.first_page = PageNumber { number: 30 }) fails Refused {
     refusal: :two_notes,
@@ -200,8 +206,6 @@ type Move =
   | skip(line: u8, is_skipped: Bool)
 
 type Moves = List<Move> where it.size <= 12
-
-fn Work.extract(self) -> Extract { @entry().extract }
 
 fn Work.make(edit self, move: Move) {
   clip = copy @entry().clip
@@ -231,10 +235,10 @@ test "however the notes change, a quotation keeps its words and has a new clip's
   ends: (u8, u8),
   moves: Moves,
 ) {
-  var work = Work(tangle, "So.1", "So.1")
+  var work = Work(tangle, choices: before_footnotes)
   words = work.layout().words.filter(word => word.role is :body)
   picked = [words[Int(ends.0) % words.size].at, words[Int(ends.1) % words.size].at].sorted()
-  work.notebook.quotes[0].clip = try selection.clip_of(work.layout(), picked[0], picked[1])
+  work.clip_between(picked[0], picked[1])
   for move in moves {
     before = copy work
     work.make(move) catch _ {
@@ -264,12 +268,8 @@ test "however the notes change, a quotation keeps its words and has a new clip's
 }
 
 test "a note's line that's skipped and then restored is kept again, though it's beside a cut" {
-  var work = Work(
-    "[p. 41]/So.1/1 See Darby/on the fens/and Marsh.",
-    "See",
-    "fens",
-    choices: Choices.newest(),
-  )
+  var work = Work("[p. 41]/So.1/1 See Darby/on the fens/and Marsh.")
+  work.clip("See", "fens")
   work.choose(it => it.skipped_lines[2] = true)
   expect work.shown() == ["“See Darby” (Reed 41n1)"]
   work.choose(it => it.skipped_lines[2] = false)
@@ -307,22 +307,6 @@ fn Work.correct(edit self, corrections: [Correction]) {
   }
 }
 
-// A reading with no quotation yet.
-fn Work.unclipped(lines: Str) -> Work {
-  reading = Reading { id: "r", author: "Reed", title: "", choices: Choices.newest() }
-  Work { text: lines.replace("/", "\n"), notebook: Notebook { ..Notebook(), readings: [reading] } }
-}
-
-fn Work.clip(edit self, first: Int, last: Int, trims: [Edit]) {
-  clip = selection.clip_of(@layout(), first, last) else panic("no words")
-  @notebook.quotes.push(Quote { id: "q", reading_id: "r", clip })
-  for change in trims { @trim(change) }
-}
-
-fn Work.entry(self) -> Entry {
-  entry_of(@notebook.quotes[0], @notebook, @layout()) else panic("no reading")
-}
-
 // The pieces that she can pick in the reader.
 fn Work.pieces(self) -> List<Int> { @layout().roles_between(0, @text.size).map(found => found.0) }
 
@@ -337,7 +321,7 @@ test "a quotation has the same words, and every warning, whether she corrects be
   ends: (u8, u8),
   marks: List<(u8, Bool)>,
 ) {
-  var clips_first = Work.unclipped(two_pages(pages))
+  var clips_first = Work(two_pages(pages))
   clips_first.correct(earlier)
   var corrects_first = copy clips_first
   corrects_first.correct(later)
@@ -353,9 +337,9 @@ test "a quotation has the same words, and every warning, whether she corrects be
   })
 
   (first, last) = (selected[0], selected[selected.size - 1])
-  clips_first.clip(first, last, trims)
+  clips_first.clip_between(first, last, trims: trims)
   clips_first.correct(later)
-  corrects_first.clip(first, last, trims)
+  corrects_first.clip_between(first, last, trims: trims)
   (found, due) = (clips_first.entry(), corrects_first.entry())
   expect found.cited() == due.cited()
   expect due.citation is none or due.doubts().all(doubt => found.doubts().has(doubt))
@@ -367,7 +351,8 @@ const unlawful = "[p. 41]/Monck called it un-/Copyright Fen Press./[p. 42]/lawfu
 fn Work.make_older(edit self) { @notebook.quotes[0].clip.is_by_pieces = false }
 
 test "an older quotation gains a first half too, but only by a change that she makes now" {
-  var work = Work(unlawful, "lawful", "cruel.")
+  var work = Work(unlawful, choices: before_footnotes)
+  work.clip("lawful", "cruel.")
   work.make_older()
   var skipped_long_ago = copy work
   skipped_long_ago.notebook.readings[0].choices.skipped_lines[1] = true
@@ -379,7 +364,8 @@ test "an older quotation gains a first half too, but only by a change that she m
 }
 
 test "an addition goes before a newly joined word, where she can change it" {
-  var work = Work(unlawful, "lawful", "cruel.")
+  var work = Work(unlawful, choices: before_footnotes)
+  work.clip("lawful", "cruel.")
   work.trim(:insert(work.at("lawful"), "It was"))
   work.choose(it => it.skipped_lines[1] = true)
   expect work.shown() == ["“[It was] unlawful and cruel.” (Reed 41–42)"]
@@ -394,7 +380,7 @@ test "an older quotation reads as it was saved, whatever its reading has come to
   struck: List<Bool>,
   added_before: u8,
 ) {
-  var work = Work.unclipped(two_pages(pages))
+  var work = Work(two_pages(pages))
   work.correct(corrections)
   picked = [Int(ends.0) % 30, Int(ends.1) % 30].sorted()
   var clip = Clip { from: picked[0], to: picked[1] }
@@ -405,14 +391,15 @@ test "an older quotation reads as it was saved, whatever its reading has come to
   clip.set_insertion(clip.from + Int(added_before) % (clip.to - clip.from + 2), "mine")
   as_saved = Extract(clip, work.layout().words, work.notebook.negations)
   for warning in as_saved.warnings { clip.apply(:accept(warning.at, true, as_saved.wording)) }
-  work.notebook.quotes.push(Quote { id: "q", reading_id: "r", clip })
+  work.add(clip)
   expect work.extract().wording == as_saved.wording and work.extract().pages == as_saved.pages
   expect work.extract().warnings.filter(warning => warning.is_accepted).map(warning => warning.word)
     == as_saved.warnings.map(warning => warning.word)
 }
 
 test "trimming a text that has no stops doesn't take in more and more of it" {
-  var work = Work("[p. 41]/{"la ".repeat(300)}HERE {"la ".repeat(300)}", "HERE", "HERE")
+  var work = Work("[p. 41]/{"la ".repeat(300)}HERE {"la ".repeat(300)}", choices: before_footnotes)
+  work.clip("HERE", "HERE")
   for _ in 0..2 {
     work.trim(:strike(work.at("HERE"), work.at("HERE")))
     work.trim(:restore(work.at("HERE"), work.at("HERE")))

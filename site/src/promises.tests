@@ -1,8 +1,8 @@
-// The same rules, from a pasted text. In these texts, "|" is a page break and "/" a line break.
+// The same rules, from a pasted text.
 import unicode
 import ./reading/hyphens { Mend }
-import ./reading/layout { laid_out }
 import ./reading/reading { Choices }
+import ./texts { laid_out }
 
 // Whether she's warned on striking out all of `text`, once she has typed `listed` into the list.
 fn warns(listed: Str, text: Str, choices: Choices = Choices.newest()) -> Bool {

@@ -1,5 +1,6 @@
 // Steps that the page tests share.
 import test_tabs { BrowserTab, css, open_tab }
+import ./texts { pasted }
 
 pub fn open_sample() -> BrowserTab {
   tab = open_tab("/")
@@ -14,21 +15,16 @@ pub fn paste_reading(tab: BrowserTab, author: Str, text: Str) {
   tab.click("Add reading")
 }
 
-// Fills in a reading by Reed, but doesn't add it. In `text`, " / " is a line break.
+// Fills in a reading by Reed, but doesn't add it. `text` is written as for `pasted`, and may have
+// a space on each side of a "/".
 pub fn draft_reading(text: Str) -> BrowserTab {
   tab = open_tab("/")
   tab.resize(1280, 2000)
   tab.click("Paste a reading")
-  tab.paste("Text", text.replace(" / ", "\n"))
+  tab.paste("Text", pasted(text.replace(" / ", "/")))
   tab.type("Author", "Reed")
   tab
 }
-
-// A speaker's name heads both pages, so it's taken for a header.
-pub const hamlet = "[p. 41] / HAMLET / I loved you once. / OPHELIA / You made me believe so. / [p. 42] / HAMLET / Thou should have doubted him."
-
-// Two notes come between the halves of a word.
-pub const rents = "[p. 41] / Rents rose.12 They lost their inde- / 12 See Darby. He gives no figures / for the south. / 13 Ibid. / 41 / [p. 42] / pendence at last."
 
 pub fn open_reading(text: Str) -> BrowserTab {
   tab = draft_reading(text)
@@ -90,4 +86,19 @@ pub fn pick_style(tab: BrowserTab, style: Str) {
 pub fn exported(tab: BrowserTab) -> List<Text> {
   tab.click("Export")
   tab.texts(css(".manuscript p:not(.source)"))
+}
+
+pub const export_formats: List<Text> = ["Word", "Plain text", "Markdown", "LaTeX"]
+
+// The contents of the export in each format. Leaves the tab on the Export screen.
+pub fn download_each_format(tab: BrowserTab) -> List<List<u8>> {
+  tab.click("Export")
+  var files = List<List<u8>>()
+  for index, format in export_formats {
+    tab.type("Format", format)
+    tab.click("Download")
+    files.push(tab.downloads()[index].body)
+  }
+
+  files
 }

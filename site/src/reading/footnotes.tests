@@ -1,4 +1,4 @@
-import ./layout { laid_out }
+import ../texts { laid_out }
 import ./reading { Choices }
 
 // Each line that's in a note, after that note's number. A "^" marks one that opens its note, and a

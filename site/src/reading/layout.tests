@@ -1,7 +1,4 @@
-// In these texts, "|" is a page break and "/" a line break.
-pub fn laid_out(text: Str, choices: Choices = Choices.newest()) -> Layout {
-  Layout(text.replace("|", "\u{c}").replace("/", "\n"), choices)
-}
+import ../texts { laid_out }
 
 fn body(layout: Layout) -> List<Text> {
   layout.words.filter(word => word.role == :body).map(word => word.text)

@@ -1,26 +1,24 @@
+import ../texts { pasted }
 import ./breaks
 
-// In these texts, "/" is a line break.
-fn marked(text: Str, edge: Edge) -> Text {
-  with_marks(text.replace("/", "\n"), edge).replace("\n", "/")
-}
+fn marked(text: Str, edge: Edge) -> Text { with_marks(pasted(text), edge) }
 
-expect marked("a/8 FENS/a/a/a/RIOT 9/a", :top) == "a/[p. 8]/8 FENS/a/a/a/[p. 9]/RIOT 9/a"
-expect marked("a/8/a/1790/a/9/a", :foot) == "[p. 8]/a/8/[p. 9]/a/1790/a/9/[p. 10]/a"
+expect marked("a/8 FENS/a/a/a/RIOT 9/a", :top) == pasted("a/[p. 8]/8 FENS/a/a/a/[p. 9]/RIOT 9/a")
+expect marked("a/8/a/1790/a/9/a", :foot) == pasted("[p. 8]/a/8/[p. 9]/a/1790/a/9/[p. 10]/a")
 
 test "a list, or a number on its own, marks nothing" {
   text = each("", "a/41/a", "1 Eels/2 Geese/3 Turf")
-  expect marked(text, each(Edge.all)) == text
+  expect marked(text, each(Edge.all)) == pasted(text)
 }
 
 test "an opening page may have its number at the foot, and the rest at the top" {
-  run = runs_of_folios("a/7/8 FENS/a/a/a/RIOT 9/a/a/a/10 FENS".replace("/", "\n")).flatten()
+  run = runs_of_folios(pasted("a/7/8 FENS/a/a/a/RIOT 9/a/a/a/10 FENS")).flatten()
   expect run.map(folio => folio.number.number) == [8, 9, 10]
 }
 
-// Here "/" stands for a page's worth of text.
+// The runs among `rows`, once a page's worth of text is put after each but the last.
 fn runs(rows: Str) -> Text {
-  found = runs_of_folios(rows.replace("/", "\na\na\na\n"))
+  found = runs_of_folios(pasted(rows).lines().join("\na\na\na\n"))
   found.map(run => run.map(folio => folio.number.label()).join(" ")).join(", ")
 }
 

@@ -1,8 +1,8 @@
+import ../texts { pasted }
 import ./editions { Cutting }
 
-// In these texts, "|" is a page break and "/" a line break.
 fn numbers(text: Str, first_page: Str, cutting: Cutting = :pairing) -> Text {
-  leaves = breaks.split(text.replace("|", "\u{c}").replace("/", "\n"), cutting)
+  leaves = breaks.split(pasted(text), cutting)
   choices = Choices { ..Choices.oldest(), cutting, first_page: PageNumber.read(first_page) }
   page_numbers(leaves, choices).map(page => page.label()).join(" ")
 }

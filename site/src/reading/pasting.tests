@@ -1,9 +1,10 @@
+import ../texts { pasted }
 import ./breaks
 import ./marking { Edge }
 
 // The text as she adds it, once she has done what the dialog asks.
-fn as_added(pasted: Str, cutting: Cutting = :pairing) -> Text {
-  text = with_plain_spaces(pasted)
+fn as_added(typed: Str, cutting: Cutting = :pairing) -> Text {
+  text = with_plain_spaces(typed)
   added = if has_marks_at_foot(text, cutting) { with_marks_raised(text, cutting) } else { text }
   expect not has_marks_at_foot(added, cutting)
   added
@@ -32,10 +33,9 @@ test "every word is on its page, whichever edge has the marks and however they'r
   if edge == :foot { expect leaves.all(leaf => leaf.lines.size == 1) }
 }
 
-// Writes each page as its mark and its lines. In these texts, "|" is a form feed and "/" a line
-// break.
+// Writes each page as its mark and its lines.
 fn pages(text: Str) -> Text {
-  leaves = breaks.split(as_added(text.replace("|", "\u{c}").replace("/", "\n")), :pairing)
+  leaves = breaks.split(as_added(pasted(text)), :pairing)
   leaves
     .map(leaf => "{leaf.mark?.label() else ""}:{leaf.lines.map(line => line.text).join(",")}")
     .join(" ")

@@ -1,14 +1,15 @@
+import ../texts { pasted }
 import ./breaks
 
-// In these texts, "|" is a page break and "/" a line break. `picks` has her answer for each page,
-// or "_". A page that's still in question is written as "43?58".
+// `picks` has her answer for each page, or "_". A page that's still in question is written as
+// "43?58".
 fn asked(text: Str, first_page: Str, picks: Str) -> Text {
   var choices = Choices { ..Choices.newest(), first_page: PageNumber.read(first_page) }
   for index, pick in picks.split(' ').list() {
     if PageNumber.read(pick) is some(number) { choices.picked_pages[index] = number }
   }
 
-  leaves = breaks.split(text.replace("|", "\u{c}").replace("/", "\n"), choices.cutting)
+  leaves = breaks.split(pasted(text), choices.cutting)
   described = questions_of(leaves, choices).map(question => {
     open = if question.is_open() { question.rivals } else { [] }
     question.number().label() + open.map(rival => "?{rival.number.label()}").join("")

@@ -1,9 +1,9 @@
+import ../texts { pasted }
 import ./breaks
 import ./reading { Choices }
 
-// In these texts, "|" is a page break and "/" a line break.
 fn skipped_by(caution: Caution, text: Str) -> Text {
-  leaves = breaks.split(text.replace("|", "\u{c}").replace("/", "\n"), :pairing)
+  leaves = breaks.split(pasted(text), :pairing)
   running = running_lines(leaves, numbering.page_numbers(leaves, Choices.newest()), caution)
   lines = leaves.flat_map(leaf => leaf.lines.filter(line => running.has(line.number)))
   lines.map(line => line.text).join("/")

@@ -1,7 +1,7 @@
 import ../rules/extract { Extract }
 import ../rules/negations
+import ../texts { laid_out }
 import ./fitting
-import ./layout { laid_out }
 import ./reading { Choices }
 import ./selection { clip_of }
 

@@ -2,8 +2,9 @@ import json
 import test_tabs { BrowserTab, css, open_tab, role, wait }
 import ../steps {
   clip, doubts, draft_reading, open_reading, open_sample, open_thesis, pages, paste_reading,
-  pick_style, quotations, rents,
+  pick_style, quotations,
 }
+import ../texts { rents, rents_quoted }
 
 with test_tabs
 
@@ -262,8 +263,6 @@ test "a header's approval covers each quotation, is undone, and outlasts a reloa
   other = open_restored(tab.downloads()[0].body)
   expect quotations(other).size == 2 and doubts(other) == []
 }
-
-const rents_quoted = "“Rents rose. They lost their independence at last.” (Reed, n.d., pp. 41–42)"
 
 test "approvals of notes and calls outlast a reload, a backup and a renumbering" {
   set_time_limit(120s)

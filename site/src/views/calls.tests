@@ -1,5 +1,5 @@
 import test_tabs { css }
-import ../steps { clip, doubts, open_reading, quotations }
+import ../steps { clip, doubts, download_each_format, open_reading, quotations }
 
 with test_tabs
 
@@ -37,12 +37,8 @@ test "a call after a year stays in, and is marked on the page and in each export
   expect tab.count(css("[aria-label='Possible calls'] [aria-pressed=true]")) == 0
   tab.click("All quotations")
   expect quotations(tab) == [wages_quoted] and doubts(tab) == [wages_doubt]
-  tab.click("Export")
-  for index, format in ["Word", "Plain text", "Markdown", "LaTeX"] {
-    tab.type("Format", format)
-    tab.click("Download")
-    after = try tab.downloads()[index].body.cut_bytes(wages_quoted).1
-    expect after.contains("To check: {wages_doubt}")
+  for file in download_each_format(tab) {
+    expect (try file.cut_bytes(wages_quoted).1).contains("To check: {wages_doubt}")
   }
 }
 

@@ -1,10 +1,14 @@
 import test_tabs { css }
 import ../steps {
-  clip, draft_reading, exported, hamlet, open_range, open_sample, open_thesis, pages, pick_style,
-  quotations, word,
+  clip, download_each_format, draft_reading, export_formats, exported, open_range, open_sample,
+  open_thesis, pages, pick_style, quotations, word,
 }
+import ../texts { hamlet }
 
 with test_tabs
+
+// The tests that download each format leave none out.
+expect export_formats == Format.all.map(choice => "{choice.label}")
 
 test "the export groups cited extracts by chapter, and carries an open warning" {
   tab = open_thesis()
@@ -40,7 +44,7 @@ test "a checked quotation loses its mark, and the options are followed" {
   tab.click("Include my notes")
   tab.click("Copy as text")
   expect tab.is_visible("No warning or hyphen is waiting for you.")
-  expect tab.texts(css(".manuscript p:not(.source)")) == [
+  expect exported(tab) == [
     "“widow with … geese” (Marsh 41)",
     "“fen people welcomed the drainers.” (Marsh 41)",
     "“Eels swim.” (Reed 3–4)",
@@ -93,13 +97,9 @@ test "each format names a skipped line that she hasn't approved, after its quota
   tab = draft_reading(hamlet)
   tab.click("Add reading")
   clip(tab, "You", "him.")
-  tab.click("Export")
   cited = "“You made me believe so. Thou should have doubted him.” (Reed, n.d., pp. 41–42)"
-  for index, choice in Format.all {
-    tab.type("Format", choice.label)
-    tab.click("Download")
-    file = tab.downloads()[index]
-    expect (try file.body.cut_bytes(cited).1).contains("To check: Skips “HAMLET”")
+  for file in download_each_format(tab) {
+    expect (try file.cut_bytes(cited).1).contains("To check: Skips “HAMLET”")
   }
 }
 
@@ -115,12 +115,7 @@ test "a range has one reference on the page, when it's copied and in each format
   tab = open_range()
   pick_style(tab, style)
   expect tab.texts(css(".manuscript .quotation")) == [cited]
-  for index, choice in Format.all {
-    tab.type("Format", choice.label)
-    tab.click("Download")
-    expect tab.downloads()[index].body.contains(cited)
-  }
-
+  for file in download_each_format(tab) { expect file.contains(cited) }
   tab.click("Chapters")
   expect quotations(tab) == [cited]
   tab.click(css(".entry"))

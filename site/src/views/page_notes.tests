@@ -1,18 +1,16 @@
 import test_tabs { css, open_tab }
-import ../steps { clip, doubts, open_reading, pick_style, quotations, rents }
+import ../steps {
+  clip, doubts, download_each_format, exported, open_reading, pick_style, quotations,
+}
+import ../texts { rents, rents_quoted }
 
 with test_tabs
-
-const whole = "“Rents rose. They lost their independence at last.” (Reed, n.d., pp. 41–42)"
 
 test "each export marks the notes, the call, the mend and the negation in the notes" {
   tab = open_reading(rents)
   clip(tab, "Rents", "last.")
-  tab.click("Export")
-  for index, format in ["Word", "Plain text", "Markdown", "LaTeX"] {
-    tab.type("Format", format)
-    tab.click("Download")
-    expect (try tab.downloads()[index].body.cut_bytes(whole).1).contains(
+  for file in download_each_format(tab) {
+    expect (try file.cut_bytes(rents_quoted).1).contains(
       "To check: Removes “no”; Approve the notes on p. 41; Drops the call 12 after “rose.”; Approve “independence”"
     )
   }
@@ -38,15 +36,14 @@ test "a note is cited in each style, and warns of its own negation" {
   tab.click("Approve the footnotes of p. 41")
   clip(tab, "He", "south.")
   clip(tab, "figures", "south.")
-  tab.click("Export")
   for (style, reference) in [
     ("APA", "(Reed, n.d., p. 41, footnote 12)"),
     ("MLA", "(Reed 41n12)"),
     ("Chicago author–date", "(Reed n.d., 41n12)"),
     ("Harvard", "(Reed n.d., p. 41, n. 12)"),
   ] {
-    tab.type("Citation style", style)
-    expect tab.texts(css(".manuscript p:not(.source)")) == [
+    pick_style(tab, style)
+    expect exported(tab) == [
       "“He gives no figures for the south.” {reference}",
       "“figures for the south.” {reference}",
       "To check: Removes “no”",

@@ -4,7 +4,7 @@ import ../steps { clip, doubts, draft_reading, pages, quotations, word }
 with test_tabs
 
 const tenants = "42 THE FENS / The tenants were / --- / 58 THE FENS / glad to leave."
-const rents = "Rents rose. / 42 / --- / Wages fell. / 58 / --- / Geese flew. / 59"
+const numbered_at_foot = "Rents rose. / 42 / --- / Wages fell. / 58 / --- / Geese flew. / 59"
 
 fn previewed(tab: BrowserTab) -> List<Text> { tab.texts(css(".preview b")) }
 
@@ -30,7 +30,7 @@ test "pages that may not be neighbors are asked about, and her answer is kept" {
 }
 
 test "a first page that was counted back is asked about" {
-  tab = draft_reading(rents)
+  tab = draft_reading(numbered_at_foot)
   expect previewed(tab) == ["p. 57 or 42", "p. 58", "p. 59"]
   tab.click("p. 42, printed in “42”")
   tab.click("Add reading")
@@ -58,7 +58,7 @@ test "a year that's on every page isn't asked about" {
 }
 
 test "she can change her answer, and is asked afresh about another text" {
-  tab = draft_reading(rents)
+  tab = draft_reading(numbered_at_foot)
   tab.click("p. 42, printed in “42”")
   expect previewed(tab) == ["p. 42", "p. 58", "p. 59"]
   tab.click("p. 57, by counting")

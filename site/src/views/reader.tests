@@ -1,5 +1,6 @@
 import test_tabs { css }
-import ../steps { clip, open_reading, open_sample, paste_reading, piece, quotations, rents }
+import ../steps { clip, open_reading, open_sample, paste_reading, piece, quotations }
+import ../texts { rents }
 
 with test_tabs
 

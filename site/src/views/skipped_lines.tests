@@ -1,5 +1,6 @@
 import test_tabs { BrowserTab, css, open_tab }
-import ../steps { clip, doubts, draft_reading, hamlet, quotations, word }
+import ../steps { clip, doubts, draft_reading, quotations, word }
+import ../texts { hamlet }
 
 with test_tabs
 
