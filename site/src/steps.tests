@@ -102,3 +102,23 @@ pub fn download_each_format(tab: BrowserTab) -> List<List<u8>> {
 
   files
 }
+
+pub fn open_backups(tab: BrowserTab) {
+  tab.click("Menu")
+  tab.click("Back up or restore")
+}
+
+pub fn choose_backup(tab: BrowserTab, contents: [u8]) {
+  open_backups(tab)
+  tab.add_file("backup.json", "application/json", contents)
+  tab.type(css("input[type=file]"), "backup.json")
+}
+
+// Restores it in a second browser, and leaves that on the Chapters screen.
+pub fn open_restored(contents: [u8]) -> BrowserTab {
+  tab = open_tab("/", browser: "laptop")
+  choose_backup(tab, contents)
+  tab.click("Replace")
+  tab.click("Chapters")
+  tab
+}
