@@ -61,7 +61,8 @@ pub fn Extract.new(clip: Clip, words: [Word], negations: [Text]) -> Extract {
   claim result.pages?.first == result.kept.first()?.first_page
   claim result.pages?.last == result.kept.last()?.last_page
 
-  // Its words are all the body's, or all from the one note that it names.
+  // Its words are all the body's, or all from the one note that it names. So nobody is quoted as
+  // saying a running header.
   claim every word in result.kept {
     if result.note is some(note) { word.role == :note(note) } else { word.role is :body }
   }
@@ -77,8 +78,7 @@ pub fn Extract.new(clip: Clip, words: [Word], negations: [Text]) -> Extract {
     is_removed(warning.word, clip) and warning.word.is_among(negations)
   }
 
-  // Nobody is quoted as saying a running header, and no warning is dismissed unless she did it.
-  claim every word in result.kept { word.role != :skipped }
+  // No warning is dismissed unless she did it.
   claim every warning in result.warnings {
     not warning.is_accepted or clip.accepted.has(warning.word.at)
   }
