@@ -200,12 +200,14 @@ spec fn next_mark(rows: [Row]) -> PageNumber? {
   next_mark(rows[1..])
 }
 
+// This reads the rows' text and not their kinds, so that its claim needs no condition.
 fn first_mark(rows: [Row]) -> PageNumber? {
-  proved require every row in rows { is_as_it_reads(row) }
   claim result == next_mark(rows)
 
   for row in rows {
-    if row.kind is :mark(mark) { return mark }
+    if not row.text.has(form_feed) and numbered_mark(unicode.trim(row.text)) is some(mark) {
+      return mark
+    }
   }
 
   none
