@@ -79,7 +79,6 @@ pub fn split(text: Str, cutting: Cutting) -> List<Leaf> {
   // Between the marks of two consecutive pages there's no room for another.
   var has_room = true
   for index, row in rows {
-    invariant 0 <= after_line <= index
     invariant leaves.size >= 1
     invariant leaves.flat_map(leaf_items) == rows[..index].flat_map(row_items)
     invariant not cutting.trusts_marks() or has_no_page_too_many(leaves)

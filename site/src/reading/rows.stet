@@ -50,25 +50,27 @@ pub fn cut_rows(text: Str, cutting: Cutting) -> List<Row> {
 
   has_form_feeds = text.has(form_feed)
   lines = rows_of(text)
-  segments = if cutting.breaks_inside_lines {
-    lines.flat_map(line => inline_marks.cut_at_marks(line))
-  } else {
-    lines.map(line => Segment { text: line })
+  if not cutting.breaks_inside_lines {
+    return lines.map(line => Row { text: line, kind: kind_of(line, cutting, has_form_feeds) })
   }
 
-  segments.map(segment => Row {
-    text: segment.text,
-    kind: kind_of(segment.text, cutting, has_form_feeds),
-    continues_line: segment.continues_line,
-    continues_word: segment.continues_word,
-  })
+  var rows = List<Row>()
+  for line in lines {
+    for segment in take inline_marks.cut_at_marks(line) {
+      kind = kind_of(segment.text, cutting, has_form_feeds)
+      Segment { text: part, continues_line, continues_word } = take segment
+      rows.push(Row { text: part, kind, continues_line, continues_word })
+    }
+  }
+
+  rows
 }
 
 fn kind_of(text: Str, cutting: Cutting, has_form_feeds: Bool) -> RowKind {
   line = unicode.trim(text)
   if text.has(form_feed) { return :form_feed }
   if numbered_mark(line) is some(mark) { return :mark(mark) }
-  if is_named_break(line) and not has_form_feeds { return :named_break }
+  if not has_form_feeds and is_named_break(line) { return :named_break }
   if is_breaking_rule(line, cutting) { return :rule(not has_form_feeds) }
   if line.is_empty() { :blank } else { :prose }
 }
